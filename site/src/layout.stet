@@ -1,0 +1,69 @@
+// The frames that go around the screens.
+import avatar { Avatar }
+import icons { Icon }
+import router
+import widgets/dialog
+import widgets/toasts
+import ../../src/account
+import ./sign_in { SignInAgain }
+
+// Goes around every screen.
+view Layout(children: view()) {
+  <title>"Even Footing"</title>
+  if Server.session_ended { <SignInAgain/> }
+
+  // An invisible screen keeps its typing and its scroll position.
+  <div class.signed-out={Server.session_ended}>children()</div>
+  <dialog.ConfirmDialog/>
+  <toasts.ToastList/>
+
+  // The last title wins, and the screen's may be private.
+  if Server.session_ended { <title>"Sign in again"</title> }
+}
+
+// Goes around the screens that a visitor can see.
+pub view Lobby(children: view()) in Layout { <main class="flow narrow lobby">children()</main> }
+
+// Goes around the screens that need an account.
+pub view Shell(children: view()) in Layout {
+  live me = await Server.account.me()
+
+  task live { await Server.follow_changes() }
+
+  <div class="shell">
+    <header>
+      <Brand/>
+      <nav>
+        if @me.is_on_team {
+          <NavLink href="/" sections={["", "planes"]}><Icon name={icons.plane}/>"Planes"</NavLink>
+          <NavLink href="/people" sections={["people"]}><Icon name={icons.users}/>"Team"</NavLink>
+        }
+      </nav>
+      <div class="row">
+        <a class="row account-link" href="/account" aria-label="Your account">
+          <Avatar name={@me.name}/>
+          <span class="wide-only">{@me.name}</span>
+        </a>
+        <button class="ghost small" on.click={Server.sign_out("/")}>"Sign out"</button>
+      </div>
+    </header>
+    <main class="flow">children()</main>
+  </div>
+}
+
+// The link is marked as current on any address that begins with one of `sections`.
+view NavLink(sections: [Str], children: view(), ...a) {
+  live section = router.segments().first() else ""
+
+  <a aria-current={if sections.has(@section) { "page" }} ...>
+    children()
+  </a>
+}
+
+pub view Brand() {
+  <a class="brand" href="/"><Icon name={icons.scale}/>"Even Footing"</a>
+}
+
+// An input and its label. If what's typed is refused, Stet puts the reason after the label, inside
+// the div.
+pub view Field(label: Str, ...input) {<div><label>{label} <input .../></label></div>}

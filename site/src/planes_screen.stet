@@ -1,0 +1,24 @@
+// The planes that are for sale.
+import ../../src/planes
+import ./layout { Shell }
+import ./plane_forms { NewPlaneDialog }
+
+view PlanesScreen() at "/" in Shell {
+  live listed = await Server.planes.list()
+  var is_adding = false
+
+  <header>
+    <h1>"Planes"</h1>
+    <button class="primary" on.click={@is_adding = true}>"Add a plane"</button>
+  </header>
+  <ul class="list">
+    for plane in @listed {
+      <li>
+        <div>
+          {plane.terms.aircraft.registration}<small>{plane.terms.aircraft.summary()}</small>
+        </div>
+      </li>
+    }
+  </ul>
+  if @is_adding { <NewPlaneDialog on.close={@is_adding = false}/> }
+}

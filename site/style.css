@@ -1,0 +1,23 @@
+@import "stet/look";
+
+@palette { color: #1d4f91; gray: cool }
+
+:root { --radius: 8px }
+
+/* Signing in */
+.lobby { padding-top: 10vh }
+.sign-in { width: 100%; max-width: 26rem; margin-inline: auto }
+.sign-in h1 { font-size: 1.375rem }
+.signed-out { visibility: hidden }
+.sign-in-again { width: 28rem; border: 0; background: none; box-shadow: none }
+.sign-in-again[open] { display: grid; gap: 1rem }
+.sign-in-again > .row { order: -1 }
+.sign-in-again::backdrop { background: var(--background) }
+
+/* The frame */
+.brand { display: flex; align-items: center; gap: 0.5rem; color: inherit; font-weight: 650; text-decoration: none }
+.account-link { color: inherit; text-decoration: none }
+
+/* Forms */
+.short-form { max-width: 28rem }
+.field-pairs { display: grid; grid-template-columns: repeat(auto-fit, minmax(11rem, 1fr)); gap: 1rem }

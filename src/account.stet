@@ -1,0 +1,33 @@
+// Signing in, and a user's own account. Everyone joins by invitation.
+import server/backend { Password, Session, User }
+import ./access
+import ./state { database, State }
+
+pub type UserName = state.UserName
+
+pub fn name_of(db: State, user_id: Str) -> Text { db.names.get(user_id) else "" }
+
+pub data Me { name: Text, is_on_team: Bool, is_lead: Bool }
+
+export query me(user: User, db: State) -> Me {
+  Me {
+    name: name_of(db, user.id),
+    is_on_team: access.is_on_team(user.role),
+    is_lead: access.is_lead(user.role),
+  }
+}
+
+export mutation sign_in(edit session: Session, email: Text, password: Password) by anyone {
+  safe to repeat
+
+  backend.sign_in(edit session, email, password, database)
+}
+
+export mutation change_password(
+  edit session: Session,
+  user: User,
+  old_password: Password,
+  new_password: Password,
+) {
+  backend.change_password(edit session, user, old_password, new_password, database, (_, _) => {})
+}

@@ -1,0 +1,43 @@
+// The planes that are for sale.
+import calls
+import unicode
+import server/backend { Staff, Tx }
+import ../share/aircraft { Aircraft, MinimumDays }
+import ./access
+import ./state { Plane, State }
+
+// What the team enters about a plane.
+pub data Terms { aircraft: Aircraft, minimum_days: MinimumDays = 5 }
+
+pub data ListedPlane { key id: Text, terms: Terms }
+
+fn Terms.new(plane: Plane) -> Terms {
+  Terms { aircraft: plane.aircraft, minimum_days: plane.minimum_days }
+}
+
+export query list(staff: Staff, db: State) -> List<ListedPlane> {
+  _ = access.team(db, staff)
+  db.planes.all().map(row => ListedPlane { id: row.key(), terms: Terms(row.value()) })
+}
+
+export mutation add(staff: Staff, edit db: State, edit tx: Tx, terms: Terms) -> Text {
+  _ = access.team(db, staff)
+  id = tx.new_id()
+  check_registration_is_free(db, id, terms.aircraft)
+  db.planes.insert(id, Plane { aircraft: terms.aircraft, minimum_days: terms.minimum_days })
+  id
+}
+
+// If one aircraft were listed twice, its rivals could be split between the two and look even.
+fn check_registration_is_free(db: State, plane_id: Str, wanted: Aircraft) {
+  for id, plane in db.planes.all().to_map() {
+    taken = plane.aircraft.registration
+    if id != plane_id and registration_key(taken) == registration_key(wanted.registration) {
+      fail calls.invalid("{taken} is already in the sale.", field: "aircraft.registration")
+    }
+  }
+}
+
+fn registration_key(registration: Str) -> Text {
+  unicode.name_key(registration.replace("-", "").replace(" ", ""))
+}

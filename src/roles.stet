@@ -1,0 +1,20 @@
+// Each account has one role, which is saved as its rank (`user.role`). An export that takes `Staff`
+// in place of `User` refuses anyone whose rank is below the staff's.
+import calls
+
+pub type Role = bidder | team | lead
+
+// The gap is for roles that you add later, since a saved rank can't change its meaning.
+pub table Role.rank(self) -> Int {
+  :bidder => 0
+  :team   => 1
+  :lead   => 5
+}
+
+pub fn with_rank(rank: Int) -> Role {
+  Role.all.filter(role => role.rank() <= rank).max_by(role => role.rank()) else :bidder
+}
+
+pub fn check_at_least(rank: Int, least: Role) {
+  if rank < least.rank() { fail calls.forbidden("You aren't allowed to do that.") }
+}

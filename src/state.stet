@@ -1,0 +1,53 @@
+// What the server saves, and the rules that it follows. Rows are held in memory, and each change is
+// synced to a log on disk before the reply is sent.
+import server/members
+import server/saved_state
+import server/store
+import ../share/aircraft { Aircraft, MinimumDays }
+import ./roles { Role }
+
+// A form shows the message that follows each `where`.
+pub type UserName = Text
+  where not it.is_blank() and it.char_count() <= 100, "Enter a name of up to 100 characters."
+
+pub data Plane { aircraft: Aircraft, minimum_days: MinimumDays }
+
+pub type State {
+  pub names: store.Table<Text, UserName> = store.Table(),  // by user id
+  pub planes: store.Table<Text, Plane> = store.Table(),    // by id
+}
+
+pub State is store.Tables
+
+pub const database = saved_state.Database<State>.new()
+
+// Users sign in with an email address that they've shown is theirs. Their session is in a cookie.
+pub const store_options: saved_state.Options = saved_state.Options {
+  members: members.Options {
+    token_transport: :cookie,
+    names: :confirmed_emails,
+    // So that a lead who leaves can be removed by another.
+    top_role: Role.lead.rank(),
+  },
+}
+
+pub State is saved_state.Stored {
+  keeps_members = true
+  keeps_jobs = true
+  staff_role = Role.team.rank()  // The lowest rank for an export that takes `Staff`.
+
+  // This runs after every change. If a rule is broken, nothing is saved. `stet prove` shows that no
+  // mutation breaks a rule that has a `proved require`.
+  fn rules(before: State, after: State, edit tx: saved_state.Tx) {
+    // A new table won't compile until it's listed here.
+    State { names, planes } = after
+    is_team = tx.role >= Role.team.rank()
+
+    only_own_name = names.all_changes(before.names, (user_id, _, _) => user_id == tx.user_id)
+    tx.guard_rule("only the team can set someone else's name", is_team or only_own_name)
+
+    is_sale_unchanged = planes.all_changes(before.planes, (_, _, _) => false)
+    kept_team_only = tx.keeps_rule("only the team changes the sale", is_team or is_sale_unchanged)
+    proved require kept_team_only
+  }
+}
