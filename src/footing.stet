@@ -1,0 +1,143 @@
+// Whether the rivals for one plane have been told the same things, what would even them out, and
+// when bidding can close. These are plain functions of plain values, and know nothing of the store.
+import ../share/aircraft { MinimumDays }
+
+// One sheet that one bidder has been given.
+pub data Holding { sheet_id: Text, bidder_id: Text, since: Moment }
+
+// A sheet that a bidder lacks and a rival has.
+pub data Gap { sheet_id: Text, bidder_id: Text }
+
+// `bidders` are those who remain. `holdings` may include those of bidders who have withdrawn, which
+// count for nothing.
+pub data Contest { bidders: List<Text>, holdings: List<Holding>, minimum_days: MinimumDays }
+
+pub fn Contest.holds(self, bidder_id: Str, sheet_id: Str) -> Bool {
+  claim result
+    == any held in @holdings { held.bidder_id == bidder_id and held.sheet_id == sheet_id }
+
+  @holdings.any(held => held.bidder_id == bidder_id and held.sheet_id == sheet_id)
+}
+
+// Returns the releases that would even things out, in the order of the holdings and the bidders.
+pub fn Contest.gaps(self) -> List<Gap> {
+  // Each one is needed.
+  claim every gap in result {
+    @bidders.has(gap.bidder_id)
+      and not @holds(gap.bidder_id, gap.sheet_id)
+      and any rival in @bidders { @holds(rival, gap.sheet_id) }
+  }
+
+  // None is left out.
+  claim every held in @holdings {
+    every bidder_id in @bidders {
+      if @bidders.has(held.bidder_id) and not @holds(bidder_id, held.sheet_id) {
+        result.has(Gap { sheet_id: held.sheet_id, bidder_id })
+      }
+    }
+  }
+
+  @sheets_in_play().flat_map(sheet_id => {
+    lacking = @bidders.filter(bidder_id => not @holds(bidder_id, sheet_id))
+    lacking.map(bidder_id => Gap { sheet_id, bidder_id })
+  })
+}
+
+pub fn Contest.is_even(self) -> Bool {
+  claim result == every theirs in @holdings {
+    if @bidders.has(theirs.bidder_id) {
+      every me in @bidders { @holds(me, theirs.sheet_id) }
+    }
+  }
+
+  @gaps().first() is none
+}
+
+// The sheets that at least one remaining bidder has.
+pub fn Contest.sheets_in_play(self) -> List<Text> {
+  claim every sheet_id in result {
+    any rival in @bidders { @holds(rival, sheet_id) }
+  }
+
+  claim every held in @holdings {
+    if @bidders.has(held.bidder_id) { result.has(held.sheet_id) }
+  }
+
+  var sheet_ids = List<Text>()
+  for held in @holdings {
+    if @bidders.has(held.bidder_id) and not sheet_ids.has(held.sheet_id) {
+      sheet_ids.push(held.sheet_id)
+    }
+  }
+
+  sheet_ids
+}
+
+// The time of the latest release to a remaining bidder.
+pub fn Contest.latest_release(self) -> Moment? {
+  claim every held in @holdings {
+    if @bidders.has(held.bidder_id) { result is some(latest) and held.since <= latest }
+  }
+
+  claim if result is some(latest) {
+    any held in @holdings { @bidders.has(held.bidder_id) and held.since == latest }
+  }
+
+  @holdings.filter(held => @bidders.has(held.bidder_id)).map(held => held.since).max()
+}
+
+pub fn Contest.minimum_wait(self) -> Duration { 24h * @minimum_days }
+
+pub fn Contest.may_close(self, now: Moment) -> Bool {
+  // Bidding can close just when it's fair to: neither sooner, nor only later.
+  claim result == (@has_begun() and @is_fair_at(now))
+
+  latest = @latest_release() else return false
+  if not @is_even() { return false }
+  now - latest >= @minimum_wait()
+}
+
+// If there are gaps, this supposes that they're filled at `now`. It's none until a remaining bidder
+// has a sheet.
+pub fn Contest.earliest_close(self, now: Moment) -> Moment? {
+  claim (result is not none) == @has_begun()
+
+  latest = try @latest_release()
+  start = if @is_even() { latest } else { max(latest, now) }
+  start + @minimum_wait()
+}
+
+// Returns the contest as it would be if these releases were made at `now`.
+pub fn Contest.after(self, releases: [Gap], now: Moment) -> Contest {
+  added =
+    releases.map(gap => Holding { sheet_id: gap.sheet_id, bidder_id: gap.bidder_id, since: now })
+  Contest { ..self, holdings: @holdings + added }
+}
+
+// ## What's proved
+
+pub spec fn Contest.has_begun(self) -> Bool {
+  any held in @holdings { @bidders.has(held.bidder_id) }
+}
+
+// This is the bidders' side of the rule: whatever a rival has been told, I've been told too, and
+// we've both had it for the whole minimum.
+pub spec fn Contest.is_fair_at(self, now: Moment) -> Bool {
+  every theirs in @holdings {
+    if @bidders.has(theirs.bidder_id) {
+      now.micros() - theirs.since.micros() >= @minimum_days * 86_400_000_000
+        and every me in @bidders { @holds(me, theirs.sheet_id) }
+    }
+  }
+}
+
+pub proof fn filling_the_gaps_is_enough(contest: Contest, now: Moment) {
+  claim contest.after(contest.gaps(), now).is_even()
+}
+
+// Once things are even, bidding can close at the date that's shown and from then on, and no sooner.
+// The last Moment, in some 18,000 years, is left out, since a later date is rounded down to it.
+pub proof fn the_earliest_close_is_exact(contest: Contest, today: Moment, later: Moment) {
+  require contest.is_even() and later.micros() < 1 << 59
+  claim contest.may_close(later) == (contest.earliest_close(today) is some(date) and later >= date)
+}

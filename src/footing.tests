@@ -1,0 +1,59 @@
+fn day(number: Int) -> Moment { Moment.epoch() + 24h * number }
+
+// Each release is a sheet, a bidder and a day.
+fn contest(bidders: List<Text>, releases: [(Str, Str, Int)]) -> Contest {
+  holdings =
+    releases.map(((sheet_id, bidder_id, on)) => Holding { sheet_id, bidder_id, since: day(on) })
+  Contest { bidders, holdings, minimum_days: 5 }
+}
+
+test "two bidders with as many sheets as each other can still be uneven" {
+  crossed = contest(["a", "b"], [("engines", "a", 0), ("lease", "b", 1)])
+  expect crossed.gaps()
+    == [Gap { sheet_id: "engines", bidder_id: "b" }, Gap { sheet_id: "lease", bidder_id: "a" }]
+  expect not crossed.may_close(day(100))
+  expect crossed.earliest_close(day(100)) == day(105)
+}
+
+test "the days count from the latest release, wherever it comes in the list" {
+  even = contest(
+    ["a", "b"],
+    [("engines", "a", 1), ("engines", "b", 3), ("lease", "a", 2), ("lease", "b", 2)],
+  )
+  expect even.earliest_close(day(each(3, 50))) == day(8)
+  expect not even.may_close(day(8) - 1ms) and even.may_close(day(8))
+}
+
+test "what only a withdrawn bidder was told neither leaves a gap nor delays the close" {
+  rest = contest(["a"], [("engines", "a", 1), ("engines", "gone", 2), ("lease", "gone", 4)])
+  expect rest.gaps().is_empty() and rest.earliest_close(day(4)) == day(6)
+}
+
+test "there's no date until a remaining bidder has a sheet" {
+  unstarted = each(contest([], []), contest(["a"], []), contest(["a"], [("lease", "gone", 0)]))
+  expect unstarted.earliest_close(day(9)) is none and not unstarted.may_close(day(9))
+}
+
+test "a clock that's set back doesn't bring the close forward" {
+  uneven = contest(["a", "b"], [("engines", "a", 10)])
+  expect uneven.earliest_close(day(2)) == day(15)
+  expect not uneven.after(uneven.gaps(), day(2)).may_close(day(14))
+}
+
+type Few = Int where 0 <= it <= 3
+
+test "no gap is listed twice, and the date for uneven bidders is met by evening them out now" (
+  releases: List<(Few, Few, Few)>,
+  today: Few,
+) {
+  holdings = releases.map(((sheet, bidder, on)) => {
+    Holding { sheet_id: "{sheet}", bidder_id: "{bidder}", since: day(on) }
+  })
+
+  drawn = Contest { bidders: ["0", "1", "2"], holdings, minimum_days: 2 }
+  expect Set.of(drawn.gaps()).size == drawn.gaps().size
+
+  date = drawn.earliest_close(day(today)) else return
+  evened = drawn.after(drawn.gaps(), day(today))
+  expect evened.may_close(date) and not evened.may_close(date - 1ms)
+}
