@@ -17,6 +17,8 @@
 /* The frame */
 .brand { display: flex; align-items: center; gap: 0.5rem; color: inherit; font-weight: 650; text-decoration: none }
 .account-link { color: inherit; text-decoration: none }
+.back-link { display: inline-flex; align-items: center; gap: 0.35rem; justify-self: start; color: var(--muted-foreground); text-decoration: none }
+.back-link:hover { color: var(--primary-text) }
 
 /* Forms */
 .short-form { max-width: 28rem }

@@ -2,17 +2,34 @@
 // test the user themselves.
 import calls
 import server/backend { Staff }
+import server/private_rows { Private, Reader }
+import ../share/firm { Firm }
 import ./roles { Role }
-import ./state { Plane, State }
+import ./state { Plane, seller, State }
 
 pub fn is_on_team(rank: Int) -> Bool { rank >= Role.team.rank() }
 pub fn is_lead(rank: Int) -> Bool { rank >= Role.lead.rank() }
 
 // A caller who is on the deal team, and so may see the whole sale. Only `team` makes one.
-pub check Team { pub readonly user_id: Text }
+pub check Team { pub readonly user_id: Text, reader: Reader }
 
-pub fn team(_db: State, staff: Staff) -> Team { Team { user_id: staff.id } }
+pub fn team(_db: State, staff: Staff) -> Team {
+  Team { user_id: staff.id, reader: private_rows.read_as(seller) }
+}
 
 pub fn Team.plane(self, db: State, id: Str) -> Plane {
   db.planes.get(id) else fail calls.not_found("That plane isn't in the sale.")
+}
+
+pub fn Team.bidder(self, db: State, id: Str) -> Firm {
+  @open(db.bidders.get(id) else fail calls.not_found("That bidder isn't in the sale.")).firm
+}
+
+// By id, in the order that they were added.
+pub fn Team.bidders(self, db: State) -> Map<Text, Firm> {
+  Map.of(db.bidders.all().to_list(), ((id, stored)) => (id, @open(stored).firm))
+}
+
+fn Team.open<T: Copy + Owned>(self, stored: Private<T>) -> T {
+  stored.read(@reader) else panic("every private row is the seller's")
 }

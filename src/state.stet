@@ -1,9 +1,11 @@
 // What the server saves, and the rules that it follows. Rows are held in memory, and each change is
 // synced to a log on disk before the reply is sent.
 import server/members
+import server/private_rows { Private }
 import server/saved_state
 import server/store
 import ../share/aircraft { Aircraft, MinimumDays }
+import ../share/firm { Firm }
 import ./roles { Role }
 
 // A form shows the message that follows each `where`.
@@ -12,12 +14,19 @@ pub type UserName = Text
 
 pub data Plane { aircraft: Aircraft, minimum_days: MinimumDays }
 
+pub data Bidder { firm: Firm }
+
+// A `Private` row can only be read through access.stet.
 pub type State {
-  pub names: store.Table<Text, UserName> = store.Table(),  // by user id
-  pub planes: store.Table<Text, Plane> = store.Table(),    // by id
+  pub names: store.Table<Text, UserName> = store.Table(),           // by user id
+  pub planes: store.Table<Text, Plane> = store.Table(),             // by id
+  pub bidders: store.Table<Text, Private<Bidder>> = store.Table(),  // by id
 }
 
 pub State is store.Tables
+
+// Every private row belongs to the seller.
+pub const seller = "seller"
 
 pub const database = saved_state.Database<State>.new()
 
@@ -40,13 +49,14 @@ pub State is saved_state.Stored {
   // mutation breaks a rule that has a `proved require`.
   fn rules(before: State, after: State, edit tx: saved_state.Tx) {
     // A new table won't compile until it's listed here.
-    State { names, planes } = after
+    State { names, planes, bidders } = after
     is_team = tx.role >= Role.team.rank()
 
     only_own_name = names.all_changes(before.names, (user_id, _, _) => user_id == tx.user_id)
     tx.guard_rule("only the team can set someone else's name", is_team or only_own_name)
 
     is_sale_unchanged = planes.all_changes(before.planes, (_, _, _) => false)
+      and bidders.all_changes(before.bidders, (_, _, _) => false)
     kept_team_only = tx.keeps_rule("only the team changes the sale", is_team or is_sale_unchanged)
     proved require kept_team_only
   }

@@ -24,8 +24,10 @@ test "only the team can set someone else's name" {
 }
 
 test "only the team changes the sale" {
+  rule = "only the team changes the sale"
   plane = Plane { aircraft: a320, minimum_days: 5 }
   expect broken_by(db => db.planes.put("new", plane), role: :team) is none
-  expect broken_by(db => db.planes.put("new", plane), role: :bidder)
-    == "only the team changes the sale"
+  expect broken_by(db => db.planes.put("new", plane), role: :bidder) == rule
+  bidder = Private(seller, Bidder { firm: Firm { name: "Tern Air", short_name: "Tern" } })
+  expect broken_by(db => db.bidders.put("new", bidder), role: :bidder) == rule
 }

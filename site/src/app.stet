@@ -2,6 +2,8 @@
 // import that file here.
 import calls { CallError }
 import site
+import ./bidder_screen
+import ./bidders_screen
 import ./layout { Lobby }
 import ./account_screen
 import ./people_screen

@@ -36,6 +36,9 @@ pub view Shell(children: view()) in Layout {
       <nav>
         if @me.is_on_team {
           <NavLink href="/" sections={["", "planes"]}><Icon name={icons.plane}/>"Planes"</NavLink>
+          <NavLink href="/bidders" sections={["bidders"]}>
+            <Icon name={icons.building}/>"Bidders"
+          </NavLink>
           <NavLink href="/people" sections={["people"]}><Icon name={icons.users}/>"Team"</NavLink>
         }
       </nav>
@@ -67,3 +70,8 @@ pub view Brand() {
 // An input and its label. If what's typed is refused, Stet puts the reason after the label, inside
 // the div.
 pub view Field(label: Str, ...input) {<div><label>{label} <input .../></label></div>}
+
+// A link from a screen up to the one that lists it.
+pub view BackLink(label: Str, ...a) {
+  <a class="back-link" ...><Icon name={icons.arrow_left}/>{label}</a>
+}

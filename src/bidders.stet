@@ -1,0 +1,49 @@
+// The firms that are bidding, as the deal team sees them.
+import calls { Edit }
+import unicode
+import server/backend { Staff, Tx }
+import server/private_rows { Private }
+import ../share/firm { Firm }
+import ./access { Team }
+import ./state { seller, State }
+
+pub data Bidder { key id: Text, firm: Firm }
+
+export query list(staff: Staff, db: State) -> List<Bidder> {
+  access.team(db, staff).bidders(db).map((id, firm) => Bidder { id, firm })
+}
+
+export query one(staff: Staff, db: State, id: Text) -> Bidder {
+  Bidder { id, firm: access.team(db, staff).bidder(db, id) }
+}
+
+export mutation add(staff: Staff, edit db: State, edit tx: Tx, firm: Firm) -> Text {
+  id = tx.new_id()
+  check_names_are_free(db, access.team(db, staff), id, firm)
+  db.bidders.insert(id, Private(seller, state.Bidder { firm }))
+  id
+}
+
+export mutation rename(staff: Staff, edit db: State, id: Text, change: Edit<Firm>) -> Firm {
+  team = access.team(db, staff)
+  renamed = change.over(team.bidder(db, id))
+  check_names_are_free(db, team, id, renamed)
+  db.bidders.put(id, Private(seller, state.Bidder { firm: renamed }))
+  renamed
+}
+
+// The team picks a release's recipients by name, so no two bidders may look alike.
+fn check_names_are_free(db: State, team: Team, bidder_id: Str, wanted: Firm) {
+  for id, other in team.bidders(db) {
+    if id == bidder_id { continue }
+    if is_same_name(other.name, wanted.name) {
+      fail calls.invalid("{other.name} is already a bidder.", field: "name")
+    }
+
+    if is_same_name(other.short_name, wanted.short_name) {
+      fail calls.invalid("That's the short name of {other.name}.", field: "short_name")
+    }
+  }
+}
+
+fn is_same_name(a: Str, b: Str) -> Bool { unicode.name_key(a) == unicode.name_key(b) }
