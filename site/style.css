@@ -17,9 +17,13 @@
 /* The frame */
 .brand { display: flex; align-items: center; gap: 0.5rem; color: inherit; font-weight: 650; text-decoration: none }
 .account-link { color: inherit; text-decoration: none }
+.reading-width { max-width: 46rem }
 .back-link { display: inline-flex; align-items: center; gap: 0.35rem; justify-self: start; color: var(--muted-foreground); text-decoration: none }
 .back-link:hover { color: var(--primary-text) }
 
 /* Forms */
 .short-form { max-width: 28rem }
 .field-pairs { display: grid; grid-template-columns: repeat(auto-fit, minmax(11rem, 1fr)); gap: 1rem }
+.invite-form { display: flex; flex-wrap: wrap; align-items: start; gap: 0.5rem }
+.invite-form > div { flex: 1 1 10rem }
+.invite-form > .form-error { flex-basis: 100% }

@@ -13,8 +13,18 @@ pub fn is_lead(rank: Int) -> Bool { rank >= Role.lead.rank() }
 // A caller who is on the deal team, and so may see the whole sale. Only `team` makes one.
 pub check Team { pub readonly user_id: Text, reader: Reader }
 
-pub fn team(_db: State, staff: Staff) -> Team {
+pub fn team(db: State, staff: Staff) -> Team {
+  // Even if they were somehow given a role, someone who acts for a bidder isn't let in.
+  claim succeeds == not db.seats.has(staff.id)
+
+  if db.seats.has(staff.id) { fail calls.forbidden("That's only for the deal team.") }
   Team { user_id: staff.id, reader: private_rows.read_as(seller) }
+}
+
+pub fn check_is_lead(rank: Int) {
+  claim succeeds == (rank >= Role.lead.rank())
+
+  if not is_lead(rank) { fail calls.forbidden("Only a deal lead can do that.") }
 }
 
 pub fn Team.plane(self, db: State, id: Str) -> Plane {

@@ -2,51 +2,55 @@ import server/access_test { Customer }
 import server/scenarios { anonymous }
 import server/two_worlds
 import ./account { signed_in }
+import ./bidders { add_bidder }
 import ./main { play }
-import ./people { invited }
+import ./people { id_of, person_at, teammate }
 
-// This fails if a user can see or change what's another's, or use what's only for staff. It finds
-// each export by itself, so keep it when you replace the example. If the app is meant to share
-// something, list that here.
-test "each route keeps users apart" with scenarios {
+// This fails if one bidder can see or change what's another's, or use what's only for the team. It
+// finds each export by itself.
+test "each route keeps bidders apart" with scenarios {
   set_time_limit(5m)
-  access_test.run(play, set_up_users, [:shared("/_calls/reset/*")])
+  access_test.run(play, set_up_bidder, [:shared("/_calls/reset/*")])
 }
 
-// The test above lets a `:shared` route send anything. This one plays a scene twice, changing only
-// a secret, and fails if any route then sends an outsider something different. Copy it for each
-// thing that your app hides, such as a private title or a bid.
-test "only staff can tell what a member's email address is" with scenarios {
+// This plays a scene twice, changing only a secret, and fails if any route then sends an outsider
+// something different.
+test "only the team can tell who acts for a rival" with scenarios {
   set_time_limit(5m)
   two_worlds.run(play, worlds => {
-    (admin, (bo, _)) = (signed_in("admin"), invited("bo"))
+    lead = signed_in("admin")
+    (tia, corvus) = (person_at(add_bidder(lead, "Tern"), "tia"), add_bidder(lead, "Corvus"))
     _ = worlds.secretly_either(
-      owner: admin,
-      outsiders: [bo, anonymous()],
-      () => admin.post_call(Server.people.invite("Ann", "ann@example.com", :bidder)),
-      () => admin.post_call(Server.people.invite("Ann", "amy@example.com", :bidder)),
+      owner: lead,
+      outsiders: [tia, anonymous()],
+      () => lead.post_call(Server.people.invite_to_room(corvus, "Ann", "ann@example.com")),
+      () => lead.post_call(Server.people.invite_to_room(corvus, "Amy", "amy@example.com")),
     )
   })
 }
 
-// List what a lower role may use after `except`, so that a route that's added later is refused too.
-const only_for_admins = """
-  /_calls/people/* except /_calls/people/list /_calls/people/invite /_calls/people/withdraw
-  /_calls/people/set_disabled
+const only_for_the_team: List<Text> = ["/_calls/bidders/*", "/_calls/people/*", "/_calls/planes/*"]
+
+// What the rest of the team may use comes after `except`, so a route that's added later is refused.
+const only_for_leads = """
+  /_calls/people/* except /_calls/people/list /_calls/people/invite_to_room
+  /_calls/people/withdraw /_calls/people/set_disabled
   """
 
-// This is called for each of two users, on one server. If the test can't make an export work, it
-// prints a line to add here, and a release waits for that.
-fn set_up_users(name: Str) -> Customer {
-  (user, signed_out, admin) = (invited(name).0, invited("old-{name}").0, signed_in("admin"))
+// This is called for each of two bidders, on one server.
+fn set_up_bidder(name: Str) -> Customer {
+  lead = signed_in("admin")
+  bidder_id = add_bidder(lead, name)
+  (person, signed_out) = (person_at(bidder_id, name), person_at(bidder_id, "old-{name}"))
   expect signed_out.post("/_calls/sign_out", "").status() == 204
-  ((clerk, _), (leaver, leaver_id)) =
-    (invited("clerk-{name}", :team), invited("left-{name}", :team))
+  (clerk, leaver) = (teammate("clerk-{name}"), teammate("left-{name}"))
   Customer {
-    people: [user],
-    staff: [copy admin, copy clerk],  // They may see every user's data.
-    staff_only: ["/_calls/people/*", "/_calls/planes/*", "/_calls/bidders/*"],
-    refused: [(signed_out, "/_calls/account/me"), (clerk, only_for_admins)],
-    leavers: [(leaver, admin.new_call(Server.people.set_disabled(leaver_id, true)))],
+    people: [person],
+    staff: [copy lead, copy clerk],
+    staff_only: only_for_the_team,
+    refused: [(signed_out, "/_calls/account/me"), (clerk, only_for_leads)],
+    leavers: [
+      (leaver, lead.new_call(Server.people.set_disabled(id_of(lead, "left-{name}"), true))),
+    ],
   }
 }

@@ -1,7 +1,11 @@
 import test_tabs { BrowserTab, css }
-import server/scenarios
+import server/scenarios { TestClient }
 import ./account { signed_in }
 import ./main { play }
+
+pub fn add_bidder(team: TestClient, short_name: Str) -> Text {
+  team.send(Server.bidders.add(Firm { name: "{short_name} Aviation", short_name }))
+}
 
 fn add_by_form(tab: BrowserTab, name: Str, short_name: Str) {
   tab.visit("/bidders")

@@ -1,20 +1,21 @@
-// What staff and admins do to other people's accounts. Each can change those of a lower rank, and
-// admins can also demote or disable each other. Nobody can change their own, so an admin is always
-// left.
+// Inviting people, and changing their accounts. The team looks after the bidders' people, and leads
+// look after the team. Nobody can change their own account, so a lead is always left.
 //
 // Nothing here sets a password or an address, since whoever can do that can sign in as anyone, and
 // read what's private to them. People choose their own passwords, by a link that's mailed to them.
+import calls
 import server/backend { After, Staff, Tx }
 import server/members
 import server/password_reset
+import ./access
 import ./account
 import ./account { UserName }
 import ./account_mail
 import ./roles
 import ./roles { Role }
-import ./state { database, State }
+import ./state { database, Seat, State }
 
-// If the role went to whoever joined first, a stranger could take over a new server. If no admin
+// If the role went to whoever joined first, a stranger could take over a new server. If no lead
 // can sign in, a new ADMIN_EMAIL adds another, who can then disable the old ones.
 pub fn add_first_admin() {
   members.add_admin_from_env_with(
@@ -26,67 +27,118 @@ pub fn add_first_admin() {
   )
 }
 
+pub type Status = invited | active | disabled
+
 pub data Person {
   key id: Text,
   name: Text,
   email: Text,
   role: Role,
-  is_invited: Bool,
-  is_disabled: Bool,
+  bidder_id: Text?,
+  status: Status,
   may_change: Bool,
 }
 
 export query list(staff: Staff) -> List<Person> {
+  db = database.state()
+  _ = access.team(db, staff)
   database.members().list().items.map(member => Person {
     id: member.id,
-    name: account.name_of(database.state(), member.id),
+    name: account.name_of(db, member.id),
     email: member.name,
     role: roles.with_rank(member.role),
-    is_invited: member.invited,
-    is_disabled: member.disabled,
-    may_change: member.role < staff.role
-      or (member.role == staff.role and staff.role >= Role.lead.rank() and member.id != staff.id),
+    bidder_id: db.seats.get(member.id)?.bidder_id,
+    status: if member.disabled { :disabled } else if member.invited { :invited } else { :active },
+    may_change: member.id != staff.id and (access.is_lead(staff.role) or member.role < staff.role),
   })
 }
 
-// Adds a member, and mails them a link. Until they've used it, inviting them again sends a new one.
-// Checking the mail settings needs a port, which a transaction can't use. So this returns `After`,
-// and Invitation's `save` is the transaction.
-export mutation invite(_: Staff, name: UserName, email: Text, role: Role) -> After<Invitation, ()> {
+// These two add a member, and mail them a link. Until they've used it, inviting them again sends a
+// new one. Checking the mail settings needs a port, which a transaction can't use. So they return
+// `After`, and the invitation's `save` is the transaction.
+export mutation invite_to_team(
+  staff: Staff,
+  name: UserName,
+  email: Text,
+) -> After<TeamInvitation, ()> {
+  access.check_is_lead(staff.role)
   account_mail.check_can_send()
-  After(Invitation { name, email, role })
+  After(TeamInvitation { name, email })
 }
 
-data Invitation { name: UserName, email: Text, role: Role }
+export mutation invite_to_room(
+  _: Staff,
+  bidder_id: Text,
+  name: UserName,
+  email: Text,
+) -> After<RoomInvitation, ()> {
+  account_mail.check_can_send()
+  After(RoomInvitation { bidder_id, name, email })
+}
 
-Invitation is backend.Change {
+data TeamInvitation { name: UserName, email: Text }
+
+TeamInvitation is backend.Change {
   fn save(self, staff: Staff, edit db: State, edit tx: Tx) {
-    if @role is not :bidder { roles.check_at_least(staff.role, :lead) }
+    _ = access.team(db, staff)
     member = password_reset.invite(edit tx, @email, members.as_staff(staff), database)
-    members.set_role(edit tx, member.id, @role.rank(), members.as_staff(staff), database)
+    check_acts_for_no_bidder(db, member.id)
+    rank = max(member.role, Role.team.rank())
+    members.set_role(edit tx, member.id, rank, members.as_staff(staff), database)
     db.names.put(member.id, @name)
+  }
+}
+
+data RoomInvitation { bidder_id: Text, name: UserName, email: Text }
+
+RoomInvitation is backend.Change {
+  fn save(self, staff: Staff, edit db: State, edit tx: Tx) {
+    _ = access.team(db, staff).bidder(db, @bidder_id)
+    member = password_reset.invite(edit tx, @email, members.as_staff(staff), database)
+    if access.is_on_team(member.role) {
+      fail calls.invalid("They're on the deal team, so they can't act for a bidder.")
+    }
+
+    if db.seats.get(member.id) is some(seat) and seat.bidder_id != @bidder_id {
+      fail calls.invalid("They've already been invited to act for another bidder.")
+    }
+
+    db.seats.put(member.id, Seat { bidder_id: @bidder_id })
+    db.names.put(member.id, @name)
+  }
+}
+
+fn check_acts_for_no_bidder(db: State, user_id: Str) {
+  if db.seats.has(user_id) {
+    fail calls.invalid("They act for a bidder, so they can't be on the deal team.")
   }
 }
 
 // Removes someone who hasn't accepted, which ends their link and frees their address.
 export mutation withdraw(staff: Staff, edit db: State, edit tx: Tx, id: Text) {
+  _ = access.team(db, staff)
   members.withdraw_invitation(edit tx, id, members.as_staff(staff), database)
   db.names.remove(id)
+  db.seats.remove(id)
 }
 
-export mutation set_role(staff: Staff, edit _db: State, edit tx: Tx, id: Text, role: Role) {
-  roles.check_at_least(staff.role, :lead)
+export mutation set_lead(staff: Staff, edit db: State, edit tx: Tx, id: Text, is_lead: Bool) {
+  _ = access.team(db, staff)
+  access.check_is_lead(staff.role)
+  check_acts_for_no_bidder(db, id)
+  role = if is_lead { Role.lead } else { Role.team }
   members.set_role(edit tx, id, role.rank(), members.as_staff(staff), database)
 }
 
 // For someone who has left. They're signed out and can't sign in, and their rows stay.
 export mutation set_disabled(
   staff: Staff,
-  edit _db: State,
+  edit db: State,
   edit tx: Tx,
   id: Text,
   is_disabled: Bool,
 ) {
+  _ = access.team(db, staff)
   if is_disabled {
     members.disable(edit tx, id, members.as_staff(staff), database)
   } else {

@@ -1,57 +1,114 @@
-import test_tabs { open_tab }
-import server/scenarios { TestClient, anonymous, checkpoint }
+import test_tabs { css }
+import server/scenarios { Checkpoint, TestClient, anonymous, checkpoint }
 import ./account { mailed_code, signed_in }
+import ./bidders { add_bidder }
 import ./main { play }
 import ./people
 import ./reset
-import ./roles { Role }
 
-// Returns someone whom the admin has invited, and their account's id.
-pub fn invited(name: Str, role: Role = :bidder) -> (TestClient, Text) {
-  (admin, since) = (signed_in("admin"), checkpoint())
-  admin.send(Server.people.invite(name, "{name}@example.com", role))
-  anonymous().send(Server.reset.set_password(mailed_code(name, since), "a-password"))
-  (signed_in(name), id_of(admin, name))
+// Returns someone whom the first lead has invited to the team.
+pub fn teammate(name: Str) -> TestClient {
+  since = checkpoint()
+  signed_in("admin").send(Server.people.invite_to_team(name, "{name}@example.com"))
+  accept(name, since)
 }
 
-fn id_of(staff: TestClient, name: Str) -> Text {
-  everyone = staff.send(Server.people.list())
+// Returns someone who has been invited to act for a bidder.
+pub fn person_at(bidder_id: Str, name: Str) -> TestClient {
+  since = checkpoint()
+  signed_in("admin").send(Server.people.invite_to_room(bidder_id, name, "{name}@example.com"))
+  accept(name, since)
+}
+
+fn accept(name: Str, since: Checkpoint) -> TestClient {
+  anonymous().send(Server.reset.set_password(mailed_code(name, since), "a-password"))
+  signed_in(name)
+}
+
+pub fn id_of(team: TestClient, name: Str) -> Text {
+  everyone = team.send(Server.people.list())
   copy (everyone.first_where(it => it.email == "{name}@example.com") else panic("not listed")).id
 }
 
-test "an admin invites someone as staff, demotes them, and disables them"
+test "a lead invites someone to the team, promotes and demotes them, and disables them"
     with scenarios, test_tabs {
   play(() => {
-    (office, since) = (signed_in("admin").open_tab("/people"), checkpoint())
+    (office, since) = (signed_in("admin").open_tab("/team"), checkpoint())
     office.type("Their name", "ann")
     office.type("Their email", "ann@example.com")
-    office.type("Their role", "team")
     office.click("Invite")
-    anonymous().send(Server.reset.set_password(mailed_code("ann", since), "a-password"))
+    expect office.texts(css(".people .badge")) == ["Lead", "Invited"]
+    ann = accept("ann", since)
+    expect not ann.open_tab("/team", browser: "ann's").is_visible("Invite")
 
-    ann = signed_in("ann")
-    expect ann.send(Server.people.list()).size == 2
-    office.click("Make ann@example.com bidder")
-    expect ann.send(Server.people.list()) fails e and e.kind is :forbidden
-    office.click("Disable ann@example.com")
+    for (choice, is_lead) in [("Make a lead", true), ("Remove as lead", false)] {
+      office.click("Change ann@example.com")
+      office.click(choice)
+      expect ann.send(Server.account.me()).is_lead == is_lead
+    }
+
+    office.click("Change ann@example.com")
+    office.click("Disable the account")
     expect ann.send(Server.people.list()) fails e and e.kind is :signed_out
   })
 }
 
-test "staff can't give a role, or change their equals or an admin" with scenarios {
+test "a bidder's screen lists only its own people, and an invitation can be cancelled"
+    with scenarios, test_tabs {
   play(() => {
-    ((ann, _), _) = (invited("ann", :team), invited("bo", :team))
-    inviting = Server.people.invite("cy", "cy@example.com", :team)
-    expect ann.send(inviting) fails e and e.kind is :forbidden
+    tom = teammate("tom")
+    (tern, corvus) = (add_bidder(tom, "Tern"), add_bidder(tom, "Corvus"))
+    _ = person_at(corvus, "cy")
+    (tab, since) = (tom.open_tab("/bidders/{tern}"), checkpoint())
+    tab.type("Their name", "tia")
+    tab.type("Their email", "tia@example.com")
+    tab.click("Invite")
+    expect tab.texts(css(".people small")) == ["tia@example.com"]
+
+    code = mailed_code("tia", since)
+    tab.click("Change tia@example.com")
+    tab.click("Cancel the invitation")
+    expect tab.is_visible("Nobody can read this bidder's sheets until you invite them.")
+    expect anonymous().send(Server.reset.set_password(code, "a-password")) fails _
+  })
+}
+
+test "nobody changes sides, even before they've accepted" with scenarios {
+  play(() => {
+    lead = signed_in("admin")
+    (tern, corvus) = (add_bidder(lead, "Tern"), add_bidder(lead, "Corvus"))
+    lead.send(Server.people.invite_to_room(tern, "tia", "tia@example.com"))
+    lead.send(Server.people.invite_to_team("tom", "tom@example.com"))
+
+    expect lead.send(Server.people.invite_to_room(corvus, "tia", "TIA@example.com")) fails e
+      and e.message == "They've already been invited to act for another bidder."
+    expect lead.send(Server.people.invite_to_team("tia", "tia@example.com")) fails e
+      and e.message == "They act for a bidder, so they can't be on the deal team."
+    expect lead.send(Server.people.set_lead(id_of(lead, "tia"), each(true, false))) fails e
+      and e.message == "They act for a bidder, so they can't be on the deal team."
+    expect lead.send(Server.people.invite_to_room(tern, "tom", "tom@example.com")) fails e
+      and e.message == "They're on the deal team, so they can't act for a bidder."
+  })
+}
+
+test "only a lead changes the team" with scenarios {
+  play(() => {
+    (ann, _) = (teammate("ann"), teammate("bo"))
+    expect ann.send(Server.people.invite_to_team("cy", "cy@example.com")) fails e
+      and e.kind is :forbidden
     for person in ann.send(Server.people.list()) {
+      expect not person.may_change
+      expect ann.send(Server.people.set_lead(person.id, true)) fails e and e.kind is :forbidden
       expect ann.send(Server.people.set_disabled(person.id, true)) fails e and e.kind is :forbidden
     }
   })
 }
 
-test "an admin can disable another, even the first, but not themselves" with scenarios {
+test "a lead can disable another, even the first, but not themselves" with scenarios {
   play(() => {
-    ((ann, ann_id), first) = (invited("ann", :lead), signed_in("admin"))
+    (ann, first) = (teammate("ann"), signed_in("admin"))
+    ann_id = id_of(first, "ann")
+    first.send(Server.people.set_lead(ann_id, true))
     ann.send(Server.people.set_disabled(id_of(ann, "admin"), true))
     expect first.send(Server.people.list()) fails e and e.kind is :signed_out
     expect ann.send(Server.people.set_disabled(ann_id, true)) fails e and e.kind is :forbidden

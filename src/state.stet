@@ -16,11 +16,15 @@ pub data Plane { aircraft: Aircraft, minimum_days: MinimumDays }
 
 pub data Bidder { firm: Firm }
 
+// Which bidder a person acts for.
+pub data Seat { bidder_id: Text }
+
 // A `Private` row can only be read through access.stet.
 pub type State {
   pub names: store.Table<Text, UserName> = store.Table(),           // by user id
   pub planes: store.Table<Text, Plane> = store.Table(),             // by id
   pub bidders: store.Table<Text, Private<Bidder>> = store.Table(),  // by id
+  pub seats: store.Table<Text, Seat> = store.Table(),               // by user id
 }
 
 pub State is store.Tables
@@ -49,7 +53,7 @@ pub State is saved_state.Stored {
   // mutation breaks a rule that has a `proved require`.
   fn rules(before: State, after: State, edit tx: saved_state.Tx) {
     // A new table won't compile until it's listed here.
-    State { names, planes, bidders } = after
+    State { names, planes, bidders, seats } = after
     is_team = tx.role >= Role.team.rank()
 
     only_own_name = names.all_changes(before.names, (user_id, _, _) => user_id == tx.user_id)
@@ -57,7 +61,15 @@ pub State is saved_state.Stored {
 
     is_sale_unchanged = planes.all_changes(before.planes, (_, _, _) => false)
       and bidders.all_changes(before.bidders, (_, _, _) => false)
+      and seats.all_changes(before.seats, (_, _, _) => false)
     kept_team_only = tx.keeps_rule("only the team changes the sale", is_team or is_sale_unchanged)
     proved require kept_team_only
+
+    // A seat only goes with its account, as when an invitation is withdrawn.
+    stays_seated = seats.all_changes(before.seats, (user_id, old_seat, new_seat) => {
+      old_seat is none or (new_seat is none and tx.members.get(user_id) is none)
+    })
+
+    tx.guard_rule("nobody moves from one bidder to another", stays_seated)
   }
 }

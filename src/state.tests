@@ -10,7 +10,8 @@ const a320 = Aircraft {
 
 // Returns the name of the rule that stops Tom from making this edit, if one does.
 fn broken_by(make_edit: fn(edit State), role: Role = :lead) -> Text? {
-  before = State {}
+  var before = State {}
+  before.seats.insert("tia", Seat { bidder_id: "tern" })
   var after = copy before, tx = saved_state.fake_tx("tom", Moment.epoch(), role.rank())
   make_edit(edit after)
   saved_state.run_rules(before, after, edit tx)
@@ -30,4 +31,11 @@ test "only the team changes the sale" {
   expect broken_by(db => db.planes.put("new", plane), role: :bidder) == rule
   bidder = Private(seller, Bidder { firm: Firm { name: "Tern Air", short_name: "Tern" } })
   expect broken_by(db => db.bidders.put("new", bidder), role: :bidder) == rule
+  expect broken_by(db => db.seats.put("tom", Seat { bidder_id: "tern" }), role: :bidder) == rule
+}
+
+test "nobody moves from one bidder to another" {
+  expect broken_by(db => db.seats.put("new", Seat { bidder_id: "corvus" })) is none
+  expect broken_by(db => db.seats.put("tia", Seat { bidder_id: "corvus" }))
+    == "nobody moves from one bidder to another"
 }

@@ -6,10 +6,10 @@ import ./bidder_screen
 import ./bidders_screen
 import ./layout { Lobby }
 import ./account_screen
-import ./people_screen
 import ./planes_screen
 import ./reset_screens
 import ./sign_in { SignInForm }
+import ./team_screen
 
 // The page's settings, which an ordinary app leaves as they are.
 const config = site.Config {}

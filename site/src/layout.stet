@@ -39,7 +39,7 @@ pub view Shell(children: view()) in Layout {
           <NavLink href="/bidders" sections={["bidders"]}>
             <Icon name={icons.building}/>"Bidders"
           </NavLink>
-          <NavLink href="/people" sections={["people"]}><Icon name={icons.users}/>"Team"</NavLink>
+          <NavLink href="/team" sections={["team"]}><Icon name={icons.users}/>"Team"</NavLink>
         }
       </nav>
       <div class="row">

@@ -1,0 +1,79 @@
+// The people on the team or at a bidder, and the form that invites another.
+import avatar { Avatar }
+import icons { Icon }
+import widgets/menus
+import widgets/toasts
+import ../../src/account { UserName }
+import ../../src/people { Person }
+
+pub view PeopleList(people: [Person], empty: Str = "") {
+  if people.is_empty() { <p class="empty">{empty}</p> }
+  <ul class="list people">
+    for person in people { <PersonRow person={person}/> }
+  </ul>
+}
+
+view PersonRow(person: Person) {
+  <li tabindex="-1">
+    <Avatar name={person.name}/>
+    <div>{person.name}<small>{person.email}</small></div>
+    if person.role is :lead { <span class="badge primary">"Lead"</span> }
+    match person.status {
+      :invited => <span class="badge warning">"Invited"</span>
+      :disabled => <span class="badge">"Disabled"</span>
+      :active => ""
+    }
+    if person.may_change { <PersonMenu person={person}/> }
+  </li>
+}
+
+view PersonMenu(person: Person) {
+  live is_lead = person.role is :lead
+  live is_disabled = person.status is :disabled
+
+  <menus.Menu class="ghost icon" aria-label="Change {person.email}">
+    view label() { <Icon name={icons.ellipsis}/> }
+    if person.role is not :bidder {
+      <menus.MenuItem on.click={await Server.people.set_lead(person.id, not @is_lead)}>
+        if @is_lead { "Remove as lead" } else { "Make a lead" }
+      </menus.MenuItem>
+    }
+    if person.status is :invited {
+      <menus.MenuItem on.click={await Server.people.withdraw(person.id)}>
+        "Cancel the invitation"
+      </menus.MenuItem>
+    } else {
+      <menus.MenuItem on.click={await Server.people.set_disabled(person.id, not @is_disabled)}>
+        if @is_disabled { "Enable the account" } else { "Disable the account" }
+      </menus.MenuItem>
+    }
+  </menus.Menu>
+}
+
+pub data Invitee { name: UserName, email: Text }
+
+pub view InviteForm(on.invite: Invitee) {
+  <form
+    class="invite-form"
+    on.submit={
+      await on.invite(form)
+      form.reset()
+      toasts.show("The invitation is on its way.", kind: :success)
+    }
+  >
+    <div>
+      <input name="name" aria-label="Their name" placeholder="Name" required autocomplete="off"/>
+    </div>
+    <div>
+      <input
+        name="email"
+        type="email"
+        aria-label="Their email"
+        placeholder="Email"
+        required
+        autocomplete="off"
+      />
+    </div>
+    <button>"Invite"</button>
+  </form>
+}
