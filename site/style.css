@@ -24,6 +24,6 @@
 /* Forms */
 .short-form { max-width: 28rem }
 .field-pairs { display: grid; grid-template-columns: repeat(auto-fit, minmax(11rem, 1fr)); gap: 1rem }
-.invite-form { display: flex; flex-wrap: wrap; align-items: start; gap: 0.5rem }
-.invite-form > div { flex: 1 1 10rem }
-.invite-form > .form-error { flex-basis: 100% }
+.inline-form { display: flex; flex-wrap: wrap; align-items: start; gap: 0.5rem }
+.inline-form > div { flex: 1 1 10rem; min-width: 0 }
+.inline-form > .form-error { flex-basis: 100% }

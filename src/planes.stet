@@ -1,5 +1,5 @@
 // The planes that are for sale.
-import calls
+import calls { Edit }
 import unicode
 import server/backend { Staff, Tx }
 import ../share/aircraft { Aircraft, MinimumDays }
@@ -20,12 +20,24 @@ export query list(staff: Staff, db: State) -> List<ListedPlane> {
   db.planes.all().map(row => ListedPlane { id: row.key(), terms: Terms(row.value()) })
 }
 
+export query one(staff: Staff, db: State, id: Text) -> ListedPlane {
+  ListedPlane { id, terms: Terms(access.team(db, staff).plane(db, id)) }
+}
+
 export mutation add(staff: Staff, edit db: State, edit tx: Tx, terms: Terms) -> Text {
   _ = access.team(db, staff)
   id = tx.new_id()
   check_registration_is_free(db, id, terms.aircraft)
   db.planes.insert(id, Plane { aircraft: terms.aircraft, minimum_days: terms.minimum_days })
   id
+}
+
+export mutation update(staff: Staff, edit db: State, id: Text, change: Edit<Terms>) -> Terms {
+  saved = access.team(db, staff).plane(db, id)
+  terms = change.over(Terms(saved))
+  check_registration_is_free(db, id, terms.aircraft)
+  db.planes.put(id, Plane { aircraft: terms.aircraft, minimum_days: terms.minimum_days })
+  terms
 }
 
 // If one aircraft were listed twice, its rivals could be split between the two and look even.

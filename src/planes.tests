@@ -1,7 +1,18 @@
 import test_tabs { BrowserTab, css }
-import server/scenarios
+import server/scenarios { TestClient }
 import ./account { signed_in }
 import ./main { play }
+
+pub fn add_plane(team: TestClient, registration: Str, minimum_days: Int = 5) -> Text {
+  a320 = Aircraft {
+    registration,
+    model: "Airbus A320-214",
+    serial_number: "6021",
+    year_built: 2014,
+  }
+
+  team.send(Server.planes.add(Terms { aircraft: a320, minimum_days }))
+}
 
 fn add_by_form(tab: BrowserTab, registration: Str, minimum_days: Str) {
   tab.click("Add a plane")
@@ -29,5 +40,21 @@ test "a plane needs a minimum of at least a day" with scenarios, test_tabs {
     tab = signed_in("admin").open_tab("/")
     add_by_form(tab, "EI-GXA", "0")
     expect tab.is_visible("Choose from 1 to 90 days.") and tab.value("Registration") == "EI-GXA"
+  })
+}
+
+test "an edit doesn't undo a teammate's" with scenarios, test_tabs {
+  play(() => {
+    lead = signed_in("admin")
+    address = "/planes/{add_plane(lead, "EI-GXA")}"
+    (laptop, phone) = (lead.open_tab(address), lead.open_tab(address, browser: "phone"))
+    laptop.click("Edit")
+    phone.click("Edit")
+    laptop.type("Minimum days", "7")
+    phone.type("Minimum days", "6")
+    laptop.click("Save")
+    phone.click("Save")
+    expect phone.has_text(css("dialog"), "while you were editing")
+    expect lead.send(Server.planes.list())[0].terms.minimum_days == 7
   })
 }

@@ -4,6 +4,7 @@ import server/http
 import ./account
 import ./account_mail
 import ./bidders
+import ./entries
 import ./people
 import ./planes
 import ./reset
@@ -20,6 +21,7 @@ pub fn config() -> http.Config {
 pub fn add(edit router: backend.Router) {
   account.add_routes(edit router)
   bidders.add_routes(edit router)
+  entries.add_routes(edit router)
   people.add_routes(edit router)
   planes.add_routes(edit router)
   reset.add_routes(edit router)

@@ -19,12 +19,18 @@ pub data Bidder { firm: Firm }
 // Which bidder a person acts for.
 pub data Seat { bidder_id: Text }
 
+// A bidder's interest in a plane. `since` is when it last joined or withdrew.
+pub data Entry { is_withdrawn: Bool, since: Moment }
+
+pub type EntryKey = (Text, Text)  // plane and bidder
+
 // A `Private` row can only be read through access.stet.
 pub type State {
   pub names: store.Table<Text, UserName> = store.Table(),           // by user id
   pub planes: store.Table<Text, Plane> = store.Table(),             // by id
   pub bidders: store.Table<Text, Private<Bidder>> = store.Table(),  // by id
   pub seats: store.Table<Text, Seat> = store.Table(),               // by user id
+  pub entries: store.Table<EntryKey, Entry> = store.Table(),
 }
 
 pub State is store.Tables
@@ -53,7 +59,7 @@ pub State is saved_state.Stored {
   // mutation breaks a rule that has a `proved require`.
   fn rules(before: State, after: State, edit tx: saved_state.Tx) {
     // A new table won't compile until it's listed here.
-    State { names, planes, bidders, seats } = after
+    State { names, planes, bidders, seats, entries } = after
     is_team = tx.role >= Role.team.rank()
 
     only_own_name = names.all_changes(before.names, (user_id, _, _) => user_id == tx.user_id)
@@ -62,6 +68,7 @@ pub State is saved_state.Stored {
     is_sale_unchanged = planes.all_changes(before.planes, (_, _, _) => false)
       and bidders.all_changes(before.bidders, (_, _, _) => false)
       and seats.all_changes(before.seats, (_, _, _) => false)
+      and entries.all_changes(before.entries, (_, _, _) => false)
     kept_team_only = tx.keeps_rule("only the team changes the sale", is_team or is_sale_unchanged)
     proved require kept_team_only
 

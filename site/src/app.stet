@@ -6,6 +6,7 @@ import ./bidder_screen
 import ./bidders_screen
 import ./layout { Lobby }
 import ./account_screen
+import ./plane_screen
 import ./planes_screen
 import ./reset_screens
 import ./sign_in { SignInForm }

@@ -54,7 +54,7 @@ pub data Invitee { name: UserName, email: Text }
 
 pub view InviteForm(on.invite: Invitee) {
   <form
-    class="invite-form"
+    class="inline-form"
     on.submit={
       await on.invite(form)
       form.reset()

@@ -1,7 +1,8 @@
 // The dialogs in which the team describes a plane.
 import editing { Draft }
+import router
 import widgets/dialog
-import ../../src/planes { Terms }
+import ../../src/planes { ListedPlane, Terms }
 import ./layout { Field }
 
 pub view NewPlaneDialog(on.close) {
@@ -12,9 +13,9 @@ pub view NewPlaneDialog(on.close) {
       edits={edit @draft}
       key={1}
       on.submit={
-        _ = await Server.planes.add(form)
+        id = await Server.planes.add(form)
         form.reset()
-        await on.close()
+        router.push("/planes/{id}")
       }
     >
       <h2>"New plane"</h2>
@@ -22,6 +23,28 @@ pub view NewPlaneDialog(on.close) {
       <footer>
         <button type="button" on.click={on.close()}>"Cancel"</button>
         <button class="primary">"Add to the sale"</button>
+      </footer>
+    </form>
+  </dialog.Dialog>
+}
+
+pub view EditPlaneDialog(plane: ListedPlane, on.close) {
+  var draft = Draft.of(plane.terms)
+
+  <dialog.Dialog aria-label="Edit this plane" on.close={on.close()}>
+    <form
+      edits={edit @draft}
+      key={plane.id}
+      on.submit={
+        await Server.planes.update(plane.id, form)
+        await on.close()
+      }
+    >
+      <h2>"Edit this plane"</h2>
+      <TermsFields terms={edit @draft}/>
+      <footer>
+        <button type="button" on.click={on.close()}>"Cancel"</button>
+        <button class="primary">"Save"</button>
       </footer>
     </form>
   </dialog.Dialog>

@@ -15,7 +15,8 @@ view PlanesScreen() at "/" in Shell {
     for plane in @listed {
       <li>
         <div>
-          {plane.terms.aircraft.registration}<small>{plane.terms.aircraft.summary()}</small>
+          <a href="/planes/{plane.id}">{plane.terms.aircraft.registration}</a>
+          <small>{plane.terms.aircraft.summary()}</small>
         </div>
       </li>
     }

@@ -1,0 +1,62 @@
+// Which bidders are in the running for which planes.
+import calls { Seen }
+import server/backend { Staff, Tx }
+import ../share/firm { Firm }
+import ./access { Team }
+import ./state { Entry, State }
+
+// A bidder that is, or was, in the running for one plane.
+pub data Entrant {
+  plane_id: Text,
+  key bidder_id: Text,
+  firm: Firm,
+  is_withdrawn: Bool,
+  since: Moment,
+}
+
+fn entrant(db: State, team: Team, plane_id: Str, bidder_id: Str) -> Entrant {
+  entry = db.entries.get((plane_id, bidder_id))
+    else fail calls.not_found("That bidder isn't bidding on this plane.")
+  firm = team.bidder(db, bidder_id)
+  Entrant { plane_id, bidder_id, firm, is_withdrawn: entry.is_withdrawn, since: entry.since }
+}
+
+// Those who remain come first.
+export query of_plane(staff: Staff, db: State, plane_id: Text) -> List<Entrant> {
+  team = access.team(db, staff)
+  keys = db.entries.all().under(plane_id).keys()
+  keys.map(key => entrant(db, team, plane_id, key.1)).sorted_by(it => it.is_withdrawn)
+}
+
+// A bidder that's already listed is left as it is, so a screen that's behind can't reinstate one.
+export mutation add(
+  staff: Staff,
+  edit db: State,
+  edit tx: Tx,
+  plane_id: Text,
+  bidder_ids: List<Text>,
+) {
+  team = access.team(db, staff)
+  _ = team.plane(db, plane_id)
+  if bidder_ids.is_empty() { fail calls.invalid("Choose at least one bidder.") }
+  for bidder_id in bidder_ids {
+    _ = team.bidder(db, bidder_id)
+    if db.entries.has((plane_id, bidder_id)) { continue }
+    db.entries.insert((plane_id, bidder_id), Entry { is_withdrawn: false, since: tx.now })
+  }
+}
+
+export mutation set_withdrawn(
+  staff: Staff,
+  edit db: State,
+  edit tx: Tx,
+  seen: Seen<Entrant>,
+  is_withdrawn: Bool,
+) {
+  team = access.team(db, staff)
+  (plane_id, bidder_id) = (seen.value.plane_id, seen.value.bidder_id)
+  current = entrant(db, team, plane_id, bidder_id)
+  if current.is_withdrawn == is_withdrawn { return }
+  seen.check_unchanged(current)
+  db.entries.put((plane_id, bidder_id), Entry { is_withdrawn, since: tx.now })
+}
