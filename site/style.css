@@ -27,3 +27,12 @@
 .inline-form { display: flex; flex-wrap: wrap; align-items: start; gap: 0.5rem }
 .inline-form > div { flex: 1 1 10rem; min-width: 0 }
 .inline-form > .form-error { flex-basis: 100% }
+dialog.roomy { width: 42rem; max-width: calc(100vw - 2rem) }
+dialog.roomy textarea { min-height: 11rem }
+
+/* A fact sheet is set like a page from a letter, for the team and for bidders alike. */
+.paper { display: grid; gap: 1rem; align-content: start; padding: clamp(1.25rem, 4vw, 2.5rem); border: 1px solid var(--border); border-top: 3px solid var(--primary); border-radius: var(--radius); background: var(--card); overflow-wrap: anywhere }
+.paper h1, .paper .body { font-family: "Iowan Old Style", Charter, Georgia, serif }
+.paper .body { max-width: 40rem; font-size: 1.125rem; line-height: 1.65; white-space: pre-wrap }
+.paper > footer { padding-top: 1rem; border-top: 1px solid var(--border); color: var(--muted-foreground); font-size: 0.875rem }
+.eyebrow { color: var(--muted-foreground); font-size: 0.75rem; font-weight: 600; letter-spacing: 0.06em; text-transform: uppercase }

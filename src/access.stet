@@ -5,7 +5,7 @@ import server/backend { Staff }
 import server/private_rows { Private, Reader }
 import ../share/firm { Firm }
 import ./roles { Role }
-import ./state { Plane, seller, State }
+import ./state { Plane, seller, Sheet, State }
 
 pub fn is_on_team(rank: Int) -> Bool { rank >= Role.team.rank() }
 pub fn is_lead(rank: Int) -> Bool { rank >= Role.lead.rank() }
@@ -38,6 +38,14 @@ pub fn Team.bidder(self, db: State, id: Str) -> Firm {
 // By id, in the order that they were added.
 pub fn Team.bidders(self, db: State) -> Map<Text, Firm> {
   Map.of(db.bidders.all().to_list(), ((id, stored)) => (id, @open(stored).firm))
+}
+
+pub fn Team.sheet(self, db: State, plane_id: Str, id: Str) -> Sheet {
+  @open(
+    db.sheets.get((plane_id, id)) else fail calls.not_found(
+      "That sheet doesn't exist. It may have been a draft that was deleted."
+    )
+  )
 }
 
 fn Team.open<T: Copy + Owned>(self, stored: Private<T>) -> T {

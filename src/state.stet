@@ -6,6 +6,7 @@ import server/saved_state
 import server/store
 import ../share/aircraft { Aircraft, MinimumDays }
 import ../share/firm { Firm }
+import ../share/wording { Wording }
 import ./roles { Role }
 
 // A form shows the message that follows each `where`.
@@ -24,6 +25,10 @@ pub data Entry { is_withdrawn: Bool, since: Moment }
 
 pub type EntryKey = (Text, Text)  // plane and bidder
 
+pub data Sheet { wording: Wording, author_id: Text }
+
+pub type SheetKey = (Text, Text)  // plane and sheet
+
 // A `Private` row can only be read through access.stet.
 pub type State {
   pub names: store.Table<Text, UserName> = store.Table(),           // by user id
@@ -31,6 +36,7 @@ pub type State {
   pub bidders: store.Table<Text, Private<Bidder>> = store.Table(),  // by id
   pub seats: store.Table<Text, Seat> = store.Table(),               // by user id
   pub entries: store.Table<EntryKey, Entry> = store.Table(),
+  pub sheets: store.Table<SheetKey, Private<Sheet>> = store.Table(),
 }
 
 pub State is store.Tables
@@ -59,7 +65,7 @@ pub State is saved_state.Stored {
   // mutation breaks a rule that has a `proved require`.
   fn rules(before: State, after: State, edit tx: saved_state.Tx) {
     // A new table won't compile until it's listed here.
-    State { names, planes, bidders, seats, entries } = after
+    State { names, planes, bidders, seats, entries, sheets } = after
     is_team = tx.role >= Role.team.rank()
 
     only_own_name = names.all_changes(before.names, (user_id, _, _) => user_id == tx.user_id)
@@ -69,6 +75,7 @@ pub State is saved_state.Stored {
       and bidders.all_changes(before.bidders, (_, _, _) => false)
       and seats.all_changes(before.seats, (_, _, _) => false)
       and entries.all_changes(before.entries, (_, _, _) => false)
+      and sheets.all_changes(before.sheets, (_, _, _) => false)
     kept_team_only = tx.keeps_rule("only the team changes the sale", is_team or is_sale_unchanged)
     proved require kept_team_only
 

@@ -9,6 +9,7 @@ import ./account_screen
 import ./plane_screen
 import ./planes_screen
 import ./reset_screens
+import ./sheet_screen
 import ./sign_in { SignInForm }
 import ./team_screen
 

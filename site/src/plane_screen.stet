@@ -1,15 +1,20 @@
 // One plane, as the deal team sees it.
+import icons { Icon }
 import ../../src/entries
 import ../../src/planes
+import ../../src/sheets
 import ./entrants { Entrants }
 import ./layout { BackLink, Shell }
 import ./plane_forms { EditPlaneDialog }
+import ./sheet_forms { NewSheetDialog }
 
 view PlaneScreen(id: Text) at "/planes/{id}" in Shell {
   live plane = await Server.planes.one(id)
   live entrants = await Server.entries.of_plane(id)
+  live plane_sheets = await Server.sheets.of_plane(id)
   live aircraft = @plane.terms.aircraft
   var is_editing = false
+  var is_writing = false
 
   <title>{@aircraft.registration}</title>
   <BackLink href="/" label="All planes"/>
@@ -17,6 +22,18 @@ view PlaneScreen(id: Text) at "/planes/{id}" in Shell {
     <hgroup><h1>{@aircraft.registration}</h1><p>{@aircraft.summary()}</p></hgroup>
     <button class="ghost" on.click={@is_editing = true}>"Edit"</button>
   </header>
+  <section>
+    <header>
+      <h2>"Fact sheets"</h2>
+      <button on.click={@is_writing = true}><Icon name={icons.pen_line}/>"Write a sheet"</button>
+    </header>
+    for sheet in @plane_sheets {
+      <a href="/planes/{id}/sheets/{sheet.id}">{sheet.wording.title}</a>
+    }
+  </section>
+  if @is_writing {
+    <NewSheetDialog plane_id={id} on.close={@is_writing = false}/>
+  }
   <Entrants plane_id={id} entrants={@entrants}/>
   if @is_editing {
     <EditPlaneDialog plane={@plane} on.close={@is_editing = false}/>

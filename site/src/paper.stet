@@ -1,0 +1,12 @@
+// A fact sheet as it's read. The team and the bidders see the same page.
+import ../../share/wording { Wording }
+
+// The children go at the foot.
+pub view Paper(registration: Str, wording: Wording, children: view()) {
+  <article class="paper">
+    <p class="eyebrow">"{registration} · {wording.topic.label}"</p>
+    <h1>{wording.title}</h1>
+    <p class="body">{wording.body}</p>
+    <footer>children()</footer>
+  </article>
+}

@@ -1,0 +1,43 @@
+// One fact sheet, as the deal team sees it.
+import calls
+import router
+import widgets/dialog
+import ../../src/planes
+import ../../src/sheets { ListedSheet, SheetText }
+import ./layout { BackLink, Shell }
+import ./paper { Paper }
+import ./sheet_forms { EditSheetDialog }
+
+view SheetScreen(plane_id: Text, id: Text) at "/planes/{plane_id}/sheets/{id}" in Shell {
+  live plane = await Server.planes.one(plane_id)
+  live sheet = await Server.sheets.one(plane_id, id)
+  live registration = @plane.terms.aircraft.registration
+
+  <title>{@sheet.wording.title}</title>
+  <div class="row">
+    <BackLink href="/planes/{plane_id}" label={@registration}/>
+    <SheetButtons sheet={@sheet}/>
+  </div>
+  <Paper registration={@registration} wording={@sheet.wording}>"Written by {@sheet.author}."</Paper>
+}
+
+view SheetButtons(sheet: ListedSheet) {
+  live decision =
+    calls.deciding_on(SheetText { plane_id: sheet.plane_id, id: sheet.id, wording: sheet.wording })
+  var is_editing = false
+
+  fn delete() {
+    if await dialog.confirm("Delete this draft?", accept: "Delete it", is_destructive: true) {
+      await Server.sheets.delete(@decision.seen)
+      router.push("/planes/{sheet.plane_id}")
+    }
+  }
+
+  <div class="row end">
+    <button class="ghost" on.click={await delete()}>"Delete"</button>
+    <button on.click={@is_editing = true}>"Edit the draft"</button>
+  </div>
+  if @is_editing {
+    <EditSheetDialog sheet={sheet} on.close={@is_editing = false}/>
+  }
+}

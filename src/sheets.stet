@@ -1,0 +1,62 @@
+// Fact sheets, as the deal team writes and sees them.
+import calls { Edit, Seen }
+import server/backend { Staff, Tx }
+import server/private_rows { Private }
+import ../share/wording { Wording }
+import ./access { Team }
+import ./account
+import ./state { seller, Sheet, State }
+
+// A sheet as someone saw it when they chose to release or delete it.
+pub data SheetText { plane_id: Text, id: Text, wording: Wording }
+
+pub data ListedSheet { plane_id: Text, key id: Text, wording: Wording, author: Text }
+
+fn listed(db: State, team: Team, plane_id: Str, id: Str) -> ListedSheet {
+  sheet = team.sheet(db, plane_id, id)
+  ListedSheet { plane_id, id, wording: sheet.wording, author: account.name_of(db, sheet.author_id) }
+}
+
+// They're in the order that they were written.
+export query of_plane(staff: Staff, db: State, plane_id: Text) -> List<ListedSheet> {
+  team = access.team(db, staff)
+  db.sheets.all().under(plane_id).keys().map(key => listed(db, team, plane_id, key.1))
+}
+
+export query one(staff: Staff, db: State, plane_id: Text, id: Text) -> ListedSheet {
+  listed(db, access.team(db, staff), plane_id, id)
+}
+
+export mutation add(
+  staff: Staff,
+  edit db: State,
+  edit tx: Tx,
+  plane_id: Text,
+  wording: Wording,
+) -> Text {
+  team = access.team(db, staff)
+  _ = team.plane(db, plane_id)
+  id = tx.new_id()
+  db.sheets.insert((plane_id, id), Private(seller, Sheet { wording, author_id: team.user_id }))
+  id
+}
+
+export mutation rewrite(
+  staff: Staff,
+  edit db: State,
+  plane_id: Text,
+  id: Text,
+  change: Edit<Wording>,
+) -> Wording {
+  saved = access.team(db, staff).sheet(db, plane_id, id)
+  rewritten = change.over(saved.wording)
+  db.sheets.put((plane_id, id), Private(seller, Sheet { ..saved, wording: rewritten }))
+  rewritten
+}
+
+export mutation delete(staff: Staff, edit db: State, seen: Seen<SheetText>) {
+  (plane_id, id) = (seen.value.plane_id, seen.value.id)
+  saved = access.team(db, staff).sheet(db, plane_id, id)
+  seen.check_unchanged(SheetText { plane_id, id, wording: saved.wording })
+  db.sheets.remove((plane_id, id))
+}
