@@ -17,12 +17,15 @@
 /* The frame */
 .brand { display: flex; align-items: center; gap: 0.5rem; color: inherit; font-weight: 650; text-decoration: none }
 .account-link { color: inherit; text-decoration: none }
+.with-aside { display: grid; gap: 2rem; align-items: start; grid-template-columns: minmax(0, 1fr) }
+@media (min-width: 60rem) { .with-aside { grid-template-columns: minmax(0, 1fr) 22rem } }
 .reading-width { max-width: 46rem }
 .back-link { display: inline-flex; align-items: center; gap: 0.35rem; justify-self: start; color: var(--muted-foreground); text-decoration: none }
 .back-link:hover { color: var(--primary-text) }
 
 /* Forms */
 .short-form { max-width: 28rem }
+.ticks { --gap: 0.6rem }
 .field-pairs { display: grid; grid-template-columns: repeat(auto-fit, minmax(11rem, 1fr)); gap: 1rem }
 .inline-form { display: flex; flex-wrap: wrap; align-items: start; gap: 0.5rem }
 .inline-form > div { flex: 1 1 10rem; min-width: 0 }

@@ -9,7 +9,7 @@ import ./state { Plane, State }
 // What the team enters about a plane.
 pub data Terms { aircraft: Aircraft, minimum_days: MinimumDays = 5 }
 
-pub data ListedPlane { key id: Text, terms: Terms }
+pub data ListedPlane { key id: Text, terms: Terms, has_releases: Bool }
 
 fn Terms.new(plane: Plane) -> Terms {
   Terms { aircraft: plane.aircraft, minimum_days: plane.minimum_days }
@@ -17,11 +17,19 @@ fn Terms.new(plane: Plane) -> Terms {
 
 export query list(staff: Staff, db: State) -> List<ListedPlane> {
   _ = access.team(db, staff)
-  db.planes.all().map(row => ListedPlane { id: row.key(), terms: Terms(row.value()) })
+  db.planes.all().map(row => ListedPlane {
+    id: row.key(),
+    terms: Terms(row.value()),
+    has_releases: db.has_releases(row.key()),
+  })
 }
 
 export query one(staff: Staff, db: State, id: Text) -> ListedPlane {
-  ListedPlane { id, terms: Terms(access.team(db, staff).plane(db, id)) }
+  ListedPlane {
+    id,
+    terms: Terms(access.team(db, staff).plane(db, id)),
+    has_releases: db.has_releases(id),
+  }
 }
 
 export mutation add(staff: Staff, edit db: State, edit tx: Tx, terms: Terms) -> Text {
@@ -35,9 +43,24 @@ export mutation add(staff: Staff, edit db: State, edit tx: Tx, terms: Terms) -> 
 export mutation update(staff: Staff, edit db: State, id: Text, change: Edit<Terms>) -> Terms {
   saved = access.team(db, staff).plane(db, id)
   terms = change.over(Terms(saved))
+  if db.has_releases(id) { check_bidders_can_rely_on(saved, terms) }
   check_registration_is_free(db, id, terms.aircraft)
   db.planes.put(id, Plane { aircraft: terms.aircraft, minimum_days: terms.minimum_days })
   terms
+}
+
+// Otherwise an edit could change what a released sheet is about, or cut the wait short.
+fn check_bidders_can_rely_on(saved: Plane, wanted: Terms) {
+  if wanted.aircraft != saved.aircraft {
+    fail calls.invalid("Sheets about this plane have been released, so its details are fixed.")
+  }
+
+  if wanted.minimum_days < saved.minimum_days {
+    fail calls.invalid(
+      "Sheets have been released, so this can't go below {saved.minimum_days}.",
+      field: "minimum_days",
+    )
+  }
 }
 
 // If one aircraft were listed twice, its rivals could be split between the two and look even.

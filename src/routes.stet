@@ -7,6 +7,7 @@ import ./bidders
 import ./entries
 import ./people
 import ./planes
+import ./releases
 import ./reset
 import ./sheets
 import ./state { database }
@@ -25,6 +26,7 @@ pub fn add(edit router: backend.Router) {
   entries.add_routes(edit router)
   people.add_routes(edit router)
   planes.add_routes(edit router)
+  releases.add_routes(edit router)
   reset.add_routes(edit router)
   sheets.add_routes(edit router)
   backend.add_sign_out(edit router, database)

@@ -10,11 +10,30 @@ import ./state { seller, Sheet, State }
 // A sheet as someone saw it when they chose to release or delete it.
 pub data SheetText { plane_id: Text, id: Text, wording: Wording }
 
-pub data ListedSheet { plane_id: Text, key id: Text, wording: Wording, author: Text }
+// A bidder that has been given a sheet.
+pub data Holder { bidder_id: Text, released_at: Moment }
+
+// It's a draft if it has no holders.
+pub data ListedSheet {
+  plane_id: Text,
+  key id: Text,
+  wording: Wording,
+  author: Text,
+  holders: List<Holder>,
+}
 
 fn listed(db: State, team: Team, plane_id: Str, id: Str) -> ListedSheet {
   sheet = team.sheet(db, plane_id, id)
-  ListedSheet { plane_id, id, wording: sheet.wording, author: account.name_of(db, sheet.author_id) }
+  holders = db.releases.all()
+    .under((plane_id, id))
+    .map(row => Holder { bidder_id: row.key().2, released_at: row.value().at })
+  ListedSheet {
+    plane_id,
+    id,
+    wording: sheet.wording,
+    author: account.name_of(db, sheet.author_id),
+    holders,
+  }
 }
 
 // They're in the order that they were written.
@@ -49,6 +68,7 @@ export mutation rewrite(
   change: Edit<Wording>,
 ) -> Wording {
   saved = access.team(db, staff).sheet(db, plane_id, id)
+  check_is_draft(db, plane_id, id)
   rewritten = change.over(saved.wording)
   db.sheets.put((plane_id, id), Private(seller, Sheet { ..saved, wording: rewritten }))
   rewritten
@@ -57,6 +77,13 @@ export mutation rewrite(
 export mutation delete(staff: Staff, edit db: State, seen: Seen<SheetText>) {
   (plane_id, id) = (seen.value.plane_id, seen.value.id)
   saved = access.team(db, staff).sheet(db, plane_id, id)
+  check_is_draft(db, plane_id, id)
   seen.check_unchanged(SheetText { plane_id, id, wording: saved.wording })
   db.sheets.remove((plane_id, id))
+}
+
+fn check_is_draft(db: State, plane_id: Str, id: Str) {
+  if db.is_released(plane_id, id) {
+    fail calls.invalid("This sheet has been released, so it can't be changed or deleted.")
+  }
 }

@@ -31,8 +31,12 @@ test "the team writes a draft, rewrites it and deletes it" with scenarios, test_
     expect tab.is_visible("Enter the facts, in up to 4,000 characters.")
     tab.type("Facts", "It's $210,000 a month.")
     tab.click("Save as a draft")
-    expect tab.texts(css(".paper > *"))
-      == ["EI-GXA · Lease", "Rent", "It's $210,000 a month.", "Written by Deal lead."]
+    expect tab.texts(css(".paper > *")) == [
+      "EI-GXA · Lease",
+      "Rent",
+      "It's $210,000 a month.",
+      "Written by Deal lead. This is a draft, which no bidder can see.",
+    ]
 
     tab.click("Edit the draft")
     tab.type("Facts", "It's $215,000 a month.")

@@ -8,6 +8,7 @@ import ../share/aircraft { Aircraft, MinimumDays }
 import ../share/firm { Firm }
 import ../share/wording { Wording }
 import ./roles { Role }
+import ./rules
 
 // A form shows the message that follows each `where`.
 pub type UserName = Text
@@ -29,6 +30,18 @@ pub data Sheet { wording: Wording, author_id: Text }
 
 pub type SheetKey = (Text, Text)  // plane and sheet
 
+// `number` counts one bidder's releases from 1. Bidders are shown it in place of any id, since the
+// gaps between ids would tell them how much their rivals have been sent.
+pub data Release { at: Moment, by_id: Text, number: Int }
+
+pub type ReleaseKey = (Text, Text, Text)  // plane, sheet and bidder
+
+pub data ReleaseIndexes { bidder: store.Index<Text> }
+
+pub ReleaseIndexes is store.Indexes<ReleaseKey, Release> {
+  fn add_keys(edit self, key: ReleaseKey, _release: Release) { @bidder.add(key.2) }
+}
+
 // A `Private` row can only be read through access.stet.
 pub type State {
   pub names: store.Table<Text, UserName> = store.Table(),           // by user id
@@ -37,6 +50,7 @@ pub type State {
   pub seats: store.Table<Text, Seat> = store.Table(),               // by user id
   pub entries: store.Table<EntryKey, Entry> = store.Table(),
   pub sheets: store.Table<SheetKey, Private<Sheet>> = store.Table(),
+  pub releases: store.Table<ReleaseKey, Release, store.InMemory, ReleaseIndexes> = store.Table(),
 }
 
 pub State is store.Tables
@@ -64,26 +78,51 @@ pub State is saved_state.Stored {
   // This runs after every change. If a rule is broken, nothing is saved. `stet prove` shows that no
   // mutation breaks a rule that has a `proved require`.
   fn rules(before: State, after: State, edit tx: saved_state.Tx) {
-    // A new table won't compile until it's listed here.
-    State { names, planes, bidders, seats, entries, sheets } = after
     is_team = tx.role >= Role.team.rank()
+    tx.guard_rule(
+      "only the team can set someone else's name",
+      is_team or rules.only_own_name_changes(before, after, tx),
+    )
+    tx.guard_rule("nobody moves from one bidder to another", rules.seats_stay(before, after, tx))
 
-    only_own_name = names.all_changes(before.names, (user_id, _, _) => user_id == tx.user_id)
-    tx.guard_rule("only the team can set someone else's name", is_team or only_own_name)
+    team_only = tx.keeps_rule(
+      "only the team changes the sale",
+      is_team or rules.sale_is_unchanged(before, after),
+    )
+    proved require team_only
 
-    is_sale_unchanged = planes.all_changes(before.planes, (_, _, _) => false)
-      and bidders.all_changes(before.bidders, (_, _, _) => false)
-      and seats.all_changes(before.seats, (_, _, _) => false)
-      and entries.all_changes(before.entries, (_, _, _) => false)
-      and sheets.all_changes(before.sheets, (_, _, _) => false)
-    kept_team_only = tx.keeps_rule("only the team changes the sale", is_team or is_sale_unchanged)
-    proved require kept_team_only
+    sheets_stay = tx.keeps_rule(
+      "a released sheet is never rewritten",
+      rules.released_sheets_stay(before, after),
+    )
+    proved require sheets_stay
 
-    // A seat only goes with its account, as when an invitation is withdrawn.
-    stays_seated = seats.all_changes(before.seats, (user_id, old_seat, new_seat) => {
-      old_seat is none or (new_seat is none and tx.members.get(user_id) is none)
-    })
+    releases_stay =
+      tx.keeps_rule("a release is never taken back", rules.releases_stay(before, after))
+    proved require releases_stay
 
-    tx.guard_rule("nobody moves from one bidder to another", stays_seated)
+    releases_are_true = tx.keeps_rule(
+      "a release is dated and signed truly, and goes to a remaining bidder",
+      rules.new_releases_are_true(before, after, tx),
+    )
+    proved require releases_are_true
+
+    terms_stay = tx.keeps_rule(
+      "after a release, a plane stays the same and its minimum isn't shortened",
+      rules.terms_stay(before, after),
+    )
+    proved require terms_stay
   }
 }
+
+// ## Questions about the sale
+
+pub fn State.is_bidding(self, plane_id: Str, bidder_id: Str) -> Bool {
+  @entries.get((plane_id, bidder_id)) is some(entry) and not entry.is_withdrawn
+}
+
+pub fn State.is_released(self, plane_id: Str, sheet_id: Str) -> Bool {
+  @releases.count_under((plane_id, sheet_id)) > 0
+}
+
+pub fn State.has_releases(self, plane_id: Str) -> Bool { @releases.count_under(plane_id) > 0 }

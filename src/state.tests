@@ -8,11 +8,37 @@ const a320 = Aircraft {
   year_built: 2014,
 }
 
+const released_at = Moment.from_seconds(1_000_000)
+
+fn sheet_titled(title: Str) -> Private<Sheet> {
+  Private(seller, Sheet { wording: Wording { title, body: "As inspected." }, author_id: "tom" })
+}
+
+// Tern and Corvus are bidding on the A320, and Halcyon has withdrawn. Only Tern has the sheet about
+// its engines, and the one about its lease is a draft.
+fn sample_state() -> State {
+  var db = State {}
+  db.planes.insert("a320", Plane { aircraft: a320, minimum_days: 5 })
+  db.seats.insert("tia", Seat { bidder_id: "tern" })
+  for id in ["tern", "corvus", "halcyon"] {
+    db.entries.insert(("a320", id), Entry { is_withdrawn: id == "halcyon", since: released_at })
+  }
+
+  for id in ["engines", "lease"] { db.sheets.insert(("a320", id), sheet_titled(id)) }
+  db.releases.insert(("a320", "engines", "tern"), by_tom)
+  db
+}
+
+const by_tom = Release { at: released_at, by_id: "tom", number: 1 }
+
 // Returns the name of the rule that stops Tom from making this edit, if one does.
-fn broken_by(make_edit: fn(edit State), role: Role = :lead) -> Text? {
-  var before = State {}
-  before.seats.insert("tia", Seat { bidder_id: "tern" })
-  var after = copy before, tx = saved_state.fake_tx("tom", Moment.epoch(), role.rank())
+fn broken_by(
+  make_edit: fn(edit State),
+  role: Role = :lead,
+  before: State = sample_state(),
+  now: Moment = released_at,
+) -> Text? {
+  var after = copy before, tx = saved_state.fake_tx("tom", now, role.rank())
   make_edit(edit after)
   saved_state.run_rules(before, after, edit tx)
   tx.broken_rule.map(rule => "{rule.text()}")
@@ -32,10 +58,47 @@ test "only the team changes the sale" {
   bidder = Private(seller, Bidder { firm: Firm { name: "Tern Air", short_name: "Tern" } })
   expect broken_by(db => db.bidders.put("new", bidder), role: :bidder) == rule
   expect broken_by(db => db.seats.put("tom", Seat { bidder_id: "tern" }), role: :bidder) == rule
+  expect broken_by(db => db.entries.remove(("a320", "corvus")), role: :bidder) == rule
+  expect broken_by(db => db.sheets.remove(("a320", "lease")), role: :bidder) == rule
+  expect broken_by(db => db.releases.put(("a320", "lease", "tern"), by_tom), role: :bidder) == rule
 }
 
 test "nobody moves from one bidder to another" {
   expect broken_by(db => db.seats.put("new", Seat { bidder_id: "corvus" })) is none
   expect broken_by(db => db.seats.put("tia", Seat { bidder_id: "corvus" }))
     == "nobody moves from one bidder to another"
+}
+
+test "a released sheet is never rewritten" {
+  rule = "a released sheet is never rewritten"
+  expect broken_by(db => db.sheets.put(("a320", "lease"), sheet_titled("New"))) is none
+  expect broken_by(db => db.sheets.put(("a320", "engines"), sheet_titled("New"))) == rule
+  expect broken_by(db => db.sheets.remove(("a320", "engines"))) == rule
+}
+
+test "a release is never taken back" {
+  rule = "a release is never taken back"
+  key: ReleaseKey = ("a320", "engines", "tern")
+  expect broken_by(db => db.releases.remove(key)) == rule
+  expect broken_by(db => db.releases.put(key, Release { ..by_tom, number: 2 })) == rule
+}
+
+test "a release is dated and signed truly, and goes to a remaining bidder" {
+  rule = "a release is dated and signed truly, and goes to a remaining bidder"
+  expect broken_by(db => db.releases.put(("a320", "lease", "corvus"), by_tom)) is none
+  expect broken_by(db => db.releases.put(("a320", "unwritten", "corvus"), by_tom)) == rule
+
+  outsider = each("halcyon", "stranger")
+  expect broken_by(db => db.releases.put(("a320", "lease", outsider), by_tom)) == rule
+
+  forged = each(Release { ..by_tom, at: released_at - 1s }, Release { ..by_tom, by_id: "ann" })
+  expect broken_by(db => db.releases.put(("a320", "lease", "corvus"), forged)) == rule
+}
+
+test "after a release, a plane stays the same and its minimum isn't shortened" {
+  rule = "after a release, a plane stays the same and its minimum isn't shortened"
+  expect broken_by(db => _ = db.planes.update("a320", it => it.minimum_days = 6)) is none
+  expect broken_by(db => _ = db.planes.update("a320", it => it.minimum_days = 4)) == rule
+  expect broken_by(db => _ = db.planes.update("a320", it => it.aircraft.model = "A321")) == rule
+  expect broken_by(db => db.planes.remove("a320")) == rule
 }

@@ -41,7 +41,7 @@ pub view EditPlaneDialog(plane: ListedPlane, on.close) {
       }
     >
       <h2>"Edit this plane"</h2>
-      <TermsFields terms={edit @draft}/>
+      <TermsFields terms={edit @draft} is_fixed={plane.has_releases}/>
       <footer>
         <button type="button" on.click={on.close()}>"Cancel"</button>
         <button class="primary">"Save"</button>
@@ -50,13 +50,30 @@ pub view EditPlaneDialog(plane: ListedPlane, on.close) {
   </dialog.Dialog>
 }
 
-view TermsFields(edit terms: Draft<Terms>) {
+view TermsFields(edit terms: Draft<Terms>, is_fixed: Bool = false) {
   <div class="field-pairs">
-    <Field label="Registration" value={edit @terms.aircraft.registration} placeholder="EI-GXA"/>
-    <Field label="Model" value={edit @terms.aircraft.model} placeholder="Airbus A320-214"/>
-    <Field label="Serial number" value={edit @terms.aircraft.serial_number}/>
-    <Field label="Year built" inputmode="numeric" value={edit @terms.aircraft.year_built}/>
+    <Field
+      label="Registration"
+      value={edit @terms.aircraft.registration}
+      placeholder="EI-GXA"
+      readonly={is_fixed}
+    />
+    <Field
+      label="Model"
+      value={edit @terms.aircraft.model}
+      placeholder="Airbus A320-214"
+      readonly={is_fixed}
+    />
+    <Field label="Serial number" value={edit @terms.aircraft.serial_number} readonly={is_fixed}/>
+    <Field
+      label="Year built"
+      inputmode="numeric"
+      value={edit @terms.aircraft.year_built}
+      readonly={is_fixed}
+    />
   </div>
   <Field label="Minimum days" inputmode="numeric" value={edit @terms.minimum_days}/>
-  <p class="muted">"Bidding can close once every bidder has had the same sheets for this long."</p>
+  <p class="muted">
+    "Bidding can close once every bidder has had the same sheets for this long. After the first release, the minimum can only go up and the other details are fixed."
+  </p>
 }

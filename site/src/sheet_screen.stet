@@ -2,26 +2,40 @@
 import calls
 import router
 import widgets/dialog
+import ../../src/entries
 import ../../src/planes
 import ../../src/sheets { ListedSheet, SheetText }
 import ./layout { BackLink, Shell }
 import ./paper { Paper }
+import ./release_panel { ReleasePanel }
 import ./sheet_forms { EditSheetDialog }
 
 view SheetScreen(plane_id: Text, id: Text) at "/planes/{plane_id}/sheets/{id}" in Shell {
   live plane = await Server.planes.one(plane_id)
   live sheet = await Server.sheets.one(plane_id, id)
+  live entrants = await Server.entries.of_plane(plane_id)
+  live is_draft = @sheet.holders.is_empty()
   live registration = @plane.terms.aircraft.registration
 
   <title>{@sheet.wording.title}</title>
   <div class="row">
     <BackLink href="/planes/{plane_id}" label={@registration}/>
-    <SheetButtons sheet={@sheet}/>
+    if @is_draft { <DraftButtons sheet={@sheet}/> }
   </div>
-  <Paper registration={@registration} wording={@sheet.wording}>"Written by {@sheet.author}."</Paper>
+  <div class="with-aside">
+    <Paper registration={@registration} wording={@sheet.wording}>
+      "Written by {@sheet.author}. "
+      if @is_draft {
+        "This is a draft, which no bidder can see."
+      } else {
+        "It has been released, so it can't be changed."
+      }
+    </Paper>
+    <ReleasePanel plane={@plane} sheet={@sheet} entrants={@entrants}/>
+  </div>
 }
 
-view SheetButtons(sheet: ListedSheet) {
+view DraftButtons(sheet: ListedSheet) {
   live decision =
     calls.deciding_on(SheetText { plane_id: sheet.plane_id, id: sheet.id, wording: sheet.wording })
   var is_editing = false

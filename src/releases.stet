@@ -1,0 +1,53 @@
+// Releasing sheets to bidders.
+import calls { Seen }
+import server/backend { Staff, Tx }
+import ./access { Team }
+import ./footing { Gap }
+import ./sheets { SheetText }
+import ./state { Release, ReleaseKey, State }
+
+// `seen` is the wording that the person read, so nobody releases a teammate's edit unread.
+export mutation release(
+  staff: Staff,
+  edit db: State,
+  edit tx: Tx,
+  seen: Seen<SheetText>,
+  bidder_ids: List<Text>,
+) {
+  team = access.team(db, staff)
+  (plane_id, id) = (seen.value.plane_id, seen.value.id)
+  seen.check_unchanged(SheetText { plane_id, id, wording: team.sheet(db, plane_id, id).wording })
+  if bidder_ids.is_empty() { fail calls.invalid("Choose at least one bidder.") }
+  give(edit db, tx, team, plane_id, bidder_ids.map(bidder_id => Gap { sheet_id: id, bidder_id }))
+}
+
+// A bidder that already has a sheet keeps its date, so a second release doesn't restart the wait.
+fn give(edit db: State, tx: Tx, team: Team, plane_id: Str, wanted: [Gap]) {
+  for gap in wanted {
+    invariant only_adds_true_releases(old db, db, tx, plane_id)
+
+    key: ReleaseKey = (plane_id, gap.sheet_id, gap.bidder_id)
+    if db.releases.get(key) is not none { continue }
+    if not db.sheets.has((plane_id, gap.sheet_id)) { fail calls.not_found() }
+    if not db.is_bidding(plane_id, gap.bidder_id) {
+      name = team.bidder(db, gap.bidder_id).name
+      fail calls.invalid("{name} isn't bidding on this plane, so nothing was released.")
+    }
+
+    number = db.releases.count_by(it => it.bidder, gap.bidder_id) + 1
+    db.releases.put(key, Release { at: tx.now, by_id: tx.user_id, number })
+  }
+}
+
+spec fn only_adds_true_releases(before: State, after: State, tx: Tx, plane_id: Str) -> Bool {
+  every key: ReleaseKey {
+    after.releases.row(key) == before.releases.row(key)
+      or (before.releases.row(key) is none
+        and after.releases.row(key) is some(added)
+        and added.at == tx.now
+        and added.by_id == tx.user_id
+        and key.0 == plane_id
+        and before.sheets.row((key.0, key.1)) is not none
+        and before.is_bidding(key.0, key.2))
+  }
+}

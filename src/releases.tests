@@ -1,0 +1,109 @@
+import calls { Edit }
+import tasks
+import test_tabs { css }
+import server/scenarios { kill, start, wait }
+import ./bidders { add_bidder }
+import ./entries { set_withdrawn_now }
+import ./main { play }
+import ./people { teammate }
+import ./planes { Terms }
+import ./sale { address_of, Sale }
+import ./sheets { Holder, retitle }
+import ../share/wording { Wording }
+
+fn holders(deal: Sale, sheet: SheetText) -> List<Holder> {
+  deal.lead.send(Server.sheets.one(sheet.plane_id, sheet.id)).holders
+}
+
+test "a sheet goes to those who are ticked, after a warning about the rest"
+    with scenarios, test_tabs {
+  play(() => {
+    deal = Sale()
+    tab = deal.lead.open_tab(address_of(deal.engines))
+    expect tab.is_visible("Release to 3 bidders") and tab.count(css(".alert")) == 0
+    tab.click("Corvus Aviation")
+    expect tab.has_text(css(".alert"), "This leaves Corvus behind")
+    tab.click("Release to 2 bidders")
+    expect tab.is_visible("Release it to Tern and Halcyon?")
+    tab.click("Release it")
+    expect tab.texts(css(".holders li div"))
+      == ["Tern Aviation Mar 1, 9:00 AM", "Halcyon Aviation Mar 1, 9:00 AM"]
+    expect tab.texts(css(".ticks label")) == ["Corvus Aviation"]
+      and tab.is_visible("Release to 1 bidder")
+    expect not tab.is_visible("Edit the draft") and not tab.is_visible("Delete")
+  })
+}
+
+test "a released sheet can't be rewritten or deleted, even once its only holder has withdrawn"
+    with scenarios {
+  play(() => {
+    deal = Sale()
+    deal.release(deal.engines, [deal.tern])
+    set_withdrawn_now(deal.lead, deal.plane, deal.tern, each(false, true))
+    reason = "This sheet has been released, so it can't be changed or deleted."
+    expect retitle(deal.lead, deal.engines, "New engines") fails e and e.message == reason
+    expect deal.lead.send(Server.sheets.delete(Seen.of(deal.engines))) fails e
+      and e.message == reason
+    retitle(deal.lead, deal.lease, "Rent")
+  })
+}
+
+test "if one person edits a draft as another releases it, only one of them succeeds"
+    with scenarios {
+  play(() => {
+    simulate(only: [], () => {
+      (deal, tom) = (Sale(), teammate("tom"))
+      change = Edit.of(deal.engines.wording, Wording { title: "Unchecked", body: "A guess." })
+      replies = tasks.map_index(2, i => if i == 0 {
+        tom.post_call(Server.sheets.rewrite(deal.plane, deal.engines.id, change))
+      } else {
+        deal.lead.post_call(Server.releases.release(Seen.of(deal.engines), [deal.tern]))
+      })
+
+      expect replies.count(reply => reply.status() < 300) == 1
+      sheet = tom.send(Server.sheets.one(deal.plane, deal.engines.id))
+      expect (sheet.wording.title == "Unchecked") == sheet.holders.is_empty()
+    })
+  })
+}
+
+test "if one recipient isn't a remaining bidder, nobody gets the sheet" with scenarios {
+  play(() => {
+    deal = Sale()
+    set_withdrawn_now(deal.lead, deal.plane, deal.corvus, true)
+    outsider = each(copy deal.corvus, add_bidder(deal.lead, "Osprey"))
+    expect deal.release(deal.engines, [deal.tern, outsider]) fails e
+      and e.message.ends_with("isn't bidding on this plane, so nothing was released.")
+    expect holders(deal, deal.engines).is_empty()
+  })
+}
+
+test "releasing a sheet again keeps its date, through a restart" with scenarios {
+  play(() => {
+    deal = Sale()
+    deal.release(deal.engines, [deal.tern, deal.tern])
+    first = holders(deal, deal.engines)
+    kill()
+    start([])
+    wait(1h)
+    deal.release(deal.engines, [deal.tern])
+    expect first.size == 1 and holders(deal, deal.engines) == first
+  })
+}
+
+test "after the first release, only a longer minimum can be saved" with scenarios {
+  play(() => {
+    deal = Sale()
+    was = deal.lead.send(Server.planes.one(deal.plane)).terms
+    deal.release(deal.engines, [deal.tern])
+    (shorter, longer) = (Terms { ..was, minimum_days: 4 }, Terms { ..was, minimum_days: 6 })
+    var swapped = copy was
+    swapped.aircraft.serial_number = "7000"
+
+    expect deal.lead.send(Server.planes.update(deal.plane, Edit.of(was, shorter))) fails e
+      and e.message == "Sheets have been released, so this can't go below 5."
+    expect deal.lead.send(Server.planes.update(deal.plane, Edit.of(was, swapped))) fails e
+      and e.message.ends_with("so its details are fixed.")
+    expect deal.lead.send(Server.planes.update(deal.plane, Edit.of(was, longer))) == longer
+  })
+}

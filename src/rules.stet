@@ -1,0 +1,57 @@
+// The rules that every change has to pass. `State.rules` calls each of these with the data as it
+// was before the change and as it would be after it.
+import server/saved_state { Tx }
+import ./state { State }
+
+pub fn sale_is_unchanged(before: State, after: State) -> Bool {
+  // A new table won't compile until it's listed here.
+  State { names: _, planes, bidders, seats, entries, sheets, releases } = after
+
+  planes.all_changes(before.planes, (_, _, _) => false)
+    and bidders.all_changes(before.bidders, (_, _, _) => false)
+    and seats.all_changes(before.seats, (_, _, _) => false)
+    and entries.all_changes(before.entries, (_, _, _) => false)
+    and sheets.all_changes(before.sheets, (_, _, _) => false)
+    and releases.all_changes(before.releases, (_, _, _) => false)
+}
+
+pub fn only_own_name_changes(before: State, after: State, tx: Tx) -> Bool {
+  after.names.all_changes(before.names, (user_id, _, _) => user_id == tx.user_id)
+}
+
+// A seat only goes with its account, as when an invitation is withdrawn.
+pub fn seats_stay(before: State, after: State, tx: Tx) -> Bool {
+  after.seats.all_changes(before.seats, (user_id, old_seat, new_seat) => {
+    old_seat is none or (new_seat is none and tx.members.get(user_id) is none)
+  })
+}
+
+pub fn released_sheets_stay(before: State, after: State) -> Bool {
+  after.sheets.all_changes(before.sheets, ((plane_id, id), old_sheet, _) => {
+    old_sheet is none or not before.is_released(plane_id, id)
+  })
+}
+
+pub fn releases_stay(before: State, after: State) -> Bool {
+  after.releases.all_old_rows(before.releases, _ => false)
+}
+
+pub fn new_releases_are_true(before: State, after: State, tx: Tx) -> Bool {
+  after.releases.all_changes(before.releases, ((plane_id, sheet_id, bidder_id), _, new_release) => {
+    release = new_release else return true
+    release.at == tx.now
+      and release.by_id == tx.user_id
+      and after.sheets.has((plane_id, sheet_id))
+      and after.is_bidding(plane_id, bidder_id)
+  })
+}
+
+pub fn terms_stay(before: State, after: State) -> Bool {
+  after.planes.all_changes(before.planes, (id, old_plane, new_plane) => {
+    was = old_plane else return true
+    not before.has_releases(id)
+      or (new_plane is some(now)
+        and now.aircraft == was.aircraft
+        and now.minimum_days >= was.minimum_days)
+  })
+}

@@ -1,0 +1,38 @@
+// The sale that most scenes start from.
+import calls { Seen }
+import server/scenarios { TestClient }
+import ./account { signed_in }
+import ./bidders { add_bidder }
+import ./entries
+import ./planes { add_plane }
+import ./releases
+import ./sheets { add_sheet, SheetText }
+
+// Three firms are bidding on EI-GXA, whose minimum is five days. Both of its sheets are drafts.
+pub data Sale {
+  lead: TestClient,
+  plane: Text,
+  tern: Text,
+  corvus: Text,
+  halcyon: Text,
+  engines: SheetText,
+  lease: SheetText,
+}
+
+pub fn Sale.new() -> Sale {
+  lead = signed_in("admin")
+  plane = add_plane(lead, "EI-GXA")
+  (tern, corvus, halcyon) =
+    (add_bidder(lead, "Tern"), add_bidder(lead, "Corvus"), add_bidder(lead, "Halcyon"))
+  lead.send(Server.entries.add(plane, [tern, corvus, halcyon]))
+  (engines, lease) = (add_sheet(lead, plane, "Engines"), add_sheet(lead, plane, "Lease"))
+  Sale { lead, plane, tern, corvus, halcyon, engines, lease }
+}
+
+pub fn Sale.everyone(self) -> List<Text> { [@tern, @corvus, @halcyon] }
+
+pub fn Sale.release(self, sheet: SheetText, bidder_ids: List<Text>) {
+  @lead.send(Server.releases.release(Seen.of(sheet), bidder_ids))
+}
+
+pub fn address_of(sheet: SheetText) -> Text { "/planes/{sheet.plane_id}/sheets/{sheet.id}" }
