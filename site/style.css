@@ -39,3 +39,19 @@ dialog.roomy textarea { min-height: 11rem }
 .paper .body { max-width: 40rem; font-size: 1.125rem; line-height: 1.65; white-space: pre-wrap }
 .paper > footer { padding-top: 1rem; border-top: 1px solid var(--border); color: var(--muted-foreground); font-size: 0.875rem }
 .eyebrow { color: var(--muted-foreground); font-size: 0.75rem; font-weight: 600; letter-spacing: 0.06em; text-transform: uppercase }
+
+/* Each stage has one color, wherever it's drawn. */
+[class*="stage-"] { --stage: var(--muted-foreground) }
+.stage-uneven { --stage: light-dark(#b45309, #fbbf24) }
+.stage-waiting { --stage: var(--primary-text) }
+.stage-ready { --stage: light-dark(#15803d, #4ade80) }
+
+.verdict { display: flex; flex-wrap: wrap; align-items: center; gap: 1rem 1.25rem; padding: 1.25rem 1.5rem; border: 1px solid color-mix(in srgb, var(--stage) 30%, transparent); border-radius: var(--radius); background: color-mix(in srgb, var(--stage) 7%, var(--background)) }
+.verdict > svg { width: 1.75rem; height: 1.75rem; color: var(--stage) }
+.verdict > hgroup { flex: 1 1 15rem }
+.verdict > dl { display: block; margin: 0 }
+.verdict dt { color: var(--muted-foreground); font-size: 0.8125rem }
+.verdict dd { margin: 0; font-size: 1.375rem; font-weight: 650; font-variant-numeric: tabular-nums }
+
+.shortfalls > li { flex-wrap: wrap }
+.owed { --gap: 0.35rem; color: var(--muted-foreground) }

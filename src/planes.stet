@@ -1,35 +1,37 @@
 // The planes that are for sale.
 import calls { Edit }
 import unicode
-import server/backend { Staff, Tx }
+import server/backend { Now, Staff, Tx }
 import ../share/aircraft { Aircraft, MinimumDays }
-import ./access
+import ./access { Team }
+import ./outlook { Outlook }
 import ./state { Plane, State }
 
 // What the team enters about a plane.
 pub data Terms { aircraft: Aircraft, minimum_days: MinimumDays = 5 }
 
-pub data ListedPlane { key id: Text, terms: Terms, has_releases: Bool }
+pub data ListedPlane { key id: Text, terms: Terms, has_releases: Bool, outlook: Outlook }
 
 fn Terms.new(plane: Plane) -> Terms {
   Terms { aircraft: plane.aircraft, minimum_days: plane.minimum_days }
 }
 
-export query list(staff: Staff, db: State) -> List<ListedPlane> {
-  _ = access.team(db, staff)
-  db.planes.all().map(row => ListedPlane {
-    id: row.key(),
-    terms: Terms(row.value()),
-    has_releases: db.has_releases(row.key()),
-  })
-}
-
-export query one(staff: Staff, db: State, id: Text) -> ListedPlane {
+fn listed(db: State, team: Team, id: Str, now: Moment) -> ListedPlane {
   ListedPlane {
     id,
-    terms: Terms(access.team(db, staff).plane(db, id)),
+    terms: Terms(team.plane(db, id)),
     has_releases: db.has_releases(id),
+    outlook: outlook.of_plane(db, team, id, now),
   }
+}
+
+export query list(staff: Staff, db: State, now: Now) -> List<ListedPlane> {
+  team = access.team(db, staff)
+  db.planes.all().keys().map(id => listed(db, team, id, now))
+}
+
+export query one(staff: Staff, db: State, now: Now, id: Text) -> ListedPlane {
+  listed(db, access.team(db, staff), id, now)
 }
 
 export mutation add(staff: Staff, edit db: State, edit tx: Tx, terms: Terms) -> Text {

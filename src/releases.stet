@@ -3,6 +3,7 @@ import calls { Seen }
 import server/backend { Staff, Tx }
 import ./access { Team }
 import ./footing { Gap }
+import ./outlook { Remedy }
 import ./sheets { SheetText }
 import ./state { Release, ReleaseKey, State }
 
@@ -19,6 +20,18 @@ export mutation release(
   seen.check_unchanged(SheetText { plane_id, id, wording: team.sheet(db, plane_id, id).wording })
   if bidder_ids.is_empty() { fail calls.invalid("Choose at least one bidder.") }
   give(edit db, tx, team, plane_id, bidder_ids.map(bidder_id => Gap { sheet_id: id, bidder_id }))
+}
+
+// This makes the releases that the person saw listed, or none if the list has changed.
+export mutation even_out(staff: Staff, edit db: State, edit tx: Tx, seen: Seen<Remedy>) {
+  team = access.team(db, staff)
+  plane_id = seen.value.plane_id
+  gaps = db.contest(plane_id, team.plane(db, plane_id)).gaps()
+  seen.check_unchanged(
+    Remedy { plane_id, gaps },
+    message: "The releases that are needed have changed, so none were made. Check the new list.",
+  )
+  give(edit db, tx, team, plane_id, gaps)
 }
 
 // A bidder that already has a sheet keeps its date, so a second release doesn't restart the wait.

@@ -4,6 +4,7 @@ import server/scenarios { TestClient }
 import ./account { signed_in }
 import ./bidders { add_bidder }
 import ./entries
+import ./outlook { Outlook }
 import ./planes { add_plane }
 import ./releases
 import ./sheets { add_sheet, SheetText }
@@ -34,5 +35,7 @@ pub fn Sale.everyone(self) -> List<Text> { [@tern, @corvus, @halcyon] }
 pub fn Sale.release(self, sheet: SheetText, bidder_ids: List<Text>) {
   @lead.send(Server.releases.release(Seen.of(sheet), bidder_ids))
 }
+
+pub fn Sale.outlook(self) -> Outlook { @lead.send(Server.planes.one(@plane)).outlook }
 
 pub fn address_of(sheet: SheetText) -> Text { "/planes/{sheet.plane_id}/sheets/{sheet.id}" }

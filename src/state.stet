@@ -7,6 +7,7 @@ import server/store
 import ../share/aircraft { Aircraft, MinimumDays }
 import ../share/firm { Firm }
 import ../share/wording { Wording }
+import ./footing { Contest, Holding }
 import ./roles { Role }
 import ./rules
 
@@ -126,3 +127,18 @@ pub fn State.is_released(self, plane_id: Str, sheet_id: Str) -> Bool {
 }
 
 pub fn State.has_releases(self, plane_id: Str) -> Bool { @releases.count_under(plane_id) > 0 }
+
+// Gathers what footing.stet needs to know about a plane.
+pub fn State.contest(self, plane_id: Str, plane: Plane) -> Contest {
+  entered = @entries.all().under(plane_id).to_list()
+  released = @releases.all().under(plane_id).to_list()
+  Contest {
+    bidders: entered.filter(((_, entry)) => not entry.is_withdrawn).map(((key, _)) => key.1),
+    holdings: released.map(((key, release)) => Holding {
+      sheet_id: key.1,
+      bidder_id: key.2,
+      since: release.at,
+    }),
+    minimum_days: plane.minimum_days,
+  }
+}

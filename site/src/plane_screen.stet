@@ -6,7 +6,9 @@ import ../../src/sheets
 import ./entrants { Entrants }
 import ./layout { BackLink, Shell }
 import ./plane_forms { EditPlaneDialog }
+import ./remedy { EvenOutButton, Shortfalls }
 import ./sheet_forms { NewSheetDialog }
+import ./verdict { Verdict }
 
 view PlaneScreen(id: Text) at "/planes/{id}" in Shell {
   live plane = await Server.planes.one(id)
@@ -22,6 +24,16 @@ view PlaneScreen(id: Text) at "/planes/{id}" in Shell {
     <hgroup><h1>{@aircraft.registration}</h1><p>{@aircraft.summary()}</p></hgroup>
     <button class="ghost" on.click={@is_editing = true}>"Edit"</button>
   </header>
+  <Verdict plane={@plane}/>
+  if @plane.outlook.stage is :uneven {
+    <div class="card stack">
+      <div class="row">
+        <h2>"Releases that would even things out"</h2>
+        <EvenOutButton plane={@plane} class="primary end"/>
+      </div>
+      <Shortfalls plane={@plane}/>
+    </div>
+  }
   <section>
     <header>
       <h2>"Fact sheets"</h2>

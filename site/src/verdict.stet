@@ -1,0 +1,61 @@
+// Where a plane stands, and when bidding on it can close.
+import icons { Icon }
+import ../../share/stage { Stage }
+import ../../src/planes { ListedPlane }
+import ./dates
+
+pub view StageBadge(stage: Stage) { <span class="badge {stage.tone}">{stage.label}</span> }
+
+pub view Verdict(plane: ListedPlane, children: view()) {
+  live outlook = plane.outlook
+  live days = plane.terms.minimum_days.with_noun("day", "days")
+  live since = if @outlook.wait is some(wait) { dates.day_and_time(wait.from) } else { "" }
+
+  <div class="verdict stage-{@outlook.stage.name}">
+    <Icon
+      name={match @outlook.stage {
+        :no_bidders | :nothing_released => icons.circle_dashed
+        :uneven => icons.triangle_alert
+        :waiting => icons.hourglass
+        :ready => icons.circle_check
+      }}
+    />
+    <hgroup>
+      match @outlook.stage {
+        :no_bidders => {
+          <h2>"Nobody is bidding on this plane"</h2>
+          <p>"Add the bidders who are interested in it."</p>
+        }
+        :nothing_released => {
+          <h2>"These bidders have no sheets yet"</h2>
+          <p>"Bidding can close once they've all had the same sheets for {@days}."</p>
+        }
+        :uneven => {
+          <h2>"Rivals have been told different things"</h2>
+          <p>"Bidding can't close until they've all had the same sheets for {@days}."</p>
+        }
+        :waiting => {
+          <h2>"The bidders are on an even footing"</h2>
+          <p>"Their {@days} began with the latest release, on {@since}."</p>
+        }
+        :ready => {
+          <h2>"Bidding can close now"</h2>
+          <p>"Every bidder has had the same sheets since {@since}."</p>
+        }
+      }
+    </hgroup>
+    if @outlook.wait is some(wait) {
+      <dl>
+        <dt>
+          if @outlook.stage is :uneven {
+            "Earliest close, if evened out now"
+          } else {
+            "Earliest close"
+          }
+        </dt>
+        <dd>{dates.deadline(wait.until)}</dd>
+      </dl>
+    }
+    children()
+  </div>
+}

@@ -1,0 +1,78 @@
+// What the team is told about a plane: whether its bidders are even, which releases would make them
+// so, and when bidding can close. footing.stet decides all that, and this adds the names.
+import ../share/stage { Stage }
+import ./access { Team }
+import ./footing { Contest, Gap }
+import ./state { State }
+
+// The days that have to pass before the close. If the bidders are uneven, they'd begin now.
+pub data Wait { from: Moment, until: Moment }
+
+// A sheet that some remaining bidders have and others lack, with their short names.
+pub data Shortfall { key sheet_id: Text, title: Text, held_by: List<Text>, owed_to: List<Text> }
+
+// The releases that would even out one plane.
+pub data Remedy { plane_id: Text, gaps: List<Gap> }
+
+pub data Outlook {
+  stage: Stage,
+  wait: Wait?,
+  bidders: List<Text>,  // the short names of those who remain
+  sheet_count: Int,     // how many at least one of them has
+  shortfalls: List<Shortfall>,
+  remedy: Remedy,
+}
+
+pub fn of_plane(db: State, team: Team, plane_id: Str, now: Moment) -> Outlook {
+  contest = db.contest(plane_id, team.plane(db, plane_id))
+  gaps = contest.gaps()
+  Outlook {
+    stage: stage_at(contest, now),
+    // Rounding keeps the answer from changing each time that the page asks.
+    wait: wait_at(contest, now.round_up(1m)),
+    bidders: short_names(db, team, contest.bidders),
+    sheet_count: contest.sheets_in_play().size,
+    shortfalls: shortfalls(db, team, plane_id, contest, gaps),
+    remedy: Remedy { plane_id, gaps },
+  }
+}
+
+fn stage_at(contest: Contest, now: Moment) -> Stage {
+  claim (result is :ready) == contest.may_close(now)
+
+  if contest.bidders.is_empty() { return :no_bidders }
+  if contest.latest_release() is none { return :nothing_released }
+  if not contest.is_even() { return :uneven }
+  if contest.may_close(now) { :ready } else { :waiting }
+}
+
+fn wait_at(contest: Contest, now: Moment) -> Wait? {
+  until = try contest.earliest_close(now)
+  Wait { from: until - contest.minimum_wait(), until }
+}
+
+fn shortfalls(
+  db: State,
+  team: Team,
+  plane_id: Str,
+  contest: Contest,
+  gaps: [Gap],
+) -> List<Shortfall> {
+  var found = List<Shortfall>()
+  for sheet_id in contest.sheets_in_play() {
+    lacking = gaps.filter(gap => gap.sheet_id == sheet_id).map(gap => gap.bidder_id)
+    if lacking.is_empty() { continue }
+    found.push(Shortfall {
+      sheet_id,
+      title: team.sheet(db, plane_id, sheet_id).wording.title,
+      held_by: short_names(db, team, contest.bidders.filter(id => not lacking.has(id))),
+      owed_to: short_names(db, team, lacking),
+    })
+  }
+
+  found
+}
+
+fn short_names(db: State, team: Team, bidder_ids: [Text]) -> List<Text> {
+  bidder_ids.map(id => Text(team.bidder(db, id).short_name))
+}

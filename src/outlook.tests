@@ -1,0 +1,128 @@
+import calls { Seen }
+import tasks
+import test_tabs { BrowserTab, css }
+import server/scenarios { becomes_true, wait }
+import ./bidders { add_bidder }
+import ./entries { set_withdrawn_now }
+import ./main { play }
+import ./people { teammate }
+import ./planes { add_plane }
+import ./releases
+import ./sale { Sale }
+import ./sheets { add_sheet }
+
+// Scenes start on Monday, March 1, a moment after 9:00.
+pub fn verdict(tab: BrowserTab) -> List<Text> { tab.texts(css(".verdict :is(h2, dt, dd)")) }
+
+test "the team is shown who lacks what, and evens it out" with scenarios, test_tabs {
+  play(() => {
+    deal = Sale()
+    deal.release(deal.engines, [deal.tern])
+    deal.release(deal.lease, [deal.corvus, deal.halcyon])
+    wait(48h)
+    tab = deal.lead.open_tab("/planes/{deal.plane}")
+    expect verdict(tab) == [
+      "Rivals have been told different things",
+      "Earliest close, if evened out now",
+      "Mon, Mar 8, 9:01 AM",
+    ]
+    expect tab.texts(css(".shortfalls li div"))
+      == ["Engines Only told to Tern", "Lease Only told to Corvus and Halcyon"]
+    expect tab.texts(css(".shortfalls li:nth-child(1) .badge")) == ["Corvus", "Halcyon"]
+    expect tab.texts(css(".shortfalls li:nth-child(2) .badge")) == ["Tern"]
+
+    tab.click("Make 3 releases")
+    expect tab.has_text(
+      css("dialog"),
+      "“Engines” goes to Corvus and Halcyon. “Lease” goes to Tern.",
+    )
+    tab.click("Even it out")
+    expect verdict(tab)
+      == ["The bidders are on an even footing", "Earliest close", "Mon, Mar 8, 9:01 AM"]
+    expect tab.is_visible("Their 5 days began with the latest release, on Mar 3, 9:00 AM.")
+    expect tab.count(css(".shortfalls")) == 0
+  })
+}
+
+test "an open screen follows a teammate's release, a withdrawal and a late bidder"
+    with scenarios, test_tabs {
+  play(() => {
+    deal = Sale()
+    tab = teammate("tom").open_tab("/planes/{deal.plane}")
+    expect verdict(tab) == ["These bidders have no sheets yet"]
+    deal.release(deal.engines, [deal.tern, deal.corvus])
+    expect becomes_true(5s, () => tab.is_visible("Make 1 release"))
+
+    set_withdrawn_now(deal.lead, deal.plane, deal.halcyon, true)
+    expect becomes_true(5s, () => tab.is_visible("The bidders are on an even footing"))
+
+    deal.lead.send(Server.entries.add(deal.plane, [add_bidder(deal.lead, "Osprey")]))
+    expect becomes_true(5s, () => tab.texts(css(".shortfalls .badge")) == ["Osprey"])
+  })
+}
+
+test "bidders are only rivals on the planes that they share" with scenarios {
+  play(() => {
+    deal = Sale()
+    deal.release(deal.engines, deal.everyone())
+    date = deal.outlook().wait
+    wait(24h)
+    other = add_plane(deal.lead, "EI-GXB")
+    expect deal.lead.send(Server.planes.one(other)).outlook.stage is :no_bidders
+    deal.lead.send(Server.entries.add(other, [deal.tern]))
+    deal.release(add_sheet(deal.lead, other, "Cabin"), [deal.tern])
+    expect deal.lead.send(Server.planes.list()).map(it => it.outlook.stage) == [:waiting, :waiting]
+    expect deal.outlook().wait == date
+  })
+}
+
+test "a list that's out of date releases nothing" with scenarios {
+  play(() => {
+    deal = Sale()
+    deal.release(deal.engines, [deal.tern])
+    listed = deal.outlook().remedy
+    deal.release(deal.lease, [deal.tern])
+    expect deal.lead.send(Server.releases.even_out(Seen.of(listed))) fails e
+      and e.message.starts_with("The releases that are needed have changed")
+    expect deal.outlook().remedy.gaps.size == 4
+  })
+}
+
+test "if two people even out a plane at once, one of them does it" with scenarios {
+  play(() => {
+    simulate(only: [], () => {
+      deal = Sale()
+      deal.release(deal.engines, [deal.tern])
+      (people, listed) = ([teammate("tom"), copy deal.lead], deal.outlook().remedy)
+      replies =
+        tasks.map_index(2, i => people[i].post_call(Server.releases.even_out(Seen.of(listed))))
+      expect replies.count(reply => reply.status() < 300) == 1 and deal.outlook().stage is :waiting
+    })
+  })
+}
+
+test "evening out is all or nothing, even if the server crashes or its disk fails" with scenarios {
+  play(() => {
+    deal = Sale()
+    deal.release(deal.engines, [deal.tern])
+    evening_out = Server.releases.even_out(Seen.of(deal.outlook().remedy))
+    same_call = deal.lead.with_header("idempotency-key", "even-out")
+    _ = simulate(() => same_call.post_call(evening_out))
+    expect deal.outlook().remedy.gaps.size is 0 | 2
+    same_call.send(evening_out)
+    expect deal.outlook().stage is :waiting
+  })
+}
+
+test "a lost request or reply doesn't stop the page from evening out" with scenarios, test_tabs {
+  play(() => {
+    deal = Sale()
+    deal.release(deal.engines, [deal.tern])
+    tab = deal.lead.open_tab("/planes/{deal.plane}")
+    tab.click("Make 2 releases")
+    tab.set_network(each(:lost_request(1), :lost_reply(1)))
+    tab.click("Even it out")
+    expect becomes_true(45s, () => tab.is_visible("The bidders are on an even footing"))
+    expect not tab.has_text(css("body"), "have changed")
+  })
+}
