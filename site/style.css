@@ -55,3 +55,9 @@ dialog.roomy textarea { min-height: 11rem }
 
 .shortfalls > li { flex-wrap: wrap }
 .owed { --gap: 0.35rem; color: var(--muted-foreground) }
+
+/* Who has each sheet */
+.sheet-title { display: flex; flex-wrap: wrap; align-items: baseline; gap: 0.15rem 0.6rem; min-width: 12rem }
+.mark.has { display: inline-flex; align-items: center; gap: 0.3rem }
+.mark.has svg { color: light-dark(#15803d, #4ade80) }
+.withdrawn .mark.has, .withdrawn .mark.has svg { color: var(--muted-foreground) }

@@ -126,3 +126,21 @@ test "a lost request or reply doesn't stop the page from evening out" with scena
     expect not tab.has_text(css("body"), "have changed")
   })
 }
+
+test "the grid marks what each bidder has and is owed, but not a draft or what only a leaver saw"
+    with scenarios, test_tabs {
+  play(() => {
+    deal = Sale()
+    _ = add_sheet(deal.lead, deal.plane, "Cabin")
+    deal.release(deal.engines, [deal.halcyon])
+    wait(24h)
+    deal.release(deal.lease, [deal.tern])
+    set_withdrawn_now(deal.lead, deal.plane, deal.tern, true)
+
+    tab = deal.lead.open_tab("/planes/{deal.plane}")
+    expect tab.texts(css(".sheet-grid thead th")) == ["Sheet", "Corvus", "Halcyon", "Tern (out)"]
+    expect tab.texts(css(".sheet-title :is(a, .badge)")) == ["Engines", "Lease", "Cabin", "Draft"]
+    marks = tab.texts(css(".mark")).chunks(3).map(row => row.join(", "))
+    expect marks == ["Missing, Mar 1, –", "–, –, Mar 2", "–, –, –"]
+  })
+}

@@ -8,6 +8,7 @@ import ./layout { BackLink, Shell }
 import ./plane_forms { EditPlaneDialog }
 import ./remedy { EvenOutButton, Shortfalls }
 import ./sheet_forms { NewSheetDialog }
+import ./sheet_grid { SheetGrid }
 import ./verdict { Verdict }
 
 view PlaneScreen(id: Text) at "/planes/{id}" in Shell {
@@ -39,9 +40,7 @@ view PlaneScreen(id: Text) at "/planes/{id}" in Shell {
       <h2>"Fact sheets"</h2>
       <button on.click={@is_writing = true}><Icon name={icons.pen_line}/>"Write a sheet"</button>
     </header>
-    for sheet in @plane_sheets {
-      <a href="/planes/{id}/sheets/{sheet.id}">{sheet.wording.title}</a>
-    }
+    <SheetGrid plane={@plane} sheets={@plane_sheets} entrants={@entrants}/>
   </section>
   if @is_writing {
     <NewSheetDialog plane_id={id} on.close={@is_writing = false}/>
