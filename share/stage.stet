@@ -7,4 +7,5 @@ pub table Stage    | label: Str         | tone: Literal {
   uneven           | "Uneven"           | "warning"
   waiting          | "Even"             | "primary"
   ready            | "Ready to close"   | "success"
+  closed           | "Closed"           | "plain-tone"
 }

@@ -31,23 +31,39 @@ pub fn Team.plane(self, db: State, id: Str) -> Plane {
   db.planes.get(id) else fail calls.not_found("That plane isn't in the sale.")
 }
 
+// Anything that changes a plane, its bidders or its sheets asks for it here.
+pub fn Team.open_plane(self, db: State, id: Str) -> Plane {
+  plane = @plane(db, id)
+  if plane.closing is not none {
+    fail calls.invalid(
+      "Bidding on {plane.aircraft.registration} has closed, so it can't be changed."
+    )
+  }
+
+  plane
+}
+
 pub fn Team.bidder(self, db: State, id: Str) -> Firm {
-  @open(db.bidders.get(id) else fail calls.not_found("That bidder isn't in the sale.")).firm
+  @unwrap(db.bidders.get(id) else fail calls.not_found("That bidder isn't in the sale.")).firm
 }
 
 // By id, in the order that they were added.
 pub fn Team.bidders(self, db: State) -> Map<Text, Firm> {
-  Map.of(db.bidders.all().to_list(), ((id, stored)) => (id, @open(stored).firm))
+  Map.of(db.bidders.all().to_list(), ((id, stored)) => (id, @unwrap(stored).firm))
+}
+
+pub fn Team.short_names(self, db: State, bidder_ids: [Text]) -> List<Text> {
+  bidder_ids.map(id => Text(@bidder(db, id).short_name))
 }
 
 pub fn Team.sheet(self, db: State, plane_id: Str, id: Str) -> Sheet {
-  @open(
+  @unwrap(
     db.sheets.get((plane_id, id)) else fail calls.not_found(
       "That sheet doesn't exist. It may have been a draft that was deleted."
     )
   )
 }
 
-fn Team.open<T: Copy + Owned>(self, stored: Private<T>) -> T {
+fn Team.unwrap<T: Copy + Owned>(self, stored: Private<T>) -> T {
   stored.read(@reader) else panic("every private row is the seller's")
 }

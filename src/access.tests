@@ -30,13 +30,13 @@ test "only the team can tell who acts for a rival" with scenarios {
 }
 
 const only_for_the_team: List<Text> = [
-  "/_calls/bidders/*", "/_calls/entries/*", "/_calls/people/*", "/_calls/planes/*",
-  "/_calls/releases/*", "/_calls/sheets/*",
+  "/_calls/bidders/*", "/_calls/closing/*", "/_calls/entries/*", "/_calls/people/*",
+  "/_calls/planes/*", "/_calls/releases/*", "/_calls/sheets/*",
 ]
 
 // What the rest of the team may use comes after `except`, so a route that's added later is refused.
 const only_for_leads = """
-  /_calls/people/* except /_calls/people/list /_calls/people/invite_to_room
+  /_calls/closing/* /_calls/people/* except /_calls/people/list /_calls/people/invite_to_room
   /_calls/people/withdraw /_calls/people/set_disabled
   """
 

@@ -37,7 +37,7 @@ export mutation add(
   bidder_ids: List<Text>,
 ) {
   team = access.team(db, staff)
-  _ = team.plane(db, plane_id)
+  _ = team.open_plane(db, plane_id)
   if bidder_ids.is_empty() { fail calls.invalid("Choose at least one bidder.") }
   for bidder_id in bidder_ids {
     _ = team.bidder(db, bidder_id)
@@ -55,6 +55,7 @@ export mutation set_withdrawn(
 ) {
   team = access.team(db, staff)
   (plane_id, bidder_id) = (seen.value.plane_id, seen.value.bidder_id)
+  _ = team.open_plane(db, plane_id)
   current = entrant(db, team, plane_id, bidder_id)
   if current.is_withdrawn == is_withdrawn { return }
   seen.check_unchanged(current)

@@ -16,6 +16,7 @@ pub data Remedy { plane_id: Text, gaps: List<Gap> }
 
 pub data Outlook {
   stage: Stage,
+  closed_at: Moment?,
   wait: Wait?,
   bidders: List<Text>,  // the short names of those who remain
   sheet_count: Int,     // how many at least one of them has
@@ -24,13 +25,15 @@ pub data Outlook {
 }
 
 pub fn of_plane(db: State, team: Team, plane_id: Str, now: Moment) -> Outlook {
-  contest = db.contest(plane_id, team.plane(db, plane_id))
+  plane = team.plane(db, plane_id)
+  contest = db.contest(plane_id, plane)
   gaps = contest.gaps()
   Outlook {
-    stage: stage_at(contest, now),
+    stage: if plane.closing is none { stage_at(contest, now) } else { :closed },
+    closed_at: plane.closing?.at,
     // Rounding keeps the answer from changing each time that the page asks.
     wait: wait_at(contest, now.round_up(1m)),
-    bidders: short_names(db, team, contest.bidders),
+    bidders: team.short_names(db, contest.bidders),
     sheet_count: contest.sheets_in_play().size,
     shortfalls: shortfalls(db, team, plane_id, contest, gaps),
     remedy: Remedy { plane_id, gaps },
@@ -65,14 +68,10 @@ fn shortfalls(
     found.push(Shortfall {
       sheet_id,
       title: team.sheet(db, plane_id, sheet_id).wording.title,
-      held_by: short_names(db, team, contest.bidders.filter(id => not lacking.has(id))),
-      owed_to: short_names(db, team, lacking),
+      held_by: team.short_names(db, contest.bidders.filter(id => not lacking.has(id))),
+      owed_to: team.short_names(db, lacking),
     })
   }
 
   found
-}
-
-fn short_names(db: State, team: Team, bidder_ids: [Text]) -> List<Text> {
-  bidder_ids.map(id => Text(team.bidder(db, id).short_name))
 }

@@ -43,7 +43,7 @@ export mutation add(staff: Staff, edit db: State, edit tx: Tx, terms: Terms) -> 
 }
 
 export mutation update(staff: Staff, edit db: State, id: Text, change: Edit<Terms>) -> Terms {
-  saved = access.team(db, staff).plane(db, id)
+  saved = access.team(db, staff).open_plane(db, id)
   terms = change.over(Terms(saved))
   if db.has_releases(id) { check_bidders_can_rely_on(saved, terms) }
   check_registration_is_free(db, id, terms.aircraft)

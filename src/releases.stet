@@ -17,6 +17,7 @@ export mutation release(
 ) {
   team = access.team(db, staff)
   (plane_id, id) = (seen.value.plane_id, seen.value.id)
+  _ = team.open_plane(db, plane_id)
   seen.check_unchanged(SheetText { plane_id, id, wording: team.sheet(db, plane_id, id).wording })
   if bidder_ids.is_empty() { fail calls.invalid("Choose at least one bidder.") }
   give(edit db, tx, team, plane_id, bidder_ids.map(bidder_id => Gap { sheet_id: id, bidder_id }))
@@ -26,7 +27,7 @@ export mutation release(
 export mutation even_out(staff: Staff, edit db: State, edit tx: Tx, seen: Seen<Remedy>) {
   team = access.team(db, staff)
   plane_id = seen.value.plane_id
-  gaps = db.contest(plane_id, team.plane(db, plane_id)).gaps()
+  gaps = db.contest(plane_id, team.open_plane(db, plane_id)).gaps()
   seen.check_unchanged(
     Remedy { plane_id, gaps },
     message: "The releases that are needed have changed, so none were made. Check the new list.",

@@ -4,6 +4,7 @@ import server/http
 import ./account
 import ./account_mail
 import ./bidders
+import ./closing
 import ./entries
 import ./people
 import ./planes
@@ -23,6 +24,7 @@ pub fn config() -> http.Config {
 pub fn add(edit router: backend.Router) {
   account.add_routes(edit router)
   bidders.add_routes(edit router)
+  closing.add_routes(edit router)
   entries.add_routes(edit router)
   people.add_routes(edit router)
   planes.add_routes(edit router)

@@ -1,7 +1,7 @@
 // The rules that every change has to pass. `State.rules` calls each of these with the data as it
 // was before the change and as it would be after it.
 import server/saved_state { Tx }
-import ./state { State }
+import ./state { Closing, State }
 
 pub fn sale_is_unchanged(before: State, after: State) -> Bool {
   // A new table won't compile until it's listed here.
@@ -54,4 +54,26 @@ pub fn terms_stay(before: State, after: State) -> Bool {
         and now.aircraft == was.aircraft
         and now.minimum_days >= was.minimum_days)
   })
+}
+
+// This looks at the bidders and releases from before the change. `closed_planes_stay` stops the
+// same change from altering them.
+pub fn closings_are_fair(before: State, after: State, tx: Tx) -> Bool {
+  after.planes.all_changes(before.planes, (id, old_plane, new_plane) => {
+    closing = new_plane?.closing else return true
+    old_plane is some(plane)
+      and closing == Closing { at: tx.now, by_id: tx.user_id }
+      and before.contest(id, plane).may_close(tx.now)
+  })
+}
+
+pub fn nothing_closes(before: State, after: State) -> Bool {
+  after.planes.all_new_values(before.planes, plane => plane.closing, closing => closing is none)
+}
+
+pub fn closed_planes_stay(before: State, after: State) -> Bool {
+  after.planes.all_old_rows(before.planes, plane => plane.closing is none)
+    and after.entries.all_changes(before.entries, (key, _, _) => not after.is_closed(key.0))
+    and after.sheets.all_changes(before.sheets, (key, _, _) => not after.is_closed(key.0))
+    and after.releases.all_changes(before.releases, (key, _, _) => not after.is_closed(key.0))
 }

@@ -54,7 +54,7 @@ export mutation add(
   wording: Wording,
 ) -> Text {
   team = access.team(db, staff)
-  _ = team.plane(db, plane_id)
+  _ = team.open_plane(db, plane_id)
   id = tx.new_id()
   db.sheets.insert((plane_id, id), Private(seller, Sheet { wording, author_id: team.user_id }))
   id
@@ -67,8 +67,7 @@ export mutation rewrite(
   id: Text,
   change: Edit<Wording>,
 ) -> Wording {
-  saved = access.team(db, staff).sheet(db, plane_id, id)
-  check_is_draft(db, plane_id, id)
+  saved = draft(db, access.team(db, staff), plane_id, id)
   rewritten = change.over(saved.wording)
   db.sheets.put((plane_id, id), Private(seller, Sheet { ..saved, wording: rewritten }))
   rewritten
@@ -76,14 +75,17 @@ export mutation rewrite(
 
 export mutation delete(staff: Staff, edit db: State, seen: Seen<SheetText>) {
   (plane_id, id) = (seen.value.plane_id, seen.value.id)
-  saved = access.team(db, staff).sheet(db, plane_id, id)
-  check_is_draft(db, plane_id, id)
+  saved = draft(db, access.team(db, staff), plane_id, id)
   seen.check_unchanged(SheetText { plane_id, id, wording: saved.wording })
   db.sheets.remove((plane_id, id))
 }
 
-fn check_is_draft(db: State, plane_id: Str, id: Str) {
+// Returns the sheet if it can still be changed.
+fn draft(db: State, team: Team, plane_id: Str, id: Str) -> Sheet {
+  _ = team.open_plane(db, plane_id)
   if db.is_released(plane_id, id) {
     fail calls.invalid("This sheet has been released, so it can't be changed or deleted.")
   }
+
+  team.sheet(db, plane_id, id)
 }

@@ -15,7 +15,9 @@ import ./rules
 pub type UserName = Text
   where not it.is_blank() and it.char_count() <= 100, "Enter a name of up to 100 characters."
 
-pub data Plane { aircraft: Aircraft, minimum_days: MinimumDays }
+pub data Plane { aircraft: Aircraft, minimum_days: MinimumDays, closing: Closing? = none }
+
+pub data Closing { at: Moment, by_id: Text }
 
 pub data Bidder { firm: Firm }
 
@@ -113,10 +115,28 @@ pub State is saved_state.Stored {
       rules.terms_stay(before, after),
     )
     proved require terms_stay
+
+    closes_fairly = tx.keeps_rule(
+      "bidding only closes on an even footing, after the minimum",
+      rules.closings_are_fair(before, after, tx),
+    )
+    proved require closes_fairly
+
+    lead_closes = tx.keeps_rule(
+      "only a lead closes bidding",
+      tx.role >= Role.lead.rank() or rules.nothing_closes(before, after),
+    )
+    proved require lead_closes
+
+    closing_is_final =
+      tx.keeps_rule("a closed plane never changes", rules.closed_planes_stay(before, after))
+    proved require closing_is_final
   }
 }
 
 // ## Questions about the sale
+
+pub fn State.is_closed(self, plane_id: Str) -> Bool { @planes.get(plane_id)?.closing is not none }
 
 pub fn State.is_bidding(self, plane_id: Str, bidder_id: Str) -> Bool {
   @entries.get((plane_id, bidder_id)) is some(entry) and not entry.is_withdrawn

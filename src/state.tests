@@ -102,3 +102,57 @@ test "after a release, a plane stays the same and its minimum isn't shortened" {
   expect broken_by(db => _ = db.planes.update("a320", it => it.aircraft.model = "A321")) == rule
   expect broken_by(db => db.planes.remove("a320")) == rule
 }
+
+const five_days_on = released_at + 120h
+
+fn evened_state() -> State {
+  var db = sample_state()
+  db.releases.insert(("a320", "engines", "corvus"), by_tom)
+  db
+}
+
+fn close_at(edit db: State, at: Moment) {
+  _ = db.planes.update("a320", plane => plane.closing = Closing { at, by_id: "tom" })
+}
+
+test "bidding only closes on an even footing, after the minimum" {
+  rule = "bidding only closes on an even footing, after the minimum"
+  (even, early) = (evened_state(), five_days_on - 1ms)
+  expect broken_by(db => close_at(edit db, five_days_on), before: even, now: five_days_on) is none
+  expect broken_by(db => close_at(edit db, five_days_on), now: five_days_on) == rule
+  expect broken_by(db => close_at(edit db, each(early, five_days_on)), before: even, now: early)
+    == rule
+}
+
+test "only a lead closes bidding" {
+  expect broken_by(
+    db => close_at(edit db, five_days_on),
+    role: :team,
+    before: evened_state(),
+    now: five_days_on,
+  ) == "only a lead closes bidding"
+}
+
+test "a closed plane never changes" {
+  rule = "a closed plane never changes"
+  var closed = evened_state()
+  close_at(edit closed, five_days_on)
+  expect broken_by(db => _ = db.planes.update("a320", it => it.closing = none), before: closed)
+    == rule
+  expect broken_by(db => db.entries.remove(("a320", "tern")), before: closed) == rule
+  expect broken_by(db => db.sheets.remove(("a320", "lease")), before: closed) == rule
+  expect broken_by(db => db.releases.put(("a320", "lease", "tern"), by_tom), before: closed) == rule
+}
+
+test "the change that closes a plane can't also slip in a release" {
+  late = Release { ..by_tom, at: five_days_on }
+  broken = broken_by(
+    db => {
+      db.releases.put(("a320", "lease", "tern"), late)
+      close_at(edit db, five_days_on)
+    },
+    before: evened_state(),
+    now: five_days_on,
+  )
+  expect broken == "a closed plane never changes"
+}

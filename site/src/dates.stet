@@ -5,8 +5,9 @@ pub fn day(at: Moment) -> Text { locale.moment_date(at, :month_and_day) }
 
 pub fn day_and_time(at: Moment) -> Text { "{day(at)}, {locale.moment_time(at)}" }
 
-// This rounds up to the minute, so that it never shows a time that's too early.
-pub fn deadline(at: Moment) -> Text {
-  shown = at.round_up(1m)
-  "{locale.moment_date(shown, :short_weekday)}, {day_and_time(shown)}"
+pub fn in_full(at: Moment) -> Text {
+  "{locale.moment_date(at, :short_weekday)}, {day_and_time(at)}"
 }
+
+// This rounds up to the minute, so that it never shows a time that's too early.
+pub fn deadline(at: Moment) -> Text { in_full(at.round_up(1m)) }

@@ -7,17 +7,19 @@ import ../../src/bidders
 import ../../src/entries { Entrant }
 import ./dates
 
-pub view Entrants(plane_id: Str, entrants: [Entrant]) {
+pub view Entrants(plane_id: Str, entrants: [Entrant], is_open: Bool) {
   <section>
     <h2>"Bidders"</h2>
     <ul class="list entrants">
-      for entrant in entrants { <EntrantRow entrant={entrant}/> }
+      for entrant in entrants { <EntrantRow entrant={entrant} is_open={is_open}/> }
     </ul>
-    <AddEntrantsForm plane_id={plane_id} entrants={entrants}/>
+    if is_open {
+      <AddEntrantsForm plane_id={plane_id} entrants={entrants}/>
+    }
   </section>
 }
 
-view EntrantRow(entrant: Entrant) {
+view EntrantRow(entrant: Entrant, is_open: Bool) {
   live decision = calls.deciding_on(entrant)
   live name = entrant.firm.short_name
 
@@ -40,7 +42,7 @@ view EntrantRow(entrant: Entrant) {
         {dates.day(entrant.since)}
       </small>
     </div>
-    if entrant.is_withdrawn {
+    if is_open and entrant.is_withdrawn {
       <button
         class="ghost small"
         aria-label="Reinstate {@name}"
@@ -48,7 +50,7 @@ view EntrantRow(entrant: Entrant) {
       >
         "Reinstate"
       </button>
-    } else {
+    } else if is_open {
       <button class="ghost small" aria-label="Withdraw {@name}" on.click={await withdraw()}>
         "Withdraw"
       </button>

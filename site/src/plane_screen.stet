@@ -1,8 +1,10 @@
 // One plane, as the deal team sees it.
 import icons { Icon }
+import ../../src/account
 import ../../src/entries
 import ../../src/planes
 import ../../src/sheets
+import ./close_button { CloseButton }
 import ./entrants { Entrants }
 import ./layout { BackLink, Shell }
 import ./plane_forms { EditPlaneDialog }
@@ -15,6 +17,8 @@ view PlaneScreen(id: Text) at "/planes/{id}" in Shell {
   live plane = await Server.planes.one(id)
   live entrants = await Server.entries.of_plane(id)
   live plane_sheets = await Server.sheets.of_plane(id)
+  live me = await Server.account.me()
+  live is_open = @plane.outlook.stage is not :closed
   live aircraft = @plane.terms.aircraft
   var is_editing = false
   var is_writing = false
@@ -23,9 +27,15 @@ view PlaneScreen(id: Text) at "/planes/{id}" in Shell {
   <BackLink href="/" label="All planes"/>
   <header>
     <hgroup><h1>{@aircraft.registration}</h1><p>{@aircraft.summary()}</p></hgroup>
-    <button class="ghost" on.click={@is_editing = true}>"Edit"</button>
+    if @is_open {
+      <button class="ghost" on.click={@is_editing = true}>"Edit"</button>
+    }
   </header>
-  <Verdict plane={@plane}/>
+  <Verdict plane={@plane}>
+    if @plane.outlook.stage is :ready and @me.is_lead {
+      <CloseButton plane={@plane} draft_count={@plane_sheets.count(it => it.holders.is_empty())}/>
+    }
+  </Verdict>
   if @plane.outlook.stage is :uneven {
     <div class="card stack">
       <div class="row">
@@ -38,14 +48,16 @@ view PlaneScreen(id: Text) at "/planes/{id}" in Shell {
   <section>
     <header>
       <h2>"Fact sheets"</h2>
-      <button on.click={@is_writing = true}><Icon name={icons.pen_line}/>"Write a sheet"</button>
+      if @is_open {
+        <button on.click={@is_writing = true}><Icon name={icons.pen_line}/>"Write a sheet"</button>
+      }
     </header>
     <SheetGrid plane={@plane} sheets={@plane_sheets} entrants={@entrants}/>
   </section>
   if @is_writing {
     <NewSheetDialog plane_id={id} on.close={@is_writing = false}/>
   }
-  <Entrants plane_id={id} entrants={@entrants}/>
+  <Entrants plane_id={id} entrants={@entrants} is_open={@is_open}/>
   if @is_editing {
     <EditPlaneDialog plane={@plane} on.close={@is_editing = false}/>
   }

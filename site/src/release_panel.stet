@@ -17,7 +17,9 @@ pub view ReleasePanel(plane: ListedPlane, sheet: ListedSheet, entrants: [Entrant
 
   <aside class="stack">
     if not sheet.holders.is_empty() { <Holders sheet={sheet} entrants={entrants}/> }
-    if not @lacking.is_empty() {
+    if plane.outlook.stage is :closed {
+      <p class="muted">"Bidding on this plane has closed, so nothing more can be released."</p>
+    } else if not @lacking.is_empty() {
       <ReleaseForm sheet={sheet} lacking={@lacking} days={plane.terms.minimum_days}/>
     } else if sheet.holders.is_empty() {
       <p class="empty">"Add a bidder to this plane, and then you can release the sheet."</p>

@@ -20,7 +20,7 @@ view SheetScreen(plane_id: Text, id: Text) at "/planes/{plane_id}/sheets/{id}" i
   <title>{@sheet.wording.title}</title>
   <div class="row">
     <BackLink href="/planes/{plane_id}" label={@registration}/>
-    if @is_draft { <DraftButtons sheet={@sheet}/> }
+    if @is_draft and @plane.outlook.stage is not :closed { <DraftButtons sheet={@sheet}/> }
   </div>
   <div class="with-aside">
     <Paper registration={@registration} wording={@sheet.wording}>

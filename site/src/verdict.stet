@@ -18,6 +18,7 @@ pub view Verdict(plane: ListedPlane, children: view()) {
         :uneven => icons.triangle_alert
         :waiting => icons.hourglass
         :ready => icons.circle_check
+        :closed => icons.lock
       }}
     />
     <hgroup>
@@ -42,9 +43,15 @@ pub view Verdict(plane: ListedPlane, children: view()) {
           <h2>"Bidding can close now"</h2>
           <p>"Every bidder has had the same sheets since {@since}."</p>
         }
+        :closed => {
+          <h2>"Bidding has closed"</h2>
+          <p>"Every remaining bidder had had the same sheets since {@since}."</p>
+        }
       }
     </hgroup>
-    if @outlook.wait is some(wait) {
+    if @outlook.closed_at is some(at) {
+      <dl><dt>"Closed"</dt><dd>{dates.in_full(at)}</dd></dl>
+    } else if @outlook.wait is some(wait) {
       <dl>
         <dt>
           if @outlook.stage is :uneven {

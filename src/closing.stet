@@ -1,0 +1,33 @@
+// Closing the bidding on a plane.
+import calls { Seen }
+import server/backend { Staff, Tx }
+import ./access
+import ./footing { Contest }
+import ./state { Closing, Plane, State }
+
+// What a lead saw when they chose to close. `bidders` has the short names of those who remain.
+pub data FinalField { plane_id: Text, bidders: List<Text> }
+
+export mutation close(staff: Staff, edit db: State, edit tx: Tx, seen: Seen<FinalField>) {
+  team = access.team(db, staff)
+  access.check_is_lead(tx.role)
+  plane_id = seen.value.plane_id
+  plane = team.open_plane(db, plane_id)
+  contest = db.contest(plane_id, plane)
+  if not contest.may_close(tx.now) { fail calls.invalid(why_not(contest)) }
+  seen.check_unchanged(FinalField { plane_id, bidders: team.short_names(db, contest.bidders) })
+  db.planes.put(plane_id, Plane { ..plane, closing: Closing { at: tx.now, by_id: tx.user_id } })
+}
+
+fn why_not(contest: Contest) -> Text {
+  if contest.latest_release() is none {
+    return "Bidding can't close before a remaining bidder has been given a sheet."
+  }
+
+  if not contest.is_even() {
+    return "Bidding can't close, since the bidders don't all have the same sheets."
+  }
+
+  days = contest.minimum_days.with_noun("day", "days")
+  "Bidding can't close until {days} after the latest release."
+}

@@ -1,0 +1,143 @@
+import calls { Edit, ExportCall }
+import tasks
+import test_tabs { css }
+import server/scenarios { becomes_true, kill, start, wait }
+import ./bidders { add_bidder }
+import ./entries { set_withdrawn_now }
+import ./main { play }
+import ./outlook { verdict }
+import ./people { teammate }
+import ./planes { Terms }
+import ./releases
+import ./sale { address_of, Sale }
+import ./sheets { add_sheet, retitle }
+
+pub fn closing_of(deal: Sale) -> ExportCall<()> {
+  Server.closing.close(Seen.of(FinalField {
+    plane_id: deal.plane,
+    bidders: deal.outlook().bidders,
+  }))
+}
+
+// Everyone has had the sheet about the engines for five days.
+pub fn ready_sale() -> Sale {
+  deal = Sale()
+  deal.release(deal.engines, deal.everyone())
+  wait(120h)
+  deal
+}
+
+test "a lead is offered the close when the days have passed, and it's final"
+    with scenarios, test_tabs {
+  play(() => {
+    deal = Sale()
+    deal.release(deal.engines, deal.everyone())
+    wait(120h - 20s)
+    tab = deal.lead.open_tab("/planes/{deal.plane}")
+    expect not tab.is_visible("Close bidding")
+    expect becomes_true(30s, () => tab.is_visible("Close bidding"))
+    wait(2m)
+    tab.click("Close bidding")
+    expect tab.is_visible(
+      "It closes for Tern, Corvus, and Halcyon, and can't be reopened. 1 draft will never be released."
+    )
+    tab.click("Close it")
+    expect verdict(tab) == ["Bidding has closed", "Closed", "Sat, Mar 6, 9:02 AM"]
+    expect tab.count(css("main button:not(th *)")) == 0
+    tab.visit(address_of(deal.lease))
+    expect tab.count(css("main button")) == 0
+  })
+}
+
+test "bidding can't close with no sheets, with uneven ones, or a second early" with scenarios {
+  play(() => {
+    deal = Sale()
+    wait(240h)
+    expect deal.lead.send(closing_of(deal)) fails e
+      and e.message == "Bidding can't close before a remaining bidder has been given a sheet."
+
+    deal.release(deal.engines, [deal.tern, deal.corvus])
+    wait(240h)
+    expect deal.lead.send(closing_of(deal)) fails e
+      and e.message == "Bidding can't close, since the bidders don't all have the same sheets."
+
+    deal.release(deal.engines, [deal.halcyon])
+    wait(120h - 1s)
+    expect deal.lead.send(closing_of(deal)) fails e
+      and e.message == "Bidding can't close until 5 days after the latest release."
+
+    wait(1s)
+    deal.lead.send(closing_of(deal))
+  })
+}
+
+test "only a lead closes bidding" with scenarios, test_tabs {
+  play(() => {
+    (deal, tom) = (ready_sale(), teammate("tom"))
+    tab = tom.open_tab("/planes/{deal.plane}")
+    expect tab.is_visible("Bidding can close now") and not tab.is_visible("Close bidding")
+    expect tom.send(closing_of(deal)) fails e and e.message == "Only a deal lead can do that."
+  })
+}
+
+test "a reinstated bidder has to catch up, and then gets the whole minimum" with scenarios {
+  play(() => {
+    deal = Sale()
+    set_withdrawn_now(deal.lead, deal.plane, deal.halcyon, true)
+    deal.release(deal.engines, [deal.tern, deal.corvus])
+    wait(120h)
+    expect deal.outlook().stage is :ready
+    set_withdrawn_now(deal.lead, deal.plane, deal.halcyon, false)
+    expect deal.outlook().stage is :uneven
+    deal.release(deal.engines, [deal.halcyon])
+    expect deal.outlook().stage is :waiting and deal.lead.send(closing_of(deal)) fails _
+  })
+}
+
+test "a lead doesn't close without knowing that a bidder was dropped" with scenarios {
+  play(() => {
+    deal = ready_sale()
+    as_seen = closing_of(deal)
+    set_withdrawn_now(deal.lead, deal.plane, deal.corvus, true)
+    expect deal.lead.send(as_seen) fails e and e.code == "changed_elsewhere"
+  })
+}
+
+test "of a close and a release at the same moment, just one happens" with scenarios {
+  play(() => {
+    simulate(only: [], () => {
+      (deal, tom) = (ready_sale(), teammate("tom"))
+      closing = closing_of(deal)
+      replies = tasks.map_index(2, i => if i == 0 {
+        deal.lead.post_call(closing)
+      } else {
+        tom.post_call(Server.releases.release(Seen.of(deal.lease), [deal.tern]))
+      })
+
+      expect replies.count(reply => reply.status() < 300) == 1
+      expect deal.outlook().stage == if replies[0].status() < 300 { :closed } else { :uneven }
+    })
+  })
+}
+
+test "nothing about a closed plane can change, even after a restart" with scenarios {
+  play(() => {
+    deal = ready_sale()
+    deal.lead.send(closing_of(deal))
+    kill()
+    start([])
+    (lead, terms) = (deal.lead, deal.lead.send(Server.planes.one(deal.plane)).terms)
+    longer = Edit.of(terms, Terms { ..terms, minimum_days: 9 })
+    reason = "Bidding on EI-GXA has closed, so it can't be changed."
+
+    expect lead.send(closing_of(deal)) fails e and e.message == reason
+    expect deal.release(deal.lease, [deal.tern]) fails e and e.message == reason
+    expect lead.send(Server.entries.add(deal.plane, [add_bidder(lead, "Osprey")])) fails e
+      and e.message == reason
+    expect set_withdrawn_now(lead, deal.plane, deal.tern, true) fails e and e.message == reason
+    expect lead.send(Server.planes.update(deal.plane, longer)) fails e and e.message == reason
+    expect add_sheet(lead, deal.plane, "Cabin") fails e and e.message == reason
+    expect retitle(lead, deal.lease, "Rent") fails e and e.message == reason
+    expect lead.send(Server.sheets.delete(Seen.of(deal.lease))) fails e and e.message == reason
+  })
+}
