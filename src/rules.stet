@@ -1,7 +1,7 @@
 // The rules that every change has to pass. `State.rules` calls each of these with the data as it
 // was before the change and as it would be after it.
 import server/saved_state { Tx }
-import ./state { Closing, State }
+import ./state { Closing, Plane, State }
 
 pub fn sale_is_unchanged(before: State, after: State) -> Bool {
   // A new table won't compile until it's listed here.
@@ -76,4 +76,23 @@ pub fn closed_planes_stay(before: State, after: State) -> Bool {
     and after.entries.all_changes(before.entries, (key, _, _) => not after.is_closed(key.0))
     and after.sheets.all_changes(before.sheets, (key, _, _) => not after.is_closed(key.0))
     and after.releases.all_changes(before.releases, (key, _, _) => not after.is_closed(key.0))
+}
+
+// This is the harm that `closings_are_fair` has to prevent, in terms of the saved rows alone. If a
+// plane may close, whatever my rival was sent was sent to me too, at least the minimum ago.
+pub proof fn nobody_bids_at_a_disadvantage(
+  db: State,
+  plane_id: Text,
+  plane: Plane,
+  now: Moment,
+  me: Text,
+  rival: Text,
+  sheet_id: Text,
+) {
+  require db.contest(plane_id, plane).may_close(now)
+  require db.entries.row((plane_id, me))?.is_withdrawn == false
+  require db.entries.row((plane_id, rival))?.is_withdrawn == false
+  require db.releases.row((plane_id, sheet_id, rival)) is not none
+  claim db.releases.row((plane_id, sheet_id, me)) is some(mine)
+    and now.micros() - mine.at.micros() >= plane.minimum_days * 86_400_000_000
 }

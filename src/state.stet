@@ -143,22 +143,54 @@ pub fn State.is_bidding(self, plane_id: Str, bidder_id: Str) -> Bool {
 }
 
 pub fn State.is_released(self, plane_id: Str, sheet_id: Str) -> Bool {
+  // The rules and the mutations both ask this, so only a claim would notice a mistake in it.
+  claim every bidder_id: Text {
+    if @releases.row((plane_id, sheet_id, bidder_id)) is not none { result }
+  }
+
   @releases.count_under((plane_id, sheet_id)) > 0
 }
 
-pub fn State.has_releases(self, plane_id: Str) -> Bool { @releases.count_under(plane_id) > 0 }
+pub fn State.has_releases(self, plane_id: Str) -> Bool {
+  claim every key: ReleaseKey {
+    if key.0 == plane_id and @releases.row(key) is not none { result }
+  }
+
+  @releases.count_under(plane_id) > 0
+}
 
 // Gathers what footing.stet needs to know about a plane.
 pub fn State.contest(self, plane_id: Str, plane: Plane) -> Contest {
-  entered = @entries.all().under(plane_id).to_list()
-  released = @releases.all().under(plane_id).to_list()
   Contest {
-    bidders: entered.filter(((_, entry)) => not entry.is_withdrawn).map(((key, _)) => key.1),
-    holdings: released.map(((key, release)) => Holding {
-      sheet_id: key.1,
-      bidder_id: key.2,
-      since: release.at,
-    }),
+    bidders: @remaining_bidders(plane_id),
+    holdings: @holdings(plane_id),
     minimum_days: plane.minimum_days,
   }
+}
+
+pub fn State.remaining_bidders(self, plane_id: Str) -> List<Text> {
+  claim every bidder_id in result { @is_bidding(plane_id, bidder_id) }
+  claim every key: EntryKey {
+    if key.0 == plane_id and @is_bidding(key.0, key.1) { result.has(key.1) }
+  }
+
+  entered = @entries.all().under(plane_id).keys().map(key => key.1)
+  entered.filter(bidder_id => @is_bidding(plane_id, bidder_id))
+}
+
+fn State.holdings(self, plane_id: Str) -> List<Holding> {
+  claim every held in result {
+    @releases.row((plane_id, held.sheet_id, held.bidder_id))?.at == held.since
+  }
+
+  claim every key: ReleaseKey {
+    if key.0 == plane_id and @releases.row(key) is some(release) {
+      result.has(Holding { sheet_id: key.1, bidder_id: key.2, since: release.at })
+    }
+  }
+
+  @releases.all().under(plane_id).keys().map(key => {
+    release = @releases.get(key) else panic("its key was just listed")
+    Holding { sheet_id: key.1, bidder_id: key.2, since: release.at }
+  })
 }
