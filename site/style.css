@@ -61,3 +61,11 @@ dialog.roomy textarea { min-height: 11rem }
 .mark.has { display: inline-flex; align-items: center; gap: 0.3rem }
 .mark.has svg { color: light-dark(#15803d, #4ade80) }
 .withdrawn .mark.has, .withdrawn .mark.has svg { color: var(--muted-foreground) }
+.unopened { margin-inline-start: 0.4rem }
+
+/* A bidder's room */
+.room { --gap: 1.5rem; width: 100%; max-width: 50rem; margin-inline: auto }
+.room-plane { --gap: 0.75rem }
+.room-plane > .row > svg { width: 2.5rem; height: 2.5rem; padding: 0.55rem; border-radius: 50%; background: color-mix(in srgb, var(--primary) 12%, transparent); color: var(--primary-text) }
+.room-plane hgroup { flex: 1 1 14rem }
+.room-plane .title { font-weight: 550 }

@@ -1,14 +1,16 @@
 // Who may see and do what. Queries and mutations get their rows from these functions, and don't
 // test the user themselves.
 import calls
-import server/backend { Staff }
+import server/backend { Staff, User }
 import server/private_rows { Private, Reader }
 import ../share/firm { Firm }
 import ./roles { Role }
-import ./state { Plane, seller, Sheet, State }
+import ./state { Entry, EntryKey, Plane, Release, ReleaseKey, seller, Sheet, State }
 
 pub fn is_on_team(rank: Int) -> Bool { rank >= Role.team.rank() }
 pub fn is_lead(rank: Int) -> Bool { rank >= Role.lead.rank() }
+
+// ## The deal team
 
 // A caller who is on the deal team, and so may see the whole sale. Only `team` makes one.
 pub check Team { pub readonly user_id: Text, reader: Reader }
@@ -66,4 +68,50 @@ pub fn Team.sheet(self, db: State, plane_id: Str, id: Str) -> Sheet {
 
 fn Team.unwrap<T: Copy + Owned>(self, stored: Private<T>) -> T {
   stored.read(@reader) else panic("every private row is the seller's")
+}
+
+// ## A bidder's room
+
+// This opens one bidder's room. Only that bidder's people and the team can get one.
+pub check RoomKey { bidder_id: Text }
+
+pub fn own_room(db: State, user: User) -> RoomKey {
+  claim if succeeds { db.seats.row(user.id)?.bidder_id == result.bidder_id }
+
+  seat = db.seats.get(user.id) else fail calls.forbidden("Only a bidder's people have a room.")
+  RoomKey { bidder_id: seat.bidder_id }
+}
+
+pub fn Team.room_key(self, db: State, bidder_id: Str) -> RoomKey {
+  _ = @bidder(db, bidder_id)
+  RoomKey { bidder_id }
+}
+
+pub fn RoomKey.firm(self, db: State) -> Firm {
+  stored = db.bidders.get(@bidder_id) else fail calls.not_found()
+  stored.read(private_rows.read_as(seller))?.firm else panic("every private row is the seller's")
+}
+
+pub fn RoomKey.entries(self, db: State) -> Map<EntryKey, Entry> {
+  db.entries.all_with_key(it => it.bidder, @bidder_id).to_map()
+}
+
+pub fn RoomKey.releases(self, db: State) -> List<(ReleaseKey, Release)> {
+  db.releases.all_with_key(it => it.bidder, @bidder_id).to_list()
+}
+
+pub fn RoomKey.release(self, db: State, number: Int) -> (ReleaseKey, Release) {
+  @releases(db).first_where(((_, release)) => release.number == number)
+    else fail calls.not_found("That sheet isn't in your room.")
+}
+
+// This is the only way in which a bidder's people can read a sheet.
+pub fn RoomKey.released_sheet(self, db: State, plane_id: Str, sheet_id: Str) -> Sheet? {
+  claim if result is not none {
+    db.releases.row((plane_id, sheet_id, @bidder_id)) is not none
+  }
+
+  if not db.releases.has((plane_id, sheet_id, @bidder_id)) { return none }
+  stored = try db.sheets.get((plane_id, sheet_id))
+  stored.read(private_rows.read_as(seller))
 }

@@ -31,7 +31,7 @@ test "only the team can tell who acts for a rival" with scenarios {
 
 const only_for_the_team: List<Text> = [
   "/_calls/bidders/*", "/_calls/closing/*", "/_calls/entries/*", "/_calls/people/*",
-  "/_calls/planes/*", "/_calls/releases/*", "/_calls/sheets/*",
+  "/_calls/planes/*", "/_calls/releases/*", "/_calls/room/preview", "/_calls/sheets/*",
 ]
 
 // What the rest of the team may use comes after `except`, so a route that's added later is refused.

@@ -18,7 +18,11 @@ import ./routes
 import ./state { database }
 
 // Only these functions can look inside a private row. This doesn't cover a copy of its text.
-claim never uses private_rows.read_as except [access.team]
+claim never uses private_rows.read_as except [
+  access.team,
+  access.RoomKey.firm,
+  access.RoomKey.released_sheet,
+]
 
 fn main() {
   system.private_file_modes()  // so that this machine's other users can't read what it saves

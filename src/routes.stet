@@ -10,6 +10,7 @@ import ./people
 import ./planes
 import ./releases
 import ./reset
+import ./room
 import ./sheets
 import ./state { database }
 
@@ -30,6 +31,7 @@ pub fn add(edit router: backend.Router) {
   planes.add_routes(edit router)
   releases.add_routes(edit router)
   reset.add_routes(edit router)
+  room.add_routes(edit router)
   sheets.add_routes(edit router)
   backend.add_sign_out(edit router, database)
   router.background(() => account_mail.send_links(database))

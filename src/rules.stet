@@ -5,7 +5,7 @@ import ./state { Closing, Plane, State }
 
 pub fn sale_is_unchanged(before: State, after: State) -> Bool {
   // A new table won't compile until it's listed here.
-  State { names: _, planes, bidders, seats, entries, sheets, releases } = after
+  State { names: _, planes, bidders, seats, entries, sheets, releases, readings: _ } = after
 
   planes.all_changes(before.planes, (_, _, _) => false)
     and bidders.all_changes(before.bidders, (_, _, _) => false)
@@ -23,6 +23,15 @@ pub fn only_own_name_changes(before: State, after: State, tx: Tx) -> Bool {
 pub fn seats_stay(before: State, after: State, tx: Tx) -> Bool {
   after.seats.all_changes(before.seats, (user_id, old_seat, new_seat) => {
     old_seat is none or (new_seat is none and tx.members.get(user_id) is none)
+  })
+}
+
+pub fn readings_are_true(before: State, after: State, tx: Tx) -> Bool {
+  after.readings.all_changes(before.readings, (key, old_reading, new_reading) => {
+    old_reading is none
+      and new_reading?.at == tx.now
+      and after.releases.has(key)
+      and after.seats.get(tx.user_id)?.bidder_id == key.2
   })
 }
 

@@ -11,7 +11,7 @@ import ./state { seller, Sheet, State }
 pub data SheetText { plane_id: Text, id: Text, wording: Wording }
 
 // A bidder that has been given a sheet.
-pub data Holder { bidder_id: Text, released_at: Moment }
+pub data Holder { bidder_id: Text, released_at: Moment, opened_at: Moment? }
 
 // It's a draft if it has no holders.
 pub data ListedSheet {
@@ -24,9 +24,12 @@ pub data ListedSheet {
 
 fn listed(db: State, team: Team, plane_id: Str, id: Str) -> ListedSheet {
   sheet = team.sheet(db, plane_id, id)
-  holders = db.releases.all()
-    .under((plane_id, id))
-    .map(row => Holder { bidder_id: row.key().2, released_at: row.value().at })
+  holders = db.releases.all().under((plane_id, id)).map(row => Holder {
+    bidder_id: row.key().2,
+    released_at: row.value().at,
+    opened_at: db.readings.get(row.key())?.at,
+  })
+
   ListedSheet {
     plane_id,
     id,

@@ -29,6 +29,12 @@ pub data Entry { is_withdrawn: Bool, since: Moment }
 
 pub type EntryKey = (Text, Text)  // plane and bidder
 
+pub data EntryIndexes { bidder: store.Index<Text> }
+
+pub EntryIndexes is store.Indexes<EntryKey, Entry> {
+  fn add_keys(edit self, key: EntryKey, _entry: Entry) { @bidder.add(key.1) }
+}
+
 pub data Sheet { wording: Wording, author_id: Text }
 
 pub type SheetKey = (Text, Text)  // plane and sheet
@@ -45,15 +51,19 @@ pub ReleaseIndexes is store.Indexes<ReleaseKey, Release> {
   fn add_keys(edit self, key: ReleaseKey, _release: Release) { @bidder.add(key.2) }
 }
 
+// When a bidder first opened a sheet.
+pub data Reading { at: Moment }
+
 // A `Private` row can only be read through access.stet.
 pub type State {
   pub names: store.Table<Text, UserName> = store.Table(),           // by user id
   pub planes: store.Table<Text, Plane> = store.Table(),             // by id
   pub bidders: store.Table<Text, Private<Bidder>> = store.Table(),  // by id
   pub seats: store.Table<Text, Seat> = store.Table(),               // by user id
-  pub entries: store.Table<EntryKey, Entry> = store.Table(),
+  pub entries: store.Table<EntryKey, Entry, store.InMemory, EntryIndexes> = store.Table(),
   pub sheets: store.Table<SheetKey, Private<Sheet>> = store.Table(),
   pub releases: store.Table<ReleaseKey, Release, store.InMemory, ReleaseIndexes> = store.Table(),
+  pub readings: store.Table<ReleaseKey, Reading> = store.Table(),
 }
 
 pub State is store.Tables
@@ -87,6 +97,10 @@ pub State is saved_state.Stored {
       is_team or rules.only_own_name_changes(before, after, tx),
     )
     tx.guard_rule("nobody moves from one bidder to another", rules.seats_stay(before, after, tx))
+    tx.guard_rule(
+      "only a sheet's recipient marks it as opened, once",
+      rules.readings_are_true(before, after, tx),
+    )
 
     team_only = tx.keeps_rule(
       "only the team changes the sale",

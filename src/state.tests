@@ -156,3 +156,22 @@ test "the change that closes a plane can't also slip in a release" {
   )
   expect broken == "a closed plane never changes"
 }
+
+test "only a sheet's recipient marks it as opened, once" {
+  rule = "only a sheet's recipient marks it as opened, once"
+  var seated = evened_state()
+  seated.seats.insert("tom", Seat { bidder_id: "tern" })
+  opened = Reading { at: released_at }
+  expect broken_by(
+    db => db.readings.put(("a320", "engines", "tern"), opened),
+    role: :bidder,
+    before: seated,
+  ) is none
+  expect broken_by(db => db.readings.put(("a320", "engines", "corvus"), opened), before: seated)
+    == rule
+  expect broken_by(db => db.readings.put(("a320", "lease", "tern"), opened), before: seated) == rule
+
+  seated.readings.put(("a320", "engines", "tern"), Reading { at: released_at - 1h })
+  expect broken_by(db => db.readings.put(("a320", "engines", "tern"), opened), before: seated)
+    == rule
+}

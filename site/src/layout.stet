@@ -35,11 +35,11 @@ pub view Shell(children: view()) in Layout {
       <Brand/>
       <nav>
         if @me.is_on_team {
-          <NavLink href="/" sections={["", "planes"]}><Icon name={icons.plane}/>"Planes"</NavLink>
-          <NavLink href="/bidders" sections={["bidders"]}>
+          <NavLink section="planes"><Icon name={icons.plane}/>"Planes"</NavLink>
+          <NavLink section="bidders">
             <Icon name={icons.building}/>"Bidders"
           </NavLink>
-          <NavLink href="/team" sections={["team"]}><Icon name={icons.users}/>"Team"</NavLink>
+          <NavLink section="team"><Icon name={icons.users}/>"Team"</NavLink>
         }
       </nav>
       <div class="row">
@@ -54,11 +54,11 @@ pub view Shell(children: view()) in Layout {
   </div>
 }
 
-// The link is marked as current on any address that begins with one of `sections`.
-view NavLink(sections: [Str], children: view(), ...a) {
-  live section = router.segments().first() else ""
+// The link is marked as current on any address that's under its own.
+view NavLink(section: Str, children: view()) {
+  live is_current = router.segments().first() == section
 
-  <a aria-current={if sections.has(@section) { "page" }} ...>
+  <a href="/{section}" aria-current={if @is_current { "page" }}>
     children()
   </a>
 }

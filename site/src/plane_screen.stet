@@ -24,7 +24,7 @@ view PlaneScreen(id: Text) at "/planes/{id}" in Shell {
   var is_writing = false
 
   <title>{@aircraft.registration}</title>
-  <BackLink href="/" label="All planes"/>
+  <BackLink href="/planes" label="All planes"/>
   <header>
     <hgroup><h1>{@aircraft.registration}</h1><p>{@aircraft.summary()}</p></hgroup>
     if @is_open {

@@ -3,7 +3,7 @@ import ../../src/planes
 import ./layout { Shell }
 import ./plane_forms { NewPlaneDialog }
 
-view PlanesScreen() at "/" in Shell {
+view PlanesScreen() at "/planes" in Shell {
   live listed = await Server.planes.list()
   var is_adding = false
 

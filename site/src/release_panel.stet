@@ -35,6 +35,9 @@ view Holders(sheet: ListedSheet, entrants: [Entrant]) {
       <li>
         <div>{entrant.firm.name}<small>{dates.day_and_time(holder.released_at)}</small></div>
         if entrant.is_withdrawn { <span class="badge">"Withdrawn"</span> }
+        <small class="muted opened">
+          if holder.opened_at is some(at) { "Opened {dates.day(at)}" } else { "Not opened" }
+        </small>
       </li>
     }
   </ul>

@@ -59,6 +59,7 @@ view SheetTitle(sheet: ListedSheet) {
 view Mark(sheet: ListedSheet, bidder_id: Str, is_owed: Bool) {
   if sheet.holders.first_where(it => it.bidder_id == bidder_id) is some(holder) {
     <span class="mark has"><Icon name={icons.check}/>{dates.day(holder.released_at)}</span>
+    if holder.opened_at is none { <small class="muted unopened">"unopened"</small> }
   } else if is_owed {
     <span class="mark badge warning">"Missing"</span>
   } else {
