@@ -1,10 +1,19 @@
+import calls { Edit, Seen }
 import server/access_test { Customer }
-import server/scenarios { anonymous }
+import server/scenarios { anonymous, Reply, TestClient, wait }
 import server/two_worlds
+import ../share/firm { Firm }
 import ./account { signed_in }
 import ./bidders { add_bidder }
+import ./closing { FinalField }
+import ./entries { set_withdrawn_now }
 import ./main { play }
 import ./people { id_of, person_at, teammate }
+import ./planes { add_plane }
+import ./sale { Sale }
+import ./sheets { add_sheet }
+import ./releases
+import ./room
 
 // This fails if one bidder can see or change what's another's, or use what's only for the team. It
 // finds each export by itself.
@@ -13,21 +22,75 @@ test "each route keeps bidders apart" with scenarios {
   access_test.run(play, set_up_bidder, [:shared("/_calls/reset/*")])
 }
 
-// This plays a scene twice, changing only a secret, and fails if any route then sends an outsider
-// something different.
-test "only the team can tell who acts for a rival" with scenarios {
+// ## What a bidder can't tell
+// Each of these plays a scene twice, changing only a secret, and fails if any route then sends Tia,
+// who acts for Tern, or a visitor anything different.
+
+test "a bidder can't tell that it has another rival" with scenarios {
   set_time_limit(5m)
-  two_worlds.run(play, worlds => {
-    lead = signed_in("admin")
-    (tia, corvus) = (person_at(add_bidder(lead, "Tern"), "tia"), add_bidder(lead, "Corvus"))
-    _ = worlds.secretly_either(
-      owner: lead,
-      outsiders: [tia, anonymous()],
-      () => lead.post_call(Server.people.invite_to_room(corvus, "Ann", "ann@example.com")),
-      () => lead.post_call(Server.people.invite_to_room(corvus, "Amy", "amy@example.com")),
-    )
+  keep_secret(deal => {
+    osprey = add_bidder(deal.lead, "Osprey")
+    deal.lead.post_call(Server.entries.add(deal.plane, [osprey]))
   })
 }
+
+test "a bidder can't tell what a rival has been told" with scenarios {
+  set_time_limit(5m)
+  keep_secret(deal => {
+    deal.release(add_sheet(deal.lead, deal.plane, "Corrosion"), [deal.corvus])
+    deal.lead.post_call(Server.releases.release(Seen.of(deal.engines), [deal.corvus, deal.halcyon]))
+  })
+}
+
+test "a bidder can't tell that its rivals have withdrawn" with scenarios {
+  set_time_limit(5m)
+  keep_secret(deal => {
+    for rival in [copy deal.corvus, copy deal.halcyon] {
+      set_withdrawn_now(deal.lead, deal.plane, rival, true)
+    }
+
+    deal.lead.post_call(Server.entries.of_plane(deal.plane))
+  })
+}
+
+test "a bidder can't tell what a rival is called, or who acts for it" with scenarios {
+  set_time_limit(5m)
+  keep_secret(deal => {
+    was = Firm { name: "Corvus Aviation", short_name: "Corvus" }
+    _ = deal.lead.send(Server.bidders.rename(deal.corvus, Edit.of(was, Firm {
+      name: "Rook Air",
+      short_name: "Rook",
+    })))
+
+    deal.lead.post_call(Server.people.invite_to_room(deal.corvus, "Amy", "amy@example.com"))
+  })
+}
+
+// Tern gets one sheet before the secret and one after it, whose number mustn't give it away.
+fn keep_secret(make_secret: concurrent fn(Sale) -> Reply) {
+  two_worlds.run(play, worlds => {
+    deal = Sale()
+    tia = person_at(deal.tern, "tia")
+    deal.release(deal.engines, [deal.tern])
+    wait(1h)
+    _ = worlds.secretly(owner: deal.lead, outsiders: [tia, anonymous()], () => make_secret(deal))
+    deal.release(deal.lease, [deal.tern])
+
+    // The test can't make up these calls by itself.
+    terms = deal.lead.send(Server.planes.one(deal.plane)).terms
+    for outsider in [copy tia, anonymous()] {
+      expect outsider.send(Server.closing.close(Seen.of(FinalField {
+        plane_id: deal.plane,
+        bidders: [],
+      }))) fails _
+
+      expect outsider.send(Server.planes.add(terms)) fails _
+      expect outsider.send(Server.planes.update(deal.plane, Edit.of(terms, terms))) fails _
+    }
+  })
+}
+
+// ## Setting up the first test
 
 const only_for_the_team: List<Text> = [
   "/_calls/bidders/*", "/_calls/closing/*", "/_calls/entries/*", "/_calls/people/*",
@@ -44,8 +107,14 @@ const only_for_leads = """
 fn set_up_bidder(name: Str) -> Customer {
   lead = signed_in("admin")
   bidder_id = add_bidder(lead, name)
+  _ = tell_about_a_plane(lead, bidder_id, name)
+  sold = tell_about_a_plane(lead, bidder_id, "{name}-2")
+  wait(24h)
+  lead.send(Server.closing.close(Seen.of(FinalField { plane_id: sold, bidders: [name] })))
+
   (person, signed_out) = (person_at(bidder_id, name), person_at(bidder_id, "old-{name}"))
   expect signed_out.post("/_calls/sign_out", "").status() == 204
+  person.send(Server.room.mark_opened(1))
   (clerk, leaver) = (teammate("clerk-{name}"), teammate("left-{name}"))
   Customer {
     people: [person],
@@ -56,4 +125,13 @@ fn set_up_bidder(name: Str) -> Customer {
       (leaver, lead.new_call(Server.people.set_disabled(id_of(lead, "left-{name}"), true))),
     ],
   }
+}
+
+// Adds a plane whose minimum is a day, gives the bidder a sheet about it, and returns its id.
+fn tell_about_a_plane(lead: TestClient, bidder_id: Str, name: Str) -> Text {
+  plane_id = add_plane(lead, name, minimum_days: 1)
+  lead.send(Server.entries.add(plane_id, [bidder_id]))
+  sheet = add_sheet(lead, plane_id, "About {name}", body: "This is a fact about {name}.")
+  lead.send(Server.releases.release(Seen.of(sheet), [bidder_id]))
+  plane_id
 }
