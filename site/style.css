@@ -69,3 +69,18 @@ dialog.roomy textarea { min-height: 11rem }
 .room-plane > .row > svg { width: 2.5rem; height: 2.5rem; padding: 0.55rem; border-radius: 50%; background: color-mix(in srgb, var(--primary) 12%, transparent); color: var(--primary-text) }
 .room-plane hgroup { flex: 1 1 14rem }
 .room-plane .title { font-weight: 550 }
+
+/* The whole sale */
+.two-lines { display: grid; justify-items: start }
+.two-lines a { font-weight: 600 }
+.two-lines small { color: var(--muted-foreground) }
+.days-even { display: flex; align-items: center; gap: 0.6rem; font-variant-numeric: tabular-nums }
+.track { width: 7rem; height: 0.4rem; overflow: hidden; border-radius: 1rem; background: var(--border) }
+.track > div { height: 100%; background: var(--stage) }
+.remedies { display: grid; grid-template-columns: repeat(auto-fill, minmax(min(26rem, 100%), 1fr)); align-items: start; gap: 1rem }
+.remedies .card { --gap: 0.5rem }
+
+.first-steps { display: grid; grid-template-columns: repeat(auto-fit, minmax(13rem, 1fr)); gap: 1rem; padding: 0; list-style: none; counter-reset: step }
+.first-steps li { display: grid; align-content: start; gap: 0.4rem; margin: 0; padding: 1.25rem; border: 1px dashed var(--border); border-radius: var(--radius) }
+.first-steps li::before { content: counter(step); counter-increment: step; color: var(--primary-text); font-size: 1.75rem; font-weight: 650 }
+.first-steps p { color: var(--muted-foreground) }

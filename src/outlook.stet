@@ -19,7 +19,7 @@ pub data Outlook {
   closed_at: Moment?,
   wait: Wait?,
   bidders: List<Text>,  // the short names of those who remain
-  sheet_count: Int,     // how many at least one of them has
+  days_even: Int,  // whole days, up to the minimum
   shortfalls: List<Shortfall>,
   remedy: Remedy,
 }
@@ -34,7 +34,7 @@ pub fn of_plane(db: State, team: Team, plane_id: Str, now: Moment) -> Outlook {
     // Rounding keeps the answer from changing each time that the page asks.
     wait: wait_at(contest, now.round_up(1m)),
     bidders: team.short_names(db, contest.bidders),
-    sheet_count: contest.sheets_in_play().size,
+    days_even: days_even(contest, now),
     shortfalls: shortfalls(db, team, plane_id, contest, gaps),
     remedy: Remedy { plane_id, gaps },
   }
@@ -52,6 +52,11 @@ fn stage_at(contest: Contest, now: Moment) -> Stage {
 fn wait_at(contest: Contest, now: Moment) -> Wait? {
   until = try contest.earliest_close(now)
   Wait { from: until - contest.minimum_wait(), until }
+}
+
+fn days_even(contest: Contest, now: Moment) -> Int {
+  latest = contest.latest_release() else return 0
+  if contest.is_even() { ((now - latest) / 24h).clamp(0, contest.minimum_days) } else { 0 }
 }
 
 fn shortfalls(

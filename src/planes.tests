@@ -26,7 +26,7 @@ fn add_by_form(tab: BrowserTab, registration: Str, minimum_days: Str) {
 
 test "a plane is added once, however its registration is spelled" with scenarios, test_tabs {
   play(() => {
-    tab = signed_in("admin").open_tab("/")
+    tab = signed_in("admin").open_tab("/planes")
     add_by_form(tab, "EI-GXA", "5")
     expect tab.is_visible("Airbus A320-214 · MSN 6021 · built 2014")
     tab.visit("/")
@@ -37,7 +37,7 @@ test "a plane is added once, however its registration is spelled" with scenarios
 
 test "a plane needs a minimum of at least a day" with scenarios, test_tabs {
   play(() => {
-    tab = signed_in("admin").open_tab("/")
+    tab = signed_in("admin").open_tab("/planes")
     add_by_form(tab, "EI-GXA", "0")
     expect tab.is_visible("Choose from 1 to 90 days.") and tab.value("Registration") == "EI-GXA"
   })

@@ -11,3 +11,8 @@ pub fn in_full(at: Moment) -> Text {
 
 // This rounds up to the minute, so that it never shows a time that's too early.
 pub fn deadline(at: Moment) -> Text { in_full(at.round_up(1m)) }
+
+pub fn zone_note() -> Text {
+  zone = locale.zone_name() else "UTC"
+  "Times are shown in {zone.replace("_", " ")} time."
+}
