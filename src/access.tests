@@ -106,11 +106,11 @@ const only_for_leads = """
 // This is called for each of two bidders, on one server.
 fn set_up_bidder(name: Str) -> Customer {
   lead = signed_in("admin")
-  bidder_id = add_bidder(lead, name)
+  bidder_id = add_bidder(lead, "{name} Air")
   _ = tell_about_a_plane(lead, bidder_id, name)
   sold = tell_about_a_plane(lead, bidder_id, "{name}-2")
   wait(24h)
-  lead.send(Server.closing.close(Seen.of(FinalField { plane_id: sold, bidders: [name] })))
+  lead.send(Server.closing.close(Seen.of(FinalField { plane_id: sold, bidders: ["{name} Air"] })))
 
   (person, signed_out) = (person_at(bidder_id, name), person_at(bidder_id, "old-{name}"))
   expect signed_out.post("/_calls/sign_out", "").status() == 204

@@ -19,7 +19,7 @@ pub data Outlook {
   closed_at: Moment?,
   wait: Wait?,
   bidders: List<Text>,  // the short names of those who remain
-  days_even: Int,  // whole days, up to the minimum
+  days_even: Int,       // whole days, up to the minimum
   shortfalls: List<Shortfall>,
   remedy: Remedy,
 }

@@ -19,6 +19,12 @@ export mutation release(
   (plane_id, id) = (seen.value.plane_id, seen.value.id)
   _ = team.open_plane(db, plane_id)
   seen.check_unchanged(SheetText { plane_id, id, wording: team.sheet(db, plane_id, id).wording })
+  if sheets.named_bidders(db, team, plane_id, id).first() is some(name) {
+    fail calls.invalid(
+      "This sheet names {name}, which is a bidder. Take the name out, and then release it."
+    )
+  }
+
   if bidder_ids.is_empty() { fail calls.invalid("Choose at least one bidder.") }
   give(edit db, tx, team, plane_id, bidder_ids.map(bidder_id => Gap { sheet_id: id, bidder_id }))
 }

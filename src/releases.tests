@@ -8,7 +8,7 @@ import ./main { play }
 import ./people { teammate }
 import ./planes { Terms }
 import ./sale { address_of, Sale }
-import ./sheets { Holder, retitle }
+import ./sheets { add_sheet, Holder, retitle }
 import ../share/wording { Wording }
 
 fn holders(deal: Sale, sheet: SheetText) -> List<Holder> {
@@ -105,5 +105,34 @@ test "after the first release, only a longer minimum can be saved" with scenario
     expect deal.lead.send(Server.planes.update(deal.plane, Edit.of(was, swapped))) fails e
       and e.message.ends_with("so its details are fixed.")
     expect deal.lead.send(Server.planes.update(deal.plane, Edit.of(was, longer))) == longer
+  })
+}
+
+test "a draft that names any bidder can't be released until it's reworded"
+    with scenarios, test_tabs {
+  play(() => {
+    deal = Sale()
+    sheet = add_sheet(deal.lead, deal.plane, "Gear", body: "As CORVUS asked, we've checked it.")
+    expect deal.release(sheet, [each(copy deal.tern, copy deal.corvus)]) fails e
+      and e.message.starts_with("This sheet names Corvus, which is a bidder.")
+
+    tab = deal.lead.open_tab(address_of(sheet))
+    expect tab.has_text(css(".alert"), "This draft names Corvus.") and tab.count(css(".ticks")) == 0
+    tab.click("Edit the draft")
+    tab.type("Facts", "We've checked it.")
+    tab.click("Save")
+    expect tab.is_visible("Release to 3 bidders")
+  })
+}
+
+test "a released sheet still reaches everyone if a firm that it names becomes a bidder"
+    with scenarios {
+  play(() => {
+    deal = Sale()
+    sheet = add_sheet(deal.lead, deal.plane, "Operator", body: "It was last flown by Osprey.")
+    deal.release(sheet, [deal.tern])
+    _ = add_bidder(deal.lead, "Osprey")
+    deal.release(sheet, deal.everyone())
+    expect deal.outlook().stage is :waiting
   })
 }

@@ -16,7 +16,7 @@ test "a room has just the bidder's own planes and sheets, newest first" with sce
     deal.lead.send(Server.entries.add(theirs, [deal.corvus]))
     _ = add_sheet(deal.lead, deal.plane, "A draft")
     deal.release(deal.lease, deal.everyone())
-    deal.release(add_sheet(deal.lead, shared, "Only for Corvus"), [deal.corvus])
+    deal.release(add_sheet(deal.lead, shared, "Cabin"), [deal.corvus])
     wait(24h)
     deal.release(deal.engines, [deal.tern])
     wait(24h)

@@ -5,6 +5,7 @@ import server/private_rows { Private }
 import ../share/wording { Wording }
 import ./access { Team }
 import ./account
+import ./mentions
 import ./state { seller, Sheet, State }
 
 // A sheet as someone saw it when they chose to release or delete it.
@@ -13,13 +14,14 @@ pub data SheetText { plane_id: Text, id: Text, wording: Wording }
 // A bidder that has been given a sheet.
 pub data Holder { bidder_id: Text, released_at: Moment, opened_at: Moment? }
 
-// It's a draft if it has no holders.
+// It's a draft if it has no holders. A draft can't be released while it has any `named_bidders`.
 pub data ListedSheet {
   plane_id: Text,
   key id: Text,
   wording: Wording,
   author: Text,
   holders: List<Holder>,
+  named_bidders: List<Text>,
 }
 
 fn listed(db: State, team: Team, plane_id: Str, id: Str) -> ListedSheet {
@@ -35,8 +37,16 @@ fn listed(db: State, team: Team, plane_id: Str, id: Str) -> ListedSheet {
     id,
     wording: sheet.wording,
     author: account.name_of(db, sheet.author_id),
+    named_bidders: named_bidders(db, team, plane_id, id),
     holders,
   }
+}
+
+// Only a draft is searched. A released sheet can't be reworded, and if it happens to name a firm
+// that became a bidder later, it still has to reach every rival.
+pub fn named_bidders(db: State, team: Team, plane_id: Str, id: Str) -> List<Text> {
+  if db.is_released(plane_id, id) { return [] }
+  mentions.named_in(team.sheet(db, plane_id, id).wording, team.bidders(db).values())
 }
 
 // They're in the order that they were written.

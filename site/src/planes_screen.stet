@@ -15,7 +15,9 @@ view PlanesScreen() at "/planes" in Shell {
   <title>"Planes"</title>
   <header>
     <hgroup><h1>"Planes for sale"</h1><p>{dates.zone_note()}</p></hgroup>
-    <button class="primary" on.click={@is_adding = true}><Icon name={icons.plus}/>"Add a plane"</button>
+    <button class="primary" on.click={@is_adding = true}>
+      <Icon name={icons.plus}/>"Add a plane"
+    </button>
   </header>
   if @listed.is_empty() {
     <FirstSteps/>
@@ -41,12 +43,17 @@ view Totals(listed: [ListedPlane]) {
   live next_close = @open.filter(it => it.stage is :waiting).filter_map(it => it.wait?.until).min()
 
   <dl class="stats">
-    <div><dt>"Uneven planes"</dt><dd class.warning={@uneven_count > 0}>"{@uneven_count} of {@open.size}"</dd></div>
+    <div>
+      <dt>"Uneven planes"</dt>
+      <dd class.warning={@uneven_count > 0}>"{@uneven_count} of {@open.size}"</dd>
+    </div>
     <div><dt>"Releases needed"</dt><dd>"{@open.sum(it => it.remedy.gaps.size)}"</dd></div>
     <div><dt>"Ready to close"</dt><dd class.success={@ready_count > 0}>"{@ready_count}"</dd></div>
     <div>
       <dt>"Next to be ready"</dt>
-      <dd>if @next_close is some(at) { "{dates.day(at.round_up(1m))}" } else { "–" }</dd>
+      <dd>
+        if @next_close is some(at) { "{dates.day(at.round_up(1m))}" } else { "–" }
+      </dd>
     </div>
   </dl>
 }
@@ -68,9 +75,20 @@ view RemedyCard(plane: ListedPlane) {
 
 view FirstSteps() {
   <ol class="first-steps">
-    <li><h2>"List the planes"</h2><p>"Give each the minimum number of days that its bidders need."</p></li>
-    <li><h2>"Add the bidders"</h2><p>"Invite their people, and say which planes each is interested in."</p></li>
-    <li><h2>"Release fact sheets"</h2><p>"You'll be shown whenever one bidder knows more than its rivals."</p></li>
-    <li><h2>"Close the bidding"</h2><p>"That's possible once everyone has had the same sheets for long enough."</p></li>
+    <li>
+      <h2>"List the planes"</h2><p>"Give each the minimum number of days that its bidders need."</p>
+    </li>
+    <li>
+      <h2>"Add the bidders"</h2>
+      <p>"Invite their people, and say which planes each is interested in."</p>
+    </li>
+    <li>
+      <h2>"Release fact sheets"</h2>
+      <p>"You'll be shown whenever one bidder knows more than its rivals."</p>
+    </li>
+    <li>
+      <h2>"Close the bidding"</h2>
+      <p>"That's possible once everyone has had the same sheets for long enough."</p>
+    </li>
   </ol>
 }

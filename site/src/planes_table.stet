@@ -1,6 +1,6 @@
 // Every plane, with the one that can close soonest first.
-import extra/data_table
 import fields
+import extra/data_table
 import ../../src/planes { ListedPlane }
 import ./dates
 import ./verdict { StageBadge }
@@ -53,7 +53,9 @@ view DaysEven(plane: ListedPlane) {
   live passed = plane.outlook.days_even
 
   <div class="days-even stage-{plane.outlook.stage.name}">
-    <div class="track" aria-hidden="true"><div style.width="{@passed * 100 / @minimum}%"></div></div>
+    <div class="track" aria-hidden="true">
+      <div style.width="{@passed * 100 / @minimum}%"></div>
+    </div>
     <span>"{@passed} of {@minimum}"</span>
   </div>
 }

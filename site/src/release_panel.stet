@@ -19,6 +19,10 @@ pub view ReleasePanel(plane: ListedPlane, sheet: ListedSheet, entrants: [Entrant
     if not sheet.holders.is_empty() { <Holders sheet={sheet} entrants={entrants}/> }
     if plane.outlook.stage is :closed {
       <p class="muted">"Bidding on this plane has closed, so nothing more can be released."</p>
+    } else if not sheet.named_bidders.is_empty() {
+      <p class="alert danger">
+        "This draft names {locale.list(sheet.named_bidders)}. Bidders mustn't learn who their rivals are, so it can't be released until it's reworded."
+      </p>
     } else if not @lacking.is_empty() {
       <ReleaseForm sheet={sheet} lacking={@lacking} days={plane.terms.minimum_days}/>
     } else if sheet.holders.is_empty() {
