@@ -133,5 +133,6 @@ fn tell_about_a_plane(lead: TestClient, bidder_id: Str, name: Str) -> Text {
   lead.send(Server.entries.add(plane_id, [bidder_id]))
   sheet = add_sheet(lead, plane_id, "About {name}", body: "This is a fact about {name}.")
   lead.send(Server.releases.release(Seen.of(sheet), [bidder_id]))
+  _ = add_sheet(lead, plane_id, "A draft for {name}", corrects: sheet.id)
   plane_id
 }

@@ -79,7 +79,7 @@ fn tell(lead: TestClient, plane_id: Str, topic: Topic, title: Str, bidder_ids: L
   written = Wording { title, topic, body: facts }
   sheet = SheetText {
     plane_id,
-    id: lead.send(Server.sheets.add(plane_id, written)),
+    id: lead.send(Server.sheets.add(plane_id, none, written)),
     wording: written,
   }
 

@@ -54,8 +54,20 @@ fn give(edit db: State, tx: Tx, team: Team, plane_id: Str, wanted: [Gap]) {
       fail calls.invalid("{name} isn't bidding on this plane, so nothing was released.")
     }
 
+    check_has_original(db, team, key)
     number = db.releases.count_by(it => it.bidder, gap.bidder_id) + 1
     db.releases.put(key, Release { at: tx.now, by_id: tx.user_id, number })
+  }
+}
+
+// A correction alone would make little sense, and would show that a rival had been told more. Gaps
+// are listed in the order that the sheets were written, so evening out always passes this.
+fn check_has_original(db: State, team: Team, key: ReleaseKey) {
+  (plane_id, sheet_id, bidder_id) = key
+  original = team.sheet(db, plane_id, sheet_id).corrects else return
+  if not db.releases.has((plane_id, original, bidder_id)) {
+    name = team.bidder(db, bidder_id).name
+    fail calls.invalid("{name} doesn't have the sheet that this corrects. Release that one first.")
   }
 }
 

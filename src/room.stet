@@ -15,7 +15,14 @@ pub data RoomPlane { aircraft: Aircraft, standing: Standing, sheets: List<RoomSh
 // `open` has the end of the minimum after this bidder's own latest sheet, until that has passed.
 pub type Standing = open(Moment?) | closed(Moment) | withdrawn
 
-pub data RoomSheet { key number: Int, wording: Wording, released_at: Moment, is_new: Bool }
+// `corrects` is the number of an earlier sheet in the same room.
+pub data RoomSheet {
+  key number: Int,
+  wording: Wording,
+  released_at: Moment,
+  is_new: Bool,
+  corrects: Int?,
+}
 
 pub data OpenSheet { aircraft: Aircraft, sheet: RoomSheet }
 
@@ -77,6 +84,11 @@ fn room_sheet(db: State, key: RoomKey, release_key: ReleaseKey, release: Release
     wording: sheet.wording,
     released_at: release.at,
     is_new: not db.readings.has(release_key),
+    corrects: if sheet.corrects is some(original) {
+      db.releases.get((release_key.0, original, release_key.2))?.number
+    } else {
+      none
+    },
   }
 }
 

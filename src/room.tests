@@ -1,3 +1,4 @@
+import calls { Seen }
 import test_tabs { css }
 import server/scenarios { becomes_true, wait }
 import ./closing { closing_of, ready_sale }
@@ -5,6 +6,7 @@ import ./entries { set_withdrawn_now }
 import ./main { play }
 import ./people { person_at }
 import ./planes { add_plane }
+import ./releases
 import ./sale { address_of, Sale }
 import ./sheets { add_sheet }
 
@@ -99,5 +101,54 @@ test "a bidder that's withdrawn before any release no longer sees the plane" wit
     deal = Sale()
     set_withdrawn_now(deal.lead, deal.plane, deal.tern, true)
     expect person_at(deal.tern, "tia").send(Server.room.mine()).planes.is_empty()
+  })
+}
+
+test "a correction is a new sheet, which only those who have it are told of"
+    with scenarios, test_tabs {
+  play(() => {
+    deal = Sale()
+    deal.release(deal.engines, deal.everyone())
+    office = deal.lead.open_tab(address_of(deal.engines))
+    office.click("Write a correction")
+    expect office.value("Title") == "Correction: Engines"
+    office.type("Facts", "Engine 2 has been swapped.")
+    office.click("Save as a draft")
+    expect office.is_visible("This sheet corrects Engines.")
+    office.click("Corvus Aviation")
+    office.click("Release to 2 bidders")
+    office.click("Release it")
+    expect deal.outlook().stage is :uneven
+
+    tia = person_at(deal.tern, "tia").open_tab("/room/1", browser: "tia's")
+    expect tia.is_visible("As inspected.")
+      and tia.is_visible("This sheet has been corrected by Correction: Engines.")
+    tia.click("Correction: Engines")
+    expect tia.is_visible("Engine 2 has been swapped.")
+      and tia.is_visible("This sheet corrects Engines.")
+    tia.click("Your room")
+    expect tia.texts(css("li :is(.title, .badge)"))
+      == ["Correction: Engines", "Engines", "Corrected"]
+
+    cy = person_at(deal.corvus, "cy").open_tab("/room/1", browser: "cy's")
+    expect cy.is_visible("As inspected.") and cy.count(css(".alert")) == 0
+  })
+}
+
+test "nobody gets a correction before the sheet that it corrects" with scenarios {
+  play(() => {
+    deal = Sale()
+    expect add_sheet(deal.lead, deal.plane, "Too soon", corrects: deal.engines.id) fails e
+      and e.message == "Only a released sheet about this plane can be corrected."
+
+    deal.release(deal.engines, [deal.tern])
+    correction = add_sheet(deal.lead, deal.plane, "Correction", corrects: deal.engines.id)
+    expect deal.release(correction, [deal.corvus]) fails e
+      and e.message.ends_with("Release that one first.")
+
+    deal.release(correction, [deal.tern])
+    deal.lead.send(Server.releases.even_out(Seen.of(deal.outlook().remedy)))
+    sheets = deal.lead.send(Server.room.preview(deal.corvus)).planes[0].sheets
+    expect sheets.map(it => (it.number, it.corrects)) == [(2, some(1)), (1, none)]
   })
 }

@@ -20,6 +20,7 @@ pub data ListedSheet {
   key id: Text,
   wording: Wording,
   author: Text,
+  corrects: Text?,
   holders: List<Holder>,
   named_bidders: List<Text>,
 }
@@ -37,6 +38,7 @@ fn listed(db: State, team: Team, plane_id: Str, id: Str) -> ListedSheet {
     id,
     wording: sheet.wording,
     author: account.name_of(db, sheet.author_id),
+    corrects: sheet.corrects,
     named_bidders: named_bidders(db, team, plane_id, id),
     holders,
   }
@@ -64,12 +66,22 @@ export mutation add(
   edit db: State,
   edit tx: Tx,
   plane_id: Text,
+  corrects: Text?,
   wording: Wording,
 ) -> Text {
   team = access.team(db, staff)
   _ = team.open_plane(db, plane_id)
+  if corrects is some(original) and not db.is_released(plane_id, original) {
+    fail calls.invalid("Only a released sheet about this plane can be corrected.")
+  }
+
   id = tx.new_id()
-  db.sheets.insert((plane_id, id), Private(seller, Sheet { wording, author_id: team.user_id }))
+  db.sheets.insert((plane_id, id), Private(seller, Sheet {
+    wording,
+    author_id: team.user_id,
+    corrects,
+  }))
+
   id
 }
 

@@ -9,9 +9,14 @@ pub fn add_sheet(
   plane_id: Str,
   title: Str,
   body: Str = "As inspected.",
+  corrects: Text? = none,
 ) -> SheetText {
   written = Wording { title, body }
-  SheetText { plane_id, id: team.send(Server.sheets.add(plane_id, written)), wording: written }
+  SheetText {
+    plane_id,
+    id: team.send(Server.sheets.add(plane_id, corrects, written)),
+    wording: written,
+  }
 }
 
 pub fn retitle(team: TestClient, sheet: SheetText, title: Str) {

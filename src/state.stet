@@ -35,7 +35,8 @@ pub EntryIndexes is store.Indexes<EntryKey, Entry> {
   fn add_keys(edit self, key: EntryKey, _entry: Entry) { @bidder.add(key.1) }
 }
 
-pub data Sheet { wording: Wording, author_id: Text }
+// `corrects` is the id of an earlier sheet about the same plane.
+pub data Sheet { wording: Wording, author_id: Text, corrects: Text? = none }
 
 pub type SheetKey = (Text, Text)  // plane and sheet
 

@@ -10,3 +10,13 @@ pub view Paper(registration: Str, wording: Wording, children: view()) {
     <footer>children()</footer>
   </article>
 }
+
+pub view CorrectedBy(href: Href, title: Str) {
+  <p class="alert warning">
+    <span>"This sheet has been corrected by " <a href={href}>{title}</a> "."</span>
+  </p>
+}
+
+pub view Corrects(href: Href, title: Str) {
+  <p class="alert"><span>"This sheet corrects " <a href={href}>{title}</a> "."</span></p>
+}

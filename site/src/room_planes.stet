@@ -17,7 +17,13 @@ pub view RoomPlanes(planes: [RoomPlane], empty: Str, is_preview: Bool = false) {
         <p class="muted">"No sheets about this plane have been released to you yet."</p>
       }
       <ul class="list">
-        for sheet in plane.sheets { <SheetRow sheet={sheet} is_preview={is_preview}/> }
+        for sheet in plane.sheets {
+          <SheetRow
+            sheet={sheet}
+            is_corrected={plane.sheets.any(it => it.corrects == sheet.number)}
+            is_preview={is_preview}
+          />
+        }
       </ul>
     </article>
   }
@@ -34,7 +40,7 @@ view StandingBadge(standing: Standing) {
   }
 }
 
-view SheetRow(sheet: RoomSheet, is_preview: Bool) {
+view SheetRow(sheet: RoomSheet, is_corrected: Bool, is_preview: Bool) {
   <li>
     <div>
       if is_preview {
@@ -44,6 +50,7 @@ view SheetRow(sheet: RoomSheet, is_preview: Bool) {
       }
       <small>"{sheet.wording.topic.label} · {dates.day_and_time(sheet.released_at)}"</small>
     </div>
+    if is_corrected { <span class="badge warning">"Corrected"</span> }
     if sheet.is_new { <span class="badge success">"New"</span> }
   </li>
 }

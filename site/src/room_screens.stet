@@ -2,7 +2,7 @@
 import locale
 import ../../src/room
 import ./layout { BackLink, Shell }
-import ./paper { Paper }
+import ./paper { CorrectedBy, Corrects, Paper }
 import ./room_planes { RoomPlanes }
 
 view RoomScreen() at "/room" in Shell {
@@ -30,6 +30,8 @@ view RoomScreen() at "/room" in Shell {
 
 view RoomSheetScreen(number: Int) at "/room/{number}" in Shell {
   live opened = await Server.room.sheet(number)
+  live mine = await Server.room.mine()
+  live others = @mine.planes.flat_map(plane => plane.sheets)
 
   task mark_opened {
     if @opened.sheet.is_new { await Server.room.mark_opened(number) }
@@ -38,6 +40,14 @@ view RoomSheetScreen(number: Int) at "/room/{number}" in Shell {
   <title>{@opened.sheet.wording.title}</title>
   <div class="stack room">
     <BackLink href="/room" label="Your room"/>
+    for other in @others {
+      if other.corrects == number {
+        <CorrectedBy href="/room/{other.number}" title={other.wording.title}/>
+      }
+      if @opened.sheet.corrects == other.number {
+        <Corrects href="/room/{other.number}" title={other.wording.title}/>
+      }
+    }
     <Paper registration={@opened.aircraft.registration} wording={@opened.sheet.wording}>
       "Released to you on {locale.date_time(@opened.sheet.released_at)}. A released sheet is never changed."
     </Paper>

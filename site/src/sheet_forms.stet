@@ -2,24 +2,29 @@
 import editing { Draft }
 import router
 import widgets/dialog
-import ../../share/wording { Topic, Wording }
+import ../../share/wording { Title, Topic, Wording }
 import ../../src/sheets { ListedSheet }
 import ./layout { Field }
 
-pub view NewSheetDialog(plane_id: Str, on.close) {
-  var draft = Draft<Wording>.blank()
+// A correction starts from the wording of its `original`.
+pub view NewSheetDialog(plane_id: Str, original: ListedSheet? = none, on.close) {
+  var draft = Draft<Wording>.blank().preset((edit new) => {
+    if original is some(sheet) { new.set(correction_of(sheet.wording)) }
+  })
 
-  <dialog.AlertDialog class="roomy" aria-label="New fact sheet" on.close={on.close()}>
+  live heading = if original is none { "New fact sheet" } else { "New correction" }
+
+  <dialog.AlertDialog class="roomy" aria-label={@heading} on.close={on.close()}>
     <form
       edits={edit @draft}
       key={plane_id}
       on.submit={
-        id = await Server.sheets.add(plane_id, form)
+        id = await Server.sheets.add(plane_id, original?.id, form)
         form.reset()
         router.push("/planes/{plane_id}/sheets/{id}")
       }
     >
-      <h2>"New fact sheet"</h2>
+      <h2>{@heading}</h2>
       <WordingFields wording={edit @draft}/>
       <footer>
         <button type="button" on.click={on.close()}>"Cancel"</button>
@@ -27,6 +32,10 @@ pub view NewSheetDialog(plane_id: Str, on.close) {
       </footer>
     </form>
   </dialog.AlertDialog>
+}
+
+fn correction_of(original: Wording) -> Wording {
+  Wording { ..original, title: Title.of("Correction: {original.title}") else original.title }
 }
 
 pub view EditSheetDialog(sheet: ListedSheet, on.close) {

@@ -6,22 +6,32 @@ import ../../src/entries
 import ../../src/planes
 import ../../src/sheets { ListedSheet, SheetText }
 import ./layout { BackLink, Shell }
-import ./paper { Paper }
+import ./paper { CorrectedBy, Corrects, Paper }
 import ./release_panel { ReleasePanel }
-import ./sheet_forms { EditSheetDialog }
+import ./sheet_forms { EditSheetDialog, NewSheetDialog }
 
 view SheetScreen(plane_id: Text, id: Text) at "/planes/{plane_id}/sheets/{id}" in Shell {
   live plane = await Server.planes.one(plane_id)
   live sheet = await Server.sheets.one(plane_id, id)
   live entrants = await Server.entries.of_plane(plane_id)
+  live others = await Server.sheets.of_plane(plane_id)
   live is_draft = @sheet.holders.is_empty()
   live registration = @plane.terms.aircraft.registration
 
   <title>{@sheet.wording.title}</title>
   <div class="row">
     <BackLink href="/planes/{plane_id}" label={@registration}/>
-    if @is_draft and @plane.outlook.stage is not :closed { <DraftButtons sheet={@sheet}/> }
+    if @plane.outlook.stage is not :closed {
+      if @is_draft { <DraftButtons sheet={@sheet}/> } else { <CorrectButton sheet={@sheet}/> }
+    }
   </div>
+  for other in @others {
+    href: Href = "/planes/{plane_id}/sheets/{other.id}"
+    if other.corrects == id and not other.holders.is_empty() {
+      <CorrectedBy href={href} title={other.wording.title}/>
+    }
+    if @sheet.corrects == other.id { <Corrects href={href} title={other.wording.title}/> }
+  }
   <div class="with-aside">
     <Paper registration={@registration} wording={@sheet.wording}>
       "Written by {@sheet.author}. "
@@ -53,5 +63,14 @@ view DraftButtons(sheet: ListedSheet) {
   </div>
   if @is_editing {
     <EditSheetDialog sheet={sheet} on.close={@is_editing = false}/>
+  }
+}
+
+view CorrectButton(sheet: ListedSheet) {
+  var is_writing = false
+
+  <button class="end" on.click={@is_writing = true}>"Write a correction"</button>
+  if @is_writing {
+    <NewSheetDialog plane_id={sheet.plane_id} original={sheet} on.close={@is_writing = false}/>
   }
 }
