@@ -94,7 +94,8 @@ fn keep_secret(make_secret: concurrent fn(Sale) -> Reply) {
 
 const only_for_the_team: List<Text> = [
   "/_calls/bidders/*", "/_calls/closing/*", "/_calls/entries/*", "/_calls/people/*",
-  "/_calls/planes/*", "/_calls/releases/*", "/_calls/room/preview", "/_calls/sheets/*",
+  "/_calls/planes/*", "/_calls/record/*", "/_calls/releases/*", "/_calls/room/preview",
+  "/_calls/sheets/*", "/record.csv",
 ]
 
 // What the rest of the team may use comes after `except`, so a route that's added later is refused.

@@ -43,6 +43,7 @@ export mutation add(
     _ = team.bidder(db, bidder_id)
     if db.entries.has((plane_id, bidder_id)) { continue }
     db.entries.insert((plane_id, bidder_id), Entry { is_withdrawn: false, since: tx.now })
+    db.add_event(edit tx, plane_id, :entered(bidder_id))
   }
 }
 
@@ -60,4 +61,9 @@ export mutation set_withdrawn(
   if current.is_withdrawn == is_withdrawn { return }
   seen.check_unchanged(current)
   db.entries.put((plane_id, bidder_id), Entry { is_withdrawn, since: tx.now })
+  db.add_event(
+    edit tx,
+    plane_id,
+    if is_withdrawn { :withdrew(bidder_id) } else { :reinstated(bidder_id) },
+  )
 }

@@ -39,15 +39,26 @@ export mutation add(staff: Staff, edit db: State, edit tx: Tx, terms: Terms) -> 
   id = tx.new_id()
   check_registration_is_free(db, id, terms.aircraft)
   db.planes.insert(id, Plane { aircraft: terms.aircraft, minimum_days: terms.minimum_days })
+  db.add_event(edit tx, id, :minimum_set(terms.minimum_days))
   id
 }
 
-export mutation update(staff: Staff, edit db: State, id: Text, change: Edit<Terms>) -> Terms {
+export mutation update(
+  staff: Staff,
+  edit db: State,
+  edit tx: Tx,
+  id: Text,
+  change: Edit<Terms>,
+) -> Terms {
   saved = access.team(db, staff).open_plane(db, id)
   terms = change.over(Terms(saved))
   if db.has_releases(id) { check_bidders_can_rely_on(saved, terms) }
   check_registration_is_free(db, id, terms.aircraft)
   db.planes.put(id, Plane { aircraft: terms.aircraft, minimum_days: terms.minimum_days })
+  if terms.minimum_days != saved.minimum_days {
+    db.add_event(edit tx, id, :minimum_set(terms.minimum_days))
+  }
+
   terms
 }
 

@@ -8,6 +8,8 @@ import ./closing
 import ./entries
 import ./people
 import ./planes
+import ./record
+import ./record_download
 import ./releases
 import ./reset
 import ./room
@@ -29,10 +31,12 @@ pub fn add(edit router: backend.Router) {
   entries.add_routes(edit router)
   people.add_routes(edit router)
   planes.add_routes(edit router)
+  record.add_routes(edit router)
   releases.add_routes(edit router)
   reset.add_routes(edit router)
   room.add_routes(edit router)
   sheets.add_routes(edit router)
+  record_download.add_route(edit router)
   backend.add_sign_out(edit router, database)
   router.background(() => account_mail.send_links(database))
 }

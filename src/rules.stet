@@ -5,7 +5,7 @@ import ./state { Closing, Plane, State }
 
 pub fn sale_is_unchanged(before: State, after: State) -> Bool {
   // A new table won't compile until it's listed here.
-  State { names: _, planes, bidders, seats, entries, sheets, releases, readings: _ } = after
+  State { names: _, planes, bidders, seats, entries, sheets, releases, readings: _, events } = after
 
   planes.all_changes(before.planes, (_, _, _) => false)
     and bidders.all_changes(before.bidders, (_, _, _) => false)
@@ -13,6 +13,7 @@ pub fn sale_is_unchanged(before: State, after: State) -> Bool {
     and entries.all_changes(before.entries, (_, _, _) => false)
     and sheets.all_changes(before.sheets, (_, _, _) => false)
     and releases.all_changes(before.releases, (_, _, _) => false)
+    and events.all_changes(before.events, (_, _, _) => false)
 }
 
 pub fn only_own_name_changes(before: State, after: State, tx: Tx) -> Bool {
@@ -33,6 +34,10 @@ pub fn readings_are_true(before: State, after: State, tx: Tx) -> Bool {
       and after.releases.has(key)
       and after.seats.get(tx.user_id)?.bidder_id == key.2
   })
+}
+
+pub fn events_stay(before: State, after: State) -> Bool {
+  after.events.all_old_rows(before.events, _ => false)
 }
 
 pub fn released_sheets_stay(before: State, after: State) -> Bool {

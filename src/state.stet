@@ -55,6 +55,15 @@ pub ReleaseIndexes is store.Indexes<ReleaseKey, Release> {
 // When a bidder first opened a sheet.
 pub data Reading { at: Moment }
 
+// Releases and closings keep their own dates. These are the other things that bear on a close.
+pub data Event { at: Moment, by_id: Text, change: Change }
+
+pub type Change =
+  | minimum_set(Int)
+  | entered(bidder_id: Text)
+  | withdrew(bidder_id: Text)
+  | reinstated(bidder_id: Text)
+
 // A `Private` row can only be read through access.stet.
 pub type State {
   pub names: store.Table<Text, UserName> = store.Table(),           // by user id
@@ -65,6 +74,7 @@ pub type State {
   pub sheets: store.Table<SheetKey, Private<Sheet>> = store.Table(),
   pub releases: store.Table<ReleaseKey, Release, store.InMemory, ReleaseIndexes> = store.Table(),
   pub readings: store.Table<ReleaseKey, Reading> = store.Table(),
+  pub events: store.Table<(Text, Text), Event> = store.Table(),  // by plane and id
 }
 
 pub State is store.Tables
@@ -102,6 +112,7 @@ pub State is saved_state.Stored {
       "only a sheet's recipient marks it as opened, once",
       rules.readings_are_true(before, after, tx),
     )
+    tx.guard_rule("the record is only added to", rules.events_stay(before, after))
 
     team_only = tx.keeps_rule(
       "only the team changes the sale",
@@ -147,6 +158,10 @@ pub State is saved_state.Stored {
       tx.keeps_rule("a closed plane never changes", rules.closed_planes_stay(before, after))
     proved require closing_is_final
   }
+}
+
+pub fn State.add_event(edit self, edit tx: saved_state.Tx, plane_id: Str, change: Change) {
+  @events.insert((plane_id, tx.new_id()), Event { at: tx.now, by_id: tx.user_id, change })
 }
 
 // ## Questions about the sale

@@ -175,3 +175,14 @@ test "only a sheet's recipient marks it as opened, once" {
   expect broken_by(db => db.readings.put(("a320", "engines", "tern"), opened), before: seated)
     == rule
 }
+
+test "the record is only added to" {
+  event = Event { at: released_at, by_id: "tom", change: :withdrew("halcyon") }
+  expect broken_by(db => db.events.put(("a320", "1"), event)) is none
+  expect broken_by(db => db.events.put(("a320", "1"), event), role: :bidder) is not none
+
+  var recorded = sample_state()
+  recorded.events.put(("a320", "1"), event)
+  expect broken_by(db => db.events.remove(("a320", "1")), before: recorded)
+    == "the record is only added to"
+}

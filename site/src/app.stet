@@ -10,6 +10,7 @@ import ./layout { Lobby, Shell }
 import ./account_screen
 import ./plane_screen
 import ./planes_screen
+import ./record_screen
 import ./reset_screens
 import ./room_screens
 import ./sheet_screen

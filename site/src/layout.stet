@@ -39,6 +39,7 @@ pub view Shell(children: view()) in Layout {
           <NavLink section="bidders">
             <Icon name={icons.building}/>"Bidders"
           </NavLink>
+          <NavLink section="record"><Icon name={icons.scroll_text}/>"Record"</NavLink>
           <NavLink section="team"><Icon name={icons.users}/>"Team"</NavLink>
         }
       </nav>

@@ -1,5 +1,6 @@
 // One plane, as the deal team sees it.
 import icons { Icon }
+import extra/data_table { Query }
 import ../../src/account
 import ../../src/entries
 import ../../src/planes
@@ -20,6 +21,7 @@ view PlaneScreen(id: Text) at "/planes/{id}" in Shell {
   live me = await Server.account.me()
   live is_open = @plane.outlook.stage is not :closed
   live aircraft = @plane.terms.aircraft
+  live record_filter = Query {}.with_filter("plane", @aircraft.registration, true).filter
   var is_editing = false
   var is_writing = false
 
@@ -27,6 +29,9 @@ view PlaneScreen(id: Text) at "/planes/{id}" in Shell {
   <BackLink href="/planes" label="All planes"/>
   <header>
     <hgroup><h1>{@aircraft.registration}</h1><p>{@aircraft.summary()}</p></hgroup>
+    <a class="button ghost" href="/record?filter={@record_filter}">
+      <Icon name={icons.scroll_text}/>"Its record"
+    </a>
     if @is_open {
       <button class="ghost" on.click={@is_editing = true}>"Edit"</button>
     }

@@ -1,0 +1,11 @@
+// The kinds of line in the record.
+
+pub table Happening | label: Str {
+  minimum_set       | "Minimum set"
+  entered           | "Bidder added"
+  withdrew          | "Bidder withdrew"
+  reinstated        | "Bidder reinstated"
+  released          | "Sheet released"
+  opened            | "Sheet opened"
+  closed            | "Bidding closed"
+}

@@ -1,0 +1,79 @@
+// The record of the sale, to search and to download.
+import fields
+import icons { Icon }
+import locale
+import extra/data_table { DataTable, Query }
+import ../../src/record
+import ./dates
+import ./layout { Shell }
+
+data RecordRow {
+  id: Text,
+  at: Moment,
+  plane: Text,
+  what: Text,
+  bidder: Text,
+  detail: Text,
+  by: Text,
+}
+
+RecordRow is fields.Fields
+
+// Lines are numbered from the oldest, so that a new one doesn't change the others' ids.
+fn rows_of(lines: [record.Line]) -> List<RecordRow> {
+  List.filled_by(lines.size, i => {
+    record.Line { at, plane, what, bidder, detail, by } = lines[i]
+    RecordRow { id: "{lines.size - i}", at, plane, what: what.label, bidder, detail, by }
+  })
+}
+
+view RecordScreen(
+  edit search: Text = "",
+  edit filter: Text = "",
+  edit sort: Text = "",
+  edit page: Int = 1,
+  edit page_size: Int = 25,
+) at "/record" in Shell {
+  live lines = await Server.record.lines()
+  live rows = rows_of(@lines)
+  live columns = [
+    data_table.column("at", "When"),
+    data_table.column("plane", "Plane", filter: true),
+    data_table.column("what", "What", filter: true),
+    data_table.column("bidder", "Bidder", filter: true),
+    data_table.column("detail", "Detail", cell_class: "wrap"),
+    data_table.column("by", "By"),
+  ]
+  live query = Query {
+    search: @search,
+    filter: @filter,
+    sort: @sort,
+    page: @page,
+    page_size: @page_size,
+  }
+
+  live table = data_table.table(
+    @rows,
+    row => row.id,
+    @columns,
+    @query,
+    default_sort: "-at",
+    on.query: (@search, @filter, @sort, @page, @page_size) = value.parts(),
+  )
+
+  <title>"Record"</title>
+  <header>
+    <hgroup>
+      <h1>"Record"</h1>
+      <p>"Who was told what, and when. Nobody can edit it. {dates.zone_note()}"</p>
+    </hgroup>
+    <a class="button" href="/record.csv" rel="external" download>
+      <Icon name={icons.download}/>"Download"
+    </a>
+  </header>
+  <DataTable table={@table} label="Record" empty="Nothing has happened yet.">
+    view cell(row, field) {
+      if field == "at" { "{locale.date_time(row.at)}" } else { "{@table.cell_text(row, field)}" }
+    }
+  </DataTable>
+}

@@ -1,0 +1,64 @@
+import calls { Edit }
+import test_tabs { css }
+import server/scenarios { anonymous, wait }
+import ./account { signed_in }
+import ./closing { closing_of }
+import ./entries { set_withdrawn_now }
+import ./main { play }
+import ./people { person_at, teammate }
+import ./planes { add_plane, Terms }
+import ./room
+import ./sale { Sale }
+import ./sheets { add_sheet }
+
+test "the record has all that bears on a close, with who did it" with scenarios, test_tabs {
+  play(() => {
+    (deal, tom) = (Sale(), teammate("tom"))
+    _ = add_plane(deal.lead, "EI-GXB")
+    for is_withdrawn in [true, false] {
+      set_withdrawn_now(tom, deal.plane, deal.corvus, is_withdrawn)
+    }
+
+    terms = tom.send(Server.planes.one(deal.plane)).terms
+    _ = tom.send(Server.planes.update(deal.plane, Edit.of(terms, Terms {
+      ..terms,
+      minimum_days: 1,
+    })))
+
+    deal.release(deal.engines, deal.everyone())
+    person_at(deal.tern, "tia").send(Server.room.mark_opened(1))
+    wait(24h)
+    deal.lead.send(closing_of(deal))
+
+    tab = tom.open_tab("/planes/{deal.plane}")
+    tab.click("Its record")
+    expect tab.texts(css("tbody tr > :nth-child(1)"))[0] == "Mar 2, 2027, 9:00 AM"
+    rows = tab.texts(css("tbody tr > :nth-child(n + 3)")).chunks(4).map(cells => cells.join("|"))
+    expect rows == [
+      "Bidding closed|||Deal lead",
+      "Sheet opened|Tern Aviation|Engines|",
+      "Sheet released|Halcyon Aviation|Engines|Deal lead",
+      "Sheet released|Corvus Aviation|Engines|Deal lead",
+      "Sheet released|Tern Aviation|Engines|Deal lead",
+      "Minimum set||1 day|tom",
+      "Bidder reinstated|Corvus Aviation||tom",
+      "Bidder withdrew|Corvus Aviation||tom",
+      "Bidder added|Halcyon Aviation||Deal lead",
+      "Bidder added|Corvus Aviation||Deal lead",
+      "Bidder added|Tern Aviation||Deal lead",
+      "Minimum set||5 days|Deal lead",
+    ]
+  })
+}
+
+test "only the team can download the record, and a title in it can't run as a formula"
+    with scenarios {
+  play(() => {
+    deal = Sale()
+    deal.release(add_sheet(deal.lead, deal.plane, "=1+1"), [deal.corvus])
+    file = signed_in("admin").get("/record.csv")
+    expect file.contains(`"EI-GXA","Sheet released","Corvus Aviation","'=1+1","Deal lead"`)
+    expect person_at(deal.tern, "tia").get("/record.csv").status() == 403
+    expect anonymous().get("/record.csv").status() == 401
+  })
+}
