@@ -3,6 +3,7 @@ import calls { Seen }
 import server/backend { Staff, Tx }
 import ./access { Team }
 import ./footing { Gap }
+import ./notices
 import ./outlook { Remedy }
 import ./sheets { SheetText }
 import ./state { Release, ReleaseKey, State }
@@ -26,7 +27,10 @@ export mutation release(
   }
 
   if bidder_ids.is_empty() { fail calls.invalid("Choose at least one bidder.") }
-  give(edit db, tx, team, plane_id, bidder_ids.map(bidder_id => Gap { sheet_id: id, bidder_id }))
+  give(edit db, edit tx, team, plane_id, bidder_ids.map(bidder_id => Gap {
+    sheet_id: id,
+    bidder_id,
+  }))
 }
 
 // This makes the releases that the person saw listed, or none if the list has changed.
@@ -38,11 +42,12 @@ export mutation even_out(staff: Staff, edit db: State, edit tx: Tx, seen: Seen<R
     Remedy { plane_id, gaps },
     message: "The releases that are needed have changed, so none were made. Check the new list.",
   )
-  give(edit db, tx, team, plane_id, gaps)
+  give(edit db, edit tx, team, plane_id, gaps)
 }
 
 // A bidder that already has a sheet keeps its date, so a second release doesn't restart the wait.
-fn give(edit db: State, tx: Tx, team: Team, plane_id: Str, wanted: [Gap]) {
+fn give(edit db: State, edit tx: Tx, team: Team, plane_id: Str, wanted: [Gap]) {
+  var recipients = List<Text>()
   for gap in wanted {
     invariant only_adds_true_releases(old db, db, tx, plane_id)
 
@@ -57,7 +62,10 @@ fn give(edit db: State, tx: Tx, team: Team, plane_id: Str, wanted: [Gap]) {
     check_has_original(db, team, key)
     number = db.releases.count_by(it => it.bidder, gap.bidder_id) + 1
     db.releases.put(key, Release { at: tx.now, by_id: tx.user_id, number })
+    recipients.push(gap.bidder_id)
   }
+
+  notices.queue_for(db, edit tx, recipients)
 }
 
 // A correction alone would make little sense, and would show that a rival had been told more. Gaps

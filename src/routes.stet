@@ -6,6 +6,7 @@ import ./account_mail
 import ./bidders
 import ./closing
 import ./entries
+import ./notices
 import ./people
 import ./planes
 import ./record
@@ -39,6 +40,7 @@ pub fn add(edit router: backend.Router) {
   record_download.add_route(edit router)
   backend.add_sign_out(edit router, database)
   router.background(() => account_mail.send_links(database))
+  router.background(() => notices.send_queued())
 }
 
 // Says who sent each request.

@@ -71,6 +71,6 @@ view CorrectButton(sheet: ListedSheet) {
 
   <button class="end" on.click={@is_writing = true}>"Write a correction"</button>
   if @is_writing {
-    <NewSheetDialog plane_id={sheet.plane_id} original={sheet} on.close={@is_writing = false}/>
+    <NewSheetDialog plane_id={sheet.plane_id} original={copy sheet} on.close={@is_writing = false}/>
   }
 }
