@@ -9,8 +9,19 @@ import ./state { seller, State }
 
 pub data Bidder { key id: Text, firm: Firm }
 
-export query list(staff: Staff, db: State) -> List<Bidder> {
-  access.team(db, staff).bidders(db).map((id, firm) => Bidder { id, firm })
+// `planes` has the registrations of those that it's still bidding on.
+pub data ListedBidder { key id: Text, firm: Firm, planes: List<Text> }
+
+export query list(staff: Staff, db: State) -> List<ListedBidder> {
+  team = access.team(db, staff)
+  team.bidders(db).map((id, firm) => {
+    plane_ids = db.planes.all().keys().filter(it => db.is_bidding(it, id) and not db.is_closed(it))
+    ListedBidder {
+      id,
+      firm,
+      planes: plane_ids.map(it => Text(team.plane(db, it).aircraft.registration)),
+    }
+  })
 }
 
 export query one(staff: Staff, db: State, id: Text) -> Bidder {

@@ -132,3 +132,20 @@ test "a new sale says how to begin" with scenarios, test_tabs {
     expect tab.is_visible("List the planes") and tab.count(css(".stats")) == 0
   })
 }
+
+test "the team sees what each bidder is bidding on, is owed, and whether it can sign in"
+    with scenarios, test_tabs {
+  play(() => {
+    tab = busy_sale().open_tab("/bidders")
+    expect tab.texts(css("tbody tr > *")).chunks(4).map(cells => cells.join("|")) == [
+      "Corvus Leasing|EI-GXA, OY-RUK, 9H-MFS|1 sheet|Nobody",
+      "Halcyon Aviation Capital|EI-GXA, EI-HNB, 9H-MFS|1 sheet|Nobody",
+      "Meridian Asset Partners|OY-RUK, 9H-MFS|1 sheet|Nobody",
+      "Tern Air Cargo|EI-GXA, EI-HNB|2 sheets|1",
+    ]
+
+    tab.click("Planes")
+    tab.click(css(".row-link", text: "EI-GXA"))
+    expect tab.has_text(css(".locked-out"), "Nobody at Halcyon or Corvus can sign in")
+  })
+}

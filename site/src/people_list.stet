@@ -6,6 +6,11 @@ import widgets/toasts
 import ../../src/account { UserName }
 import ../../src/people { Person }
 
+// How many people could read a sheet that was released to this bidder.
+pub fn count_readers(everyone: [Person], bidder_id: Str) -> Int {
+  everyone.count(person => person.bidder_id == bidder_id and person.status is :active)
+}
+
 pub view PeopleList(people: [Person], empty: Str = "") {
   if people.is_empty() { <p class="empty">{empty}</p> }
   <ul class="list people">

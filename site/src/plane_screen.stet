@@ -1,13 +1,16 @@
 // One plane, as the deal team sees it.
 import icons { Icon }
 import extra/data_table { Query }
+import locale
 import ../../src/account
-import ../../src/entries
+import ../../src/entries { Entrant }
+import ../../src/people
 import ../../src/planes
 import ../../src/sheets
 import ./close_button { CloseButton }
 import ./entrants { Entrants }
 import ./layout { BackLink, Shell }
+import ./people_list { count_readers }
 import ./plane_forms { EditPlaneDialog }
 import ./remedy { EvenOutButton, Shortfalls }
 import ./sheet_forms { NewSheetDialog }
@@ -41,6 +44,7 @@ view PlaneScreen(id: Text) at "/planes/{id}" in Shell {
       <CloseButton plane={@plane} draft_count={@plane_sheets.count(it => it.holders.is_empty())}/>
     }
   </Verdict>
+  if @is_open { <LockedOutWarning entrants={@entrants}/> }
   if @plane.outlook.stage is :uneven {
     <div class="card stack">
       <div class="row">
@@ -65,5 +69,20 @@ view PlaneScreen(id: Text) at "/planes/{id}" in Shell {
   <Entrants plane_id={id} entrants={@entrants} is_open={@is_open}/>
   if @is_editing {
     <EditPlaneDialog plane={@plane} on.close={@is_editing = false}/>
+  }
+}
+
+// A release counts from when it's made, so the team should know if nobody is there to read it.
+view LockedOutWarning(entrants: [Entrant]) {
+  live everyone = Server.people.list()
+
+  people = @everyone else return
+  locked_out = entrants.filter(it => not it.is_withdrawn and count_readers(people, it.bidder_id) == 0)
+  if not locked_out.is_empty() {
+    names = locale.list(locked_out.map(it => it.firm.short_name), :disjunction)
+    <p class="alert locked-out">
+      <Icon name={icons.user_x}/>
+      <span>"Nobody at {names} can sign in to read their sheets. " <a href="/bidders">"Invite their people"</a></span>
+    </p>
   }
 }
