@@ -24,6 +24,7 @@
 .back-link:hover { color: var(--primary-text) }
 
 /* Forms */
+.apart { margin-inline-end: auto }
 .short-form { max-width: 28rem }
 .ticks { --gap: 0.6rem }
 .field-pairs { display: grid; grid-template-columns: repeat(auto-fit, minmax(11rem, 1fr)); gap: 1rem }

@@ -84,6 +84,7 @@ fn keep_secret(make_secret: concurrent fn(Sale) -> Reply) {
         bidders: [],
       }))) fails _
 
+      expect outsider.send(Server.planes.remove(deal.plane, Seen.of(terms))) fails _
       expect outsider.send(Server.planes.add(terms)) fails _
       expect outsider.send(Server.planes.update(deal.plane, Edit.of(terms, terms))) fails _
     }

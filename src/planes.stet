@@ -1,5 +1,5 @@
 // The planes that are for sale.
-import calls { Edit }
+import calls { Edit, Seen }
 import unicode
 import server/backend { Now, Staff, Tx }
 import ../share/aircraft { Aircraft, MinimumDays }
@@ -60,6 +60,21 @@ export mutation update(
   }
 
   terms
+}
+
+// This is for a plane that was listed by mistake. Its drafts and its bidders' entries go with it.
+export mutation remove(staff: Staff, edit db: State, id: Text, seen: Seen<Terms>) {
+  seen.check_unchanged(Terms(access.team(db, staff).open_plane(db, id)))
+  if db.has_releases(id) {
+    fail calls.invalid(
+      "Sheets about this plane have been released, so it has to stay on the record."
+    )
+  }
+
+  db.planes.remove(id)
+  _ = db.entries.remove_range(:under(id))
+  _ = db.sheets.remove_range(:under(id))
+  _ = db.events.remove_range(:under(id))
 }
 
 // Otherwise an edit could change what a released sheet is about, or cut the wait short.

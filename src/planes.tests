@@ -2,6 +2,9 @@ import test_tabs { BrowserTab, css }
 import server/scenarios { TestClient }
 import ./account { signed_in }
 import ./main { play }
+import ./record
+import ./room
+import ./sale { Sale }
 
 pub fn add_plane(team: TestClient, registration: Str, minimum_days: Int = 5) -> Text {
   a320 = Aircraft {
@@ -56,5 +59,32 @@ test "an edit doesn't undo a teammate's" with scenarios, test_tabs {
     phone.click("Save")
     expect phone.has_text(css("dialog"), "while you were editing")
     expect lead.send(Server.planes.list())[0].terms.minimum_days == 7
+  })
+}
+
+test "a plane that was listed by mistake can be removed, and leaves nothing behind"
+    with scenarios, test_tabs {
+  play(() => {
+    deal = Sale()
+    _ = add_plane(deal.lead, "EI-GXB")
+    tab = deal.lead.open_tab("/planes/{deal.plane}")
+    tab.click("Edit")
+    tab.click("Remove")
+    tab.click("Remove it")
+    expect tab.address() == "/planes" and tab.texts(css(".row-link")) == ["EI-GXB"]
+    expect deal.lead.send(Server.room.preview(deal.tern)).planes.is_empty()
+    expect deal.lead.send(Server.record.lines()).map(line => line.plane) == ["EI-GXB"]
+    expect deal.release(deal.engines, [deal.tern]) fails e
+      and e.message == "That plane isn't in the sale."
+  })
+}
+
+test "a plane stays once a sheet about it has been released" with scenarios {
+  play(() => {
+    deal = Sale()
+    terms = deal.lead.send(Server.planes.one(deal.plane)).terms
+    deal.release(deal.engines, [deal.tern])
+    expect deal.lead.send(Server.planes.remove(deal.plane, Seen.of(terms))) fails e
+      and e.message.ends_with("so it has to stay on the record.")
   })
 }

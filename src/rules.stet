@@ -36,8 +36,11 @@ pub fn readings_are_true(before: State, after: State, tx: Tx) -> Bool {
   })
 }
 
+// They only go with their plane, which `terms_stay` only allows if nothing was released.
 pub fn events_stay(before: State, after: State) -> Bool {
-  after.events.all_old_rows(before.events, _ => false)
+  after.events.all_changes(before.events, ((plane_id, _), old_event, _) => {
+    old_event is none or not after.planes.has(plane_id)
+  })
 }
 
 pub fn released_sheets_stay(before: State, after: State) -> Bool {

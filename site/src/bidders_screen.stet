@@ -18,7 +18,9 @@ fn BidderRow.new(bidder: ListedBidder, all_planes: [ListedPlane], everyone: [Per
     id: bidder.id,
     name: bidder.firm.name,
     planes: bidder.planes.join(", "),
-    owed: all_planes.sum(plane => plane.outlook.remedy.gaps.count(gap => gap.bidder_id == bidder.id)),
+    owed: all_planes.sum(
+      plane => plane.outlook.remedy.gaps.count(gap => gap.bidder_id == bidder.id)
+    ),
     readers: count_readers(everyone, bidder.id),
   }
 }
@@ -48,7 +50,9 @@ view BiddersScreen() at "/bidders" in Shell {
     view cell(row, field) {
       match field {
         "name" => <a class="row-link" href="/bidders/{row.id}">{row.name}</a>
-        "owed" if row.owed > 0 => <span class="badge warning">{row.owed.with_noun("sheet", "sheets")}</span>
+        "owed" if row.owed > 0 => <span class="badge warning">
+          {row.owed.with_noun("sheet", "sheets")}
+        </span>
         "owed" => <span class="muted">"–"</span>
         "readers" if row.readers == 0 => <span class="badge danger">"Nobody"</span>
         else => "{@table.cell_text(row, field)}"

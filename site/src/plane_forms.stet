@@ -1,4 +1,5 @@
 // The dialogs in which the team describes a plane.
+import calls
 import editing { Draft }
 import router
 import widgets/dialog
@@ -43,11 +44,31 @@ pub view EditPlaneDialog(plane: ListedPlane, on.close) {
       <h2>"Edit this plane"</h2>
       <TermsFields terms={edit @draft} is_fixed={plane.has_releases}/>
       <footer>
+        if not plane.has_releases { <RemoveButton plane={plane}/> }
         <button type="button" on.click={on.close()}>"Cancel"</button>
         <button class="primary">"Save"</button>
       </footer>
     </form>
   </dialog.Dialog>
+}
+
+view RemoveButton(plane: ListedPlane) {
+  live decision = calls.deciding_on(plane.terms)
+
+  fn remove() {
+    question = "Remove {plane.terms.aircraft.registration} from the sale?"
+    if await dialog.confirm(
+      question,
+      detail: "Its drafts are deleted too.",
+      accept: "Remove it",
+      is_destructive: true,
+    ) {
+      await Server.planes.remove(plane.id, @decision.seen)
+      router.push("/planes")
+    }
+  }
+
+  <button type="button" class="ghost danger apart" on.click={await remove()}>"Remove"</button>
 }
 
 view TermsFields(edit terms: Draft<Terms>, is_fixed: Bool = false) {

@@ -1,7 +1,7 @@
 // One plane, as the deal team sees it.
 import icons { Icon }
-import extra/data_table { Query }
 import locale
+import extra/data_table { Query }
 import ../../src/account
 import ../../src/entries { Entrant }
 import ../../src/people
@@ -77,12 +77,17 @@ view LockedOutWarning(entrants: [Entrant]) {
   live everyone = Server.people.list()
 
   people = @everyone else return
-  locked_out = entrants.filter(it => not it.is_withdrawn and count_readers(people, it.bidder_id) == 0)
+  locked_out =
+    entrants.filter(it => not it.is_withdrawn and count_readers(people, it.bidder_id) == 0)
+
   if not locked_out.is_empty() {
     names = locale.list(locked_out.map(it => it.firm.short_name), :disjunction)
     <p class="alert locked-out">
       <Icon name={icons.user_x}/>
-      <span>"Nobody at {names} can sign in to read their sheets. " <a href="/bidders">"Invite their people"</a></span>
+      <span>
+        "Nobody at {names} can sign in to read their sheets. "
+        <a href="/bidders">"Invite their people"</a>
+      </span>
     </p>
   }
 }
