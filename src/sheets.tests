@@ -36,7 +36,7 @@ test "the team writes a draft, rewrites it and deletes it" with scenarios, test_
     expect tab.is_visible("Enter the facts, in up to 4,000 characters.")
     tab.type("Facts", "It's $210,000 a month.")
     tab.click("Save as a draft")
-    expect tab.texts(css(".paper > *")) == [
+    expect tab.texts(css(".paper :is(p, h1, footer)")) == [
       "EI-GXA · Lease",
       "Rent",
       "It's $210,000 a month.",

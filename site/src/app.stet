@@ -33,7 +33,7 @@ view Start() at "/" in Shell {
 view ErrorPage(error: CallError) at else in Lobby {
   // If a session has just ended, the layout is already offering a sign-in.
   if error.kind is :signed_out and not Server.session_ended {
-    <SignInForm/>
+    <main class="gate"><SignInForm/></main>
   } else {
     <h1>{error.message}</h1>
     <a href="/">"Go to the start"</a>

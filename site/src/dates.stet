@@ -14,5 +14,5 @@ pub fn deadline(at: Moment) -> Text { in_full(at.round_up(1m)) }
 
 pub fn zone_note() -> Text {
   zone = locale.zone_name() else "UTC"
-  "Times are shown in {zone.replace("_", " ")} time."
+  "Times are in your time zone, {zone.replace("_", " ")}."
 }

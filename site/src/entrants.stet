@@ -8,7 +8,7 @@ import ../../src/entries { Entrant }
 import ./dates
 
 pub view Entrants(plane_id: Str, entrants: [Entrant], is_open: Bool) {
-  <section>
+  <section class="reading-width">
     <h2>"Bidders"</h2>
     <ul class="list entrants">
       for entrant in entrants { <EntrantRow entrant={entrant} is_open={is_open}/> }

@@ -31,7 +31,7 @@ pub view Shell(children: view()) in Layout {
   task live { await Server.follow_changes() }
 
   <div class="shell">
-    <header>
+    <header class="dark masthead">
       <Brand/>
       <nav>
         if @me.is_on_team {
@@ -45,7 +45,7 @@ pub view Shell(children: view()) in Layout {
       </nav>
       <div class="row">
         <a class="row account-link" href="/account" aria-label="Your account">
-          <Avatar name={@me.name}/>
+          <Avatar name={@me.name} class="light"/>
           <span class="wide-only">{@me.name}</span>
         </a>
         <button class="ghost small" on.click={Server.sign_out("/")}>"Sign out"</button>

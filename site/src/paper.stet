@@ -4,8 +4,10 @@ import ../../share/wording { Wording }
 // The children go at the foot.
 pub view Paper(registration: Str, wording: Wording, children: view()) {
   <article class="paper">
-    <p class="eyebrow">"{registration} · {wording.topic.label}"</p>
-    <h1>{wording.title}</h1>
+    <hgroup>
+      <p class="eyebrow">"{registration} · {wording.topic.label}"</p>
+      <h1>{wording.title}</h1>
+    </hgroup>
     <p class="body">{wording.body}</p>
     <footer>children()</footer>
   </article>

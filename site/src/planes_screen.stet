@@ -23,7 +23,6 @@ view PlanesScreen() at "/planes" in Shell {
     <FirstSteps/>
   } else {
     <Totals listed={@listed}/>
-    <PlanesTable listed={@listed}/>
   }
   if not @uneven.is_empty() {
     <section>
@@ -32,6 +31,9 @@ view PlanesScreen() at "/planes" in Shell {
         for plane in @uneven { <RemedyCard plane={plane}/> }
       </div>
     </section>
+  }
+  if not @listed.is_empty() {
+    <section><h2>"When bidding can close"</h2><PlanesTable listed={@listed}/></section>
   }
   if @is_adding { <NewPlaneDialog on.close={@is_adding = false}/> }
 }

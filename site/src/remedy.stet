@@ -16,8 +16,7 @@ pub view Shortfalls(plane: ListedPlane) {
           <small>"Only told to {locale.list(shortfall.held_by)}"</small>
         </div>
         <p class="row owed">
-          <Icon name={icons.arrow_right}/>
-          <span class="sr-only">"Release to"</span>
+          "Release to"
           for i, name in shortfall.owed_to key i { <span class="badge warning">{name}</span> }
         </p>
       </li>

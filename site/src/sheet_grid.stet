@@ -34,6 +34,12 @@ pub view SheetGrid(plane: ListedPlane, sheets: [ListedSheet], entrants: [Entrant
       }
     }
   </data_table.Table>
+  if not sheets.is_empty() {
+    <p class="row muted legend">
+      <span class="mark-key"><Icon name={icons.check}/>"Released on that day"</span>
+      <span class="mark-key"><span class="dot"></span>"Not opened yet"</span>
+    </p>
+  }
   if @table.page_count > 1 { <data_table.Footer table={@table}/> }
 }
 
@@ -58,8 +64,13 @@ view SheetTitle(sheet: ListedSheet) {
 
 view Mark(sheet: ListedSheet, bidder_id: Str, is_owed: Bool) {
   if sheet.holders.first_where(it => it.bidder_id == bidder_id) is some(holder) {
-    <span class="mark has"><Icon name={icons.check}/>{dates.day(holder.released_at)}</span>
-    if holder.opened_at is none { <small class="muted unopened">"unopened"</small> }
+    <span class="mark has">
+      <Icon name={icons.check}/>
+      {dates.day(holder.released_at)}
+      if holder.opened_at is none {
+        <span class="unopened" role="img" aria-label="Not opened"></span>
+      }
+    </span>
   } else if is_owed {
     <span class="mark badge warning">"Missing"</span>
   } else {
