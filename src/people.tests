@@ -1,10 +1,11 @@
 import test_tabs { css }
-import server/scenarios { Checkpoint, TestClient, anonymous, checkpoint }
+import server/scenarios { Checkpoint, TestClient, anonymous, checkpoint, wait }
 import ./account { mailed_code, signed_in }
 import ./bidders { add_bidder }
 import ./main { play }
 import ./people
 import ./reset
+import ./room
 
 // Returns someone whom the first lead has invited to the team.
 pub fn teammate(name: Str) -> TestClient {
@@ -112,5 +113,21 @@ test "a lead can disable another, even the first, but not themselves" with scena
     ann.send(Server.people.set_disabled(id_of(ann, "admin"), true))
     expect first.send(Server.people.list()) fails e and e.kind is :signed_out
     expect ann.send(Server.people.set_disabled(ann_id, true)) fails e and e.kind is :forbidden
+  })
+}
+
+test "an invitation that has expired can be sent again" with scenarios, test_tabs {
+  play(() => {
+    lead = signed_in("admin")
+    (tern, at_first) = (add_bidder(lead, "Tern"), checkpoint())
+    lead.send(Server.people.invite_to_room(tern, "tia", "tia@example.com"))
+    old_code = mailed_code("tia", at_first)
+    wait(24h * 8)
+    expect anonymous().send(Server.reset.set_password(old_code, "a-password")) fails _
+
+    (tab, since) = (lead.open_tab("/bidders/{tern}"), checkpoint())
+    tab.click("Change tia@example.com")
+    tab.click("Send a new link")
+    expect accept("tia", since).send(Server.room.mine()).firm_name == "Tern Aviation"
   })
 }

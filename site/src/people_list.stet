@@ -44,6 +44,7 @@ view PersonMenu(person: Person) {
       </menus.MenuItem>
     }
     if person.status is :invited {
+      <menus.MenuItem on.click={await invite_again(person)}>"Send a new link"</menus.MenuItem>
       <menus.MenuItem on.click={await Server.people.withdraw(person.id)}>
         "Cancel the invitation"
       </menus.MenuItem>
@@ -53,6 +54,16 @@ view PersonMenu(person: Person) {
       </menus.MenuItem>
     }
   </menus.Menu>
+}
+
+fn invite_again(person: Person) {
+  if person.bidder_id is some(bidder_id) {
+    await Server.people.invite_to_room(bidder_id, person.name, person.email)
+  } else {
+    await Server.people.invite_to_team(person.name, person.email)
+  }
+
+  toasts.show("A new link is on its way.", kind: :success)
 }
 
 pub data Invitee { name: UserName, email: Text }
