@@ -5,6 +5,7 @@
 - **What is a day?** We say a full 24 hours, so that it's the same in every time zone. Weekends and holidays count.
 - **Is there one minimum for the whole sale?** We give each plane its own, from 1 to 90 days.
 - **Can bidding close on a plane that has no remaining bidders, or whose bidders have no sheets?** We say no, since there's no release to count from.
+- **Has a bidder "had" a sheet that nobody there has opened, or can sign in to read?** We say yes, from its release. The team is shown both cases, but neither stops a close.
 - **Are bids made here?** We say no. The app records that bidding has closed, and holds no offers.
 
 ## Rules that must always hold
@@ -26,3 +27,18 @@ There are three kinds of people, and everyone joins by invitation.
 8. Closing is final. After it, the plane's bidders and releases don't change.
 9. Only the deal team changes the sale, and only a lead closes bidding.
 10. Someone who acts for a bidder never moves to another bidder or to the deal team.
+
+## Other rules
+- The team records a withdrawal for one plane at a time, and can reinstate the bidder until that plane closes. A withdrawn bidder keeps the sheets that it has, and no longer sees the plane if it has none.
+- A bidder that joins late or is reinstated is owed every sheet that a remaining rival has. A sheet that only withdrawn bidders saw is owed to nobody.
+- Releasing a sheet to a bidder that already has it does nothing, and doesn't restart the wait.
+- A release to several bidders goes to all of them or to none. It's refused if the draft, or the list of needed releases, has changed since the person saw it.
+- A draft can't be released while it has the name or short name of any bidder in the sale, as whole words. A sheet that's already released isn't searched again.
+- A mistake in a released sheet is put right by a correction, which is a new sheet. A bidder only gets one if it has the original, and is only told of it once it has it.
+- A bidder isn't shown the earliest close, which depends on its rivals. It's shown that bidding stays open for at least the minimum after its own latest sheet.
+- At each release, the recipients' people who can sign in are mailed a link to their room, with nothing of the sheet in it.
+- The team sees when a firm first opened each sheet, and its room says so.
+- The earliest close is shown in the reader's time zone, rounded up to the minute.
+- No two planes share a registration, and no two bidders a name or a short name.
+- A plane can be removed until its first release, and its lines leave the record with it. A bidder can be renamed but not removed, and the record shows its current name.
+- An email address belongs to one account, so an adviser to two bidders needs two addresses.
