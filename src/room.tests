@@ -34,7 +34,7 @@ test "a room has just the bidder's own planes and sheets, newest first" with sce
       "EI-GXB",
       "Bidding is open",
     ]
-    expect not tab.screen().contains("Corvus") and tab.count(css("nav a")) == 0
+    expect not tab.screen().contains("Corvus") and tab.count(css("nav")) == 0
   })
 }
 

@@ -33,16 +33,16 @@ pub view Shell(children: view()) in Layout {
   <div class="shell">
     <header class="dark masthead">
       <Brand/>
-      <nav>
-        if @me.is_on_team {
+      if @me.is_on_team {
+        <nav>
           <NavLink section="planes"><Icon name={icons.plane}/>"Planes"</NavLink>
           <NavLink section="bidders">
             <Icon name={icons.building}/>"Bidders"
           </NavLink>
           <NavLink section="record"><Icon name={icons.scroll_text}/>"Record"</NavLink>
           <NavLink section="team"><Icon name={icons.users}/>"Team"</NavLink>
-        }
-      </nav>
+        </nav>
+      }
       <div class="row">
         <a class="row account-link" href="/account" aria-label="Your account">
           <Avatar name={@me.name} class="light"/>
