@@ -144,3 +144,17 @@ test "the grid marks what each bidder has and is owed, but not a draft or what o
     expect marks == ["Missing, Mar 1, –", "–, –, Mar 2", "–, –, –"]
   })
 }
+
+test "a release that becomes needed while the question is open isn't made unseen"
+    with scenarios, test_tabs {
+  play(() => {
+    deal = Sale()
+    deal.release(deal.engines, [deal.tern])
+    tab = deal.lead.open_tab("/planes/{deal.plane}")
+    tab.click("Make 2 releases")
+    deal.release(deal.lease, [deal.tern])
+    wait(5s)
+    tab.click("Even it out")
+    expect deal.outlook().remedy.gaps.size == 4 and tab.is_visible("Make 4 releases")
+  })
+}

@@ -131,3 +131,15 @@ test "an invitation that has expired can be sent again" with scenarios, test_tab
     expect accept("tia", since).send(Server.room.mine()).firm_name == "Tern Aviation"
   })
 }
+
+test "someone who is only invited can't yet read for a bidder, and isn't listed on the team"
+    with scenarios, test_tabs {
+  play(() => {
+    lead = signed_in("admin")
+    lead.send(Server.people.invite_to_room(add_bidder(lead, "Tern"), "tia", "tia@example.com"))
+    tab = lead.open_tab("/bidders")
+    expect tab.is_visible("Nobody")
+    tab.click("Team")
+    expect tab.texts(css(".people small")) == ["admin@example.com"]
+  })
+}

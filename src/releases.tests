@@ -136,3 +136,28 @@ test "a released sheet still reaches everyone if a firm that it names becomes a 
     expect deal.outlook().stage is :waiting
   })
 }
+
+test "a sheet's screen offers no withdrawn bidder, and a draft doesn't count as its correction"
+    with scenarios, test_tabs {
+  play(() => {
+    deal = Sale()
+    deal.release(deal.engines, [deal.tern])
+    set_withdrawn_now(deal.lead, deal.plane, deal.corvus, true)
+    _ = add_sheet(deal.lead, deal.plane, "Correction", corrects: deal.engines.id)
+    tab = deal.lead.open_tab(address_of(deal.engines))
+    expect tab.texts(css(".ticks label")) == ["Halcyon Aviation"] and tab.count(css(".alert")) == 0
+  })
+}
+
+test "a draft that's rewritten while the question is open isn't released"
+    with scenarios, test_tabs {
+  play(() => {
+    deal = Sale()
+    tab = deal.lead.open_tab(address_of(deal.engines))
+    tab.click("Release to 3 bidders")
+    retitle(teammate("tom"), deal.engines, "Unchecked")
+    wait(5s)
+    tab.click("Release it")
+    expect holders(deal, deal.engines).is_empty() and tab.has_text(css("body"), "has changed since")
+  })
+}
