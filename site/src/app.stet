@@ -4,10 +4,10 @@ import calls { CallError }
 import router
 import site
 import ../../src/account
+import ./account_screen
 import ./bidder_screen
 import ./bidders_screen
 import ./layout { Lobby, Shell }
-import ./account_screen
 import ./plane_screen
 import ./planes_screen
 import ./record_screen
