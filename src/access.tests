@@ -3,9 +3,10 @@ import server/access_test { Customer }
 import server/scenarios { anonymous, Reply, TestClient, wait }
 import server/two_worlds
 import ../share/firm { Firm }
+import ../share/stage { Stage }
 import ./account { signed_in }
 import ./bidders { add_bidder }
-import ./closing { FinalField }
+import ./closing { closing_of, FinalField, ready_sale }
 import ./entries { set_withdrawn_now }
 import ./main { play }
 import ./people { id_of, person_at, teammate }
@@ -66,6 +67,72 @@ test "a bidder can't tell what a rival is called, or who acts for it" with scena
   })
 }
 
+test "a bidder can't tell that a rival has a correction to one of its sheets" with scenarios {
+  set_time_limit(5m)
+  keep_secret(deal => {
+    deal.release(deal.engines, [deal.corvus])
+    correction = add_sheet(deal.lead, deal.plane, "Correction", corrects: deal.engines.id)
+    deal.lead.post_call(Server.releases.release(Seen.of(correction), [deal.corvus]))
+  })
+}
+
+test "a bidder can't tell that a rival has opened a sheet" with scenarios {
+  set_time_limit(5m)
+  two_worlds.run(play, worlds => {
+    deal = Sale()
+    (tia, cy) = (person_at(deal.tern, "tia"), person_at(deal.corvus, "cy"))
+    deal.release(deal.engines, deal.everyone())
+    _ = worlds.secretly(
+      owner: deal.lead,
+      outsiders: [tia, anonymous()],
+      () => cy.post_call(Server.room.mark_opened(1)),
+    )
+    try_the_teams_calls(deal, tia)
+  })
+}
+
+// In one world the plane may close after five days. In the other a rival joins two days late, and
+// either lacks the sheet or is still waiting out its days.
+test "a bidder can't tell whether its plane may close, on any day" with scenarios {
+  set_time_limit(5m)
+  otherwise = each(Stage.uneven, :waiting)
+  two_worlds.run(play, worlds => {
+    deal = Sale()
+    tia = person_at(deal.tern, "tia")
+    deal.release(deal.engines, deal.everyone())
+    osprey = add_bidder(deal.lead, "Osprey")
+    wait(48h)
+    _ = worlds.secretly(owner: deal.lead, outsiders: [tia, anonymous()], () => {
+      deal.lead.send(Server.entries.add(deal.plane, [osprey]))
+      if otherwise is :waiting { deal.release(deal.engines, [osprey]) }
+      deal.lead.post_call(Server.planes.one(deal.plane))
+    })
+
+    for _ in 0..4 {
+      wait(24h)
+      expect tia.send(Server.room.mine()).planes.size == 1
+    }
+
+    expect deal.outlook().stage is :ready or deal.outlook().stage == otherwise
+    try_the_teams_calls(deal, tia)
+  })
+}
+
+test "once bidding has closed, a bidder can't tell who was left in it" with scenarios {
+  set_time_limit(5m)
+  two_worlds.run(play, worlds => {
+    deal = ready_sale()
+    tia = person_at(deal.tern, "tia")
+    _ = worlds.secretly(owner: deal.lead, outsiders: [tia, anonymous()], () => {
+      set_withdrawn_now(deal.lead, deal.plane, deal.corvus, true)
+      deal.lead.post_call(Server.entries.of_plane(deal.plane))
+    })
+
+    deal.lead.send(closing_of(deal))
+    try_the_teams_calls(deal, tia)
+  })
+}
+
 // Tern gets one sheet before the secret and one after it, whose number mustn't give it away.
 fn keep_secret(make_secret: concurrent fn(Sale) -> Reply) {
   two_worlds.run(play, worlds => {
@@ -75,20 +142,23 @@ fn keep_secret(make_secret: concurrent fn(Sale) -> Reply) {
     wait(1h)
     _ = worlds.secretly(owner: deal.lead, outsiders: [tia, anonymous()], () => make_secret(deal))
     deal.release(deal.lease, [deal.tern])
-
-    // The test can't make up these calls by itself.
-    terms = deal.lead.send(Server.planes.one(deal.plane)).terms
-    for outsider in [copy tia, anonymous()] {
-      expect outsider.send(Server.closing.close(Seen.of(FinalField {
-        plane_id: deal.plane,
-        bidders: [],
-      }))) fails _
-
-      expect outsider.send(Server.planes.remove(deal.plane, Seen.of(terms))) fails _
-      expect outsider.send(Server.planes.add(terms)) fails _
-      expect outsider.send(Server.planes.update(deal.plane, Edit.of(terms, terms))) fails _
-    }
+    try_the_teams_calls(deal, tia)
   })
+}
+
+// The test can't make up these calls by itself.
+fn try_the_teams_calls(deal: Sale, tia: TestClient) {
+  terms = deal.lead.send(Server.planes.one(deal.plane)).terms
+  for outsider in [copy tia, anonymous()] {
+    expect outsider.send(Server.closing.close(Seen.of(FinalField {
+      plane_id: deal.plane,
+      bidders: [],
+    }))) fails _
+
+    expect outsider.send(Server.planes.remove(deal.plane, Seen.of(terms))) fails _
+    expect outsider.send(Server.planes.add(terms)) fails _
+    expect outsider.send(Server.planes.update(deal.plane, Edit.of(terms, terms))) fails _
+  }
 }
 
 // ## Setting up the first test
