@@ -86,9 +86,7 @@ TeamInvitation is backend.Change {
   fn save(self, staff: Staff, edit db: State, edit tx: Tx) {
     _ = access.team(db, staff)
     member = password_reset.invite(edit tx, @email, members.as_staff(staff), database)
-    check_acts_for_no_bidder(db, member.id)
-    rank = max(member.role, Role.team.rank())
-    members.set_role(edit tx, member.id, rank, members.as_staff(staff), database)
+    give_role(staff, db, edit tx, member.id, max(member.role, Role.team.rank()))
     db.names.put(member.id, @name)
   }
 }
@@ -112,10 +110,18 @@ RoomInvitation is backend.Change {
   }
 }
 
-fn check_acts_for_no_bidder(db: State, user_id: Str) {
+// This is the only way in which an account's role changes.
+pub fn give_role(staff: Staff, db: State, edit tx: Tx, user_id: Str, rank: Int) {
+  claim before members.set_role(id: given_to) {
+    staff.role >= Role.lead.rank() and db.seats.row(given_to) is none
+  }
+
+  access.check_is_lead(staff.role)
   if db.seats.has(user_id) {
     fail calls.invalid("They act for a bidder, so they can't be on the deal team.")
   }
+
+  members.set_role(edit tx, user_id, rank, members.as_staff(staff), database)
 }
 
 // Removes someone who hasn't accepted, which ends their link and frees their address.
@@ -123,15 +129,15 @@ export mutation withdraw(staff: Staff, edit db: State, edit tx: Tx, id: Text) {
   _ = access.team(db, staff)
   members.withdraw_invitation(edit tx, id, members.as_staff(staff), database)
   db.names.remove(id)
-  db.seats.remove(id)
+
+  // Someone who kept their account and lost their seat could be given another.
+  if tx.members.get(id) is none { db.seats.remove(id) }
 }
 
 export mutation set_lead(staff: Staff, edit db: State, edit tx: Tx, id: Text, is_lead: Bool) {
   _ = access.team(db, staff)
-  access.check_is_lead(staff.role)
-  check_acts_for_no_bidder(db, id)
   role = if is_lead { Role.lead } else { Role.team }
-  members.set_role(edit tx, id, role.rank(), members.as_staff(staff), database)
+  give_role(staff, db, edit tx, id, role.rank())
 }
 
 // For someone who has left. They're signed out and can't sign in, and their rows stay.

@@ -1,6 +1,7 @@
 // The rules that every change has to pass. `State.rules` calls each of these with the data as it
 // was before the change and as it would be after it.
 import server/saved_state { Tx }
+import ./roles { Role }
 import ./state { Closing, Plane, State }
 
 pub fn sale_is_unchanged(before: State, after: State) -> Bool {
@@ -25,6 +26,15 @@ pub fn seats_stay(before: State, after: State, tx: Tx) -> Bool {
   after.seats.all_changes(before.seats, (user_id, old_seat, new_seat) => {
     old_seat is none or (new_seat is none and tx.members.get(user_id) is none)
   })
+}
+
+// A proof can't see the roles that Stet's accounts hold, so this one is only checked as it's saved.
+pub fn sides_stay_apart(before: State, after: State, tx: Tx) -> Bool {
+  tx.members.new_roles()
+      .all(given => given.role < Role.team.rank() or not before.seats.has(given.id))
+    and after.seats.all_changes(before.seats, (user_id, _, new_seat) => {
+      new_seat is none or (tx.members.get(user_id)?.role else 0) < Role.team.rank()
+    })
 }
 
 pub fn readings_are_true(before: State, after: State, tx: Tx) -> Bool {

@@ -107,18 +107,24 @@ pub State is saved_state.Stored {
       "only the team can set someone else's name",
       is_team or rules.only_own_name_changes(before, after, tx),
     )
-    tx.guard_rule("nobody moves from one bidder to another", rules.seats_stay(before, after, tx))
+    tx.guard_rule(
+      "nobody both acts for a bidder and is on the team",
+      rules.sides_stay_apart(before, after, tx),
+    )
     tx.guard_rule(
       "only a sheet's recipient marks it as opened, once",
       rules.readings_are_true(before, after, tx),
     )
-    tx.guard_rule("the record is only added to", rules.events_stay(before, after))
 
     team_only = tx.keeps_rule(
       "only the team changes the sale",
       is_team or rules.sale_is_unchanged(before, after),
     )
     proved require team_only
+
+    seats_stay =
+      tx.keeps_rule("nobody moves from one bidder to another", rules.seats_stay(before, after, tx))
+    proved require seats_stay
 
     sheets_stay = tx.keeps_rule(
       "a released sheet is never rewritten",
@@ -157,6 +163,9 @@ pub State is saved_state.Stored {
     closing_is_final =
       tx.keeps_rule("a closed plane never changes", rules.closed_planes_stay(before, after))
     proved require closing_is_final
+
+    record_stays = tx.keeps_rule("the record is only added to", rules.events_stay(before, after))
+    proved require record_stays
   }
 }
 

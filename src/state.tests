@@ -40,6 +40,10 @@ fn broken_by(
 ) -> Text? {
   var after = copy before, tx = saved_state.fake_tx("tom", now, role.rank())
   make_edit(edit after)
+  first_broken(before, after, edit tx)
+}
+
+fn first_broken(before: State, after: State, edit tx: saved_state.Tx) -> Text? {
   saved_state.run_rules(before, after, edit tx)
   tx.broken_rule.map(rule => "{rule.text()}")
 }
@@ -67,6 +71,33 @@ test "nobody moves from one bidder to another" {
   expect broken_by(db => db.seats.put("new", Seat { bidder_id: "corvus" })) is none
   expect broken_by(db => db.seats.put("tia", Seat { bidder_id: "corvus" }))
     == "nobody moves from one bidder to another"
+}
+
+// Adds an account, and returns its id.
+fn add_account(edit tx: saved_state.Tx, role: Role) -> Text {
+  id = members.add_account(edit tx, "amy@example.com", members.no_password(), database).id
+  members.set_role(edit tx, id, role.rank(), members.allowed_by_app(), database)
+  id
+}
+
+test "a seat can't be taken from someone who still has an account" {
+  var before = State {}, tx = saved_state.fake_tx("tom", released_at, Role.lead.rank())
+  id = add_account(edit tx, :bidder)
+  before.seats.insert(id, Seat { bidder_id: "tern" })
+  var after = copy before
+  after.seats.remove(id)
+  expect first_broken(before, after, edit tx) == "nobody moves from one bidder to another"
+}
+
+test "nobody both acts for a bidder and is on the team" {
+  (role, was_seated) = (each(Role.all), each(false, true))
+  var before = State {}, tx = saved_state.fake_tx("tom", released_at, Role.lead.rank())
+  id = add_account(edit tx, role)
+  if was_seated { before.seats.insert(id, Seat { bidder_id: "tern" }) }
+  var after = copy before
+  after.seats.put(id, Seat { bidder_id: "tern" })
+  expect first_broken(before, after, edit tx)
+    == if role is :bidder { none } else { some("nobody both acts for a bidder and is on the team") }
 }
 
 test "a released sheet is never rewritten" {
