@@ -4,11 +4,20 @@ import calls
 import server/backend { Staff, User }
 import server/private_rows { Private, Reader }
 import ../share/firm { Firm }
+import ./consistency { saved_sheet }
 import ./roles { Role }
 import ./state { Entry, EntryKey, Plane, Release, ReleaseKey, seller, Sheet, State }
 
 pub fn is_on_team(rank: Int) -> Bool { rank >= Role.team.rank() }
 pub fn is_lead(rank: Int) -> Bool { rank >= Role.lead.rank() }
+
+// Returns the id of the sheet that this one corrects. It needs no caller, so that a rule can ask.
+pub fn original_of(db: State, plane_id: Str, sheet_id: Str) -> Text? {
+  claim result == saved_sheet(db, (plane_id, sheet_id))?.corrects
+
+  stored = try db.sheets.get((plane_id, sheet_id))
+  stored.read(private_rows.read_as(seller))?.corrects
+}
 
 // ## The deal team
 

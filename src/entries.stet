@@ -3,7 +3,7 @@ import calls { Seen }
 import server/backend { Staff, Tx }
 import ../share/firm { Firm }
 import ./access { Team }
-import ./state { Entry, State }
+import ./state { Entry, EntryKey, State }
 
 // A bidder that is, or was, in the running for one plane.
 pub data Entrant {
@@ -40,6 +40,13 @@ export mutation add(
   _ = team.open_plane(db, plane_id)
   if bidder_ids.is_empty() { fail calls.invalid("Choose at least one bidder.") }
   for bidder_id in bidder_ids {
+    invariant every key: EntryKey {
+      db.entries.row(key) == (old db).entries.row(key)
+        or (key.0 == plane_id
+          and db.entries.row(key) is not none
+          and db.bidders.row(key.1) is not none)
+    }
+
     _ = team.bidder(db, bidder_id)
     if db.entries.has((plane_id, bidder_id)) { continue }
     db.entries.insert((plane_id, bidder_id), Entry { is_withdrawn: false, since: tx.now })

@@ -21,6 +21,7 @@ import ./state { database }
 // Only these functions can look inside a private row. This doesn't cover a copy of its text.
 claim never uses private_rows.read_as except [
   access.team,
+  access.original_of,
   access.RoomKey.firm,
   access.RoomKey.released_sheet,
 ]

@@ -2,6 +2,7 @@
 import calls { Seen }
 import server/backend { Staff, Tx }
 import ./access { Team }
+import ./consistency { saved_sheet }
 import ./footing { Gap }
 import ./notices
 import ./outlook { Remedy }
@@ -50,6 +51,10 @@ fn give(edit db: State, edit tx: Tx, team: Team, plane_id: Str, wanted: [Gap]) {
   var recipients = List<Text>()
   for gap in wanted {
     invariant only_adds_true_releases(old db, db, tx, plane_id)
+    invariant every key: ReleaseKey {
+      db.releases.row(key) == (old db).releases.row(key)
+        or wanted.has(Gap { sheet_id: key.1, bidder_id: key.2 })
+    }
 
     key: ReleaseKey = (plane_id, gap.sheet_id, gap.bidder_id)
     if db.releases.get(key) is not none { continue }
@@ -59,23 +64,32 @@ fn give(edit db: State, edit tx: Tx, team: Team, plane_id: Str, wanted: [Gap]) {
       fail calls.invalid("{name} isn't bidding on this plane, so nothing was released.")
     }
 
-    check_has_original(db, team, key)
     number = db.releases.count_by(it => it.bidder, gap.bidder_id) + 1
     db.releases.put(key, Release { at: tx.now, by_id: tx.user_id, number })
     recipients.push(gap.bidder_id)
   }
 
+  check_have_originals(db, team, plane_id, wanted)
   notices.queue_for(db, edit tx, recipients)
 }
 
-// A correction alone would make little sense, and would show that a rival had been told more. Gaps
-// are listed in the order that the sheets were written, so evening out always passes this.
-fn check_has_original(db: State, team: Team, key: ReleaseKey) {
-  (plane_id, sheet_id, bidder_id) = key
-  original = team.sheet(db, plane_id, sheet_id).corrects else return
-  if not db.releases.has((plane_id, original, bidder_id)) {
-    name = team.bidder(db, bidder_id).name
-    fail calls.invalid("{name} doesn't have the sheet that this corrects. Release that one first.")
+// A correction alone would make little sense, and would show that a rival had been told more. This
+// is checked once all the releases are made, so it doesn't matter which of them comes first.
+fn check_have_originals(db: State, team: Team, plane_id: Str, given: [Gap]) {
+  claim succeeds == every gap in given {
+    if saved_sheet(db, (plane_id, gap.sheet_id))?.corrects is some(original) {
+      db.releases.row((plane_id, original, gap.bidder_id)) is not none
+    }
+  }
+
+  for gap in given {
+    original = access.original_of(db, plane_id, gap.sheet_id) else continue
+    if not db.releases.has((plane_id, original, gap.bidder_id)) {
+      name = team.bidder(db, gap.bidder_id).name
+      fail calls.invalid(
+        "{name} doesn't have the sheet that this corrects. Release that one first."
+      )
+    }
   }
 }
 

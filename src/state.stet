@@ -7,6 +7,7 @@ import server/store
 import ../share/aircraft { Aircraft, MinimumDays }
 import ../share/firm { Firm }
 import ../share/wording { Wording }
+import ./consistency { is_consistent }
 import ./footing { Contest, Holding }
 import ./roles { Role }
 import ./rules
@@ -166,6 +167,18 @@ pub State is saved_state.Stored {
 
     record_stays = tx.keeps_rule("the record is only added to", rules.events_stay(before, after))
     proved require record_stays
+  }
+
+  // This runs after `rules`, and on all the rows when a new build starts.
+  fn invariants(before: State, after: State, edit checks: saved_state.Checks) {
+    corrections_follow = checks.keeps_rule(
+      "a bidder that has a correction has the sheet that it corrects",
+      consistency.corrections_follow_originals(before, after),
+    )
+    proved require corrections_follow
+
+    consistency.check_at_start(before, after, edit checks)
+    proved require if is_consistent(before) and checks.have_passed() { is_consistent(after) }
   }
 }
 

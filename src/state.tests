@@ -126,6 +126,23 @@ test "a release is dated and signed truly, and goes to a remaining bidder" {
   expect broken_by(db => db.releases.put(("a320", "lease", "corvus"), forged)) == rule
 }
 
+test "a bidder that has a correction has the sheet that it corrects" {
+  var before = sample_state()
+  wording = Wording { title: "Correction", body: "Engine 2 has been swapped." }
+  correction = Sheet { wording, author_id: "tom", corrects: "engines" }
+  before.sheets.insert(("a320", "correction"), Private(seller, correction))
+  expect broken_by(db => db.releases.put(("a320", "correction", "tern"), by_tom), before: before)
+    is none
+  expect broken_by(db => db.releases.put(("a320", "correction", "corvus"), by_tom), before: before)
+    == "a bidder that has a correction has the sheet that it corrects"
+
+  both_at_once = broken_by(
+    db => for id in ["correction", "engines"] { db.releases.put(("a320", id, "corvus"), by_tom) },
+    before: before,
+  )
+  expect both_at_once is none
+}
+
 test "after a release, a plane stays the same and its minimum isn't shortened" {
   rule = "after a release, a plane stays the same and its minimum isn't shortened"
   expect broken_by(db => _ = db.planes.update("a320", it => it.minimum_days = 6)) is none
