@@ -107,13 +107,6 @@ pub fn Contest.earliest_close(self, now: Moment) -> Moment? {
   start + @minimum_wait()
 }
 
-// Returns the contest as it would be if these releases were made at `now`.
-pub fn Contest.after(self, releases: [Gap], now: Moment) -> Contest {
-  added =
-    releases.map(gap => Holding { sheet_id: gap.sheet_id, bidder_id: gap.bidder_id, since: now })
-  Contest { ..self, holdings: @holdings + added }
-}
-
 // ## What's proved
 
 pub spec fn Contest.has_begun(self) -> Bool {
@@ -131,8 +124,57 @@ pub spec fn Contest.is_fair_at(self, now: Moment) -> Bool {
   }
 }
 
-pub proof fn filling_the_gaps_is_enough(contest: Contest, now: Moment) {
-  claim contest.after(contest.gaps(), now).is_even()
+// Whether this is what `before` becomes if these releases are made at `now`, and nothing else is.
+pub spec fn Contest.follows(self, before: Contest, releases: [Gap], now: Moment) -> Bool {
+  @minimum_days == before.minimum_days
+    and (every id: Text { @bidders.has(id) == before.bidders.has(id) })
+    and (every held in before.holdings { @holdings.has(held) })
+    and (every gap in releases {
+      @holdings.has(Holding { sheet_id: gap.sheet_id, bidder_id: gap.bidder_id, since: now })
+    })
+    and every held in @holdings {
+      before.holdings.has(held)
+        or (held.since == now
+          and releases.has(Gap { sheet_id: held.sheet_id, bidder_id: held.bidder_id }))
+    }
+}
+
+// The bidders are then even, and their earliest close is the one that was given beforehand.
+pub proof fn filling_the_gaps_is_enough(before: Contest, gaps: [Gap], now: Moment, after: Contest) {
+  require gaps == before.gaps() and after.follows(before, gaps, now)
+  claim after.is_even()
+  claim after.earliest_close(now) == before.earliest_close(now)
+
+  prove every theirs in after.holdings {
+    if after.bidders.has(theirs.bidder_id) {
+      any held in before.holdings {
+        before.bidders.has(held.bidder_id) and held.sheet_id == theirs.sheet_id
+      }
+    }
+  }
+
+  prove every held in before.holdings { after.holds(held.bidder_id, held.sheet_id) }
+  prove every gap in gaps { after.holds(gap.bidder_id, gap.sheet_id) }
+  prove every held in before.holdings {
+    every me in before.bidders {
+      if before.bidders.has(held.bidder_id) { after.holds(me, held.sheet_id) }
+    }
+  }
+
+  prove after.is_even()
+  prove after.has_begun() == before.has_begun()
+
+  if gaps.first() is some(gap) {
+    prove after.holdings.has(Holding {
+      sheet_id: gap.sheet_id,
+      bidder_id: gap.bidder_id,
+      since: now,
+    })
+
+    prove after.latest_release() == before.latest_release().map(latest => max(latest, now))
+  } else {
+    prove after.latest_release() == before.latest_release()
+  }
 }
 
 // Once things are even, bidding can close at the date that's shown and from then on, and no sooner.

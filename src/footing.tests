@@ -7,6 +7,13 @@ fn contest(bidders: List<Text>, releases: [(Str, Str, Int)]) -> Contest {
   Contest { bidders, holdings, minimum_days: 5 }
 }
 
+// Returns the contest as it would be if these releases were made at `now`.
+fn Contest.after(self, releases: [Gap], now: Moment) -> Contest {
+  added =
+    releases.map(gap => Holding { sheet_id: gap.sheet_id, bidder_id: gap.bidder_id, since: now })
+  Contest { ..self, holdings: @holdings + added }
+}
+
 test "two bidders with as many sheets as each other can still be uneven" {
   crossed = contest(["a", "b"], [("engines", "a", 0), ("lease", "b", 1)])
   expect crossed.gaps()

@@ -2,12 +2,12 @@
 import calls { Seen }
 import server/backend { Staff, Tx }
 import ./access { Team }
-import ./consistency { saved_sheet }
+import ./consistency { is_consistent, saved_sheet }
 import ./footing { Gap }
 import ./notices
 import ./outlook { Remedy }
 import ./sheets { SheetText }
-import ./state { Release, ReleaseKey, State }
+import ./state { Plane, Release, ReleaseKey, State }
 
 // `seen` is the wording that the person read, so nobody releases a teammate's edit unread.
 export mutation release(
@@ -17,6 +17,12 @@ export mutation release(
   seen: Seen<SheetText>,
   bidder_ids: List<Text>,
 ) {
+  // The sheet goes to all those who were chosen, and nothing goes to anyone else.
+  claim if succeeds {
+    chosen = bidder_ids.map(bidder_id => Gap { sheet_id: seen.value.id, bidder_id })
+    adds_just(old db, db, tx.now, seen.value.plane_id, chosen)
+  }
+
   team = access.team(db, staff)
   (plane_id, id) = (seen.value.plane_id, seen.value.id)
   _ = team.open_plane(db, plane_id)
@@ -36,20 +42,53 @@ export mutation release(
 
 // This makes the releases that the person saw listed, or none if the list has changed.
 export mutation even_out(staff: Staff, edit db: State, edit tx: Tx, seen: Seen<Remedy>) {
+  spec listed = seen.value
+  spec open_plane = (old db).planes.row(listed.plane_id)
+
+  // The team isn't refused if its list is up to date.
+  claim if is_consistent(old db)
+      and not (old db).seats.has(staff.id)
+      and open_plane is some(plane)
+      and plane.closing is none
+      and listed.gaps == (old db).contest(listed.plane_id, plane).gaps() {
+    succeeds
+  }
+
+  claim if succeeds { adds_just(old db, db, tx.now, listed.plane_id, listed.gaps) }
+
+  // The saved plane is then even, and has the earliest close that was promised for it.
+  claim if succeeds {
+    db.planes.row(listed.plane_id) is some(plane)
+      and db.contest(listed.plane_id, plane).is_even()
+      and db.contest(listed.plane_id, plane).earliest_close(tx.now)
+        == (old db).contest(listed.plane_id, plane).earliest_close(tx.now)
+  }
+
   team = access.team(db, staff)
   plane_id = seen.value.plane_id
-  gaps = db.contest(plane_id, team.open_plane(db, plane_id)).gaps()
+  plane = team.open_plane(db, plane_id)
+  contest = db.contest(plane_id, plane)
+  gaps = contest.gaps()
   seen.check_unchanged(
     Remedy { plane_id, gaps },
     message: "The releases that are needed have changed, so none were made. Check the new list.",
   )
+  proof gaps_can_be_given(db, plane_id, plane)
   give(edit db, edit tx, team, plane_id, gaps)
+  proof footing.filling_the_gaps_is_enough(contest, gaps, tx.now, db.contest(plane_id, plane))
 }
 
 // A bidder that already has a sheet keeps its date, so a second release doesn't restart the wait.
 fn give(edit db: State, edit tx: Tx, team: Team, plane_id: Str, wanted: [Gap]) {
+  claim if succeeds { adds_just(old db, db, tx.now, plane_id, wanted) }
+  claim if (every gap in wanted { can_be_given(old db, plane_id, gap, wanted) }) { succeeds }
+
   var recipients = List<Text>()
-  for gap in wanted {
+  for done, gap in wanted {
+    invariant every earlier in wanted[..done] {
+      db.releases.row((plane_id, earlier.sheet_id, earlier.bidder_id)) is not none
+    }
+
     invariant only_adds_true_releases(old db, db, tx, plane_id)
     invariant every key: ReleaseKey {
       db.releases.row(key) == (old db).releases.row(key)
@@ -103,5 +142,35 @@ spec fn only_adds_true_releases(before: State, after: State, tx: Tx, plane_id: S
         and key.0 == plane_id
         and before.sheets.row((key.0, key.1)) is not none
         and before.is_bidding(key.0, key.2))
+  }
+}
+
+// The wanted releases that were missing are made at `now`, and no others are made or changed.
+spec fn adds_just(before: State, after: State, now: Moment, plane_id: Str, wanted: [Gap]) -> Bool {
+  every key: ReleaseKey {
+    if before.releases.row(key) is none
+        and key.0 == plane_id
+        and wanted.has(Gap { sheet_id: key.1, bidder_id: key.2 }) {
+      after.releases.row(key)?.at == now
+    } else {
+      after.releases.row(key) == before.releases.row(key)
+    }
+  }
+}
+
+spec fn can_be_given(db: State, plane_id: Str, gap: Gap, with_it: [Gap]) -> Bool {
+  db.sheets.row((plane_id, gap.sheet_id)) is not none
+    and db.is_bidding(plane_id, gap.bidder_id)
+    and if saved_sheet(db, (plane_id, gap.sheet_id))?.corrects is some(original) {
+      db.releases.row((plane_id, original, gap.bidder_id)) is not none
+        or with_it.has(Gap { sheet_id: original, bidder_id: gap.bidder_id })
+    }
+}
+
+// A rival that has a correction has its original, so whoever lacks both is owed both.
+proof fn gaps_can_be_given(db: State, plane_id: Text, plane: Plane) {
+  spec gaps = db.contest(plane_id, plane).gaps()
+  claim if is_consistent(db) {
+    every gap in gaps { can_be_given(db, plane_id, gap, gaps) }
   }
 }
