@@ -4,7 +4,7 @@ import calls
 import server/backend { Staff, User }
 import server/private_rows { Private, Reader }
 import ../share/firm { Firm }
-import ./consistency { saved_sheet }
+import ./consistency { are_short_names, saved_firm, saved_sheet }
 import ./roles { Role }
 import ./state { Entry, EntryKey, Plane, Release, ReleaseKey, seller, Sheet, State }
 
@@ -22,7 +22,7 @@ pub fn original_of(db: State, plane_id: Str, sheet_id: Str) -> Text? {
 // ## The deal team
 
 // A caller who is on the deal team, and so may see the whole sale. Only `team` makes one.
-pub check Team { pub readonly user_id: Text, reader: Reader }
+pub check Team { pub readonly user_id: Text, reader: Reader } where reader.owner == seller
 
 pub fn team(db: State, staff: Staff) -> Team {
   // Even if they were somehow given a role, someone who acts for a bidder isn't let in.
@@ -55,6 +55,9 @@ pub fn Team.open_plane(self, db: State, id: Str) -> Plane {
 }
 
 pub fn Team.bidder(self, db: State, id: Str) -> Firm {
+  claim succeeds == (db.bidders.row(id) is not none)
+  claim if succeeds { result == saved_firm(db, id) }
+
   @unwrap(db.bidders.get(id) else fail calls.not_found("That bidder isn't in the sale.")).firm
 }
 
@@ -64,6 +67,9 @@ pub fn Team.bidders(self, db: State) -> Map<Text, Firm> {
 }
 
 pub fn Team.short_names(self, db: State, bidder_ids: [Text]) -> List<Text> {
+  claim succeeds == every id in bidder_ids { db.bidders.row(id) is not none }
+  claim if succeeds { are_short_names(db, result, bidder_ids) }
+
   bidder_ids.map(id => Text(@bidder(db, id).short_name))
 }
 

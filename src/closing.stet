@@ -2,13 +2,30 @@
 import calls { Seen }
 import server/backend { Staff, Tx }
 import ./access
+import ./consistency { are_short_names, is_consistent }
 import ./footing { Contest }
+import ./roles { Role }
 import ./state { Closing, Plane, State }
 
 // What a lead saw when they chose to close. `bidders` has the short names of those who remain.
 pub data FinalField { plane_id: Text, bidders: List<Text> }
 
 export mutation close(staff: Staff, edit db: State, edit tx: Tx, seen: Seen<FinalField>) {
+  spec shown = seen.value
+
+  // Once the plane may close, a lead isn't refused if their list of its bidders is up to date.
+  claim if is_consistent(old db)
+      and old tx.role >= Role.lead.rank()
+      and not (old db).seats.has(staff.id)
+      and (old db).planes.row(shown.plane_id) is some(plane)
+      and plane.closing is none
+      and (old db).contest(shown.plane_id, plane).may_close(old tx.now)
+      and are_short_names(old db, shown.bidders, (old db).remaining_bidders(shown.plane_id)) {
+    succeeds
+  }
+
+  claim if succeeds { db.planes.row(shown.plane_id)?.closing?.at == tx.now }
+
   team = access.team(db, staff)
   access.check_is_lead(tx.role)
   plane_id = seen.value.plane_id

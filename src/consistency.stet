@@ -2,6 +2,7 @@
 // every change is proved to keep them so. Other proofs may therefore assume `is_consistent`.
 import server/private_rows
 import server/saved_state { Checks }
+import ../share/firm { Firm }
 import ./access
 import ./state { EntryKey, ReleaseKey, seller, Sheet, SheetKey, State }
 
@@ -76,6 +77,15 @@ spec fn is_all_the_sellers(db: State) -> Bool {
 
 pub spec fn saved_sheet(db: State, key: SheetKey) -> Sheet? {
   (try db.sheets.row(key)).read(private_rows.read_as(seller))
+}
+
+pub spec fn saved_firm(db: State, bidder_id: Str) -> Firm? {
+  (try db.bidders.row(bidder_id)).read(private_rows.read_as(seller))?.firm
+}
+
+pub spec fn are_short_names(db: State, names: [Text], bidder_ids: [Text]) -> Bool {
+  names.size == bidder_ids.size
+    and every i in 0..names.size { saved_firm(db, bidder_ids[i])?.short_name == names[i] }
 }
 
 pub proof fn a_new_sale_is_consistent() { claim is_consistent(State {}) }

@@ -177,6 +177,21 @@ pub proof fn filling_the_gaps_is_enough(before: Contest, gaps: [Gap], now: Momen
   }
 }
 
+// The date that's shown for uneven bidders is met if they're evened out by the time it supposes.
+pub proof fn the_date_for_uneven_bidders_is_met(
+  before: Contest,
+  supposed: Moment,
+  after: Contest,
+  evened_at: Moment,
+  later: Moment,
+) {
+  require after.is_even() and after.earliest_close(evened_at) == before.earliest_close(evened_at)
+  require evened_at <= supposed and later.micros() < 1 << 59
+  claim if before.earliest_close(supposed) is some(date) and later >= date {
+    after.may_close(later)
+  }
+}
+
 // Once things are even, bidding can close at the date that's shown and from then on, and no sooner.
 // The last Moment, in some 18,000 years, is left out, since a later date is rounded down to it.
 pub proof fn the_earliest_close_is_exact(contest: Contest, today: Moment, later: Moment) {

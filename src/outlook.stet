@@ -2,6 +2,7 @@
 // so, and when bidding can close. footing.stet decides all that, and this adds the names.
 import ../share/stage { Stage }
 import ./access { Team }
+import ./consistency { are_short_names }
 import ./footing { Contest, Gap }
 import ./state { State }
 
@@ -25,6 +26,8 @@ pub data Outlook {
 }
 
 pub fn of_plane(db: State, team: Team, plane_id: Str, now: Moment) -> Outlook {
+  claim if succeeds { result.is_true_of(db, plane_id, now) }
+
   plane = team.plane(db, plane_id)
   contest = db.contest(plane_id, plane)
   gaps = contest.gaps()
@@ -38,6 +41,19 @@ pub fn of_plane(db: State, team: Team, plane_id: Str, now: Moment) -> Outlook {
     shortfalls: shortfalls(db, team, plane_id, contest, gaps),
     remedy: Remedy { plane_id, gaps },
   }
+}
+
+// What the team relies on. `even_out` accepts this remedy, and `close` accepts these bidders.
+pub spec fn Outlook.is_true_of(self, db: State, plane_id: Str, now: Moment) -> Bool {
+  plane = db.planes.row(plane_id) else return false
+  contest = db.contest(plane_id, plane)
+  (@stage is :closed) == (plane.closing is not none)
+    and (@stage is :ready) == (plane.closing is none and contest.may_close(now))
+    and (@stage is :uneven) == (plane.closing is none and not contest.is_even())
+    and @wait?.until == contest.earliest_close(now.round_up(1m))
+    and @remedy.plane_id == plane_id
+    and @remedy.gaps == contest.gaps()
+    and are_short_names(db, @bidders, contest.bidders)
 }
 
 fn stage_at(contest: Contest, now: Moment) -> Stage {

@@ -26,11 +26,17 @@ fn listed(db: State, team: Team, id: Str, now: Moment) -> ListedPlane {
 }
 
 export query list(staff: Staff, db: State, now: Now) -> List<ListedPlane> {
+  claim if succeeds {
+    every plane in result { plane.outlook.is_true_of(db, plane.id, now) }
+  }
+
   team = access.team(db, staff)
   db.planes.all().keys().map(id => listed(db, team, id, now))
 }
 
 export query one(staff: Staff, db: State, now: Now, id: Text) -> ListedPlane {
+  claim if succeeds { result.outlook.is_true_of(db, id, now) }
+
   listed(db, access.team(db, staff), id, now)
 }
 

@@ -191,6 +191,8 @@ pub fn State.add_event(edit self, edit tx: saved_state.Tx, plane_id: Str, change
 pub fn State.is_closed(self, plane_id: Str) -> Bool { @planes.get(plane_id)?.closing is not none }
 
 pub fn State.is_bidding(self, plane_id: Str, bidder_id: Str) -> Bool {
+  claim result == (@entries.row((plane_id, bidder_id))?.is_withdrawn == false)
+
   @entries.get((plane_id, bidder_id)) is some(entry) and not entry.is_withdrawn
 }
 
