@@ -88,7 +88,7 @@ fn Team.unwrap<T: Copy + Owned>(self, stored: Private<T>) -> T {
 // ## A bidder's room
 
 // This opens one bidder's room. Only that bidder's people and the team can get one.
-pub check RoomKey { bidder_id: Text }
+pub check RoomKey { pub readonly bidder_id: Text }
 
 pub fn own_room(db: State, user: User) -> RoomKey {
   claim if succeeds { db.seats.row(user.id)?.bidder_id == result.bidder_id }
@@ -107,11 +107,21 @@ pub fn RoomKey.firm(self, db: State) -> Firm {
   stored.read(private_rows.read_as(seller))?.firm else panic("every private row is the seller's")
 }
 
-pub fn RoomKey.entries(self, db: State) -> Map<EntryKey, Entry> {
-  db.entries.all_with_key(it => it.bidder, @bidder_id).to_map()
+pub fn RoomKey.entries(self, db: State) -> List<(EntryKey, Entry)> {
+  claim every (key, entry) in result { key.1 == @bidder_id and db.entries.row(key) == entry }
+  claim every key: EntryKey {
+    if key.1 == @bidder_id and db.entries.row(key) is some(entry) { result.has((key, entry)) }
+  }
+
+  db.entries.all_with_key(it => it.bidder, @bidder_id).to_list()
 }
 
 pub fn RoomKey.releases(self, db: State) -> List<(ReleaseKey, Release)> {
+  claim every (key, release) in result { key.2 == @bidder_id and db.releases.row(key) == release }
+  claim every key: ReleaseKey {
+    if key.2 == @bidder_id and db.releases.row(key) is some(release) { result.has((key, release)) }
+  }
+
   db.releases.all_with_key(it => it.bidder, @bidder_id).to_list()
 }
 
@@ -122,9 +132,8 @@ pub fn RoomKey.release(self, db: State, number: Int) -> (ReleaseKey, Release) {
 
 // This is the only way in which a bidder's people can read a sheet.
 pub fn RoomKey.released_sheet(self, db: State, plane_id: Str, sheet_id: Str) -> Sheet? {
-  claim if result is not none {
-    db.releases.row((plane_id, sheet_id, @bidder_id)) is not none
-  }
+  spec is_released = db.releases.row((plane_id, sheet_id, @bidder_id)) is not none
+  claim result == if is_released { saved_sheet(db, (plane_id, sheet_id)) } else { none }
 
   if not db.releases.has((plane_id, sheet_id, @bidder_id)) { return none }
   stored = try db.sheets.get((plane_id, sheet_id))

@@ -34,6 +34,7 @@ fn all_rows_agree(db: State) -> Bool {
     has_original(db, key) and db.sheets.has((key.0, key.1)) and db.entries.has((key.0, key.2))
   })
     and db.entries.all().keys().all(key => db.planes.has(key.0) and db.bidders.has(key.1))
+    and db.seats.all().values().all(seat => db.bidders.has(seat.bidder_id))
     and db.sheets.all().keys().all(key => db.sheets.get(key)?.owner == seller)
     and db.bidders.all().keys().all(id => db.bidders.get(id)?.owner == seller)
 }
@@ -59,6 +60,9 @@ spec fn has_every_reference(db: State) -> Bool {
       db.sheets.row((key.0, key.1)) is not none and db.entries.row((key.0, key.2)) is not none
     }
   })
+    and (every id: Text {
+      if db.seats.row(id) is some(seat) { db.bidders.row(seat.bidder_id) is not none }
+    })
     and every key: EntryKey {
       if db.entries.row(key) is not none {
         db.planes.row(key.0) is not none and db.bidders.row(key.1) is not none
