@@ -6,6 +6,7 @@ import ../share/aircraft { Aircraft }
 import ../share/wording { Wording }
 import ./access { RoomKey }
 import ./consistency { is_consistent, saved_sheet }
+import ./rules { holds_open }
 import ./state { Entry, Reading, Release, ReleaseKey, State }
 
 pub data Room { firm_name: Text, planes: List<RoomPlane> }
@@ -102,6 +103,12 @@ fn room_plane(
 }
 
 fn standing_of(plane: state.Plane, sheets: [RoomSheet], now: Moment) -> Standing {
+  claim if result is :open(some(until)) {
+    any sheet in sheets {
+      until.micros() <= sheet.released_at.micros() + plane.minimum_days * 86_400_000_000
+    }
+  }
+
   if plane.closing is some(closing) { return :closed(closing.at) }
   latest = sheets.map(it => it.released_at).max() else return :open(none)
   until = latest + 24h * plane.minimum_days
@@ -165,7 +172,12 @@ pub spec fn RoomPlane.shows(self, db: State, plane_id: Str, bidder_id: Str) -> B
     and match @standing {
       :withdrawn => entry.is_withdrawn
       :closed(at) => not entry.is_withdrawn and plane.closing?.at == at
-      :open(_) => not entry.is_withdrawn and plane.closing is none
+      :open(none) => not entry.is_withdrawn and plane.closing is none
+      :open(some(until)) => not entry.is_withdrawn
+        and plane.closing is none
+        and any key: ReleaseKey {
+          key.0 == plane_id and key.2 == bidder_id and holds_open(db, key, until)
+        }
     }
 }
 

@@ -96,6 +96,27 @@ test "a bidder keeps its sheets after it withdraws or bidding closes" with scena
   })
 }
 
+test "bidding stays open until the time that a room shows, whatever the rivals do" with scenarios {
+  play(() => {
+    deal = Sale()
+    deal.release(deal.engines, [deal.corvus, deal.halcyon])
+    wait(48h)
+    deal.release(deal.engines, [deal.tern])
+    standing = deal.lead.send(Server.room.preview(deal.tern)).planes[0].standing
+    :open(some(until)) = standing else panic("it shows no time")
+    for rival in [copy deal.corvus, copy deal.halcyon] {
+      set_withdrawn_now(deal.lead, deal.plane, rival, true)
+    }
+
+    wait(until - Clock.now() - 1s)
+    expect deal.lead.send(Server.room.preview(deal.tern)).planes[0].standing == standing
+    expect deal.lead.send(closing_of(deal)) fails e
+      and e.message == "Bidding can't close until 5 days after the latest release."
+    wait(1s)
+    deal.lead.send(closing_of(deal))
+  })
+}
+
 test "a bidder that's withdrawn before any release no longer sees the plane" with scenarios {
   play(() => {
     deal = Sale()

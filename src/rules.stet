@@ -2,7 +2,7 @@
 // was before the change and as it would be after it.
 import server/saved_state { Tx }
 import ./roles { Role }
-import ./state { Closing, Plane, State }
+import ./state { Closing, Plane, ReleaseKey, State }
 
 pub fn sale_is_unchanged(before: State, after: State) -> Bool {
   // A new table won't compile until it's listed here.
@@ -122,4 +122,35 @@ pub proof fn nobody_bids_at_a_disadvantage(
   require db.releases.row((plane_id, sheet_id, rival)) is not none
   claim db.releases.row((plane_id, sheet_id, me)) is some(mine)
     and now.micros() - mine.at.micros() >= plane.minimum_days * 86_400_000_000
+}
+
+// ## "Open until at least"
+// A room only shows a time that one of the bidder's own releases `holds_open`. `State.rules` proves
+// that no change undoes that, and the lemma below that the plane can't then close any sooner.
+
+pub spec fn holds_open(db: State, key: ReleaseKey, until: Moment) -> Bool {
+  db.releases.row(key) is some(release)
+    and db.planes.row(key.0) is some(plane)
+    and until.micros() <= release.at.micros() + plane.minimum_days * 86_400_000_000
+}
+
+pub spec fn promises_stay(before: State, after: State) -> Bool {
+  every key: ReleaseKey {
+    every until: Moment {
+      if holds_open(before, key, until) { holds_open(after, key, until) }
+    }
+  }
+}
+
+// A bidder that has withdrawn no longer holds up the close, and its room then shows no time.
+pub proof fn bidding_stays_open_as_promised(
+  db: State,
+  key: ReleaseKey,
+  until: Moment,
+  now: Moment,
+) {
+  require holds_open(db, key, until) and db.is_bidding(key.0, key.2)
+  claim if db.planes.row(key.0) is some(plane) and db.contest(key.0, plane).may_close(now) {
+    now >= until
+  }
 }

@@ -167,6 +167,11 @@ pub State is saved_state.Stored {
 
     record_stays = tx.keeps_rule("the record is only added to", rules.events_stay(before, after))
     proved require record_stays
+
+    // This follows from the rules above, so it needs no check of its own.
+    if not tx.skips_proof {
+      proved require rules.promises_stay(before, after)
+    }
   }
 
   // This runs after `rules`, and on all the rows when a new build starts.
