@@ -113,6 +113,8 @@ pub fn RoomKey.entries(self, db: State) -> List<(EntryKey, Entry)> {
     if key.1 == @bidder_id and db.entries.row(key) is some(entry) { result.has((key, entry)) }
   }
 
+  claim result.strictly_sorted((a, b) => a.0 < b.0)
+
   db.entries.all_with_key(it => it.bidder, @bidder_id).to_list()
 }
 
@@ -121,6 +123,8 @@ pub fn RoomKey.releases(self, db: State) -> List<(ReleaseKey, Release)> {
   claim every key: ReleaseKey {
     if key.2 == @bidder_id and db.releases.row(key) is some(release) { result.has((key, release)) }
   }
+
+  claim result.strictly_sorted((a, b) => a.0 < b.0)
 
   db.releases.all_with_key(it => it.bidder, @bidder_id).to_list()
 }

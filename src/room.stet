@@ -1,13 +1,15 @@
 // A bidder's private room. It's made from that bidder's own entries and releases, and has no id,
 // count or date that depends on a rival. That's why it doesn't show a plane's earliest close.
+part privacy
+part room_claims
+
 import calls
 import server/backend { Now, Staff, Tx, User }
 import ../share/aircraft { Aircraft }
 import ../share/wording { Wording }
 import ./access { RoomKey }
-import ./consistency { is_consistent, saved_sheet }
-import ./rules { holds_open }
-import ./state { Entry, Reading, Release, ReleaseKey, State }
+import ./consistency { is_consistent }
+import ./state { Plane, Reading, Release, ReleaseKey, State }
 
 pub data Room { firm_name: Text, planes: List<RoomPlane> }
 
@@ -30,7 +32,7 @@ pub data OpenSheet { aircraft: Aircraft, sheet: RoomSheet }
 
 export query mine(user: User, db: State, now: Now) -> Room {
   claim if is_consistent(db) and db.seats.row(user.id) is some(seat) {
-    succeeds and result.is_room_of(db, seat.bidder_id)
+    succeeds and are_planes_of(result.planes, db, seat.bidder_id)
   }
 
   room(db, access.own_room(db, user), now)
@@ -70,39 +72,74 @@ export mutation mark_opened(user: User, edit db: State, edit tx: Tx, number: Int
 
 fn room(db: State, key: RoomKey, now: Moment) -> Room {
   claim if is_consistent(db) and db.bidders.row(key.bidder_id) is not none { succeeds }
-  claim if is_consistent(db) and succeeds { result.is_room_of(db, key.bidder_id) }
+  claim if is_consistent(db) and succeeds { are_planes_of(result.planes, db, key.bidder_id) }
 
-  releases = key.releases(db)
-  planes = key.entries(db)
-    .map((((plane_id, _), entry)) => room_plane(db, key, releases, plane_id, entry, now))
+  (entered, released) = (own_planes(db, key), own_sheets(db, key))
+  planes = arrange(entered, released, now)
+  proof if is_consistent(db) {
+    arranged_planes_are_true(db, key.bidder_id, entered, released, planes)
+  }
+
+  Room { firm_name: key.firm(db).name, planes }
+}
+
+data OwnPlane { id: Text, plane: Plane, is_withdrawn: Bool }
+data OwnSheet { plane_id: Text, sheet: RoomSheet }
+
+fn own_planes(db: State, key: RoomKey) -> List<OwnPlane> {
+  spec entries = key.entries(db)
+  claim are_own_planes(db, key.bidder_id, result)
+  claim result.size == entries.size
+  claim every i, (entry_key, entry) in entries {
+    result[i].id == entry_key.0
+      and result[i].is_withdrawn == entry.is_withdrawn
+      and db.planes.row(entry_key.0) == result[i].plane
+  }
+
+  key.entries(db).map((((id, _), entry)) => OwnPlane {
+    id,
+    plane: plane_of(db, id),
+    is_withdrawn: entry.is_withdrawn,
+  })
+}
+
+fn own_sheets(db: State, key: RoomKey) -> List<OwnSheet> {
+  spec releases = key.releases(db)
+  claim if is_consistent(db) { succeeds and are_own_sheets(db, key.bidder_id, result) }
+  claim if is_consistent(db) {
+    succeeds and result.size == releases.size and every i, (release_key, _) in releases {
+      result[i].plane_id == release_key.0 and result[i].sheet.shows(db, release_key)
+    }
+  }
+
+  key.releases(db).map(((release_key, release)) => OwnSheet {
+    plane_id: release_key.0,
+    sheet: room_sheet(db, key, release_key, release),
+  })
+}
+
+// This isn't given the sale, so it has nothing of a rival's to show.
+fn arrange(planes: [OwnPlane], sheets: [OwnSheet], now: Moment) -> List<RoomPlane> {
+  claim is_arranged_from(result, planes, sheets)
 
   // A bidder that was added by mistake, and withdrawn before any release, no longer sees the plane.
-  shown = planes.filter(it => it.standing is not :withdrawn or not it.sheets.is_empty())
-  Room { firm_name: key.firm(db).name, planes: shown }
+  planes
+    .map(own => room_plane(own, sheets, now))
+    .filter(it => it.standing is not :withdrawn or not it.sheets.is_empty())
 }
 
-fn room_plane(
-  db: State,
-  key: RoomKey,
-  releases: [(ReleaseKey, Release)],
-  plane_id: Str,
-  entry: Entry,
-  now: Moment,
-) -> RoomPlane {
-  spec is_own = releases == key.releases(db) and db.entries.row((plane_id, key.bidder_id)) == entry
-  claim if is_own and is_consistent(db) { succeeds and result.shows(db, plane_id, key.bidder_id) }
+fn room_plane(own: OwnPlane, all_sheets: [OwnSheet], now: Moment) -> RoomPlane {
+  claim result.is_made_of(own, all_sheets)
 
-  sheets = releases
-    .filter(((release_key, _)) => release_key.0 == plane_id)
-    .map(((release_key, release)) => room_sheet(db, key, release_key, release))
+  sheets = all_sheets
+    .filter(it => it.plane_id == own.id)
+    .map(it => copy it.sheet)
     .sorted_by(it => -it.number)
-
-  plane = plane_of(db, plane_id)
-  standing = if entry.is_withdrawn { Standing.withdrawn } else { standing_of(plane, sheets, now) }
-  RoomPlane { aircraft: plane.aircraft, standing, sheets }
+  standing = if own.is_withdrawn { Standing.withdrawn } else { standing_of(own.plane, sheets, now) }
+  RoomPlane { aircraft: own.plane.aircraft, standing, sheets }
 }
 
-fn standing_of(plane: state.Plane, sheets: [RoomSheet], now: Moment) -> Standing {
+fn standing_of(plane: Plane, sheets: [RoomSheet], now: Moment) -> Standing {
   claim if result is :open(some(until)) {
     any sheet in sheets {
       until.micros() <= sheet.released_at.micros() + plane.minimum_days * 86_400_000_000
@@ -133,64 +170,6 @@ fn room_sheet(db: State, key: RoomKey, release_key: ReleaseKey, release: Release
   }
 }
 
-fn plane_of(db: State, id: Str) -> state.Plane {
+fn plane_of(db: State, id: Str) -> Plane {
   db.planes.get(id) else panic("a plane that has bidders is in the sale")
-}
-
-// ## What's proved
-
-// It has each plane that the bidder is bidding on or has a sheet about, and no others.
-pub spec fn Room.is_room_of(self, db: State, bidder_id: Str) -> Bool {
-  (every plane in @planes {
-    any plane_id: Text { plane.shows(db, plane_id, bidder_id) }
-  })
-    and (every plane_id: Text {
-      if db.is_bidding(plane_id, bidder_id) { @planes.any(it => it.shows(db, plane_id, bidder_id)) }
-    })
-    and every key: ReleaseKey {
-      if key.2 == bidder_id and db.releases.row(key) is not none {
-        @planes.any(it => it.shows(db, key.0, bidder_id))
-      }
-    }
-}
-
-// It has each sheet about the plane that was released to the bidder, and no others.
-pub spec fn RoomPlane.shows(self, db: State, plane_id: Str, bidder_id: Str) -> Bool {
-  plane = db.planes.row(plane_id) else return false
-  entry = db.entries.row((plane_id, bidder_id)) else return false
-  @aircraft == plane.aircraft
-    and (every sheet in @sheets {
-      any key: ReleaseKey {
-        key.0 == plane_id and key.2 == bidder_id and sheet.shows(db, key)
-      }
-    })
-    and (every key: ReleaseKey {
-      if key.0 == plane_id and key.2 == bidder_id and db.releases.row(key) is not none {
-        any sheet in @sheets { sheet.shows(db, key) }
-      }
-    })
-    and match @standing {
-      :withdrawn => entry.is_withdrawn
-      :closed(at) => not entry.is_withdrawn and plane.closing?.at == at
-      :open(none) => not entry.is_withdrawn and plane.closing is none
-      :open(some(until)) => not entry.is_withdrawn
-        and plane.closing is none
-        and any key: ReleaseKey {
-          key.0 == plane_id and key.2 == bidder_id and holds_open(db, key, until)
-        }
-    }
-}
-
-pub spec fn RoomSheet.shows(self, db: State, key: ReleaseKey) -> Bool {
-  release = db.releases.row(key) else return false
-  sheet = saved_sheet(db, (key.0, key.1)) else return false
-  @number == release.number
-    and @released_at == release.at
-    and @wording == sheet.wording
-    and @is_new == (db.readings.row(key) is none)
-    and match sheet.corrects {
-      some(original) =>
-        @corrects is some(number) and db.releases.row((key.0, original, key.2))?.number == number
-      none => @corrects is none
-    }
 }

@@ -1,0 +1,140 @@
+// What it means for a room to be right, in terms of the saved rows.
+part of room
+
+import ./consistency { saved_sheet }
+import ./rules { holds_open }
+import ./state { EntryKey }
+
+// It has each plane that the bidder is bidding on or has a sheet about, and no others.
+pub spec fn are_planes_of(planes: [RoomPlane], db: State, bidder_id: Str) -> Bool {
+  (every plane in planes {
+    any plane_id: Text { plane.shows(db, plane_id, bidder_id) }
+  })
+    and (every plane_id: Text {
+      if db.is_bidding(plane_id, bidder_id) { planes.any(it => it.shows(db, plane_id, bidder_id)) }
+    })
+    and every key: ReleaseKey {
+      if key.2 == bidder_id and db.releases.row(key) is not none {
+        planes.any(it => it.shows(db, key.0, bidder_id))
+      }
+    }
+}
+
+// It has each sheet about the plane that was released to the bidder, and no others.
+pub spec fn RoomPlane.shows(self, db: State, plane_id: Str, bidder_id: Str) -> Bool {
+  plane = db.planes.row(plane_id) else return false
+  entry = db.entries.row((plane_id, bidder_id)) else return false
+  @aircraft == plane.aircraft
+    and (every sheet in @sheets {
+      any key: ReleaseKey {
+        key.0 == plane_id and key.2 == bidder_id and sheet.shows(db, key)
+      }
+    })
+    and (every key: ReleaseKey {
+      if key.0 == plane_id and key.2 == bidder_id and db.releases.row(key) is not none {
+        any sheet in @sheets { sheet.shows(db, key) }
+      }
+    })
+    and match @standing {
+      :withdrawn => entry.is_withdrawn
+      :closed(at) => not entry.is_withdrawn and plane.closing?.at == at
+      :open(none) => not entry.is_withdrawn and plane.closing is none
+      :open(some(until)) => not entry.is_withdrawn
+        and plane.closing is none
+        and any key: ReleaseKey {
+          key.0 == plane_id and key.2 == bidder_id and holds_open(db, key, until)
+        }
+    }
+}
+
+pub spec fn RoomSheet.shows(self, db: State, key: ReleaseKey) -> Bool {
+  release = db.releases.row(key) else return false
+  sheet = saved_sheet(db, (key.0, key.1)) else return false
+  @number == release.number
+    and @released_at == release.at
+    and @wording == sheet.wording
+    and @is_new == (db.readings.row(key) is none)
+    and match sheet.corrects {
+      some(original) =>
+        @corrects is some(number) and db.releases.row((key.0, original, key.2))?.number == number
+      none => @corrects is none
+    }
+}
+
+// ## The steps from the saved rows to a room
+
+spec fn are_own_planes(db: State, bidder_id: Str, planes: [OwnPlane]) -> Bool {
+  (every own in planes {
+    db.entries.row((own.id, bidder_id))?.is_withdrawn == own.is_withdrawn
+      and db.planes.row(own.id) == own.plane
+  })
+    and every key: EntryKey {
+      if key.1 == bidder_id and db.entries.row(key) is not none {
+        any own in planes { own.id == key.0 }
+      }
+    }
+}
+
+spec fn are_own_sheets(db: State, bidder_id: Str, sheets: [OwnSheet]) -> Bool {
+  (every own in sheets {
+    any key: ReleaseKey {
+      key.0 == own.plane_id and key.2 == bidder_id and own.sheet.shows(db, key)
+    }
+  })
+    and every key: ReleaseKey {
+      if key.2 == bidder_id and db.releases.row(key) is not none {
+        any own in sheets { own.plane_id == key.0 and own.sheet.shows(db, key) }
+      }
+    }
+}
+
+spec fn is_arranged_from(shown: [RoomPlane], planes: [OwnPlane], sheets: [OwnSheet]) -> Bool {
+  (every plane in shown {
+    any own in planes { plane.is_made_of(own, sheets) }
+  })
+    and every own in planes {
+      if not own.is_withdrawn or (any it in sheets { it.plane_id == own.id }) {
+        any plane in shown { plane.is_made_of(own, sheets) }
+      }
+    }
+}
+
+spec fn RoomPlane.is_made_of(self, own: OwnPlane, sheets: [OwnSheet]) -> Bool {
+  @aircraft == own.plane.aircraft
+    and (every sheet in @sheets {
+      any it in sheets { it.plane_id == own.id and it.sheet == sheet }
+    })
+    and (every it in sheets {
+      if it.plane_id == own.id { @sheets.has(it.sheet) }
+    })
+    and match @standing {
+      :withdrawn => own.is_withdrawn
+      :closed(at) => not own.is_withdrawn and own.plane.closing?.at == at
+      :open(none) => not own.is_withdrawn and own.plane.closing is none
+      :open(some(until)) => not own.is_withdrawn
+        and own.plane.closing is none
+        and any sheet in @sheets {
+          until.micros() <= sheet.released_at.micros() + own.plane.minimum_days * 86_400_000_000
+        }
+    }
+}
+
+proof fn arranged_planes_are_true(
+  db: State,
+  bidder_id: Text,
+  planes: [OwnPlane],
+  sheets: [OwnSheet],
+  shown: [RoomPlane],
+) {
+  require is_consistent(db)
+    and are_own_planes(db, bidder_id, planes)
+    and are_own_sheets(db, bidder_id, sheets)
+  require is_arranged_from(shown, planes, sheets)
+  claim are_planes_of(shown, db, bidder_id)
+
+  prove every own in planes {
+    every plane in shown {
+      if plane.is_made_of(own, sheets) { plane.shows(db, own.id, bidder_id) }
+    }
+  }
+}
