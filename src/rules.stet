@@ -73,6 +73,15 @@ pub fn new_releases_are_true(before: State, after: State, tx: Tx) -> Bool {
   })
 }
 
+// A bidder is shown these numbers, so they mustn't skip when a rival is sent something.
+pub fn numbers_are_own(before: State, after: State) -> Bool {
+  after.releases.all_changes(before.releases, ((_, _, bidder_id), _, new_release) => {
+    release = new_release else return true
+    had = before.releases.count_by(it => it.bidder, bidder_id)
+    had < release.number <= after.releases.count_by(it => it.bidder, bidder_id)
+  })
+}
+
 pub fn terms_stay(before: State, after: State) -> Bool {
   after.planes.all_changes(before.planes, (id, old_plane, new_plane) => {
     was = old_plane else return true

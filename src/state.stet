@@ -168,6 +168,11 @@ pub State is saved_state.Stored {
     record_stays = tx.keeps_rule("the record is only added to", rules.events_stay(before, after))
     proved require record_stays
 
+    tx.guard_rule(
+      "a bidder's releases are numbered by themselves",
+      rules.numbers_are_own(before, after),
+    )
+
     // This follows from the rules above, so it needs no check of its own.
     if not tx.skips_proof {
       proved require rules.promises_stay(before, after)

@@ -81,7 +81,7 @@ fn add_account(edit tx: saved_state.Tx, role: Role) -> Text {
 }
 
 test "a seat can't be taken from someone who still has an account" {
-  var before = State {}, tx = saved_state.fake_tx("tom", released_at, Role.lead.rank())
+  var before = sample_state(), tx = saved_state.fake_tx("tom", released_at, Role.lead.rank())
   id = add_account(edit tx, :bidder)
   before.seats.insert(id, Seat { bidder_id: "tern" })
   var after = copy before
@@ -91,7 +91,7 @@ test "a seat can't be taken from someone who still has an account" {
 
 test "nobody both acts for a bidder and is on the team" {
   (role, was_seated) = (each(Role.all), each(false, true))
-  var before = State {}, tx = saved_state.fake_tx("tom", released_at, Role.lead.rank())
+  var before = sample_state(), tx = saved_state.fake_tx("tom", released_at, Role.lead.rank())
   id = add_account(edit tx, role)
   if was_seated { before.seats.insert(id, Seat { bidder_id: "tern" }) }
   var after = copy before
@@ -126,20 +126,30 @@ test "a release is dated and signed truly, and goes to a remaining bidder" {
   expect broken_by(db => db.releases.put(("a320", "lease", "corvus"), forged)) == rule
 }
 
+test "a bidder's releases are numbered by themselves" {
+  rule = "a bidder's releases are numbered by themselves"
+  second = Release { ..by_tom, number: 2 }
+  expect broken_by(db => db.releases.put(("a320", "lease", "tern"), second)) is none
+  expect broken_by(db => db.releases.put(("a320", "lease", "tern"), by_tom)) == rule
+  expect broken_by(db => db.releases.put(("a320", "lease", "corvus"), second)) == rule
+}
+
 test "a bidder that has a correction has the sheet that it corrects" {
   var before = sample_state()
   wording = Wording { title: "Correction", body: "Engine 2 has been swapped." }
   correction = Sheet { wording, author_id: "tom", corrects: "engines" }
   before.sheets.insert(("a320", "correction"), Private(seller, correction))
-  expect broken_by(db => db.releases.put(("a320", "correction", "tern"), by_tom), before: before)
+  second = Release { ..by_tom, number: 2 }
+  expect broken_by(db => db.releases.put(("a320", "correction", "tern"), second), before: before)
     is none
   expect broken_by(db => db.releases.put(("a320", "correction", "corvus"), by_tom), before: before)
     == "a bidder that has a correction has the sheet that it corrects"
 
-  both_at_once = broken_by(
-    db => for id in ["correction", "engines"] { db.releases.put(("a320", id, "corvus"), by_tom) },
-    before: before,
-  )
+  both_at_once = broken_by(db => {
+    db.releases.put(("a320", "correction", "corvus"), by_tom)
+    db.releases.put(("a320", "engines", "corvus"), second)
+  }, before: before)
+
   expect both_at_once is none
 }
 
@@ -233,4 +243,14 @@ test "the record is only added to" {
   recorded.events.put(("a320", "1"), event)
   expect broken_by(db => db.events.remove(("a320", "1")), before: recorded)
     == "the record is only added to"
+}
+
+test "the saved rows agree with one another" {
+  seat = Seat { bidder_id: "tern" }
+  tern = Private(seller, Bidder { firm: Firm { name: "Tern Air", short_name: "Tern" } })
+  var with_tern = State {}
+  with_tern.bidders.insert("tern", tern)
+  expect broken_by(db => db.seats.put("tia", seat), before: with_tern) is none
+  expect broken_by(db => db.seats.put("tia", seat), before: State {})
+    == "the saved rows agree with one another"
 }
