@@ -1,0 +1,219 @@
+// Runs generated steps on the server and on a plain model of one plane, which is written from the
+// spec and shares no code with the server. After each step, the team and every bidder have to be
+// shown what the model says.
+import calls { Edit, Seen }
+import server/scenarios { kill, start, wait }
+import ../share/stage { Stage }
+import ./account { signed_in }
+import ./closing { closing_of }
+import ./entries { set_withdrawn_now }
+import ./main { play }
+import ./planes { Terms }
+import ./releases
+import ./room
+import ./sale { Sale }
+import ./sheets { add_sheet, SheetText }
+
+type Firm = tern | corvus | halcyon
+type Pick = Int where 0 <= it <= 3
+type Days = Int where 1 <= it <= 6
+
+type Step =
+  | release(sheet: Pick, to: Firm)
+  | release_to_all(sheet: Pick)
+  | correct(sheet: Pick, to: Firm)
+  | even_out
+  | withdraw_or_reinstate(Firm)
+  | set_minimum(Days)
+  | pass(Days)
+  | close
+  | restart
+
+type Steps = List<Step> where it.size <= 20
+
+data Written { text: SheetText, corrects: Int? }
+data Told { sheet: Int, firm: Firm, day: Int }
+
+data Model {
+  sheets: List<Written>,
+  told: List<Told> = [],
+  remaining: List<Firm> = [:tern, :corvus, :halcyon],
+  minimum: Int = 5,
+  today: Int = 0,
+  is_closed: Bool = false,
+}
+
+fn Model.has(self, firm: Firm, sheet: Int) -> Bool {
+  @told.any(it => it.firm == firm and it.sheet == sheet)
+}
+
+fn Model.owed(self) -> List<(Int, Firm)> {
+  var owed = List<(Int, Firm)>()
+  for sheet in 0..@sheets.size {
+    for firm in @remaining {
+      if not @has(firm, sheet) and @remaining.any(rival => @has(rival, sheet)) {
+        owed.push((sheet, firm))
+      }
+    }
+  }
+
+  owed
+}
+
+fn Model.closing_day(self) -> Int? {
+  latest = try @told.filter(it => @remaining.has(it.firm)).map(it => it.day).max()
+  (if @owed().is_empty() { latest } else { @today }) + @minimum
+}
+
+fn Model.stage(self) -> Stage {
+  if @is_closed { return :closed }
+  if @remaining.is_empty() { return :no_bidders }
+  day = @closing_day() else return :nothing_released
+  if not @owed().is_empty() { :uneven } else if @today < day { :waiting } else { :ready }
+}
+
+// Returns whether the release is allowed.
+fn Model.release(edit self, sheet: Int, firms: [Firm]) -> Bool {
+  lacking = firms.filter(firm => not @has(firm, sheet))
+  if @is_closed or not lacking.all(firm => @remaining.has(firm)) { return false }
+  if @sheets[sheet].corrects is some(original) and not lacking.all(firm => @has(firm, original)) {
+    return false
+  }
+
+  for firm in lacking { @told.push(Told { sheet, firm, day: @today }) }
+  true
+}
+
+fn id_of(deal: Sale, firm: Firm) -> Text { copy deal.everyone()[Int(firm)] }
+
+fn release_in_both(deal: Sale, edit model: Model, sheet: Int, firms: [Firm]) {
+  call =
+    Server.releases.release(Seen.of(model.sheets[sheet].text), firms.map(it => id_of(deal, it)))
+  expect_reply(deal.lead.post_call(call), is_accepted: model.release(sheet, firms))
+}
+
+// A refusal is a 400. A 500 would mean that only `State.rules` stood in the way.
+fn expect_reply(reply: scenarios.Reply, is_accepted: Bool) {
+  expect if is_accepted { reply.status() < 300 } else { reply.status() == 400 }
+}
+
+fn take_step(edit deal: Sale, edit model: Model, step: Step) {
+  match step {
+    :release(pick, firm) => release_in_both(deal, edit model, pick % model.sheets.size, [firm])
+    :release_to_all(pick) => release_in_both(deal, edit model, pick % model.sheets.size, Firm.all)
+    :correct(pick, firm) => {
+      original = pick % model.sheets.size
+      (title, id) = ("Correction {model.sheets.size}", copy model.sheets[original].text.id)
+      if model.is_closed or not model.told.any(it => it.sheet == original) {
+        expect add_sheet(deal.lead, deal.plane, title, corrects: id) fails e and e.kind is :invalid
+        return
+      }
+
+      text = add_sheet(deal.lead, deal.plane, title, corrects: id)
+      model.sheets.push(Written { text, corrects: original })
+      release_in_both(deal, edit model, model.sheets.size - 1, [firm])
+    }
+    :even_out => {
+      reply = deal.lead.post_call(Server.releases.even_out(Seen.of(deal.outlook().remedy)))
+      expect_reply(reply, is_accepted: not model.is_closed)
+      for (sheet, firm) in model.owed() { model.told.push(Told { sheet, firm, day: model.today }) }
+    }
+    :withdraw_or_reinstate(firm) => {
+      was_in = model.remaining.has(firm)
+      if model.is_closed {
+        expect set_withdrawn_now(deal.lead, deal.plane, id_of(deal, firm), was_in) fails e
+          and e.kind is :invalid
+        return
+      }
+
+      set_withdrawn_now(deal.lead, deal.plane, id_of(deal, firm), was_in)
+      if was_in { model.remaining.retain(it => it != firm) } else { model.remaining.push(firm) }
+    }
+    :set_minimum(days) => {
+      terms = deal.lead.send(Server.planes.one(deal.plane)).terms
+      change = Edit.of(terms, Terms { ..terms, minimum_days: days })
+      is_accepted = not model.is_closed and (model.told.is_empty() or days >= model.minimum)
+      expect_reply(deal.lead.post_call(Server.planes.update(deal.plane, change)), is_accepted)
+      if is_accepted { model.minimum = days }
+    }
+    :pass(days) => {
+      wait(24h * days)
+      model.today += days
+      deal.lead = signed_in("admin")  // A session only lasts 30 days.
+    }
+    :close => {
+      expect_reply(deal.lead.post_call(closing_of(deal)), is_accepted: model.stage() is :ready)
+      if model.stage() is :ready { model.is_closed = true }
+    }
+    :restart => {
+      kill()
+      start([])
+    }
+  }
+}
+
+fn expect_outlook(deal: Sale, model: Model, day_zero: Moment) {
+  outlook = deal.outlook()
+  expect outlook.stage == model.stage()
+  expect outlook.wait.map(it => (it.until - day_zero) / 24h) == model.closing_day()
+
+  owed = model.owed().map(((sheet, firm)) => (copy model.sheets[sheet].text.id, id_of(deal, firm)))
+  expect outlook.remedy.gaps.map(gap => (copy gap.sheet_id, copy gap.bidder_id)).sorted()
+    == owed.sorted()
+}
+
+// A bidder's sheets are numbered from 1, in the order that it got them.
+fn expect_room(deal: Sale, model: Model, firm: Firm, day_zero: Moment) {
+  own = model.told.filter(it => it.firm == firm)
+  planes = deal.lead.send(Server.room.preview(id_of(deal, firm))).planes
+  expect planes.size == if own.is_empty() and not model.remaining.has(firm) { 0 } else { 1 }
+  plane = planes.first() else return
+
+  expect plane.sheets.size == own.size
+  for i, shown in plane.sheets.reversed() {
+    written = model.sheets[own[i].sheet]
+    expect shown.number == i + 1 and shown.wording == written.text.wording
+    expect shown.corrects == own.find_where(it => it.sheet == written.corrects).map(at => at + 1)
+  }
+
+  open_until = own.last().map(it => it.day + model.minimum) else 0
+  match plane.standing {
+    :withdrawn => expect not model.remaining.has(firm)
+    :closed(_) => expect model.remaining.has(firm) and model.is_closed
+    :open(until) => {
+      expect model.remaining.has(firm) and not model.is_closed
+      expect until.map(it => (it - day_zero) / 24h)
+        == if model.today < open_until { some(open_until) } else { none }
+    }
+  }
+}
+
+fn play_steps(steps: [Step]) {
+  play(() => {
+    var deal = Sale()
+    day_zero = Clock.now() - 1h  // The steps take a moment, so dates are compared in whole days.
+    drafts = [copy deal.engines, copy deal.lease].map(text => Written { text, corrects: none })
+    var model = Model { sheets: drafts }
+    for step in steps {
+      take_step(edit deal, edit model, step)
+      expect_outlook(deal, model, day_zero)
+      for firm in Firm.all { expect_room(deal, model, firm, day_zero) }
+    }
+  })
+}
+
+// Few drawn sales would get as far as a close, so each ends by heading for one.
+test "the server agrees with a plain model of a sale" (steps: Steps, last: Step) with scenarios {
+  set_time_limit(5m)
+  play_steps(steps + [:even_out, :pass(6), :close, last])
+}
+
+test "a bidder that comes back is owed a sheet, its correction and the correction of that"
+    with scenarios {
+  play_steps([
+    :withdraw_or_reinstate(:halcyon), :release(0, :tern), :correct(0, :tern), :correct(2, :tern),
+    :release(3, :corvus), :even_out, :pass(5), :withdraw_or_reinstate(:halcyon), :close,
+    :withdraw_or_reinstate(:tern), :restart, :even_out, :pass(4), :close, :pass(1), :close,
+    :release(1, :corvus),
+  ])
+}
