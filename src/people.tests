@@ -1,3 +1,4 @@
+import tasks
 import test_tabs { css }
 import server/scenarios { Checkpoint, TestClient, anonymous, checkpoint, wait }
 import ./account { mailed_code, signed_in }
@@ -89,6 +90,26 @@ test "nobody changes sides, even before they've accepted" with scenarios {
       and e.message == "They act for a bidder, so they can't be on the deal team."
     expect lead.send(Server.people.invite_to_room(tern, "tom", "tom@example.com")) fails e
       and e.message == "They're on the deal team, so they can't act for a bidder."
+  })
+}
+
+test "someone who is invited to three sides at once ends up on just one" with scenarios {
+  play(() => {
+    lead = signed_in("admin")
+    firms = [add_bidder(lead, "Tern"), add_bidder(lead, "Corvus")]
+    simulate(only: [], () => {
+      replies = tasks.map_index(3, i => if firms.get(i) is some(firm) {
+        lead.post_call(Server.people.invite_to_room(firm, "amy", "amy@example.com"))
+      } else {
+        lead.post_call(Server.people.invite_to_team("amy", "amy@example.com"))
+      })
+
+      winner = replies.find_where(reply => reply.status() < 300) else panic("all were refused")
+      expect replies.count(reply => reply.status() == 400) == 2
+      amy = lead.send(Server.people.list()).filter(it => it.name == "amy")
+      expect amy.size == 1 and amy[0].bidder_id == firms.get(winner)
+      expect (amy[0].role is :team) == (winner == 2)
+    })
   })
 }
 
