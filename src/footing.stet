@@ -145,6 +145,7 @@ pub proof fn filling_the_gaps_is_enough(before: Contest, gaps: [Gap], now: Momen
   claim after.is_even()
   claim after.earliest_close(now) == before.earliest_close(now)
 
+  // No new sheet comes into play, and each that was in play reaches everyone.
   prove every theirs in after.holdings {
     if after.bidders.has(theirs.bidder_id) {
       any held in before.holdings {
@@ -164,6 +165,7 @@ pub proof fn filling_the_gaps_is_enough(before: Contest, gaps: [Gap], now: Momen
   prove after.is_even()
   prove after.has_begun() == before.has_begun()
 
+  // The wait restarts just if there was a gap to fill.
   if gaps.first() is some(gap) {
     prove after.holdings.has(Holding {
       sheet_id: gap.sheet_id,

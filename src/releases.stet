@@ -17,10 +17,24 @@ export mutation release(
   seen: Seen<SheetText>,
   bidder_ids: List<Text>,
 ) {
-  // The sheet goes to all those who were chosen, and nothing goes to anyone else.
+  spec shown = seen.value
+  spec chosen = bidder_ids.map(bidder_id => Gap { sheet_id: shown.id, bidder_id })
+
+  // The sheet that was read goes to all those who were chosen, and nothing goes to anyone else.
   claim if succeeds {
-    chosen = bidder_ids.map(bidder_id => Gap { sheet_id: seen.value.id, bidder_id })
-    adds_just(old db, db, tx.now, seen.value.plane_id, chosen)
+    saved_sheet(db, (shown.plane_id, shown.id))?.wording == shown.wording
+      and adds_just(old db, db, tx.now, shown.plane_id, chosen)
+  }
+
+  // A draft also has to pass the search for names, so that it's accepted is only tested.
+  claim if not (old db).seats.has(staff.id)
+      and (old db).planes.row(shown.plane_id) is some(plane)
+      and plane.closing is none
+      and (old db).is_released(shown.plane_id, shown.id)
+      and saved_sheet(old db, (shown.plane_id, shown.id))?.wording == shown.wording
+      and not chosen.is_empty()
+      and (every gap in chosen { can_be_given(old db, shown.plane_id, gap, chosen) }) {
+    succeeds
   }
 
   team = access.team(db, staff)
