@@ -6,6 +6,7 @@
 - **Is there one minimum for the whole sale?** We give each plane its own, from 1 to 90 days.
 - **Can bidding close on a plane that has no remaining bidders, or whose bidders have no sheets?** We say no, since there's no release to count from.
 - **Has a bidder "had" a sheet that nobody there has opened, or can sign in to read?** We say yes, from its release. The team is shown both cases, but neither stops a close.
+- **Does a room's "open until at least" still bind the seller once that bidder has withdrawn?** We say no. Its room stops showing the time, and the plane may then close sooner for the others.
 - **Are bids made here?** We say no. The app records that bidding has closed, and holds no offers.
 
 ## Rules that must always hold
@@ -27,6 +28,8 @@ There are three kinds of people, and everyone joins by invitation.
 8. Closing is final. After it, the plane's bidders and releases don't change.
 9. Only the deal team changes the sale, and only a lead closes bidding.
 10. Someone who acts for a bidder never moves to another bidder or to the deal team.
+11. A bidder that has a correction has the sheet that it corrects.
+12. While a bidder remains, bidding stays open until at least the time that its room has shown.
 
 ## Other rules
 - The team records a withdrawal for one plane at a time, and can reinstate the bidder until that plane closes. A withdrawn bidder keeps the sheets that it has, and no longer sees the plane if it has none.
@@ -34,7 +37,7 @@ There are three kinds of people, and everyone joins by invitation.
 - Releasing a sheet to a bidder that already has it does nothing, and doesn't restart the wait.
 - A release to several bidders goes to all of them or to none. It's refused if the draft, or the list of needed releases, has changed since the person saw it.
 - A draft can't be released while it has the name or short name of any bidder in the sale, as whole words. A sheet that's already released isn't searched again.
-- A mistake in a released sheet is put right by a correction, which is a new sheet. A bidder only gets one if it has the original, and is only told of it once it has it.
+- A mistake in a released sheet is put right by a correction, which is a new sheet. A bidder is only told of one once it has it.
 - A bidder isn't shown the earliest close, which depends on its rivals. It's shown that bidding stays open for at least the minimum after its own latest sheet.
 - At each release, the recipients' people who can sign in are mailed a link to their room, with nothing of the sheet in it.
 - The team sees when a firm first opened each sheet, and its room says so.

@@ -7,27 +7,48 @@ A deal room for selling aircraft. The deal team writes fact sheets about each pl
 Open http://127.0.0.1:8081 and sign in as that deal lead. Everyone else joins by invitation, and `stet run` prints the mail. It needs Node 22.15 or later. `stet test` runs the tests, and `stet prove` the proofs.
 
 ## What's proved
-These hold for every change that the server can make, and are also checked as each is saved. The proofs trust Stet's store and its sign-in.
+The proofs trust Stet's store and its sign-in. They're about calls that return, so they don't rule out a panic, a timeout or a full disk. They end at the server's reply: putting it on the screen is only tested.
+
+**Of every change that the server can make**
 - Bidding on a plane only closes if every remaining bidder has every sheet that any of them has, and each has had it for the plane's minimum, by the server's clock.
 - Only a lead closes bidding. After that the plane, its sheets, its releases and who was bidding never change.
 - A released sheet is never rewritten or deleted. A release is never taken back, has its true time and sender, and only goes to a remaining bidder.
+- A bidder that has a correction has the sheet that it corrects.
 - After a plane's first release, its details are fixed and its minimum never goes down.
-- Only the team changes planes, bidders, sheets and releases.
+- Only the team changes planes, bidders, sheets and releases. A withdrawal or other event stays on the record for as long as its plane does.
+- Someone who acts for a bidder acts for that one for as long as they have an account. Only a lead changes a role, and never that of someone who acts for a bidder.
+- No release lacks its sheet, plane or bidder. A new build checks that, and the rule about corrections, on all the saved rows, and doesn't start if either fails. The proofs below rely on both.
 
-These are proved of the functions that work them out. Putting their answers on the screen is only tested.
-- The releases that are listed would even the bidders out, and each of them is needed.
-- For bidders who are even, the earliest close is exact: closing counts as fair from that moment on, and not before. The date for uneven bidders, and that a lead's close then succeeds, are only tested.
-- The function through which a room reads sheets only gives one that was released to that room's bidder. The compiler checks that only it and two other functions in src/access.stet can unlock a saved sheet or a bidder's name.
+**Of what the team is sent and does**
+- The releases that are listed would even the bidders out, and each of them is needed. A plane is shown as uneven, ready or closed just when it is.
+- Evening out an open plane is accepted if the list is up to date. It makes just those releases, and leaves the saved plane even.
+- For bidders who are even, the earliest close is exact. For uneven ones, it's met if they're evened out by the end of the minute in which it was worked out, and the plane doesn't otherwise change.
+- Once a plane may close, a lead's close is accepted if their list of its bidders is up to date.
+- A release sends the wording that the person read to all the bidders that they chose, and to no others. That a draft's first release is accepted is only tested.
+
+**Of what a bidder is sent**
+- Its room has every sheet that was released to it and no others, each under its plane, with the saved wording, date and number. Asking by number gives its own sheet of that number, and is refused just if it has none. The order of the sheets is only tested.
+- While it remains a bidder, the plane can't close before the "open until at least" time that its room has shown.
+- Its room, a sheet and marking one as opened give the same replies and refusals in any two sales that agree on its own name, entries, planes, releases, sheets and openings (src/privacy.stet). So those tell it nothing more of its rivals, of drafts, or of whether a plane may close. The proof doesn't cover other routes, timing, or a rival's trace in those rows themselves, such as in a sheet's words, an id or a number.
+
+The compiler checks that only four functions in src/access.stet can unlock a saved sheet or a bidder's name, and that no change skips its proof.
+
+## What's checked as each change is saved
+These aren't proved, but a change that breaks one saves nothing. Evening out and closing have to pass them too, and that they do is only tested.
+- Nobody on the team is given a bidder to act for.
+- A release's number counts only its own bidder's releases.
+- Only a sheet's recipient marks it as opened, and only once. Only the team sets someone else's name.
 
 ## What's only tested
-- **That a bidder learns nothing of its rivals.** Tests play a sale twice, with and without a rival, its releases, its withdrawal or its new name, and compare every reply that a bidder gets. They don't compare how long replies take.
+- **That no route tells a bidder anything of its rivals.** Tests play a sale twice and compare every reply that a bidder gets. The sales differ in a rival, its name, its releases, a correction, its opening a sheet or its withdrawal, or in whether the plane may close as the days pass. They don't compare how long replies take.
 - **That a draft which names a bidder isn't released.** The search finds either of a bidder's names. It can't find a hint, a misspelling, or a firm that hasn't been added yet.
-- That nobody changes sides, corrections, email, the record, and everything on the page.
+- That the steps of a sale add up. src/whole_sale.tests runs generated steps on the server and on a plain model, and compares what's accepted, the team's outlook and each room.
+- Email, the lines of the record, and everything on the page.
 - People acting at once, screens that are out of date, lost replies, crashes and restarts. test/large_sale.py runs 7,200 releases through the built server.
 
 ## Finding your way
 - src/footing.stet decides what's even and when bidding can close. Start there.
-- src/state.stet has the saved data, src/rules.stet what every change has to pass, and src/access.stet who may see what. Most other files in src/ export what a screen calls.
+- src/state.stet has the saved data, src/rules.stet what every change has to pass, src/consistency.stet how the rows agree, and src/access.stet who may see what. Most other files in src/ export what a screen calls.
 - site/ is the page, and share/ has the types that both sides use.
 - src/busy_sale.tests builds a realistic sale, for tests and screenshots.
 

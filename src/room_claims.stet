@@ -5,7 +5,8 @@ import ./consistency { saved_sheet }
 import ./rules { holds_open }
 import ./state { EntryKey }
 
-// It has each plane that the bidder is bidding on or has a sheet about, and no others.
+// It has each plane that the bidder is bidding on or has a sheet about, and none that the bidder
+// was never added to.
 pub spec fn are_planes_of(planes: [RoomPlane], db: State, bidder_id: Str) -> Bool {
   (every plane in planes {
     any plane_id: Text { plane.shows(db, plane_id, bidder_id) }
