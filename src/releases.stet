@@ -89,7 +89,7 @@ export mutation even_out(staff: Staff, edit db: State, edit tx: Tx, seen: Seen<R
   )
   proof gaps_can_be_given(db, plane_id, plane)
   give(edit db, edit tx, team, plane_id, gaps)
-  proof footing.filling_the_gaps_is_enough(contest, gaps, tx.now, db.contest(plane_id, plane))
+  proof saved_plane_is_evened(old db, db, plane_id, plane, gaps, tx.now)
 }
 
 // A bidder that already has a sheet keeps its date, so a second release doesn't restart the wait.
@@ -187,4 +187,27 @@ proof fn gaps_can_be_given(db: State, plane_id: Text, plane: Plane) {
   claim if is_consistent(db) {
     every gap in gaps { can_be_given(db, plane_id, gap, gaps) }
   }
+}
+
+proof fn saved_plane_is_evened(
+  before: State,
+  after: State,
+  plane_id: Text,
+  plane: Plane,
+  gaps: [Gap],
+  now: Moment,
+) {
+  require gaps == before.contest(plane_id, plane).gaps()
+    and adds_just(before, after, now, plane_id, gaps)
+  require identical(after.entries, before.entries)
+
+  spec (was, evened) = (before.contest(plane_id, plane), after.contest(plane_id, plane))
+  claim evened.is_even() and evened.earliest_close(now) == was.earliest_close(now)
+
+  prove every gap in gaps {
+    before.releases.row((plane_id, gap.sheet_id, gap.bidder_id)) is none
+  }
+
+  prove evened.follows(was, gaps, now)
+  footing.filling_the_gaps_is_enough(was, gaps, now, evened)
 }
