@@ -125,6 +125,16 @@ test "a draft that names any bidder can't be released until it's reworded"
   })
 }
 
+test "a name is found in a sheet in Japanese or Korean, or with an invisible character in it"
+    with scenarios {
+  play(() => {
+    deal = Sale()
+    body = each("これはCorvusの質問です", "Corvus가 요청했습니다", "As Cor\u{200b}vus asked.")
+    expect deal.release(add_sheet(deal.lead, deal.plane, "Gear", body: body), [deal.tern]) fails e
+      and e.message.starts_with("This sheet names Corvus, which is a bidder.")
+  })
+}
+
 test "a released sheet still reaches everyone if a firm that it names becomes a bidder"
     with scenarios {
   play(() => {
