@@ -21,9 +21,24 @@ fn has_name(spaced_text: Str, name: Str) -> Bool {
   spaced_text.contains(if is_latin { words[..] } else { words.trim() })
 }
 
-// Drops case, accents and punctuation, and leaves a space on both sides of each word.
+// Drops case, accents, punctuation and what's invisible, and leaves a space on both sides of each
+// word. A word also ends where Latin letters meet another script's.
 fn spaced_words(text: Str) -> Text {
-  folded = text_search.fold(text)
-  words = unicode.split_where(folded, c => not (unicode.is_letter(c) or unicode.is_digit(c)))
-  " {words.filter(word => not word.is_empty()).join(" ")} "
+  var words = " ", previous = Writing.no_word
+  for c in text_search.fold("{text} ").chars {
+    if unicode.is_default_ignorable(c) { continue }
+    writing = writing_of(c)
+    if writing != previous and previous is not :no_word { words.push(' ') }
+    if writing is not :no_word { words.push_char(c) }
+    previous = writing
+  }
+
+  words
+}
+
+type Writing = latin | other_script | no_word
+
+fn writing_of(c: Char) -> Writing {
+  if not (unicode.is_letter(c) or unicode.is_digit(c)) { return :no_word }
+  if c.is_digit() or unicode.script(c) is :latin { :latin } else { :other_script }
 }

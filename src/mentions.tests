@@ -13,6 +13,7 @@ test "either name is found, whatever its case, accents and punctuation" {
 test "part of a word, or of a name, isn't a name" {
   expect not is_named(each("An external repair", "Ternary", "Stored in the northern hangar"))
   expect not is_named("Any text - at all", short_name: "-")
+  expect not is_named(each("Two GE90 engines", "GE๙๐"), short_name: "GE")
 }
 
 // The characters that have any of these Unicode properties.
@@ -64,6 +65,7 @@ test "a name that a reader would see is found, whatever is beside it or hidden i
   beside = each("White_Space", "Punctuation", "Han", "Hiragana", "Hangul", "Thai", "Hebrew")
   word_ends = chars_with([beside])
     .filter(c => unicode.mark_category(c) is none and not unicode.is_default_ignorable(c))
+    .filter(c => not unicode.is_digit(c))
 
   written = with_inserted(name, invisible_chars(), in_sheet)
   body = "x{one_of(word_ends, before)}{written}{one_of(word_ends, after)}x"
