@@ -33,3 +33,14 @@ test "the team adds bidders and renames one, but no two may look alike" with sce
     expect tab.texts(css(".row-link")) == ["Corvus Leasing", "Tern Air"]
   })
 }
+
+test "a second space or an invisible character doesn't make another bidder" with scenarios {
+  play(() => {
+    lead = signed_in("admin")
+    _ = add_bidder(lead, "Tern")
+    expect lead.send(Server.bidders.add(Firm { name: "Tern  Aviation", short_name: "T" })) fails e
+      and e.message == "Tern Aviation is already a bidder."
+    expect lead.send(Server.bidders.add(Firm { name: "T", short_name: "Tern\u{200b}" })) fails e
+      and e.message == "That's the short name of Tern Aviation."
+  })
+}

@@ -38,6 +38,15 @@ test "a plane is added once, however its registration is spelled" with scenarios
   })
 }
 
+test "a registration that's pasted from a document doesn't list a plane twice" with scenarios {
+  play(() => {
+    lead = signed_in("admin")
+    _ = add_plane(lead, "EI-GXA")
+    expect add_plane(lead, each("EI\u{2011}GXA", "EI–GXA", "EI-GXA\u{200b}")) fails e
+      and e.message == "EI-GXA is already in the sale."
+  })
+}
+
 test "a plane needs a minimum of at least a day" with scenarios, test_tabs {
   play(() => {
     tab = signed_in("admin").open_tab("/planes")
