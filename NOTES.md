@@ -42,6 +42,6 @@ There are three kinds of people, and everyone joins by invitation.
 - At each release, the recipients' people who can sign in are mailed a link to their room, with nothing of the sheet in it.
 - The team sees when a firm first opened each sheet, and its room says so.
 - The earliest close is shown in the reader's time zone, rounded up to the minute.
-- No two planes share a registration, and no two bidders a name or a short name.
+- No two planes share a registration, and no two bidders a name or a short name. Only their letters and digits are compared, in any case or width.
 - A plane can be removed until its first release, and its lines leave the record with it. A bidder can be renamed but not removed, and the record shows its current name.
 - An email address belongs to one account, so an adviser to two bidders needs two addresses.

@@ -1,10 +1,10 @@
 // The firms that are bidding, as the deal team sees them.
 import calls { Edit }
-import unicode
 import server/backend { Staff, Tx }
 import server/private_rows { Private }
 import ../share/firm { Firm }
 import ./access { Team }
+import ./spelling { is_same_name }
 import ./state { seller, State }
 
 pub data Bidder { key id: Text, firm: Firm }
@@ -56,5 +56,3 @@ fn check_names_are_free(db: State, team: Team, bidder_id: Str, wanted: Firm) {
     }
   }
 }
-
-fn is_same_name(a: Str, b: Str) -> Bool { unicode.name_key(a) == unicode.name_key(b) }

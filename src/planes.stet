@@ -1,10 +1,10 @@
 // The planes that are for sale.
 import calls { Edit, Seen }
-import unicode
 import server/backend { Now, Staff, Tx }
 import ../share/aircraft { Aircraft, MinimumDays }
 import ./access { Team }
 import ./outlook { Outlook }
+import ./spelling { is_same_name }
 import ./state { Plane, State }
 
 // What the team enters about a plane.
@@ -99,14 +99,12 @@ fn check_bidders_can_rely_on(saved: Plane, wanted: Terms) {
 
 // If one aircraft were listed twice, its rivals could be split between the two and look even.
 fn check_registration_is_free(db: State, plane_id: Str, wanted: Aircraft) {
+  // An earlier build may have let a twin in, and its minimum can still be raised.
+  if db.planes.get(plane_id)?.aircraft.registration == wanted.registration { return }
   for id, plane in db.planes.all().to_map() {
     taken = plane.aircraft.registration
-    if id != plane_id and registration_key(taken) == registration_key(wanted.registration) {
+    if id != plane_id and is_same_name(taken, wanted.registration) {
       fail calls.invalid("{taken} is already in the sale.", field: "aircraft.registration")
     }
   }
-}
-
-fn registration_key(registration: Str) -> Text {
-  unicode.name_key(registration.replace("-", "").replace(" ", ""))
 }

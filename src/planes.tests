@@ -47,6 +47,16 @@ test "a registration that's pasted from a document doesn't list a plane twice" w
   })
 }
 
+test "a plane that an earlier build listed twice can keep its registration" {
+  a320 = Aircraft { registration: "EI-GXA", model: "A320", serial_number: "1", year_built: 2014 }
+  twin = Aircraft { ..a320, registration: "EI–GXA" }
+  var db = State {}
+  db.planes.insert("first", Plane { aircraft: a320, minimum_days: 5 })
+  db.planes.insert("twin", Plane { aircraft: twin, minimum_days: 5 })
+  check_registration_is_free(db, "twin", twin)
+  expect check_registration_is_free(db, "twin", a320) fails _
+}
+
 test "a plane needs a minimum of at least a day" with scenarios, test_tabs {
   play(() => {
     tab = signed_in("admin").open_tab("/planes")
