@@ -103,6 +103,25 @@ test "a lead doesn't close without knowing that a bidder was dropped" with scena
   })
 }
 
+test "a lead doesn't close without knowing of a correction that has just been drafted"
+    with scenarios, test_tabs {
+  play(() => {
+    deal = ready_sale()
+    deal.lead.send(Server.sheets.delete(Seen.of(deal.lease)))
+    tab = deal.lead.open_tab("/planes/{deal.plane}")
+    tab.click("Close bidding")
+    _ = add_sheet(teammate("tom"), deal.plane, "Correction", corrects: deal.engines.id)
+    wait(5s)
+    tab.click("Close it")
+    expect deal.outlook().stage is :ready
+
+    tab.click("Close bidding")
+    expect tab.has_text(css("dialog"), "1 draft will never be released.")
+    tab.click("Close it")
+    expect deal.outlook().stage is :closed
+  })
+}
+
 test "of a close and a release at the same moment, just one happens" with scenarios {
   play(() => {
     simulate(only: [], () => {

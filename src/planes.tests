@@ -2,9 +2,11 @@ import test_tabs { BrowserTab, css }
 import server/scenarios { TestClient }
 import ./account { signed_in }
 import ./main { play }
+import ./people { teammate }
 import ./record
 import ./room
 import ./sale { Sale }
+import ./sheets { add_sheet }
 
 pub fn add_plane(team: TestClient, registration: Str, minimum_days: Int = 5) -> Text {
   a320 = Aircraft {
@@ -95,6 +97,19 @@ test "a plane that was listed by mistake can be removed, and leaves nothing behi
     expect deal.lead.send(Server.record.lines()).map(line => line.plane) == ["EI-GXB"]
     expect deal.release(deal.engines, [deal.tern]) fails e
       and e.message == "That plane isn't in the sale."
+  })
+}
+
+test "removing a plane doesn't delete a draft that a teammate has just written"
+    with scenarios, test_tabs {
+  play(() => {
+    deal = Sale()
+    tab = deal.lead.open_tab("/planes/{deal.plane}")
+    tab.click("Edit")
+    tab.click("Remove")
+    _ = add_sheet(teammate("tom"), deal.plane, "Cabin")
+    tab.click("Remove it")
+    expect deal.lead.send(Server.sheets.of_plane(deal.plane)).size == 3
   })
 }
 
