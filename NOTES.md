@@ -36,6 +36,7 @@ There are three kinds of people, and everyone joins by invitation.
 - A bidder that joins late or is reinstated is owed every sheet that a remaining rival has. A sheet that only withdrawn bidders saw is owed to nobody.
 - Releasing a sheet to a bidder that already has it does nothing, and doesn't restart the wait.
 - A release to several bidders goes to all of them or to none. It's refused if the draft, or the list of needed releases, has changed since the person saw it.
+- Closing is refused if the plane's bidders, or which drafts it has, have changed since the lead saw them. Removing a plane is refused if its details or any of its drafts have.
 - A draft can't be released while it has the name or short name of any bidder in the sale. A name in Latin letters has to be whole words, so "GE" isn't found in "GE90", and one in another script counts even inside a word. A sheet that's already released isn't searched again.
 - A mistake in a released sheet is put right by a correction, which is a new sheet. A bidder is only told of one once it has it.
 - A bidder isn't shown the earliest close, which depends on its rivals. It's shown that bidding stays open for at least the minimum after its own latest sheet.

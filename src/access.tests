@@ -10,9 +10,9 @@ import ./closing { closing_of, FinalField, ready_sale }
 import ./entries { set_withdrawn_now }
 import ./main { play }
 import ./people { id_of, person_at, teammate }
-import ./planes { add_plane }
+import ./planes { add_plane, Removal }
 import ./sale { Sale }
-import ./sheets { add_sheet }
+import ./sheets { add_sheet, SheetText }
 import ./releases
 import ./room
 
@@ -153,9 +153,11 @@ fn try_the_teams_calls(deal: Sale, tia: TestClient) {
     expect outsider.send(Server.closing.close(Seen.of(FinalField {
       plane_id: deal.plane,
       bidders: [],
+      draft_ids: [],
     }))) fails _
 
-    expect outsider.send(Server.planes.remove(deal.plane, Seen.of(terms))) fails _
+    removal = Removal { plane_id: deal.plane, terms, drafts: [] }
+    expect outsider.send(Server.planes.remove(Seen.of(removal))) fails _
     expect outsider.send(Server.planes.add(terms)) fails _
     expect outsider.send(Server.planes.update(deal.plane, Edit.of(terms, terms))) fails _
   }
@@ -180,9 +182,9 @@ fn set_up_bidder(name: Str) -> Customer {
   lead = signed_in("admin")
   bidder_id = add_bidder(lead, "{name} Air")
   _ = tell_about_a_plane(lead, bidder_id, name)
-  sold = tell_about_a_plane(lead, bidder_id, "{name}-2")
+  draft = tell_about_a_plane(lead, bidder_id, "{name}-2")
   wait(24h)
-  lead.send(Server.closing.close(Seen.of(FinalField { plane_id: sold, bidders: ["{name} Air"] })))
+  lead.send(Server.closing.close(Seen.of(FinalField { plane_id: draft.plane_id, bidders: ["{name} Air"], draft_ids: [draft.id] })))
 
   (person, signed_out) = (person_at(bidder_id, name), person_at(bidder_id, "old-{name}"))
   expect signed_out.post("/_calls/sign_out", "").status() == 204
@@ -199,12 +201,11 @@ fn set_up_bidder(name: Str) -> Customer {
   }
 }
 
-// Adds a plane whose minimum is a day, gives the bidder a sheet about it, and returns its id.
-fn tell_about_a_plane(lead: TestClient, bidder_id: Str, name: Str) -> Text {
+// Adds a plane whose minimum is a day, gives the bidder a sheet about it, and returns a draft.
+fn tell_about_a_plane(lead: TestClient, bidder_id: Str, name: Str) -> SheetText {
   plane_id = add_plane(lead, name, minimum_days: 1)
   lead.send(Server.entries.add(plane_id, [bidder_id]))
   sheet = add_sheet(lead, plane_id, "About {name}", body: "This is a fact about {name}.")
   lead.send(Server.releases.release(Seen.of(sheet), [bidder_id]))
-  _ = add_sheet(lead, plane_id, "A draft for {name}", corrects: sheet.id)
-  plane_id
+  add_sheet(lead, plane_id, "A draft for {name}", corrects: sheet.id)
 }

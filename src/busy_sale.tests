@@ -42,6 +42,7 @@ pub fn busy_sale() -> TestClient {
   lead.send(Server.closing.close(Seen.of(FinalField {
     plane_id: e190,
     bidders: ["Tern", "Meridian"],
+    draft_ids: [],
   })))
 
   set_withdrawn_now(lead, a320, meridian, true)

@@ -8,23 +8,33 @@ import ./roles { Role }
 import ./state { Closing, Plane, State }
 
 // What a lead saw when they chose to close. `bidders` has the short names of those who remain.
-pub data FinalField { plane_id: Text, bidders: List<Text> }
+pub data FinalField { plane_id: Text, bidders: List<Text>, draft_ids: List<Text> }
 
 export mutation close(staff: Staff, edit db: State, edit tx: Tx, seen: Seen<FinalField>) {
   spec shown = seen.value
 
-  // Once the plane may close, a lead isn't refused if their list of its bidders is up to date.
+  // Once the plane may close, a lead isn't refused if their lists are up to date.
   claim if is_consistent(old db)
       and old tx.role >= Role.lead.rank()
       and not (old db).seats.has(staff.id)
       and (old db).planes.row(shown.plane_id) is some(plane)
       and plane.closing is none
       and (old db).contest(shown.plane_id, plane).may_close(old tx.now)
-      and are_short_names(old db, shown.bidders, (old db).remaining_bidders(shown.plane_id)) {
+      and are_short_names(old db, shown.bidders, (old db).remaining_bidders(shown.plane_id))
+      and shown.draft_ids == (old db).draft_ids(shown.plane_id) {
     succeeds
   }
 
   claim if succeeds { db.planes.row(shown.plane_id)?.closing?.at == tx.now }
+
+  // The lead knew of every sheet that now can never be released.
+  claim if succeeds {
+    every id: Text {
+      if db.sheets.row((shown.plane_id, id)) is not none and not shown.draft_ids.has(id) {
+        db.is_released(shown.plane_id, id)
+      }
+    }
+  }
 
   team = access.team(db, staff)
   access.check_is_lead(tx.role)
@@ -32,7 +42,8 @@ export mutation close(staff: Staff, edit db: State, edit tx: Tx, seen: Seen<Fina
   plane = team.open_plane(db, plane_id)
   contest = db.contest(plane_id, plane)
   if not contest.may_close(tx.now) { fail calls.invalid(why_not(contest)) }
-  seen.check_unchanged(FinalField { plane_id, bidders: team.short_names(db, contest.bidders) })
+  bidders = team.short_names(db, contest.bidders)
+  seen.check_unchanged(FinalField { plane_id, bidders, draft_ids: db.draft_ids(plane_id) })
   db.planes.put(plane_id, Plane { ..plane, closing: Closing { at: tx.now, by_id: tx.user_id } })
 }
 

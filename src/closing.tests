@@ -16,6 +16,9 @@ pub fn closing_of(deal: Sale) -> ExportCall<()> {
   Server.closing.close(Seen.of(FinalField {
     plane_id: deal.plane,
     bidders: deal.outlook().bidders,
+    draft_ids: deal.lead.send(Server.sheets.of_plane(deal.plane))
+      .filter(it => it.holders.is_empty())
+      .map(it => it.id),
   }))
 }
 

@@ -1,6 +1,6 @@
 // Someone is asked to confirm a step that can't be undone, and a teammate changes what it would do.
 import calls { Seen }
-import test_tabs { BrowserTab }
+import test_tabs { BrowserTab, css }
 import server/scenarios { TestClient, wait }
 import ./closing { ready_sale }
 import ./main { play }
@@ -53,7 +53,9 @@ test "a step is stopped just if the drafts that it affects have changed" with sc
     wait(5s)
 
     before = (tom.send(Server.sheets.of_plane(deal.plane)), tom.send(Server.record.lines()))
-    if tab.is_visible(decision.answer) { tab.click(decision.answer) }
+
+    // The question goes by itself if its draft has been deleted.
+    if tab.count(css("button", text: decision.answer)) > 0 { tab.click(decision.answer) }
     tab.set_network(:ok)
     wait(20s)
     after = (tom.send(Server.sheets.of_plane(deal.plane)), tom.send(Server.record.lines()))

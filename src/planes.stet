@@ -3,9 +3,11 @@ import calls { Edit, Seen }
 import server/backend { Now, Staff, Tx }
 import ../share/aircraft { Aircraft, MinimumDays }
 import ./access { Team }
+import ./consistency { saved_sheet }
 import ./outlook { Outlook }
+import ./sheets { SheetText }
 import ./spelling { is_same_name }
-import ./state { Plane, State }
+import ./state { Plane, SheetKey, State }
 
 // What the team enters about a plane.
 pub data Terms { aircraft: Aircraft, minimum_days: MinimumDays = 5 }
@@ -68,15 +70,33 @@ export mutation update(
   terms
 }
 
+// What someone saw when they chose to remove a plane.
+pub data Removal { plane_id: Text, terms: Terms, drafts: List<SheetText> }
+
 // This is for a plane that was listed by mistake. Its drafts and its bidders' entries go with it.
-export mutation remove(staff: Staff, edit db: State, id: Text, seen: Seen<Terms>) {
-  seen.check_unchanged(Terms(access.team(db, staff).open_plane(db, id)))
+export mutation remove(staff: Staff, edit db: State, seen: Seen<Removal>) {
+  // No wording is lost that the person's screen didn't have.
+  claim every key: SheetKey {
+    if succeeds and saved_sheet(old db, key) is some(lost) and db.sheets.row(key) is none {
+      seen.value.drafts.has(SheetText { plane_id: key.0, id: key.1, wording: lost.wording })
+    }
+  }
+
+  team = access.team(db, staff)
+  id = seen.value.plane_id
+  plane = team.open_plane(db, id)
   if db.has_releases(id) {
     fail calls.invalid(
       "Sheets about this plane have been released, so it has to stay on the record."
     )
   }
 
+  drafts = db.sheets.all()
+    .under(id)
+    .keys()
+    .map(key => SheetText { plane_id: id, id: key.1, wording: team.sheet(db, id, key.1).wording })
+
+  seen.check_unchanged(Removal { plane_id: id, terms: Terms(plane), drafts })
   db.planes.remove(id)
   _ = db.entries.remove_range(:under(id))
   _ = db.sheets.remove_range(:under(id))

@@ -118,7 +118,8 @@ test "a plane stays once a sheet about it has been released" with scenarios {
     deal = Sale()
     terms = deal.lead.send(Server.planes.one(deal.plane)).terms
     deal.release(deal.engines, [deal.tern])
-    expect deal.lead.send(Server.planes.remove(deal.plane, Seen.of(terms))) fails e
+    removal = Removal { plane_id: deal.plane, terms, drafts: [deal.lease] }
+    expect deal.lead.send(Server.planes.remove(Seen.of(removal))) fails e
       and e.message.ends_with("so it has to stay on the record.")
   })
 }

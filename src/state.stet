@@ -223,6 +223,18 @@ pub fn State.has_releases(self, plane_id: Str) -> Bool {
   @releases.count_under(plane_id) > 0
 }
 
+// They're in the order that they were written.
+pub fn State.draft_ids(self, plane_id: Str) -> List<Text> {
+  claim every key: SheetKey {
+    if key.0 == plane_id and @sheets.row(key) is not none and not @is_released(key.0, key.1) {
+      result.has(key.1)
+    }
+  }
+
+  written = @sheets.all().under(plane_id).keys().map(key => key.1)
+  written.filter(id => not @is_released(plane_id, id))
+}
+
 // Gathers what footing.stet needs to know about a plane.
 pub fn State.contest(self, plane_id: Str, plane: Plane) -> Contest {
   Contest {

@@ -5,16 +5,17 @@ import locale
 import widgets/dialog
 import ../../src/closing { FinalField }
 import ../../src/planes { ListedPlane }
+import ../../src/sheets { SheetText }
 
-pub view CloseButton(plane: ListedPlane, draft_count: Int) {
+pub view CloseButton(plane: ListedPlane, drafts: [SheetText]) {
   live decision =
-    calls.deciding_on(FinalField { plane_id: plane.id, bidders: plane.outlook.bidders })
+    calls.deciding_on(FinalField { plane_id: plane.id, bidders: plane.outlook.bidders, draft_ids: drafts.map(it => it.id) })
 
   fn close() {
     question = "Close bidding on {plane.terms.aircraft.registration}?"
     var detail = "It closes for {locale.list(plane.outlook.bidders)}, and can't be reopened."
-    if draft_count > 0 {
-      detail += " {draft_count.with_noun("draft", "drafts")} will never be released."
+    if not drafts.is_empty() {
+      detail += " {drafts.size.with_noun("draft", "drafts")} will never be released."
     }
 
     if await dialog.confirm(question, detail: detail, accept: "Close it") {

@@ -3,7 +3,8 @@ import calls
 import editing { Draft }
 import router
 import widgets/dialog
-import ../../src/planes { ListedPlane, Terms }
+import ../../src/planes { ListedPlane, Removal, Terms }
+import ../../src/sheets { SheetText }
 import ./layout { Field }
 
 pub view NewPlaneDialog(on.close) {
@@ -29,7 +30,7 @@ pub view NewPlaneDialog(on.close) {
   </dialog.Dialog>
 }
 
-pub view EditPlaneDialog(plane: ListedPlane, on.close) {
+pub view EditPlaneDialog(plane: ListedPlane, drafts: [SheetText], on.close) {
   var draft = Draft.of(plane.terms)
 
   <dialog.Dialog aria-label="Edit this plane" on.close={on.close()}>
@@ -44,7 +45,7 @@ pub view EditPlaneDialog(plane: ListedPlane, on.close) {
       <h2>"Edit this plane"</h2>
       <TermsFields terms={edit @draft} is_fixed={plane.has_releases}/>
       <footer>
-        if not plane.has_releases { <RemoveButton plane={plane}/> }
+        if not plane.has_releases { <RemoveButton plane={plane} drafts={drafts}/> }
         <button type="button" on.click={on.close()}>"Cancel"</button>
         <button class="primary">"Save"</button>
       </footer>
@@ -52,8 +53,8 @@ pub view EditPlaneDialog(plane: ListedPlane, on.close) {
   </dialog.Dialog>
 }
 
-view RemoveButton(plane: ListedPlane) {
-  live decision = calls.deciding_on(plane.terms)
+view RemoveButton(plane: ListedPlane, drafts: [SheetText]) {
+  live decision = calls.deciding_on(Removal { plane_id: plane.id, terms: plane.terms, drafts })
 
   fn remove() {
     question = "Remove {plane.terms.aircraft.registration} from the sale?"
@@ -63,7 +64,7 @@ view RemoveButton(plane: ListedPlane) {
       accept: "Remove it",
       is_destructive: true,
     ) {
-      await Server.planes.remove(plane.id, @decision.seen)
+      await Server.planes.remove(@decision.seen)
       router.push("/planes")
     }
   }

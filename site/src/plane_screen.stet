@@ -6,7 +6,7 @@ import ../../src/account
 import ../../src/entries { Entrant }
 import ../../src/people
 import ../../src/planes
-import ../../src/sheets
+import ../../src/sheets { SheetText }
 import ./close_button { CloseButton }
 import ./entrants { Entrants }
 import ./layout { BackLink, Shell }
@@ -24,6 +24,9 @@ view PlaneScreen(id: Text) at "/planes/{id}" in Shell {
   live me = await Server.account.me()
   live is_open = @plane.outlook.stage is not :closed
   live aircraft = @plane.terms.aircraft
+  live drafts = @plane_sheets
+    .filter(it => it.holders.is_empty())
+    .map(it => SheetText { plane_id: id, id: it.id, wording: it.wording })
   live record_filter = Query {}.with_filter("plane", @aircraft.registration, true).filter
   var is_editing = false
   var is_writing = false
@@ -41,7 +44,7 @@ view PlaneScreen(id: Text) at "/planes/{id}" in Shell {
   </header>
   <Verdict plane={@plane}>
     if @plane.outlook.stage is :ready and @me.is_lead {
-      <CloseButton plane={@plane} draft_count={@plane_sheets.count(it => it.holders.is_empty())}/>
+      <CloseButton plane={@plane} drafts={@drafts}/>
     }
   </Verdict>
   if @is_open { <LockedOutWarning entrants={@entrants}/> }
@@ -68,7 +71,7 @@ view PlaneScreen(id: Text) at "/planes/{id}" in Shell {
   }
   <Entrants plane_id={id} entrants={@entrants} is_open={@is_open}/>
   if @is_editing {
-    <EditPlaneDialog plane={@plane} on.close={@is_editing = false}/>
+    <EditPlaneDialog plane={@plane} drafts={@drafts} on.close={@is_editing = false}/>
   }
 }
 
