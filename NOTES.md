@@ -46,3 +46,4 @@ There are three kinds of people, and everyone joins by invitation.
 - No two planes share a registration, and no two bidders a name or a short name. Only their letters and digits are compared, in any case or width.
 - A plane can be removed until its first release, and its lines leave the record with it. A bidder can be renamed but not removed, and the record shows its current name.
 - An email address belongs to one account, so an adviser to two bidders needs two addresses.
+- Escape or a click outside a dialog asks first if anything has been typed in it. Cancel doesn't ask.

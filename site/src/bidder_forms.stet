@@ -1,16 +1,17 @@
 // The dialogs in which the team names a bidder.
 import editing { Draft }
 import router
-import widgets/dialog
 import ../../share/firm { Firm }
 import ../../src/bidders { Bidder }
+import ./form_dialog { form_id, FormDialog }
 import ./layout { Field }
 
 pub view NewBidderDialog(on.close) {
   var draft = Draft<Firm>.blank()
 
-  <dialog.Dialog aria-label="New bidder" on.close={on.close()}>
+  <FormDialog aria-label="New bidder" on.close={on.close()}>
     <form
+      id={form_id}
       edits={edit @draft}
       key={1}
       on.submit={
@@ -26,14 +27,15 @@ pub view NewBidderDialog(on.close) {
         <button class="primary">"Add to the sale"</button>
       </footer>
     </form>
-  </dialog.Dialog>
+  </FormDialog>
 }
 
 pub view RenameBidderDialog(bidder: Bidder, on.close) {
   var draft = Draft.of(bidder.firm)
 
-  <dialog.Dialog aria-label="Rename this bidder" on.close={on.close()}>
+  <FormDialog aria-label="Rename this bidder" on.close={on.close()}>
     <form
+      id={form_id}
       edits={edit @draft}
       key={bidder.id}
       on.submit={
@@ -48,7 +50,7 @@ pub view RenameBidderDialog(bidder: Bidder, on.close) {
         <button class="primary">"Save"</button>
       </footer>
     </form>
-  </dialog.Dialog>
+  </FormDialog>
 }
 
 view FirmFields(edit firm: Draft<Firm>) {

@@ -5,13 +5,15 @@ import router
 import widgets/dialog
 import ../../src/planes { ListedPlane, Removal, Terms }
 import ../../src/sheets { SheetText }
+import ./form_dialog { form_id, FormDialog }
 import ./layout { Field }
 
 pub view NewPlaneDialog(on.close) {
   var draft = Draft<Terms>.blank()
 
-  <dialog.Dialog aria-label="New plane" on.close={on.close()}>
+  <FormDialog aria-label="New plane" on.close={on.close()}>
     <form
+      id={form_id}
       edits={edit @draft}
       key={1}
       on.submit={
@@ -27,14 +29,15 @@ pub view NewPlaneDialog(on.close) {
         <button class="primary">"Add to the sale"</button>
       </footer>
     </form>
-  </dialog.Dialog>
+  </FormDialog>
 }
 
 pub view EditPlaneDialog(plane: ListedPlane, drafts: [SheetText], on.close) {
   var draft = Draft.of(plane.terms)
 
-  <dialog.Dialog aria-label="Edit this plane" on.close={on.close()}>
+  <FormDialog aria-label="Edit this plane" on.close={on.close()}>
     <form
+      id={form_id}
       edits={edit @draft}
       key={plane.id}
       on.submit={
@@ -50,7 +53,7 @@ pub view EditPlaneDialog(plane: ListedPlane, drafts: [SheetText], on.close) {
         <button class="primary">"Save"</button>
       </footer>
     </form>
-  </dialog.Dialog>
+  </FormDialog>
 }
 
 view RemoveButton(plane: ListedPlane, drafts: [SheetText]) {

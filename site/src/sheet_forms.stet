@@ -1,9 +1,9 @@
 // The dialogs in which the team writes a sheet.
 import editing { Draft }
 import router
-import widgets/dialog
 import ../../share/wording { Title, Topic, Wording }
 import ../../src/sheets { ListedSheet }
+import ./form_dialog { form_id, FormDialog }
 import ./layout { Field }
 
 // A correction starts from the wording of its `original`.
@@ -14,8 +14,9 @@ pub view NewSheetDialog(plane_id: Str, original: ListedSheet? = none, on.close) 
 
   live heading = if original is none { "New fact sheet" } else { "New correction" }
 
-  <dialog.AlertDialog class="roomy" aria-label={@heading} on.close={on.close()}>
+  <FormDialog class="roomy" aria-label={@heading} on.close={on.close()}>
     <form
+      id={form_id}
       edits={edit @draft}
       key={plane_id}
       on.submit={
@@ -31,7 +32,7 @@ pub view NewSheetDialog(plane_id: Str, original: ListedSheet? = none, on.close) 
         <button class="primary">"Save as a draft"</button>
       </footer>
     </form>
-  </dialog.AlertDialog>
+  </FormDialog>
 }
 
 fn correction_of(original: Wording) -> Wording {
@@ -41,8 +42,9 @@ fn correction_of(original: Wording) -> Wording {
 pub view EditSheetDialog(sheet: ListedSheet, on.close) {
   var draft = Draft.of(sheet.wording)
 
-  <dialog.AlertDialog class="roomy" aria-label="Edit this draft" on.close={on.close()}>
+  <FormDialog class="roomy" aria-label="Edit this draft" on.close={on.close()}>
     <form
+      id={form_id}
       edits={edit @draft}
       key={sheet.id}
       on.submit={
@@ -57,7 +59,7 @@ pub view EditSheetDialog(sheet: ListedSheet, on.close) {
         <button class="primary">"Save"</button>
       </footer>
     </form>
-  </dialog.AlertDialog>
+  </FormDialog>
 }
 
 view WordingFields(edit wording: Draft<Wording>) {
