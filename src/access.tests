@@ -184,7 +184,11 @@ fn set_up_bidder(name: Str) -> Customer {
   _ = tell_about_a_plane(lead, bidder_id, name)
   draft = tell_about_a_plane(lead, bidder_id, "{name}-2")
   wait(24h)
-  lead.send(Server.closing.close(Seen.of(FinalField { plane_id: draft.plane_id, bidders: ["{name} Air"], draft_ids: [draft.id] })))
+  lead.send(Server.closing.close(Seen.of(FinalField {
+    plane_id: draft.plane_id,
+    bidders: ["{name} Air"],
+    draft_ids: [draft.id],
+  })))
 
   (person, signed_out) = (person_at(bidder_id, name), person_at(bidder_id, "old-{name}"))
   expect signed_out.post("/_calls/sign_out", "").status() == 204

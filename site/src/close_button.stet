@@ -8,8 +8,11 @@ import ../../src/planes { ListedPlane }
 import ../../src/sheets { SheetText }
 
 pub view CloseButton(plane: ListedPlane, drafts: [SheetText]) {
-  live decision =
-    calls.deciding_on(FinalField { plane_id: plane.id, bidders: plane.outlook.bidders, draft_ids: drafts.map(it => it.id) })
+  live decision = calls.deciding_on(FinalField {
+    plane_id: plane.id,
+    bidders: plane.outlook.bidders,
+    draft_ids: drafts.map(it => it.id),
+  })
 
   fn close() {
     question = "Close bidding on {plane.terms.aircraft.registration}?"

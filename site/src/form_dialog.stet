@@ -10,12 +10,13 @@ pub view FormDialog(on.close, children: view(), ...dialog) {
   live is_dirty = form_state.is_dirty(form_id)
 
   fn dismiss() {
-    if not @is_dirty or await dialog.confirm(
-      "Discard what you've typed?",
-      accept: "Discard it",
-      decline: "Keep editing",
-      is_destructive: true,
-    ) {
+    if not @is_dirty
+        or await dialog.confirm(
+          "Discard what you've typed?",
+          accept: "Discard it",
+          decline: "Keep editing",
+          is_destructive: true,
+        ) {
       await on.close()
     }
   }
