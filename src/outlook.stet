@@ -2,7 +2,7 @@
 // so, and when bidding can close. footing.stet decides all that, and this adds the names.
 import ../share/stage { Stage }
 import ./access { Team }
-import ./consistency { are_short_names }
+import ./consistency { are_short_names, saved_sheet }
 import ./footing { Contest, Gap }
 import ./state { State }
 
@@ -54,6 +54,22 @@ pub spec fn Outlook.is_true_of(self, db: State, plane_id: Str, now: Moment) -> B
     and @remedy.plane_id == plane_id
     and @remedy.gaps == contest.gaps()
     and are_short_names(db, @bidders, contest.bidders)
+    and are_shortfalls_of(@shortfalls, db, plane_id, @remedy.gaps)
+}
+
+// The team reads the shortfalls and not the remedy, so they have to name just the same releases.
+spec fn are_shortfalls_of(shown: [Shortfall], db: State, plane_id: Str, gaps: [Gap]) -> Bool {
+  (every shortfall in shown { shortfall.lists_its_gaps(db, plane_id, gaps) })
+    and every gap in gaps {
+      any shortfall in shown { shortfall.sheet_id == gap.sheet_id }
+    }
+}
+
+spec fn Shortfall.lists_its_gaps(self, db: State, plane_id: Str, gaps: [Gap]) -> Bool {
+  owed_ids = gaps.filter(gap => gap.sheet_id == @sheet_id).map(gap => gap.bidder_id)
+  saved_sheet(db, (plane_id, @sheet_id))?.wording.title == @title
+    and not @owed_to.is_empty()
+    and are_short_names(db, @owed_to, owed_ids)
 }
 
 fn stage_at(contest: Contest, now: Moment) -> Stage {
@@ -82,8 +98,18 @@ fn shortfalls(
   contest: Contest,
   gaps: [Gap],
 ) -> List<Shortfall> {
+  claim if succeeds and gaps == contest.gaps() { are_shortfalls_of(result, db, plane_id, gaps) }
+
   var found = List<Shortfall>()
-  for sheet_id in contest.sheets_in_play() {
+  in_play = contest.sheets_in_play()
+  for done, sheet_id in in_play {
+    invariant every shortfall in found { shortfall.lists_its_gaps(db, plane_id, gaps) }
+    invariant every gap in gaps {
+      if in_play[..done].has(gap.sheet_id) {
+        any shortfall in found { shortfall.sheet_id == gap.sheet_id }
+      }
+    }
+
     lacking = gaps.filter(gap => gap.sheet_id == sheet_id).map(gap => gap.bidder_id)
     if lacking.is_empty() { continue }
     found.push(Shortfall {

@@ -32,6 +32,11 @@ export query list(staff: Staff, db: State, now: Now) -> List<ListedPlane> {
     every plane in result { plane.outlook.is_true_of(db, plane.id, now) }
   }
 
+  // None is left out.
+  claim every id: Text {
+    if succeeds and db.planes.row(id) is not none { result.any(plane => plane.id == id) }
+  }
+
   team = access.team(db, staff)
   db.planes.all().keys().map(id => listed(db, team, id, now))
 }
