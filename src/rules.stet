@@ -73,12 +73,15 @@ pub fn new_releases_are_true(before: State, after: State, tx: Tx) -> Bool {
   })
 }
 
-// A bidder is shown these numbers, so they mustn't skip when a rival is sent something.
+// A bidder is shown these numbers, so they mustn't skip when a rival is sent something. It opens
+// a sheet by its number, so no two may be the same.
 pub fn numbers_are_own(before: State, after: State) -> Bool {
+  var given = Set<(Text, Int)>()
   after.releases.all_changes(before.releases, ((_, _, bidder_id), _, new_release) => {
     release = new_release else return true
     had = before.releases.count_by(it => it.bidder, bidder_id)
     had < release.number <= after.releases.count_by(it => it.bidder, bidder_id)
+      and given.add((bidder_id, release.number))
   })
 }
 
@@ -98,6 +101,7 @@ pub fn closings_are_fair(before: State, after: State, tx: Tx) -> Bool {
   after.planes.all_changes(before.planes, (id, old_plane, new_plane) => {
     closing = new_plane?.closing else return true
     old_plane is some(plane)
+      and new_plane?.minimum_days == plane.minimum_days
       and closing == Closing { at: tx.now, by_id: tx.user_id }
       and before.contest(id, plane).may_close(tx.now)
   })

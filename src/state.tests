@@ -132,6 +132,12 @@ test "a bidder's releases are numbered by themselves" {
   expect broken_by(db => db.releases.put(("a320", "lease", "tern"), second)) is none
   expect broken_by(db => db.releases.put(("a320", "lease", "tern"), by_tom)) == rule
   expect broken_by(db => db.releases.put(("a320", "lease", "corvus"), second)) == rule
+
+  same_number_twice = broken_by(db => {
+    for sheet_id in ["engines", "lease"] { db.releases.put(("a320", sheet_id, "corvus"), by_tom) }
+  })
+
+  expect same_number_twice == rule
 }
 
 test "a bidder that has a correction has the sheet that it corrects" {
@@ -180,6 +186,18 @@ test "bidding only closes on an even footing, after the minimum" {
   expect broken_by(db => close_at(edit db, five_days_on), now: five_days_on) == rule
   expect broken_by(db => close_at(edit db, each(early, five_days_on)), before: even, now: early)
     == rule
+}
+
+test "the change that closes a plane can't also raise its minimum past the wait" {
+  broken = broken_by(
+    db => {
+      _ = db.planes.update("a320", it => it.minimum_days = 6)
+      close_at(edit db, five_days_on)
+    },
+    before: evened_state(),
+    now: five_days_on,
+  )
+  expect broken == "bidding only closes on an even footing, after the minimum"
 }
 
 test "only a lead closes bidding" {
