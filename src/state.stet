@@ -212,6 +212,13 @@ pub fn State.is_released(self, plane_id: Str, sheet_id: Str) -> Bool {
     if @releases.row((plane_id, sheet_id, bidder_id)) is not none { result }
   }
 
+  // A sheet that wrongly counted as released would skip the search for names.
+  claim if result {
+    any key: ReleaseKey {
+      key.0 == plane_id and key.1 == sheet_id and @releases.row(key) is not none
+    }
+  }
+
   @releases.count_under((plane_id, sheet_id)) > 0
 }
 
