@@ -11,7 +11,8 @@ import ./state { database }
 
 pub fn add_route(edit router: backend.Router) {
   router.read("GET /record.csv", (staff: Staff, request: Request) => database.read(request, db => {
-    lines = record.all_lines(db, access.team(db, staff)) catch _ { fail error.forbidden() }
+    team = access.team(db, staff) catch _ { fail error.forbidden() }
+    lines = record.all_lines(db, team) catch _ { panic("the saved rows agree with one another") }
     sheets.download("record.csv", as_csv(lines))
   }))
 }
