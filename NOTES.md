@@ -1,12 +1,18 @@
 # Notes
 
 ## Open questions
+Under each of the first six, the app as built can do a harm that the spec is there to prevent. Please settle them before a real sale.
+
+- **May a released sheet go on to others once a firm that it names has become a bidder?** We say yes, with no warning, since it can't be reworded and the plane could otherwise never close. So "Osprey means to bid" can reach all of Osprey's rivals. We could warn the team, or refuse to add Osprey.
+- **Should a bidder's former name, and a plane's details, be searched too?** We say no. After a rename, a draft with the old name can be released, and a model such as "A320 (ex Corvus)" is shown to every bidder. Searching the details would refuse "Boeing 737" if Boeing were bidding, so it would have to be a warning.
+- **May a rename change the record?** We say yes, even after a close, and it leaves no line. So anyone on the team can make the record show that another firm was told. We could record each rename, or fix a name at its first release.
+- **Has a bidder "had" a sheet that nobody there has opened, or can sign in to read?** We say yes, from its release. The team is shown both cases, but neither stops a close, and the second warning goes once someone there can sign in. So a plane can close a minute after a bidder first gets into its room. We could count its days from then.
+- **Is a correction owed to the remaining bidders if only one that has withdrawn was sent it?** We say no. The plane is then ready to close on a sheet that the seller knows is wrong, and the lead isn't warned. We could list it among the needed releases.
+- **Does a room's "open until at least" still bind the seller once that bidder has withdrawn?** We say no. Its room stops showing the time, and the plane may then close at once for the others. The bidder isn't asked or mailed, so a withdrawal that's recorded in error can shut it out for good. We could mail it, and wait a day.
 - **Does a release to a bidder who has since withdrawn count as "the latest release"?** We say no. The days are counted from the latest release to a remaining bidder, since the wait is there to protect them.
 - **What is a day?** We say a full 24 hours, so that it's the same in every time zone. Weekends and holidays count.
 - **Is there one minimum for the whole sale?** We give each plane its own, from 1 to 90 days.
 - **Can bidding close on a plane that has no remaining bidders, or whose bidders have no sheets?** We say no, since there's no release to count from.
-- **Has a bidder "had" a sheet that nobody there has opened, or can sign in to read?** We say yes, from its release. The team is shown both cases, but neither stops a close.
-- **Does a room's "open until at least" still bind the seller once that bidder has withdrawn?** We say no. Its room stops showing the time, and the plane may then close sooner for the others.
 - **Are bids made here?** We say no. The app records that bidding has closed, and holds no offers.
 
 ## Rules that must always hold

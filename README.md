@@ -11,19 +11,21 @@ The proofs trust Stet's store and its sign-in. They're about calls that return, 
 
 **Of every change that the server can make**
 - Bidding on a plane only closes if every remaining bidder has every sheet that any of them has, and each has had it for the plane's minimum, by the server's clock.
-- Only a lead closes bidding. After that the plane, its sheets, its releases and who was bidding never change.
+- Only a lead closes bidding. After that the plane, its sheets, its releases and who was bidding never change. A bidder can still be renamed, which changes how the record reads.
 - A released sheet is never rewritten or deleted. A release is never taken back, has its true time and sender, and only goes to a remaining bidder.
 - A bidder that has a correction has the sheet that it corrects.
 - After a plane's first release, its details are fixed and its minimum never goes down.
-- Only the team changes planes, bidders, sheets and releases. A withdrawal or other event stays on the record for as long as its plane does.
+- Only the team changes planes, bidders, sheets and releases. A withdrawal or other event stays on the record for as long as its plane does. That each one is put there is only tested.
 - Someone who acts for a bidder acts for that one for as long as they have an account. Only a lead changes a role, and never that of someone who acts for a bidder.
 - No release lacks its sheet, plane or bidder. A new build checks that, and the rule about corrections, on all the saved rows, and doesn't start if either fails. The proofs below rely on both.
 
 **Of what the team is sent and does**
-- The releases that are listed would even the bidders out, and each of them is needed. A plane is shown as uneven, ready or closed just when it is.
+- The releases that are listed, by their sheets' titles and their bidders' names, would even the bidders out, and each of them is needed. Who already has those sheets is only tested.
+- Every plane is listed, and is shown as uneven, ready or closed just when it is.
 - Evening out an open plane is accepted if the list is up to date. It makes just those releases, and leaves the saved plane even.
 - For bidders who are even, the earliest close is exact. For uneven ones, it's met if they're evened out by the end of the minute in which it was worked out, and the plane doesn't otherwise change.
-- Once a plane may close, a lead's close is accepted if their list of its bidders is up to date.
+- Once a plane may close, a lead's close is accepted if their lists of its bidders and drafts are up to date.
+- A close strands no draft that the lead's page didn't have, and removing a plane deletes none.
 - A release sends the wording that the person read to all the bidders that they chose, and to no others. That a draft's first release is accepted is only tested.
 
 **Of what a bidder is sent**
@@ -36,15 +38,16 @@ The compiler checks that only four functions in src/access.stet can unlock a sav
 ## What's checked as each change is saved
 These aren't proved, but a change that breaks one saves nothing. Evening out and closing have to pass them too, and that they do is only tested.
 - Nobody on the team is given a bidder to act for.
-- A release's number counts only its own bidder's releases.
+- A release's number counts only its own bidder's releases, and no two of those have the same one.
 - Only a sheet's recipient marks it as opened, and only once. Only the team sets someone else's name.
 
 ## What's only tested
 - **That no route tells a bidder anything of its rivals.** Tests play a sale twice and compare every reply that a bidder gets. The sales differ in a rival, its name, its releases, a correction, its opening a sheet or its withdrawal, or in whether the plane may close as the days pass. They don't compare how long replies take.
-- **That a draft which names a bidder isn't released.** The search finds either of a bidder's names. It can't find a hint, a misspelling, or a firm that hasn't been added yet.
+- **That a draft which names a bidder isn't released.** The search finds either of a bidder's names. It can't find a hint, a misspelling, a name that's split inside a word or joined to another, a former name, or a firm that hasn't been added yet. It doesn't look at a plane's details. NOTES.md asks about the last three.
+- That no plane or bidder is added twice under another spelling. A Cyrillic letter that looks like a Latin one still makes another name.
 - That the steps of a sale add up. src/whole_sale.tests runs generated steps on the server and on a plain model, and compares what's accepted, the team's outlook and each room.
 - Email, the lines of the record, and everything on the page.
-- People acting at once, screens that are out of date, lost replies, crashes and restarts. test/large_sale.py runs 7,200 releases through the built server.
+- People acting at once, screens that are out of date, lost replies, crashes and restarts. test/large_sale.py runs 7,200 releases through the built server. The time that a plane takes grows with the square of its releases, and is about half a second at 8,000.
 
 ## Finding your way
 - src/footing.stet decides what's even and when bidding can close. Start there.
