@@ -184,24 +184,26 @@ fn set_up_bidder(name: Str) -> Customer {
   _ = tell_about_a_plane(lead, bidder_id, name)
   draft = tell_about_a_plane(lead, bidder_id, "{name}-2")
   wait(24h)
+
+  (person, signed_out) = (person_at(bidder_id, name), person_at(bidder_id, "old-{name}"))
+  expect signed_out.post("/_calls/sign_out", "").status() == 204
+  person.send(Server.room.mark_opened(1))
+  (clerk, leaver) = (teammate("clerk-{name}"), teammate("left-{name}"))
+  dismissal = lead.new_call(Server.people.set_disabled(id_of(lead, "left-{name}"), true))
+
+  // A plane only closes once, so this comes last, and the test has everyone above try it first.
   lead.send(Server.closing.close(Seen.of(FinalField {
     plane_id: draft.plane_id,
     bidders: ["{name} Air"],
     draft_ids: [draft.id],
   })))
 
-  (person, signed_out) = (person_at(bidder_id, name), person_at(bidder_id, "old-{name}"))
-  expect signed_out.post("/_calls/sign_out", "").status() == 204
-  person.send(Server.room.mark_opened(1))
-  (clerk, leaver) = (teammate("clerk-{name}"), teammate("left-{name}"))
   Customer {
     people: [person],
     staff: [copy lead, copy clerk],
     staff_only: only_for_the_team,
     refused: [(signed_out, "/_calls/account/me"), (clerk, only_for_leads)],
-    leavers: [
-      (leaver, lead.new_call(Server.people.set_disabled(id_of(lead, "left-{name}"), true))),
-    ],
+    leavers: [(leaver, dismissal)],
   }
 }
 
