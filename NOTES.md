@@ -36,6 +36,8 @@ There are three kinds of people, and everyone joins by invitation.
 10. Someone who acts for a bidder never moves to another bidder or to the deal team.
 11. A bidder that has a correction has the sheet that it corrects.
 12. While a bidder remains, bidding stays open until at least the time that its room has shown.
+13. A bidder leaves a plane only by withdrawal, unless the plane is removed.
+14. Every entry, withdrawal and reinstatement has its line on the record.
 
 ## Other rules
 - The team records a withdrawal for one plane at a time, and can reinstate the bidder until that plane closes. A withdrawn bidder keeps the sheets that it has, and no longer sees the plane if it has none.

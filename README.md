@@ -15,7 +15,8 @@ The proofs trust Stet's store and its sign-in. They're about calls that return, 
 - A released sheet is never rewritten or deleted. A release is never taken back, has its true time and sender, and only goes to a remaining bidder.
 - A bidder that has a correction has the sheet that it corrects.
 - After a plane's first release, its details are fixed and its minimum never goes down.
-- Only the team changes planes, bidders, sheets and releases. A withdrawal or other event stays on the record for as long as its plane does. That each one is put there is only tested.
+- Only the team changes planes, bidders, sheets and releases. A withdrawal or other event stays on the record for as long as its plane does.
+- A bidder leaves a plane only by withdrawal, unless the plane is removed.
 - Someone who acts for a bidder acts for that one for as long as they have an account. Only a lead changes a role, and never that of someone who acts for a bidder.
 - No release lacks its sheet, plane or bidder. A new build checks that, and the rule about corrections, on all the saved rows, and doesn't start if either fails. The proofs below rely on both.
 
@@ -37,6 +38,7 @@ The compiler checks that only four functions in src/access.stet can unlock a sav
 
 ## What's checked as each change is saved
 These aren't proved, but a change that breaks one saves nothing. Evening out and closing have to pass them too, and that they do is only tested.
+- Every entry, withdrawal and reinstatement has its line on the record, with its true time and who made it.
 - Nobody on the team is given a bidder to act for.
 - A release's number counts only its own bidder's releases, and no two of those have the same one.
 - Only a sheet's recipient marks it as opened, and only once. Only the team sets someone else's name.

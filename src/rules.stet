@@ -2,7 +2,7 @@
 // was before the change and as it would be after it.
 import server/saved_state { Tx }
 import ./roles { Role }
-import ./state { Closing, Plane, ReleaseKey, State }
+import ./state { Change, Closing, Event, Plane, ReleaseKey, State }
 
 pub fn sale_is_unchanged(before: State, after: State) -> Bool {
   // A new table won't compile until it's listed here.
@@ -51,6 +51,40 @@ pub fn events_stay(before: State, after: State) -> Bool {
   after.events.all_changes(before.events, ((plane_id, _), old_event, _) => {
     old_event is none or not after.planes.has(plane_id)
   })
+}
+
+pub fn entries_stay(before: State, after: State) -> Bool {
+  after.entries.all_changes(before.entries, ((plane_id, _), _, new_entry) => {
+    new_entry is not none or not after.planes.has(plane_id)
+  })
+}
+
+pub fn entries_are_recorded(before: State, after: State, tx: Tx) -> Bool {
+  after.entries.all_changes(before.entries, ((plane_id, bidder_id), old_entry, new_entry) => {
+    entry = new_entry else return true
+    change: Change = match (old_entry?.is_withdrawn, entry.is_withdrawn) {
+      (none, false) => :entered(bidder_id)
+      (some(false), true) => :withdrew(bidder_id)
+      (some(true), false) => :reinstated(bidder_id)
+      else => return false
+    }
+
+    entry.since == tx.now and newly_recorded(before, after, tx).has((plane_id, change))
+  })
+}
+
+// The events that this change adds with their true time and author, each with its plane's id.
+fn newly_recorded(before: State, after: State, tx: Tx) -> List<(Text, Change)> {
+  var added = List<(Text, Change)>()
+  _ = after.events.all_changes(before.events, ((plane_id, _), _, new_event) => {
+    if new_event is some(event) and event.at == tx.now and event.by_id == tx.user_id {
+      added.push((plane_id, event.change))
+    }
+
+    true
+  })
+
+  added
 }
 
 pub fn released_sheets_stay(before: State, after: State) -> Bool {

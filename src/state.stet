@@ -168,6 +168,17 @@ pub State is saved_state.Stored {
     record_stays = tx.keeps_rule("the record is only added to", rules.events_stay(before, after))
     proved require record_stays
 
+    entries_stay = tx.keeps_rule(
+      "a bidder only leaves a plane by withdrawing",
+      rules.entries_stay(before, after),
+    )
+    proved require entries_stay
+
+    tx.guard_rule(
+      "each entry, withdrawal and reinstatement is on the record",
+      rules.entries_are_recorded(before, after, tx),
+    )
+
     tx.guard_rule(
       "a bidder's releases are numbered by themselves",
       rules.numbers_are_own(before, after),
