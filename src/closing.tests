@@ -9,7 +9,7 @@ import ./outlook { verdict }
 import ./people { teammate }
 import ./planes { Terms }
 import ./releases
-import ./sale { address_of, Sale }
+import ./sale { address_of, Sale, two_rivals }
 import ./sheets { add_sheet, retitle }
 
 pub fn closing_of(deal: Sale) -> ExportCall<()> {
@@ -161,5 +161,38 @@ test "nothing about a closed plane can change, even after a restart" with scenar
     expect add_sheet(lead, deal.plane, "Cabin") fails e and e.message == reason
     expect retitle(lead, deal.lease, "Rent") fails e and e.message == reason
     expect lead.send(Server.sheets.delete(Seen.of(deal.lease))) fails e and e.message == reason
+  })
+}
+
+test "corrections that only went to a bidder that withdrew are owed to the rest"
+    with scenarios, test_tabs {
+  play(() => {
+    deal = two_rivals()
+    cycles = add_sheet(deal.lead, deal.plane, "Cycles", body: "8,400 cycles left")
+    deal.release(cycles, [deal.tern, deal.corvus])
+    wait(24h)
+    first = add_sheet(deal.lead, deal.plane, "Fewer", corrects: cycles.id)
+    deal.release(first, [deal.corvus])
+    deal.release(add_sheet(deal.lead, deal.plane, "Fewer yet", corrects: first.id), [deal.corvus])
+    deal.release(deal.lease, [deal.corvus])
+    wait(24h)
+    set_withdrawn_now(deal.lead, deal.plane, deal.corvus, true)
+
+    wait(96h)
+    expect deal.lead.send(closing_of(deal)) fails e
+      and e.message == "Bidding can't close, since the bidders don't all have the same sheets."
+    expect deal.outlook().stage is :uneven
+    tab = deal.lead.open_tab("/planes/{deal.plane}")
+    expect tab.texts(css(".shortfalls :is(a, .badge)")) == ["Fewer", "Tern", "Fewer yet", "Tern"]
+    expect tab.texts(css(".shortfalls small"))[0] == "A correction that no remaining bidder has"
+    tab.click("Make 2 releases")
+    tab.click("Even it out")
+    tab.close()
+
+    wait(120h - 5s)
+    expect deal.lead.send(closing_of(deal)) fails e
+      and e.message == "Bidding can't close until 5 days after the latest release."
+    wait(5s)
+    deal.lead.send(closing_of(deal))
   })
 }

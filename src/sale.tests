@@ -1,10 +1,12 @@
 // The sale that most scenes start from.
 import calls { Seen }
 import server/scenarios { TestClient }
+import ../share/firm { Firm }
 import ./account { signed_in }
 import ./bidders { add_bidder }
 import ./entries
 import ./outlook { Outlook }
+import ./people { person_at }
 import ./planes { add_plane }
 import ./releases
 import ./sheets { add_sheet, SheetText }
@@ -28,6 +30,19 @@ pub fn Sale.new() -> Sale {
   lead.send(Server.entries.add(plane, [tern, corvus, halcyon]))
   (engines, lease) = (add_sheet(lead, plane, "Engines"), add_sheet(lead, plane, "Lease"))
   Sale { lead, plane, tern, corvus, halcyon, engines, lease }
+}
+
+// Only Tern and Corvus are bidding. Tia acts for Tern and Cy for Corvus, and both can sign in.
+pub fn two_rivals(has_tia_accepted: Bool = true) -> Sale {
+  lead = signed_in("admin")
+  plane = add_plane(lead, "EI-GXA")
+  tern = lead.send(Server.bidders.add(Firm { name: "Tern Air Cargo", short_name: "Tern" }))
+  corvus = lead.send(Server.bidders.add(Firm { name: "Corvus Leasing", short_name: "Corvus" }))
+  lead.send(Server.entries.add(plane, [tern, corvus]))
+  _ = person_at(corvus, "cy")
+  if has_tia_accepted { _ = person_at(tern, "tia") }
+  (engines, lease) = (add_sheet(lead, plane, "Engines"), add_sheet(lead, plane, "Lease"))
+  Sale { lead, plane, tern, corvus, halcyon: add_bidder(lead, "Halcyon"), engines, lease }
 }
 
 pub fn Sale.everyone(self) -> List<Text> { [@tern, @corvus, @halcyon] }
