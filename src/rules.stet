@@ -1,6 +1,7 @@
 // The rules that every change has to pass. `State.rules` calls each of these with the data as it
 // was before the change and as it would be after it.
 import server/saved_state { Tx }
+import ./consistency { saved_sheet }
 import ./roles { Role }
 import ./state { Change, Closing, Event, Plane, ReleaseKey, State }
 
@@ -168,6 +169,24 @@ pub proof fn nobody_bids_at_a_disadvantage(
   require db.entries.row((plane_id, rival))?.is_withdrawn == false
   require db.releases.row((plane_id, sheet_id, rival)) is not none
   claim db.releases.row((plane_id, sheet_id, me)) is some(mine)
+    and now.micros() - mine.at.micros() >= plane.minimum_days * 86_400_000_000
+}
+
+// Nor have I been left with a sheet that anyone, even a bidder that has gone, was told is wrong.
+pub proof fn nobody_bids_on_a_sheet_known_to_be_wrong(
+  db: State,
+  plane: Plane,
+  now: Moment,
+  me: Text,
+  correction: ReleaseKey,
+  original: Text,
+) {
+  require db.contest(correction.0, plane).may_close(now)
+  require db.entries.row((correction.0, me))?.is_withdrawn == false
+  require db.releases.row((correction.0, original, me)) is not none
+  require db.releases.row(correction) is not none
+  require saved_sheet(db, (correction.0, correction.1))?.corrects == original
+  claim db.releases.row((correction.0, correction.1, me)) is some(mine)
     and now.micros() - mine.at.micros() >= plane.minimum_days * 86_400_000_000
 }
 

@@ -51,7 +51,12 @@ fn Model.owed(self) -> List<(Int, Firm)> {
   var owed = List<(Int, Firm)>()
   for sheet in 0..@sheets.size {
     for firm in @remaining {
-      if not @has(firm, sheet) and @remaining.any(rival => @has(rival, sheet)) {
+      // An original comes before its correction, so it has been decided by now.
+      corrects_theirs = @sheets[sheet].corrects is some(original)
+        and @told.any(it => it.sheet == sheet)
+        and (@has(firm, original) or owed.has((original, firm)))
+      if not @has(firm, sheet)
+          and (corrects_theirs or @remaining.any(rival => @has(rival, sheet))) {
         owed.push((sheet, firm))
       }
     }
@@ -215,5 +220,13 @@ test "a bidder that comes back is owed a sheet, its correction and the correctio
     :release(3, :corvus), :even_out, :pass(5), :withdraw_or_reinstate(:halcyon), :close,
     :withdraw_or_reinstate(:tern), :restart, :even_out, :pass(4), :close, :pass(1), :close,
     :release(1, :corvus),
+  ])
+}
+
+test "a bidder that's owed a sheet is owed the corrections that only a leaver has" with scenarios {
+  play_steps([
+    :release(0, :tern), :release(0, :corvus), :correct(0, :corvus), :correct(2, :corvus),
+    :withdraw_or_reinstate(:corvus), :withdraw_or_reinstate(:tern), :withdraw_or_reinstate(:tern),
+    :even_out, :pass(5), :close,
   ])
 }
