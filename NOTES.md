@@ -7,7 +7,6 @@ Under each of the first six, the app as built can do a harm that the spec is the
 - **Should a bidder's former name, and a plane's details, be searched too?** We say no. After a rename, a draft with the old name can be released, and a model such as "A320 (ex Corvus)" is shown to every bidder. Searching the details would refuse "Boeing 737" if Boeing were bidding, so it would have to be a warning.
 - **May a rename change the record?** We say yes, even after a close, and it leaves no line. So anyone on the team can make the record show that another firm was told. We could record each rename, or fix a name at its first release.
 - **Has a bidder "had" a sheet that nobody there has opened, or can sign in to read?** We say yes, from its release. The team is shown both cases, but neither stops a close, and the second warning goes once someone there can sign in. So a plane can close a minute after a bidder first gets into its room. We could count its days from then.
-- **Is a correction owed to the remaining bidders if only one that has withdrawn was sent it?** We say no. The plane is then ready to close on a sheet that the seller knows is wrong, and the lead isn't warned. We could list it among the needed releases.
 - **Does a room's "open until at least" still bind the seller once that bidder has withdrawn?** We say no. Its room stops showing the time, and the plane may then close at once for the others. The bidder isn't asked or mailed, so a withdrawal that's recorded in error can shut it out for good. We could mail it, and wait a day.
 - **Does a release to a bidder who has since withdrawn count as "the latest release"?** We say no. The days are counted from the latest release to a remaining bidder, since the wait is there to protect them.
 - **What is a day?** We say a full 24 hours, so that it's the same in every time zone. Weekends and holidays count.
@@ -24,7 +23,7 @@ There are three kinds of people, and everyone joins by invitation.
 | The deal team | The whole sale | Add planes and bidders, invite bidders' people, write and release sheets, and record withdrawals |
 | A deal lead | The whole sale | All that the team does. Only a lead closes bidding, or changes who is on the team |
 
-1. Bidding on a plane doesn't close until all its remaining bidders have had the same sheets for the minimum number of days, counted from the latest release.
+1. Bidding on a plane doesn't close until all its remaining bidders have had the same sheets, and their released corrections, for the minimum number of days, counted from the latest release.
 2. A released sheet is never rewritten or deleted.
 3. A release is never taken back or backdated, and only goes to a remaining bidder for that plane.
 4. Bidders never see who their rivals are, how many there are, or what they've been told.
@@ -41,7 +40,8 @@ There are three kinds of people, and everyone joins by invitation.
 
 ## Other rules
 - The team records a withdrawal for one plane at a time, and can reinstate the bidder until that plane closes. A withdrawn bidder keeps the sheets that it has, and no longer sees the plane if it has none.
-- A bidder that joins late or is reinstated is owed every sheet that a remaining rival has. A sheet that only withdrawn bidders saw is owed to nobody.
+- A bidder that joins late or is reinstated is owed every sheet that a remaining rival has.
+- Once a correction has been released to anyone, it's owed to each remaining bidder that has, or is owed, the sheet that it corrects. Any other sheet that only withdrawn bidders saw is owed to nobody.
 - Releasing a sheet to a bidder that already has it does nothing, and doesn't restart the wait.
 - A release to several bidders goes to all of them or to none. It's refused if the draft, or the list of needed releases, has changed since the person saw it.
 - Closing is refused if the plane's bidders, or which drafts it has, have changed since the lead saw them. Removing a plane is refused if its details or any of its drafts have.

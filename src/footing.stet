@@ -5,12 +5,20 @@ import ../share/aircraft { MinimumDays }
 // One sheet that one bidder has been given.
 pub data Holding { sheet_id: Text, bidder_id: Text, since: Moment }
 
-// A sheet that a bidder lacks and a rival has.
+// A correction that has been released to anyone, even a bidder that has since withdrawn.
+pub data Correction { sheet_id: Text, original_id: Text }
+
+// A sheet that a bidder is owed.
 pub data Gap { sheet_id: Text, bidder_id: Text }
 
 // `bidders` are those who remain. `holdings` may include those of bidders who have withdrawn, which
 // count for nothing.
-pub data Contest { bidders: List<Text>, holdings: List<Holding>, minimum_days: MinimumDays }
+pub data Contest {
+  bidders: List<Text>,
+  holdings: List<Holding>,
+  corrections: List<Correction>,
+  minimum_days: MinimumDays,
+}
 
 pub fn Contest.holds(self, bidder_id: Str, sheet_id: Str) -> Bool {
   claim result
@@ -19,13 +27,15 @@ pub fn Contest.holds(self, bidder_id: Str, sheet_id: Str) -> Bool {
   @holdings.any(held => held.bidder_id == bidder_id and held.sheet_id == sheet_id)
 }
 
-// Returns the releases that would even things out, in the order of the holdings and the bidders.
+// Returns the releases that would even things out, in the order of the sheets and the bidders.
 pub fn Contest.gaps(self) -> List<Gap> {
   // Each one is needed.
   claim every gap in result {
     @bidders.has(gap.bidder_id)
       and not @holds(gap.bidder_id, gap.sheet_id)
-      and any rival in @bidders { @holds(rival, gap.sheet_id) }
+      and (@is_held(gap.sheet_id) or any fix in @corrections {
+        fix.sheet_id == gap.sheet_id and @has_or_is_owed(gap.bidder_id, fix.original_id, result)
+      })
   }
 
   // None is left out.
@@ -37,6 +47,14 @@ pub fn Contest.gaps(self) -> List<Gap> {
     }
   }
 
+  claim every fix in @corrections {
+    every bidder_id in @bidders {
+      if @has_or_is_owed(bidder_id, fix.original_id, result) {
+        @has_or_is_owed(bidder_id, fix.sheet_id, result)
+      }
+    }
+  }
+
   @sheets_in_play().flat_map(sheet_id => {
     lacking = @bidders.filter(bidder_id => not @holds(bidder_id, sheet_id))
     lacking.map(bidder_id => Gap { sheet_id, bidder_id })
@@ -44,19 +62,25 @@ pub fn Contest.gaps(self) -> List<Gap> {
 }
 
 pub fn Contest.is_even(self) -> Bool {
-  claim result == every theirs in @holdings {
-    if @bidders.has(theirs.bidder_id) {
-      every me in @bidders { @holds(me, theirs.sheet_id) }
-    }
-  }
+  claim result
+    == (@has_every_correction() and every theirs in @holdings {
+      if @bidders.has(theirs.bidder_id) {
+        every me in @bidders { @holds(me, theirs.sheet_id) }
+      }
+    })
 
   @gaps().first() is none
 }
 
-// The sheets that at least one remaining bidder has.
+// The sheets that at least one remaining bidder has, their corrections, and the corrections of
+// those.
 pub fn Contest.sheets_in_play(self) -> List<Text> {
   claim every sheet_id in result {
-    any rival in @bidders { @holds(rival, sheet_id) }
+    @is_held(sheet_id) or (not @has_every_correction() and @corrects_one_of(sheet_id, result))
+  }
+
+  claim every fix in @corrections {
+    if result.has(fix.original_id) { result.has(fix.sheet_id) }
   }
 
   claim every held in @holdings {
@@ -70,7 +94,17 @@ pub fn Contest.sheets_in_play(self) -> List<Text> {
     }
   }
 
+  while @corrections.any(fix => fix.is_missing_from(sheet_ids)) {
+    for fix in @corrections {
+      if fix.is_missing_from(sheet_ids) { sheet_ids.push(fix.sheet_id) }
+    }
+  }
+
   sheet_ids
+}
+
+fn Correction.is_missing_from(self, sheet_ids: [Text]) -> Bool {
+  sheet_ids.has(@original_id) and not sheet_ids.has(@sheet_id)
 }
 
 // The time of the latest release to a remaining bidder.
@@ -113,10 +147,28 @@ pub spec fn Contest.has_begun(self) -> Bool {
   any held in @holdings { @bidders.has(held.bidder_id) }
 }
 
-// This is the bidders' side of the rule: whatever a rival has been told, I've been told too, and
-// we've both had it for the whole minimum.
+pub spec fn Contest.is_held(self, sheet_id: Str) -> Bool {
+  any held in @holdings { @bidders.has(held.bidder_id) and held.sheet_id == sheet_id }
+}
+
+pub spec fn Contest.has_every_correction(self) -> Bool {
+  every fix in @corrections {
+    if @is_held(fix.original_id) { @is_held(fix.sheet_id) }
+  }
+}
+
+pub spec fn Contest.corrects_one_of(self, sheet_id: Str, originals: [Text]) -> Bool {
+  any fix in @corrections { fix.sheet_id == sheet_id and originals.has(fix.original_id) }
+}
+
+pub spec fn Contest.has_or_is_owed(self, bidder_id: Text, sheet_id: Text, gaps: [Gap]) -> Bool {
+  @holds(bidder_id, sheet_id) or gaps.has(Gap { sheet_id, bidder_id })
+}
+
+// This is the bidders' side of the rule: no correction has been kept from us, whatever a rival has
+// been told, I've been told too, and we've both had it for the whole minimum.
 pub spec fn Contest.is_fair_at(self, now: Moment) -> Bool {
-  every theirs in @holdings {
+  @has_every_correction() and every theirs in @holdings {
     if @bidders.has(theirs.bidder_id) {
       now.micros() - theirs.since.micros() >= @minimum_days * 86_400_000_000
         and every me in @bidders { @holds(me, theirs.sheet_id) }
@@ -127,6 +179,7 @@ pub spec fn Contest.is_fair_at(self, now: Moment) -> Bool {
 // Whether this is what `before` becomes if these releases are made at `now`, and nothing else is.
 pub spec fn Contest.follows(self, before: Contest, releases: [Gap], now: Moment) -> Bool {
   @minimum_days == before.minimum_days
+    and (every fix in @corrections { before.corrections.has(fix) })
     and (every id: Text { @bidders.has(id) == before.bidders.has(id) })
     and (every held in before.holdings { @holdings.has(held) })
     and (every gap in releases {
@@ -147,19 +200,13 @@ pub proof fn filling_the_gaps_is_enough(before: Contest, gaps: [Gap], now: Momen
 
   // No new sheet comes into play, and each that was in play reaches everyone.
   prove every theirs in after.holdings {
-    if after.bidders.has(theirs.bidder_id) {
-      any held in before.holdings {
-        before.bidders.has(held.bidder_id) and held.sheet_id == theirs.sheet_id
-      }
-    }
+    if after.bidders.has(theirs.bidder_id) { before.sheets_in_play().has(theirs.sheet_id) }
   }
 
   prove every held in before.holdings { after.holds(held.bidder_id, held.sheet_id) }
   prove every gap in gaps { after.holds(gap.bidder_id, gap.sheet_id) }
-  prove every held in before.holdings {
-    every me in before.bidders {
-      if before.bidders.has(held.bidder_id) { after.holds(me, held.sheet_id) }
-    }
+  prove every sheet_id in before.sheets_in_play() {
+    every me in before.bidders { after.holds(me, sheet_id) }
   }
 
   prove after.is_even()

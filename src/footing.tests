@@ -4,7 +4,7 @@ fn day(number: Int) -> Moment { Moment.epoch() + 24h * number }
 fn contest(bidders: List<Text>, releases: [(Str, Str, Int)]) -> Contest {
   holdings =
     releases.map(((sheet_id, bidder_id, on)) => Holding { sheet_id, bidder_id, since: day(on) })
-  Contest { bidders, holdings, minimum_days: 5 }
+  Contest { bidders, holdings, corrections: [], minimum_days: 5 }
 }
 
 // Returns the contest as it would be if these releases were made at `now`.
@@ -47,17 +47,34 @@ test "a clock that's set back doesn't bring the close forward" {
   expect not uneven.after(uneven.gaps(), day(2)).may_close(day(14))
 }
 
+test "a correction of a correction is owed, whichever of them is listed first" {
+  told = contest(["a"], [("engines", "a", 0), ("third", "gone", 1), ("second", "gone", 1)])
+  chain: List<Correction> = [
+    Correction { sheet_id: "second", original_id: "engines" },
+    Correction { sheet_id: "third", original_id: "second" },
+    Correction { sheet_id: "new lease", original_id: "lease" },
+  ]
+  corrected = Contest { ..told, corrections: each(copy chain, chain.reversed()) }
+  expect corrected.gaps().map(gap => gap.sheet_id) == ["second", "third"]
+}
+
 type Few = Int where 0 <= it <= 3
 
 test "no gap is listed twice, and the date for uneven bidders is met by evening them out now" (
   releases: List<(Few, Few, Few)>,
+  corrected: List<(Few, Few)>,
   today: Few,
 ) {
   holdings = releases.map(((sheet, bidder, on)) => {
     Holding { sheet_id: "{sheet}", bidder_id: "{bidder}", since: day(on) }
   })
 
-  drawn = Contest { bidders: ["0", "1", "2"], holdings, minimum_days: 2 }
+  corrections = corrected.map(((sheet, original)) => Correction {
+    sheet_id: "{sheet}",
+    original_id: "{original}",
+  })
+
+  drawn = Contest { bidders: ["0", "1", "2"], holdings, corrections, minimum_days: 2 }
   expect Set.of(drawn.gaps()).size == drawn.gaps().size
 
   date = drawn.earliest_close(day(today)) else return

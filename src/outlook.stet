@@ -4,12 +4,13 @@ import ../share/stage { Stage }
 import ./access { Team }
 import ./consistency { are_short_names, saved_sheet }
 import ./footing { Contest, Gap }
-import ./state { State }
+import ./state { Plane, State }
 
 // The days that have to pass before the close. If the bidders are uneven, they'd begin now.
 pub data Wait { from: Moment, until: Moment }
 
-// A sheet that some remaining bidders have and others lack, with their short names.
+// A sheet that some remaining bidders are owed. `held_by` is empty if it's a correction that only
+// went to bidders that have withdrawn. The names are short ones.
 pub data Shortfall { key sheet_id: Text, title: Text, held_by: List<Text>, owed_to: List<Text> }
 
 // The releases that would even out one plane.
@@ -29,7 +30,7 @@ pub fn of_plane(db: State, team: Team, plane_id: Str, now: Moment) -> Outlook {
   claim if succeeds { result.is_true_of(db, plane_id, now) }
 
   plane = team.plane(db, plane_id)
-  contest = db.contest(plane_id, plane)
+  contest = shown_contest(db, plane_id, plane)
   gaps = contest.gaps()
   Outlook {
     stage: if plane.closing is none { stage_at(contest, now) } else { :closed },
@@ -43,10 +44,19 @@ pub fn of_plane(db: State, team: Team, plane_id: Str, now: Moment) -> Outlook {
   }
 }
 
+// An earlier build may have closed a plane without a correction, which can no longer be owed.
+pub fn shown_contest(db: State, plane_id: Str, plane: Plane) -> Contest {
+  claim if plane.closing is none { identical(result, db.contest(plane_id, plane)) }
+
+  contest = db.contest(plane_id, plane)
+  if plane.closing is none { return contest }
+  Contest { ..contest, corrections: [] }
+}
+
 // What the team relies on. `even_out` accepts this remedy, and `close` accepts these bidders.
 pub spec fn Outlook.is_true_of(self, db: State, plane_id: Str, now: Moment) -> Bool {
   plane = db.planes.row(plane_id) else return false
-  contest = db.contest(plane_id, plane)
+  contest = shown_contest(db, plane_id, plane)
   (@stage is :closed) == (plane.closing is not none)
     and (@stage is :ready) == (plane.closing is none and contest.may_close(now))
     and (@stage is :uneven) == (plane.closing is none and not contest.is_even())

@@ -7,8 +7,9 @@ import server/store
 import ../share/aircraft { Aircraft, MinimumDays }
 import ../share/firm { Firm }
 import ../share/wording { Wording }
-import ./consistency { is_consistent }
-import ./footing { Contest, Holding }
+import ./access
+import ./consistency { is_consistent, saved_sheet }
+import ./footing { Contest, Correction, Holding }
 import ./roles { Role }
 import ./rules
 
@@ -258,6 +259,7 @@ pub fn State.contest(self, plane_id: Str, plane: Plane) -> Contest {
   Contest {
     bidders: @remaining_bidders(plane_id),
     holdings: @holdings(plane_id),
+    corrections: @released_corrections(plane_id),
     minimum_days: plane.minimum_days,
   }
 }
@@ -286,5 +288,24 @@ fn State.holdings(self, plane_id: Str) -> List<Holding> {
   @releases.all().under(plane_id).keys().map(key => {
     release = @releases.get(key) else panic("its key was just listed")
     Holding { sheet_id: key.1, bidder_id: key.2, since: release.at }
+  })
+}
+
+fn State.released_corrections(self, plane_id: Str) -> List<Correction> {
+  claim every fix in result {
+    @is_released(plane_id, fix.sheet_id)
+      and saved_sheet(self, (plane_id, fix.sheet_id))?.corrects == fix.original_id
+  }
+
+  claim every sheet_id: Text {
+    if saved_sheet(self, (plane_id, sheet_id))?.corrects is some(original_id)
+        and @is_released(plane_id, sheet_id) {
+      result.has(Correction { sheet_id, original_id })
+    }
+  }
+
+  @sheets.all().under(plane_id).keys().filter_map(((_, sheet_id)) => {
+    original_id = try access.original_of(self, plane_id, sheet_id)
+    if @is_released(plane_id, sheet_id) { Correction { sheet_id, original_id } } else { none }
   })
 }

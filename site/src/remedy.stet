@@ -13,7 +13,11 @@ pub view Shortfalls(plane: ListedPlane) {
       <li>
         <div>
           <a href="/planes/{plane.id}/sheets/{shortfall.sheet_id}">{shortfall.title}</a>
-          <small>"Only told to {locale.list(shortfall.held_by)}"</small>
+          if shortfall.held_by.is_empty() {
+            <small>"A correction that no remaining bidder has"</small>
+          } else {
+            <small>"Only told to {locale.list(shortfall.held_by)}"</small>
+          }
         </div>
         <p class="row owed">
           "Release to"
