@@ -1,0 +1,59 @@
+// A firm arrives when its first person accepts their invitation.
+import test_tabs { css }
+import server/scenarios { anonymous, checkpoint, kill, start, TestClient, wait }
+import ./account { mailed_code, signed_in }
+import ./closing { closing_of }
+import ./main { play }
+import ./outlook { verdict }
+import ./people { id_of, person_at }
+import ./reset
+import ./room
+import ./sale { two_rivals }
+
+test "a plane waits for a bidder to get into its room, and then gives it the whole minimum"
+    with scenarios, test_tabs {
+  play(() => {
+    deal = two_rivals(has_tia_accepted: false)
+    deal.lead.send(Server.people.invite_to_room(deal.tern, "tia", "tia@example.com"))
+    deal.release(deal.engines, [deal.tern, deal.corvus])
+    wait(24h * 6)
+    kill()
+    start([])
+    expect deal.outlook().remedy.gaps.is_empty()
+    expect deal.lead.send(closing_of(deal)) fails e
+      and e.message == "Bidding can't close, since Tern hasn't arrived."
+    office = deal.lead.open_tab("/planes/{deal.plane}")
+    expect verdict(office)
+      == ["Tern hasn't arrived", "Earliest close, if they arrive now", "Fri, Mar 12, 9:01 AM"]
+    office.click("All planes")
+    expect office.texts(css(".close-date")) == ["Fri, Mar 12, 9:01 AM if they arrive now"]
+    expect office.is_visible("Tern hasn't arrived") and office.is_visible("0 of 5")
+    expect office.texts(css(".stats dd")) == ["0 of 1", "0", "0", "–"]
+    office.close()
+    cy = signed_in("cy")
+    corvus_room = cy.send(Server.room.mine())
+
+    wait(24h)
+    tia = person_at(deal.tern, "tia").open_tab("/room", browser: "tia's")
+    expect tia.texts(css(".standing")) == ["Open until at least Sat, Mar 13, 9:00 AM"]
+    tia.close()
+    expect cy.send(Server.room.mine()) == corvus_room
+
+    wait(48h)
+    _ = person_at(deal.tern, "ted")
+    since = checkpoint()
+    anonymous().send(Server.reset.send_link("tia@example.com"))
+    anonymous().send(Server.reset.set_password(mailed_code("tia", since), "another-password"))
+    for name in ["tia", "ted"] {
+      deal.lead.send(Server.people.set_disabled(id_of(deal.lead, name), true))
+    }
+
+    wait(72h - 1m)
+    expect deal.lead.send(closing_of(deal)) fails e
+      and e.message == "Bidding can't close until 5 days after the last bidder arrived."
+    expect deal.lead.open_tab("/planes/{deal.plane}")
+      .is_visible("Their 5 days began when the last of them arrived, on Mar 8, 9:00 AM.")
+    wait(1m)
+    deal.lead.send(closing_of(deal))
+  })
+}
