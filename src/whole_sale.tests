@@ -8,6 +8,7 @@ import ./account { signed_in }
 import ./closing { closing_of }
 import ./entries { set_withdrawn_now }
 import ./main { play }
+import ./people { person_at }
 import ./planes { Terms }
 import ./releases
 import ./room
@@ -24,6 +25,7 @@ type Step =
   | correct(sheet: Pick, to: Firm)
   | even_out
   | withdraw_or_reinstate(Firm)
+  | admit(Firm)
   | set_minimum(Days)
   | pass(Days)
   | close
@@ -34,10 +36,13 @@ type Steps = List<Step> where it.size <= 20
 data Written { text: SheetText, corrects: Int? }
 data Told { sheet: Int, firm: Firm, day: Int }
 
+data Admitted { firm: Firm, day: Int }
+
 data Model {
   sheets: List<Written>,
   told: List<Told> = [],
   remaining: List<Firm> = [:tern, :corvus, :halcyon],
+  people: List<Admitted> = [],
   minimum: Int = 5,
   today: Int = 0,
   is_closed: Bool = false,
@@ -65,9 +70,12 @@ fn Model.owed(self) -> List<(Int, Firm)> {
   owed
 }
 
+fn Model.arrival(self, firm: Firm) -> Int? { @people.first_where(it => it.firm == firm)?.day }
+
 fn Model.closing_day(self) -> Int? {
   latest = try @told.filter(it => @remaining.has(it.firm)).map(it => it.day).max()
-  (if @owed().is_empty() { latest } else { @today }) + @minimum
+  last_arrival = try @remaining.map(firm => @arrival(firm) else @today).max()
+  (if @owed().is_empty() { max(latest, last_arrival) } else { @today }) + @minimum
 }
 
 fn Model.stage(self) -> Stage {
@@ -134,6 +142,10 @@ fn take_step(edit deal: Sale, edit model: Model, step: Step) {
       set_withdrawn_now(deal.lead, deal.plane, id_of(deal, firm), was_in)
       if was_in { model.remaining.retain(it => it != firm) } else { model.remaining.push(firm) }
     }
+    :admit(firm) => {
+      _ = person_at(id_of(deal, firm), "person{model.people.size}")
+      model.people.push(Admitted { firm, day: model.today })
+    }
     :set_minimum(days) => {
       terms = deal.lead.send(Server.planes.one(deal.plane)).terms
       change = Edit.of(terms, Terms { ..terms, minimum_days: days })
@@ -181,7 +193,7 @@ fn expect_room(deal: Sale, model: Model, firm: Firm, day_zero: Moment) {
     expect shown.corrects == own.find_where(it => it.sheet == written.corrects).map(at => at + 1)
   }
 
-  open_until = own.last().map(it => it.day + model.minimum) else 0
+  open_until = own.last().map(it => max(it.day, model.arrival(firm) else 0) + model.minimum) else 0
   match plane.standing {
     :withdrawn => expect not model.remaining.has(firm)
     :closed(_) => expect model.remaining.has(firm) and model.is_closed
@@ -207,26 +219,39 @@ fn play_steps(steps: [Step]) {
   })
 }
 
+const admit_all: List<Step> = [:admit(:tern), :admit(:corvus), :admit(:halcyon)]
+
 // Few drawn sales would get as far as a close, so each ends by heading for one.
 test "the server agrees with a plain model of a sale" (steps: Steps, last: Step) with scenarios {
   set_time_limit(5m)
-  play_steps(steps + [:even_out, :pass(6), :close, last])
+  play_steps(each(admit_all + steps, steps + admit_all) + [:even_out, :pass(6), :close, last])
 }
 
 test "a bidder that comes back is owed a sheet, its correction and the correction of that"
     with scenarios {
-  play_steps([
-    :withdraw_or_reinstate(:halcyon), :release(0, :tern), :correct(0, :tern), :correct(2, :tern),
-    :release(3, :corvus), :even_out, :pass(5), :withdraw_or_reinstate(:halcyon), :close,
-    :withdraw_or_reinstate(:tern), :restart, :even_out, :pass(4), :close, :pass(1), :close,
-    :release(1, :corvus),
-  ])
+  play_steps(
+    admit_all + [
+      :withdraw_or_reinstate(:halcyon), :release(0, :tern), :correct(0, :tern), :correct(2, :tern),
+      :release(3, :corvus), :even_out, :pass(5), :withdraw_or_reinstate(:halcyon), :close,
+      :withdraw_or_reinstate(:tern), :restart, :even_out, :pass(4), :close, :pass(1), :close,
+      :release(1, :corvus),
+    ]
+  )
 }
 
 test "a bidder that's owed a sheet is owed the corrections that only a leaver has" with scenarios {
+  play_steps(
+    admit_all + [
+      :release(0, :tern), :release(0, :corvus), :correct(0, :corvus), :correct(2, :corvus),
+      :withdraw_or_reinstate(:corvus), :withdraw_or_reinstate(:tern), :withdraw_or_reinstate(:tern),
+      :even_out, :pass(5), :close,
+    ]
+  )
+}
+
+test "only the arrivals of remaining bidders hold up a close" with scenarios {
   play_steps([
-    :release(0, :tern), :release(0, :corvus), :correct(0, :corvus), :correct(2, :corvus),
-    :withdraw_or_reinstate(:corvus), :withdraw_or_reinstate(:tern), :withdraw_or_reinstate(:tern),
-    :even_out, :pass(5), :close,
+    :release_to_all(0), :admit(:tern), :pass(2), :admit(:corvus), :pass(3), :close,
+    :withdraw_or_reinstate(:halcyon), :close, :admit(:halcyon), :admit(:tern), :pass(2), :close,
   ])
 }
