@@ -1,10 +1,10 @@
 import calls { Edit, Seen }
 import server/access_test { Customer }
-import server/scenarios { anonymous, Reply, TestClient, wait }
+import server/scenarios { anonymous, checkpoint, Reply, TestClient, wait }
 import server/two_worlds
 import ../share/firm { Firm }
 import ../share/stage { Stage }
-import ./account { signed_in }
+import ./account { mailed_code, signed_in }
 import ./bidders { add_bidder }
 import ./closing { closing_of, FinalField, ready_sale }
 import ./entries { set_withdrawn_now }
@@ -14,6 +14,7 @@ import ./planes { add_plane, Removal }
 import ./sale { Sale }
 import ./sheets { add_sheet, SheetText }
 import ./releases
+import ./reset
 import ./room
 
 // This fails if one bidder can see or change what's another's, or use what's only for the team. It
@@ -91,13 +92,39 @@ test "a bidder can't tell that a rival has opened a sheet" with scenarios {
   })
 }
 
+test "a bidder can't tell that a rival has arrived" with scenarios {
+  set_time_limit(5m)
+  two_worlds.run(play, worlds => {
+    deal = Sale()
+    tia = person_at(deal.tern, "tia")
+    deal.release(deal.engines, deal.everyone())
+    since = checkpoint()
+    deal.lead.send(Server.people.invite_to_room(deal.corvus, "cy", "cy@example.com"))
+    code = mailed_code("cy", since)
+    wait(24h)
+    _ = worlds.secretly(owner: deal.lead, outsiders: [tia, anonymous()], () => {
+      anonymous().send(Server.reset.set_password(code, "only-cy-knows-this"))
+      deal.lead.post_call(Server.planes.one(deal.plane))
+    })
+
+    // The test hands Tia every code that it has seen, so this goes on until Cy's has expired.
+    for _ in 0..4 {
+      expect tia.send(Server.room.mine()).planes.size == 1
+      wait(48h)
+    }
+
+    try_the_teams_calls(deal, tia)
+  })
+}
+
 // In one world the plane may close after five days. In the other a rival joins two days late, and
 // either lacks the sheet or is still waiting out its days.
 test "a bidder can't tell whether its plane may close, on any day" with scenarios {
-  set_time_limit(5m)
+  set_time_limit(10m)
   otherwise = each(Stage.uneven, :waiting)
   two_worlds.run(play, worlds => {
     deal = Sale()
+    deal.let_everyone_in()
     tia = person_at(deal.tern, "tia")
     deal.release(deal.engines, deal.everyone())
     osprey = add_bidder(deal.lead, "Osprey")
@@ -183,9 +210,9 @@ fn set_up_bidder(name: Str) -> Customer {
   bidder_id = add_bidder(lead, "{name} Air")
   _ = tell_about_a_plane(lead, bidder_id, name)
   draft = tell_about_a_plane(lead, bidder_id, "{name}-2")
+  (person, signed_out) = (person_at(bidder_id, name), person_at(bidder_id, "old-{name}"))
   wait(24h)
 
-  (person, signed_out) = (person_at(bidder_id, name), person_at(bidder_id, "old-{name}"))
   expect signed_out.post("/_calls/sign_out", "").status() == 204
   person.send(Server.room.mark_opened(1))
   (clerk, leaver) = (teammate("clerk-{name}"), teammate("left-{name}"))

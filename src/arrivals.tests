@@ -1,6 +1,9 @@
 // A firm arrives when its first person accepts their invitation.
+import system
 import test_tabs { css }
-import server/scenarios { anonymous, checkpoint, kill, start, TestClient, wait }
+import server/members
+import server/saved_state
+import server/scenarios { anonymous, checkpoint, kill, start, wait }
 import ./account { mailed_code, signed_in }
 import ./closing { closing_of }
 import ./main { play }
@@ -9,6 +12,7 @@ import ./people { id_of, person_at }
 import ./reset
 import ./room
 import ./sale { two_rivals }
+import ./state { released_at, sample_state, Seat }
 
 test "a plane waits for a bidder to get into its room, and then gives it the whole minimum"
     with scenarios, test_tabs {
@@ -56,4 +60,28 @@ test "a plane waits for a bidder to get into its room, and then gives it the who
     wait(1m)
     deal.lead.send(closing_of(deal))
   })
+}
+
+test "in saved data, just the firms where someone has accepted count from their releases"
+    with Fs, Disk, FileInfo, FileControl = system.FakeDisk.new() {
+  var before = sample_state(), tx = saved_state.fake_tx("", released_at, 0)
+  with saved_state.Store = database.open(state.store_options) {
+    chosen = members.hash_password("a-password", database)
+    for bidder_id in ["accepted", "disabled", "dated", "invited"] {
+      password = if bidder_id == "invited" { members.no_password() } else { copy chosen }
+      id = members.add_account(edit tx, "{bidder_id}@example.com", password, database).id
+      before.seats.insert(id, Seat { bidder_id })
+      if bidder_id == "disabled" {
+        members.disable(edit tx, id, members.allowed_by_app(), database)
+      }
+    }
+  }
+
+  before.arrivals.insert("dated", released_at)
+  var after = copy before
+  add_undated(edit after, tx)
+  expect after.arrivals.all().keys() == ["accepted", "dated", "disabled"]
+  expect after.arrivals.all().values() == [before_any_release, released_at, before_any_release]
+  saved_state.run_rules(before, after, edit tx)
+  expect tx.broken_rule is none
 }

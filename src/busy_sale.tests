@@ -10,19 +10,24 @@ import ./bidders
 import ./closing { FinalField }
 import ./entries { set_withdrawn_now }
 import ./main { play }
-import ./people { person_at }
+import ./people { id_of, let_in }
 import ./planes { Terms }
 import ./releases
 import ./sheets { SheetText }
 
-// It runs from Monday, March 1, to Tuesday, March 9. Tia acts for Tern.
+// It runs from Monday, March 1, to Tuesday, March 9. Tia acts for Tern. The other firms have
+// arrived, but their people have since been disabled.
 pub fn busy_sale() -> TestClient {
   lead = signed_in("admin")
   halcyon = bidder(lead, "Halcyon Aviation Capital", "Halcyon")
   corvus = bidder(lead, "Corvus Leasing", "Corvus")
   tern = bidder(lead, "Tern Air Cargo", "Tern")
   meridian = bidder(lead, "Meridian Asset Partners", "Meridian")
-  _ = person_at(tern, "tia")
+  let_in(lead, tern, "tia")
+  for i, firm in [copy halcyon, copy corvus, copy meridian] {
+    let_in(lead, firm, "leaver{i}")
+    lead.send(Server.people.set_disabled(id_of(lead, "leaver{i}"), true))
+  }
 
   a320 = plane(lead, "EI-GXA", "Airbus A320-214", 5, [halcyon, corvus, tern, meridian])
   b737 = plane(lead, "EI-HNB", "Boeing 737-800", 7, [halcyon, tern])

@@ -1,7 +1,7 @@
 // Closing the bidding on a plane.
 import calls { Seen }
 import server/backend { Staff, Tx }
-import ./access
+import ./access { Team }
 import ./consistency { are_short_names, is_consistent }
 import ./footing { Contest }
 import ./roles { Role }
@@ -41,13 +41,13 @@ export mutation close(staff: Staff, edit db: State, edit tx: Tx, seen: Seen<Fina
   plane_id = seen.value.plane_id
   plane = team.open_plane(db, plane_id)
   contest = db.contest(plane_id, plane)
-  if not contest.may_close(tx.now) { fail calls.invalid(why_not(contest)) }
+  if not contest.may_close(tx.now) { fail calls.invalid(why_not(db, team, contest)) }
   bidders = team.short_names(db, contest.bidders)
   seen.check_unchanged(FinalField { plane_id, bidders, draft_ids: db.draft_ids(plane_id) })
   db.planes.put(plane_id, Plane { ..plane, closing: Closing { at: tx.now, by_id: tx.user_id } })
 }
 
-fn why_not(contest: Contest) -> Text {
+fn why_not(db: State, team: Team, contest: Contest) -> Text {
   if contest.latest_release() is none {
     return "Bidding can't close before a remaining bidder has been given a sheet."
   }
@@ -56,6 +56,14 @@ fn why_not(contest: Contest) -> Text {
     return "Bidding can't close, since the bidders don't all have the same sheets."
   }
 
+  if team.short_names(db, contest.absent()).first() is some(name) {
+    return "Bidding can't close, since {name} hasn't arrived."
+  }
+
   days = contest.minimum_days.with_noun("day", "days")
+  if contest.wait_start() != contest.latest_release() {
+    return "Bidding can't close until {days} after the last bidder arrived."
+  }
+
   "Bidding can't close until {days} after the latest release."
 }

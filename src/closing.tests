@@ -25,6 +25,7 @@ pub fn closing_of(deal: Sale) -> ExportCall<()> {
 // Everyone has had the sheet about the engines for five days.
 pub fn ready_sale() -> Sale {
   deal = Sale()
+  deal.let_everyone_in()
   deal.release(deal.engines, deal.everyone())
   wait(120h)
   deal
@@ -34,6 +35,7 @@ test "a lead is offered the close when the days have passed, and it's final"
     with scenarios, test_tabs {
   play(() => {
     deal = Sale()
+    deal.let_everyone_in()
     deal.release(deal.engines, deal.everyone())
     wait(120h - 20s)
     tab = deal.lead.open_tab("/planes/{deal.plane}")
@@ -55,6 +57,7 @@ test "a lead is offered the close when the days have passed, and it's final"
 test "bidding can't close with no sheets, with uneven ones, or a second early" with scenarios {
   play(() => {
     deal = Sale()
+    deal.let_everyone_in()
     wait(240h)
     expect deal.lead.send(closing_of(deal)) fails e
       and e.message == "Bidding can't close before a remaining bidder has been given a sheet."
@@ -86,6 +89,7 @@ test "only a lead closes bidding" with scenarios, test_tabs {
 test "a reinstated bidder has to catch up, and then gets the whole minimum" with scenarios {
   play(() => {
     deal = Sale()
+    deal.let_everyone_in()
     set_withdrawn_now(deal.lead, deal.plane, deal.halcyon, true)
     deal.release(deal.engines, [deal.tern, deal.corvus])
     wait(120h)

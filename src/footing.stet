@@ -8,15 +8,22 @@ pub data Holding { sheet_id: Text, bidder_id: Text, since: Moment }
 // A correction that has been released to anyone, even a bidder that has since withdrawn.
 pub data Correction { sheet_id: Text, original_id: Text }
 
+// When a bidder's first person got into its room.
+pub data Arrival { bidder_id: Text, at: Moment }
+
+// A bidder that arrived then counts its days from its releases alone.
+pub const before_any_release = Moment.epoch()
+
 // A sheet that a bidder is owed.
 pub data Gap { sheet_id: Text, bidder_id: Text }
 
-// `bidders` are those who remain. `holdings` may include those of bidders who have withdrawn, which
-// count for nothing.
+// `bidders` are those who remain. `holdings` and `arrivals` may include those of other bidders,
+// which count for nothing.
 pub data Contest {
   bidders: List<Text>,
   holdings: List<Holding>,
   corrections: List<Correction>,
+  arrivals: List<Arrival>,
   minimum_days: MinimumDays,
 }
 
@@ -120,24 +127,54 @@ pub fn Contest.latest_release(self) -> Moment? {
   @holdings.filter(held => @bidders.has(held.bidder_id)).map(held => held.since).max()
 }
 
+// The remaining bidders that haven't arrived.
+pub fn Contest.absent(self) -> List<Text> {
+  claim every id: Text {
+    result.has(id) == (@bidders.has(id) and every it in @arrivals { it.bidder_id != id })
+  }
+
+  @bidders.filter(id => not @arrivals.any(it => it.bidder_id == id))
+}
+
+// Whether the days are running, with nothing left for anyone to do.
+pub fn Contest.is_settled(self) -> Bool { @is_even() and @absent().first() is none }
+
+// The latest release or the last arrival so far, whichever is later.
+pub fn Contest.wait_start(self) -> Moment? {
+  latest = try @latest_release()
+  if @last_arrival() is some(arrived) { max(latest, arrived) } else { latest }
+}
+
+pub fn Contest.last_arrival(self) -> Moment? {
+  claim every it in @arrivals {
+    if @bidders.has(it.bidder_id) { result is some(last) and it.at <= last }
+  }
+
+  claim if result is some(last) {
+    any it in @arrivals { @bidders.has(it.bidder_id) and it.at == last }
+  }
+
+  @arrivals.filter(it => @bidders.has(it.bidder_id)).map(it => it.at).max()
+}
+
 pub fn Contest.minimum_wait(self) -> Duration { 24h * @minimum_days }
 
 pub fn Contest.may_close(self, now: Moment) -> Bool {
   // Bidding can close just when it's fair to: neither sooner, nor only later.
-  claim result == (@has_begun() and @is_fair_at(now))
+  claim result == (@has_begun() and @is_fair_at(now) and @has_everyone_had_time_by(now))
 
-  latest = @latest_release() else return false
-  if not @is_even() { return false }
-  now - latest >= @minimum_wait()
+  start = @wait_start() else return false
+  if not @is_settled() { return false }
+  now - start >= @minimum_wait()
 }
 
-// If there are gaps, this supposes that they're filled at `now`. It's none until a remaining bidder
-// has a sheet.
+// This supposes that any gaps are filled, and any absent bidders arrive, at `now`. It's none until
+// a remaining bidder has a sheet.
 pub fn Contest.earliest_close(self, now: Moment) -> Moment? {
   claim (result is not none) == @has_begun()
 
-  latest = try @latest_release()
-  start = if @is_even() { latest } else { max(latest, now) }
+  latest = try @wait_start()
+  start = if @is_settled() { latest } else { max(latest, now) }
   start + @minimum_wait()
 }
 
@@ -176,9 +213,21 @@ pub spec fn Contest.is_fair_at(self, now: Moment) -> Bool {
   }
 }
 
+pub spec fn Contest.has_everyone_had_time_by(self, now: Moment) -> Bool {
+  (every me in @bidders {
+    any it in @arrivals { it.bidder_id == me }
+  })
+    and every it in @arrivals {
+      if @bidders.has(it.bidder_id) {
+        now.micros() - it.at.micros() >= @minimum_days * 86_400_000_000
+      }
+    }
+}
+
 // Whether this is what `before` becomes if these releases are made at `now`, and nothing else is.
 pub spec fn Contest.follows(self, before: Contest, releases: [Gap], now: Moment) -> Bool {
   @minimum_days == before.minimum_days
+    and (every it: Arrival { @arrivals.has(it) == before.arrivals.has(it) })
     and (every fix in @corrections { before.corrections.has(fix) })
     and (every id: Text { @bidders.has(id) == before.bidders.has(id) })
     and (every held in before.holdings { @holdings.has(held) })
@@ -226,7 +275,8 @@ pub proof fn filling_the_gaps_is_enough(before: Contest, gaps: [Gap], now: Momen
   }
 }
 
-// The date that's shown for uneven bidders is met if they're evened out by the time it supposes.
+// The date that's shown for uneven bidders is met if they've arrived and been evened out by the
+// time that it supposes.
 pub proof fn the_date_for_uneven_bidders_is_met(
   before: Contest,
   supposed: Moment,
@@ -234,16 +284,16 @@ pub proof fn the_date_for_uneven_bidders_is_met(
   evened_at: Moment,
   later: Moment,
 ) {
-  require after.is_even() and after.earliest_close(evened_at) == before.earliest_close(evened_at)
+  require after.is_settled() and after.earliest_close(evened_at) == before.earliest_close(evened_at)
   require evened_at <= supposed and later.micros() < 1 << 59
   claim if before.earliest_close(supposed) is some(date) and later >= date {
     after.may_close(later)
   }
 }
 
-// Once things are even, bidding can close at the date that's shown and from then on, and no sooner.
+// Once things are settled, bidding can close from the date that's shown, and no sooner.
 // The last Moment, in some 18,000 years, is left out, since a later date is rounded down to it.
 pub proof fn the_earliest_close_is_exact(contest: Contest, today: Moment, later: Moment) {
-  require contest.is_even() and later.micros() < 1 << 59
+  require contest.is_settled() and later.micros() < 1 << 59
   claim contest.may_close(later) == (contest.earliest_close(today) is some(date) and later >= date)
 }

@@ -4,7 +4,8 @@ fn day(number: Int) -> Moment { Moment.epoch() + 24h * number }
 fn contest(bidders: List<Text>, releases: [(Str, Str, Int)]) -> Contest {
   holdings =
     releases.map(((sheet_id, bidder_id, on)) => Holding { sheet_id, bidder_id, since: day(on) })
-  Contest { bidders, holdings, corrections: [], minimum_days: 5 }
+  arrivals = bidders.map(bidder_id => Arrival { bidder_id, at: day(0) })
+  Contest { bidders, holdings, corrections: [], arrivals, minimum_days: 5 }
 }
 
 // Returns the contest as it would be if these releases were made at `now`.
@@ -60,9 +61,10 @@ test "a correction of a correction is owed, whichever of them is listed first" {
 
 type Few = Int where 0 <= it <= 3
 
-test "no gap is listed twice, and the date for uneven bidders is met by evening them out now" (
+test "no gap is listed twice, and the date is met if all arrive and are evened out now" (
   releases: List<(Few, Few, Few)>,
   corrected: List<(Few, Few)>,
+  arrived_on: (Few?, Few?, Few?),
   today: Few,
 ) {
   holdings = releases.map(((sheet, bidder, on)) => {
@@ -74,10 +76,18 @@ test "no gap is listed twice, and the date for uneven bidders is met by evening 
     original_id: "{original}",
   })
 
-  drawn = Contest { bidders: ["0", "1", "2"], holdings, corrections, minimum_days: 2 }
+  var arrivals = List<Arrival>()
+  for bidder, arrived in [arrived_on.0, arrived_on.1, arrived_on.2] {
+    if arrived is some(on) {
+      arrivals.push(Arrival { bidder_id: "{bidder}", at: day(on) })
+    }
+  }
+
+  drawn = Contest { bidders: ["0", "1", "2"], holdings, corrections, arrivals, minimum_days: 2 }
   expect Set.of(drawn.gaps()).size == drawn.gaps().size
 
   date = drawn.earliest_close(day(today)) else return
-  evened = drawn.after(drawn.gaps(), day(today))
+  var evened = drawn.after(drawn.gaps(), day(today))
+  evened.arrivals += drawn.absent().map(bidder_id => Arrival { bidder_id, at: day(today) })
   expect evened.may_close(date) and not evened.may_close(date - 1ms)
 }

@@ -3,11 +3,11 @@
 import ../share/stage { Stage }
 import ./access { Team }
 import ./consistency { are_short_names, saved_sheet }
-import ./footing { Contest, Gap }
+import ./footing { Arrival, before_any_release, Contest, Gap }
 import ./state { Plane, State }
 
-// The days that have to pass before the close. If the bidders are uneven, they'd begin now.
-pub data Wait { from: Moment, until: Moment }
+// The days that have to pass before the close. If a bidder is behind or absent, they'd begin now.
+pub data Wait { from: Moment, until: Moment, is_from_release: Bool }
 
 // A sheet that some remaining bidders are owed. `held_by` is empty if it's a correction that only
 // went to bidders that have withdrawn. The names are short ones.
@@ -21,6 +21,7 @@ pub data Outlook {
   closed_at: Moment?,
   wait: Wait?,
   bidders: List<Text>,  // the short names of those who remain
+  absent: List<Text>,   // and of those among them that haven't arrived
   days_even: Int,       // whole days, up to the minimum
   shortfalls: List<Shortfall>,
   remedy: Remedy,
@@ -38,19 +39,26 @@ pub fn of_plane(db: State, team: Team, plane_id: Str, now: Moment) -> Outlook {
     // Rounding keeps the answer from changing each time that the page asks.
     wait: wait_at(contest, now.round_up(1m)),
     bidders: team.short_names(db, contest.bidders),
+    absent: team.short_names(db, contest.absent()),
     days_even: days_even(contest, now),
     shortfalls: shortfalls(db, team, plane_id, contest, gaps),
     remedy: Remedy { plane_id, gaps },
   }
 }
 
-// An earlier build may have closed a plane without a correction, which can no longer be owed.
+// An earlier build may have closed a plane without a correction or an arrival. It reads as it did
+// then, since it can't wait for those now.
 pub fn shown_contest(db: State, plane_id: Str, plane: Plane) -> Contest {
   claim if plane.closing is none { identical(result, db.contest(plane_id, plane)) }
 
   contest = db.contest(plane_id, plane)
-  if plane.closing is none { return contest }
-  Contest { ..contest, corrections: [] }
+  closing = plane.closing else return contest
+  arrivals = contest.bidders.map(bidder_id => match db.arrivals.get(bidder_id) {
+    some(at) if at <= closing.at => Arrival { bidder_id, at }
+    else => Arrival { bidder_id, at: before_any_release }
+  })
+
+  Contest { ..contest, corrections: [], arrivals }
 }
 
 // What the team relies on. `even_out` accepts this remedy, and `close` accepts these bidders.
@@ -64,6 +72,7 @@ pub spec fn Outlook.is_true_of(self, db: State, plane_id: Str, now: Moment) -> B
     and @remedy.plane_id == plane_id
     and @remedy.gaps == contest.gaps()
     and are_short_names(db, @bidders, contest.bidders)
+    and are_short_names(db, @absent, contest.absent())
     and are_shortfalls_of(@shortfalls, db, plane_id, @remedy.gaps)
 }
 
@@ -93,12 +102,13 @@ fn stage_at(contest: Contest, now: Moment) -> Stage {
 
 fn wait_at(contest: Contest, now: Moment) -> Wait? {
   until = try contest.earliest_close(now)
-  Wait { from: until - contest.minimum_wait(), until }
+  from = until - contest.minimum_wait()
+  Wait { from, until, is_from_release: contest.latest_release() == from }
 }
 
 fn days_even(contest: Contest, now: Moment) -> Int {
-  latest = contest.latest_release() else return 0
-  if contest.is_even() { ((now - latest) / 24h).clamp(0, contest.minimum_days) } else { 0 }
+  start = contest.wait_start() else return 0
+  if contest.is_settled() { ((now - start) / 24h).clamp(0, contest.minimum_days) } else { 0 }
 }
 
 fn shortfalls(

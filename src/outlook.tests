@@ -1,7 +1,9 @@
 import calls { Seen }
 import tasks
 import test_tabs { BrowserTab, css }
+import server/private_rows { Private }
 import server/scenarios { becomes_true, wait }
+import ../share/wording { Wording }
 import ./bidders { add_bidder }
 import ./entries { set_withdrawn_now }
 import ./main { play }
@@ -10,6 +12,7 @@ import ./planes { add_plane }
 import ./releases
 import ./sale { Sale }
 import ./sheets { add_sheet }
+import ./state { by_tom, Closing, evened_state, released_at, seller, Sheet }
 
 // Scenes start on Monday, March 1, a moment after 9:00.
 pub fn verdict(tab: BrowserTab) -> List<Text> { tab.texts(css(".verdict :is(h2, dt, dd)")) }
@@ -17,6 +20,7 @@ pub fn verdict(tab: BrowserTab) -> List<Text> { tab.texts(css(".verdict :is(h2, 
 test "the team is shown who lacks what, and evens it out" with scenarios, test_tabs {
   play(() => {
     deal = Sale()
+    deal.let_everyone_in()
     deal.release(deal.engines, [deal.tern])
     deal.release(deal.lease, [deal.corvus, deal.halcyon])
     wait(48h)
@@ -48,6 +52,7 @@ test "an open screen follows a teammate's release, a withdrawal and a late bidde
     with scenarios, test_tabs {
   play(() => {
     deal = Sale()
+    deal.let_everyone_in()
     tab = teammate("tom").open_tab("/planes/{deal.plane}")
     expect verdict(tab) == ["These bidders have no sheets yet"]
     deal.release(deal.engines, [deal.tern, deal.corvus])
@@ -64,6 +69,7 @@ test "an open screen follows a teammate's release, a withdrawal and a late bidde
 test "bidders are only rivals on the planes that they share" with scenarios {
   play(() => {
     deal = Sale()
+    deal.let_everyone_in()
     deal.release(deal.engines, deal.everyone())
     date = deal.outlook().wait
     wait(24h)
@@ -117,6 +123,7 @@ test "evening out is all or nothing, even if the server crashes or its disk fail
 test "a lost request or reply doesn't stop the page from evening out" with scenarios, test_tabs {
   play(() => {
     deal = Sale()
+    deal.let_everyone_in()
     deal.release(deal.engines, [deal.tern])
     tab = deal.lead.open_tab("/planes/{deal.plane}")
     tab.click("Make 2 releases")
@@ -157,4 +164,21 @@ test "a release that becomes needed while the question is open isn't made unseen
     tab.click("Even it out")
     expect deal.outlook().remedy.gaps.size == 4 and tab.is_visible("Make 4 releases")
   })
+}
+
+test "a plane that an earlier build closed waits for no correction and no arrival" {
+  var db = evened_state()
+  wording = Wording { title: "Correction", body: "Engine 2 has been swapped." }
+  correction = Sheet { wording, author_id: "tom", corrects: "engines" }
+  db.sheets.insert(("a320", "correction"), Private(seller, correction))
+  db.releases.insert(("a320", "correction", "halcyon"), by_tom)
+  db.arrivals.remove("corvus")
+  db.arrivals.put("tern", released_at + 200h)
+  open = db.planes.get("a320") else panic("it's in the sample")
+  expect not shown_contest(db, "a320", open).is_even()
+
+  closed = Plane { ..open, closing: Closing { at: released_at + 130h, by_id: "tom" } }
+  (contest, now) = (shown_contest(db, "a320", closed), released_at + 210h)
+  expect contest.gaps().is_empty() and contest.absent().is_empty() and days_even(contest, now) == 5
+  expect wait_at(contest, now)?.from == released_at
 }

@@ -17,9 +17,14 @@ pub fn teammate(name: Str) -> TestClient {
 
 // Returns someone who has been invited to act for a bidder.
 pub fn person_at(bidder_id: Str, name: Str) -> TestClient {
+  let_in(signed_in("admin"), bidder_id, name)
+  signed_in(name)
+}
+
+pub fn let_in(team: TestClient, bidder_id: Str, name: Str) {
   since = checkpoint()
-  signed_in("admin").send(Server.people.invite_to_room(bidder_id, name, "{name}@example.com"))
-  accept(name, since)
+  team.send(Server.people.invite_to_room(bidder_id, name, "{name}@example.com"))
+  anonymous().send(Server.reset.set_password(mailed_code(name, since), "a-password"))
 }
 
 fn accept(name: Str, since: Checkpoint) -> TestClient {

@@ -14,6 +14,7 @@ import ./sheets { add_sheet }
 test "the record has all that bears on a close, with who did it" with scenarios, test_tabs {
   play(() => {
     (deal, tom) = (Sale(), teammate("tom"))
+    deal.let_everyone_in()
     _ = add_plane(deal.lead, "EI-GXB")
     for is_withdrawn in [true, false] {
       set_withdrawn_now(tom, deal.plane, deal.corvus, is_withdrawn)

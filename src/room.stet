@@ -9,6 +9,7 @@ import ../share/aircraft { Aircraft }
 import ../share/wording { Wording }
 import ./access { RoomKey }
 import ./consistency { is_consistent }
+import ./rules { is_within_minimum }
 import ./state { Plane, Reading, Release, ReleaseKey, State }
 
 pub data Room { firm_name: Text, planes: List<RoomPlane> }
@@ -16,7 +17,8 @@ pub data Room { firm_name: Text, planes: List<RoomPlane> }
 // Its sheets are listed newest first.
 pub data RoomPlane { aircraft: Aircraft, standing: Standing, sheets: List<RoomSheet> }
 
-// `open` has the end of the minimum after this bidder's own latest sheet, until that has passed.
+// `open` has the end of the minimum after this bidder's own latest sheet or its own arrival,
+// whichever is later, until that has passed.
 pub type Standing = open(Moment?) | closed(Moment) | withdrawn
 
 // `corrects` is the number of an earlier sheet in the same room.
@@ -83,7 +85,7 @@ fn room(db: State, key: RoomKey, now: Moment) -> Room {
   Room { firm_name: key.firm(db).name, planes }
 }
 
-data OwnPlane { id: Text, plane: Plane, is_withdrawn: Bool }
+data OwnPlane { id: Text, plane: Plane, is_withdrawn: Bool, arrived_at: Moment? }
 data OwnSheet { plane_id: Text, sheet: RoomSheet }
 
 fn own_planes(db: State, key: RoomKey) -> List<OwnPlane> {
@@ -94,12 +96,14 @@ fn own_planes(db: State, key: RoomKey) -> List<OwnPlane> {
     result[i].id == entry_key.0
       and result[i].is_withdrawn == entry.is_withdrawn
       and db.planes.row(entry_key.0) == result[i].plane
+      and db.arrivals.row(key.bidder_id) == result[i].arrived_at
   }
 
   key.entries(db).map((((id, _), entry)) => OwnPlane {
     id,
     plane: plane_of(db, id),
     is_withdrawn: entry.is_withdrawn,
+    arrived_at: db.arrivals.get(key.bidder_id),
   })
 }
 
@@ -135,20 +139,26 @@ fn room_plane(own: OwnPlane, all_sheets: [OwnSheet], now: Moment) -> RoomPlane {
     .filter(it => it.plane_id == own.id)
     .map(it => copy it.sheet)
     .sorted_by(it => -it.number)
-  standing = if own.is_withdrawn { Standing.withdrawn } else { standing_of(own.plane, sheets, now) }
+  standing = if own.is_withdrawn {
+    Standing.withdrawn
+  } else {
+    standing_of(own.plane, own.arrived_at, sheets, now)
+  }
+
   RoomPlane { aircraft: own.plane.aircraft, standing, sheets }
 }
 
-fn standing_of(plane: Plane, sheets: [RoomSheet], now: Moment) -> Standing {
+fn standing_of(plane: Plane, arrived_at: Moment?, sheets: [RoomSheet], now: Moment) -> Standing {
   claim if result is :open(some(until)) {
     any sheet in sheets {
-      until.micros() <= sheet.released_at.micros() + plane.minimum_days * 86_400_000_000
+      is_within_minimum(until, plane, sheet.released_at, arrived_at)
     }
   }
 
   if plane.closing is some(closing) { return :closed(closing.at) }
   latest = sheets.map(it => it.released_at).max() else return :open(none)
-  until = latest + 24h * plane.minimum_days
+  start = if arrived_at is some(arrived) { max(latest, arrived) } else { latest }
+  until = start + 24h * plane.minimum_days
   :open(if now < until { until } else { none })
 }
 

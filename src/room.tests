@@ -13,6 +13,7 @@ import ./sheets { add_sheet }
 test "a room has just the bidder's own planes and sheets, newest first" with scenarios, test_tabs {
   play(() => {
     deal = Sale()
+    deal.let_everyone_in()
     (shared, theirs) = (add_plane(deal.lead, "EI-GXB"), add_plane(deal.lead, "EI-GXC"))
     deal.lead.send(Server.entries.add(shared, [deal.tern, deal.corvus]))
     deal.lead.send(Server.entries.add(theirs, [deal.corvus]))
@@ -99,6 +100,7 @@ test "a bidder keeps its sheets after it withdraws or bidding closes" with scena
 test "bidding stays open until the time that a room shows, whatever the rivals do" with scenarios {
   play(() => {
     deal = Sale()
+    deal.let_everyone_in()
     deal.release(deal.engines, [deal.corvus, deal.halcyon])
     wait(48h)
     deal.release(deal.engines, [deal.tern])

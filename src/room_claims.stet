@@ -68,6 +68,7 @@ spec fn are_own_planes(db: State, bidder_id: Str, planes: [OwnPlane]) -> Bool {
   (every own in planes {
     db.entries.row((own.id, bidder_id))?.is_withdrawn == own.is_withdrawn
       and db.planes.row(own.id) == own.plane
+      and db.arrivals.row(bidder_id) == own.arrived_at
   })
     and every key: EntryKey {
       if key.1 == bidder_id and db.entries.row(key) is not none {
@@ -115,7 +116,7 @@ spec fn RoomPlane.is_made_of(self, own: OwnPlane, sheets: [OwnSheet]) -> Bool {
       :open(some(until)) => not own.is_withdrawn
         and own.plane.closing is none
         and any sheet in @sheets {
-          until.micros() <= sheet.released_at.micros() + own.plane.minimum_days * 86_400_000_000
+          is_within_minimum(until, own.plane, sheet.released_at, own.arrived_at)
         }
     }
 }

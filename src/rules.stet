@@ -2,12 +2,24 @@
 // was before the change and as it would be after it.
 import server/saved_state { Tx }
 import ./consistency { saved_sheet }
+import ./footing { before_any_release }
 import ./roles { Role }
 import ./state { Change, Closing, Event, Plane, ReleaseKey, State }
 
 pub fn sale_is_unchanged(before: State, after: State) -> Bool {
   // A new table won't compile until it's listed here.
-  State { names: _, planes, bidders, seats, entries, sheets, releases, readings: _, events } = after
+  State {
+    names: _,
+    planes,
+    bidders,
+    seats,
+    arrivals: _,
+    entries,
+    sheets,
+    releases,
+    readings: _,
+    events,
+  } = after
 
   planes.all_changes(before.planes, (_, _, _) => false)
     and bidders.all_changes(before.bidders, (_, _, _) => false)
@@ -45,6 +57,26 @@ pub fn readings_are_true(before: State, after: State, tx: Tx) -> Bool {
       and after.releases.has(key)
       and after.seats.get(tx.user_id)?.bidder_id == key.2
   })
+}
+
+// An arrival that an earlier build didn't date is added by a start, which has no user.
+pub fn arrivals_are_true(before: State, after: State, tx: Tx) -> Bool {
+  after.arrivals.all_changes(before.arrivals, (bidder_id, old_at, at) => {
+    if old_at is not none { return true }
+    accepted = after.seats.all().keys().filter(id => {
+      after.seats.get(id)?.bidder_id == bidder_id and tx.members.get(id)?.invited == false
+    })
+
+    if tx.user_id.is_empty() {
+      at == before_any_release and not accepted.is_empty()
+    } else {
+      at == tx.now and accepted.has(tx.user_id)
+    }
+  })
+}
+
+pub fn arrivals_stay(before: State, after: State) -> Bool {
+  after.arrivals.all_old_rows(before.arrivals, _ => false)
 }
 
 // They only go with their plane, which `terms_stay` only allows if nothing was released.
@@ -190,6 +222,20 @@ pub proof fn nobody_bids_on_a_sheet_known_to_be_wrong(
     and now.micros() - mine.at.micros() >= plane.minimum_days * 86_400_000_000
 }
 
+// And I've been able to get into my room for the whole minimum.
+pub proof fn nobody_is_shut_out_on_arriving(
+  db: State,
+  plane_id: Text,
+  plane: Plane,
+  now: Moment,
+  me: Text,
+) {
+  require db.contest(plane_id, plane).may_close(now)
+  require db.entries.row((plane_id, me))?.is_withdrawn == false
+  claim db.arrivals.row(me) is some(arrived)
+    and now.micros() - arrived.micros() >= plane.minimum_days * 86_400_000_000
+}
+
 // ## "Open until at least"
 // A room only shows a time that one of the bidder's own releases `holds_open`. `State.rules` proves
 // that no change undoes that, and the lemma below that the plane can't then close any sooner.
@@ -197,7 +243,18 @@ pub proof fn nobody_bids_on_a_sheet_known_to_be_wrong(
 pub spec fn holds_open(db: State, key: ReleaseKey, until: Moment) -> Bool {
   db.releases.row(key) is some(release)
     and db.planes.row(key.0) is some(plane)
-    and until.micros() <= release.at.micros() + plane.minimum_days * 86_400_000_000
+    and is_within_minimum(until, plane, release.at, db.arrivals.row(key.2))
+}
+
+pub spec fn is_within_minimum(
+  until: Moment,
+  plane: Plane,
+  released: Moment,
+  arrived: Moment?,
+) -> Bool {
+  minimum = plane.minimum_days * 86_400_000_000
+  until.micros() <= released.micros() + minimum
+    or (arrived is some(at) and until.micros() <= at.micros() + minimum)
 }
 
 pub spec fn promises_stay(before: State, after: State) -> Bool {

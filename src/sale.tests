@@ -6,7 +6,7 @@ import ./account { signed_in }
 import ./bidders { add_bidder }
 import ./entries
 import ./outlook { Outlook }
-import ./people { person_at }
+import ./people { let_in }
 import ./planes { add_plane }
 import ./releases
 import ./sheets { add_sheet, SheetText }
@@ -39,13 +39,18 @@ pub fn two_rivals(has_tia_accepted: Bool = true) -> Sale {
   tern = lead.send(Server.bidders.add(Firm { name: "Tern Air Cargo", short_name: "Tern" }))
   corvus = lead.send(Server.bidders.add(Firm { name: "Corvus Leasing", short_name: "Corvus" }))
   lead.send(Server.entries.add(plane, [tern, corvus]))
-  _ = person_at(corvus, "cy")
-  if has_tia_accepted { _ = person_at(tern, "tia") }
+  let_in(lead, corvus, "cy")
+  if has_tia_accepted { let_in(lead, tern, "tia") }
   (engines, lease) = (add_sheet(lead, plane, "Engines"), add_sheet(lead, plane, "Lease"))
   Sale { lead, plane, tern, corvus, halcyon: add_bidder(lead, "Halcyon"), engines, lease }
 }
 
 pub fn Sale.everyone(self) -> List<Text> { [@tern, @corvus, @halcyon] }
+
+// Someone at each firm accepts an invitation, so that the plane doesn't wait for them.
+pub fn Sale.let_everyone_in(self) {
+  for i, bidder_id in @everyone() { let_in(@lead, bidder_id, "first{i}") }
+}
 
 pub fn Sale.release(self, sheet: SheetText, bidder_ids: List<Text>) {
   @lead.send(Server.releases.release(Seen.of(sheet), bidder_ids))

@@ -9,7 +9,7 @@ import ../share/firm { Firm }
 import ../share/wording { Wording }
 import ./access
 import ./consistency { is_consistent, saved_sheet }
-import ./footing { Contest, Correction, Holding }
+import ./footing { Arrival, Contest, Correction, Holding }
 import ./roles { Role }
 import ./rules
 
@@ -72,6 +72,7 @@ pub type State {
   pub planes: store.Table<Text, Plane> = store.Table(),             // by id
   pub bidders: store.Table<Text, Private<Bidder>> = store.Table(),  // by id
   pub seats: store.Table<Text, Seat> = store.Table(),               // by user id
+  pub arrivals: store.Table<Text, Moment> = store.Table(),          // by bidder id
   pub entries: store.Table<EntryKey, Entry, store.InMemory, EntryIndexes> = store.Table(),
   pub sheets: store.Table<SheetKey, Private<Sheet>> = store.Table(),
   pub releases: store.Table<ReleaseKey, Release, store.InMemory, ReleaseIndexes> = store.Table(),
@@ -117,6 +118,10 @@ pub State is saved_state.Stored {
       "only a sheet's recipient marks it as opened, once",
       rules.readings_are_true(before, after, tx),
     )
+    tx.guard_rule(
+      "a firm arrives when one of its people accepts",
+      rules.arrivals_are_true(before, after, tx),
+    )
 
     team_only = tx.keeps_rule(
       "only the team changes the sale",
@@ -127,6 +132,9 @@ pub State is saved_state.Stored {
     seats_stay =
       tx.keeps_rule("nobody moves from one bidder to another", rules.seats_stay(before, after, tx))
     proved require seats_stay
+
+    arrivals_stay = tx.keeps_rule("an arrival never moves", rules.arrivals_stay(before, after))
+    proved require arrivals_stay
 
     sheets_stay = tx.keeps_rule(
       "a released sheet is never rewritten",
@@ -260,6 +268,7 @@ pub fn State.contest(self, plane_id: Str, plane: Plane) -> Contest {
     bidders: @remaining_bidders(plane_id),
     holdings: @holdings(plane_id),
     corrections: @released_corrections(plane_id),
+    arrivals: @all_arrivals(),
     minimum_days: plane.minimum_days,
   }
 }
@@ -308,4 +317,13 @@ fn State.released_corrections(self, plane_id: Str) -> List<Correction> {
     original_id = try access.original_of(self, plane_id, sheet_id)
     if @is_released(plane_id, sheet_id) { Correction { sheet_id, original_id } } else { none }
   })
+}
+
+fn State.all_arrivals(self) -> List<Arrival> {
+  claim every it in result { @arrivals.row(it.bidder_id) == it.at }
+  claim every bidder_id: Text {
+    if @arrivals.row(bidder_id) is some(at) { result.has(Arrival { bidder_id, at }) }
+  }
+
+  @arrivals.all().to_list().map(((bidder_id, at)) => Arrival { bidder_id, at })
 }

@@ -8,7 +8,7 @@ const a320 = Aircraft {
   year_built: 2014,
 }
 
-const released_at = Moment.from_seconds(1_000_000)
+pub const released_at = Moment.from_seconds(1_000_000)
 
 fn sheet_titled(title: Str) -> Private<Sheet> {
   Private(seller, Sheet { wording: Wording { title, body: "As inspected." }, author_id: "tom" })
@@ -16,7 +16,7 @@ fn sheet_titled(title: Str) -> Private<Sheet> {
 
 // Tern and Corvus are bidding on the A320, and Halcyon has withdrawn. Only Tern has the sheet about
 // its engines, and the one about its lease is a draft.
-fn sample_state() -> State {
+pub fn sample_state() -> State {
   var db = State {}
   db.planes.insert("a320", Plane { aircraft: a320, minimum_days: 5 })
   db.seats.insert("tia", Seat { bidder_id: "tern" })
@@ -29,7 +29,7 @@ fn sample_state() -> State {
   db
 }
 
-const by_tom = Release { at: released_at, by_id: "tom", number: 1 }
+pub const by_tom = Release { at: released_at, by_id: "tom", number: 1 }
 
 // Returns the name of the rule that stops Tom from making this edit, if one does.
 fn broken_by(
@@ -169,9 +169,10 @@ test "after a release, a plane stays the same and its minimum isn't shortened" {
 
 const five_days_on = released_at + 120h
 
-fn evened_state() -> State {
+pub fn evened_state() -> State {
   var db = sample_state()
   db.releases.insert(("a320", "engines", "corvus"), by_tom)
+  for id in ["tern", "corvus"] { db.arrivals.insert(id, released_at) }
   db
 }
 
@@ -186,6 +187,15 @@ test "bidding only closes on an even footing, after the minimum" {
   expect broken_by(db => close_at(edit db, five_days_on), now: five_days_on) == rule
   expect broken_by(db => close_at(edit db, each(early, five_days_on)), before: even, now: early)
     == rule
+
+  var late = evened_state()
+  if each(true, false) {
+    late.arrivals.remove("tern")
+  } else {
+    late.arrivals.put("tern", released_at + 1ms)
+  }
+
+  expect broken_by(db => close_at(edit db, five_days_on), before: late, now: five_days_on) == rule
 }
 
 test "the change that closes a plane can't also raise its minimum past the wait" {
@@ -309,4 +319,15 @@ fn broken_by_entry(bidder_id: Str, entry: Entry, line: Event, plane_id: Str = "a
     db.entries.put(("a320", bidder_id), entry)
     db.events.put((plane_id, "1"), line)
   })
+}
+
+test "a firm only arrives when one of its people accepts, and that never moves" {
+  at = each(released_at, footing.before_any_release)
+  expect broken_by(db => db.arrivals.put("tern", at))
+    == "a firm arrives when one of its people accepts"
+
+  var arrived = sample_state()
+  arrived.arrivals.put("tern", released_at - 1h)
+  expect broken_by(db => db.arrivals.put("tern", at), before: arrived) == "an arrival never moves"
+  expect broken_by(db => db.arrivals.remove("tern"), before: arrived) == "an arrival never moves"
 }

@@ -75,7 +75,7 @@ view PlaneScreen(id: Text) at "/planes/{id}" in Shell {
   }
 }
 
-// A release counts from when it's made, so the team should know if nobody is there to read it.
+// A bidder's days go on running if its people are disabled, so the team should know of that too.
 view LockedOutWarning(entrants: [Entrant]) {
   live everyone = Server.people.list()
 

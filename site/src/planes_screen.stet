@@ -42,7 +42,10 @@ view Totals(listed: [ListedPlane]) {
   live open = listed.map(plane => plane.outlook).filter(it => it.stage is not :closed)
   live uneven_count = @open.count(it => it.stage is :uneven)
   live ready_count = @open.count(it => it.stage is :ready)
-  live next_close = @open.filter(it => it.stage is :waiting).filter_map(it => it.wait?.until).min()
+  live next_close = @open
+    .filter(it => it.stage is :waiting and it.absent.is_empty())
+    .filter_map(it => it.wait?.until)
+    .min()
 
   <dl class="stats">
     <div>

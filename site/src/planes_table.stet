@@ -3,7 +3,7 @@ import fields
 import extra/data_table
 import ../../src/planes { ListedPlane }
 import ./dates
-import ./verdict { StageBadge }
+import ./verdict { not_arrived, StageBadge, supposition }
 
 // The table sorts by these, and each cell is drawn from the plane itself.
 data PlaneRow { id: Text, registration: Text, closes_at: Moment? }
@@ -39,7 +39,12 @@ pub view PlanesTable(listed: [ListedPlane]) {
           <small>{plane.terms.aircraft.model}</small>
         </div>
         "outlook" => <StageBadge stage={plane.outlook.stage}/>
-        "bidders" => <span class="bidder-names">{plane.outlook.bidders.join(", ")}</span>
+        "bidders" => <div class="two-lines">
+          <span class="bidder-names">{plane.outlook.bidders.join(", ")}</span>
+          if not plane.outlook.absent.is_empty() {
+            <small>{not_arrived(plane.outlook.absent)}</small>
+          }
+        </div>
         "days" => <DaysEven plane={plane}/>
         else => <EarliestClose plane={plane}/>
       }
@@ -68,7 +73,7 @@ view EarliestClose(plane: ListedPlane) {
       <span class="muted">"Closed on {dates.day(at)}"</span>
     } else if @outlook.wait is some(wait) {
       <span>{dates.deadline(wait.until)}</span>
-      if @outlook.stage is :uneven { <small>"if evened out now"</small> }
+      if supposition(@outlook) is some(condition) { <small>{condition}</small> }
     } else {
       <span class="muted">"No date yet"</span>
     }

@@ -1,10 +1,26 @@
 // Where a plane stands, and when bidding on it can close.
 import icons { Icon }
+import locale
 import ../../share/stage { Stage }
+import ../../src/outlook { Outlook }
 import ../../src/planes { ListedPlane }
 import ./dates
 
 pub view StageBadge(stage: Stage) { <span class="badge {stage.tone}">{stage.label}</span> }
+
+// What the earliest close depends on, unless the days are already running.
+pub fn supposition(outlook: Outlook) -> Text? {
+  match (outlook.stage is :uneven, outlook.absent.is_empty()) {
+    (true, true) => "if evened out now"
+    (true, false) => "if they arrive and are evened out now"
+    (false, false) => "if they arrive now"
+    (false, true) => none
+  }
+}
+
+pub fn not_arrived(names: [Text]) -> Text {
+  "{locale.list(names)} {if names.size == 1 { "hasn't" } else { "haven't" }} arrived"
+}
 
 pub view Verdict(plane: ListedPlane, children: view()) {
   live outlook = plane.outlook
@@ -35,9 +51,17 @@ pub view Verdict(plane: ListedPlane, children: view()) {
           <h2>"Rivals have been told different things"</h2>
           <p>"Bidding can't close until they've all had the same sheets for {@days}."</p>
         }
+        :waiting if not @outlook.absent.is_empty() => {
+          <h2>{not_arrived(@outlook.absent)}</h2>
+          <p>"Their {@days} begin once someone at every bidder has accepted an invitation."</p>
+        }
         :waiting => {
           <h2>"The bidders are on an even footing"</h2>
-          <p>"Their {@days} began with the latest release, on {@since}."</p>
+          if @outlook.wait?.is_from_release == true {
+            <p>"Their {@days} began with the latest release, on {@since}."</p>
+          } else {
+            <p>"Their {@days} began when the last of them arrived, on {@since}."</p>
+          }
         }
         :ready => {
           <h2>"Bidding can close now"</h2>
@@ -48,14 +72,17 @@ pub view Verdict(plane: ListedPlane, children: view()) {
           <p>"Every remaining bidder had had the same sheets since {@since}."</p>
         }
       }
+      if @outlook.stage is not :waiting and not @outlook.absent.is_empty() {
+        <p>"{not_arrived(@outlook.absent)}."</p>
+      }
     </hgroup>
     if @outlook.closed_at is some(at) {
       <dl><dt>"Closed"</dt><dd>{dates.in_full(at)}</dd></dl>
     } else if @outlook.wait is some(wait) {
       <dl>
         <dt>
-          if @outlook.stage is :uneven {
-            "Earliest close, if evened out now"
+          if supposition(@outlook) is some(condition) {
+            "Earliest close, {condition}"
           } else {
             "Earliest close"
           }
