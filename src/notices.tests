@@ -1,9 +1,13 @@
 import calls { Seen }
+import test_tabs { css }
 import server/scenarios { checkpoint, Checkpoint, last_as_reply, wait }
+import ./entries { set_withdrawn_now }
 import ./main { play }
+import ./outlook { verdict }
 import ./people { id_of, person_at }
+import ./planes { add_plane }
 import ./releases
-import ./sale { Sale }
+import ./sale { Sale, two_rivals }
 
 fn mail_counts(since: Checkpoint, names: [Str]) -> List<Int> {
   wait(1m)
@@ -29,5 +33,39 @@ test "only the people who have something new to read are mailed, once" with scen
     deal.release(deal.engines, [deal.tern])
     deal.lead.send(Server.releases.even_out(Seen.of(deal.outlook().remedy)))
     expect mail_counts(later, ["tia", "cy"]) == [0, 1]
+  })
+}
+
+fn last_mail(since: Checkpoint, name: Str) -> Text {
+  last_as_reply(since.outgoing_calls("MAIL {name}@example.com")).body
+}
+
+test "a bidder that's withdrawn hears of it, and so does the lead who closes"
+    with scenarios, test_tabs {
+  was_in_error = each(false, true)
+  play(() => {
+    deal = two_rivals()
+    deal.release(deal.engines, [deal.tern])
+    wait(96h)
+    deal.release(deal.engines, [deal.corvus])
+    wait(24h)
+    since = checkpoint()
+    set_withdrawn_now(deal.lead, deal.plane, deal.corvus, true)
+    expect deal.outlook().stage is :ready
+    expect mail_counts(since, ["cy", "tia"]) == [1, 0]
+    expect last_mail(since, "cy").starts_with("Your firm is recorded as withdrawn from EI-GXA")
+
+    tab = deal.lead.open_tab("/planes/{deal.plane}")
+    if was_in_error {
+      tab.click("Reinstate Corvus")
+      expect mail_counts(since, ["cy", "tia"]) == [2, 0]
+      expect last_mail(since, "cy").starts_with("Your firm is reinstated as a bidder for EI-GXA")
+      expect verdict(tab)[2] == "Wed, Mar 10, 9:01 AM"
+    } else {
+      tab.click("Close bidding")
+      expect tab.has_text(css("dialog"), "Corvus was withdrawn on Mar 6, 9:00 AM.")
+      tab.click("Close it")
+      expect deal.outlook().stage is :closed
+    }
   })
 }
