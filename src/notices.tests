@@ -69,3 +69,43 @@ test "a bidder that's withdrawn hears of it, and so does the lead who closes"
     }
   })
 }
+
+// Each step says whether it's Tern or Corvus, on which of two planes, and whether it's withdrawn.
+type Standings = List<(Bool, Bool, Bool)> where it.size <= 8
+
+test "each change of standing is mailed to just those of the firm who can sign in" (
+  steps: Standings,
+) with scenarios {
+  play(() => {
+    deal = two_rivals()
+    for name in ["ted", "gone"] { _ = person_at(deal.tern, name) }
+    deal.lead.send(Server.people.set_disabled(id_of(deal.lead, "gone"), true))
+    deal.lead.send(Server.people.invite_to_room(deal.tern, "new", "new@example.com"))
+    other = add_plane(deal.lead, "EI-GXB")
+    deal.lead.send(Server.entries.add(other, [deal.tern, deal.corvus]))
+    wait(1m)
+
+    var withdrawn = Map<(Bool, Bool), Bool>()
+    for (is_tern, is_other, is_withdrawn) in steps + [(true, true, true), (true, true, false)] {
+      (since, plane_id) = (checkpoint(), if is_other { copy other } else { copy deal.plane })
+      set_withdrawn_now(
+        deal.lead,
+        plane_id,
+        if is_tern { deal.tern } else { deal.corvus },
+        is_withdrawn,
+      )
+      counts = mail_counts(since, ["tia", "ted", "cy", "gone", "new"])
+      if (withdrawn.get((is_tern, is_other)) else false) == is_withdrawn {
+        expect counts == [0, 0, 0, 0, 0]
+        continue
+      }
+
+      withdrawn[(is_tern, is_other)] = is_withdrawn
+      expect counts == if is_tern { [1, 1, 0, 0, 0] } else { [0, 0, 1, 0, 0] }
+      body = last_mail(since, if is_tern { "ted" } else { "cy" })
+      expect body.contains(if is_other { "EI-GXB" } else { "EI-GXA" })
+      expect body.contains("withdrawn") == is_withdrawn
+        and body.contains("reinstated") != is_withdrawn
+    }
+  })
+}
