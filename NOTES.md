@@ -6,7 +6,6 @@ Under each of the first six, the app as built can do a harm that the spec is the
 - **May a released sheet go on to others once a firm that it names has become a bidder?** We say yes, with no warning, since it can't be reworded and the plane could otherwise never close. So "Osprey means to bid" can reach all of Osprey's rivals. We could warn the team, or refuse to add Osprey.
 - **Should a bidder's former name, and a plane's details, be searched too?** We say no. After a rename, a draft with the old name can be released, and a model such as "A320 (ex Corvus)" is shown to every bidder. Searching the details would refuse "Boeing 737" if Boeing were bidding, so it would have to be a warning.
 - **May a rename change the record?** We say yes, even after a close, and it leaves no line. So anyone on the team can make the record show that another firm was told. We could record each rename, or fix a name at its first release.
-- **Does a room's "open until at least" still bind the seller once that bidder has withdrawn?** We say no. Its room stops showing the time, and the plane may then close at once for the others. The bidder isn't asked or mailed, so a withdrawal that's recorded in error can shut it out for good. We could mail it, and wait a day.
 - **Does a release to a bidder who has since withdrawn count as "the latest release"?** We say no. The days are counted from the latest release to a remaining bidder, since the wait is there to protect them.
 - **What is a day?** We say a full 24 hours, so that it's the same in every time zone. Weekends and holidays count.
 - **Is there one minimum for the whole sale?** We give each plane its own, from 1 to 90 days.
@@ -39,13 +38,14 @@ There are three kinds of people, and everyone joins by invitation.
 
 ## Other rules
 - The team records a withdrawal for one plane at a time, and can reinstate the bidder until that plane closes. A withdrawn bidder keeps the sheets that it has, and no longer sees the plane if it has none.
+- At a withdrawal or a reinstatement, each of the bidder's people who can sign in is mailed which it was, on which plane and when. A withdrawal adds no wait, and ends that bidder's "open until at least". The question before a close lists the withdrawn bidders, and when each was withdrawn.
 - A bidder that joins late or is reinstated is owed every sheet that a remaining rival has.
 - Once a correction has been released to anyone, it's owed to each remaining bidder that has, or is owed, the sheet that it corrects. Any other sheet that only withdrawn bidders saw is owed to nobody.
 - A firm arrives when its first person accepts their invitation, and adding or disabling people afterwards moves nothing. Until then the team is told so, and the earliest close supposes that it arrives now. Nobody has to open a sheet.
 - A firm where someone accepted before arrivals were kept counts from its releases. A plane that an earlier build closed waits for no arrival or correction, and reads as it did.
 - Releasing a sheet to a bidder that already has it does nothing, and doesn't restart the wait.
 - A release to several bidders goes to all of them or to none. It's refused if the draft, or the list of needed releases, has changed since the person saw it.
-- Closing is refused if the plane's bidders, or which drafts it has, have changed since the lead saw them. Removing a plane is refused if its details or any of its drafts have.
+- Closing is refused if the plane's bidders, its withdrawals, or which drafts it has, have changed since the lead saw them. Removing a plane is refused if its details or any of its drafts have.
 - A draft can't be released while it has the name or short name of any bidder in the sale. A name in Latin letters has to be whole words, so "GE" isn't found in "GE90", and one in another script counts even inside a word. A sheet that's already released isn't searched again.
 - A mistake in a released sheet is put right by a correction, which is a new sheet. A bidder is only told of one once it has it.
 - A bidder isn't shown the earliest close, which depends on its rivals. It's shown that bidding stays open for at least the minimum after its own latest sheet or its own arrival, whichever is later. It's shown no time until it has a sheet, since the minimum may still be lowered.

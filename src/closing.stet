@@ -8,7 +8,14 @@ import ./roles { Role }
 import ./state { Closing, Plane, State }
 
 // What a lead saw when they chose to close. `bidders` has the short names of those who remain.
-pub data FinalField { plane_id: Text, bidders: List<Text>, draft_ids: List<Text> }
+pub data FinalField {
+  plane_id: Text,
+  bidders: List<Text>,
+  withdrawals: List<Withdrawal> = [],
+  draft_ids: List<Text>,
+}
+
+pub data Withdrawal { bidder_id: Text, at: Moment }
 
 export mutation close(staff: Staff, edit db: State, edit tx: Tx, seen: Seen<FinalField>) {
   spec shown = seen.value
@@ -21,6 +28,7 @@ export mutation close(staff: Staff, edit db: State, edit tx: Tx, seen: Seen<Fina
       and plane.closing is none
       and (old db).contest(shown.plane_id, plane).may_close(old tx.now)
       and are_short_names(old db, shown.bidders, (old db).remaining_bidders(shown.plane_id))
+      and shown.withdrawals == withdrawals_from(old db, shown.plane_id)
       and shown.draft_ids == (old db).draft_ids(shown.plane_id) {
     succeeds
   }
@@ -36,6 +44,15 @@ export mutation close(staff: Staff, edit db: State, edit tx: Tx, seen: Seen<Fina
     }
   }
 
+  // And of every bidder that's left out.
+  claim every bidder_id: Text {
+    if succeeds
+        and db.entries.row((shown.plane_id, bidder_id)) is some(entry)
+        and entry.is_withdrawn {
+      shown.withdrawals.has(Withdrawal { bidder_id, at: entry.since })
+    }
+  }
+
   team = access.team(db, staff)
   access.check_is_lead(tx.role)
   plane_id = seen.value.plane_id
@@ -43,8 +60,22 @@ export mutation close(staff: Staff, edit db: State, edit tx: Tx, seen: Seen<Fina
   contest = db.contest(plane_id, plane)
   if not contest.may_close(tx.now) { fail calls.invalid(why_not(db, team, contest)) }
   bidders = team.short_names(db, contest.bidders)
-  seen.check_unchanged(FinalField { plane_id, bidders, draft_ids: db.draft_ids(plane_id) })
+  seen.check_unchanged(FinalField {
+    plane_id,
+    bidders,
+    withdrawals: withdrawals_from(db, plane_id),
+    draft_ids: db.draft_ids(plane_id),
+  })
+
   db.planes.put(plane_id, Plane { ..plane, closing: Closing { at: tx.now, by_id: tx.user_id } })
+}
+
+fn withdrawals_from(db: State, plane_id: Str) -> List<Withdrawal> {
+  db.entries.all()
+    .under(plane_id)
+    .to_list()
+    .filter(((_, entry)) => entry.is_withdrawn)
+    .map(((key, entry)) => Withdrawal { bidder_id: key.1, at: entry.since })
 }
 
 fn why_not(db: State, team: Team, contest: Contest) -> Text {

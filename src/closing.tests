@@ -16,6 +16,9 @@ pub fn closing_of(deal: Sale) -> ExportCall<()> {
   Server.closing.close(Seen.of(FinalField {
     plane_id: deal.plane,
     bidders: deal.outlook().bidders,
+    withdrawals: deal.lead.send(Server.entries.of_plane(deal.plane))
+      .filter(it => it.is_withdrawn)
+      .map(it => Withdrawal { bidder_id: it.bidder_id, at: it.since }),
     draft_ids: deal.lead.send(Server.sheets.of_plane(deal.plane))
       .filter(it => it.holders.is_empty())
       .map(it => it.id),
@@ -106,6 +109,16 @@ test "a lead doesn't close without knowing that a bidder was dropped" with scena
     deal = ready_sale()
     as_seen = closing_of(deal)
     set_withdrawn_now(deal.lead, deal.plane, deal.corvus, true)
+    expect deal.lead.send(as_seen) fails e and e.code == "changed_elsewhere"
+  })
+}
+
+test "a lead doesn't close without knowing of a bidder that came and went" with scenarios {
+  play(() => {
+    deal = ready_sale()
+    (as_seen, osprey) = (closing_of(deal), add_bidder(deal.lead, "Osprey"))
+    deal.lead.send(Server.entries.add(deal.plane, [osprey]))
+    set_withdrawn_now(deal.lead, deal.plane, osprey, true)
     expect deal.lead.send(as_seen) fails e and e.code == "changed_elsewhere"
   })
 }

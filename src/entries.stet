@@ -3,6 +3,7 @@ import calls { Seen }
 import server/backend { Staff, Tx }
 import ../share/firm { Firm }
 import ./access { Team }
+import ./notices
 import ./state { Entry, EntryKey, State }
 
 // A bidder that is, or was, in the running for one plane.
@@ -63,7 +64,7 @@ export mutation set_withdrawn(
 ) {
   team = access.team(db, staff)
   (plane_id, bidder_id) = (seen.value.plane_id, seen.value.bidder_id)
-  _ = team.open_plane(db, plane_id)
+  plane = team.open_plane(db, plane_id)
   current = entrant(db, team, plane_id, bidder_id)
   if current.is_withdrawn == is_withdrawn { return }
   seen.check_unchanged(current)
@@ -73,4 +74,5 @@ export mutation set_withdrawn(
     plane_id,
     if is_withdrawn { :withdrew(bidder_id) } else { :reinstated(bidder_id) },
   )
+  notices.queue_standing(db, edit tx, bidder_id, plane.aircraft.registration, is_withdrawn)
 }
