@@ -7,6 +7,11 @@ pub fn add_bidder(team: TestClient, short_name: Str) -> Text {
   team.send(Server.bidders.add(Firm { name: "{short_name} Aviation", short_name }))
 }
 
+pub fn rename_bidder(team: TestClient, id: Str, name: Str, short_name: Str) {
+  was = team.send(Server.bidders.one(id)).firm
+  _ = team.send(Server.bidders.rename(id, Edit.of(was, Firm { name, short_name })))
+}
+
 fn add_by_form(tab: BrowserTab, name: Str, short_name: Str) {
   tab.visit("/bidders")
   tab.click("Add a bidder")

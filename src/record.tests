@@ -2,13 +2,14 @@ import calls { Edit }
 import test_tabs { css }
 import server/scenarios { anonymous, wait }
 import ./account { signed_in }
+import ./bidders { rename_bidder }
 import ./closing { closing_of }
 import ./entries { set_withdrawn_now }
 import ./main { play }
 import ./people { person_at, teammate }
 import ./planes { add_plane, Terms }
 import ./room
-import ./sale { Sale }
+import ./sale { Sale, two_rivals }
 import ./sheets { add_sheet }
 
 test "the record has all that bears on a close, with who did it" with scenarios, test_tabs {
@@ -61,5 +62,28 @@ test "only the team can download the record, and a title in it can't run as a fo
     expect file.contains(`"EI-GXA","Sheet released","Corvus Aviation","'=1+1","Deal lead"`)
     expect person_at(deal.tern, "tia").get("/record.csv").status() == 403
     expect anonymous().get("/record.csv").status() == 401
+  })
+}
+
+test "a rename gets a line, and the others keep the name of their day" with scenarios, test_tabs {
+  play(() => {
+    (deal, tom) = (two_rivals(), teammate("tom"))
+    deal.release(deal.engines, [deal.tern, deal.corvus])
+    wait(24h)
+    rename_bidder(tom, deal.corvus, "Raven Leasing", "Raven")
+    wait(24h)
+    deal.release(deal.lease, [deal.corvus])
+
+    tab = tom.open_tab("/record")
+    rows = tab.texts(css("tbody tr > *")).chunks(6).map(cells => cells.join("|"))
+    renamed = "From Corvus Leasing (Corvus) to Raven Leasing (Raven)"
+    expect rows[..3] == [
+      "Mar 3, 2027, 9:00 AM|EI-GXA|Sheet released|Raven Leasing|Lease|Deal lead",
+      "Mar 2, 2027, 9:00 AM||Bidder renamed|Raven Leasing|{renamed}|tom",
+      "Mar 1, 2027, 9:00 AM|EI-GXA|Sheet released|Corvus Leasing|Engines|Deal lead",
+    ]
+
+    file = tom.get("/record.csv")
+    expect file.contains(`"Sheet released","Corvus Leasing","Engines"`) and file.contains(renamed)
   })
 }
