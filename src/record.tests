@@ -87,3 +87,46 @@ test "a rename gets a line, and the others keep the name of their day" with scen
     expect file.contains(`"Sheet released","Corvus Leasing","Engines"`) and file.contains(renamed)
   })
 }
+
+type Deed = rename | shorten | save_unchanged | release | open_sheet | toggle | enter
+type Deeds = List<Deed> where it.size <= 12
+
+test "each line has the name that the firm had then, whatever happens later" (deeds: Deeds)
+    with scenarios {
+  play(() => {
+    (deal, cy) = (two_rivals(), signed_in("cy"))
+    var name = "Corvus Leasing", short_name = "Corvus", is_withdrawn = false
+    var released = 0, opened = 0
+    for i, deed in deeds + Deed.all + [:toggle, :rename] {
+      earlier = deal.lead.send(Server.record.lines())
+      match deed {
+        :rename | :shorten | :save_unchanged => {
+          if deed is :rename { name = "Raven {i}" }
+          if deed is :shorten { short_name = "R{i}" }
+          rename_bidder(deal.lead, deal.corvus, name, short_name)
+        }
+        :release => {
+          if is_withdrawn { continue }
+          deal.release(add_sheet(deal.lead, deal.plane, "Cabin"), [deal.corvus])
+          released += 1
+        }
+        :open_sheet => {
+          if opened == released { continue }
+          opened += 1
+          cy.send(Server.room.mark_opened(opened))
+        }
+        :toggle => {
+          is_withdrawn = not is_withdrawn
+          set_withdrawn_now(deal.lead, deal.plane, deal.corvus, is_withdrawn)
+        }
+        :enter => deal.lead.send(Server.entries.add(add_plane(deal.lead, "EI-{i}"), [deal.corvus]))
+      }
+
+      latest = deal.lead.send(Server.record.lines())
+      added = latest.size - earlier.size
+      expect latest[added..] == earlier
+      names = latest[..added].filter(line => line.what is not :minimum_set).map(line => line.bidder)
+      expect if deed is :save_unchanged { names.is_empty() } else { names == [name] }
+    }
+  })
+}
