@@ -5,7 +5,6 @@ Under each of the first six, the app as built can do a harm that the spec is the
 
 - **May a released sheet go on to others once a firm that it names has become a bidder?** We say yes, with no warning, since it can't be reworded and the plane could otherwise never close. So "Osprey means to bid" can reach all of Osprey's rivals. We could warn the team, or refuse to add Osprey.
 - **Should a bidder's former name, and a plane's details, be searched too?** We say no. After a rename, a draft with the old name can be released, and a model such as "A320 (ex Corvus)" is shown to every bidder. Searching the details would refuse "Boeing 737" if Boeing were bidding, so it would have to be a warning.
-- **May a rename change the record?** We say yes, even after a close, and it leaves no line. So anyone on the team can make the record show that another firm was told. We could record each rename, or fix a name at its first release.
 - **Does a release to a bidder who has since withdrawn count as "the latest release"?** We say no. The days are counted from the latest release to a remaining bidder, since the wait is there to protect them.
 - **What is a day?** We say a full 24 hours, so that it's the same in every time zone. Weekends and holidays count.
 - **Is there one minimum for the whole sale?** We give each plane its own, from 1 to 90 days.
@@ -35,6 +34,7 @@ There are three kinds of people, and everyone joins by invitation.
 12. While a bidder remains, bidding stays open until at least the time that its room has shown.
 13. A bidder leaves a plane only by withdrawal, unless the plane is removed.
 14. Every entry, withdrawal and reinstatement has its line on the record.
+15. A rename never changes an earlier line of the record.
 
 ## Other rules
 - The team records a withdrawal for one plane at a time, and can reinstate the bidder until that plane closes. A withdrawn bidder keeps the sheets that it has, and no longer sees the plane if it has none.
@@ -53,6 +53,7 @@ There are three kinds of people, and everyone joins by invitation.
 - The team sees when a firm first opened each sheet, and its room says so.
 - The earliest close is shown in the reader's time zone, rounded up to the minute.
 - No two planes share a registration, and no two bidders a name or a short name. Only their letters and digits are compared, in any case or width.
-- A plane can be removed until its first release, and its lines leave the record with it. A bidder can be renamed but not removed, and the record shows its current name.
+- A plane can be removed until its first release, and its lines leave the record with it. A bidder can be renamed but not removed.
+- Each rename gets a line with the old and new names, who made it and when. That line belongs to no plane. Every other line keeps the name that the firm had then, or, if it was saved before renames were kept, the name that the firm had when that began.
 - An email address belongs to one account, so an adviser to two bidders needs two addresses.
 - Escape or a click outside a dialog asks first if anything has been typed in it. Cancel doesn't ask.

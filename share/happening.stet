@@ -5,6 +5,7 @@ pub table Happening | label: Str {
   entered           | "Bidder added"
   withdrew          | "Bidder withdrew"
   reinstated        | "Bidder reinstated"
+  renamed           | "Bidder renamed"
   released          | "Sheet released"
   opened            | "Sheet opened"
   closed            | "Bidding closed"

@@ -61,6 +61,11 @@ pub fn Team.bidder(self, db: State, id: Str) -> Firm {
   @unwrap(db.bidders.get(id) else fail calls.not_found("That bidder isn't in the sale.")).firm
 }
 
+// What the bidder was called after that many renames.
+pub fn Team.bidder_at(self, db: State, id: Str, naming: Int) -> Firm {
+  @unwrap(db.bidder_at(id, naming) else fail calls.not_found("That bidder isn't in the sale.")).firm
+}
+
 // By id, in the order that they were added.
 pub fn Team.bidders(self, db: State) -> Map<Text, Firm> {
   Map.of(db.bidders.all().to_list(), ((id, stored)) => (id, @unwrap(stored).firm))

@@ -5,7 +5,7 @@ import server/private_rows { Private }
 import ../share/firm { Firm }
 import ./access { Team }
 import ./spelling { is_same_name }
-import ./state { seller, State }
+import ./state { Rename, seller, State }
 
 pub data Bidder { key id: Text, firm: Firm }
 
@@ -35,10 +35,20 @@ export mutation add(staff: Staff, edit db: State, edit tx: Tx, firm: Firm) -> Te
   id
 }
 
-export mutation rename(staff: Staff, edit db: State, id: Text, change: Edit<Firm>) -> Firm {
+export mutation rename(
+  staff: Staff,
+  edit db: State,
+  edit tx: Tx,
+  id: Text,
+  change: Edit<Firm>,
+) -> Firm {
   team = access.team(db, staff)
-  renamed = change.over(team.bidder(db, id))
+  saved = team.bidder(db, id)
+  renamed = change.over(saved)
   check_names_are_free(db, team, id, renamed)
+  if renamed == saved { return saved }
+  was = db.bidders.get(id) else panic("it was just read")
+  db.renames.insert((id, db.naming(id)), Rename { at: tx.now, by_id: tx.user_id, was })
   db.bidders.put(id, Private(seller, state.Bidder { firm: renamed }))
   renamed
 }

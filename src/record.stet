@@ -6,10 +6,10 @@ import ./access { Team }
 import ./account
 import ./state { State }
 
-// `bidder`, `detail` and `by` are empty where they don't apply.
+// `bidder` is the name that the firm had at the time. A text is empty where it doesn't apply.
 pub data Line {
   at: Moment,
-  plane: Text,
+  plane: Text = "",
   what: Happening,
   bidder: Text = "",
   detail: Text = "",
@@ -24,18 +24,31 @@ pub fn all_lines(db: State, team: Team) -> List<Line> {
     event_lines(db, team, id) + release_lines(db, team, id) + closing_lines(db, team, id)
   })
 
-  found.sorted_by(line => line.at).reversed()
+  (found + rename_lines(db, team)).sorted_by(line => line.at).reversed()
 }
 
 fn event_lines(db: State, team: Team, plane_id: Str) -> List<Line> {
   plane = team.plane(db, plane_id).aircraft.registration
   db.events.all().under(plane_id).values().map(event => {
-    line = Line { at: event.at, plane, what: :minimum_set, by: account.name_of(db, event.by_id) }
+    bidder = if event.change.bidder_id() is some(id) {
+      Text(team.bidder_at(db, id, event.naming).name)
+    } else {
+      ""
+    }
+
+    line = Line {
+      at: event.at,
+      plane,
+      what: :minimum_set,
+      bidder,
+      by: account.name_of(db, event.by_id),
+    }
+
     match event.change {
       :minimum_set(days) => Line { ..line, detail: days.with_noun("day", "days") }
-      :entered(id) => Line { ..line, what: :entered, bidder: team.bidder(db, id).name }
-      :withdrew(id) => Line { ..line, what: :withdrew, bidder: team.bidder(db, id).name }
-      :reinstated(id) => Line { ..line, what: :reinstated, bidder: team.bidder(db, id).name }
+      :entered(_) => Line { ..line, what: :entered }
+      :withdrew(_) => Line { ..line, what: :withdrew }
+      :reinstated(_) => Line { ..line, what: :reinstated }
     }
   })
 }
@@ -44,17 +57,18 @@ fn release_lines(db: State, team: Team, plane_id: Str) -> List<Line> {
   plane = team.plane(db, plane_id).aircraft.registration
   var found = List<Line>()
   for key, release in db.releases.all().under(plane_id).to_map() {
-    (bidder, detail) = (team.bidder(db, key.2).name, team.sheet(db, plane_id, key.1).wording.title)
+    detail = team.sheet(db, plane_id, key.1).wording.title
     found.push(Line {
       at: release.at,
       plane,
       what: :released,
-      bidder,
+      bidder: team.bidder_at(db, key.2, release.naming).name,
       detail,
       by: account.name_of(db, release.by_id),
     })
 
     if db.readings.get(key) is some(reading) {
+      bidder = team.bidder_at(db, key.2, reading.naming).name
       found.push(Line { at: reading.at, plane, what: :opened, bidder, detail })
     }
   }
@@ -73,4 +87,17 @@ fn closing_lines(db: State, team: Team, plane_id: Str) -> List<Line> {
       by: account.name_of(db, closing.by_id),
     },
   ]
+}
+
+fn rename_lines(db: State, team: Team) -> List<Line> {
+  db.renames.all().to_list().map((((id, naming), rename)) => {
+    (was, now) = (team.bidder_at(db, id, naming), team.bidder_at(db, id, naming + 1))
+    Line {
+      at: rename.at,
+      what: :renamed,
+      bidder: now.name,
+      detail: "From {was.name} ({was.short_name}) to {now.name} ({now.short_name})",
+      by: account.name_of(db, rename.by_id),
+    }
+  })
 }

@@ -84,7 +84,7 @@ test "a rename gets a line, and the others keep the name of their day" with scen
     ]
 
     file = tom.get("/record.csv")
-    expect file.contains(`"Sheet released","Corvus Leasing","Engines"`) and file.contains(renamed)
+    expect file.contains("Sheet released,Corvus Leasing,Engines") and file.contains(renamed)
   })
 }
 

@@ -118,7 +118,8 @@ fn give(edit db: State, edit tx: Tx, team: Team, plane_id: Str, wanted: [Gap]) {
     }
 
     number = db.releases.count_by(it => it.bidder, gap.bidder_id) + 1
-    db.releases.put(key, Release { at: tx.now, by_id: tx.user_id, number })
+    naming = db.naming(gap.bidder_id)
+    db.releases.put(key, Release { at: tx.now, by_id: tx.user_id, number, naming })
     recipients.push(gap.bidder_id)
   }
 

@@ -69,7 +69,8 @@ export query sheet(user: User, db: State, number: Int) -> OpenSheet {
 // Only the first opening by anyone at the firm is kept.
 export mutation mark_opened(user: User, edit db: State, edit tx: Tx, number: Int) {
   (release_key, _) = access.own_room(db, user).release(db, number)
-  if not db.readings.has(release_key) { db.readings.insert(release_key, Reading { at: tx.now }) }
+  if db.readings.has(release_key) { return }
+  db.readings.insert(release_key, Reading { at: tx.now, naming: db.naming(release_key.2) })
 }
 
 fn room(db: State, key: RoomKey, now: Moment) -> Room {

@@ -4,7 +4,7 @@ import server/saved_state { Tx }
 import ./consistency { saved_sheet }
 import ./footing { before_any_release }
 import ./roles { Role }
-import ./state { Change, Closing, Event, Plane, ReleaseKey, State }
+import ./state { Change, Closing, Event, Plane, ReleaseKey, RenameKey, State }
 
 pub fn sale_is_unchanged(before: State, after: State) -> Bool {
   // A new table won't compile until it's listed here.
@@ -12,6 +12,7 @@ pub fn sale_is_unchanged(before: State, after: State) -> Bool {
     names: _,
     planes,
     bidders,
+    renames,
     seats,
     arrivals: _,
     entries,
@@ -23,6 +24,7 @@ pub fn sale_is_unchanged(before: State, after: State) -> Bool {
 
   planes.all_changes(before.planes, (_, _, _) => false)
     and bidders.all_changes(before.bidders, (_, _, _) => false)
+    and renames.all_changes(before.renames, (_, _, _) => false)
     and seats.all_changes(before.seats, (_, _, _) => false)
     and entries.all_changes(before.entries, (_, _, _) => false)
     and sheets.all_changes(before.sheets, (_, _, _) => false)
@@ -84,6 +86,47 @@ pub fn events_stay(before: State, after: State) -> Bool {
   after.events.all_changes(before.events, ((plane_id, _), old_event, _) => {
     old_event is none or not after.planes.has(plane_id)
   })
+}
+
+pub fn renames_are_recorded(before: State, after: State, tx: Tx) -> Bool {
+  after.bidders.all_changes(before.bidders, (id, old_bidder, new_bidder) => {
+    old_bidder is none or (new_bidder is not none and after.renames.has((id, before.naming(id))))
+  })
+    and after.renames.all_changes(before.renames, ((id, naming), old_rename, new_rename) => {
+      old_rename is none
+        and new_rename is some(rename)
+        and naming == before.naming(id)
+        and rename.at == tx.now
+        and rename.by_id == tx.user_id
+        and before.bidders.get(id) == rename.was
+    })
+}
+
+pub fn namings_are_current(before: State, after: State) -> Bool {
+  after.releases.all_changes(before.releases, (key, _, release) => {
+    release is none or release?.naming == after.naming(key.2)
+  })
+    and after.readings.all_changes(before.readings, (key, _, reading) => {
+      reading is none or reading?.naming == after.naming(key.2)
+    })
+    and after.events.all_changes(before.events, (_, _, event) => {
+      bidder_id = event?.change.bidder_id() else return true
+      event?.naming == after.naming(bidder_id)
+    })
+}
+
+// A line's naming is either the current one or one that a rename ended. Either way it stays so, and
+// goes on giving the same names.
+pub spec fn recorded_names_stay(before: State, after: State) -> Bool {
+  every key: RenameKey {
+    if is_known_naming(before, key) {
+      is_known_naming(after, key) and after.bidder_at(key.0, key.1) == before.bidder_at(key.0, key.1)
+    }
+  }
+}
+
+spec fn is_known_naming(db: State, key: RenameKey) -> Bool {
+  db.bidders.row(key.0) is not none and (db.renames.row(key) is not none or key.1 == db.naming(key.0))
 }
 
 pub fn entries_stay(before: State, after: State) -> Bool {

@@ -23,6 +23,12 @@ pub data Closing { at: Moment, by_id: Text }
 
 pub data Bidder { firm: Firm }
 
+// A bidder's *naming* counts its renames so far. Each row that makes a line of the record has the
+// naming of its day, since times can tie or go backwards.
+pub data Rename { at: Moment, by_id: Text, was: Private<Bidder> }
+
+pub type RenameKey = (Text, Int)  // bidder, and the naming that this ended
+
 // Which bidder a person acts for.
 pub data Seat { bidder_id: Text }
 
@@ -44,7 +50,7 @@ pub type SheetKey = (Text, Text)  // plane and sheet
 
 // `number` counts one bidder's releases from 1. Bidders are shown it in place of any id, since the
 // gaps between ids would tell them how much their rivals have been sent.
-pub data Release { at: Moment, by_id: Text, number: Int }
+pub data Release { at: Moment, by_id: Text, number: Int, naming: Int = 0 }
 
 pub type ReleaseKey = (Text, Text, Text)  // plane, sheet and bidder
 
@@ -55,10 +61,10 @@ pub ReleaseIndexes is store.Indexes<ReleaseKey, Release> {
 }
 
 // When a bidder first opened a sheet.
-pub data Reading { at: Moment }
+pub data Reading { at: Moment, naming: Int = 0 }
 
 // Releases and closings keep their own dates. These are the other things that bear on a close.
-pub data Event { at: Moment, by_id: Text, change: Change }
+pub data Event { at: Moment, by_id: Text, change: Change, naming: Int = 0 }
 
 pub type Change =
   | minimum_set(Int)
@@ -66,13 +72,21 @@ pub type Change =
   | withdrew(bidder_id: Text)
   | reinstated(bidder_id: Text)
 
+pub fn Change.bidder_id(self) -> Text? {
+  match self {
+    :minimum_set(_) => none
+    :entered(id) | :withdrew(id) | :reinstated(id) => id
+  }
+}
+
 // A `Private` row can only be read through access.stet.
 pub type State {
   pub names: store.Table<Text, UserName> = store.Table(),           // by user id
   pub planes: store.Table<Text, Plane> = store.Table(),             // by id
   pub bidders: store.Table<Text, Private<Bidder>> = store.Table(),  // by id
-  pub seats: store.Table<Text, Seat> = store.Table(),               // by user id
-  pub arrivals: store.Table<Text, Moment> = store.Table(),          // by bidder id
+  pub renames: store.Table<RenameKey, Rename> = store.Table(),
+  pub seats: store.Table<Text, Seat> = store.Table(),       // by user id
+  pub arrivals: store.Table<Text, Moment> = store.Table(),  // by bidder id
   pub entries: store.Table<EntryKey, Entry, store.InMemory, EntryIndexes> = store.Table(),
   pub sheets: store.Table<SheetKey, Private<Sheet>> = store.Table(),
   pub releases: store.Table<ReleaseKey, Release, store.InMemory, ReleaseIndexes> = store.Table(),
@@ -177,6 +191,17 @@ pub State is saved_state.Stored {
     record_stays = tx.keeps_rule("the record is only added to", rules.events_stay(before, after))
     proved require record_stays
 
+    renames_are_recorded = tx.keeps_rule(
+      "each rename stays on the record, with the name that it replaced",
+      rules.renames_are_recorded(before, after, tx),
+    )
+    proved require renames_are_recorded
+
+    tx.guard_rule(
+      "a new line of the record has its bidder's current name",
+      rules.namings_are_current(before, after),
+    )
+
     entries_stay = tx.keeps_rule(
       "a bidder only leaves a plane by withdrawing",
       rules.entries_stay(before, after),
@@ -193,9 +218,10 @@ pub State is saved_state.Stored {
       rules.numbers_are_own(before, after),
     )
 
-    // This follows from the rules above, so it needs no check of its own.
+    // These follow from the rules above, so they need no check of their own.
     if not tx.skips_proof {
       proved require rules.promises_stay(before, after)
+      proved require rules.recorded_names_stay(before, after)
     }
   }
 
@@ -213,10 +239,21 @@ pub State is saved_state.Stored {
 }
 
 pub fn State.add_event(edit self, edit tx: saved_state.Tx, plane_id: Str, change: Change) {
-  @events.insert((plane_id, tx.new_id()), Event { at: tx.now, by_id: tx.user_id, change })
+  naming = if change.bidder_id() is some(id) { @naming(id) } else { 0 }
+  @events.insert((plane_id, tx.new_id()), Event { at: tx.now, by_id: tx.user_id, change, naming })
 }
 
 // ## Questions about the sale
+
+pub fn State.naming(self, bidder_id: Str) -> Int { @renames.count_under(bidder_id) }
+
+pub fn State.bidder_at(self, bidder_id: Str, naming: Int) -> Private<Bidder>? {
+  if @renames.get((bidder_id, naming)) is some(rename) {
+    rename.was
+  } else {
+    @bidders.get(bidder_id)
+  }
+}
 
 pub fn State.is_closed(self, plane_id: Str) -> Bool { @planes.get(plane_id)?.closing is not none }
 

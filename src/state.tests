@@ -331,3 +331,59 @@ test "a firm only arrives when one of its people accepts, and that never moves" 
   expect broken_by(db => db.arrivals.put("tern", at), before: arrived) == "an arrival never moves"
   expect broken_by(db => db.arrivals.remove("tern"), before: arrived) == "an arrival never moves"
 }
+
+pub fn bidder_named(name: Str) -> Private<Bidder> {
+  Private(seller, Bidder { firm: Firm { name: "{name} Air", short_name: name } })
+}
+
+test "each rename stays on the record, with the name that it replaced" {
+  rule = "each rename stays on the record, with the name that it replaced"
+  var before = sample_state()
+  before.bidders.insert("tern", bidder_named("Tern"))
+  expect broken_by(db => db.bidders.put("tern", bidder_named("Gull")), before: before) == rule
+
+  line = Rename { at: released_at, by_id: "tom", was: bidder_named("Tern") }
+  (naming, saved) = each(
+    (0, copy line),
+    (1, copy line),
+    (0, Rename { ..line, at: five_days_on }),
+    (0, Rename { ..line, by_id: "ann" }),
+    (0, Rename { ..line, was: bidder_named("Skua") }),
+  )
+
+  broken = broken_by(db => {
+    db.bidders.put("tern", bidder_named("Gull"))
+    db.renames.put(("tern", naming), saved)
+  }, before: before)
+
+  expect if naming == 0 and saved == line { broken is none } else { broken == rule }
+
+  before.renames.put(("tern", 0), line)
+  expect broken_by(db => db.renames.remove(("tern", 0)), before: before) == rule
+}
+
+test "a new line of the record has its bidder's current name" {
+  var before = sample_state()
+  before.seats.put("tom", Seat { bidder_id: "tern" })
+  before.renames.put(("tern", 0), Rename {
+    at: released_at,
+    by_id: "tom",
+    was: bidder_named("Gull"),
+  })
+
+  naming = each(0, 1, 2)
+  rule = if naming == 1 {
+    none
+  } else {
+    some("a new line of the record has its bidder's current name")
+  }
+
+  release = Release { ..by_tom, number: 2, naming }
+  expect broken_by(db => db.releases.put(("a320", "lease", "tern"), release), before: before)
+    == rule
+  opened = Reading { at: released_at, naming }
+  expect broken_by(db => db.readings.put(("a320", "engines", "tern"), opened), before: before)
+    == rule
+  event = Event { at: released_at, by_id: "tom", change: :entered("tern"), naming }
+  expect broken_by(db => db.events.put(("a320", "1"), event), before: before) == rule
+}
