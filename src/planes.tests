@@ -8,10 +8,10 @@ import ./room
 import ./sale { Sale }
 import ./sheets { add_sheet }
 
-pub fn add_plane(team: TestClient, registration: Str, minimum_days: Int = 5) -> Text {
+pub fn add_plane(team: TestClient, registration: Str, minimum_days: Int = 5, model: Str = "Airbus A320-214") -> Text {
   a320 = Aircraft {
     registration,
-    model: "Airbus A320-214",
+    model,
     serial_number: "6021",
     year_built: 2014,
   }
