@@ -43,3 +43,67 @@ test "a rival's name doesn't get out in an earlier sheet, as a former name or in
     expect reply.status() == 400 and room_of(deal, deal.tern) == before
   })
 }
+
+type Step = release(Bool) | even_out | toggle_tern | enter_tern | edit_details | add_osprey | rename
+type Steps = List<Step> where it.size <= 15
+
+// Each plane's details and each sheet that Tern can read.
+fn texts_for_tern(deal: Sale) -> List<Text> {
+  room_of(deal, deal.tern).flat_map(plane => {
+    ["{plane.aircraft.registration} {plane.aircraft.model}"]
+      + plane.sheets.map(it => "{it.wording.title} {it.wording.body}")
+  })
+}
+
+test "whatever the team does without a lead, no rival's name newly appears in a room" (steps: Steps)
+    with scenarios {
+  set_time_limit(5m)
+  play(() => {
+    (deal, tom) = (two_rivals(), teammate("tom"))
+    other = add_plane(tom, "EI-GXB")
+    var rivals: List<Text> = ["Corvus"]
+    ending: List<Step> = [
+      :release(false), :release(false), :add_osprey, :even_out, :enter_tern, :edit_details,
+    ]
+    for i, step in steps + ending {
+      (name, before) = (if i % 2 == 0 { "Corvus" } else { "Osprey" }, texts_for_tern(deal))
+      _ = match step {
+        :release(is_for_tern) => {
+          sheet = add_sheet(tom, deal.plane, "Sheet {i}", body: "As {name} asked")
+          recipient = if is_for_tern { copy deal.tern } else { copy deal.corvus }
+          tom.send(Server.releases.release(Seen.of(sheet), [recipient]))
+        }
+        :even_out => tom.send(Server.releases.even_out(Seen.of(deal.outlook().remedy)))
+        :toggle_tern => for plane_id in [copy deal.plane, copy other] {
+          for it in tom.send(Server.entries.of_plane(plane_id)) {
+            if it.bidder_id == deal.tern {
+              set_withdrawn_now(tom, plane_id, deal.tern, not it.is_withdrawn)
+            }
+          }
+        }
+        :enter_tern => tom.send(Server.entries.add(other, [deal.tern]))
+        :edit_details => {
+          _ = tom.send(Server.planes.update(other, new_model(deal, other, "A{i} (ex {name})")))
+        }
+        :add_osprey => {
+          _ = add_bidder(tom, "Osprey")
+          rivals.push("Osprey")
+        }
+        :rename => rename_bidder(tom, deal.corvus, "Raven {i}", "R{i}")
+      } catch e {
+        expect e.kind is :invalid
+      }
+
+      for text in texts_for_tern(deal) {
+        expect before.has(text) or not rivals.any(rival => text.contains(rival))
+      }
+    }
+  })
+}
+
+fn new_model(deal: Sale, plane_id: Str, model: Str) -> Edit<planes.Terms> {
+  was = deal.lead.send(Server.planes.one(plane_id)).terms
+  var edited = copy was
+  edited.aircraft.model = model
+  Edit.of(was, edited)
+}
