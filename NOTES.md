@@ -1,10 +1,6 @@
 # Notes
 
 ## Open questions
-Under each of the first six, the app as built can do a harm that the spec is there to prevent. Please settle them before a real sale.
-
-- **May a released sheet go on to others once a firm that it names has become a bidder?** We say yes, with no warning, since it can't be reworded and the plane could otherwise never close. So "Osprey means to bid" can reach all of Osprey's rivals. We could warn the team, or refuse to add Osprey.
-- **Should a bidder's former name, and a plane's details, be searched too?** We say no. After a rename, a draft with the old name can be released, and a model such as "A320 (ex Corvus)" is shown to every bidder. Searching the details would refuse "Boeing 737" if Boeing were bidding, so it would have to be a warning.
 - **Does a release to a bidder who has since withdrawn count as "the latest release"?** We say no. The days are counted from the latest release to a remaining bidder, since the wait is there to protect them.
 - **What is a day?** We say a full 24 hours, so that it's the same in every time zone. Weekends and holidays count.
 - **Is there one minimum for the whole sale?** We give each plane its own, from 1 to 90 days.
@@ -35,6 +31,7 @@ There are three kinds of people, and everyone joins by invitation.
 13. A bidder leaves a plane only by withdrawal, unless the plane is removed.
 14. Every entry, withdrawal and reinstatement has its line on the record.
 15. A rename never changes an earlier line of the record.
+16. No bidder is newly shown a rival's name that the search finds, unless a lead confirmed it.
 
 ## Other rules
 - The team records a withdrawal for one plane at a time, and can reinstate the bidder until that plane closes. A withdrawn bidder keeps the sheets that it has, and no longer sees the plane if it has none.
@@ -46,7 +43,10 @@ There are three kinds of people, and everyone joins by invitation.
 - Releasing a sheet to a bidder that already has it does nothing, and doesn't restart the wait.
 - A release to several bidders goes to all of them or to none. It's refused if the draft, or the list of needed releases, has changed since the person saw it.
 - Closing is refused if the plane's bidders, its withdrawals, or which drafts it has, have changed since the lead saw them. Removing a plane is refused if its details or any of its drafts have.
-- A draft can't be released while it has the name or short name of any bidder in the sale. A name in Latin letters has to be whole words, so "GE" isn't found in "GE90", and one in another script counts even inside a word. A sheet that's already released isn't searched again.
+- A draft can't be released while it has the current name or short name of any bidder in the sale. A name in Latin letters has to be whole words, so "GE" isn't found in "GE90", and one in another script counts even inside a word.
+- Before a release, evening out, an entry, a reinstatement or an edit would newly show a bidder a sheet or details with the current or former name of any other bidder in the sale, the team is shown the text and the name. Nothing changes unless a lead confirms just those mentions, and the record gets a line for each text and reader.
+- A confirmation covers one step. Any edit of a plane's details asks again, but a new minimum doesn't. Reinstating a bidder only asks if it has no sheets, and so had lost sight of the plane.
+- Adding or renaming a bidder asks nothing. A plane's page points out its released sheets and details that name any bidder, even once they're confirmed.
 - A mistake in a released sheet is put right by a correction, which is a new sheet. A bidder is only told of one once it has it.
 - A bidder isn't shown the earliest close, which depends on its rivals. It's shown that bidding stays open for at least the minimum after its own latest sheet or its own arrival, whichever is later. It's shown no time until it has a sheet, since the minimum may still be lowered.
 - At each release, the recipients' people who can sign in are mailed a link to their room, with nothing of the sheet in it.

@@ -6,6 +6,7 @@ pub table Happening | label: Str {
   withdrew          | "Bidder withdrew"
   reinstated        | "Bidder reinstated"
   renamed           | "Bidder renamed"
+  confirmed         | "Mention confirmed"
   released          | "Sheet released"
   opened            | "Sheet opened"
   closed            | "Bidding closed"

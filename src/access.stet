@@ -5,6 +5,7 @@ import server/backend { Staff, User }
 import server/private_rows { Private, Reader }
 import ../share/firm { Firm }
 import ./consistency { are_short_names, saved_firm, saved_sheet }
+import ./mentions { Mention, Name, Passage, Showing }
 import ./roles { Role }
 import ./state { Entry, EntryKey, Plane, Release, ReleaseKey, seller, Sheet, State }
 
@@ -86,7 +87,15 @@ pub fn Team.sheet(self, db: State, plane_id: Str, id: Str) -> Sheet {
   )
 }
 
-fn Team.unwrap<T: Copy + Owned>(self, stored: Private<T>) -> T {
+pub fn Team.names_in(self, db: State, plane_id: Str, passage: Passage) -> List<Name> {
+  mentions.names_in(db, @reader, plane_id, passage)
+}
+
+pub fn Team.mentions(self, db: State, plane_id: Str, showings: [Showing]) -> List<Mention> {
+  mentions.among(db, @reader, plane_id, showings)
+}
+
+pub fn Team.unwrap<T: Copy + Owned>(self, stored: Private<T>) -> T {
   stored.read(@reader) else panic("every private row is the seller's")
 }
 

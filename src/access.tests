@@ -193,9 +193,9 @@ fn try_the_teams_calls(deal: Sale, tia: TestClient) {
 // ## Setting up the first test
 
 const only_for_the_team: List<Text> = [
-  "/_calls/bidders/*", "/_calls/closing/*", "/_calls/entries/*", "/_calls/people/*",
-  "/_calls/planes/*", "/_calls/record/*", "/_calls/releases/*", "/_calls/room/preview",
-  "/_calls/sheets/*", "/record.csv",
+  "/_calls/bidders/*", "/_calls/closing/*", "/_calls/disclosures/*", "/_calls/entries/*",
+  "/_calls/people/*", "/_calls/planes/*", "/_calls/record/*", "/_calls/releases/*",
+  "/_calls/room/preview", "/_calls/sheets/*", "/record.csv",
 ]
 
 // What the rest of the team may use comes after `except`, so a route that's added later is refused.

@@ -1,11 +1,13 @@
 // A bidder is only shown a rival's name if a lead has confirmed it.
 import calls { Edit, Seen }
+import tasks
 import server/scenarios
 import ./bidders { add_bidder, rename_bidder }
 import ./entries { set_withdrawn_now }
 import ./main { play }
 import ./people { teammate }
 import ./planes { add_plane }
+import ./record
 import ./releases
 import ./room { RoomPlane }
 import ./sale { Sale, two_rivals }
@@ -106,4 +108,68 @@ fn new_model(deal: Sale, plane_id: Str, model: Str) -> Edit<planes.Terms> {
   var edited = copy was
   edited.aircraft.model = model
   Edit.of(was, edited)
+}
+
+pub fn mentions_ahead(deal: Sale, sheet: sheets.SheetText, bidder_ids: [Text]) -> List<Mention> {
+  wanted = bidder_ids.map(bidder_id => Gap { sheet_id: sheet.id, bidder_id })
+  deal.lead.send(Server.disclosures.ahead_of(sheet.plane_id, :releases(wanted))).mentions
+}
+
+test "a former name needs a lead, and a current one is refused even for a lead" with scenarios {
+  play(() => {
+    (deal, tom) = (two_rivals(), teammate("tom"))
+    rename_bidder(tom, deal.corvus, "Raven Leasing", "Raven")
+    current = add_sheet(tom, deal.plane, "Gear", body: "As Raven asked")
+    forced = Server.releases.release(Seen.of(current), [deal.tern], mentions_ahead(deal, current, [
+      deal.tern,
+    ]))
+    expect deal.lead.send(forced) fails e and e.message.starts_with("This sheet names Raven")
+
+    former = add_sheet(tom, deal.plane, "Cabin", body: "As Corvus asked")
+    confirmed = Server.releases.release(Seen.of(former), [deal.tern], mentions_ahead(deal, former, [
+      deal.tern,
+    ]))
+    expect tom.send(confirmed) fails e and e.kind is :forbidden
+    expect room_of(deal, deal.tern)[0].sheets.is_empty()
+    deal.lead.send(confirmed)
+    expect room_of(deal, deal.tern)[0].sheets.map(it => it.wording.title) == ["Cabin"]
+  })
+}
+
+type Difference = another_reader | one_reader_fewer | another_name
+
+test "a confirmation is for just the mentions that the lead was shown" with scenarios {
+  difference = each(Difference.all)
+  play(() => {
+    deal = Sale()
+    sheet = add_sheet(deal.lead, deal.plane, "Visits", body: "Osprey came, and so did Skua.")
+    deal.release(sheet, [deal.halcyon])
+    _ = add_bidder(deal.lead, "Osprey")
+    (one, both): (List<Text>, List<Text>) = ([deal.tern], [deal.tern, deal.corvus])
+    asked = mentions_ahead(deal, sheet, if difference is :another_reader { one } else { both })
+    if difference is :another_name { _ = add_bidder(deal.lead, "Skua") }
+
+    before = deal.lead.send(Server.record.lines())
+    recipients = if difference is :one_reader_fewer { one } else { both }
+    expect deal.lead.send(Server.releases.release(Seen.of(sheet), recipients, asked)) fails e
+      and e.message.starts_with("The names that this would show have changed")
+    expect deal.lead.send(Server.record.lines()) == before
+  })
+}
+
+test "of an entry and an edit that would together show a name, just one happens" with scenarios {
+  play(() => {
+    (deal, tom) = (two_rivals(), teammate("tom"))
+    other = add_plane(tom, "EI-GXB")
+    change = new_model(deal, other, "A320 (ex Corvus)")
+    simulate(only: [], () => {
+      replies = tasks.map_index(2, i => if i == 0 {
+        tom.post_call(Server.entries.add(other, [deal.tern]))
+      } else {
+        deal.lead.post_call(Server.planes.update(other, change))
+      })
+
+      expect replies.map(reply => reply.status()).sorted() == [200, 400]
+    })
+  })
 }

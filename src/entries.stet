@@ -3,6 +3,8 @@ import calls { Seen }
 import server/backend { Staff, Tx }
 import ../share/firm { Firm }
 import ./access { Team }
+import ./disclosures
+import ./mentions { Mention }
 import ./notices
 import ./state { Entry, EntryKey, State }
 
@@ -36,10 +38,12 @@ export mutation add(
   edit tx: Tx,
   plane_id: Text,
   bidder_ids: List<Text>,
+  confirmed: List<Mention> = [],
 ) {
   team = access.team(db, staff)
   _ = team.open_plane(db, plane_id)
   if bidder_ids.is_empty() { fail calls.invalid("Choose at least one bidder.") }
+  disclosures.confirm(edit db, edit tx, team, plane_id, :entries(bidder_ids), confirmed)
   for bidder_id in bidder_ids {
     invariant every key: EntryKey {
       db.entries.row(key) == (old db).entries.row(key)
@@ -61,6 +65,7 @@ export mutation set_withdrawn(
   edit tx: Tx,
   seen: Seen<Entrant>,
   is_withdrawn: Bool,
+  confirmed: List<Mention> = [],
 ) {
   team = access.team(db, staff)
   (plane_id, bidder_id) = (seen.value.plane_id, seen.value.bidder_id)
@@ -68,6 +73,10 @@ export mutation set_withdrawn(
   current = entrant(db, team, plane_id, bidder_id)
   if current.is_withdrawn == is_withdrawn { return }
   seen.check_unchanged(current)
+  if not is_withdrawn {
+    disclosures.confirm(edit db, edit tx, team, plane_id, :reinstatement(bidder_id), confirmed)
+  }
+
   db.entries.put((plane_id, bidder_id), Entry { is_withdrawn, since: tx.now })
   db.add_event(
     edit tx,

@@ -1,15 +1,66 @@
-// Finds a bidder's name in a sheet. The app keeps rivals apart, but a sheet is free text, and could
-// give one away by a slip such as "as Corvus asked".
+// Finds a bidder's name in a sheet or a plane's details. The app keeps rivals apart, but those are
+// free text, and could give one away by a slip such as "as Corvus asked".
 import text_search
 import unicode
-import ../share/firm { Firm }
-import ../share/wording { Wording }
+import server/private_rows { Reader }
+import ../share/aircraft { Aircraft }
+import ./state { State }
 
-// Returns the short names of the firms that the sheet names, by either of their names.
-pub fn named_in(sheet: Wording, firms: [Firm]) -> List<Text> {
-  text = spaced_words("{sheet.title}\n{sheet.body}")
-  named = firms.filter(firm => has_name(text, firm.name) or has_name(text, firm.short_name))
-  named.map(firm => Text(firm.short_name))
+// Some text about a plane that a bidder may be shown.
+pub type Passage = sheet(id: Text) | details(Aircraft)
+
+pub data Showing { passage: Passage, bidder_id: Text }
+
+// A name or a short name that a bidder has, or once had.
+pub data Name { text: Text, bidder_id: Text, is_former: Bool }
+
+// `names` are those in the passage that belong to other bidders than the one it's shown to.
+pub data Mention { shown: Showing, names: List<Name> }
+
+pub fn among(db: State, reader: Reader, plane_id: Str, showings: [Showing]) -> List<Mention> {
+  var searched = Map<Passage, List<Name>>(), found = List<Mention>()
+  for shown in Set.of(showings) {
+    if not searched.has(shown.passage) {
+      searched[shown.passage] = names_in(db, reader, plane_id, shown.passage)
+    }
+
+    names = searched[shown.passage].filter(name => name.bidder_id != shown.bidder_id)
+    if not names.is_empty() { found.push(Mention { shown, names }) }
+  }
+
+  found
+}
+
+pub fn names_in(db: State, reader: Reader, plane_id: Str, passage: Passage) -> List<Name> {
+  text = spaced_words(match passage {
+    :sheet(id) => {
+      stored = db.sheets.get((plane_id, id)) else return []
+      sheet = stored.read(reader) else panic("every private row is the seller's")
+      "{sheet.wording.title}\n{sheet.wording.body}"
+    }
+    :details(it) => "{it.registration}\n{it.model}\n{it.serial_number}\n{it.year_built}"
+  })
+
+  db.bidders.all()
+    .keys()
+    .flat_map(id => names_of(db, reader, id).filter(it => has_name(text, it.text)))
+}
+
+// The current ones come first, and none comes twice.
+fn names_of(db: State, reader: Reader, bidder_id: Str) -> List<Name> {
+  var names = List<Name>()
+  current = db.naming(bidder_id)
+  for naming in reverse 0..=current {
+    stored = db.bidder_at(bidder_id, naming) else panic("its id was just listed")
+    firm = stored.read(reader)?.firm else panic("every private row is the seller's")
+    for text in [Text(firm.name), Text(firm.short_name)] {
+      if not names.any(it => it.text == text) {
+        names.push(Name { text, bidder_id, is_former: naming < current })
+      }
+    }
+  }
+
+  names
 }
 
 // A name in Latin letters has to be whole words, so that "Tern" isn't found in "external". Other

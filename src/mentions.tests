@@ -1,13 +1,26 @@
+import server/private_rows { Private }
+import ../share/firm { Firm }
+import ../share/wording { Wording }
+import ./state { Bidder, seller, Sheet }
+
+fn named_in(wording: Wording, firm: Firm) -> List<Text> {
+  var db = State {}
+  db.bidders.insert("firm", Private(seller, Bidder { firm }))
+  db.sheets.insert(("a320", "sheet"), Private(seller, Sheet { wording, author_id: "tom" }))
+  names_in(db, private_rows.read_as(seller), "a320", :sheet("sheet")).map(it => it.text)
+}
+
 fn is_named(body: Str, name: Str = "Northern Sky Leasing", short_name: Str = "Tern") -> Bool {
-  not named_in(Wording { title: "Engines", body }, [Firm { name, short_name }]).is_empty()
+  not named_in(Wording { title: "Engines", body }, Firm { name, short_name }).is_empty()
 }
 
 test "either name is found, whatever its case, accents and punctuation" {
   expect is_named(each("Tern asked.", "At TERN's request", "(térn)", "by northern\n  sky-leasing"))
   expect is_named("これは日本航空の質問です", short_name: "日本航空")
-  expect named_in(Wording { title: "For Tern", body: "None." }, [
+  expect named_in(
+    Wording { title: "For Tern", body: "None." },
     Firm { name: "T", short_name: "Tern" },
-  ]) == ["Tern"]
+  ) == ["Tern"]
 }
 
 test "part of a word, or of a name, isn't a name" {

@@ -4,6 +4,8 @@ import server/backend { Now, Staff, Tx }
 import ../share/aircraft { Aircraft, MinimumDays }
 import ./access { Team }
 import ./consistency { saved_sheet }
+import ./disclosures
+import ./mentions { Mention }
 import ./outlook { Outlook }
 import ./sheets { SheetText }
 import ./spelling { is_same_name }
@@ -62,11 +64,14 @@ export mutation update(
   edit tx: Tx,
   id: Text,
   change: Edit<Terms>,
+  confirmed: List<Mention> = [],
 ) -> Terms {
-  saved = access.team(db, staff).open_plane(db, id)
+  team = access.team(db, staff)
+  saved = team.open_plane(db, id)
   terms = change.over(Terms(saved))
   if db.has_releases(id) { check_bidders_can_rely_on(saved, terms) }
   check_registration_is_free(db, id, terms.aircraft)
+  disclosures.confirm(edit db, edit tx, team, id, :new_details(terms.aircraft), confirmed)
   db.planes.put(id, Plane { aircraft: terms.aircraft, minimum_days: terms.minimum_days })
   if terms.minimum_days != saved.minimum_days {
     db.add_event(edit tx, id, :minimum_set(terms.minimum_days))

@@ -8,13 +8,13 @@ import ./room
 import ./sale { Sale }
 import ./sheets { add_sheet }
 
-pub fn add_plane(team: TestClient, registration: Str, minimum_days: Int = 5, model: Str = "Airbus A320-214") -> Text {
-  a320 = Aircraft {
-    registration,
-    model,
-    serial_number: "6021",
-    year_built: 2014,
-  }
+pub fn add_plane(
+  team: TestClient,
+  registration: Str,
+  minimum_days: Int = 5,
+  model: Str = "Airbus A320-214",
+) -> Text {
+  a320 = Aircraft { registration, model, serial_number: "6021", year_built: 2014 }
 
   team.send(Server.planes.add(Terms { aircraft: a320, minimum_days }))
 }

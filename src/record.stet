@@ -4,6 +4,7 @@ import server/backend { Staff }
 import ../share/happening { Happening }
 import ./access { Team }
 import ./account
+import ./mentions { Mention }
 import ./state { State }
 
 // `bidder` is the name that the firm had at the time. A text is empty where it doesn't apply.
@@ -49,8 +50,22 @@ fn event_lines(db: State, team: Team, plane_id: Str) -> List<Line> {
       :entered(_) => Line { ..line, what: :entered }
       :withdrew(_) => Line { ..line, what: :withdrew }
       :reinstated(_) => Line { ..line, what: :reinstated }
+      :confirmed(_, stored) => Line {
+        ..line,
+        what: :confirmed,
+        detail: describe(db, team, plane_id, team.unwrap(stored)),
+      }
     }
   })
+}
+
+fn describe(db: State, team: Team, plane_id: Str, mention: Mention) -> Text {
+  place = match mention.shown.passage {
+    :sheet(id) => "the sheet “{team.sheet(db, plane_id, id).wording.title}”"
+    :details(aircraft) => "the details “{aircraft.registration} · {aircraft.summary()}”"
+  }
+
+  "{mention.names.map(it => it.text).join(", ")} in {place}"
 }
 
 fn release_lines(db: State, team: Team, plane_id: Str) -> List<Line> {

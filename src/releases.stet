@@ -3,7 +3,9 @@ import calls { Seen }
 import server/backend { Staff, Tx }
 import ./access { Team }
 import ./consistency { is_consistent, saved_sheet }
+import ./disclosures { is_confirmed }
 import ./footing { Gap }
+import ./mentions { Mention }
 import ./notices
 import ./outlook { Remedy }
 import ./sheets { SheetText }
@@ -16,6 +18,7 @@ export mutation release(
   edit tx: Tx,
   seen: Seen<SheetText>,
   bidder_ids: List<Text>,
+  confirmed: List<Mention> = [],
 ) {
   spec shown = seen.value
   spec chosen = bidder_ids.map(bidder_id => Gap { sheet_id: shown.id, bidder_id })
@@ -33,6 +36,7 @@ export mutation release(
       and (old db).is_released(shown.plane_id, shown.id)
       and saved_sheet(old db, (shown.plane_id, shown.id))?.wording == shown.wording
       and not chosen.is_empty()
+      and is_confirmed(old db, old tx.role, shown.plane_id, :releases(chosen), confirmed)
       and (every gap in chosen { can_be_given(old db, shown.plane_id, gap, chosen) }) {
     succeeds
   }
@@ -48,14 +52,19 @@ export mutation release(
   }
 
   if bidder_ids.is_empty() { fail calls.invalid("Choose at least one bidder.") }
-  give(edit db, edit tx, team, plane_id, bidder_ids.map(bidder_id => Gap {
-    sheet_id: id,
-    bidder_id,
-  }))
+  wanted = bidder_ids.map(bidder_id => Gap { sheet_id: id, bidder_id })
+  disclosures.confirm(edit db, edit tx, team, plane_id, :releases(wanted), confirmed)
+  give(edit db, edit tx, team, plane_id, wanted)
 }
 
 // This makes the releases that the person saw listed, or none if the list has changed.
-export mutation even_out(staff: Staff, edit db: State, edit tx: Tx, seen: Seen<Remedy>) {
+export mutation even_out(
+  staff: Staff,
+  edit db: State,
+  edit tx: Tx,
+  seen: Seen<Remedy>,
+  confirmed: List<Mention> = [],
+) {
   spec listed = seen.value
   spec open_plane = (old db).planes.row(listed.plane_id)
 
@@ -64,7 +73,8 @@ export mutation even_out(staff: Staff, edit db: State, edit tx: Tx, seen: Seen<R
       and not (old db).seats.has(staff.id)
       and open_plane is some(plane)
       and plane.closing is none
-      and listed.gaps == (old db).contest(listed.plane_id, plane).gaps() {
+      and listed.gaps == (old db).contest(listed.plane_id, plane).gaps()
+      and is_confirmed(old db, old tx.role, listed.plane_id, :releases(listed.gaps), confirmed) {
     succeeds
   }
 
@@ -88,6 +98,7 @@ export mutation even_out(staff: Staff, edit db: State, edit tx: Tx, seen: Seen<R
     message: "The releases that are needed have changed, so none were made. Check the new list.",
   )
   proof gaps_can_be_given(db, plane_id, plane)
+  disclosures.confirm(edit db, edit tx, team, plane_id, :releases(seen.value.gaps), confirmed)
   give(edit db, edit tx, team, plane_id, gaps)
   proof saved_plane_is_evened(old db, db, plane_id, plane, gaps, tx.now)
 }
@@ -201,6 +212,8 @@ proof fn saved_plane_is_evened(
   require gaps == before.contest(plane_id, plane).gaps()
     and adds_just(before, after, now, plane_id, gaps)
   require identical(after.entries, before.entries)
+    and identical(after.arrivals, before.arrivals)
+    and identical(after.sheets, before.sheets)
 
   spec (was, evened) = (before.contest(plane_id, plane), after.contest(plane_id, plane))
   claim evened.is_even() and evened.earliest_close(now) == was.earliest_close(now)

@@ -3,6 +3,7 @@ import tasks
 import test_tabs { css }
 import server/scenarios { kill, start, wait }
 import ./bidders { add_bidder }
+import ./disclosures { mentions_ahead }
 import ./entries { set_withdrawn_now }
 import ./main { play }
 import ./people { teammate }
@@ -142,7 +143,9 @@ test "a released sheet still reaches everyone if a firm that it names becomes a 
     sheet = add_sheet(deal.lead, deal.plane, "Operator", body: "It was last flown by Osprey.")
     deal.release(sheet, [deal.tern])
     _ = add_bidder(deal.lead, "Osprey")
-    deal.release(sheet, deal.everyone())
+    expect deal.release(sheet, deal.everyone()) fails e and e.kind is :invalid
+    asked = mentions_ahead(deal, sheet, deal.everyone())
+    deal.lead.send(Server.releases.release(Seen.of(sheet), deal.everyone(), asked))
     expect deal.outlook().stage is :waiting
   })
 }

@@ -5,6 +5,7 @@ import ./account
 import ./account_mail
 import ./bidders
 import ./closing
+import ./disclosures
 import ./entries
 import ./notices
 import ./people
@@ -29,6 +30,7 @@ pub fn add(edit router: backend.Router) {
   account.add_routes(edit router)
   bidders.add_routes(edit router)
   closing.add_routes(edit router)
+  disclosures.add_routes(edit router)
   entries.add_routes(edit router)
   people.add_routes(edit router)
   planes.add_routes(edit router)

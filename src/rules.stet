@@ -120,13 +120,15 @@ pub fn namings_are_current(before: State, after: State) -> Bool {
 pub spec fn recorded_names_stay(before: State, after: State) -> Bool {
   every key: RenameKey {
     if is_known_naming(before, key) {
-      is_known_naming(after, key) and after.bidder_at(key.0, key.1) == before.bidder_at(key.0, key.1)
+      is_known_naming(after, key)
+        and after.bidder_at(key.0, key.1) == before.bidder_at(key.0, key.1)
     }
   }
 }
 
 spec fn is_known_naming(db: State, key: RenameKey) -> Bool {
-  db.bidders.row(key.0) is not none and (db.renames.row(key) is not none or key.1 == db.naming(key.0))
+  db.bidders.row(key.0) is not none
+    and (db.renames.row(key) is not none or key.1 == db.naming(key.0))
 }
 
 pub fn entries_stay(before: State, after: State) -> Bool {

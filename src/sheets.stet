@@ -5,7 +5,6 @@ import server/private_rows { Private }
 import ../share/wording { Wording }
 import ./access { Team }
 import ./account
-import ./mentions
 import ./state { seller, Sheet, State }
 
 // A sheet as someone saw it when they chose to release or delete it.
@@ -44,11 +43,13 @@ fn listed(db: State, team: Team, plane_id: Str, id: Str) -> ListedSheet {
   }
 }
 
-// Only a draft is searched. A released sheet can't be reworded, and if it happens to name a firm
-// that became a bidder later, it still has to reach every rival.
+// The short names of the bidders that a draft calls by a current name. A released sheet can't be
+// reworded, so a lead judges its names, as they do former ones (disclosures.stet).
 pub fn named_bidders(db: State, team: Team, plane_id: Str, id: Str) -> List<Text> {
   if db.is_released(plane_id, id) { return [] }
-  mentions.named_in(team.sheet(db, plane_id, id).wording, team.bidders(db).values())
+  current = team.names_in(db, plane_id, :sheet(id)).filter(name => not name.is_former)
+  named_ids = db.bidders.all().keys().filter(it => current.any(name => name.bidder_id == it))
+  team.short_names(db, named_ids)
 }
 
 // They're in the order that they were written.

@@ -10,6 +10,7 @@ import ../share/wording { Wording }
 import ./access
 import ./consistency { is_consistent, saved_sheet }
 import ./footing { Arrival, Contest, Correction, Holding }
+import ./mentions { Mention }
 import ./roles { Role }
 import ./rules
 
@@ -71,11 +72,12 @@ pub type Change =
   | entered(bidder_id: Text)
   | withdrew(bidder_id: Text)
   | reinstated(bidder_id: Text)
+  | confirmed(bidder_id: Text, mention: Private<Mention>)
 
 pub fn Change.bidder_id(self) -> Text? {
   match self {
     :minimum_set(_) => none
-    :entered(id) | :withdrew(id) | :reinstated(id) => id
+    :entered(id) | :withdrew(id) | :reinstated(id) | :confirmed(id, _) => id
   }
 }
 
@@ -261,6 +263,17 @@ pub fn State.is_bidding(self, plane_id: Str, bidder_id: Str) -> Bool {
   claim result == (@entries.row((plane_id, bidder_id))?.is_withdrawn == false)
 
   @entries.get((plane_id, bidder_id)) is some(entry) and not entry.is_withdrawn
+}
+
+// A bidder that has withdrawn only goes on seeing a plane if it has a sheet about it.
+pub fn State.is_in_room(self, plane_id: Str, bidder_id: Str) -> Bool {
+  @is_bidding(plane_id, bidder_id)
+    or @releases.all_with_key(it => it.bidder, bidder_id).keys().any(key => key.0 == plane_id)
+}
+
+// The bidders whose rooms show the plane.
+pub fn State.onlookers(self, plane_id: Str) -> List<Text> {
+  @entries.all().under(plane_id).keys().map(key => key.1).filter(id => @is_in_room(plane_id, id))
 }
 
 pub fn State.is_released(self, plane_id: Str, sheet_id: Str) -> Bool {

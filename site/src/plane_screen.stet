@@ -44,7 +44,11 @@ view PlaneScreen(id: Text) at "/planes/{id}" in Shell {
   </header>
   <Verdict plane={@plane}>
     if @plane.outlook.stage is :ready and @me.is_lead {
-      <CloseButton plane={@plane} withdrawn={@entrants.filter(it => it.is_withdrawn)} drafts={@drafts}/>
+      <CloseButton
+        plane={@plane}
+        withdrawn={@entrants.filter(it => it.is_withdrawn)}
+        drafts={@drafts}
+      />
     }
   </Verdict>
   if @is_open { <LockedOutWarning entrants={@entrants}/> }
