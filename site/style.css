@@ -67,6 +67,9 @@ dialog.roomy textarea { min-height: 11rem }
 .shortfalls > li > div { flex: 1 1 12rem }
 .owed { --gap: 0.35rem; flex: 0 1 auto; color: var(--muted-foreground) }
 
+.mention { --gap: 0.5rem; overflow-wrap: anywhere }
+.mention blockquote p { white-space: pre-wrap }
+
 /* Who has each sheet */
 .sheet-title { display: flex; flex-wrap: wrap; align-items: baseline; gap: 0.15rem 0.6rem; min-width: 12rem }
 .mark.has { display: flex; align-items: center; gap: 0.3rem }

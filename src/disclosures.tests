@@ -1,7 +1,8 @@
 // A bidder is only shown a rival's name if a lead has confirmed it.
 import calls { Edit, Seen }
 import tasks
-import server/scenarios
+import test_tabs { BrowserTab, css }
+import server/scenarios { checkpoint, wait }
 import ./bidders { add_bidder, rename_bidder }
 import ./entries { set_withdrawn_now }
 import ./main { play }
@@ -10,7 +11,7 @@ import ./planes { add_plane }
 import ./record
 import ./releases
 import ./room { RoomPlane }
-import ./sale { Sale, two_rivals }
+import ./sale { address_of, Sale, two_rivals }
 import ./sheets { add_sheet }
 
 fn room_of(deal: Sale, bidder_id: Str) -> List<RoomPlane> {
@@ -171,5 +172,151 @@ test "of an entry and an edit that would together show a name, just one happens"
 
       expect replies.map(reply => reply.status()).sorted() == [200, 400]
     })
+  })
+}
+
+// ## On the page
+
+fn question_in(tab: BrowserTab) -> List<Text> { tab.texts(css(".mention :is(p, h3)")) }
+
+fn confirmations(deal: Sale) -> List<Text> {
+  lines = deal.lead.send(Server.record.lines()).filter(line => line.what is :confirmed)
+  lines.map(line => "{line.plane}|{line.bidder}|{line.detail}|{line.by}")
+}
+
+test "a sheet that names a later bidder is pointed out, and only a lead can send it on"
+    with scenarios, test_tabs {
+  play(() => {
+    (deal, tom) = (two_rivals(), teammate("tom"))
+    sheet = add_sheet(tom, deal.plane, "Visits", body: "Osprey inspected it in May")
+    deal.release(sheet, [deal.corvus])
+    _ = add_sheet(tom, deal.plane, "A draft for Osprey")
+    (osprey, since) = (add_bidder(tom, "Osprey"), checkpoint())
+
+    toms = tom.open_tab("/planes/{deal.plane}", browser: "tom's")
+    expect toms.texts(css(".named-bidder")) == ["The released sheet Visits names Osprey."]
+    leads = deal.lead.open_tab("/planes")
+    for tab in [copy toms, copy leads] {
+      tab.click("Make 1 release")
+      tab.click("Even it out")
+      expect question_in(tab)
+        == ["Tern would read Osprey in this:", "Visits", "Osprey inspected it in May"]
+    }
+
+    expect not toms.is_visible("Confirm and show it")
+    toms.click("Go back")
+    wait(1m)
+    expect room_of(deal, deal.tern)[0].sheets.is_empty()
+    expect since.outgoing_calls("MAIL tia@example.com").is_empty()
+
+    leads.click("Confirm and show it")
+    expect room_of(deal, deal.tern)[0].sheets.size == 1
+    expect confirmations(deal) == ["EI-GXA|Tern Air Cargo|Osprey in the sheet “Visits”|Deal lead"]
+    lines = deal.lead.send(Server.record.lines())
+    expect lines[0].what is :released and lines[1].what is :confirmed and lines[0].at == lines[1].at
+
+    tom.send(Server.entries.add(deal.plane, [osprey]))
+    toms.visit(address_of(sheet))
+    toms.click("Release to 1 bidder")
+    toms.click("Release it")
+    expect room_of(deal, osprey)[0].sheets.size == 1 and confirmations(deal).size == 1
+  })
+}
+
+test "a release under a former name says whose that is" with scenarios, test_tabs {
+  play(() => {
+    deal = two_rivals()
+    rename_bidder(deal.lead, deal.corvus, "Raven Leasing", "Raven")
+    tab = deal.lead.open_tab(address_of(add_sheet(deal.lead, deal.plane, "As Corvus asked")))
+    for is_confirmed in [false, true] {
+      tab.click("Release to 2 bidders")
+      tab.click("Release it")
+      expect question_in(tab)[0] == "Tern would read Corvus (now Raven Leasing) in this:"
+      if is_confirmed { tab.click("Confirm and show it") } else { tab.press("escape") }
+      expect tab.count(css(".holders li")) == if is_confirmed { 2 } else { 0 }
+    }
+  })
+}
+
+test "entering or reinstating a bidder asks if the plane's details name another"
+    with scenarios, test_tabs {
+  play(() => {
+    deal = two_rivals()
+    other = add_plane(deal.lead, "EI-GXB", model: "A320 (ex Corvus)")
+    tab = deal.lead.open_tab("/planes/{other}")
+    expect tab.texts(css(".named-bidder")) == ["This plane's details name Corvus."]
+    for typed in ["corv", "tern"] {
+      tab.type("Bidders to add", typed)
+      tab.click(css("[role=option]"))
+      tab.click("Add")
+    }
+
+    details = "A320 (ex Corvus) · MSN 6021 · built 2014"
+    expect question_in(tab) == ["Tern would read Corvus in this:", "EI-GXB", details]
+    expect room_of(deal, deal.corvus).size == 2 and room_of(deal, deal.tern).size == 1
+    tab.click("Confirm and show it")
+    expect room_of(deal, deal.tern).size == 2
+    expect confirmations(deal)
+      == ["EI-GXB|Tern Air Cargo|Corvus in the details “EI-GXB · {details}”|Deal lead"]
+
+    tab.click("Withdraw Tern")
+    tab.click("Record the withdrawal")
+    tab.click("Reinstate Tern")
+    expect room_of(deal, deal.tern).size == 1
+    tab.click("Confirm and show it")
+    expect room_of(deal, deal.tern).size == 2
+
+    // Once it has a sheet, it never loses sight of the details.
+    deal.release(add_sheet(deal.lead, other, "Cabin"), [deal.tern])
+    for is_withdrawn in [true, false] {
+      set_withdrawn_now(deal.lead, other, deal.tern, is_withdrawn)
+    }
+
+    expect confirmations(deal).size == 2
+  })
+}
+
+test "an edit asks if the new details name a bidder, and not if only the minimum changes"
+    with scenarios, test_tabs {
+  field = each("Registration", "Model", "Serial number")
+  play(() => {
+    deal = two_rivals()
+    tab = deal.lead.open_tab("/planes/{deal.plane}")
+    tab.click("Edit")
+    tab.type(field, "ex Corvus")
+    tab.click("Save")
+    expect question_in(tab)[0] == "Tern would read Corvus in this:"
+    tab.click("Go back")
+    expect tab.value(field) == "ex Corvus" and tab.count(css(".named-bidder")) == 0
+    tab.click("Save")
+    tab.click("Confirm and show it")
+    expect tab.count(css("dialog")) == 0 and tab.count(css(".named-bidder")) == 1
+
+    tab.click("Edit")
+    tab.type("Minimum days", "7")
+    tab.click("Save")
+    expect tab.count(css("dialog")) == 0 and confirmations(deal).size == 1
+  })
+}
+
+test "the question goes with its screen, and a late answer confirms nothing new"
+    with scenarios, test_tabs {
+  play(() => {
+    deal = two_rivals()
+    deal.release(add_sheet(deal.lead, deal.plane, "Osprey came"), [deal.corvus])
+    _ = add_bidder(deal.lead, "Osprey")
+    tab = deal.lead.open_tab("/planes")
+    tab.click(css(".row-link"))
+    tab.click("Make 1 release")
+    tab.click("Even it out")
+    if each(true, false) {
+      tab.back()
+    } else {
+      deal.lead.send(Server.entries.add(deal.plane, [deal.halcyon]))
+      wait(5s)
+      tab.click("Confirm and show it")
+    }
+
+    expect question_in(tab).is_empty() and confirmations(deal).is_empty()
   })
 }

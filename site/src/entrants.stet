@@ -6,6 +6,7 @@ import widgets/dialog
 import ../../src/bidders
 import ../../src/entries { Entrant }
 import ./dates
+import ./mention_check { confirm_mentions }
 
 pub view Entrants(plane_id: Str, entrants: [Entrant], is_open: Bool) {
   <section class="reading-width">
@@ -34,6 +35,12 @@ view EntrantRow(entrant: Entrant, is_open: Bool) {
     }
   }
 
+  fn reinstate() {
+    confirmed =
+      await confirm_mentions(entrant.plane_id, :reinstatement(entrant.bidder_id)) else return
+    await Server.entries.set_withdrawn(@decision.seen, false, confirmed)
+  }
+
   <li>
     <div>
       <a href="/bidders/{entrant.bidder_id}">{entrant.firm.name}</a>
@@ -43,11 +50,7 @@ view EntrantRow(entrant: Entrant, is_open: Bool) {
       </small>
     </div>
     if is_open and entrant.is_withdrawn {
-      <button
-        class="ghost small"
-        aria-label="Reinstate {@name}"
-        on.click={await Server.entries.set_withdrawn(@decision.seen, false)}
-      >
+      <button class="ghost small" aria-label="Reinstate {@name}" on.click={await reinstate()}>
         "Reinstate"
       </button>
     } else if is_open {
@@ -74,7 +77,9 @@ view AddEntrantsForm(plane_id: Str, entrants: [Entrant]) {
     <form
       class="inline-form"
       on.submit={
-        await Server.entries.add(plane_id, @chosen.map(option => option.value))
+        bidder_ids = @chosen.map(option => option.value)
+        confirmed = await confirm_mentions(plane_id, :entries(bidder_ids)) else return
+        await Server.entries.add(plane_id, bidder_ids, confirmed)
         @chosen = []
       }
     >

@@ -5,6 +5,7 @@ import router
 import widgets/dialog
 import widgets/toasts
 import ../../src/account
+import ./mention_check { MentionsDialog }
 import ./sign_in { SignInAgain }
 
 // Goes around every screen.
@@ -52,6 +53,7 @@ pub view Shell(children: view()) in Layout {
       </div>
     </header>
     <main class="flow">children()</main>
+    <MentionsDialog/>
   </div>
 }
 

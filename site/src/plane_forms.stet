@@ -1,12 +1,14 @@
 // The dialogs in which the team describes a plane.
 import calls
 import editing { Draft }
+import form_state
 import router
 import widgets/dialog
 import ../../src/planes { ListedPlane, Removal, Terms }
 import ../../src/sheets { SheetText }
 import ./form_dialog { form_id, FormDialog }
 import ./layout { Field }
+import ./mention_check { confirm_mentions }
 
 pub view NewPlaneDialog(on.close) {
   var draft = Draft<Terms>.blank()
@@ -35,16 +37,15 @@ pub view NewPlaneDialog(on.close) {
 pub view EditPlaneDialog(plane: ListedPlane, drafts: [SheetText], on.close) {
   var draft = Draft.of(plane.terms)
 
+  fn save(change: calls.Edit<Terms>) {
+    confirmed =
+      await confirm_mentions(plane.id, :new_details(form_state.typed(change).aircraft)) else return
+    await Server.planes.update(plane.id, change, confirmed)
+    await on.close()
+  }
+
   <FormDialog aria-label="Edit this plane" on.close={on.close()}>
-    <form
-      id={form_id}
-      edits={edit @draft}
-      key={plane.id}
-      on.submit={
-        await Server.planes.update(plane.id, form)
-        await on.close()
-      }
-    >
+    <form id={form_id} edits={edit @draft} key={plane.id} on.submit={await save(form)}>
       <h2>"Edit this plane"</h2>
       <TermsFields terms={edit @draft} is_fixed={plane.has_releases}/>
       <footer>

@@ -3,6 +3,7 @@ import icons { Icon }
 import locale
 import extra/data_table { Query }
 import ../../src/account
+import ../../src/disclosures
 import ../../src/entries { Entrant }
 import ../../src/people
 import ../../src/planes
@@ -10,6 +11,7 @@ import ../../src/sheets { SheetText }
 import ./close_button { CloseButton }
 import ./entrants { Entrants }
 import ./layout { BackLink, Shell }
+import ./mention_check { NamedBidders }
 import ./people_list { count_readers }
 import ./plane_forms { EditPlaneDialog }
 import ./remedy { EvenOutButton, Shortfalls }
@@ -21,6 +23,7 @@ view PlaneScreen(id: Text) at "/planes/{id}" in Shell {
   live plane = await Server.planes.one(id)
   live entrants = await Server.entries.of_plane(id)
   live plane_sheets = await Server.sheets.of_plane(id)
+  live findings = await Server.disclosures.of_plane(id)
   live me = await Server.account.me()
   live is_open = @plane.outlook.stage is not :closed
   live aircraft = @plane.terms.aircraft
@@ -52,6 +55,7 @@ view PlaneScreen(id: Text) at "/planes/{id}" in Shell {
     }
   </Verdict>
   if @is_open { <LockedOutWarning entrants={@entrants}/> }
+  <NamedBidders plane_id={id} findings={@findings}/>
   if @plane.outlook.stage is :uneven {
     <div class="card stack">
       <div class="row">

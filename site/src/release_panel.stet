@@ -5,10 +5,12 @@ import locale
 import widgets/dialog
 import widgets/toasts
 import ../../src/entries { Entrant }
+import ../../src/footing { Gap }
 import ../../src/planes { ListedPlane }
 import ../../src/releases
 import ../../src/sheets { ListedSheet, SheetText }
 import ./dates
+import ./mention_check { confirm_mentions }
 
 pub view ReleasePanel(plane: ListedPlane, sheet: ListedSheet, entrants: [Entrant]) {
   live lacking = entrants.filter(entrant => {
@@ -64,7 +66,9 @@ view ReleaseForm(sheet: ListedSheet, lacking: [Entrant], days: Int) {
       detail: detail,
       accept: "Release it",
     ) {
-      await Server.releases.release(@decision.seen, recipients.map(it => it.bidder_id))
+      wanted = recipients.map(it => Gap { sheet_id: sheet.id, bidder_id: it.bidder_id })
+      confirmed = await confirm_mentions(sheet.plane_id, :releases(wanted)) else return
+      await Server.releases.release(@decision.seen, recipients.map(it => it.bidder_id), confirmed)
       @unticked = []
       toasts.show("Released to {names(recipients)}.", kind: :success)
     }

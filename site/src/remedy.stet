@@ -6,6 +6,7 @@ import widgets/dialog
 import widgets/toasts
 import ../../src/planes { ListedPlane }
 import ../../src/releases
+import ./mention_check { confirm_mentions }
 
 pub view Shortfalls(plane: ListedPlane) {
   <ul class="list shortfalls">
@@ -42,7 +43,8 @@ pub view EvenOutButton(plane: ListedPlane, ...button) {
       accept: "Even it out",
     ) {
       done = "The bidders for {@registration} are now even."
-      await Server.releases.even_out(@decision.seen)
+      confirmed = await confirm_mentions(plane.id, :releases(plane.outlook.remedy.gaps)) else return
+      await Server.releases.even_out(@decision.seen, confirmed)
       toasts.show(done, kind: :success)
     }
   }
