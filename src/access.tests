@@ -190,6 +190,9 @@ fn try_the_teams_calls(deal: Sale, tia: TestClient) {
   }
 }
 
+// For a test that calls the server's code with no request.
+pub fn team_of(user_id: Str) -> Team { Team { user_id, reader: private_rows.read_as(seller) } }
+
 // ## Setting up the first test
 
 const only_for_the_team: List<Text> = [

@@ -1,15 +1,19 @@
 import calls { Edit }
 import tasks
 import test_tabs { css }
+import server/saved_state
 import server/scenarios { kill, start, wait }
+import ./access { team_of }
 import ./bidders { add_bidder }
 import ./disclosures { mentions_ahead }
 import ./entries { set_withdrawn_now }
 import ./main { play }
 import ./people { teammate }
 import ./planes { Terms }
+import ./roles { Role }
 import ./sale { address_of, Sale }
 import ./sheets { add_sheet, Holder, retitle }
+import ./state { bidder_named, first_broken, released_at, sample_state, sheet_titled }
 import ../share/wording { Wording }
 
 fn holders(deal: Sale, sheet: SheetText) -> List<Holder> {
@@ -173,4 +177,15 @@ test "a draft that's rewritten while the question is open isn't released"
     tab.click("Release it")
     expect holders(deal, deal.engines).is_empty() and tab.has_text(css("body"), "has changed since")
   })
+}
+
+test "a route that calls `give` without the search saves nothing" {
+  var before = sample_state(), tx = saved_state.fake_tx("tom", released_at, Role.lead.rank())
+  before.seats.clear()
+  before.bidders.insert("corvus", bidder_named("Corvus"))
+  before.sheets.insert(("a320", "gear"), sheet_titled("As Corvus asked"))
+  var after = copy before
+  give(edit after, edit tx, team_of("tom"), "a320", [Gap { sheet_id: "gear", bidder_id: "tern" }])
+  expect first_broken(before, after, edit tx)
+    == "a draft with a bidder's current name isn't released"
 }
