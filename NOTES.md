@@ -31,7 +31,7 @@ There are three kinds of people, and everyone joins by invitation.
 13. A bidder leaves a plane only by withdrawal, unless the plane is removed.
 14. Every entry, withdrawal and reinstatement has its line on the record.
 15. A rename never changes an earlier line of the record.
-16. No bidder is newly shown a rival's name that the search finds, unless a lead confirmed it.
+16. No bidder is newly shown a rival's name that the search finds, unless a lead confirmed it. No release skips the search.
 
 ## Other rules
 - The team records a withdrawal for one plane at a time, and can reinstate the bidder until that plane closes. A withdrawn bidder keeps the sheets that it has, and no longer sees the plane if it has none.

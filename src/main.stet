@@ -25,6 +25,7 @@ claim never uses private_rows.read_as except [
   access.original_of,
   access.RoomKey.firm,
   access.RoomKey.released_sheet,
+  state.State.rules,
 ]
 
 // Only this gives anyone a role, and it refuses someone who acts for a bidder.

@@ -1,10 +1,12 @@
 // The rules that every change has to pass. `State.rules` calls each of these with the data as it
 // was before the change and as it would be after it.
+import server/private_rows { Private, Reader }
 import server/saved_state { Tx }
 import ./consistency { saved_sheet }
 import ./footing { before_any_release }
+import ./mentions { Showing }
 import ./roles { Role }
-import ./state { Change, Closing, Event, Plane, ReleaseKey, RenameKey, State }
+import ./state { Change, Closing, Event, Plane, ReleaseKey, RenameKey, seller, SheetKey, State }
 
 pub fn sale_is_unchanged(before: State, after: State) -> Bool {
   // A new table won't compile until it's listed here.
@@ -149,6 +151,61 @@ pub fn entries_are_recorded(before: State, after: State, tx: Tx) -> Bool {
 
     entry.since == tx.now and newly_recorded(before, after, tx).has((plane_id, change))
   })
+}
+
+pub fn drafts_name_nobody(before: State, after: State, reader: Reader) -> Bool {
+  var drafts = Set<SheetKey>()
+  _ = after.releases.all_changes(before.releases, ((plane_id, sheet_id, _), _, _) => {
+    if not before.is_released(plane_id, sheet_id) { _ = drafts.add((plane_id, sheet_id)) }
+    true
+  })
+
+  for (plane_id, sheet_id) in drafts {
+    names = mentions.names_in(after, reader, plane_id, :sheet(sheet_id))
+    if not names.all(name => name.is_former) { return false }
+  }
+
+  true
+}
+
+pub fn mentions_are_confirmed(before: State, after: State, tx: Tx, reader: Reader) -> Bool {
+  recorded = newly_recorded(before, after, tx)
+  newly_shown(before, after).all((plane_id, showings) => {
+    mentions.among(after, reader, plane_id, showings).all(mention => {
+      line = Change.confirmed(mention.shown.bidder_id, Private(seller, mention))
+      tx.role >= Role.lead.rank() and recorded.has((plane_id, line))
+    })
+  })
+}
+
+// What the change puts in bidders' rooms, by plane. This goes by the rows, whatever step made them.
+fn newly_shown(before: State, after: State) -> Map<Text, List<Showing>> {
+  var shown = Map<Text, List<Showing>>(), plane_ids = Set<Text>()
+  _ = after.releases.all_changes(before.releases, ((plane_id, sheet_id, bidder_id), _, _) => {
+    shown.get_or_insert(plane_id, []).push(Showing { passage: :sheet(sheet_id), bidder_id })
+    true
+  })
+
+  _ = after.planes.all_changes(before.planes, (id, _, _) => {
+    _ = plane_ids.add(id)
+    true
+  })
+
+  _ = after.entries.all_changes(before.entries, ((id, _), _, _) => {
+    _ = plane_ids.add(id)
+    true
+  })
+
+  for id in plane_ids {
+    aircraft = after.planes.get(id)?.aircraft else continue
+    for bidder_id in after.onlookers(id) {
+      if before.planes.get(id)?.aircraft != aircraft or not before.is_in_room(id, bidder_id) {
+        shown.get_or_insert(id, []).push(Showing { passage: :details(aircraft), bidder_id })
+      }
+    }
+  }
+
+  shown
 }
 
 // The events that this change adds with their true time and author, each with its plane's id.

@@ -220,6 +220,16 @@ pub State is saved_state.Stored {
       rules.numbers_are_own(before, after),
     )
 
+    reader = private_rows.read_as(seller)
+    tx.guard_rule(
+      "a draft with a bidder's current name isn't released",
+      rules.drafts_name_nobody(before, after, reader),
+    )
+    tx.guard_rule(
+      "no bidder is newly shown a rival's name unless a lead confirms it",
+      rules.mentions_are_confirmed(before, after, tx, reader),
+    )
+
     // These follow from the rules above, so they need no check of their own.
     if not tx.skips_proof {
       proved require rules.promises_stay(before, after)
