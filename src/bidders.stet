@@ -48,7 +48,9 @@ export mutation rename(
   check_names_are_free(db, team, id, renamed)
   if renamed == saved { return saved }
   was = db.bidders.get(id) else panic("it was just read")
-  db.renames.insert((id, db.naming(id)), Rename { at: tx.now, by_id: tx.user_id, was })
+  var renames = db.renames.get(id) else List<Rename>()
+  renames.push(Rename { at: tx.now, by_id: tx.user_id, was })
+  db.renames.put(id, renames)
   db.bidders.put(id, Private(seller, state.Bidder { firm: renamed }))
   renamed
 }

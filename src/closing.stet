@@ -5,7 +5,7 @@ import ./access { Team }
 import ./consistency { are_short_names, is_consistent }
 import ./footing { Contest }
 import ./roles { Role }
-import ./state { Closing, Plane, State }
+import ./state { Closing, EntryKey, Plane, State }
 
 // What a lead saw when they chose to close. `bidders` has the short names of those who remain.
 pub data FinalField {
@@ -71,11 +71,17 @@ export mutation close(staff: Staff, edit db: State, edit tx: Tx, seen: Seen<Fina
 }
 
 fn withdrawals_from(db: State, plane_id: Str) -> List<Withdrawal> {
-  db.entries.all()
-    .under(plane_id)
-    .to_list()
-    .filter(((_, entry)) => entry.is_withdrawn)
-    .map(((key, entry)) => Withdrawal { bidder_id: key.1, at: entry.since })
+  claim every key: EntryKey {
+    if key.0 == plane_id and db.entries.row(key) is some(entry) and entry.is_withdrawn {
+      result.has(Withdrawal { bidder_id: key.1, at: entry.since })
+    }
+  }
+
+  withdrawn = db.entries.all().under(plane_id).keys().filter(key => not db.is_bidding(key.0, key.1))
+  withdrawn.map(key => {
+    entry = db.entries.get(key) else panic("its key was just listed")
+    Withdrawal { bidder_id: key.1, at: entry.since }
+  })
 }
 
 fn why_not(db: State, team: Team, contest: Contest) -> Text {

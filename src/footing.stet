@@ -62,7 +62,29 @@ pub fn Contest.gaps(self) -> List<Gap> {
     }
   }
 
-  @sheets_in_play().flat_map(sheet_id => {
+  in_play = @sheets_in_play()
+  gaps = @gaps_among(in_play)
+  prove every bidder_id in @bidders {
+    every sheet_id: Text {
+      @has_or_is_owed(bidder_id, sheet_id, gaps) == in_play.has(sheet_id)
+    }
+  }
+
+  gaps
+}
+
+fn Contest.gaps_among(self, sheet_ids: [Text]) -> List<Gap> {
+  claim every gap in result {
+    sheet_ids.has(gap.sheet_id)
+      and @bidders.has(gap.bidder_id)
+      and not @holds(gap.bidder_id, gap.sheet_id)
+  }
+
+  claim every sheet_id in sheet_ids {
+    every bidder_id in @bidders { @has_or_is_owed(bidder_id, sheet_id, result) }
+  }
+
+  sheet_ids.flat_map(sheet_id => {
     lacking = @bidders.filter(bidder_id => not @holds(bidder_id, sheet_id))
     lacking.map(bidder_id => Gap { sheet_id, bidder_id })
   })
@@ -227,7 +249,7 @@ pub spec fn Contest.has_everyone_had_time_by(self, now: Moment) -> Bool {
 // Whether this is what `before` becomes if these releases are made at `now`, and nothing else is.
 pub spec fn Contest.follows(self, before: Contest, releases: [Gap], now: Moment) -> Bool {
   @minimum_days == before.minimum_days
-    and (every it: Arrival { @arrivals.has(it) == before.arrivals.has(it) })
+    and identical(@arrivals, before.arrivals)
     and (every fix in @corrections { before.corrections.has(fix) })
     and (every id: Text { @bidders.has(id) == before.bidders.has(id) })
     and (every held in before.holdings { @holdings.has(held) })
@@ -260,6 +282,9 @@ pub proof fn filling_the_gaps_is_enough(before: Contest, gaps: [Gap], now: Momen
 
   prove after.is_even()
   prove after.has_begun() == before.has_begun()
+  prove after.last_arrival() == before.last_arrival()
+  prove every id: Text { after.absent().has(id) == before.absent().has(id) }
+  prove (after.absent().first() is none) == (before.absent().first() is none)
 
   // The wait restarts just if there was a gap to fill.
   if gaps.first() is some(gap) {

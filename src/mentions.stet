@@ -49,13 +49,13 @@ pub fn names_in(db: State, reader: Reader, plane_id: Str, passage: Passage) -> L
 // The current ones come first, and none comes twice.
 fn names_of(db: State, reader: Reader, bidder_id: Str) -> List<Name> {
   var names = List<Name>()
-  current = db.naming(bidder_id)
-  for naming in reverse 0..=current {
-    stored = db.bidder_at(bidder_id, naming) else panic("its id was just listed")
+  current = db.bidders.get(bidder_id) else panic("its id was just listed")
+  former = (db.renames.get(bidder_id) else []).reversed().map(rename => rename.was)
+  for age, stored in [current] + former {
     firm = stored.read(reader)?.firm else panic("every private row is the seller's")
     for text in [Text(firm.name), Text(firm.short_name)] {
       if not names.any(it => it.text == text) {
-        names.push(Name { text, bidder_id, is_former: naming < current })
+        names.push(Name { text, bidder_id, is_former: age > 0 })
       }
     }
   }

@@ -10,7 +10,7 @@ import ./state { EntryKey }
 // This is all that a bidder may know of a sale.
 pub spec fn look_alike(one: State, other: State, bidder_id: Str) -> Bool {
   saved_firm(one, bidder_id)?.name == saved_firm(other, bidder_id)?.name
-    and one.naming(bidder_id) == other.naming(bidder_id)
+    and one.renames.row(bidder_id)?.size == other.renames.row(bidder_id)?.size
     and one.arrivals.row(bidder_id) == other.arrivals.row(bidder_id)
     and (every key: EntryKey {
       if key.1 == bidder_id {

@@ -105,14 +105,19 @@ fn closing_lines(db: State, team: Team, plane_id: Str) -> List<Line> {
 }
 
 fn rename_lines(db: State, team: Team) -> List<Line> {
-  db.renames.all().to_list().map((((id, naming), rename)) => {
-    (was, now) = (team.bidder_at(db, id, naming), team.bidder_at(db, id, naming + 1))
-    Line {
-      at: rename.at,
-      what: :renamed,
-      bidder: now.name,
-      detail: "From {was.name} ({was.short_name}) to {now.name} ({now.short_name})",
-      by: account.name_of(db, rename.by_id),
+  var found = List<Line>()
+  for id, renames in db.renames.all().to_map() {
+    for naming, rename in renames {
+      (was, now) = (team.unwrap(rename.was).firm, team.bidder_at(db, id, naming + 1))
+      found.push(Line {
+        at: rename.at,
+        what: :renamed,
+        bidder: now.name,
+        detail: "From {was.name} ({was.short_name}) to {now.name} ({now.short_name})",
+        by: account.name_of(db, rename.by_id),
+      })
     }
-  })
+  }
+
+  found
 }

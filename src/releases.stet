@@ -222,6 +222,14 @@ proof fn saved_plane_is_evened(
     before.releases.row((plane_id, gap.sheet_id, gap.bidder_id)) is none
   }
 
+  // No draft is released, so there's no new correction to owe.
+  prove every gap in gaps {
+    any key: ReleaseKey {
+      key.0 == plane_id and key.1 == gap.sheet_id and before.releases.row(key) is not none
+    }
+  }
+
+  prove every fix in evened.corrections { was.corrections.has(fix) }
   prove evened.follows(was, gaps, now)
   footing.filling_the_gaps_is_enough(was, gaps, now, evened)
 }

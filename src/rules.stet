@@ -3,10 +3,10 @@
 import server/private_rows { Private, Reader }
 import server/saved_state { Tx }
 import ./consistency { saved_sheet }
-import ./footing { before_any_release }
+import ./footing { before_any_release, Correction }
 import ./mentions { Showing }
 import ./roles { Role }
-import ./state { Change, Closing, Event, Plane, ReleaseKey, RenameKey, seller, SheetKey, State }
+import ./state { Bidder, Change, Closing, Event, Plane, ReleaseKey, seller, SheetKey, State }
 
 pub fn sale_is_unchanged(before: State, after: State) -> Bool {
   // A new table won't compile until it's listed here.
@@ -92,15 +92,16 @@ pub fn events_stay(before: State, after: State) -> Bool {
 
 pub fn renames_are_recorded(before: State, after: State, tx: Tx) -> Bool {
   after.bidders.all_changes(before.bidders, (id, old_bidder, new_bidder) => {
-    old_bidder is none or (new_bidder is not none and after.renames.has((id, before.naming(id))))
+    old_bidder is none or (new_bidder is not none and after.naming(id) > before.naming(id))
   })
-    and after.renames.all_changes(before.renames, ((id, naming), old_rename, new_rename) => {
-      old_rename is none
-        and new_rename is some(rename)
-        and naming == before.naming(id)
-        and rename.at == tx.now
-        and rename.by_id == tx.user_id
-        and before.bidders.get(id) == rename.was
+    and after.renames.all_changes(before.renames, (id, old_renames, new_renames) => {
+      renames = new_renames else return false
+      count = before.naming(id)
+      renames.size == count + 1
+        and (old_renames is not some(earlier) or renames[..count] == earlier)
+        and renames[count].at == tx.now
+        and renames[count].by_id == tx.user_id
+        and before.bidders.get(id) == renames[count].was
     })
 }
 
@@ -117,20 +118,24 @@ pub fn namings_are_current(before: State, after: State) -> Bool {
     })
 }
 
-// A line's naming is either the current one or one that a rename ended. Either way it stays so, and
-// goes on giving the same names.
+// Any naming that a line can have goes on giving the same names.
 pub spec fn recorded_names_stay(before: State, after: State) -> Bool {
-  every key: RenameKey {
-    if is_known_naming(before, key) {
-      is_known_naming(after, key)
-        and after.bidder_at(key.0, key.1) == before.bidder_at(key.0, key.1)
+  every id: Text {
+    every naming: Int {
+      if before.bidders.row(id) is not none
+          and 0 <= naming <= (before.renames.row(id)?.size else 0) {
+        identical(saved_bidder_at(after, id, naming), saved_bidder_at(before, id, naming))
+      }
     }
   }
 }
 
-spec fn is_known_naming(db: State, key: RenameKey) -> Bool {
-  db.bidders.row(key.0) is not none
-    and (db.renames.row(key) is not none or key.1 == db.naming(key.0))
+pub spec fn saved_bidder_at(db: State, id: Str, naming: Int) -> Private<Bidder>? {
+  if db.renames.row(id) is some(renames) and 0 <= naming < renames.size {
+    return renames[naming].was
+  }
+
+  db.bidders.row(id)
 }
 
 pub fn entries_stay(before: State, after: State) -> Bool {
@@ -322,6 +327,12 @@ pub proof fn nobody_bids_on_a_sheet_known_to_be_wrong(
   require saved_sheet(db, (correction.0, correction.1))?.corrects == original
   claim db.releases.row((correction.0, correction.1, me)) is some(mine)
     and now.micros() - mine.at.micros() >= plane.minimum_days * 86_400_000_000
+
+  contest = db.contest(correction.0, plane)
+  prove contest.corrections.has(Correction { sheet_id: correction.1, original_id: original })
+  prove contest.bidders.has(me) and contest.is_held(original)
+  prove contest.is_held(correction.1)
+  prove contest.holds(me, correction.1)
 }
 
 // And I've been able to get into my room for the whole minimum.

@@ -28,8 +28,6 @@ pub data Bidder { firm: Firm }
 // naming of its day, since times can tie or go backwards.
 pub data Rename { at: Moment, by_id: Text, was: Private<Bidder> }
 
-pub type RenameKey = (Text, Int)  // bidder, and the naming that this ended
-
 // Which bidder a person acts for.
 pub data Seat { bidder_id: Text }
 
@@ -86,9 +84,9 @@ pub type State {
   pub names: store.Table<Text, UserName> = store.Table(),           // by user id
   pub planes: store.Table<Text, Plane> = store.Table(),             // by id
   pub bidders: store.Table<Text, Private<Bidder>> = store.Table(),  // by id
-  pub renames: store.Table<RenameKey, Rename> = store.Table(),
-  pub seats: store.Table<Text, Seat> = store.Table(),       // by user id
-  pub arrivals: store.Table<Text, Moment> = store.Table(),  // by bidder id
+  pub renames: store.Table<Text, List<Rename>> = store.Table(),     // by bidder id, oldest first
+  pub seats: store.Table<Text, Seat> = store.Table(),               // by user id
+  pub arrivals: store.Table<Text, Moment> = store.Table(),          // by bidder id
   pub entries: store.Table<EntryKey, Entry, store.InMemory, EntryIndexes> = store.Table(),
   pub sheets: store.Table<SheetKey, Private<Sheet>> = store.Table(),
   pub releases: store.Table<ReleaseKey, Release, store.InMemory, ReleaseIndexes> = store.Table(),
@@ -257,14 +255,16 @@ pub fn State.add_event(edit self, edit tx: saved_state.Tx, plane_id: Str, change
 
 // ## Questions about the sale
 
-pub fn State.naming(self, bidder_id: Str) -> Int { @renames.count_under(bidder_id) }
+pub fn State.naming(self, bidder_id: Str) -> Int { @renames.get(bidder_id)?.size else 0 }
 
 pub fn State.bidder_at(self, bidder_id: Str, naming: Int) -> Private<Bidder>? {
-  if @renames.get((bidder_id, naming)) is some(rename) {
-    rename.was
-  } else {
-    @bidders.get(bidder_id)
+  claim result == rules.saved_bidder_at(self, bidder_id, naming)
+
+  if @renames.get(bidder_id) is some(renames) and 0 <= naming < renames.size {
+    return renames[naming].was
   }
+
+  @bidders.get(bidder_id)
 }
 
 pub fn State.is_closed(self, plane_id: Str) -> Bool { @planes.get(plane_id)?.closing is not none }
@@ -362,14 +362,17 @@ fn State.holdings(self, plane_id: Str) -> List<Holding> {
 
 fn State.released_corrections(self, plane_id: Str) -> List<Correction> {
   claim every fix in result {
-    @is_released(plane_id, fix.sheet_id)
-      and saved_sheet(self, (plane_id, fix.sheet_id))?.corrects == fix.original_id
+    saved_sheet(self, (plane_id, fix.sheet_id))?.corrects == fix.original_id
+      and any key: ReleaseKey {
+        key.0 == plane_id and key.1 == fix.sheet_id and @releases.row(key) is not none
+      }
   }
 
-  claim every sheet_id: Text {
-    if saved_sheet(self, (plane_id, sheet_id))?.corrects is some(original_id)
-        and @is_released(plane_id, sheet_id) {
-      result.has(Correction { sheet_id, original_id })
+  claim every key: ReleaseKey {
+    if key.0 == plane_id
+        and @releases.row(key) is not none
+        and saved_sheet(self, (key.0, key.1))?.corrects is some(original_id) {
+      result.has(Correction { sheet_id: key.1, original_id })
     }
   }
 

@@ -344,33 +344,32 @@ test "each rename stays on the record, with the name that it replaced" {
   expect broken_by(db => db.bidders.put("tern", bidder_named("Gull")), before: before) == rule
 
   line = Rename { at: released_at, by_id: "tom", was: bidder_named("Tern") }
-  (naming, saved) = each(
-    (0, copy line),
-    (1, copy line),
-    (0, Rename { ..line, at: five_days_on }),
-    (0, Rename { ..line, by_id: "ann" }),
-    (0, Rename { ..line, was: bidder_named("Skua") }),
-  )
+  first = Rename { ..line, was: bidder_named("Auk") }
+  before.renames.put("tern", [first])
+  expect broken_by(db => db.renames.remove("tern"), before: before) == rule
+
+  renames: List<Rename> = [
+    each(copy first, copy line),
+    each(
+      copy line,
+      Rename { ..line, at: five_days_on },
+      Rename { ..line, by_id: "ann" },
+      Rename { ..line, was: bidder_named("Skua") },
+    ),
+  ]
 
   broken = broken_by(db => {
     db.bidders.put("tern", bidder_named("Gull"))
-    db.renames.put(("tern", naming), saved)
+    db.renames.put("tern", renames)
   }, before: before)
 
-  expect if naming == 0 and saved == line { broken is none } else { broken == rule }
-
-  before.renames.put(("tern", 0), line)
-  expect broken_by(db => db.renames.remove(("tern", 0)), before: before) == rule
+  expect if renames == [first, line] { broken is none } else { broken == rule }
 }
 
 test "a new line of the record has its bidder's current name" {
   var before = sample_state()
   before.seats.put("tom", Seat { bidder_id: "tern" })
-  before.renames.put(("tern", 0), Rename {
-    at: released_at,
-    by_id: "tom",
-    was: bidder_named("Gull"),
-  })
+  before.renames.put("tern", [Rename { at: released_at, by_id: "tom", was: bidder_named("Gull") }])
 
   naming = each(0, 1, 2)
   rule = if naming == 1 {
@@ -404,11 +403,9 @@ test "no bidder is newly shown a rival's name unless a lead confirms it" {
   // Tern is now called Gull, and Halcyon is about to read its former name.
   var before = sample_state()
   before.bidders.insert("tern", bidder_named("Gull"))
-  before.renames.insert(("tern", 0), Rename {
-    at: released_at,
-    by_id: "tom",
-    was: bidder_named("Tern"),
-  })
+  before.renames.insert("tern", [
+    Rename { at: released_at, by_id: "tom", was: bidder_named("Tern") },
+  ])
 
   before.planes.insert("new", Plane {
     aircraft: if exposure is :new_details { a320 } else { named },
