@@ -61,13 +61,19 @@ def run_sale():
     bidders = [call("bidders/add", firm=firm) for firm in firms]
     expected = [add_plane(number, bidders) for number in range(PLANES)]
 
+    # Every sheet has this firm's name, so each missing release now takes a confirmation.
+    call("bidders/add", firm={"name": "Inspected Aero", "short_name": "Inspected"})
     for plane, missing in zip(timed("planes/list"), expected, strict=True):
         remedy = plane["outlook"]["remedy"]
         assert sorted((gap["sheet_id"], gap["bidder_id"]) for gap in remedy["gaps"]) == sorted(missing)
-        call("releases/even_out", seen=remedy)
+        asked = call("disclosures/ahead_of", plane_id=plane["id"], step={"releases": remedy["gaps"]})
+        assert len(asked["mentions"]) == len(missing)
+        call("releases/even_out", seen=remedy, confirmed=asked["mentions"])
 
     assert [plane["outlook"]["stage"] for plane in timed("planes/list")] == ["waiting"] * PLANES
-    assert sum(line["what"] == "released" for line in timed("record/lines")) == PLANES * BIDDERS * SHEETS
+    kinds = [line["what"] for line in timed("record/lines")]
+    assert kinds.count("released") == PLANES * BIDDERS * SHEETS
+    assert kinds.count("confirmed") == sum(map(len, expected))
 
 
 # A script starts in an empty folder, so the server starts with no data.
