@@ -1,11 +1,7 @@
 # Notes
 
 ## Open questions
-- **Does a release to a bidder who has since withdrawn count as "the latest release"?** We say no. The days are counted from the latest release to a remaining bidder, since the wait is there to protect them.
-- **What is a day?** We say a full 24 hours, so that it's the same in every time zone. Weekends and holidays count.
-- **Is there one minimum for the whole sale?** We give each plane its own, from 1 to 90 days.
-- **Can bidding close on a plane that has no remaining bidders, or whose bidders have no sheets?** We say no, since there's no release to count from.
-- **Are bids made here?** We say no. The app records that bidding has closed, and holds no offers.
+- **Should a bidder's arrival have a line on the record?** We say no, since none was asked for. It bears on a close, though, and the record alone can't show that each bidder had its days after arriving.
 
 ## Rules that must always hold
 There are three kinds of people, and everyone joins by invitation.
@@ -14,12 +10,12 @@ There are three kinds of people, and everyone joins by invitation.
 |-|-|-|
 | A bidder's people | Their own room: the planes that their firm is bidding on, and the sheets released to it | Read those sheets |
 | The deal team | The whole sale | Add planes and bidders, invite bidders' people, write and release sheets, and record withdrawals |
-| A deal lead | The whole sale | All that the team does. Only a lead closes bidding, or changes who is on the team |
+| A deal lead | The whole sale | All that the team does. Only a lead closes bidding, confirms a mention, or changes who is on the team |
 
 1. Bidding on a plane doesn't close until all its remaining bidders have had the same sheets, and their released corrections, for the minimum number of days, counted from the latest release or the last of their arrivals, whichever is later.
 2. A released sheet is never rewritten or deleted.
 3. A release is never taken back or backdated, and only goes to a remaining bidder for that plane.
-4. Bidders never see who their rivals are, how many there are, or what they've been told.
+4. Bidders never see who their rivals are, how many there are, or what they've been told. A name in a sheet or a plane's details is for rule 16.
 5. A bidder reads only the sheets that were released to it.
 6. The releases that the app lists are enough to even things out, and each of them is needed.
 7. Once a sheet about a plane has been released, nobody can shorten its minimum or change which aircraft it is.
@@ -34,6 +30,11 @@ There are three kinds of people, and everyone joins by invitation.
 16. No bidder is newly shown a rival's name that the search finds, unless a lead confirmed it. No release skips the search.
 
 ## Other rules
+- Only releases to remaining bidders, and their arrivals, start the wait.
+- A day is a full 24 hours. Weekends and holidays count.
+- Each plane has its own minimum, from 1 to 90 days.
+- Bidding can't close on a plane that has no remaining bidders, or whose bidders have no sheets.
+- The app records that bidding has closed, and holds no offers.
 - The team records a withdrawal for one plane at a time, and can reinstate the bidder until that plane closes. A withdrawn bidder keeps the sheets that it has, and no longer sees the plane if it has none.
 - At a withdrawal or a reinstatement, each of the bidder's people who can sign in is mailed which it was, on which plane and when. A withdrawal adds no wait, and ends that bidder's "open until at least". The question before a close lists the withdrawn bidders, and when each was withdrawn.
 - A bidder that joins late or is reinstated is owed every sheet that a remaining rival has.
