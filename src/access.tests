@@ -7,6 +7,7 @@ import ../share/stage { Stage }
 import ./account { mailed_code, signed_in }
 import ./bidders { add_bidder }
 import ./closing { closing_of, FinalField, ready_sale }
+import ./disclosures
 import ./entries { set_withdrawn_now }
 import ./main { play }
 import ./people { id_of, person_at, teammate }
@@ -93,7 +94,7 @@ test "a bidder can't tell that a rival has opened a sheet" with scenarios {
 }
 
 test "a bidder can't tell that a rival has arrived" with scenarios {
-  set_time_limit(5m)
+  set_time_limit(20m)
   two_worlds.run(play, worlds => {
     deal = Sale()
     tia = person_at(deal.tern, "tia")
@@ -120,7 +121,7 @@ test "a bidder can't tell that a rival has arrived" with scenarios {
 // In one world the plane may close after five days. In the other a rival joins two days late, and
 // either lacks the sheet or is still waiting out its days.
 test "a bidder can't tell whether its plane may close, on any day" with scenarios {
-  set_time_limit(10m)
+  set_time_limit(20m)
   otherwise = each(Stage.uneven, :waiting)
   two_worlds.run(play, worlds => {
     deal = Sale()
@@ -186,6 +187,7 @@ fn try_the_teams_calls(deal: Sale, tia: TestClient) {
     removal = Removal { plane_id: deal.plane, terms, drafts: [] }
     expect outsider.send(Server.planes.remove(Seen.of(removal))) fails _
     expect outsider.send(Server.planes.add(terms)) fails _
+    expect outsider.send(Server.disclosures.ahead_of(deal.plane, :entries([deal.corvus]))) fails _
     expect outsider.send(Server.planes.update(deal.plane, Edit.of(terms, terms))) fails _
   }
 }

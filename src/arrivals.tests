@@ -85,3 +85,14 @@ test "in saved data, just the firms where someone has accepted count from their 
   saved_state.run_rules(before, after, edit tx)
   expect tx.broken_rule is none
 }
+
+test "a firm arrives even if someone else is signed in on the browser that accepts" with scenarios {
+  name = each("admin", "cy")
+  play(() => {
+    (deal, since) = (two_rivals(has_tia_accepted: false), checkpoint())
+    deal.lead.send(Server.people.invite_to_room(deal.tern, "tia", "tia@example.com"))
+    expect deal.outlook().absent == ["Tern"]
+    signed_in(name).send(Server.reset.set_password(mailed_code("tia", since), "a-password"))
+    expect deal.outlook().absent.is_empty()
+  })
+}
