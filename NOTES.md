@@ -1,16 +1,16 @@
 # Notes
 
 ## Open questions
-- **Should a bidder's arrival have a line on the record?** We say no, since none was asked for. It bears on a close, though, and the record alone can't show that each bidder had its days after arriving.
+- **Should a reinstated bidder get time to ask?** We say no, since the 24 hours run only from a firm's first sheet or its arrival. So one that was withdrawn while the cut-off passed can't ask again unless a lead moves it.
 
 ## Rules that must always hold
 There are three kinds of people, and everyone joins by invitation.
 
 | Who | Sees | Does |
 |-|-|-|
-| A bidder's people | Their own room: the planes that their firm is bidding on, and the sheets released to it | Read those sheets |
-| The deal team | The whole sale | Add planes and bidders, invite bidders' people, write and release sheets, and record withdrawals |
-| A deal lead | The whole sale | All that the team does. Only a lead closes bidding, confirms a mention, or changes who is on the team |
+| A bidder's people | Their own room: the planes that their firm is bidding on, the sheets released to it, and its own questions | Read those sheets, ask questions and take them back |
+| The deal team | The whole sale | Add planes and bidders, invite bidders' people, write and release sheets, choose the sheet that answers a question, and record withdrawals |
+| A deal lead | The whole sale | All that the team does. Only a lead closes bidding, confirms a mention, declines a question, sets a cut-off, or changes who is on the team |
 
 1. Bidding on a plane doesn't close until all its remaining bidders have had the same sheets, and their released corrections, for the minimum number of days, counted from the latest release or the last of their arrivals, whichever is later.
 2. A released sheet is never rewritten or deleted.
@@ -19,15 +19,19 @@ There are three kinds of people, and everyone joins by invitation.
 5. A bidder reads only the sheets that were released to it.
 6. The releases that the app lists are enough to even things out, and each of them is needed.
 7. Once a sheet about a plane has been released, nobody can shorten its minimum or change which aircraft it is.
-8. Closing is final. After it, the plane's bidders and releases don't change.
-9. Only the deal team changes the sale, and only a lead closes bidding.
+8. Closing is final. After it, the plane's bidders, releases, questions and cut-off don't change.
+9. Only the deal team changes the sale, apart from a firm's own questions, and only a lead closes bidding.
 10. Someone who acts for a bidder never moves to another bidder or to the deal team.
 11. A bidder that has a correction has the sheet that it corrects.
 12. While a bidder remains, bidding stays open until at least the time that its room has shown.
 13. A bidder leaves a plane only by withdrawal, unless the plane is removed.
 14. Every entry, withdrawal and reinstatement has its line on the record.
 15. A rename never changes an earlier line of the record.
-16. No bidder is newly shown a rival's name that the search finds, unless a lead confirmed it. No release skips the search.
+16. No bidder is newly shown a rival's name that the search finds, unless a lead confirmed it. No release skips the search. A firm's own questions aren't searched, since they're its own words.
+17. A bidder learns nothing of another's questions, and gets no reply but a sheet released to it or a fixed reason.
+18. Bidding never closes before the cut-off, or while a remaining bidder's question is waiting.
+19. A question is never reworded or deleted, and its outcome never changes.
+20. A cut-off is never brought forward or removed.
 
 ## Other rules
 - Only releases to remaining bidders, and their arrivals, start the wait.
@@ -56,5 +60,22 @@ There are three kinds of people, and everyone joins by invitation.
 - No two planes share a registration, and no two bidders a name or a short name. Only their letters and digits are compared, in any case or width.
 - A plane can be removed until its first release, and its lines leave the record with it. A bidder can be renamed but not removed.
 - Each rename gets a line with the old and new names, who made it and when. That line belongs to no plane. Every other line keeps the name that the firm had then, or, if it was saved before renames were kept, the name that the firm had when that began.
+- Each arrival gets one line, with who accepted. It belongs to no plane, but shows in the record of each plane that the firm is or was entered on, even if it was entered later. A firm that arrived before these lines were kept has none.
 - An email address belongs to one account, so an adviser to two bidders needs two addresses.
 - Escape or a click outside a dialog asks first if anything has been typed in it. Cancel doesn't ask.
+
+### Questions
+- Anyone at a remaining bidder can ask about an open plane once their firm has a sheet about it. A question has up to 1,000 characters, isn't blank, and may name anyone. A plane that isn't in the firm's room is refused just as one that doesn't exist.
+- A firm's questions are numbered from 1 for each plane, up to 100, counting those that it took back.
+- A question waits until it's answered, declined or taken back. Anyone at the firm can take back a waiting one, even after the cut-off.
+- The only answer is a sheet about that plane. Anyone on the team chooses a released sheet or a draft, or writes a new draft, and one sheet may answer several questions. Choosing releases nothing. Another sheet can be chosen while the question waits, and deleting a draft clears the choice, even for a frozen question.
+- A question is answered as soon as its firm has the chosen sheet, and its room then links to that. Until then the room shows nothing of the choice. The sheet is an ordinary one, and rivals see no sign that it answers anything.
+- A lead declines with one of two reasons: "The seller doesn't have this information" or "The seller won't answer this".
+- Choosing or declining is refused if the question's chosen sheet has changed since the person saw it, and setting a cut-off is if the cut-off has.
+- A withdrawn bidder's waiting questions are frozen until it's reinstated. It still sees them, nobody can answer, decline or take them back, and they hold nothing up.
+- The team's list has the waiting questions in the order that they were asked. Frozen ones are listed apart, until their plane closes. A plane's page has all of its own.
+- A lead may set a plane's cut-off from 24 hours to 30 days ahead, and is warned that it can't be undone. Within those bounds it can be moved later, even once it has passed.
+- From the cut-off on, asking is refused, except that a firm gets 24 hours from its first sheet about the plane or its arrival, whichever is later. With no cut-off, it can ask until the close. A room shows its own firm's last time to ask, and shows none while the firm has no sheet or is withdrawn.
+- Asking, taking back and declining restart no wait. A plane isn't shown as ready before its cut-off or while a question holds it up, and the team is told why. The earliest close is never before the cut-off, and says that it supposes waiting questions need no further release.
+- People who can sign in are mailed a link, with no question, answer or reason in it: the team at each question, the asking firm at an answer or a decline, and each remaining bidder that has a sheet about the plane when its cut-off is set or moved. An answer that comes with a release gets only the release's mail.
+- Each question, outcome and cut-off gets a line on the record, with the firm's name of that day. An answer's line is signed by whoever took the step that answered it, whether that was the choice or the release. A choice alone gets no line.
