@@ -3,6 +3,7 @@
 pub table Happening | label: Str {
   minimum_set       | "Minimum set"
   entered           | "Bidder added"
+  arrived | "Bidder arrived"
   withdrew          | "Bidder withdrew"
   reinstated        | "Bidder reinstated"
   renamed           | "Bidder renamed"

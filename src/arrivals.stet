@@ -2,12 +2,15 @@
 import server/backend { Tx }
 import server/rules { no_caller }
 import ./footing { before_any_release }
-import ./state { database, State }
+import ./state { Acceptance, database, State }
 
 // Call this whenever someone chooses a password, since that's how an invitation is accepted.
 pub fn note_acceptance(edit db: State, tx: Tx) {
   seat = db.seats.get(tx.user_id) else return
-  if not db.arrivals.has(seat.bidder_id) { db.arrivals.insert(seat.bidder_id, tx.now) }
+  id = seat.bidder_id
+  if db.arrivals.has(id) { return }
+  db.arrivals.insert(id, tx.now)
+  db.acceptances.insert(id, Acceptance { by_id: tx.user_id, naming: db.naming(id) })
 }
 
 // An earlier build didn't save when people accepted, so their firms count from their releases.

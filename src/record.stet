@@ -15,17 +15,30 @@ pub data Line {
   bidder: Text = "",
   detail: Text = "",
   by: Text = "",
+  arrival_of: Text? = none,  // a bidder's id
 }
 
 // The newest line comes first.
 export query lines(staff: Staff, db: State) -> List<Line> { all_lines(db, access.team(db, staff)) }
+
+// The registrations of the planes that each bidder is or was bidding on, by its id. An arrival
+// shows in the record of each. They aren't part of its line, since more may be added later.
+export query planes_by_bidder(staff: Staff, db: State) -> Map<Text, List<Text>> {
+  team = access.team(db, staff)
+  var found = Map<Text, List<Text>>()
+  for (plane_id, bidder_id) in db.entries.all().keys() {
+    found.get_or_insert(bidder_id, []).push(team.plane(db, plane_id).aircraft.registration)
+  }
+
+  found
+}
 
 pub fn all_lines(db: State, team: Team) -> List<Line> {
   found = db.planes.all().keys().flat_map(id => {
     event_lines(db, team, id) + release_lines(db, team, id) + closing_lines(db, team, id)
   })
 
-  (found + rename_lines(db, team)).sorted_by(line => line.at).reversed()
+  (found + arrival_lines(db, team) + rename_lines(db, team)).sorted_by(line => line.at).reversed()
 }
 
 fn event_lines(db: State, team: Team, plane_id: Str) -> List<Line> {
@@ -102,6 +115,16 @@ fn closing_lines(db: State, team: Team, plane_id: Str) -> List<Line> {
       by: account.name_of(db, closing.by_id),
     },
   ]
+}
+
+fn arrival_lines(db: State, team: Team) -> List<Line> {
+  db.acceptances.all().to_list().map(((id, acceptance)) => Line {
+    at: db.arrivals.get(id) else panic("an acceptance is saved with its arrival"),
+    what: :arrived,
+    bidder: team.bidder_at(db, id, acceptance.naming).name,
+    by: account.name_of(db, acceptance.by_id),
+    arrival_of: id,
+  })
 }
 
 fn rename_lines(db: State, team: Team) -> List<Line> {

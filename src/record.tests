@@ -1,5 +1,5 @@
 import calls { Edit }
-import test_tabs { css }
+import test_tabs { BrowserTab, css }
 import server/scenarios { anonymous, wait }
 import ./account { signed_in }
 import ./bidders { rename_bidder }
@@ -45,6 +45,9 @@ test "the record has all that bears on a close, with who did it" with scenarios,
       "Minimum set||1 day|tom",
       "Bidder reinstated|Corvus Aviation||tom",
       "Bidder withdrew|Corvus Aviation||tom",
+      "Bidder arrived|Halcyon Aviation||first2",
+      "Bidder arrived|Corvus Aviation||first1",
+      "Bidder arrived|Tern Aviation||first0",
       "Bidder added|Halcyon Aviation||Deal lead",
       "Bidder added|Corvus Aviation||Deal lead",
       "Bidder added|Tern Aviation||Deal lead",
@@ -75,7 +78,7 @@ test "a rename gets a line, and the others keep the name of their day" with scen
     deal.release(deal.lease, [deal.corvus])
 
     tab = tom.open_tab("/record")
-    rows = tab.texts(css("tbody tr > *")).chunks(6).map(cells => cells.join("|"))
+    rows = record_rows(tab)
     renamed = "From Corvus Leasing (Corvus) to Raven Leasing (Raven)"
     expect rows[..3] == [
       "Mar 3, 2027, 9:00 AM|EI-GXA|Sheet released|Raven Leasing|Lease|Deal lead",
@@ -86,6 +89,41 @@ test "a rename gets a line, and the others keep the name of their day" with scen
     file = tom.get("/record.csv")
     expect file.contains("Sheet released,Corvus Leasing,Engines") and file.contains(renamed)
   })
+}
+
+test "an arrival has one line, which shows in the record of just its firm's planes"
+    with scenarios, test_tabs {
+  play(() => {
+    deal = two_rivals()
+    other = add_plane(deal.lead, "EI-GXB")
+    wait(24h)
+    for name in ["hal", "hana"] { _ = person_at(deal.halcyon, name) }
+    rename_bidder(deal.lead, deal.halcyon, "Kingfisher Capital", "Kingfisher")
+    deal.lead.send(Server.entries.add(other, [deal.halcyon, deal.tern]))
+    set_withdrawn_now(deal.lead, other, deal.tern, true)
+
+    tab = deal.lead.open_tab("/record")
+    expect arrival_rows(tab) == [
+      "Mar 2, 2027, 9:00 AM||Bidder arrived|Halcyon Aviation||hal",
+      "Mar 1, 2027, 9:00 AM||Bidder arrived|Tern Air Cargo||tia",
+      "Mar 1, 2027, 9:00 AM||Bidder arrived|Corvus Leasing||cy",
+    ]
+    tab.visit("/planes/{other}")
+    tab.click("Its record")
+    expect arrival_rows(tab) == [
+      "Mar 2, 2027, 9:00 AM|EI-GXB|Bidder arrived|Halcyon Aviation||hal",
+      "Mar 1, 2027, 9:00 AM|EI-GXB|Bidder arrived|Tern Air Cargo||tia",
+    ]
+    expect deal.lead.get("/record.csv").contains(",Bidder arrived,Halcyon Aviation,,hal")
+  })
+}
+
+pub fn record_rows(tab: BrowserTab) -> List<Text> {
+  tab.texts(css("tbody tr > *")).chunks(6).map(cells => cells.join("|"))
+}
+
+pub fn arrival_rows(tab: BrowserTab) -> List<Text> {
+  record_rows(tab).filter(row => row.contains("|Bidder arrived|"))
 }
 
 type Deed = rename | shorten | save_unchanged | release | open_sheet | toggle | enter

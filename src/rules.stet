@@ -6,7 +6,7 @@ import ./consistency { saved_sheet }
 import ./footing { before_any_release, Correction }
 import ./mentions { Showing }
 import ./roles { Role }
-import ./state { Bidder, Change, Closing, Event, Plane, ReleaseKey, seller, SheetKey, State }
+import ./state { Acceptance, Bidder, Change, Closing, Event, Plane, ReleaseKey, seller, SheetKey, State }
 
 pub fn sale_is_unchanged(before: State, after: State) -> Bool {
   // A new table won't compile until it's listed here.
@@ -17,6 +17,7 @@ pub fn sale_is_unchanged(before: State, after: State) -> Bool {
     renames,
     seats,
     arrivals: _,
+    acceptances: _,
     entries,
     sheets,
     releases,
@@ -81,6 +82,18 @@ pub fn arrivals_are_true(before: State, after: State, tx: Tx) -> Bool {
 
 pub fn arrivals_stay(before: State, after: State) -> Bool {
   after.arrivals.all_old_rows(before.arrivals, _ => false)
+    and after.acceptances.all_old_rows(before.acceptances, _ => false)
+}
+
+pub fn arrivals_are_recorded(before: State, after: State, tx: Tx) -> Bool {
+  after.arrivals.all_changes(before.arrivals, (id, _, at) => {
+    at == before_any_release or after.acceptances.has(id)
+  })
+    and after.acceptances.all_changes(before.acceptances, (id, _, acceptance) => {
+      not before.arrivals.has(id)
+        and after.arrivals.get(id) == tx.now
+        and acceptance == Acceptance { by_id: tx.user_id, naming: after.naming(id) }
+    })
 }
 
 // They only go with their plane, which `terms_stay` only allows if nothing was released.

@@ -31,6 +31,9 @@ pub data Rename { at: Moment, by_id: Text, was: Private<Bidder> }
 // Which bidder a person acts for.
 pub data Seat { bidder_id: Text }
 
+// What the record needs of an arrival besides its time. An earlier build's arrivals have none.
+pub data Acceptance { by_id: Text, naming: Int }
+
 // A bidder's interest in a plane. `since` is when it last joined or withdrew.
 pub data Entry { is_withdrawn: Bool, since: Moment }
 
@@ -87,6 +90,7 @@ pub type State {
   pub renames: store.Table<Text, List<Rename>> = store.Table(),     // by bidder id, oldest first
   pub seats: store.Table<Text, Seat> = store.Table(),               // by user id
   pub arrivals: store.Table<Text, Moment> = store.Table(),          // by bidder id
+  pub acceptances: store.Table<Text, Acceptance> = store.Table(),   // by bidder id
   pub entries: store.Table<EntryKey, Entry, store.InMemory, EntryIndexes> = store.Table(),
   pub sheets: store.Table<SheetKey, Private<Sheet>> = store.Table(),
   pub releases: store.Table<ReleaseKey, Release, store.InMemory, ReleaseIndexes> = store.Table(),
@@ -149,6 +153,8 @@ pub State is saved_state.Stored {
 
     arrivals_stay = tx.keeps_rule("an arrival never moves", rules.arrivals_stay(before, after))
     proved require arrivals_stay
+
+    tx.guard_rule("each arrival is on the record", rules.arrivals_are_recorded(before, after, tx))
 
     sheets_stay = tx.keeps_rule(
       "a released sheet is never rewritten",

@@ -20,10 +20,21 @@ data RecordRow {
 RecordRow is fields.Fields
 
 // Lines are numbered from the oldest, so that a new one doesn't change the others' ids.
-fn rows_of(lines: [record.Line]) -> List<RecordRow> {
+fn rows_of(
+  lines: [record.Line],
+  planes_by_bidder: Map<Text, List<Text>>,
+  filtered_planes: [Text],
+) -> List<RecordRow> {
   List.filled_by(lines.size, i => {
-    record.Line { at, plane, what, bidder, detail, by } = lines[i]
-    RecordRow { id: "{lines.size - i}", at, plane, what: what.label, bidder, detail, by }
+    record.Line { at, plane, what, bidder, detail, by, arrival_of } = lines[i]
+    var row = RecordRow { id: "{lines.size - i}", at, plane, what: what.label, bidder, detail, by }
+
+    // An arrival has no plane, so it's put under whichever of its firm's planes is asked for.
+    if arrival_of is some(id) and planes_by_bidder.get(id) is some(planes) {
+      row.plane = filtered_planes.first_where(it => planes.has(it)) else ""
+    }
+
+    row
   })
 }
 
@@ -35,7 +46,7 @@ view RecordScreen(
   edit page_size: Int = 25,
 ) at "/record" in Shell {
   live lines = await Server.record.lines()
-  live rows = rows_of(@lines)
+  live planes_by_bidder = await Server.record.planes_by_bidder()
   live columns = [
     data_table.column("at", "When"),
     data_table.column("plane", "Plane", filter: true),
@@ -52,6 +63,7 @@ view RecordScreen(
     page_size: @page_size,
   }
 
+  live rows = rows_of(@lines, @planes_by_bidder, @query.filter_values("plane"))
   live table = data_table.table(
     @rows,
     row => row.id,
