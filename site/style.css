@@ -85,6 +85,8 @@ dialog.roomy textarea { min-height: 11rem }
 .room-plane > .row > svg { width: 2.5rem; height: 2.5rem; padding: 0.55rem; border-radius: 50%; background: color-mix(in srgb, var(--primary) 12%, transparent); color: var(--primary-text) }
 .room-plane hgroup { flex: 1 1 14rem }
 .room-plane .title { font-weight: 550 }
+.room-questions { --gap: 0.5rem; padding-top: 1rem; border-top: 1px solid var(--border) }
+.question-text { white-space: pre-wrap; overflow-wrap: anywhere }
 
 /* The whole sale */
 .stats { gap: 1rem }

@@ -4,10 +4,11 @@ import calls
 import server/backend { Staff, User }
 import server/private_rows { Private, Reader }
 import ../share/firm { Firm }
+import ../share/question { QuestionText }
 import ./consistency { are_short_names, saved_firm, saved_sheet }
 import ./mentions { Mention, Name, Passage, Showing }
 import ./roles { Role }
-import ./state { Entry, EntryKey, Plane, Release, ReleaseKey, seller, Sheet, State }
+import ./state { Entry, EntryKey, Plane, QuestionKey, Release, ReleaseKey, seller, Sheet, State }
 
 pub fn is_on_team(rank: Int) -> Bool { rank >= Role.team.rank() }
 pub fn is_lead(rank: Int) -> Bool { rank >= Role.lead.rank() }
@@ -156,4 +157,14 @@ pub fn RoomKey.released_sheet(self, db: State, plane_id: Str, sheet_id: Str) -> 
   if not db.releases.has((plane_id, sheet_id, @bidder_id)) { return none }
   stored = try db.sheets.get((plane_id, sheet_id))
   stored.read(private_rows.read_as(seller))
+}
+
+pub fn RoomKey.question_keys(self, db: State, plane_id: Str) -> List<QuestionKey> {
+  db.questions.all().under((plane_id, @bidder_id)).keys()
+}
+
+// This is the only way in which a bidder's people can read a question. It has when that was asked.
+pub fn RoomKey.question(self, db: State, plane_id: Str, number: Int) -> (QuestionText, Moment)? {
+  question = try db.questions.get((plane_id, @bidder_id, number))
+  (try question.text.read(private_rows.read_as(seller)), question.at)
 }

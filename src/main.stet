@@ -24,6 +24,7 @@ claim never uses private_rows.read_as except [
   access.team,
   access.original_of,
   access.RoomKey.firm,
+  access.RoomKey.question,
   access.RoomKey.released_sheet,
   state.State.rules,
 ]

@@ -1,5 +1,6 @@
-// A bidder's private room. It's made from that bidder's own entries and releases, and has no id,
+// A bidder's private room. It's made from that bidder's own rows, and has no id,
 // count or date that depends on a rival. That's why it doesn't show a plane's earliest close.
+part asking
 part privacy
 part room_claims
 
@@ -15,7 +16,13 @@ import ./state { Plane, Reading, Release, ReleaseKey, State }
 pub data Room { firm_name: Text, planes: List<RoomPlane> }
 
 // Its sheets are listed newest first.
-pub data RoomPlane { aircraft: Aircraft, standing: Standing, sheets: List<RoomSheet> }
+pub data RoomPlane {
+  aircraft: Aircraft,
+  standing: Standing,
+  sheets: List<RoomSheet>,
+  asking: Asking,
+  questions: List<RoomQuestion>,
+}
 
 // `open` has the end of the minimum after this bidder's own latest sheet or its own arrival,
 // whichever is later, until that has passed.
@@ -86,7 +93,14 @@ fn room(db: State, key: RoomKey, now: Moment) -> Room {
   Room { firm_name: key.firm(db).name, planes }
 }
 
-data OwnPlane { id: Text, plane: Plane, is_withdrawn: Bool, arrived_at: Moment? }
+data OwnPlane {
+  id: Text,
+  plane: Plane,
+  is_withdrawn: Bool,
+  arrived_at: Moment?,
+  questions: List<RoomQuestion>,
+}
+
 data OwnSheet { plane_id: Text, sheet: RoomSheet }
 
 fn own_planes(db: State, key: RoomKey) -> List<OwnPlane> {
@@ -105,6 +119,7 @@ fn own_planes(db: State, key: RoomKey) -> List<OwnPlane> {
     plane: plane_of(db, id),
     is_withdrawn: entry.is_withdrawn,
     arrived_at: db.arrivals.get(key.bidder_id),
+    questions: own_questions(db, key, id),
   })
 }
 
@@ -127,11 +142,11 @@ fn own_sheets(db: State, key: RoomKey) -> List<OwnSheet> {
 fn arrange(planes: [OwnPlane], sheets: [OwnSheet], now: Moment) -> List<RoomPlane> {
   claim is_arranged_from(result, planes, sheets)
 
-  // A bidder that was added by mistake, and withdrawn before any release, no longer sees the plane.
-  planes
-    .map(own => room_plane(own, sheets, now))
-    .filter(it => it.standing is not :withdrawn or not it.sheets.is_empty())
+  planes.map(own => room_plane(own, sheets, now)).filter(it => it.is_shown())
 }
+
+// A bidder that was added by mistake, and withdrawn before any release, no longer sees the plane.
+fn RoomPlane.is_shown(self) -> Bool { @standing is not :withdrawn or not @sheets.is_empty() }
 
 fn room_plane(own: OwnPlane, all_sheets: [OwnSheet], now: Moment) -> RoomPlane {
   claim result.is_made_of(own, all_sheets)
@@ -146,7 +161,8 @@ fn room_plane(own: OwnPlane, all_sheets: [OwnSheet], now: Moment) -> RoomPlane {
     standing_of(own.plane, own.arrived_at, sheets, now)
   }
 
-  RoomPlane { aircraft: own.plane.aircraft, standing, sheets }
+  asking = asking_of(own, sheets)
+  RoomPlane { aircraft: own.plane.aircraft, standing, sheets, asking, questions: own.questions }
 }
 
 fn standing_of(plane: Plane, arrived_at: Moment?, sheets: [RoomSheet], now: Moment) -> Standing {

@@ -2,6 +2,7 @@
 // was before the change and as it would be after it.
 import server/private_rows { Private, Reader }
 import server/saved_state { Tx }
+import ../share/question { max_questions }
 import ./consistency { saved_sheet }
 import ./footing { before_any_release, Correction }
 import ./mentions { Showing }
@@ -22,6 +23,8 @@ pub fn sale_is_unchanged(before: State, after: State) -> Bool {
     sheets,
     releases,
     readings: _,
+    questions: _,
+    outcomes: _,
     events,
   } = after
 
@@ -124,6 +127,12 @@ pub fn namings_are_current(before: State, after: State) -> Bool {
   })
     and after.readings.all_changes(before.readings, (key, _, reading) => {
       reading is none or reading?.naming == after.naming(key.2)
+    })
+    and after.questions.all_changes(before.questions, (key, _, question) => {
+      question is none or question?.naming == after.naming(key.1)
+    })
+    and after.outcomes.all_changes(before.outcomes, (key, _, outcome) => {
+      outcome is none or outcome?.naming == after.naming(key.1)
     })
     and after.events.all_changes(before.events, (_, _, event) => {
       bidder_id = event?.change.bidder_id() else return true
@@ -272,6 +281,41 @@ pub fn numbers_are_own(before: State, after: State) -> Bool {
   })
 }
 
+pub fn questions_stay(before: State, after: State) -> Bool {
+  after.questions.all_old_rows(before.questions, _ => false)
+    and after.outcomes.all_old_rows(before.outcomes, _ => false)
+}
+
+pub fn new_questions_are_true(before: State, after: State, tx: Tx) -> Bool {
+  after.questions.all_changes(before.questions, ((plane_id, bidder_id, number), _, new_question) => {
+    question = new_question else return true
+    question.at == tx.now
+      and question.by_id == tx.user_id
+      and after.seats.get(tx.user_id)?.bidder_id == bidder_id
+      and after.is_bidding(plane_id, bidder_id)
+      and number == before.questions.count_under((plane_id, bidder_id)) + 1
+      and number <= max_questions
+      and may_still_ask(after, plane_id, bidder_id)
+  })
+}
+
+fn may_still_ask(db: State, plane_id: Str, bidder_id: Str) -> Bool {
+  db.releases.all_with_key(it => it.bidder, bidder_id).keys().any(key => key.0 == plane_id)
+}
+
+pub fn only_askers_take_back(before: State, after: State, tx: Tx) -> Bool {
+  after.outcomes.all_changes(before.outcomes, ((_, bidder_id, _), _, outcome) => {
+    outcome?.fate is not some(:taken_back) or after.seats.get(tx.user_id)?.bidder_id == bidder_id
+  })
+}
+
+pub fn new_outcomes_are_true(before: State, after: State, tx: Tx) -> Bool {
+  after.outcomes.all_changes(before.outcomes, (key, _, new_outcome) => {
+    outcome = new_outcome else return true
+    outcome.at == tx.now and outcome.by_id == tx.user_id and after.is_bidding(key.0, key.1)
+  })
+}
+
 pub fn terms_stay(before: State, after: State) -> Bool {
   after.planes.all_changes(before.planes, (id, old_plane, new_plane) => {
     was = old_plane else return true
@@ -303,6 +347,8 @@ pub fn closed_planes_stay(before: State, after: State) -> Bool {
     and after.entries.all_changes(before.entries, (key, _, _) => not after.is_closed(key.0))
     and after.sheets.all_changes(before.sheets, (key, _, _) => not after.is_closed(key.0))
     and after.releases.all_changes(before.releases, (key, _, _) => not after.is_closed(key.0))
+    and after.questions.all_changes(before.questions, (key, _, _) => not after.is_closed(key.0))
+    and after.outcomes.all_changes(before.outcomes, (key, _, _) => not after.is_closed(key.0))
 }
 
 // This is the harm that `closings_are_fair` has to prevent, in terms of the saved rows alone. If a

@@ -6,6 +6,7 @@ import server/saved_state
 import server/store
 import ../share/aircraft { Aircraft, MinimumDays }
 import ../share/firm { Firm }
+import ../share/question { QuestionText }
 import ../share/wording { Wording }
 import ./access
 import ./consistency { is_consistent, saved_sheet }
@@ -65,6 +66,18 @@ pub ReleaseIndexes is store.Indexes<ReleaseKey, Release> {
 // When a bidder first opened a sheet.
 pub data Reading { at: Moment, naming: Int = 0 }
 
+// `order` counts the whole sale's questions, since times can tie. No bidder is shown it.
+pub data Question { text: Private<QuestionText>, at: Moment, by_id: Text, naming: Int, order: Int }
+  where text.owner == seller
+
+// The number counts one bidder's questions about one plane, from 1.
+pub type QuestionKey = (Text, Text, Int)  // plane, bidder and number
+
+// A question is waiting until it has one of these.
+pub data Outcome { fate: Fate, at: Moment, by_id: Text, naming: Int }
+
+pub type Fate = | taken_back
+
 // Releases and closings keep their own dates. These are the other things that bear on a close.
 pub data Event { at: Moment, by_id: Text, change: Change, naming: Int = 0 }
 
@@ -95,6 +108,8 @@ pub type State {
   pub sheets: store.Table<SheetKey, Private<Sheet>> = store.Table(),
   pub releases: store.Table<ReleaseKey, Release, store.InMemory, ReleaseIndexes> = store.Table(),
   pub readings: store.Table<ReleaseKey, Reading> = store.Table(),
+  pub questions: store.Table<QuestionKey, Question> = store.Table(),
+  pub outcomes: store.Table<QuestionKey, Outcome> = store.Table(),
   pub events: store.Table<(Text, Text), Event> = store.Table(),  // by plane and id
 }
 
@@ -224,6 +239,25 @@ pub State is saved_state.Stored {
       rules.numbers_are_own(before, after),
     )
 
+    questions_stay =
+      tx.keeps_rule("a question and its outcome never change", rules.questions_stay(before, after))
+    proved require questions_stay
+
+    tx.guard_rule(
+      "a question is asked by its own firm, while that may ask",
+      rules.new_questions_are_true(before, after, tx),
+    )
+    tx.guard_rule(
+      "only its own firm takes a question back",
+      rules.only_askers_take_back(before, after, tx),
+    )
+
+    outcomes_are_true = tx.keeps_rule(
+      "an outcome is dated and signed truly, and ends a remaining bidder's question",
+      rules.new_outcomes_are_true(before, after, tx),
+    )
+    proved require outcomes_are_true
+
     reader = private_rows.read_as(seller)
     tx.guard_rule(
       "a draft with a bidder's current name isn't released",
@@ -259,7 +293,11 @@ pub fn State.add_event(edit self, edit tx: saved_state.Tx, plane_id: Str, change
   @events.insert((plane_id, tx.new_id()), Event { at: tx.now, by_id: tx.user_id, change, naming })
 }
 
-// ## Questions about the sale
+pub fn State.add_outcome(edit self, tx: saved_state.Tx, key: QuestionKey, fate: Fate) {
+  @outcomes.insert(key, Outcome { fate, at: tx.now, by_id: tx.user_id, naming: @naming(key.1) })
+}
+
+// ## Facts about the sale
 
 pub fn State.naming(self, bidder_id: Str) -> Int { @renames.get(bidder_id)?.size else 0 }
 

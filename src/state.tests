@@ -461,3 +461,83 @@ test "no bidder is newly shown a rival's name unless a lead confirms it" {
   broken = first_broken(before, after, edit tx)
   expect if role is :lead and confirmed_for == "halcyon" { broken is none } else { broken == rule }
 }
+
+const first_question: QuestionKey = ("a320", "tern", 1)
+
+fn question_saying(text: QuestionText) -> Question {
+  Question { text: Private(seller, text), at: released_at, by_id: "tom", naming: 0, order: 0 }
+}
+
+// Tom acts for Tern here.
+fn seated_state() -> State {
+  var db = evened_state()
+  db.seats.insert("tom", Seat { bidder_id: "tern" })
+  db
+}
+
+fn asked_state() -> State {
+  var db = seated_state()
+  db.questions.insert(first_question, question_saying("Why?"))
+  db
+}
+
+fn outcome_of(fate: Fate) -> Outcome { Outcome { fate, at: released_at, by_id: "tom", naming: 0 } }
+
+test "a question and its outcome never change" {
+  rule = "a question and its outcome never change"
+  var ended = asked_state()
+  ended.outcomes.insert(first_question, outcome_of(:taken_back))
+  reworded = question_saying("Why not?")
+  expect broken_by(db => db.questions.put(first_question, reworded), before: ended) == rule
+  expect broken_by(db => db.questions.remove(first_question), before: ended) == rule
+  expect broken_by(db => db.outcomes.remove(first_question), before: ended) == rule
+}
+
+fn broken_by_asking(
+  before: State,
+  key: QuestionKey = first_question,
+  question: Question = question_saying("Why?"),
+) -> Text? {
+  broken_by(db => db.questions.put(key, question), role: :bidder, before: before)
+}
+
+test "a question is asked by its own firm, while that may ask" {
+  rule = "a question is asked by its own firm, while that may ask"
+  (seated, why) = (seated_state(), question_saying("Why?"))
+  expect broken_by_asking(seated) is none
+  expect broken_by_asking(seated, key: ("a320", "corvus", 1)) == rule
+  expect broken_by_asking(seated, key: ("a320", "tern", 2)) == rule
+  expect broken_by_asking(seated, question: Question { ..why, at: five_days_on }) == rule
+  expect broken_by_asking(seated, question: Question { ..why, by_id: "tia" }) == rule
+  expect broken_by_asking(seated, question: Question { ..why, naming: 1 })
+    == "a new line of the record has its bidder's current name"
+
+  var withdrawn = copy seated, untold = copy seated, spent = copy seated, closed = copy seated
+  withdrawn.entries.put(("a320", "tern"), Entry { is_withdrawn: true, since: released_at })
+  untold.releases.remove(("a320", "engines", "tern"))
+  for number in 1..=100 { spent.questions.insert(("a320", "tern", number), why) }
+  close_at(edit closed, five_days_on)
+  expect broken_by_asking(withdrawn) == rule and broken_by_asking(untold) == rule
+  expect broken_by_asking(spent, key: ("a320", "tern", 101)) == rule
+  expect broken_by_asking(closed) == "a closed plane never changes"
+}
+
+fn broken_by_ending(before: State, outcome: Outcome, role: Role = :lead) -> Text? {
+  broken_by(db => db.outcomes.put(first_question, outcome), role: role, before: before)
+}
+
+test "an outcome is true, and only a remaining firm takes its own question back" {
+  rule = "an outcome is dated and signed truly, and ends a remaining bidder's question"
+  (asked, taken_back) = (asked_state(), outcome_of(:taken_back))
+  expect broken_by_ending(asked, taken_back, role: :bidder) is none
+  expect broken_by_ending(asked, Outcome { ..taken_back, at: five_days_on }) == rule
+  expect broken_by_ending(asked, Outcome { ..taken_back, by_id: "tia" }) == rule
+
+  var withdrawn = copy asked, rival = copy asked, closed = copy asked
+  withdrawn.entries.put(("a320", "tern"), Entry { is_withdrawn: true, since: released_at })
+  rival.seats.put("tom", Seat { bidder_id: "corvus" })
+  close_at(edit closed, five_days_on)
+  expect broken_by_ending(withdrawn, taken_back) == rule
+  expect broken_by_ending(rival, taken_back) == "only its own firm takes a question back"
+  expect broken_by_ending(closed, taken_back) == "a closed plane never changes"
+}

@@ -1,7 +1,8 @@
-// The planes in a bidder's room, each with the sheets that the bidder has been given.
+// The planes in a bidder's room, each with the sheets that the bidder has been given and its questions.
 import icons { Icon }
 import ../../src/room { RoomPlane, RoomSheet, Standing }
 import ./dates
+import ./room_questions { RoomQuestions }
 
 // The team's preview has no links, so that a look by them isn't taken for the bidder's.
 pub view RoomPlanes(planes: [RoomPlane], empty: Str, is_preview: Bool = false) {
@@ -25,6 +26,7 @@ pub view RoomPlanes(planes: [RoomPlane], empty: Str, is_preview: Bool = false) {
           />
         }
       </ul>
+      <RoomQuestions plane={plane} is_preview={is_preview}/>
     </article>
   }
 }

@@ -1,0 +1,100 @@
+// A bidder's questions, as its people ask and see them. They name a plane by its registration,
+// since a room has no ids.
+part of room
+
+import server/private_rows { Private }
+import ../share/question { max_questions, QuestionText }
+import ./state { Question, seller }
+
+// Whether the firm can ask about a plane. It's `over` once bidding has closed or it has withdrawn.
+pub type Asking = needs_a_sheet | open | used_up | over
+
+pub data RoomQuestion { key number: Int, text: Text, asked_at: Moment, status: Status }
+
+pub type Status = waiting | taken_back
+
+// The text isn't searched for names, since a refusal would tell the firm who its rivals are.
+export mutation ask(
+  user: User,
+  edit db: State,
+  edit tx: Tx,
+  registration: Text,
+  text: QuestionText,
+) {
+  key = access.own_room(db, user)
+  (plane_id, plane) = open_plane(own_planes(db, key), own_sheets(db, key), registration, tx.now)
+  check_may_ask(plane.asking)
+  db.questions.insert((plane_id, key.bidder_id, plane.questions.size + 1), Question {
+    text: Private(seller, text),
+    at: tx.now,
+    by_id: tx.user_id,
+    naming: db.naming(key.bidder_id),
+    order: db.questions.size(),
+  })
+}
+
+export mutation take_back(
+  user: User,
+  edit db: State,
+  edit tx: Tx,
+  registration: Text,
+  number: Int,
+) {
+  key = access.own_room(db, user)
+  (plane_id, plane) = open_plane(own_planes(db, key), own_sheets(db, key), registration, tx.now)
+  question = plane.questions.first_where(it => it.number == number)
+    else fail calls.not_found("That question isn't in your room.")
+  if question.status is not :waiting {
+    fail calls.invalid("That question is no longer waiting, so it can't be taken back.")
+  }
+
+  db.add_outcome(tx, (plane_id, key.bidder_id, number), :taken_back)
+}
+
+// Returns its id, and how the room shows it. This isn't given the sale, so a refusal tells the firm
+// no more than its room does.
+fn open_plane(
+  planes: [OwnPlane],
+  sheets: [OwnSheet],
+  registration: Str,
+  now: Moment,
+) -> (Text, RoomPlane) {
+  missing = calls.not_found("That plane isn't in your room.")
+  own = planes.first_where(it => it.plane.aircraft.registration == registration) else fail missing
+  plane = room_plane(own, sheets, now)
+  if not plane.is_shown() { fail missing }
+  match plane.standing {
+    :open(_) => (own.id, plane)
+    :closed(_) => fail calls.invalid("Bidding on {registration} has closed.")
+    :withdrawn => fail calls.invalid("Your firm has withdrawn from {registration}.")
+  }
+}
+
+fn check_may_ask(asking: Asking) {
+  fail calls.invalid(match asking {
+    :open => return
+    :needs_a_sheet => "You can ask once your firm has a sheet about this plane."
+    :used_up => "Your firm has asked all {max_questions} of its questions about this plane."
+    :over => "Your firm can no longer ask about this plane."
+  })
+}
+
+fn asking_of(own: OwnPlane, sheets: [RoomSheet]) -> Asking {
+  if own.is_withdrawn or own.plane.closing is not none { return :over }
+  if sheets.is_empty() { return :needs_a_sheet }
+  if own.questions.size >= max_questions { :used_up } else { :open }
+}
+
+fn own_questions(db: State, key: RoomKey, plane_id: Str) -> List<RoomQuestion> {
+  key.question_keys(db, plane_id).map(((_, _, number)) => room_question(db, key, plane_id, number))
+}
+
+fn room_question(db: State, key: RoomKey, plane_id: Str, number: Int) -> RoomQuestion {
+  (text, asked_at) = key.question(db, plane_id, number) else panic("its key was just listed")
+  status: Status = match db.outcomes.get((plane_id, key.bidder_id, number))?.fate {
+    none => :waiting
+    some(:taken_back) => :taken_back
+  }
+
+  RoomQuestion { number, text, asked_at, status }
+}
