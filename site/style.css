@@ -59,6 +59,7 @@ dialog.roomy textarea { min-height: 11rem }
 .verdict { display: flex; flex-wrap: wrap; align-items: center; gap: 1rem 1.25rem; padding: 1.25rem 1.5rem; border: 1px solid color-mix(in srgb, var(--stage) 30%, transparent); border-radius: var(--radius); background: color-mix(in srgb, var(--stage) 9%, var(--card)) }
 .verdict > svg { width: 1.75rem; height: 1.75rem; color: var(--stage) }
 .verdict > hgroup { flex: 1 1 15rem }
+.verdict .hold-up { color: var(--foreground); font-weight: 550 }
 .verdict > dl { display: block; margin: 0 }
 .verdict dt { color: var(--muted-foreground); font-size: 0.8125rem }
 .verdict dd { margin: 0; font-size: 1.375rem; font-weight: 650; font-variant-numeric: tabular-nums }

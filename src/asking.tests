@@ -1,32 +1,13 @@
 import tasks
-import test_tabs { BrowserTab, css }
-import server/scenarios { TestClient, wait }
-import ./account { signed_in }
+import test_tabs { css }
+import server/scenarios { wait }
 import ./closing { closing_of }
 import ./entries { set_withdrawn_now }
 import ./main { play }
 import ./people { person_at }
 import ./planes { add_plane }
-import ./room { RoomQuestion }
-import ./sale { Sale, two_rivals }
+import ./sale { told_rivals }
 import ./sheets { add_sheet }
-
-// Tern and Corvus have just been given the sheet about the engines. It returns Tia and Cy too.
-pub fn told_rivals() -> (Sale, TestClient, TestClient) {
-  deal = two_rivals()
-  deal.release(deal.engines, [deal.tern, deal.corvus])
-  (deal, signed_in("tia"), signed_in("cy"))
-}
-
-pub fn ask_as(person: TestClient, text: Str) { person.send(Server.room.ask("EI-GXA", text)) }
-
-pub fn questions_of(person: TestClient) -> List<RoomQuestion> {
-  person.send(Server.room.mine()).planes[0].questions
-}
-
-pub fn question_rows(tab: BrowserTab) -> List<Text> {
-  tab.texts(css(".room-questions li :is(p, small, .badge)"))
-}
 
 test "a firm asks, sees only its own questions, and takes one back" with scenarios, test_tabs {
   play(() => {

@@ -97,6 +97,10 @@ fn why_not(db: State, team: Team, contest: Contest) -> Text {
     return "Bidding can't close, since {name} hasn't arrived."
   }
 
+  if team.short_names(db, contest.unanswered()).first() is some(name) {
+    return "Bidding can't close while a question from {name} is waiting."
+  }
+
   days = contest.minimum_days.with_noun("day", "days")
   if contest.wait_start() != contest.latest_release() {
     return "Bidding can't close until {days} after the last bidder arrived."

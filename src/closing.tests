@@ -9,7 +9,8 @@ import ./outlook { verdict }
 import ./people { teammate }
 import ./planes { Terms }
 import ./releases
-import ./sale { address_of, Sale, two_rivals }
+import ./room { ask_as }
+import ./sale { address_of, Sale, told_rivals, two_rivals }
 import ./sheets { add_sheet, retitle }
 
 pub fn closing_of(deal: Sale) -> ExportCall<()> {
@@ -211,5 +212,48 @@ test "corrections that only went to a bidder that withdrew are owed to the rest"
       and e.message == "Bidding can't close until 5 days after the latest release."
     wait(5s)
     deal.lead.send(closing_of(deal))
+  })
+}
+
+test "a waiting question holds up the close, but restarts no wait" with scenarios, test_tabs {
+  play(() => {
+    (deal, tia, _) = told_rivals()
+    wait(96h)
+    ask_as(tia, "Is the door original?")
+    wait(24h)
+    expect deal.outlook().stage is :waiting and deal.outlook().remedy.gaps.is_empty()
+    expect deal.lead.send(closing_of(deal)) fails e
+      and e.message == "Bidding can't close while a question from Tern is waiting."
+
+    tab = deal.lead.open_tab("/planes/{deal.plane}")
+    condition = "if waiting questions need no further release"
+    expect verdict(tab)[1..] == ["Earliest close, {condition}", "Sat, Mar 6, 9:01 AM"]
+    expect tab.texts(css(".hold-up")) == ["Bidding can't close while Tern has a question waiting."]
+    expect not tab.is_visible("Close bidding")
+    tab.click("All planes")
+    expect tab.texts(css(".close-date")) == ["Sat, Mar 6, 9:01 AM {condition}"]
+    expect tab.is_visible("Tern has a question waiting")
+    expect tab.texts(css(".stats dd")) == ["0 of 1", "0", "0", "–"]
+
+    tia.send(Server.room.take_back("EI-GXA", 1))
+    deal.lead.send(closing_of(deal))
+  })
+}
+
+test "of a close and a question at the same moment, just one happens" with scenarios {
+  play(() => {
+    simulate(only: [], () => {
+      (deal, tia, _) = told_rivals()
+      wait(120h)
+      closing = closing_of(deal)
+      replies = tasks.map_index(2, i => if i == 0 {
+        deal.lead.post_call(closing)
+      } else {
+        tia.post_call(Server.room.ask("EI-GXA", "Why?"))
+      })
+
+      expect replies.count(it => it.status() < 300) == 1 and replies.any(it => it.status() == 400)
+      expect deal.outlook().stage == if replies[0].status() < 300 { :closed } else { :waiting }
+    })
   })
 }

@@ -17,14 +17,15 @@ pub const before_any_release = Moment.epoch()
 // A sheet that a bidder is owed.
 pub data Gap { sheet_id: Text, bidder_id: Text }
 
-// `bidders` are those who remain. `holdings` and `arrivals` may include those of other bidders,
-// which count for nothing.
+// `bidders` are those who remain, and `askers` are those with a question that's waiting.
+// `holdings`, `arrivals` and `askers` may include other bidders, who count for nothing.
 pub data Contest {
   bidders: List<Text>,
   holdings: List<Holding>,
   corrections: List<Correction>,
   arrivals: List<Arrival>,
   minimum_days: MinimumDays,
+  askers: List<Text> = [],
 }
 
 pub fn Contest.holds(self, bidder_id: Str, sheet_id: Str) -> Bool {
@@ -158,7 +159,14 @@ pub fn Contest.absent(self) -> List<Text> {
   @bidders.filter(id => not @arrivals.any(it => it.bidder_id == id))
 }
 
-// Whether the days are running, with nothing left for anyone to do.
+// The remaining bidders that have a question waiting.
+pub fn Contest.unanswered(self) -> List<Text> {
+  claim every id: Text { result.has(id) == (@bidders.has(id) and @askers.has(id)) }
+
+  @bidders.filter(id => @askers.has(id))
+}
+
+// Whether the days are running. A question doesn't stop them.
 pub fn Contest.is_settled(self) -> Bool { @is_even() and @absent().first() is none }
 
 // The latest release or the last arrival so far, whichever is later.
@@ -183,15 +191,19 @@ pub fn Contest.minimum_wait(self) -> Duration { 24h * @minimum_days }
 
 pub fn Contest.may_close(self, now: Moment) -> Bool {
   // Bidding can close just when it's fair to: neither sooner, nor only later.
-  claim result == (@has_begun() and @is_fair_at(now) and @has_everyone_had_time_by(now))
+  claim result
+    == (@has_begun()
+      and @is_fair_at(now)
+      and @has_everyone_had_time_by(now)
+      and @are_questions_over())
 
   start = @wait_start() else return false
-  if not @is_settled() { return false }
+  if not @is_settled() or @unanswered().first() is not none { return false }
   now - start >= @minimum_wait()
 }
 
-// This supposes that any gaps are filled, and any absent bidders arrive, at `now`. It's none until
-// a remaining bidder has a sheet.
+// This supposes that any gaps are filled, and any absent bidders arrive, at `now`, and that waiting
+// questions need no further release. It's none until a remaining bidder has a sheet.
 pub fn Contest.earliest_close(self, now: Moment) -> Moment? {
   claim (result is not none) == @has_begun()
 
@@ -244,6 +256,10 @@ pub spec fn Contest.has_everyone_had_time_by(self, now: Moment) -> Bool {
         now.micros() - it.at.micros() >= @minimum_days * 86_400_000_000
       }
     }
+}
+
+pub spec fn Contest.are_questions_over(self) -> Bool {
+  every me in @bidders { not @askers.has(me) }
 }
 
 // Whether this is what `before` becomes if these releases are made at `now`, and nothing else is.
@@ -301,7 +317,7 @@ pub proof fn filling_the_gaps_is_enough(before: Contest, gaps: [Gap], now: Momen
 }
 
 // The date that's shown for uneven bidders is met if they've arrived and been evened out by the
-// time that it supposes.
+// time that it supposes, and no question is waiting.
 pub proof fn the_date_for_uneven_bidders_is_met(
   before: Contest,
   supposed: Moment,
@@ -310,15 +326,19 @@ pub proof fn the_date_for_uneven_bidders_is_met(
   later: Moment,
 ) {
   require after.is_settled() and after.earliest_close(evened_at) == before.earliest_close(evened_at)
-  require evened_at <= supposed and later.micros() < 1 << 59
+  require after.are_questions_over() and evened_at <= supposed and later.micros() < 1 << 59
   claim if before.earliest_close(supposed) is some(date) and later >= date {
     after.may_close(later)
   }
 }
 
-// Once things are settled, bidding can close from the date that's shown, and no sooner.
+// Once things are settled, bidding can close from the date that's shown, and no sooner, unless a
+// question is waiting.
 // The last Moment, in some 18,000 years, is left out, since a later date is rounded down to it.
 pub proof fn the_earliest_close_is_exact(contest: Contest, today: Moment, later: Moment) {
   require contest.is_settled() and later.micros() < 1 << 59
-  claim contest.may_close(later) == (contest.earliest_close(today) is some(date) and later >= date)
+  claim contest.may_close(later)
+    == (contest.earliest_close(today) is some(date)
+      and later >= date
+      and contest.are_questions_over())
 }

@@ -20,9 +20,10 @@ pub data Outlook {
   stage: Stage,
   closed_at: Moment?,
   wait: Wait?,
-  bidders: List<Text>,  // the short names of those who remain
-  absent: List<Text>,   // and of those among them that haven't arrived
-  days_even: Int,       // whole days, up to the minimum
+  bidders: List<Text>,     // the short names of those who remain
+  absent: List<Text>,      // and of those among them that haven't arrived
+  unanswered: List<Text>,  // and of those that have a question waiting
+  days_even: Int,          // whole days, up to the minimum
   shortfalls: List<Shortfall>,
   remedy: Remedy,
 }
@@ -40,6 +41,7 @@ pub fn of_plane(db: State, team: Team, plane_id: Str, now: Moment) -> Outlook {
     wait: wait_at(contest, now.round_up(1m)),
     bidders: team.short_names(db, contest.bidders),
     absent: team.short_names(db, contest.absent()),
+    unanswered: team.short_names(db, contest.unanswered()),
     days_even: days_even(contest, now),
     shortfalls: shortfalls(db, team, plane_id, contest, gaps),
     remedy: Remedy { plane_id, gaps },
@@ -73,6 +75,7 @@ pub spec fn Outlook.is_true_of(self, db: State, plane_id: Str, now: Moment) -> B
     and @remedy.gaps == contest.gaps()
     and are_short_names(db, @bidders, contest.bidders)
     and are_short_names(db, @absent, contest.absent())
+    and are_short_names(db, @unanswered, contest.unanswered())
     and are_shortfalls_of(@shortfalls, db, plane_id, @remedy.gaps)
 }
 

@@ -45,6 +45,13 @@ pub fn two_rivals(has_tia_accepted: Bool = true) -> Sale {
   Sale { lead, plane, tern, corvus, halcyon: add_bidder(lead, "Halcyon"), engines, lease }
 }
 
+// Tern and Corvus have just been given the sheet about the engines. It returns Tia and Cy too.
+pub fn told_rivals() -> (Sale, TestClient, TestClient) {
+  deal = two_rivals()
+  deal.release(deal.engines, [deal.tern, deal.corvus])
+  (deal, signed_in("tia"), signed_in("cy"))
+}
+
 pub fn Sale.everyone(self) -> List<Text> { [@tern, @corvus, @halcyon] }
 
 // Someone at each firm accepts an invitation, so that the plane doesn't wait for them.

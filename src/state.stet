@@ -366,6 +366,12 @@ pub fn State.draft_ids(self, plane_id: Str) -> List<Text> {
   written.filter(id => not @is_released(plane_id, id))
 }
 
+pub fn State.is_waiting(self, key: QuestionKey) -> Bool {
+  claim result == (@questions.row(key) is not none and @outcomes.row(key) is none)
+
+  @questions.has(key) and not @outcomes.has(key)
+}
+
 // Gathers what footing.stet needs to know about a plane.
 pub fn State.contest(self, plane_id: Str, plane: Plane) -> Contest {
   Contest {
@@ -374,6 +380,7 @@ pub fn State.contest(self, plane_id: Str, plane: Plane) -> Contest {
     corrections: @released_corrections(plane_id),
     arrivals: @all_arrivals(),
     minimum_days: plane.minimum_days,
+    askers: @askers(plane_id),
   }
 }
 
@@ -433,4 +440,18 @@ fn State.all_arrivals(self) -> List<Arrival> {
   }
 
   @arrivals.all().to_list().map(((bidder_id, at)) => Arrival { bidder_id, at })
+}
+
+fn State.askers(self, plane_id: Str) -> List<Text> {
+  claim every bidder_id in result {
+    any key: QuestionKey {
+      key.0 == plane_id and key.1 == bidder_id and @is_waiting(key)
+    }
+  }
+
+  claim every key: QuestionKey {
+    if key.0 == plane_id and @is_waiting(key) { result.has(key.1) }
+  }
+
+  @questions.all().under(plane_id).keys().filter(key => @is_waiting(key)).map(key => key.1)
 }

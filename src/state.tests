@@ -541,3 +541,17 @@ test "an outcome is true, and only a remaining firm takes its own question back"
   expect broken_by_ending(rival, taken_back) == "only its own firm takes a question back"
   expect broken_by_ending(closed, taken_back) == "a closed plane never changes"
 }
+
+test "bidding doesn't close while a remaining bidder's question is waiting" {
+  var asked = asked_state()
+  expect broken_by(db => close_at(edit db, five_days_on), before: asked, now: five_days_on)
+    == "bidding only closes on an even footing, after the minimum"
+
+  if each(true, false) {
+    asked.outcomes.insert(first_question, outcome_of(:taken_back))
+  } else {
+    asked.entries.put(("a320", "tern"), Entry { is_withdrawn: true, since: released_at })
+  }
+
+  expect broken_by(db => close_at(edit db, five_days_on), before: asked, now: five_days_on) is none
+}

@@ -43,7 +43,7 @@ view Totals(listed: [ListedPlane]) {
   live uneven_count = @open.count(it => it.stage is :uneven)
   live ready_count = @open.count(it => it.stage is :ready)
   live next_close = @open
-    .filter(it => it.stage is :waiting and it.absent.is_empty())
+    .filter(it => it.stage is :waiting and it.absent.is_empty() and it.unanswered.is_empty())
     .filter_map(it => it.wait?.until)
     .min()
 

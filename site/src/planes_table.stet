@@ -3,7 +3,7 @@ import fields
 import extra/data_table
 import ../../src/planes { ListedPlane }
 import ./dates
-import ./verdict { not_arrived, StageBadge, supposition }
+import ./verdict { not_answered, not_arrived, StageBadge, supposition }
 
 // The table sorts by these, and each cell is drawn from the plane itself.
 data PlaneRow { id: Text, registration: Text, closes_at: Moment? }
@@ -43,6 +43,9 @@ pub view PlanesTable(listed: [ListedPlane]) {
           <span class="bidder-names">{plane.outlook.bidders.join(", ")}</span>
           if not plane.outlook.absent.is_empty() {
             <small>{not_arrived(plane.outlook.absent)}</small>
+          }
+          if not plane.outlook.unanswered.is_empty() {
+            <small>{not_answered(plane.outlook.unanswered)}</small>
           }
         </div>
         "days" => <DaysEven plane={plane}/>

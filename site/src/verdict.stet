@@ -8,14 +8,24 @@ import ./dates
 
 pub view StageBadge(stage: Stage) { <span class="badge {stage.tone}">{stage.label}</span> }
 
-// What the earliest close depends on, unless the days are already running.
+// What the earliest close depends on, unless only time has to pass.
 pub fn supposition(outlook: Outlook) -> Text? {
-  match (outlook.stage is :uneven, outlook.absent.is_empty()) {
-    (true, true) => "if evened out now"
-    (true, false) => "if they arrive and are evened out now"
-    (false, false) => "if they arrive now"
-    (false, true) => none
+  var conditions: List<Text> = match (outlook.stage is :uneven, outlook.absent.is_empty()) {
+    (true, true) => ["evened out now"]
+    (true, false) => ["they arrive and are evened out now"]
+    (false, false) => ["they arrive now"]
+    (false, true) => []
   }
+
+  if not outlook.unanswered.is_empty() {
+    conditions.push("waiting questions need no further release")
+  }
+
+  if conditions.is_empty() { none } else { "if {conditions.join(", and ")}" }
+}
+
+pub fn not_answered(names: [Text]) -> Text {
+  "{locale.list(names)} {if names.size == 1 { "has a question" } else { "have questions" }} waiting"
 }
 
 pub fn not_arrived(names: [Text]) -> Text {
@@ -74,6 +84,9 @@ pub view Verdict(plane: ListedPlane, children: view()) {
       }
       if @outlook.stage is not :waiting and not @outlook.absent.is_empty() {
         <p>"{not_arrived(@outlook.absent)}."</p>
+      }
+      if not @outlook.unanswered.is_empty() {
+        <p class="hold-up">"Bidding can't close while {not_answered(@outlook.unanswered)}."</p>
       }
     </hgroup>
     if @outlook.closed_at is some(at) {
