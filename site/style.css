@@ -88,6 +88,12 @@ dialog.roomy textarea { min-height: 11rem }
 .room-plane .title { font-weight: 550 }
 .room-questions { --gap: 0.5rem; padding-top: 1rem; border-top: 1px solid var(--border) }
 .question-text { white-space: pre-wrap; overflow-wrap: anywhere }
+.reply { font-weight: 550 }
+
+/* Questions, for the team */
+.question h1 { font-size: 1.375rem }
+.question .question-text { max-width: 40rem; font-size: 1.125rem }
+.question-gist { display: -webkit-box; -webkit-box-orient: vertical; -webkit-line-clamp: 2; overflow: hidden; overflow-wrap: anywhere }
 
 /* The whole sale */
 .stats { gap: 1rem }

@@ -8,7 +8,7 @@ import ../share/question { QuestionText }
 import ./consistency { are_short_names, saved_firm, saved_sheet }
 import ./mentions { Mention, Name, Passage, Showing }
 import ./roles { Role }
-import ./state { Entry, EntryKey, Plane, QuestionKey, Release, ReleaseKey, seller, Sheet, State }
+import ./state { Entry, EntryKey, Plane, Question, QuestionKey, Release, ReleaseKey, seller, Sheet, State }
 
 pub fn is_on_team(rank: Int) -> Bool { rank >= Role.team.rank() }
 pub fn is_lead(rank: Int) -> Bool { rank >= Role.lead.rank() }
@@ -86,6 +86,10 @@ pub fn Team.sheet(self, db: State, plane_id: Str, id: Str) -> Sheet {
       "That sheet doesn't exist. It may have been a draft that was deleted."
     )
   )
+}
+
+pub fn Team.question(self, db: State, key: QuestionKey) -> Question {
+  db.questions.get(key) else fail calls.not_found("That question doesn't exist.")
 }
 
 pub fn Team.names_in(self, db: State, plane_id: Str, passage: Passage) -> List<Name> {

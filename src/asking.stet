@@ -3,7 +3,7 @@
 part of room
 
 import server/private_rows { Private }
-import ../share/question { max_questions, QuestionText }
+import ../share/question { max_questions, QuestionText, Reason }
 import ./state { Question, seller }
 
 // Whether the firm can ask about a plane. It's `over` once bidding has closed or it has withdrawn.
@@ -11,7 +11,7 @@ pub type Asking = needs_a_sheet | open | used_up | over
 
 pub data RoomQuestion { key number: Int, text: Text, asked_at: Moment, status: Status }
 
-pub type Status = waiting | taken_back
+pub type Status = waiting | declined(Reason) | taken_back
 
 // The text isn't searched for names, since a refusal would tell the firm who its rivals are.
 export mutation ask(
@@ -93,6 +93,7 @@ fn room_question(db: State, key: RoomKey, plane_id: Str, number: Int) -> RoomQue
   (text, asked_at) = key.question(db, plane_id, number) else panic("its key was just listed")
   status: Status = match db.outcomes.get((plane_id, key.bidder_id, number))?.fate {
     none => :waiting
+    some(:declined(reason)) => :declined(reason)
     some(:taken_back) => :taken_back
   }
 

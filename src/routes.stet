@@ -10,6 +10,7 @@ import ./entries
 import ./notices
 import ./people
 import ./planes
+import ./questions
 import ./record
 import ./record_download
 import ./releases
@@ -34,6 +35,7 @@ pub fn add(edit router: backend.Router) {
   entries.add_routes(edit router)
   people.add_routes(edit router)
   planes.add_routes(edit router)
+  questions.add_routes(edit router)
   record.add_routes(edit router)
   releases.add_routes(edit router)
   reset.add_routes(edit router)

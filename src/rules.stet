@@ -316,6 +316,13 @@ pub fn new_outcomes_are_true(before: State, after: State, tx: Tx) -> Bool {
   })
 }
 
+pub fn replies_are_allowed(before: State, after: State, tx: Tx) -> Bool {
+  after.outcomes.all_changes(before.outcomes, (_, _, outcome) => match outcome?.fate {
+    some(:declined(_)) => tx.role >= Role.lead.rank()
+    some(:taken_back) | none => true
+  })
+}
+
 pub fn terms_stay(before: State, after: State) -> Bool {
   after.planes.all_changes(before.planes, (id, old_plane, new_plane) => {
     was = old_plane else return true

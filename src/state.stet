@@ -6,7 +6,7 @@ import server/saved_state
 import server/store
 import ../share/aircraft { Aircraft, MinimumDays }
 import ../share/firm { Firm }
-import ../share/question { QuestionText }
+import ../share/question { QuestionText, Reason }
 import ../share/wording { Wording }
 import ./access
 import ./consistency { is_consistent, saved_sheet }
@@ -76,7 +76,7 @@ pub type QuestionKey = (Text, Text, Int)  // plane, bidder and number
 // A question is waiting until it has one of these.
 pub data Outcome { fate: Fate, at: Moment, by_id: Text, naming: Int }
 
-pub type Fate = | taken_back
+pub type Fate = declined(Reason) | taken_back
 
 // Releases and closings keep their own dates. These are the other things that bear on a close.
 pub data Event { at: Moment, by_id: Text, change: Change, naming: Int = 0 }
@@ -257,6 +257,12 @@ pub State is saved_state.Stored {
       rules.new_outcomes_are_true(before, after, tx),
     )
     proved require outcomes_are_true
+
+    replies_are_allowed = tx.keeps_rule(
+      "a question's only reply is a sheet that its firm has, or a lead's fixed reason",
+      rules.replies_are_allowed(before, after, tx),
+    )
+    proved require replies_are_allowed
 
     reader = private_rows.read_as(seller)
     tx.guard_rule(

@@ -555,3 +555,10 @@ test "bidding doesn't close while a remaining bidder's question is waiting" {
 
   expect broken_by(db => close_at(edit db, five_days_on), before: asked, now: five_days_on) is none
 }
+
+test "a question's only reply is a sheet that its firm has, or a lead's fixed reason" {
+  rule = "a question's only reply is a sheet that its firm has, or a lead's fixed reason"
+  declined = outcome_of(:declined(:not_known))
+  expect broken_by_ending(asked_state(), declined) is none
+  expect broken_by_ending(asked_state(), declined, role: each(Role.bidder, :team)) == rule
+}

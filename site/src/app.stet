@@ -10,6 +10,7 @@ import ./bidders_screen
 import ./layout { Lobby, Shell }
 import ./plane_screen
 import ./planes_screen
+import ./question_screens
 import ./record_screen
 import ./reset_screens
 import ./room_screens

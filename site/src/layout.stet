@@ -40,6 +40,7 @@ pub view Shell(children: view()) in Layout {
           <NavLink section="bidders">
             <Icon name={icons.building}/>"Bidders"
           </NavLink>
+          <NavLink section="questions"><Icon name={icons.message_circle}/>"Questions"</NavLink>
           <NavLink section="record"><Icon name={icons.scroll_text}/>"Record"</NavLink>
           <NavLink section="team"><Icon name={icons.users}/>"Team"</NavLink>
         </nav>

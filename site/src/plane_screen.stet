@@ -7,6 +7,7 @@ import ../../src/disclosures
 import ../../src/entries { Entrant }
 import ../../src/people
 import ../../src/planes
+import ../../src/questions
 import ../../src/sheets { SheetText }
 import ./close_button { CloseButton }
 import ./entrants { Entrants }
@@ -14,6 +15,7 @@ import ./layout { BackLink, Shell }
 import ./mention_check { NamedBidders }
 import ./people_list { count_readers }
 import ./plane_forms { EditPlaneDialog }
+import ./questions_table { QuestionsTable }
 import ./remedy { EvenOutButton, Shortfalls }
 import ./sheet_forms { NewSheetDialog }
 import ./sheet_grid { SheetGrid }
@@ -24,6 +26,7 @@ view PlaneScreen(id: Text) at "/planes/{id}" in Shell {
   live entrants = await Server.entries.of_plane(id)
   live plane_sheets = await Server.sheets.of_plane(id)
   live findings = await Server.disclosures.of_plane(id)
+  live asked = await Server.questions.of_plane(id)
   live me = await Server.account.me()
   live is_open = @plane.outlook.stage is not :closed
   live aircraft = @plane.terms.aircraft
@@ -77,6 +80,14 @@ view PlaneScreen(id: Text) at "/planes/{id}" in Shell {
   if @is_writing {
     <NewSheetDialog plane_id={id} on.close={@is_writing = false}/>
   }
+  <section>
+    <h2>"Questions"</h2>
+    if @asked.is_empty() {
+      <p class="muted">"No bidder has asked about this plane."</p>
+    } else {
+      <QuestionsTable questions={@asked} label="Questions" has_planes={false}/>
+    }
+  </section>
   <Entrants plane_id={id} entrants={@entrants} is_open={@is_open}/>
   if @is_editing {
     <EditPlaneDialog plane={@plane} drafts={@drafts} on.close={@is_editing = false}/>

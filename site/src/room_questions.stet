@@ -59,6 +59,7 @@ view QuestionRow(plane: RoomPlane, question: RoomQuestion, is_preview: Bool) {
     <div>
       <p class="question-text">{question.text}</p>
       <small>"Question {question.number} · {dates.day_and_time(question.asked_at)}"</small>
+      if question.status is :declined(reason) { <p class="reply">{reason.label}</p> }
     </div>
     if question.status is :waiting and plane.standing is :open(_) and not is_preview {
       <button
@@ -71,6 +72,7 @@ view QuestionRow(plane: RoomPlane, question: RoomQuestion, is_preview: Bool) {
     }
     match question.status {
       :waiting => <span class="badge primary">"Waiting"</span>
+      :declined(_) => <span class="badge warning">"Declined"</span>
       :taken_back => <span class="badge">"Taken back"</span>
     }
   </li>
