@@ -11,7 +11,8 @@ pub type Asking = needs_a_sheet | open | used_up | over
 
 pub data RoomQuestion { key number: Int, text: Text, asked_at: Moment, status: Status }
 
-pub type Status = waiting | declined(Reason) | taken_back
+// An answer is the number of a sheet in the same room. Until then nothing shows of the team's choice.
+pub type Status = waiting | answered(Int) | declined(Reason) | taken_back
 
 // The text isn't searched for names, since a refusal would tell the firm who its rivals are.
 export mutation ask(
@@ -93,6 +94,10 @@ fn room_question(db: State, key: RoomKey, plane_id: Str, number: Int) -> RoomQue
   (text, asked_at) = key.question(db, plane_id, number) else panic("its key was just listed")
   status: Status = match db.outcomes.get((plane_id, key.bidder_id, number))?.fate {
     none => :waiting
+    some(:answered(sheet_id)) => :answered(
+      db.releases.get((plane_id, sheet_id, key.bidder_id))?.number
+        else panic("a question is only answered by a sheet that its firm has")
+    )
     some(:declined(reason)) => :declined(reason)
     some(:taken_back) => :taken_back
   }

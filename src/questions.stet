@@ -3,16 +3,19 @@ import calls { Seen }
 import server/backend { Staff, Tx }
 import ../share/firm { Firm }
 import ../share/question { Reason }
+import ../share/wording { Wording }
 import ./access { Team }
 import ./account
+import ./sheets
 import ./state { QuestionKey, State }
 
 // A question as someone saw it when they chose to reply.
-pub data Pending { plane_id: Text, bidder_id: Text, number: Int }
+pub data Pending { plane_id: Text, bidder_id: Text, number: Int, sheet_id: Text? }
 
 // A waiting question is `frozen` while its firm is withdrawn.
-pub type Progress = waiting | frozen | declined(Reason) | taken_back
+pub type Progress = waiting | frozen | answered | declined(Reason) | taken_back
 
+// `sheet_id` is its answer, or the sheet that's chosen for it while it waits.
 pub data ListedQuestion {
   key order: Int,
   plane_id: Text,
@@ -24,11 +27,13 @@ pub data ListedQuestion {
   asked_by: Text,
   asked_at: Moment,
   progress: Progress,
+  sheet_id: Text?,
 }
 
 fn listed(db: State, team: Team, key: QuestionKey) -> ListedQuestion {
   (plane_id, bidder_id, number) = key
   question = team.question(db, key)
+  fate = db.outcomes.get(key)?.fate
   ListedQuestion {
     order: question.order,
     plane_id,
@@ -39,10 +44,16 @@ fn listed(db: State, team: Team, key: QuestionKey) -> ListedQuestion {
     text: team.unwrap(question.text),
     asked_by: account.name_of(db, question.by_id),
     asked_at: question.at,
-    progress: match db.outcomes.get(key)?.fate {
+    progress: match fate {
       none => if db.is_bidding(plane_id, bidder_id) { :waiting } else { :frozen }
+      some(:answered(_)) => :answered
       some(:declined(reason)) => :declined(reason)
       some(:taken_back) => :taken_back
+    },
+    sheet_id: match fate {
+      none => db.choices.get(key)
+      some(:answered(id)) => id
+      else => none
     },
   }
 }
@@ -71,6 +82,48 @@ export query one(
   listed(db, access.team(db, staff), (plane_id, bidder_id, number))
 }
 
+// This releases nothing. The question is answered once its firm has the sheet, which may be now.
+export mutation choose(
+  staff: Staff,
+  edit db: State,
+  edit tx: Tx,
+  seen: Seen<Pending>,
+  sheet_id: Text,
+) {
+  key = still_waiting(db, access.team(db, staff), seen)
+  if not db.sheets.has((key.0, sheet_id)) {
+    fail calls.invalid("That isn't a sheet about this plane. It may be a draft that was deleted.")
+  }
+
+  db.choices.put(key, sheet_id)
+  if db.releases.has((key.0, sheet_id, key.1)) { db.add_outcome(tx, key, :answered(sheet_id)) }
+}
+
+// Writes a new draft and chooses it. Returns its id.
+export mutation draft_answer(
+  staff: Staff,
+  edit db: State,
+  edit tx: Tx,
+  seen: Seen<Pending>,
+  wording: Wording,
+) -> Text {
+  key = still_waiting(db, access.team(db, staff), seen)
+  sheet_id = sheets.add(staff, edit db, edit tx, key.0, none, wording)
+  db.choices.put(key, sheet_id)
+  sheet_id
+}
+
+// A step calls this once it has made its releases.
+pub fn answer_by_releases(edit db: State, tx: Tx, plane_id: Str) {
+  for key, sheet_id in db.choices.all().under(plane_id).to_map() {
+    if db.is_waiting(key)
+        and db.is_bidding(key.0, key.1)
+        and db.releases.has((key.0, sheet_id, key.1)) {
+      db.add_outcome(tx, key, :answered(sheet_id))
+    }
+  }
+}
+
 export mutation decline(
   staff: Staff,
   edit db: State,
@@ -85,7 +138,7 @@ export mutation decline(
 
 // Returns the question's key, if the team can reply to it.
 fn still_waiting(db: State, team: Team, seen: Seen<Pending>) -> QuestionKey {
-  Pending { plane_id, bidder_id, number } = seen.value
+  Pending { plane_id, bidder_id, number, .. } = seen.value
   key: QuestionKey = (plane_id, bidder_id, number)
   _ = team.open_plane(db, plane_id)
   _ = team.question(db, key)
@@ -96,6 +149,6 @@ fn still_waiting(db: State, team: Team, seen: Seen<Pending>) -> QuestionKey {
     )
   }
 
-  seen.check_unchanged(Pending { plane_id, bidder_id, number })
+  seen.check_unchanged(Pending { plane_id, bidder_id, number, sheet_id: db.choices.get(key) })
   key
 }

@@ -6,12 +6,23 @@ import ./entries { set_withdrawn_now }
 import ./main { play }
 import ./people { teammate }
 import ./planes { add_plane }
+import ./releases
 import ./room { ask_as, question_rows, questions_of }
 import ./sale { Sale, told_rivals }
 import ./sheets { add_sheet }
 
 fn Sale.pending(self, bidder_id: Str, number: Int = 1) -> Seen<Pending> {
-  Seen.of(Pending { plane_id: @plane, bidder_id, number })
+  Seen.of(pending_of(self, bidder_id, number))
+}
+
+pub fn pending_of(deal: Sale, bidder_id: Str, number: Int = 1) -> Pending {
+  asked = deal.lead.send(Server.questions.of_plane(deal.plane))
+  sheet_id = asked.first_where(it => it.bidder_id == bidder_id and it.number == number)?.sheet_id
+  Pending { plane_id: deal.plane, bidder_id, number, sheet_id }
+}
+
+fn Sale.choose(self, sheet_id: Str, bidder_id: Str, number: Int = 1) {
+  @lead.send(Server.questions.choose(@pending(bidder_id, number), sheet_id))
 }
 
 fn Sale.decline(self, bidder_id: Str, number: Int = 1) {
@@ -87,6 +98,8 @@ test "only a lead declines, with a fixed reason, and an outcome is final"
     for number in [1, 2] {
       expect deal.decline(deal.tern, number) fails e
         and e.message == "That question is no longer waiting."
+      expect deal.choose(deal.engines.id, deal.tern, number) fails e
+        and e.message == "That question is no longer waiting."
     }
 
     expect deal.decline(deal.tern, 3) fails e and e.kind is :not_found
@@ -108,6 +121,7 @@ test "a withdrawn bidder's question is frozen, and holds nothing up until it's r
     set_withdrawn_now(deal.lead, deal.plane, deal.corvus, true)
     frozen = "Corvus Leasing has withdrawn, so its question is frozen."
     expect deal.decline(deal.corvus) fails e and e.message == frozen
+    expect deal.choose(deal.engines.id, deal.corvus) fails e and e.message == frozen
     wait(72h)
     expect deal.outlook().stage is :ready
     if is_reinstated {
@@ -138,5 +152,127 @@ test "if a question is declined and taken back at once, just one of them counts"
       expect questions_of(tia)[0].status
         == if replies[0].status() < 300 { :declined(:not_known) } else { :taken_back }
     })
+  })
+}
+
+test "one draft answers two firms, each when it's released to them" with scenarios, test_tabs {
+  play(() => {
+    ((deal, tia, cy), tom) = (told_rivals(), teammate("tom"))
+    wait(48h)
+    ask_as(cy, "Is the cargo door original?")
+    ask_as(tia, "Has the cargo door been repaired?")
+    rooms = [tia.send(Server.room.mine()), cy.send(Server.room.mine())]
+    wait(24h)
+
+    tab = tom.open_tab("/questions")
+    tab.click("Is the cargo door original?")
+    tab.click("Write a new draft")
+    tab.type("Title", "Cargo door")
+    tab.type("Facts", "It was replaced in 2021.")
+    tab.click("Save as a draft")
+    tab.click("Questions")
+    tab.click("Has the cargo door been repaired?")
+    tab.type("Sheet", "Cargo door (draft)")
+    tab.click("Choose")
+    expect tab.texts(css(".chosen"))
+      == ["Chosen: Cargo door. Release it to Tern to answer the question."]
+    expect [tia.send(Server.room.mine()), cy.send(Server.room.mine())] == rooms
+
+    tab.click("Cargo door")
+    expect tab.texts(css(".will-answer")) == [
+      "Releasing this to Corvus answers its question 1.",
+      "Releasing this to Tern answers its question 1.",
+    ]
+    tab.click("Tern Air Cargo")
+    tab.click("Release to 1 bidder")
+    tab.click("Release it")
+    tab.close()
+    expect tia.send(Server.room.mine()) == rooms[0] and deal.outlook().stage is :uneven
+    cys = cy.open_tab("/room", browser: "cy's")
+    expect question_rows(cys)[2..] == ["See Cargo door", "Answered"]
+    cys.click(css(".reply a"))
+    expect cys.is_visible("It was replaced in 2021.")
+    cys.close()
+
+    wait(24h)
+    tom.send(Server.releases.even_out(Seen.of(deal.outlook().remedy)))
+    expect questions_of(tia)[0].status == :answered(2)
+    wait(120h - 1s)
+    expect deal.lead.send(closing_of(deal)) fails e
+      and e.message == "Bidding can't close until 5 days after the latest release."
+    wait(1s)
+    deal.lead.send(closing_of(deal))
+  })
+}
+
+test "a sheet that the firm has answers at once, and a deleted draft answers nothing"
+    with scenarios, test_tabs {
+  play(() => {
+    (deal, tia, _) = told_rivals()
+    elsewhere = add_sheet(deal.lead, add_plane(deal.lead, "EI-GXB"), "Cabin")
+    wait(96h)
+    ask_as(tia, "How many cycles?")
+    wait(24h)
+    expect deal.choose(elsewhere.id, deal.tern) fails e
+      and e.message.starts_with("That isn't a sheet about this plane.")
+    deal.choose(deal.lease.id, deal.tern)
+    deal.lead.send(Server.sheets.delete(Seen.of(deal.lease)))
+    waiting = deal.lead.send(Server.questions.waiting())
+    expect waiting.size == 1 and waiting[0].sheet_id is none
+
+    wait(24h)
+    sheets = tia.send(Server.room.mine()).planes[0].sheets
+    tab = teammate("tom").open_tab("/questions/{deal.plane}/{deal.tern}/1")
+    tab.type("Sheet", "Engines (Tern has it)")
+    tab.click("Choose")
+    tab.click("Answer it")
+    expect tab.texts(css(".chosen")) == ["Answered with Engines."] and not tab.is_visible("Choose")
+    expect questions_of(tia)[0].status == :answered(1) and deal.outlook().stage is :ready
+    expect tia.send(Server.room.mine()).planes[0].sheets == sheets
+    expect deal.choose(add_sheet(deal.lead, deal.plane, "Cycles").id, deal.tern) fails e
+      and e.message == "That question is no longer waiting."
+    deal.lead.send(closing_of(deal))
+  })
+}
+
+test "only the latest choice answers, and only a question that's still waiting" with scenarios {
+  play(() => {
+    (deal, tia, _) = told_rivals()
+    cabin = add_sheet(deal.lead, deal.plane, "Cabin")
+    for number in 1..=3 {
+      ask_as(tia, "Rent?")
+      deal.choose(deal.lease.id, deal.tern, number)
+    }
+
+    deal.choose(cabin.id, deal.tern, 2)
+    tia.send(Server.room.take_back("EI-GXA", 3))
+    deal.release(deal.lease, [deal.tern])
+    expect questions_of(tia).map(it => it.status) == [:answered(2), :waiting, :taken_back]
+  })
+}
+
+test "nobody replies without knowing of a teammate's choice" with scenarios {
+  play(() => {
+    (deal, tia, _) = told_rivals()
+    ask_as(tia, "Rent?")
+    seen = deal.pending(deal.tern)
+    deal.choose(deal.lease.id, deal.tern)
+    late = each(
+      Server.questions.decline(seen, :not_known),
+      Server.questions.choose(seen, deal.engines.id),
+    )
+    expect deal.lead.send(late) fails e and e.code == "changed_elsewhere"
+  })
+}
+
+test "an answer is searched for names like any other sheet" with scenarios {
+  play(() => {
+    (deal, tia, _) = told_rivals()
+    ask_as(tia, "Rent?")
+    wording = Wording { title: "Rent", body: "As Tern asked, it's $210,000." }
+    id = deal.lead.send(Server.questions.draft_answer(deal.pending(deal.tern), wording))
+    expect deal.release(sheets.SheetText { plane_id: deal.plane, id, wording }, [deal.tern]) fails e
+      and e.message.starts_with("This sheet names Tern")
+    expect questions_of(tia)[0].status is :waiting
   })
 }

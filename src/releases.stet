@@ -8,6 +8,7 @@ import ./footing { Gap }
 import ./mentions { Mention }
 import ./notices
 import ./outlook { Remedy }
+import ./questions
 import ./sheets { SheetText }
 import ./state { Plane, Release, ReleaseKey, State }
 
@@ -135,6 +136,7 @@ fn give(edit db: State, edit tx: Tx, team: Team, plane_id: Str, wanted: [Gap]) {
   }
 
   check_have_originals(db, team, plane_id, wanted)
+  questions.answer_by_releases(edit db, tx, plane_id)
   notices.queue_for(db, edit tx, recipients)
 }
 

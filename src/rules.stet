@@ -24,6 +24,7 @@ pub fn sale_is_unchanged(before: State, after: State) -> Bool {
     releases,
     readings: _,
     questions: _,
+    choices,
     outcomes: _,
     events,
   } = after
@@ -35,6 +36,7 @@ pub fn sale_is_unchanged(before: State, after: State) -> Bool {
     and entries.all_changes(before.entries, (_, _, _) => false)
     and sheets.all_changes(before.sheets, (_, _, _) => false)
     and releases.all_changes(before.releases, (_, _, _) => false)
+    and choices.all_changes(before.choices, (_, _, _) => false)
     and events.all_changes(before.events, (_, _, _) => false)
 }
 
@@ -317,9 +319,34 @@ pub fn new_outcomes_are_true(before: State, after: State, tx: Tx) -> Bool {
 }
 
 pub fn replies_are_allowed(before: State, after: State, tx: Tx) -> Bool {
-  after.outcomes.all_changes(before.outcomes, (_, _, outcome) => match outcome?.fate {
+  after.outcomes.all_changes(before.outcomes, (key, _, outcome) => match outcome?.fate {
+    some(:answered(sheet_id)) => tx.role >= Role.team.rank()
+      and after.releases.has((key.0, sheet_id, key.1))
     some(:declined(_)) => tx.role >= Role.lead.rank()
     some(:taken_back) | none => true
+  })
+}
+
+pub fn answers_follow_choices(before: State, after: State) -> Bool {
+  var plane_ids = Set<Text>()
+  _ = after.choices.all_changes(before.choices, (key, _, _) => {
+    _ = plane_ids.add(key.0)
+    true
+  })
+
+  _ = after.releases.all_changes(before.releases, (key, _, _) => {
+    _ = plane_ids.add(key.0)
+    true
+  })
+
+  for plane_id in plane_ids {
+    for key, sheet_id in after.choices.all().under(plane_id).to_map() {
+      if after.is_waiting(key) and after.releases.has((plane_id, sheet_id, key.1)) { return false }
+    }
+  }
+
+  after.outcomes.all_changes(before.outcomes, (key, _, outcome) => {
+    outcome?.fate is not some(:answered(sheet_id)) or after.choices.get(key) == sheet_id
   })
 }
 
@@ -355,6 +382,7 @@ pub fn closed_planes_stay(before: State, after: State) -> Bool {
     and after.sheets.all_changes(before.sheets, (key, _, _) => not after.is_closed(key.0))
     and after.releases.all_changes(before.releases, (key, _, _) => not after.is_closed(key.0))
     and after.questions.all_changes(before.questions, (key, _, _) => not after.is_closed(key.0))
+    and after.choices.all_changes(before.choices, (key, _, _) => not after.is_closed(key.0))
     and after.outcomes.all_changes(before.outcomes, (key, _, _) => not after.is_closed(key.0))
 }
 

@@ -104,6 +104,9 @@ export mutation delete(staff: Staff, edit db: State, seen: Seen<SheetText>) {
   saved = draft(db, access.team(db, staff), plane_id, id)
   seen.check_unchanged(SheetText { plane_id, id, wording: saved.wording })
   db.sheets.remove((plane_id, id))
+  for key, chosen_id in db.choices.all().under(plane_id).to_map() {
+    if chosen_id == id { db.choices.remove(key) }
+  }
 }
 
 // Returns the sheet if it can still be changed.

@@ -76,7 +76,7 @@ pub type QuestionKey = (Text, Text, Int)  // plane, bidder and number
 // A question is waiting until it has one of these.
 pub data Outcome { fate: Fate, at: Moment, by_id: Text, naming: Int }
 
-pub type Fate = declined(Reason) | taken_back
+pub type Fate = answered(sheet_id: Text) | declined(Reason) | taken_back
 
 // Releases and closings keep their own dates. These are the other things that bear on a close.
 pub data Event { at: Moment, by_id: Text, change: Change, naming: Int = 0 }
@@ -109,6 +109,8 @@ pub type State {
   pub releases: store.Table<ReleaseKey, Release, store.InMemory, ReleaseIndexes> = store.Table(),
   pub readings: store.Table<ReleaseKey, Reading> = store.Table(),
   pub questions: store.Table<QuestionKey, Question> = store.Table(),
+  // the id of the sheet to answer with
+  pub choices: store.Table<QuestionKey, Text> = store.Table(),
   pub outcomes: store.Table<QuestionKey, Outcome> = store.Table(),
   pub events: store.Table<(Text, Text), Event> = store.Table(),  // by plane and id
 }
@@ -263,6 +265,11 @@ pub State is saved_state.Stored {
       rules.replies_are_allowed(before, after, tx),
     )
     proved require replies_are_allowed
+
+    tx.guard_rule(
+      "a question is answered just when its firm has the chosen sheet",
+      rules.answers_follow_choices(before, after),
+    )
 
     reader = private_rows.read_as(seller)
     tx.guard_rule(

@@ -561,4 +561,24 @@ test "a question's only reply is a sheet that its firm has, or a lead's fixed re
   declined = outcome_of(:declined(:not_known))
   expect broken_by_ending(asked_state(), declined) is none
   expect broken_by_ending(asked_state(), declined, role: each(Role.bidder, :team)) == rule
+
+  var chosen = asked_state()
+  chosen.choices.put(first_question, "engines")
+  expect broken_by_ending(chosen, outcome_of(:answered("engines")), role: :team) is none
+  expect broken_by_ending(chosen, outcome_of(:answered("engines")), role: :bidder) == rule
+  expect broken_by_ending(chosen, outcome_of(:answered("lease"))) == rule
+}
+
+test "a question is answered just when its firm has the chosen sheet" {
+  rule = "a question is answered just when its firm has the chosen sheet"
+  var asked = asked_state()
+  expect broken_by_ending(asked, outcome_of(:answered("engines"))) == rule
+  expect broken_by(db => db.choices.put(first_question, "engines"), before: asked) == rule
+  expect broken_by(db => db.choices.put(first_question, "lease"), before: asked) is none
+  expect broken_by(db => db.choices.put(first_question, "lease"), role: :bidder, before: asked)
+    == "only the team changes the sale"
+
+  asked.choices.put(first_question, "lease")
+  second = Release { ..by_tom, number: 2 }
+  expect broken_by(db => db.releases.put(("a320", "lease", "tern"), second), before: asked) == rule
 }

@@ -2,27 +2,41 @@
 import test_tabs { BrowserTab, css }
 import server/scenarios
 import ./main { play }
+import ./people { person_at }
+import ./room { ask_as }
 import ./sale { address_of, Sale }
 
-table Form      | button: Str          | field: Str {
-  new_plane     | "Add a plane"        | "Model"
-  edit_plane    | "Edit"               | "Model"
-  new_bidder    | "Add a bidder"       | "Firm"
-  rename_bidder | "Rename"             | "Firm"
-  new_sheet     | "Write a sheet"      | "Facts"
-  edit_draft    | "Edit the draft"     | "Facts"
-  correction    | "Write a correction" | "Facts"
+table Form      | button: Str                   | field: Str {
+  new_plane     | "Add a plane"                 | "Model"
+  edit_plane    | "Edit"                        | "Model"
+  new_bidder    | "Add a bidder"                | "Firm"
+  rename_bidder | "Rename"                      | "Firm"
+  new_sheet     | "Write a sheet"               | "Facts"
+  edit_draft    | "Edit the draft"              | "Facts"
+  correction    | "Write a correction"          | "Facts"
+  question      | "Ask a question about EI-GXA" | "Your question"
+  answer        | "Write a new draft"           | "Facts"
 }
 
 fn open_form(form: Form) -> BrowserTab {
   deal = Sale()
   if form is :correction { deal.release(deal.engines, [deal.tern]) }
-  tab = deal.lead.open_tab(match form {
+  var person = copy deal.lead
+  if form is :question | :answer {
+    deal.release(deal.engines, [deal.tern])
+    tia = person_at(deal.tern, "tia")
+    ask_as(tia, "Rent?")
+    if form is :question { person = tia }
+  }
+
+  tab = person.open_tab(match form {
     :new_plane => "/planes"
     :edit_plane | :new_sheet => "/planes/{deal.plane}"
     :new_bidder => "/bidders"
     :rename_bidder => "/bidders/{deal.tern}"
     :edit_draft | :correction => address_of(deal.engines)
+    :question => "/room"
+    :answer => "/questions/{deal.plane}/{deal.tern}/1"
   })
 
   tab.click(form.button)

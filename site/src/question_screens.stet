@@ -1,12 +1,11 @@
 // What the team sees of bidders' questions: those that are waiting across the sale, and one of them.
-import calls
 import locale
-import widgets/dialog
-import ../../share/question { Reason }
 import ../../src/account
-import ../../src/questions { ListedQuestion, Pending }
+import ../../src/questions
+import ../../src/sheets
 import ./layout { BackLink, Shell }
 import ./questions_table { ProgressBadge, QuestionsTable }
+import ./reply_forms { ChooseForm, DeclineForm }
 
 view QuestionsScreen() at "/questions" in Shell {
   live listed = await Server.questions.waiting()
@@ -38,6 +37,7 @@ view QuestionsScreen() at "/questions" in Shell {
 view QuestionScreen(plane_id: Text, bidder_id: Text, number: Int)
     at "/questions/{plane_id}/{bidder_id}/{number}" in Shell {
   live question = await Server.questions.one(plane_id, bidder_id, number)
+  live plane_sheets = await Server.sheets.of_plane(plane_id)
   live me = await Server.account.me()
   live heading = "Question {number} from {@question.firm.name}"
 
@@ -50,8 +50,24 @@ view QuestionScreen(plane_id: Text, bidder_id: Text, number: Int)
       <p class="muted">"Asked by {@question.asked_by} on {locale.date_time(@question.asked_at)}."</p>
     </article>
     <aside class="stack">
+      if @plane_sheets.first_where(it => it.id == @question.sheet_id) is some(sheet) {
+        <p class="alert chosen">
+          <span>
+            if @question.progress is :answered { "Answered with " } else { "Chosen: " }
+            <a href="/planes/{plane_id}/sheets/{sheet.id}">{sheet.wording.title}</a>
+            "."
+            if @question.progress is :waiting {
+              " Release it to {@question.firm.short_name} to answer the question."
+            }
+          </span>
+        </p>
+      }
       match @question.progress {
-        :waiting => if @me.is_lead { <DeclineForm question={@question}/> }
+        :waiting => {
+          <ChooseForm question={@question} sheets={@plane_sheets}/>
+          if @me.is_lead { <DeclineForm question={@question}/> }
+        }
+        :answered => {}
         :frozen => <p class="alert">
           "{@question.firm.short_name} has withdrawn, so this is frozen and holds nothing up."
         </p>
@@ -60,32 +76,4 @@ view QuestionScreen(plane_id: Text, bidder_id: Text, number: Int)
       }
     </aside>
   </div>
-}
-
-fn pending(question: ListedQuestion) -> Pending {
-  Pending { plane_id: question.plane_id, bidder_id: question.bidder_id, number: question.number }
-}
-
-view DeclineForm(question: ListedQuestion) {
-  live decision = calls.deciding_on(pending(question))
-
-  fn decline(reason: Reason) {
-    if await dialog.confirm(
-      "Decline this question?",
-      detail: "{question.firm.short_name} will read “{reason.label}”. That can't be undone.",
-      accept: "Decline it",
-    ) {
-      await Server.questions.decline(@decision.seen, reason)
-    }
-  }
-
-  <form class="card" on.submit={await decline(form)}>
-    <fieldset>
-      <legend>"Or decline, with a reason"</legend>
-      for reason in Reason.all {
-        <label><input type="radio" name="reason" value={reason.name}/>{reason.label}</label>
-      }
-    </fieldset>
-    <button>"Decline"</button>
-  </form>
 }

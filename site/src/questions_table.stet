@@ -31,7 +31,12 @@ pub view QuestionsTable(questions: [ListedQuestion], label: Str, has_planes: Boo
       match field {
         "text" => <a class="row-link question-gist" href={address_of(question)}>{row.text}</a>
         "order" => <RelativeTime at={question.asked_at} is_past={true}/>
-        "progress" => <ProgressBadge progress={question.progress}/>
+        "progress" => <div class="two-lines">
+          <ProgressBadge progress={question.progress}/>
+          if question.progress is :waiting and question.sheet_id is not none {
+            <small>"Its sheet needs releasing"</small>
+          }
+        </div>
         else => "{@table.cell_text(row, field)}"
       }
     }
@@ -47,6 +52,7 @@ pub view ProgressBadge(progress: Progress) {
   match progress {
     :waiting => <span class="badge primary">"Waiting"</span>
     :frozen => <span class="badge">"Frozen"</span>
+    :answered => <span class="badge success">"Answered"</span>
     :declined(_) => <span class="badge warning">"Declined"</span>
     :taken_back => <span class="badge">"Taken back"</span>
   }

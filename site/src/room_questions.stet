@@ -60,6 +60,17 @@ view QuestionRow(plane: RoomPlane, question: RoomQuestion, is_preview: Bool) {
       <p class="question-text">{question.text}</p>
       <small>"Question {question.number} · {dates.day_and_time(question.asked_at)}"</small>
       if question.status is :declined(reason) { <p class="reply">{reason.label}</p> }
+      if question.status is :answered(number) {
+        sheet = plane.sheets.first_where(it => it.number == number) else panic("it's in the room")
+        <p class="reply">
+          "See "
+          if is_preview {
+            {sheet.wording.title}
+          } else {
+            <a href="/room/{number}">{sheet.wording.title}</a>
+          }
+        </p>
+      }
     </div>
     if question.status is :waiting and plane.standing is :open(_) and not is_preview {
       <button
@@ -72,6 +83,7 @@ view QuestionRow(plane: RoomPlane, question: RoomQuestion, is_preview: Bool) {
     }
     match question.status {
       :waiting => <span class="badge primary">"Waiting"</span>
+      :answered(_) => <span class="badge success">"Answered"</span>
       :declined(_) => <span class="badge warning">"Declined"</span>
       :taken_back => <span class="badge">"Taken back"</span>
     }

@@ -62,7 +62,7 @@ pub view EditSheetDialog(sheet: ListedSheet, on.close) {
   </FormDialog>
 }
 
-view WordingFields(edit wording: Draft<Wording>) {
+pub view WordingFields(edit wording: Draft<Wording>) {
   <div class="field-pairs">
     <Field label="Title" value={edit @wording.title} placeholder="Engine shop visits"/>
     <label>

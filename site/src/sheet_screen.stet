@@ -4,9 +4,11 @@ import router
 import widgets/dialog
 import ../../src/entries
 import ../../src/planes
+import ../../src/questions
 import ../../src/sheets { ListedSheet, SheetText }
 import ./layout { BackLink, Shell }
 import ./paper { CorrectedBy, Corrects, Paper }
+import ./questions_table { address_of }
 import ./release_panel { ReleasePanel }
 import ./sheet_forms { EditSheetDialog, NewSheetDialog }
 
@@ -15,6 +17,7 @@ view SheetScreen(plane_id: Text, id: Text) at "/planes/{plane_id}/sheets/{id}" i
   live sheet = await Server.sheets.one(plane_id, id)
   live entrants = await Server.entries.of_plane(plane_id)
   live others = await Server.sheets.of_plane(plane_id)
+  live asked = await Server.questions.of_plane(plane_id)
   live is_draft = @sheet.holders.is_empty()
   live registration = @plane.terms.aircraft.registration
 
@@ -31,6 +34,15 @@ view SheetScreen(plane_id: Text, id: Text) at "/planes/{plane_id}/sheets/{id}" i
       <CorrectedBy href={href} title={other.wording.title}/>
     }
     if @sheet.corrects == other.id { <Corrects href={href} title={other.wording.title}/> }
+  }
+  for question in @asked if question.progress is :waiting and question.sheet_id == id {
+    <p class="alert will-answer">
+      <span>
+        "Releasing this to {question.firm.short_name} answers its "
+        <a href={address_of(question)}>"question {question.number}"</a>
+        "."
+      </span>
+    </p>
   }
   <div class="with-aside">
     <Paper registration={@registration} wording={@sheet.wording}>
