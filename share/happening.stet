@@ -10,5 +10,6 @@ pub table Happening | label: Str {
   confirmed         | "Mention confirmed"
   released          | "Sheet released"
   opened            | "Sheet opened"
+  cut_off_set | "Cut-off set"
   closed            | "Bidding closed"
 }

@@ -6,12 +6,14 @@ import server/private_rows { Private }
 import ../share/question { max_questions, QuestionText, Reason }
 import ./state { Question, seller }
 
-// Whether the firm can ask about a plane. It's `over` once bidding has closed or it has withdrawn.
-pub type Asking = needs_a_sheet | open | used_up | over
+// Whether the firm can ask about a plane. The times are its own last time to ask, which it only has
+// if there's a cut-off. It's `over` once bidding has closed or the firm has withdrawn.
+pub type Asking = needs_a_sheet | open(until: Moment?) | too_late(since: Moment) | used_up | over
 
 pub data RoomQuestion { key number: Int, text: Text, asked_at: Moment, status: Status }
 
-// An answer is the number of a sheet in the same room. Until then nothing shows of the team's choice.
+// An answer is the number of a sheet in the same room. Until then nothing shows of the team's
+// choice.
 pub type Status = waiting | answered(Int) | declined(Reason) | taken_back
 
 // The text isn't searched for names, since a refusal would tell the firm who its rivals are.
@@ -73,17 +75,24 @@ fn open_plane(
 
 fn check_may_ask(asking: Asking) {
   fail calls.invalid(match asking {
-    :open => return
+    :open(_) => return
+    :too_late(_) => "The cut-off for questions about this plane has passed."
     :needs_a_sheet => "You can ask once your firm has a sheet about this plane."
     :used_up => "Your firm has asked all {max_questions} of its questions about this plane."
     :over => "Your firm can no longer ask about this plane."
   })
 }
 
-fn asking_of(own: OwnPlane, sheets: [RoomSheet]) -> Asking {
+fn asking_of(own: OwnPlane, sheets: [RoomSheet], now: Moment) -> Asking {
   if own.is_withdrawn or own.plane.closing is not none { return :over }
-  if sheets.is_empty() { return :needs_a_sheet }
-  if own.questions.size >= max_questions { :used_up } else { :open }
+  first = sheets.map(it => it.released_at).min() else return :needs_a_sheet
+  if own.questions.size >= max_questions { return :used_up }
+  cut_off = own.plane.cut_off else return :open(none)
+
+  // A firm that comes late still gets a day.
+  start = if own.arrived_at is some(arrived) { max(first, arrived) } else { first }
+  until = max(cut_off, start + 24h)
+  if now < until { :open(until) } else { :too_late(until) }
 }
 
 fn own_questions(db: State, key: RoomKey, plane_id: Str) -> List<RoomQuestion> {

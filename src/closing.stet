@@ -58,7 +58,7 @@ export mutation close(staff: Staff, edit db: State, edit tx: Tx, seen: Seen<Fina
   plane_id = seen.value.plane_id
   plane = team.open_plane(db, plane_id)
   contest = db.contest(plane_id, plane)
-  if not contest.may_close(tx.now) { fail calls.invalid(why_not(db, team, contest)) }
+  if not contest.may_close(tx.now) { fail calls.invalid(why_not(db, team, contest, tx.now)) }
   bidders = team.short_names(db, contest.bidders)
   seen.check_unchanged(FinalField {
     plane_id,
@@ -84,7 +84,7 @@ fn withdrawals_from(db: State, plane_id: Str) -> List<Withdrawal> {
   })
 }
 
-fn why_not(db: State, team: Team, contest: Contest) -> Text {
+fn why_not(db: State, team: Team, contest: Contest, now: Moment) -> Text {
   if contest.latest_release() is none {
     return "Bidding can't close before a remaining bidder has been given a sheet."
   }
@@ -101,6 +101,7 @@ fn why_not(db: State, team: Team, contest: Contest) -> Text {
     return "Bidding can't close while a question from {name} is waiting."
   }
 
+  if contest.awaits_cut_off(now) { return "Bidding can't close before the cut-off for questions." }
   days = contest.minimum_days.with_noun("day", "days")
   if contest.wait_start() != contest.latest_release() {
     return "Bidding can't close until {days} after the last bidder arrived."

@@ -26,6 +26,7 @@ pub data Contest {
   arrivals: List<Arrival>,
   minimum_days: MinimumDays,
   askers: List<Text> = [],
+  cut_off: Moment? = none,
 }
 
 pub fn Contest.holds(self, bidder_id: Str, sheet_id: Str) -> Bool {
@@ -195,21 +196,30 @@ pub fn Contest.may_close(self, now: Moment) -> Bool {
     == (@has_begun()
       and @is_fair_at(now)
       and @has_everyone_had_time_by(now)
-      and @are_questions_over())
+      and @has_no_question_waiting()
+      and @is_past_cut_off(now))
 
   start = @wait_start() else return false
   if not @is_settled() or @unanswered().first() is not none { return false }
-  now - start >= @minimum_wait()
+  now - start >= @minimum_wait() and not @awaits_cut_off(now)
 }
+
+pub fn Contest.awaits_cut_off(self, now: Moment) -> Bool { @cut_off is some(at) and now < at }
 
 // This supposes that any gaps are filled, and any absent bidders arrive, at `now`, and that waiting
 // questions need no further release. It's none until a remaining bidder has a sheet.
 pub fn Contest.earliest_close(self, now: Moment) -> Moment? {
   claim (result is not none) == @has_begun()
+  claim if result is some(date) { @is_past_cut_off(date) }
 
+  days_end = (try @days_begin(now)) + @minimum_wait()
+  if @cut_off is some(at) { max(days_end, at) } else { days_end }
+}
+
+// When the minimum began, or would begin if the bidders were all here and evened out at `now`.
+pub fn Contest.days_begin(self, now: Moment) -> Moment? {
   latest = try @wait_start()
-  start = if @is_settled() { latest } else { max(latest, now) }
-  start + @minimum_wait()
+  if @is_settled() { latest } else { max(latest, now) }
 }
 
 // ## What's proved
@@ -258,13 +268,18 @@ pub spec fn Contest.has_everyone_had_time_by(self, now: Moment) -> Bool {
     }
 }
 
-pub spec fn Contest.are_questions_over(self) -> Bool {
+pub spec fn Contest.has_no_question_waiting(self) -> Bool {
   every me in @bidders { not @askers.has(me) }
+}
+
+pub spec fn Contest.is_past_cut_off(self, now: Moment) -> Bool {
+  if @cut_off is some(at) { now >= at }
 }
 
 // Whether this is what `before` becomes if these releases are made at `now`, and nothing else is.
 pub spec fn Contest.follows(self, before: Contest, releases: [Gap], now: Moment) -> Bool {
   @minimum_days == before.minimum_days
+    and @cut_off == before.cut_off
     and identical(@arrivals, before.arrivals)
     and (every fix in @corrections { before.corrections.has(fix) })
     and (every id: Text { @bidders.has(id) == before.bidders.has(id) })
@@ -326,7 +341,7 @@ pub proof fn the_date_for_uneven_bidders_is_met(
   later: Moment,
 ) {
   require after.is_settled() and after.earliest_close(evened_at) == before.earliest_close(evened_at)
-  require after.are_questions_over() and evened_at <= supposed and later.micros() < 1 << 59
+  require after.has_no_question_waiting() and evened_at <= supposed and later.micros() < 1 << 59
   claim if before.earliest_close(supposed) is some(date) and later >= date {
     after.may_close(later)
   }
@@ -340,5 +355,5 @@ pub proof fn the_earliest_close_is_exact(contest: Contest, today: Moment, later:
   claim contest.may_close(later)
     == (contest.earliest_close(today) is some(date)
       and later >= date
-      and contest.are_questions_over())
+      and contest.has_no_question_waiting())
 }

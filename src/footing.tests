@@ -66,6 +66,7 @@ test "no gap is listed twice, and the date is met if all arrive and are evened o
   corrected: List<(Few, Few)>,
   arrived_on: (Few?, Few?, Few?),
   today: Few,
+  cut_off: Few?,
 ) {
   holdings = releases.map(((sheet, bidder, on)) => {
     Holding { sheet_id: "{sheet}", bidder_id: "{bidder}", since: day(on) }
@@ -83,7 +84,15 @@ test "no gap is listed twice, and the date is met if all arrive and are evened o
     }
   }
 
-  drawn = Contest { bidders: ["0", "1", "2"], holdings, corrections, arrivals, minimum_days: 2 }
+  drawn = Contest {
+    bidders: ["0", "1", "2"],
+    holdings,
+    corrections,
+    arrivals,
+    minimum_days: 2,
+    cut_off: cut_off.map(it => day(2 * it)),
+  }
+
   expect Set.of(drawn.gaps()).size == drawn.gaps().size
 
   date = drawn.earliest_close(day(today)) else return

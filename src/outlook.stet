@@ -7,6 +7,7 @@ import ./footing { Arrival, before_any_release, Contest, Gap }
 import ./state { Plane, State }
 
 // The days that have to pass before the close. If a bidder is behind or absent, they'd begin now.
+// `until` is the earliest close, so it's the cut-off if that comes after those days.
 pub data Wait { from: Moment, until: Moment, is_from_release: Bool }
 
 // A sheet that some remaining bidders are owed. `held_by` is empty if it's a correction that only
@@ -20,6 +21,8 @@ pub data Outlook {
   stage: Stage,
   closed_at: Moment?,
   wait: Wait?,
+  cut_off: Moment?,
+  awaits_cut_off: Bool,
   bidders: List<Text>,     // the short names of those who remain
   absent: List<Text>,      // and of those among them that haven't arrived
   unanswered: List<Text>,  // and of those that have a question waiting
@@ -39,6 +42,8 @@ pub fn of_plane(db: State, team: Team, plane_id: Str, now: Moment) -> Outlook {
     closed_at: plane.closing?.at,
     // Rounding keeps the answer from changing each time that the page asks.
     wait: wait_at(contest, now.round_up(1m)),
+    cut_off: plane.cut_off,
+    awaits_cut_off: plane.closing is none and contest.awaits_cut_off(now),
     bidders: team.short_names(db, contest.bidders),
     absent: team.short_names(db, contest.absent()),
     unanswered: team.short_names(db, contest.unanswered()),
@@ -105,7 +110,7 @@ fn stage_at(contest: Contest, now: Moment) -> Stage {
 
 fn wait_at(contest: Contest, now: Moment) -> Wait? {
   until = try contest.earliest_close(now)
-  from = until - contest.minimum_wait()
+  from = try contest.days_begin(now)
   Wait { from, until, is_from_release: contest.latest_release() == from }
 }
 

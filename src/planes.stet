@@ -72,7 +72,7 @@ export mutation update(
   if db.has_releases(id) { check_bidders_can_rely_on(saved, terms) }
   check_registration_is_free(db, id, terms.aircraft)
   disclosures.confirm(edit db, edit tx, team, id, :new_details(terms.aircraft), confirmed)
-  db.planes.put(id, Plane { aircraft: terms.aircraft, minimum_days: terms.minimum_days })
+  db.planes.put(id, Plane { ..saved, aircraft: terms.aircraft, minimum_days: terms.minimum_days })
   if terms.minimum_days != saved.minimum_days {
     db.add_event(edit tx, id, :minimum_set(terms.minimum_days))
   }

@@ -15,6 +15,7 @@ pub data Line {
   bidder: Text = "",
   detail: Text = "",
   by: Text = "",
+  cut_off: Moment? = none,  // the time in `detail`, for a screen to show in its reader's zone
   arrival_of: Text? = none,  // a bidder's id
 }
 
@@ -60,6 +61,7 @@ fn event_lines(db: State, team: Team, plane_id: Str) -> List<Line> {
 
     match event.change {
       :minimum_set(days) => Line { ..line, detail: days.with_noun("day", "days") }
+      :cut_off_set(at) => Line { ..line, what: :cut_off_set, detail: "{at}", cut_off: at }
       :entered(_) => Line { ..line, what: :entered }
       :withdrew(_) => Line { ..line, what: :withdrew }
       :reinstated(_) => Line { ..line, what: :reinstated }

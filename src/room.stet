@@ -161,7 +161,7 @@ fn room_plane(own: OwnPlane, all_sheets: [OwnSheet], now: Moment) -> RoomPlane {
     standing_of(own.plane, own.arrived_at, sheets, now)
   }
 
-  asking = asking_of(own, sheets)
+  asking = asking_of(own, sheets, now)
   RoomPlane { aircraft: own.plane.aircraft, standing, sheets, asking, questions: own.questions }
 }
 

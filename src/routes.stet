@@ -5,6 +5,7 @@ import ./account
 import ./account_mail
 import ./bidders
 import ./closing
+import ./cut_offs
 import ./disclosures
 import ./entries
 import ./notices
@@ -31,6 +32,7 @@ pub fn add(edit router: backend.Router) {
   account.add_routes(edit router)
   bidders.add_routes(edit router)
   closing.add_routes(edit router)
+  cut_offs.add_routes(edit router)
   disclosures.add_routes(edit router)
   entries.add_routes(edit router)
   people.add_routes(edit router)

@@ -297,12 +297,15 @@ pub fn new_questions_are_true(before: State, after: State, tx: Tx) -> Bool {
       and after.is_bidding(plane_id, bidder_id)
       and number == before.questions.count_under((plane_id, bidder_id)) + 1
       and number <= max_questions
-      and may_still_ask(after, plane_id, bidder_id)
+      and may_still_ask(after, plane_id, bidder_id, tx.now)
   })
 }
 
-fn may_still_ask(db: State, plane_id: Str, bidder_id: Str) -> Bool {
-  db.releases.all_with_key(it => it.bidder, bidder_id).keys().any(key => key.0 == plane_id)
+fn may_still_ask(db: State, plane_id: Str, bidder_id: Str, now: Moment) -> Bool {
+  own = db.releases.all_with_key(it => it.bidder, bidder_id).to_list()
+  first = own.filter(it => it.0.0 == plane_id).map(it => it.1.at).min() else return false
+  cut_off = db.planes.get(plane_id)?.cut_off else return true
+  now < cut_off or now < first + 24h or (db.arrivals.get(bidder_id) is some(at) and now < at + 24h)
 }
 
 pub fn only_askers_take_back(before: State, after: State, tx: Tx) -> Bool {
@@ -360,6 +363,25 @@ pub fn terms_stay(before: State, after: State) -> Bool {
   })
 }
 
+// A cut-off only goes with its plane, which `terms_stay` only allows if no room has shown it.
+pub fn cut_offs_move_later(before: State, after: State, tx: Tx) -> Bool {
+  after.planes.all_changes(before.planes, (_, old_plane, new_plane) => {
+    plane = new_plane else return true
+    plane.cut_off == old_plane?.cut_off
+      or (plane.cut_off is some(at)
+        and tx.role >= Role.lead.rank()
+        and tx.now + 24h <= at <= tx.now + 720h
+        and (old_plane?.cut_off is not some(was) or was < at))
+  })
+}
+
+pub fn cut_offs_are_recorded(before: State, after: State, tx: Tx) -> Bool {
+  after.planes.all_changes(before.planes, (id, old_plane, new_plane) => {
+    at = new_plane?.cut_off else return true
+    old_plane?.cut_off == at or newly_recorded(before, after, tx).has((id, :cut_off_set(at)))
+  })
+}
+
 // This looks at the bidders and releases from before the change. `closed_planes_stay` stops the
 // same change from altering them.
 pub fn closings_are_fair(before: State, after: State, tx: Tx) -> Bool {
@@ -367,6 +389,7 @@ pub fn closings_are_fair(before: State, after: State, tx: Tx) -> Bool {
     closing = new_plane?.closing else return true
     old_plane is some(plane)
       and new_plane?.minimum_days == plane.minimum_days
+      and new_plane?.cut_off == plane.cut_off
       and closing == Closing { at: tx.now, by_id: tx.user_id }
       and before.contest(id, plane).may_close(tx.now)
   })

@@ -19,7 +19,13 @@ import ./rules
 pub type UserName = Text
   where not it.is_blank() and it.char_count() <= 100, "Enter a name of up to 100 characters."
 
-pub data Plane { aircraft: Aircraft, minimum_days: MinimumDays, closing: Closing? = none }
+// `cut_off` is when questions about it end.
+pub data Plane {
+  aircraft: Aircraft,
+  minimum_days: MinimumDays,
+  closing: Closing? = none,
+  cut_off: Moment? = none,
+}
 
 pub data Closing { at: Moment, by_id: Text }
 
@@ -87,10 +93,11 @@ pub type Change =
   | withdrew(bidder_id: Text)
   | reinstated(bidder_id: Text)
   | confirmed(bidder_id: Text, mention: Private<Mention>)
+  | cut_off_set(Moment)
 
 pub fn Change.bidder_id(self) -> Text? {
   match self {
-    :minimum_set(_) => none
+    :minimum_set(_) | :cut_off_set(_) => none
     :entered(id) | :withdrew(id) | :reinstated(id) | :confirmed(id, _) => id
   }
 }
@@ -194,6 +201,14 @@ pub State is saved_state.Stored {
       rules.terms_stay(before, after),
     )
     proved require terms_stay
+
+    cut_offs_move_later = tx.keeps_rule(
+      "only a lead sets a cut-off, from 24 hours to 30 days ahead, and it only moves later",
+      rules.cut_offs_move_later(before, after, tx),
+    )
+    proved require cut_offs_move_later
+
+    tx.guard_rule("each cut-off is on the record", rules.cut_offs_are_recorded(before, after, tx))
 
     closes_fairly = tx.keeps_rule(
       "bidding only closes on an even footing, after the minimum",
@@ -394,6 +409,7 @@ pub fn State.contest(self, plane_id: Str, plane: Plane) -> Contest {
     arrivals: @all_arrivals(),
     minimum_days: plane.minimum_days,
     askers: @askers(plane_id),
+    cut_off: plane.cut_off,
   }
 }
 

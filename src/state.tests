@@ -582,3 +582,70 @@ test "a question is answered just when its firm has the chosen sheet" {
   second = Release { ..by_tom, number: 2 }
   expect broken_by(db => db.releases.put(("a320", "lease", "tern"), second), before: asked) == rule
 }
+
+fn with_cut_off(before: State, at: Moment?) -> State {
+  var db = copy before
+  _ = db.planes.update("a320", plane => plane.cut_off = at)
+  db
+}
+
+fn broken_by_cut_off(before: State, at: Moment?, role: Role = :lead) -> Text? {
+  broken_by(db => {
+    db = with_cut_off(db, at)
+    if at is some(time) {
+      db.events.put(("a320", "1"), Event {
+        at: released_at,
+        by_id: "tom",
+        change: :cut_off_set(time),
+      })
+    }
+  }, role: role, before: before)
+}
+
+test "only a lead sets a cut-off, from 24 hours to 30 days ahead, and it only moves later" {
+  rule = "only a lead sets a cut-off, from 24 hours to 30 days ahead, and it only moves later"
+  (unset, set) = (sample_state(), with_cut_off(sample_state(), five_days_on))
+  expect broken_by_cut_off(unset, released_at + each(24h, 720h)) is none
+  expect broken_by_cut_off(unset, released_at + each(24h - 1ms, 720h + 1ms)) == rule
+  expect broken_by_cut_off(unset, five_days_on, role: :team) == rule
+  expect broken_by_cut_off(set, five_days_on + 1ms) is none
+  expect broken_by_cut_off(set, five_days_on - 1ms) == rule and broken_by_cut_off(set, none) == rule
+  expect broken_by(db => db = copy set) == "each cut-off is on the record"
+}
+
+test "bidding doesn't close before the cut-off, nor in the change that moves that" {
+  rule = "bidding only closes on an even footing, after the minimum"
+  (due, not_due) =
+    (with_cut_off(evened_state(), five_days_on), with_cut_off(evened_state(), five_days_on + 1ms))
+  expect broken_by(db => close_at(edit db, five_days_on), before: due, now: five_days_on) is none
+  expect broken_by(db => close_at(edit db, five_days_on), before: not_due, now: five_days_on)
+    == rule
+
+  later = five_days_on + 48h
+  moved_too = broken_by(db => {
+    db = with_cut_off(db, later)
+    db.events.put(("a320", "1"), Event {
+      at: five_days_on,
+      by_id: "tom",
+      change: :cut_off_set(later),
+    })
+
+    close_at(edit db, five_days_on)
+  }, before: due, now: five_days_on)
+
+  expect moved_too == rule
+}
+
+test "nothing is asked from the cut-off on, except in a firm's first day" {
+  var before = with_cut_off(seated_state(), released_at)
+  (since_sheet, since_arrival) = (each(24h - 1ms, 24h), each(24h - 1ms, 24h))
+  before.releases.put(("a320", "engines", "tern"), Release {
+    ..by_tom,
+    at: released_at - since_sheet,
+  })
+
+  before.releases.put(("a320", "lease", "tern"), Release { ..by_tom, number: 2 })
+  before.arrivals.put("tern", released_at - since_arrival)
+  expect (broken_by_asking(before) is none) == (since_sheet < 24h or since_arrival < 24h)
+  expect broken_by_asking(with_cut_off(before, released_at + 1ms)) is none
+}

@@ -3,6 +3,7 @@ import icons { Icon }
 import locale
 import extra/data_table { Query }
 import ../../src/account
+import ../../src/cut_offs { CutOff }
 import ../../src/disclosures
 import ../../src/entries { Entrant }
 import ../../src/people
@@ -10,6 +11,8 @@ import ../../src/planes
 import ../../src/questions
 import ../../src/sheets { SheetText }
 import ./close_button { CloseButton }
+import ./cut_off_form { CutOffButton }
+import ./dates
 import ./entrants { Entrants }
 import ./layout { BackLink, Shell }
 import ./mention_check { NamedBidders }
@@ -81,7 +84,17 @@ view PlaneScreen(id: Text) at "/planes/{id}" in Shell {
     <NewSheetDialog plane_id={id} on.close={@is_writing = false}/>
   }
   <section>
-    <h2>"Questions"</h2>
+    <header>
+      <hgroup>
+        <h2>"Questions"</h2>
+        <p class="cut-off">
+          if @plane.outlook.cut_off is some(at) { "Cut-off: {dates.in_full(at)}" } else { "No cut-off" }
+        </p>
+      </hgroup>
+      if @is_open and @me.is_lead {
+        <CutOffButton cut_off={CutOff { plane_id: id, at: @plane.outlook.cut_off }}/>
+      }
+    </header>
     if @asked.is_empty() {
       <p class="muted">"No bidder has asked about this plane."</p>
     } else {

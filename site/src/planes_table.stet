@@ -77,6 +77,9 @@ view EarliestClose(plane: ListedPlane) {
     } else if @outlook.wait is some(wait) {
       <span>{dates.deadline(wait.until)}</span>
       if supposition(@outlook) is some(condition) { <small>{condition}</small> }
+      if @outlook.awaits_cut_off and @outlook.cut_off == wait.until {
+        <small>"the cut-off for questions"</small>
+      }
     } else {
       <span class="muted">"No date yet"</span>
     }

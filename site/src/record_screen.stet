@@ -26,8 +26,9 @@ fn rows_of(
   filtered_planes: [Text],
 ) -> List<RecordRow> {
   List.filled_by(lines.size, i => {
-    record.Line { at, plane, what, bidder, detail, by, arrival_of } = lines[i]
+    record.Line { at, plane, what, bidder, detail, by, cut_off, arrival_of } = lines[i]
     var row = RecordRow { id: "{lines.size - i}", at, plane, what: what.label, bidder, detail, by }
+    if cut_off is some(time) { row.detail = locale.date_time(time) }
 
     // An arrival has no plane, so it's put under whichever of its firm's planes is asked for.
     if arrival_of is some(id) and planes_by_bidder.get(id) is some(planes) {

@@ -14,7 +14,7 @@ pub view RoomQuestions(plane: RoomPlane, is_preview: Bool) {
     <div class="stack room-questions">
       <div class="row">
         <hgroup><h3>"Your questions"</h3><p class="asking">{asking_note(plane)}</p></hgroup>
-        if plane.asking is :open and not is_preview {
+        if plane.asking is :open(_) and not is_preview {
           <button aria-label="Ask a question about {@registration}" on.click={@is_asking = true}>
             <Icon name={icons.message_circle}/>"Ask a question"
           </button>
@@ -35,7 +35,9 @@ pub view RoomQuestions(plane: RoomPlane, is_preview: Bool) {
 fn asking_note(plane: RoomPlane) -> Text {
   match plane.asking {
     :needs_a_sheet => "You can ask once you have a sheet about this plane."
-    :open => "You can ask until bidding closes."
+    :open(none) => "You can ask until bidding closes."
+    :open(some(until)) => "You can ask until {dates.in_full(until)}."
+    :too_late(since) => "Your time to ask ended on {dates.in_full(since)}."
     :used_up => "You've asked all {max_questions} of your questions about this plane."
     :over if plane.standing is :withdrawn => "These are frozen, since you've withdrawn."
     :over => "Bidding has closed, so you can't ask any more."
