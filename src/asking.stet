@@ -4,6 +4,7 @@ part of room
 
 import server/private_rows { Private }
 import ../share/question { max_questions, QuestionText, Reason }
+import ./notices
 import ./state { Question, seller }
 
 // Whether the firm can ask about a plane. The times are its own last time to ask, which it only has
@@ -34,6 +35,8 @@ export mutation ask(
     naming: db.naming(key.bidder_id),
     order: db.questions.size(),
   })
+
+  notices.queue_asked(edit tx, registration)
 }
 
 export mutation take_back(

@@ -1,6 +1,6 @@
 // The emails that tell a bidder's people to look in their room. Their days start at a release, and
 // a withdrawal may be a mistake, so they should hear of each then. Each person gets a mail of their
-// own, with nothing of a sheet in it.
+// own, with nothing of a sheet, a question or a reply in it. The team is mailed at each question.
 import error
 import json { Json }
 import smtp
@@ -8,6 +8,7 @@ import time
 import server/backend { Tx }
 import server/jobs
 import server/mail
+import ./access
 import ./mail_settings { Mailer }
 import ./state { database, State }
 
@@ -25,6 +26,21 @@ data StandingNotices {}
 StandingNotices is jobs.Queue {
   name = "standing_notices"
   Value = StandingNotice
+}
+
+pub type QuestionNews = asked | replied | cut_off_set
+
+QuestionNews is Json
+
+data QuestionNotice { user_id: Text, registration: Text, news: QuestionNews }
+
+QuestionNotice is Json { is_saved = true }
+
+data QuestionNotices {}
+
+QuestionNotices is jobs.Queue {
+  name = "question_notices"
+  Value = QuestionNotice
 }
 
 pub fn queue_for(db: State, edit tx: Tx, bidder_ids: [Text]) {
@@ -47,12 +63,28 @@ pub fn queue_standing(
   }
 }
 
+pub fn queue_asked(edit tx: Tx, registration: Str) {
+  team = tx.members.list().items.filter(member => access.is_on_team(member.role))
+  for member in team {
+    notice = QuestionNotice { user_id: member.id, registration, news: :asked }
+    QuestionNotices {}.add(edit tx, member.id, notice)
+  }
+}
+
+pub fn queue_news(db: State, edit tx: Tx, plane_id: Str, bidder_ids: [Text], news: QuestionNews) {
+  registration = db.planes.get(plane_id)?.aircraft.registration else panic("it was just changed")
+  for user_id, seat in db.seats.all().to_map() {
+    if not bidder_ids.has(seat.bidder_id) { continue }
+    QuestionNotices {}.add(edit tx, user_id, QuestionNotice { user_id, registration, news })
+  }
+}
+
 // These run until the server stops. `account_mail.send_links` logs what's wrong with the settings.
 pub fn send_queued() {
   (mailer, site_url) = (mail_settings.mailer(), mail_settings.site_url()) catch _ { return }
   text = "The seller has released new information to your firm. You can read it here:"
   Notices {}.run_calls(database, :one_peer, job => {
-    send(mailer, site_url, job.value, "There's something new in your deal room", text)
+    send(mailer, "{site_url}/room", job.value, "There's something new in your deal room", text)
   })
 }
 
@@ -60,7 +92,22 @@ pub fn send_standings() {
   (mailer, site_url) = (mail_settings.mailer(), mail_settings.site_url()) catch _ { return }
   subject = "Your firm's standing in the sale has changed"
   StandingNotices {}.run_calls(database, :one_peer, job => {
-    send(mailer, site_url, job.value.user_id, subject, job.value.body())
+    send(mailer, "{site_url}/room", job.value.user_id, subject, job.value.body())
+  })
+}
+
+pub fn send_question_news() {
+  (mailer, site_url) = (mail_settings.mailer(), mail_settings.site_url()) catch _ { return }
+  QuestionNotices {}.run_calls(database, :one_peer, job => {
+    QuestionNotice { user_id, registration, news } = job.value
+    subject = match news {
+      :asked => "A bidder has asked a question about {registration}"
+      :replied => "The seller has replied to your firm's question about {registration}"
+      :cut_off_set => "There's a new cut-off for questions about {registration}"
+    }
+
+    link: Href = if news is :asked { "{site_url}/questions" } else { "{site_url}/room" }
+    send(mailer, link, user_id, subject, "{subject}. You can see it here:")
   })
 }
 
@@ -71,12 +118,11 @@ fn StandingNotice.body(self) -> Text {
     + "If that's a mistake, tell the seller's deal team at once. Your room is here:"
 }
 
-fn send(mailer: Mailer, site_url: Href, user_id: Str, subject: Str, text: Str) {
+fn send(mailer: Mailer, link: Href, user_id: Str, subject: Str, text: Str) {
   member = database.members().get(user_id) else return
   if member.disabled or member.invited { return }
   address =
     smtp.Address.parse_international(member.name) else fail jobs.give_up(error.other("bad address"))
-  link: Href = "{site_url}/room"
   message = smtp.Mail {
     sender: smtp.Mailbox { name: "", address: mailer.sender },
     to: [smtp.Mailbox { name: "", address }],

@@ -1,13 +1,18 @@
 import calls { Seen }
 import test_tabs { css }
 import server/scenarios { checkpoint, Checkpoint, last_as_reply, wait }
+import ./bidders { add_bidder }
+import ./cut_offs { cutting_off }
 import ./entries { set_withdrawn_now }
 import ./main { play }
 import ./outlook { verdict }
-import ./people { id_of, person_at }
+import ./people { id_of, person_at, teammate }
 import ./planes { add_plane }
+import ./questions { pending_of }
 import ./releases
-import ./sale { Sale, two_rivals }
+import ./room { ask_as }
+import ./sale { Sale, told_rivals, two_rivals }
+import ./sheets { add_sheet }
 
 fn mail_counts(since: Checkpoint, names: [Str]) -> List<Int> {
   wait(1m)
@@ -107,5 +112,77 @@ test "each change of standing is mailed to just those of the firm who can sign i
       expect body.contains("withdrawn") == is_withdrawn
         and body.contains("reinstated") != is_withdrawn
     }
+  })
+}
+
+test "the team is mailed at each question, and the asking firm once at each reply" with scenarios {
+  play(() => {
+    (deal, tia, cy) = told_rivals()
+    for name in ["tom", "left"] { _ = teammate(name) }
+    for name in ["ted", "gone"] { _ = person_at(deal.tern, name) }
+    for name in ["left", "gone"] {
+      deal.lead.send(Server.people.set_disabled(id_of(deal.lead, name), true))
+    }
+
+    deal.lead.send(Server.people.invite_to_team("new", "new@example.com"))
+    wait(1m)
+    since = checkpoint()
+    ask_as(cy, "Door?")
+    for _ in 0..4 { ask_as(tia, "Door?") }
+    expect mail_counts(since, ["admin", "tom", "left", "new", "tia", "cy"]) == [5, 5, 0, 0, 0, 0]
+    expect last_mail(since, "tom").lines() == [
+      "A bidder has asked a question about EI-GXA. You can see it here:",
+      "",
+      "https://app.example/questions",
+    ]
+
+    replied = [
+      "The seller has replied to your firm's question about EI-GXA. You can see it here:",
+      "",
+      "https://app.example/room",
+    ]
+    (later, people) = (checkpoint(), ["tia", "ted", "gone", "cy", "tom"])
+    tia.send(Server.room.take_back("EI-GXA", 1))
+    deal.lead.send(Server.questions.choose(Seen.of(pending_of(deal, deal.tern, 2)), deal.lease.id))
+    expect mail_counts(later, people) == [0, 0, 0, 0, 0]
+    deal.release(deal.lease, [deal.tern])
+    expect mail_counts(later, people) == [1, 1, 0, 0, 0]
+    deal.lead.send(
+      Server.questions.choose(Seen.of(pending_of(deal, deal.tern, 3)), deal.engines.id)
+    )
+    expect mail_counts(later, people) == [2, 2, 0, 0, 0]
+      and last_mail(later, "ted").lines() == replied
+    deal.lead.send(Server.questions.decline(Seen.of(pending_of(deal, deal.tern, 4)), :not_known))
+    expect mail_counts(later, people) == [3, 3, 0, 0, 0]
+      and last_mail(later, "ted").lines() == replied
+  })
+}
+
+test "a cut-off is mailed to just the remaining bidders that have a sheet about its plane"
+    with scenarios {
+  play(() => {
+    (deal, _, _) = told_rivals()
+    (osprey, other) = (add_bidder(deal.lead, "Osprey"), add_plane(deal.lead, "EI-GXB"))
+    _ = person_at(osprey, "oz")
+    for plane in [copy deal.plane, copy other] {
+      deal.lead.send(Server.entries.add(plane, [osprey]))
+    }
+
+    deal.release(add_sheet(deal.lead, other, "Cabin"), [osprey])
+    wait(1m)
+    since = checkpoint()
+    deal.lead.send(cutting_off(deal, Clock.now() + 48h))
+    expect mail_counts(since, ["tia", "cy", "oz", "admin"]) == [1, 1, 0, 0]
+    expect last_mail(since, "cy").lines() == [
+      "There's a new cut-off for questions about EI-GXA. You can see it here:",
+      "",
+      "https://app.example/room",
+    ]
+
+    set_withdrawn_now(deal.lead, deal.plane, deal.corvus, true)
+    wait(1m)
+    later = checkpoint()
+    deal.lead.send(cutting_off(deal, Clock.now() + 72h))
+    expect mail_counts(later, ["tia", "cy", "oz"]) == [1, 0, 0]
   })
 }

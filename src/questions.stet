@@ -6,8 +6,9 @@ import ../share/question { Reason }
 import ../share/wording { Wording }
 import ./access { Team }
 import ./account
+import ./notices
 import ./sheets
-import ./state { QuestionKey, State }
+import ./state { Fate, QuestionKey, State }
 
 // A question as someone saw it when they chose to reply.
 pub data Pending { plane_id: Text, bidder_id: Text, number: Int, sheet_id: Text? }
@@ -96,7 +97,7 @@ export mutation choose(
   }
 
   db.choices.put(key, sheet_id)
-  if db.releases.has((key.0, sheet_id, key.1)) { db.add_outcome(tx, key, :answered(sheet_id)) }
+  if db.releases.has((key.0, sheet_id, key.1)) { reply(edit db, edit tx, key, :answered(sheet_id)) }
 }
 
 // Writes a new draft and chooses it. Returns its id.
@@ -113,7 +114,7 @@ export mutation draft_answer(
   sheet_id
 }
 
-// A step calls this once it has made its releases.
+// A step calls this once it has made its releases, whose own mail will do for the answers.
 pub fn answer_by_releases(edit db: State, tx: Tx, plane_id: Str) {
   for key, sheet_id in db.choices.all().under(plane_id).to_map() {
     if db.is_waiting(key)
@@ -133,7 +134,13 @@ export mutation decline(
 ) {
   team = access.team(db, staff)
   access.check_is_lead(tx.role)
-  db.add_outcome(tx, still_waiting(db, team, seen), :declined(reason))
+  key = still_waiting(db, team, seen)
+  reply(edit db, edit tx, key, :declined(reason))
+}
+
+fn reply(edit db: State, edit tx: Tx, key: QuestionKey, fate: Fate) {
+  db.add_outcome(tx, key, fate)
+  notices.queue_news(db, edit tx, key.0, [key.1], :replied)
 }
 
 // Returns the question's key, if the team can reply to it.

@@ -48,6 +48,7 @@ pub fn add(edit router: backend.Router) {
   router.background(() => account_mail.send_links(database))
   router.background(() => notices.send_queued())
   router.background(() => notices.send_standings())
+  router.background(() => notices.send_question_news())
 }
 
 // Says who sent each request.

@@ -349,8 +349,11 @@ pub fn State.is_bidding(self, plane_id: Str, bidder_id: Str) -> Bool {
 
 // A bidder that has withdrawn only goes on seeing a plane if it has a sheet about it.
 pub fn State.is_in_room(self, plane_id: Str, bidder_id: Str) -> Bool {
-  @is_bidding(plane_id, bidder_id)
-    or @releases.all_with_key(it => it.bidder, bidder_id).keys().any(key => key.0 == plane_id)
+  @is_bidding(plane_id, bidder_id) or @has_sheet_about(plane_id, bidder_id)
+}
+
+pub fn State.has_sheet_about(self, plane_id: Str, bidder_id: Str) -> Bool {
+  @releases.all_with_key(it => it.bidder, bidder_id).keys().any(key => key.0 == plane_id)
 }
 
 // The bidders whose rooms show the plane.
