@@ -10,6 +10,10 @@ pub table Happening | label: Str {
   confirmed         | "Mention confirmed"
   released          | "Sheet released"
   opened            | "Sheet opened"
+  asked | "Question asked"
+  answered | "Question answered"
+  declined | "Question declined"
+  taken_back | "Question taken back"
   cut_off_set | "Cut-off set"
   closed            | "Bidding closed"
 }

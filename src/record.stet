@@ -15,7 +15,7 @@ pub data Line {
   bidder: Text = "",
   detail: Text = "",
   by: Text = "",
-  cut_off: Moment? = none,  // the time in `detail`, for a screen to show in its reader's zone
+  cut_off: Moment? = none,   // the time in `detail`, for a screen to show in its reader's zone
   arrival_of: Text? = none,  // a bidder's id
 }
 
@@ -36,7 +36,10 @@ export query planes_by_bidder(staff: Staff, db: State) -> Map<Text, List<Text>> 
 
 pub fn all_lines(db: State, team: Team) -> List<Line> {
   found = db.planes.all().keys().flat_map(id => {
-    event_lines(db, team, id) + release_lines(db, team, id) + closing_lines(db, team, id)
+    event_lines(db, team, id)
+      + release_lines(db, team, id)
+      + question_lines(db, team, id)
+      + closing_lines(db, team, id)
   })
 
   (found + arrival_lines(db, team) + rename_lines(db, team)).sorted_by(line => line.at).reversed()
@@ -101,6 +104,41 @@ fn release_lines(db: State, team: Team, plane_id: Str) -> List<Line> {
       bidder = team.bidder_at(db, key.2, reading.naming).name
       found.push(Line { at: reading.at, plane, what: :opened, bidder, detail })
     }
+  }
+
+  found
+}
+
+fn question_lines(db: State, team: Team, plane_id: Str) -> List<Line> {
+  plane = team.plane(db, plane_id).aircraft.registration
+  var found = List<Line>()
+  for (key, question) in db.questions.all().under(plane_id).to_list().sorted_by(it => it.1.order) {
+    label = "Question {key.2}"
+    found.push(Line {
+      at: question.at,
+      plane,
+      what: :asked,
+      bidder: team.bidder_at(db, key.1, question.naming).name,
+      detail: "{label}: {team.unwrap(question.text)}",
+      by: account.name_of(db, question.by_id),
+    })
+
+    outcome = db.outcomes.get(key) else continue
+    (what, detail) = match outcome.fate {
+      :answered(id) =>
+        (Happening.answered, "{label}: the sheet “{team.sheet(db, plane_id, id).wording.title}”")
+      :declined(reason) => (Happening.declined, "{label}: {reason.label}")
+      :taken_back => (Happening.taken_back, label)
+    }
+
+    found.push(Line {
+      at: outcome.at,
+      plane,
+      what,
+      bidder: team.bidder_at(db, key.1, outcome.naming).name,
+      detail,
+      by: account.name_of(db, outcome.by_id),
+    })
   }
 
   found

@@ -1,4 +1,4 @@
-import calls { Edit }
+import calls { Edit, Seen }
 import test_tabs { BrowserTab, css }
 import server/scenarios { anonymous, wait }
 import ./account { signed_in }
@@ -8,8 +8,9 @@ import ./entries { set_withdrawn_now }
 import ./main { play }
 import ./people { person_at, teammate }
 import ./planes { add_plane, Terms }
-import ./room
-import ./sale { Sale, two_rivals }
+import ./questions { pending_of }
+import ./room { ask_as }
+import ./sale { Sale, told_rivals, two_rivals }
 import ./sheets { add_sheet }
 
 test "the record has all that bears on a close, with who did it" with scenarios, test_tabs {
@@ -115,6 +116,44 @@ test "an arrival has one line, which shows in the record of just its firm's plan
       "Mar 1, 2027, 9:00 AM|EI-GXB|Bidder arrived|Tern Air Cargo||tia",
     ]
     expect deal.lead.get("/record.csv").contains(",Bidder arrived,Halcyon Aviation,,hal")
+  })
+}
+
+test "each question and outcome has a line, under the firm's name of that day"
+    with scenarios, test_tabs {
+  play(() => {
+    ((deal, _, cy), tom) = (told_rivals(), teammate("tom"))
+    wait(24h)
+    for text in ["Cycles?", "Rent?", "Price?", "=1+1"] { ask_as(cy, text) }
+    wait(24h)
+    rename_bidder(tom, deal.corvus, "Raven Leasing", "Raven")
+    wait(24h)
+    for (number, sheet) in [(1, copy deal.engines), (2, copy deal.lease)] {
+      tom.send(Server.questions.choose(Seen.of(pending_of(deal, deal.corvus, number)), sheet.id))
+    }
+
+    deal.release(deal.lease, [deal.corvus])
+    deal.lead.send(Server.questions.decline(Seen.of(pending_of(deal, deal.corvus, 3)), :not_known))
+    cy.send(Server.room.take_back("EI-GXA", 4))
+
+    tab = tom.open_tab("/planes/{deal.plane}")
+    tab.click("Its record")
+    (day_1, day_3) = ("Mar 2, 2027, 9:00 AM|EI-GXA", "Mar 4, 2027, 9:00 AM|EI-GXA")
+    expect record_rows(tab)[..9] == [
+      "{day_3}|Question taken back|Raven Leasing|Question 4|cy",
+      "{day_3}|Question declined|Raven Leasing|Question 3: The seller doesn't have this information|Deal lead",
+      "{day_3}|Question answered|Raven Leasing|Question 2: the sheet “Lease”|Deal lead",
+      "{day_3}|Sheet released|Raven Leasing|Lease|Deal lead",
+      "{day_3}|Question answered|Raven Leasing|Question 1: the sheet “Engines”|tom",
+      "{day_1}|Question asked|Corvus Leasing|Question 4: =1+1|cy",
+      "{day_1}|Question asked|Corvus Leasing|Question 3: Price?|cy",
+      "{day_1}|Question asked|Corvus Leasing|Question 2: Rent?|cy",
+      "{day_1}|Question asked|Corvus Leasing|Question 1: Cycles?|cy",
+    ]
+
+    file = tom.get("/record.csv")
+    expect file.contains("Question asked,Corvus Leasing,Question 1: Cycles?,cy")
+    expect file.contains("Question answered,Raven Leasing,Question 1: the sheet “Engines”,tom")
   })
 }
 
