@@ -6,12 +6,14 @@ import server/scenarios { kill, start, wait }
 import ../share/stage { Stage }
 import ./account { signed_in }
 import ./closing { closing_of }
+import ./cut_offs { cutting_off }
 import ./entries { set_withdrawn_now }
 import ./main { play }
 import ./people { person_at }
 import ./planes { Terms }
+import ./questions { pending_of }
 import ./releases
-import ./room
+import ./room { RoomPlane, Status }
 import ./sale { Sale }
 import ./sheets { add_sheet, SheetText }
 
@@ -30,6 +32,16 @@ type Step =
   | pass(Days)
   | close
   | restart
+  | query(Query)
+
+// `pick` chooses among the sale's questions, whoever asked them.
+type Query =
+  | ask(Firm)
+  | take_back(pick: Pick)
+  | decline(pick: Pick)
+  | choose(pick: Pick, sheet: Pick)
+  | set_cut_off(Days)
+  | decline_all
 
 type Steps = List<Step> where it.size <= 20
 
@@ -38,11 +50,18 @@ data Told { sheet: Int, firm: Firm, day: Int }
 
 data Admitted { firm: Firm, day: Int }
 
+type End = waiting | answered(sheet: Int) | declined | taken_back
+
+data Asked { firm: Firm, number: Int, chosen: Int? = none, end: End = :waiting }
+
 data Model {
   sheets: List<Written>,
   told: List<Told> = [],
   remaining: List<Firm> = [:tern, :corvus, :halcyon],
   people: List<Admitted> = [],
+  asked: List<Asked> = [],
+  cut_off: Int? = none,
+  day_zero: Moment,
   minimum: Int = 5,
   today: Int = 0,
   is_closed: Bool = false,
@@ -75,14 +94,43 @@ fn Model.arrival(self, firm: Firm) -> Int? { @people.first_where(it => it.firm =
 fn Model.closing_day(self) -> Int? {
   latest = try @told.filter(it => @remaining.has(it.firm)).map(it => it.day).max()
   last_arrival = try @remaining.map(firm => @arrival(firm) else @today).max()
-  (if @owed().is_empty() { max(latest, last_arrival) } else { @today }) + @minimum
+  start = if @owed().is_empty() { max(latest, last_arrival) } else { @today }
+  max(start + @minimum, @cut_off else 0)
 }
 
 fn Model.stage(self) -> Stage {
   if @is_closed { return :closed }
   if @remaining.is_empty() { return :no_bidders }
   day = @closing_day() else return :nothing_released
-  if not @owed().is_empty() { :uneven } else if @today < day { :waiting } else { :ready }
+  if not @owed().is_empty() { return :uneven }
+  if @today < day or @asked.any(it => @is_live(it)) { :waiting } else { :ready }
+}
+
+fn Model.is_live(self, question: Asked) -> Bool {
+  question.end is :waiting and @remaining.has(question.firm) and not @is_closed
+}
+
+// The first day on which the firm can't ask, if there's a cut-off and it has a sheet.
+fn Model.asking_ends(self, firm: Firm) -> Int? {
+  first = try @told.first_where(it => it.firm == firm)
+  max(try @cut_off, max(first.day, @arrival(firm) else 0) + 1)
+}
+
+fn Model.may_ask(self, firm: Firm) -> Bool {
+  not @is_closed
+    and @remaining.has(firm)
+    and @told.any(it => it.firm == firm)
+    and (@asking_ends(firm) is not some(day) or @today < day)
+}
+
+fn Model.note_answers(edit self) {
+  for i in 0..@asked.size {
+    if @asked[i].end is :waiting
+        and @asked[i].chosen is some(sheet)
+        and @has(@asked[i].firm, sheet) {
+      @asked[i].end = :answered(sheet)
+    }
+  }
 }
 
 // Returns whether the release is allowed.
@@ -166,21 +214,89 @@ fn take_step(edit deal: Sale, edit model: Model, step: Step) {
       kill()
       start([])
     }
+    :query(query) => take_query(deal, edit model, query)
+  }
+
+  model.note_answers()
+}
+
+fn person_of(model: Model, firm: Firm) -> scenarios.TestClient? {
+  signed_in("person{try model.people.find_where(it => it.firm == firm)}")
+}
+
+fn take_query(deal: Sale, edit model: Model, query: Query) {
+  match query {
+    :ask(firm) => {
+      person = person_of(model, firm) else return
+      reply = person.post_call(Server.room.ask("EI-GXA", "Question {model.asked.size}"))
+      if not model.remaining.has(firm) and not model.told.any(it => it.firm == firm) {
+        expect reply.status() == 404
+        return
+      }
+
+      expect_reply(reply, is_accepted: model.may_ask(firm))
+      number = model.asked.count(it => it.firm == firm) + 1
+      if model.may_ask(firm) { model.asked.push(Asked { firm, number }) }
+    }
+    :take_back(pick) | :decline(pick) | :choose(pick, _) => {
+      if not model.asked.is_empty() {
+        reply_in_both(deal, edit model, pick % model.asked.size, query)
+      }
+    }
+    :decline_all => {
+      for i in 0..model.asked.size { reply_in_both(deal, edit model, i, :decline(0)) }
+    }
+    // The steps come an hour into each day, so the start of tomorrow is less than 24 hours ahead.
+    :set_cut_off(days) => {
+      day = model.today + days
+      is_accepted = not model.is_closed and days > 1 and day > (model.cut_off else 0)
+      expect_reply(deal.lead.post_call(cutting_off(deal, model.day_zero + 24h * day)), is_accepted)
+      if is_accepted { model.cut_off = day }
+    }
   }
 }
 
-fn expect_outlook(deal: Sale, model: Model, day_zero: Moment) {
+fn reply_in_both(deal: Sale, edit model: Model, index: Int, query: Query) {
+  var question = copy model.asked[index]
+  is_accepted = model.is_live(question)
+  seen = Seen.of(pending_of(deal, id_of(deal, question.firm), question.number))
+  reply = match query {
+    :choose(_, pick) => {
+      sheet = pick % model.sheets.size
+      question.chosen = sheet
+      deal.lead.post_call(Server.questions.choose(seen, model.sheets[sheet].text.id))
+    }
+    :decline(_) => {
+      question.end = :declined
+      deal.lead.post_call(Server.questions.decline(seen, :not_known))
+    }
+    else => {
+      question.end = :taken_back
+      person = person_of(model, question.firm) else panic("someone asked it")
+      person.post_call(Server.room.take_back("EI-GXA", question.number))
+    }
+  }
+
+  expect_reply(reply, is_accepted)
+  if is_accepted { model.asked[index] = question }
+}
+
+fn expect_outlook(deal: Sale, model: Model) {
   outlook = deal.outlook()
   expect outlook.stage == model.stage()
-  expect outlook.wait.map(it => (it.until - day_zero) / 24h) == model.closing_day()
+  expect outlook.wait.map(it => (it.until - model.day_zero) / 24h) == model.closing_day()
 
   owed = model.owed().map(((sheet, firm)) => (copy model.sheets[sheet].text.id, id_of(deal, firm)))
   expect outlook.remedy.gaps.map(gap => (copy gap.sheet_id, copy gap.bidder_id)).sorted()
     == owed.sorted()
+
+  waiting = deal.lead.send(Server.questions.waiting()).filter(it => it.progress is :waiting)
+  expect waiting.map(it => (copy it.bidder_id, it.number))
+    == model.asked.filter(it => model.is_live(it)).map(it => (id_of(deal, it.firm), it.number))
 }
 
 // A bidder's sheets are numbered from 1, in the order that it got them.
-fn expect_room(deal: Sale, model: Model, firm: Firm, day_zero: Moment) {
+fn expect_room(deal: Sale, model: Model, firm: Firm) {
   own = model.told.filter(it => it.firm == firm)
   planes = deal.lead.send(Server.room.preview(id_of(deal, firm))).planes
   expect planes.size == if own.is_empty() and not model.remaining.has(firm) { 0 } else { 1 }
@@ -193,15 +309,38 @@ fn expect_room(deal: Sale, model: Model, firm: Firm, day_zero: Moment) {
     expect shown.corrects == own.find_where(it => it.sheet == written.corrects).map(at => at + 1)
   }
 
+  expect_questions(plane, model, firm)
   open_until = own.last().map(it => max(it.day, model.arrival(firm) else 0) + model.minimum) else 0
   match plane.standing {
     :withdrawn => expect not model.remaining.has(firm)
     :closed(_) => expect model.remaining.has(firm) and model.is_closed
     :open(until) => {
       expect model.remaining.has(firm) and not model.is_closed
-      expect until.map(it => (it - day_zero) / 24h)
+      expect until.map(it => (it - model.day_zero) / 24h)
         == if model.today < open_until { some(open_until) } else { none }
     }
+  }
+}
+
+fn expect_questions(plane: RoomPlane, model: Model, firm: Firm) {
+  own_sheets = model.told.filter(it => it.firm == firm).map(it => it.sheet)
+  var expected = List<(Text, Status)>()
+  for i, question in model.asked {
+    if question.firm != firm { continue }
+    status: Status = match question.end {
+      :waiting => :waiting
+      :answered(sheet) => :answered((own_sheets.find(sheet) else panic("it has it")) + 1)
+      :declined => :declined(:not_known)
+      :taken_back => :taken_back
+    }
+
+    expected.push(("Question {i}", status))
+  }
+
+  expect plane.questions.map(it => (copy it.text, it.status)) == expected
+  expect (plane.asking is :open(_)) == model.may_ask(firm)
+  if plane.asking is :open(until) {
+    expect until.map(it => (it - model.day_zero) / 24h) == model.asking_ends(firm)
   }
 }
 
@@ -210,21 +349,47 @@ fn play_steps(steps: [Step]) {
     var deal = Sale()
     day_zero = Clock.now() - 1h  // The steps take a moment, so dates are compared in whole days.
     drafts = [copy deal.engines, copy deal.lease].map(text => Written { text, corrects: none })
-    var model = Model { sheets: drafts }
+    var model = Model { sheets: drafts, day_zero }
     for step in steps {
       take_step(edit deal, edit model, step)
-      expect_outlook(deal, model, day_zero)
-      for firm in Firm.all { expect_room(deal, model, firm, day_zero) }
+      expect_outlook(deal, model)
+      for firm in Firm.all { expect_room(deal, model, firm) }
     }
   })
 }
 
 const admit_all: List<Step> = [:admit(:tern), :admit(:corvus), :admit(:halcyon)]
+const to_a_close: List<Step> = [:even_out, :query(:decline_all), :pass(6), :close]
 
 // Few drawn sales would get as far as a close, so each ends by heading for one.
 test "the server agrees with a plain model of a sale" (steps: Steps, last: Step) with scenarios {
   set_time_limit(5m)
-  play_steps(each(admit_all + steps, steps + admit_all) + [:even_out, :pass(6), :close, last])
+  play_steps(each(admit_all + steps, steps + admit_all) + to_a_close + [last])
+}
+
+type Pairs = List<(Step, Query)> where it.size <= 10
+
+test "the server agrees with the model when every other step is about questions" (
+  pairs: Pairs,
+  last: Query,
+) with scenarios {
+  set_time_limit(5m)
+  opening: List<Step> = [
+    :release(0, :tern), :release(0, :corvus), :query(:ask(:tern)), :query(:ask(:corvus)),
+  ]
+  steps = pairs.flat_map(((step, query)) => [step, Step.query(query)])
+  play_steps(admit_all + opening + steps + to_a_close + [:query(last)])
+}
+
+test "a frozen question is answered by evening out, once its bidder is back" with scenarios {
+  play_steps(
+    admit_all + [
+      :release_to_all(0), :query(:ask(:tern)), :query(:choose(0, 1)), :withdraw_or_reinstate(:tern),
+      :release(1, :corvus), :query(:set_cut_off(2)), :query(:take_back(0)), :even_out, :pass(5),
+      :restart, :withdraw_or_reinstate(:tern), :query(:ask(:tern)), :close, :even_out,
+      :query(:decline(0)), :pass(5), :close,
+    ]
+  )
 }
 
 test "a bidder that comes back is owed a sheet, its correction and the correction of that"
