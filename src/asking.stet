@@ -36,7 +36,7 @@ export mutation ask(
     order: db.questions.size(),
   })
 
-  notices.queue_asked(edit tx, registration)
+  notices.queue_asked(edit tx)
 }
 
 export mutation take_back(

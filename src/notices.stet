@@ -28,11 +28,11 @@ StandingNotices is jobs.Queue {
   Value = StandingNotice
 }
 
-pub type QuestionNews = asked | replied | cut_off_set
+pub type QuestionNews = asked | replied(registration: Text) | cut_off_set(registration: Text)
 
 QuestionNews is Json
 
-data QuestionNotice { user_id: Text, registration: Text, news: QuestionNews }
+data QuestionNotice { user_id: Text, news: QuestionNews }
 
 QuestionNotice is Json { is_saved = true }
 
@@ -63,19 +63,17 @@ pub fn queue_standing(
   }
 }
 
-pub fn queue_asked(edit tx: Tx, registration: Str) {
+pub fn queue_asked(edit tx: Tx) {
   team = tx.members.list().items.filter(member => access.is_on_team(member.role))
   for member in team {
-    notice = QuestionNotice { user_id: member.id, registration, news: :asked }
-    QuestionNotices {}.add(edit tx, member.id, notice)
+    QuestionNotices {}.add(edit tx, member.id, QuestionNotice { user_id: member.id, news: :asked })
   }
 }
 
-pub fn queue_news(db: State, edit tx: Tx, plane_id: Str, bidder_ids: [Text], news: QuestionNews) {
-  registration = db.planes.get(plane_id)?.aircraft.registration else panic("it was just changed")
+pub fn queue_news(db: State, edit tx: Tx, bidder_ids: [Text], news: QuestionNews) {
   for user_id, seat in db.seats.all().to_map() {
     if not bidder_ids.has(seat.bidder_id) { continue }
-    QuestionNotices {}.add(edit tx, user_id, QuestionNotice { user_id, registration, news })
+    QuestionNotices {}.add(edit tx, user_id, QuestionNotice { user_id, news })
   }
 }
 
@@ -99,11 +97,12 @@ pub fn send_standings() {
 pub fn send_question_news() {
   (mailer, site_url) = (mail_settings.mailer(), mail_settings.site_url()) catch _ { return }
   QuestionNotices {}.run_calls(database, :one_peer, job => {
-    QuestionNotice { user_id, registration, news } = job.value
+    QuestionNotice { user_id, news } = job.value
     subject = match news {
-      :asked => "A bidder has asked a question about {registration}"
-      :replied => "The seller has replied to your firm's question about {registration}"
-      :cut_off_set => "There's a new cut-off for questions about {registration}"
+      :asked => "A bidder has asked a question"
+      :replied(registration) =>
+        "The seller has replied to your firm's question about {registration}"
+      :cut_off_set(registration) => "There's a new cut-off for questions about {registration}"
     }
 
     link: Href = if news is :asked { "{site_url}/questions" } else { "{site_url}/room" }

@@ -131,7 +131,7 @@ test "the team is mailed at each question, and the asking firm once at each repl
     for _ in 0..4 { ask_as(tia, "Door?") }
     expect mail_counts(since, ["admin", "tom", "left", "new", "tia", "cy"]) == [5, 5, 0, 0, 0, 0]
     expect last_mail(since, "tom").lines() == [
-      "A bidder has asked a question about EI-GXA. You can see it here:",
+      "A bidder has asked a question. You can see it here:",
       "",
       "https://app.example/questions",
     ]

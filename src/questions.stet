@@ -91,13 +91,14 @@ export mutation choose(
   seen: Seen<Pending>,
   sheet_id: Text,
 ) {
-  key = still_waiting(db, access.team(db, staff), seen)
+  team = access.team(db, staff)
+  key = still_waiting(db, team, seen)
   if not db.sheets.has((key.0, sheet_id)) {
     fail calls.invalid("That isn't a sheet about this plane. It may be a draft that was deleted.")
   }
 
   db.choices.put(key, sheet_id)
-  if db.releases.has((key.0, sheet_id, key.1)) { reply(edit db, edit tx, key, :answered(sheet_id)) }
+  if db.releases.has((key.0, sheet_id, key.1)) { reply(edit db, edit tx, team, key, :answered(sheet_id)) }
 }
 
 // Writes a new draft and chooses it. Returns its id.
@@ -135,12 +136,13 @@ export mutation decline(
   team = access.team(db, staff)
   access.check_is_lead(tx.role)
   key = still_waiting(db, team, seen)
-  reply(edit db, edit tx, key, :declined(reason))
+  reply(edit db, edit tx, team, key, :declined(reason))
 }
 
-fn reply(edit db: State, edit tx: Tx, key: QuestionKey, fate: Fate) {
+fn reply(edit db: State, edit tx: Tx, team: Team, key: QuestionKey, fate: Fate) {
+  registration = team.plane(db, key.0).aircraft.registration
   db.add_outcome(tx, key, fate)
-  notices.queue_news(db, edit tx, key.0, [key.1], :replied)
+  notices.queue_news(db, edit tx, [key.1], :replied(registration))
 }
 
 // Returns the question's key, if the team can reply to it.
