@@ -8,7 +8,9 @@ import ../share/question { QuestionText }
 import ./consistency { are_short_names, saved_firm, saved_sheet }
 import ./mentions { Mention, Name, Passage, Showing }
 import ./roles { Role }
-import ./state { Entry, EntryKey, Plane, Question, QuestionKey, Release, ReleaseKey, seller, Sheet, State }
+import ./state {
+  Entry, EntryKey, Plane, Question, QuestionKey, Release, ReleaseKey, seller, Sheet, State,
+}
 
 pub fn is_on_team(rank: Int) -> Bool { rank >= Role.team.rank() }
 pub fn is_lead(rank: Int) -> Bool { rank >= Role.lead.rank() }

@@ -1,22 +1,24 @@
 import calls { Edit, Seen }
 import server/access_test { Customer }
-import server/scenarios { anonymous, checkpoint, Reply, TestClient, wait }
+import server/scenarios { anonymous, checkpoint, last_as_reply, Reply, TestClient, wait }
 import server/two_worlds
 import ../share/firm { Firm }
 import ../share/stage { Stage }
 import ./account { mailed_code, signed_in }
 import ./bidders { add_bidder }
 import ./closing { closing_of, FinalField, ready_sale }
+import ./cut_offs { cutting_off, CutOff }
 import ./disclosures
 import ./entries { set_withdrawn_now }
 import ./main { play }
 import ./people { id_of, person_at, teammate }
 import ./planes { add_plane, Removal }
-import ./sale { Sale }
+import ./questions { Pending, pending_of }
+import ./sale { Sale, told_rivals }
 import ./sheets { add_sheet, SheetText }
 import ./releases
 import ./reset
-import ./room
+import ./room { ask_as }
 
 // This fails if one bidder can see or change what's another's, or use what's only for the team. It
 // finds each export by itself.
@@ -157,6 +159,65 @@ test "once bidding has closed, a bidder can't tell who was left in it" with scen
     })
 
     deal.lead.send(closing_of(deal))
+    for asker in [copy tia, anonymous()] { expect ask_as(asker, "Who won?") fails _ }
+    try_the_teams_calls(deal, tia)
+  })
+}
+
+// In both worlds a new sheet goes to both firms on day 3. In one, it answers a question of
+// Corvus's.
+test "a bidder can't tell that a rival has asked, or that a sheet answers it" with scenarios {
+  set_time_limit(20m)
+  two_worlds.run(play, worlds => {
+    (deal, tia, cy) = told_rivals()
+    door = add_sheet(deal.lead, deal.plane, "Cargo door")
+    wait(48h)
+    since = checkpoint()
+    _ = worlds.secretly(owner: deal.lead, outsiders: [tia, anonymous()], () => {
+      for text in ["Paint?", "Price?", "Door?"] { ask_as(cy, text) }
+      cy.send(Server.room.take_back("EI-GXA", 1))
+      (second, third) = (pending_of(deal, deal.corvus, 2), pending_of(deal, deal.corvus, 3))
+      deal.lead.send(Server.questions.decline(Seen.of(second), :not_disclosed))
+      deal.lead.post_call(Server.questions.choose(Seen.of(third), door.id))
+    })
+
+    wait(24h)
+    deal.release(door, [deal.tern, deal.corvus])
+    wait(120h - 1s)
+    mails = since.outgoing_calls("MAIL tia@example.com")
+    expect mails.size == 1
+      and last_as_reply(mails).body.lines() == [
+        "The seller has released new information to your firm. You can read it here:",
+        "",
+        "https://app.example/room",
+      ]
+    expect deal.outlook().stage is :waiting
+    wait(1s)
+    expect deal.outlook().stage is :ready
+
+    ask_as(tia, "Gear?")
+    expect tia.send(Server.room.take_back("EI-GXA", 3)) fails e and e.kind is :not_found
+    try_the_teams_calls(deal, tia)
+  })
+}
+
+test "a bidder can't tell which draft is chosen for it, or that a rival's question holds things up"
+    with scenarios {
+  set_time_limit(20m)
+  two_worlds.run(play, worlds => {
+    (deal, tia, cy) = told_rivals()
+    ask_as(tia, "Rent?")
+    seen = Seen.of(pending_of(deal, deal.tern))
+    _ = worlds.secretly(owner: deal.lead, outsiders: [tia, anonymous()], () => {
+      ask_as(cy, "Rent?")
+      deal.lead.post_call(Server.questions.choose(seen, deal.lease.id))
+    })
+
+    expect tia.send(Server.room.mine()).planes[0].questions.size == 1
+    tia.send(Server.room.take_back("EI-GXA", 1))
+    deal.lead.send(cutting_off(deal, Clock.now().round_up(1h) + 240h))
+    wait(120h)
+    ask_as(tia, "Gear?")
     try_the_teams_calls(deal, tia)
   })
 }
@@ -189,6 +250,16 @@ fn try_the_teams_calls(deal: Sale, tia: TestClient) {
     expect outsider.send(Server.planes.add(terms)) fails _
     expect outsider.send(Server.disclosures.ahead_of(deal.plane, :entries([deal.corvus]))) fails _
     expect outsider.send(Server.planes.update(deal.plane, Edit.of(terms, terms))) fails _
+
+    question =
+      Seen.of(Pending { plane_id: deal.plane, bidder_id: deal.corvus, number: 1, sheet_id: none })
+    expect outsider.send(Server.questions.one(deal.plane, deal.corvus, 1)) fails _
+    expect outsider.send(Server.sheets.one(deal.plane, deal.lease.id)) fails _
+    expect outsider.send(Server.questions.choose(question, deal.engines.id)) fails _
+    expect outsider.send(Server.questions.draft_answer(question, deal.engines.wording)) fails _
+    expect outsider.send(Server.questions.decline(question, :not_known)) fails _
+    cut_off = Seen.of(CutOff { plane_id: deal.plane, at: none })
+    expect outsider.send(Server.cut_offs.set(cut_off, Clock.now().round_up(1h) + 48h)) fails _
   }
 }
 
@@ -200,12 +271,14 @@ pub fn team_of(user_id: Str) -> Team { Team { user_id, reader: private_rows.read
 const only_for_the_team: List<Text> = [
   "/_calls/bidders/*", "/_calls/closing/*", "/_calls/disclosures/*", "/_calls/entries/*",
   "/_calls/people/*", "/_calls/planes/*", "/_calls/record/*", "/_calls/releases/*",
-  "/_calls/room/preview", "/_calls/sheets/*", "/record.csv",
+  "/_calls/room/preview", "/_calls/sheets/*", "/record.csv", "/_calls/cut_offs/*",
+  "/_calls/questions/*",
 ]
 
 // What the rest of the team may use comes after `except`, so a route that's added later is refused.
 const only_for_leads = """
-  /_calls/closing/* /_calls/people/* except /_calls/people/list /_calls/people/invite_to_room
+  /_calls/closing/* /_calls/cut_offs/* /_calls/questions/decline
+  /_calls/people/* except /_calls/people/list /_calls/people/invite_to_room
   /_calls/people/withdraw /_calls/people/set_disabled
   """
 
@@ -213,7 +286,7 @@ const only_for_leads = """
 fn set_up_bidder(name: Str) -> Customer {
   lead = signed_in("admin")
   bidder_id = add_bidder(lead, "{name} Air")
-  _ = tell_about_a_plane(lead, bidder_id, name)
+  open_draft = tell_about_a_plane(lead, bidder_id, name)
   draft = tell_about_a_plane(lead, bidder_id, "{name}-2")
   (person, signed_out) = (person_at(bidder_id, name), person_at(bidder_id, "old-{name}"))
   wait(24h)
@@ -222,6 +295,18 @@ fn set_up_bidder(name: Str) -> Customer {
   person.send(Server.room.mark_opened(1))
   (clerk, leaver) = (teammate("clerk-{name}"), teammate("left-{name}"))
   dismissal = lead.new_call(Server.people.set_disabled(id_of(lead, "left-{name}"), true))
+
+  for _ in 0..6 {
+    person.send(Server.room.ask(name, "What else can you tell {name}?"))
+  }
+
+  person.send(Server.room.take_back(name, 1))
+  plane_id = open_draft.plane_id
+  asked = [2, 3, 4].map(number => Seen.of(Pending { plane_id, bidder_id, number, sheet_id: none }))
+  lead.send(Server.questions.choose(asked[0], open_draft.id))
+  _ = lead.send(Server.questions.draft_answer(asked[1], open_draft.wording))
+  lead.send(Server.questions.decline(asked[2], :not_known))
+  lead.send(Server.cut_offs.set(Seen.of(CutOff { plane_id, at: none }), Clock.now() + 240h))
 
   // A plane only closes once, so this comes last, and the test has everyone above try it first.
   lead.send(Server.closing.close(Seen.of(FinalField {
