@@ -5,7 +5,7 @@ import server/backend { Staff, User }
 import server/private_rows { Private, Reader }
 import ../share/firm { Firm }
 import ../share/question { QuestionText }
-import ./consistency { are_short_names, saved_firm, saved_sheet }
+import ./consistency { are_short_names, saved_firm, saved_question, saved_sheet }
 import ./mentions { Mention, Name, Passage, Showing }
 import ./roles { Role }
 import ./state {
@@ -166,11 +166,25 @@ pub fn RoomKey.released_sheet(self, db: State, plane_id: Str, sheet_id: Str) -> 
 }
 
 pub fn RoomKey.question_keys(self, db: State, plane_id: Str) -> List<QuestionKey> {
+  claim every key in result {
+    key.0 == plane_id and key.1 == @bidder_id and db.questions.row(key) is not none
+  }
+
+  claim every key: QuestionKey {
+    if key.0 == plane_id and key.1 == @bidder_id and db.questions.row(key) is not none {
+      result.has(key)
+    }
+  }
+
+  claim result.strictly_sorted((a, b) => a < b)
+
   db.questions.all().under((plane_id, @bidder_id)).keys()
 }
 
 // This is the only way in which a bidder's people can read a question. It has when that was asked.
 pub fn RoomKey.question(self, db: State, plane_id: Str, number: Int) -> (QuestionText, Moment)? {
+  claim result == saved_question(db, (plane_id, @bidder_id, number))
+
   question = try db.questions.get((plane_id, @bidder_id, number))
   (try question.text.read(private_rows.read_as(seller)), question.at)
 }

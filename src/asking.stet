@@ -87,6 +87,8 @@ fn check_may_ask(asking: Asking) {
 }
 
 fn asking_of(own: OwnPlane, sheets: [RoomSheet], now: Moment) -> Asking {
+  claim result.ends_before_any_close(own, sheets)
+
   if own.is_withdrawn or own.plane.closing is not none { return :over }
   first = sheets.map(it => it.released_at).min() else return :needs_a_sheet
   if own.questions.size >= max_questions { return :used_up }
@@ -99,10 +101,17 @@ fn asking_of(own: OwnPlane, sheets: [RoomSheet], now: Moment) -> Asking {
 }
 
 fn own_questions(db: State, key: RoomKey, plane_id: Str) -> List<RoomQuestion> {
+  spec keys = key.question_keys(db, plane_id)
+  claim are_questions_of(result, db, plane_id, key.bidder_id)
+  claim result.size == keys.size
+    and every i, question_key in keys { result[i].shows(db, question_key) }
+
   key.question_keys(db, plane_id).map(((_, _, number)) => room_question(db, key, plane_id, number))
 }
 
 fn room_question(db: State, key: RoomKey, plane_id: Str, number: Int) -> RoomQuestion {
+  claim result.shows(db, (plane_id, key.bidder_id, number))
+
   (text, asked_at) = key.question(db, plane_id, number) else panic("its key was just listed")
   status: Status = match db.outcomes.get((plane_id, key.bidder_id, number))?.fate {
     none => :waiting

@@ -101,7 +101,10 @@ fn why_not(db: State, team: Team, contest: Contest, now: Moment) -> Text {
     return "Bidding can't close while a question from {name} is waiting."
   }
 
-  if contest.awaits_cut_off(now) { return "Bidding can't close before the cut-off for questions." }
+  if contest.awaits_cut_off(now) {
+    return "Bidding can't close before the cut-off for questions."
+  }
+
   days = contest.minimum_days.with_noun("day", "days")
   if contest.wait_start() != contest.latest_release() {
     return "Bidding can't close until {days} after the last bidder arrived."

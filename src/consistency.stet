@@ -3,8 +3,9 @@
 import server/private_rows
 import server/saved_state { Checks }
 import ../share/firm { Firm }
+import ../share/question { QuestionText }
 import ./access
-import ./state { EntryKey, ReleaseKey, seller, Sheet, SheetKey, State }
+import ./state { EntryKey, QuestionKey, ReleaseKey, seller, Sheet, SheetKey, State }
 
 pub fn corrections_follow_originals(before: State, after: State) -> Bool {
   after.releases.all_changes(before.releases, (key, _, new_release) => {
@@ -81,6 +82,12 @@ spec fn is_all_the_sellers(db: State) -> Bool {
 
 pub spec fn saved_sheet(db: State, key: SheetKey) -> Sheet? {
   (try db.sheets.row(key)).read(private_rows.read_as(seller))
+}
+
+// Its text, and when it was asked.
+pub spec fn saved_question(db: State, key: QuestionKey) -> (QuestionText, Moment)? {
+  question = try db.questions.row(key)
+  (try question.text.read(private_rows.read_as(seller)), question.at)
 }
 
 pub spec fn saved_firm(db: State, bidder_id: Str) -> Firm? {

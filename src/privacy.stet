@@ -1,11 +1,11 @@
 // Proves that what a bidder's people are sent is made from their own rows alone. Take any two sales
 // that agree on those, and differ in anything else: the rivals, their names and their people, what
-// they've been sent or have opened, the drafts, and whether a plane may close. The replies are then
-// the same. Nothing calls this code.
+// they've been sent, opened or asked, the drafts, the sheets chosen for any question, and whether a
+// plane may close. The replies are then the same. Nothing calls this code.
 part of room
 
-import ./consistency { saved_firm }
-import ./state { EntryKey }
+import ./consistency { saved_firm, saved_question }
+import ./state { EntryKey, QuestionKey }
 
 // This is all that a bidder may know of a sale.
 pub spec fn look_alike(one: State, other: State, bidder_id: Str) -> Bool {
@@ -16,6 +16,12 @@ pub spec fn look_alike(one: State, other: State, bidder_id: Str) -> Bool {
       if key.1 == bidder_id {
         one.entries.row(key) == other.entries.row(key)
           and (one.entries.row(key) is none or one.planes.row(key.0) == other.planes.row(key.0))
+      }
+    })
+    and (every key: QuestionKey {
+      if key.1 == bidder_id {
+        saved_question(one, key) == saved_question(other, key)
+          and one.outcomes.row(key) == other.outcomes.row(key)
       }
     })
     and every key: ReleaseKey {
@@ -91,6 +97,52 @@ pub fn opening_a_sheet_tells_nothing_of_rivals(
   )
 }
 
+pub fn asking_tells_nothing_of_rivals(
+  edit one: State,
+  edit other: State,
+  edit tx: Tx,
+  user: User,
+  registration: Text,
+  text: QuestionText,
+) -> ProofOnly<Bool> fails nothing {
+  claim result
+
+  key = access.own_room(one, user) catch _ {
+    return proof_only(not look_alike_to(one, other, user.id))
+  }
+
+  proof if look_alike_to(one, other, user.id) { own_parts_agree(one, other, key) }
+  in_one = outcome(() => ask(user, edit one, edit tx, registration, text))
+  in_other = outcome(() => ask(user, edit other, edit tx, registration, text))
+  proof_only(
+    not look_alike_to(old one, old other, user.id)
+      or (identical(in_one, in_other) and look_alike_to(one, other, user.id))
+  )
+}
+
+pub fn taking_back_tells_nothing_of_rivals(
+  edit one: State,
+  edit other: State,
+  edit tx: Tx,
+  user: User,
+  registration: Text,
+  number: Int,
+) -> ProofOnly<Bool> fails nothing {
+  claim result
+
+  key = access.own_room(one, user) catch _ {
+    return proof_only(not look_alike_to(one, other, user.id))
+  }
+
+  proof if look_alike_to(one, other, user.id) { own_parts_agree(one, other, key) }
+  in_one = outcome(() => take_back(user, edit one, edit tx, registration, number))
+  in_other = outcome(() => take_back(user, edit other, edit tx, registration, number))
+  proof_only(
+    not look_alike_to(old one, old other, user.id)
+      or (identical(in_one, in_other) and look_alike_to(one, other, user.id))
+  )
+}
+
 // ## Lemmas
 
 proof fn own_rows_agree(one: State, other: State, key: RoomKey) {
@@ -109,12 +161,40 @@ proof fn rooms_agree(one: State, other: State, key: RoomKey, now: Moment) {
     identical(this, that)
   }
 
-  own_rows_agree(one, other, key)
-  prove if own_planes(one, key) returns these and own_planes(other, key) returns those {
+  own_parts_agree(one, other, key)
+}
+
+proof fn own_parts_agree(one: State, other: State, key: RoomKey) {
+  require is_consistent(one) and is_consistent(other) and look_alike(one, other, key.bidder_id)
+  claim if own_planes(one, key) returns these and own_planes(other, key) returns those {
     identical(these, those)
   }
 
-  prove if own_sheets(one, key) returns these and own_sheets(other, key) returns those {
+  claim if own_sheets(one, key) returns these and own_sheets(other, key) returns those {
     identical(these, those)
   }
+
+  own_rows_agree(one, other, key)
+  prove every (entry_key, _) in key.entries(one) {
+    if own_questions(one, key, entry_key.0) returns these
+        and own_questions(other, key, entry_key.0) returns those {
+      identical(these, those)
+    }
+  } by {
+    own_questions_agree(one, other, key, entry_key.0)
+  }
+}
+
+proof fn own_questions_agree(one: State, other: State, key: RoomKey, plane_id: Text) {
+  require look_alike(one, other, key.bidder_id)
+  claim if own_questions(one, key, plane_id) returns these
+      and own_questions(other, key, plane_id) returns those {
+    identical(these, those)
+  }
+
+  same_members_sorted(
+    key.question_keys(one, plane_id),
+    key.question_keys(other, plane_id),
+    (a, b) => a < b,
+  )
 }

@@ -91,6 +91,13 @@ export mutation choose(
   seen: Seen<Pending>,
   sheet_id: Text,
 ) {
+  spec asked = (seen.value.plane_id, seen.value.bidder_id, seen.value.number)
+  claim identical(db.releases, (old db).releases)
+  claim if succeeds {
+    db.choices.row(asked) == sheet_id
+      and db.is_waiting(asked) == (db.releases.row((asked.0, sheet_id, asked.1)) is none)
+  }
+
   team = access.team(db, staff)
   key = still_waiting(db, team, seen)
   if not db.sheets.has((key.0, sheet_id)) {
@@ -98,7 +105,9 @@ export mutation choose(
   }
 
   db.choices.put(key, sheet_id)
-  if db.releases.has((key.0, sheet_id, key.1)) { reply(edit db, edit tx, team, key, :answered(sheet_id)) }
+  if db.releases.has((key.0, sheet_id, key.1)) {
+    reply(edit db, edit tx, team, key, :answered(sheet_id))
+  }
 }
 
 // Writes a new draft and chooses it. Returns its id.

@@ -112,6 +112,7 @@ fn own_planes(db: State, key: RoomKey) -> List<OwnPlane> {
       and result[i].is_withdrawn == entry.is_withdrawn
       and db.planes.row(entry_key.0) == result[i].plane
       and db.arrivals.row(key.bidder_id) == result[i].arrived_at
+      and result[i].questions == own_questions(db, key, entry_key.0)
   }
 
   key.entries(db).map((((id, _), entry)) => OwnPlane {

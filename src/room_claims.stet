@@ -1,9 +1,9 @@
 // What it means for a room to be right, in terms of the saved rows.
 part of room
 
-import ./consistency { saved_sheet }
+import ./consistency { saved_question, saved_sheet }
 import ./rules { holds_open }
-import ./state { EntryKey }
+import ./state { EntryKey, QuestionKey }
 
 // It has each plane that the bidder is bidding on or has a sheet about, and none that the bidder
 // was never added to.
@@ -26,6 +26,12 @@ pub spec fn RoomPlane.shows(self, db: State, plane_id: Str, bidder_id: Str) -> B
   plane = db.planes.row(plane_id) else return false
   entry = db.entries.row((plane_id, bidder_id)) else return false
   @aircraft == plane.aircraft
+    and are_questions_of(@questions, db, plane_id, bidder_id)
+    and (if @asking is :open(some(until)) {
+      plane.cut_off == until or any key: ReleaseKey {
+        key.0 == plane_id and key.2 == bidder_id and holds_open(db, key, until)
+      }
+    })
     and (every sheet in @sheets {
       any key: ReleaseKey {
         key.0 == plane_id and key.2 == bidder_id and sheet.shows(db, key)
@@ -62,6 +68,35 @@ pub spec fn RoomSheet.shows(self, db: State, key: ReleaseKey) -> Bool {
     }
 }
 
+// They're each question that the bidder has asked about the plane, and no others.
+pub spec fn are_questions_of(
+  shown: [RoomQuestion],
+  db: State,
+  plane_id: Str,
+  bidder_id: Str,
+) -> Bool {
+  (every question in shown { question.shows(db, (plane_id, bidder_id, question.number)) })
+    and every key: QuestionKey {
+      if key.0 == plane_id and key.1 == bidder_id and db.questions.row(key) is not none {
+        any question in shown { question.number == key.2 }
+      }
+    }
+}
+
+pub spec fn RoomQuestion.shows(self, db: State, key: QuestionKey) -> Bool {
+  (text, asked_at) = saved_question(db, key) else return false
+  @number == key.2
+    and @text == text
+    and @asked_at == asked_at
+    and match db.outcomes.row(key)?.fate {
+      none => @status is :waiting
+      some(:answered(sheet_id)) =>
+        @status is :answered(number) and db.releases.row((key.0, sheet_id, key.1))?.number == number
+      some(:declined(reason)) => @status == :declined(reason)
+      some(:taken_back) => @status is :taken_back
+    }
+}
+
 // ## The steps from the saved rows to a room
 
 spec fn are_own_planes(db: State, bidder_id: Str, planes: [OwnPlane]) -> Bool {
@@ -69,6 +104,7 @@ spec fn are_own_planes(db: State, bidder_id: Str, planes: [OwnPlane]) -> Bool {
     db.entries.row((own.id, bidder_id))?.is_withdrawn == own.is_withdrawn
       and db.planes.row(own.id) == own.plane
       and db.arrivals.row(bidder_id) == own.arrived_at
+      and are_questions_of(own.questions, db, own.id, bidder_id)
   })
     and every key: EntryKey {
       if key.1 == bidder_id and db.entries.row(key) is not none {
@@ -103,6 +139,8 @@ spec fn is_arranged_from(shown: [RoomPlane], planes: [OwnPlane], sheets: [OwnShe
 
 spec fn RoomPlane.is_made_of(self, own: OwnPlane, sheets: [OwnSheet]) -> Bool {
   @aircraft == own.plane.aircraft
+    and @questions == own.questions
+    and @asking.ends_before_any_close(own, @sheets)
     and (every sheet in @sheets {
       any it in sheets { it.plane_id == own.id and it.sheet == sheet }
     })
@@ -119,6 +157,14 @@ spec fn RoomPlane.is_made_of(self, own: OwnPlane, sheets: [OwnSheet]) -> Bool {
           is_within_minimum(until, own.plane, sheet.released_at, own.arrived_at)
         }
     }
+}
+
+spec fn Asking.ends_before_any_close(self, own: OwnPlane, sheets: [RoomSheet]) -> Bool {
+  if self is :open(some(until)) {
+    own.plane.cut_off == until or any sheet in sheets {
+      is_within_minimum(until, own.plane, sheet.released_at, own.arrived_at)
+    }
+  }
 }
 
 proof fn arranged_planes_are_true(

@@ -7,7 +7,10 @@ import ./consistency { saved_sheet }
 import ./footing { before_any_release, Correction }
 import ./mentions { Showing }
 import ./roles { Role }
-import ./state { Acceptance, Bidder, Change, Closing, Event, Plane, ReleaseKey, seller, SheetKey, State }
+import ./state {
+  Acceptance, Bidder, Change, Closing, Event, Plane, QuestionKey, ReleaseKey, seller, SheetKey,
+  State,
+}
 
 pub fn sale_is_unchanged(before: State, after: State) -> Bool {
   // A new table won't compile until it's listed here.
@@ -289,16 +292,19 @@ pub fn questions_stay(before: State, after: State) -> Bool {
 }
 
 pub fn new_questions_are_true(before: State, after: State, tx: Tx) -> Bool {
-  after.questions.all_changes(before.questions, ((plane_id, bidder_id, number), _, new_question) => {
-    question = new_question else return true
-    question.at == tx.now
-      and question.by_id == tx.user_id
-      and after.seats.get(tx.user_id)?.bidder_id == bidder_id
-      and after.is_bidding(plane_id, bidder_id)
-      and number == before.questions.count_under((plane_id, bidder_id)) + 1
-      and number <= max_questions
-      and may_still_ask(after, plane_id, bidder_id, tx.now)
-  })
+  after.questions.all_changes(
+    before.questions,
+    ((plane_id, bidder_id, number), _, new_question) => {
+      question = new_question else return true
+      question.at == tx.now
+        and question.by_id == tx.user_id
+        and after.seats.get(tx.user_id)?.bidder_id == bidder_id
+        and after.is_bidding(plane_id, bidder_id)
+        and number == before.questions.count_under((plane_id, bidder_id)) + 1
+        and number <= max_questions
+        and may_still_ask(after, plane_id, bidder_id, tx.now)
+    },
+  )
 }
 
 fn may_still_ask(db: State, plane_id: Str, bidder_id: Str, now: Moment) -> Bool {
@@ -317,14 +323,17 @@ pub fn only_askers_take_back(before: State, after: State, tx: Tx) -> Bool {
 pub fn new_outcomes_are_true(before: State, after: State, tx: Tx) -> Bool {
   after.outcomes.all_changes(before.outcomes, (key, _, new_outcome) => {
     outcome = new_outcome else return true
-    outcome.at == tx.now and outcome.by_id == tx.user_id and after.is_bidding(key.0, key.1)
+    outcome.at == tx.now
+      and outcome.by_id == tx.user_id
+      and before.is_waiting(key)
+      and after.is_bidding(key.0, key.1)
   })
 }
 
 pub fn replies_are_allowed(before: State, after: State, tx: Tx) -> Bool {
   after.outcomes.all_changes(before.outcomes, (key, _, outcome) => match outcome?.fate {
-    some(:answered(sheet_id)) => tx.role >= Role.team.rank()
-      and after.releases.has((key.0, sheet_id, key.1))
+    some(:answered(sheet_id)) =>
+      tx.role >= Role.team.rank() and after.releases.has((key.0, sheet_id, key.1))
     some(:declined(_)) => tx.role >= Role.lead.rank()
     some(:taken_back) | none => true
   })
@@ -464,6 +473,21 @@ pub proof fn nobody_is_shut_out_on_arriving(
   require db.entries.row((plane_id, me))?.is_withdrawn == false
   claim db.arrivals.row(me) is some(arrived)
     and now.micros() - arrived.micros() >= plane.minimum_days * 86_400_000_000
+}
+
+// Nor am I still waiting for a reply, or before the cut-off that I was given.
+pub proof fn nobody_is_shut_out_while_asking(
+  db: State,
+  plane: Plane,
+  now: Moment,
+  question: QuestionKey,
+) {
+  require db.contest(question.0, plane).may_close(now)
+  claim if plane.cut_off is some(at) { now >= at }
+  claim if db.entries.row((question.0, question.1))?.is_withdrawn == false
+      and db.questions.row(question) is not none {
+    db.outcomes.row(question) is not none
+  }
 }
 
 // ## "Open until at least"

@@ -532,6 +532,7 @@ test "an outcome is true, and only a remaining firm takes its own question back"
   expect broken_by_ending(asked, taken_back, role: :bidder) is none
   expect broken_by_ending(asked, Outcome { ..taken_back, at: five_days_on }) == rule
   expect broken_by_ending(asked, Outcome { ..taken_back, by_id: "tia" }) == rule
+  expect broken_by_ending(seated_state(), taken_back) == rule
 
   var withdrawn = copy asked, rival = copy asked, closed = copy asked
   withdrawn.entries.put(("a320", "tern"), Entry { is_withdrawn: true, since: released_at })

@@ -88,7 +88,11 @@ view PlaneScreen(id: Text) at "/planes/{id}" in Shell {
       <hgroup>
         <h2>"Questions"</h2>
         <p class="cut-off">
-          if @plane.outlook.cut_off is some(at) { "Cut-off: {dates.in_full(at)}" } else { "No cut-off" }
+          if @plane.outlook.cut_off is some(at) {
+            "Cut-off: {dates.in_full(at)}"
+          } else {
+            "No cut-off"
+          }
         </p>
       </hgroup>
       if @is_open and @me.is_lead {

@@ -1,4 +1,5 @@
-// What the team sees of bidders' questions: those that are waiting across the sale, and one of them.
+// What the team sees of bidders' questions: those that are waiting across the sale, and one of
+// them.
 import locale
 import ../../src/account
 import ../../src/questions
@@ -15,7 +16,8 @@ view QuestionsScreen() at "/questions" in Shell {
   <title>"Questions"</title>
   <header>
     <hgroup>
-      <h1>"Waiting questions"</h1><p>"Bidding on a plane can't close while one of these is about it."</p>
+      <h1>"Waiting questions"</h1>
+      <p>"Bidding on a plane can't close while one of these is about it."</p>
     </hgroup>
   </header>
   if @waiting.is_empty() {
@@ -34,8 +36,11 @@ view QuestionsScreen() at "/questions" in Shell {
   }
 }
 
-view QuestionScreen(plane_id: Text, bidder_id: Text, number: Int)
-    at "/questions/{plane_id}/{bidder_id}/{number}" in Shell {
+view QuestionScreen(
+  plane_id: Text,
+  bidder_id: Text,
+  number: Int,
+) at "/questions/{plane_id}/{bidder_id}/{number}" in Shell {
   live question = await Server.questions.one(plane_id, bidder_id, number)
   live plane_sheets = await Server.sheets.of_plane(plane_id)
   live me = await Server.account.me()
@@ -47,7 +52,9 @@ view QuestionScreen(plane_id: Text, bidder_id: Text, number: Int)
     <article class="card stack question">
       <div class="row"><h1>{@heading}</h1><ProgressBadge progress={@question.progress}/></div>
       <p class="question-text">{@question.text}</p>
-      <p class="muted">"Asked by {@question.asked_by} on {locale.date_time(@question.asked_at)}."</p>
+      <p class="muted">
+        "Asked by {@question.asked_by} on {locale.date_time(@question.asked_at)}."
+      </p>
     </article>
     <aside class="stack">
       if @plane_sheets.first_where(it => it.id == @question.sheet_id) is some(sheet) {

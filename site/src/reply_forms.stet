@@ -55,14 +55,20 @@ pub view ChooseForm(question: ListedQuestion, sheets: [ListedSheet]) {
         <option value={sheet.id}>"{sheet.wording.title} ({note})"</option>
       }
     </select>
-    if @picked is some(sheet) { <blockquote class="question-text">{sheet.wording.body}</blockquote> }
-    <p class="muted">"Choosing releases nothing. The question is answered once {@name} has the sheet."</p>
+    if @picked is some(sheet) {
+      <blockquote class="question-text">{sheet.wording.body}</blockquote>
+    }
+    <p class="muted">
+      "Choosing releases nothing. The question is answered once {@name} has the sheet."
+    </p>
     <div class="row">
       <button class="primary" disabled={@picked is none}>"Choose"</button>
       <button type="button" on.click={@is_writing = true}>"Write a new draft"</button>
     </div>
   </form>
-  if @is_writing { <AnswerDialog question={question} on.close={@is_writing = false}/> }
+  if @is_writing {
+    <AnswerDialog question={question} on.close={@is_writing = false}/>
+  }
 }
 
 // It starts blank, since the question's own words could give its firm away.
@@ -83,7 +89,9 @@ view AnswerDialog(question: ListedQuestion, on.close) {
     >
       <h2>"New fact sheet"</h2>
       <blockquote class="question-text">{question.text}</blockquote>
-      <p class="alert warning">"Rivals will be owed this sheet, so don't let it show that anyone asked."</p>
+      <p class="alert warning">
+        "Rivals will be owed this sheet, so don't let it show that anyone asked."
+      </p>
       <WordingFields wording={edit @draft}/>
       <footer>
         <button type="button" on.click={on.close()}>"Cancel"</button>

@@ -1,4 +1,5 @@
-// The planes in a bidder's room, each with the sheets that the bidder has been given and its questions.
+// The planes in a bidder's room, each with the sheets that the bidder has been given and its
+// questions.
 import icons { Icon }
 import ../../src/room { RoomPlane, RoomSheet, Standing }
 import ./dates

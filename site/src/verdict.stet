@@ -89,7 +89,9 @@ pub view Verdict(plane: ListedPlane, children: view()) {
         <p class="hold-up">"Bidding can't close while {not_answered(@outlook.unanswered)}."</p>
       }
       if @outlook.awaits_cut_off and @outlook.cut_off is some(at) {
-        <p class="hold-up">"Bidding can't close before the cut-off for questions, on {dates.day_and_time(at)}."</p>
+        <p class="hold-up">
+          "Bidding can't close before the cut-off for questions, on {dates.day_and_time(at)}."
+        </p>
       }
     </hgroup>
     if @outlook.closed_at is some(at) {
