@@ -88,9 +88,12 @@ dialog.roomy textarea { min-height: 11rem }
 .room-plane .title { font-weight: 550 }
 .room-questions { --gap: 0.5rem; padding-top: 1rem; border-top: 1px solid var(--border) }
 .question-text { white-space: pre-wrap; overflow-wrap: anywhere }
+.room-questions li { flex-wrap: wrap }
+.room-questions li > div { flex: 1 1 14rem }
 .reply { font-weight: 550 }
 
 /* Questions, for the team */
+.question p { margin: 0 }
 .question h1 { font-size: 1.375rem }
 .question .question-text { max-width: 40rem; font-size: 1.125rem }
 .question-gist { display: -webkit-box; -webkit-box-orient: vertical; -webkit-line-clamp: 2; overflow: hidden; overflow-wrap: anywhere }

@@ -120,7 +120,7 @@ test "nobody asks after a close, and a firm that has withdrawn isn't told of it"
     expect ask_as(tia, "Why?") fails e and e.message == "Bidding on EI-GXA has closed."
     tab = cy.open_tab("/room")
     expect question_rows(tab) == ["Why?", "Question 1 · Mar 1, 9:00 AM", "Waiting"]
-    expect tab.texts(css(".asking")) == ["These are frozen, since you've withdrawn."]
+    expect tab.texts(css(".asking")) == ["You've withdrawn, so any that are waiting are frozen."]
     expect tab.count(css("main button")) == 0
   })
 }

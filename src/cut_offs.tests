@@ -57,7 +57,7 @@ test "a lead sets a cut-off, which ends asking and holds up the close" with scen
       == "Mar 2, 2027, 9:00 AM|EI-GXA|Cut-off set||Mar 8, 2027, 9:00 AM|Deal lead"
     expect tom.get("/record.csv").contains("EI-GXA,Cut-off set,,2027-03-08T09:00:00")
     toms.visit("/planes")
-    expect toms.texts(css(".close-date")) == ["Mon, Mar 8, 9:00 AM the cut-off for questions"]
+    expect toms.texts(css(".close-date")) == ["Mon, Mar 8, 9:00 AM at the cut-off for questions"]
     for open in [tab, toms] { open.close() }
     for name in ["tia", "cy"] {
       room = signed_in(name).open_tab("/room", browser: name)

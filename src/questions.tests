@@ -276,3 +276,21 @@ test "an answer is searched for names like any other sheet" with scenarios {
     expect questions_of(tia)[0].status is :waiting
   })
 }
+
+test "a draft that's being typed outlasts its question, but isn't saved as its answer"
+    with scenarios, test_tabs {
+  play(() => {
+    (deal, tia, _) = told_rivals()
+    ask_as(tia, "Seats?")
+    tab = deal.lead.open_tab("/questions/{deal.plane}/{deal.tern}/1")
+    tab.click("Write a new draft")
+    tab.type("Title", "Cabin")
+    tab.type("Facts", "It has 180 seats.")
+    tia.send(Server.room.take_back("EI-GXA", 1))
+    wait(5s)
+    tab.click("Save as a draft")
+    expect tab.is_visible("That question is no longer waiting.")
+    expect tab.value("Facts") == "It has 180 seats."
+    expect deal.lead.send(Server.sheets.of_plane(deal.plane)).size == 2
+  })
+}

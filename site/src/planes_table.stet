@@ -76,10 +76,10 @@ view EarliestClose(plane: ListedPlane) {
       <span class="muted">"Closed on {dates.day(at)}"</span>
     } else if @outlook.wait is some(wait) {
       <span>{dates.deadline(wait.until)}</span>
-      if supposition(@outlook) is some(condition) { <small>{condition}</small> }
       if @outlook.awaits_cut_off and @outlook.cut_off == wait.until {
-        <small>"the cut-off for questions"</small>
+        <small>"at the cut-off for questions"</small>
       }
+      if supposition(@outlook) is some(condition) { <small>{condition}</small> }
     } else {
       <span class="muted">"No date yet"</span>
     }

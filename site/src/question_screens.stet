@@ -6,7 +6,7 @@ import ../../src/questions
 import ../../src/sheets
 import ./layout { BackLink, Shell }
 import ./questions_table { ProgressBadge, QuestionsTable }
-import ./reply_forms { ChooseForm, DeclineForm }
+import ./reply_forms { AnswerDialog, ChooseForm, DeclineForm }
 
 view QuestionsScreen() at "/questions" in Shell {
   live listed = await Server.questions.waiting()
@@ -45,6 +45,7 @@ view QuestionScreen(
   live plane_sheets = await Server.sheets.of_plane(plane_id)
   live me = await Server.account.me()
   live heading = "Question {number} from {@question.firm.name}"
+  var is_writing = false
 
   <title>{@heading}</title>
   <BackLink href="/planes/{plane_id}" label={@question.registration}/>
@@ -71,7 +72,7 @@ view QuestionScreen(
       }
       match @question.progress {
         :waiting => {
-          <ChooseForm question={@question} sheets={@plane_sheets}/>
+          <ChooseForm question={@question} sheets={@plane_sheets} on.write={@is_writing = true}/>
           if @me.is_lead { <DeclineForm question={@question}/> }
         }
         :answered => {}
@@ -83,4 +84,9 @@ view QuestionScreen(
       }
     </aside>
   </div>
+
+  // This stays if the question stops waiting, so that what's typed in it isn't lost.
+  if @is_writing {
+    <AnswerDialog question={@question} on.close={@is_writing = false}/>
+  }
 }

@@ -20,7 +20,7 @@ pub view QuestionsTable(questions: [ListedQuestion], label: Str, has_planes: Boo
     data_table.column("text", "Question", sortable: false, cell_class: "wrap"),
     data_table.column("bidder", "Bidder"),
     data_table.column("plane", "Plane", hidden: not has_planes),
-    data_table.Column { ..data_table.column("order", "Asked"), numeric: false },
+    data_table.column("order", "Asked"),
     data_table.column("progress", "State", has_data: false),
   ]
   live table = data_table.table(@rows, row => row.id, @columns, default_sort: "order")

@@ -19,12 +19,11 @@ fn has_sheet(question: ListedQuestion, sheet: ListedSheet) -> Bool {
   sheet.holders.any(it => it.bidder_id == question.bidder_id)
 }
 
-pub view ChooseForm(question: ListedQuestion, sheets: [ListedSheet]) {
+pub view ChooseForm(question: ListedQuestion, sheets: [ListedSheet], on.write) {
   live decision = calls.deciding_on(pending(question))
   live name = question.firm.short_name
   var picked_id = ""
   live picked = sheets.first_where(it => it.id == @picked_id)
-  var is_writing = false
 
   fn choose() {
     sheet = copy @picked else return
@@ -63,16 +62,13 @@ pub view ChooseForm(question: ListedQuestion, sheets: [ListedSheet]) {
     </p>
     <div class="row">
       <button class="primary" disabled={@picked is none}>"Choose"</button>
-      <button type="button" on.click={@is_writing = true}>"Write a new draft"</button>
+      <button type="button" on.click={on.write()}>"Write a new draft"</button>
     </div>
   </form>
-  if @is_writing {
-    <AnswerDialog question={question} on.close={@is_writing = false}/>
-  }
 }
 
 // It starts blank, since the question's own words could give its firm away.
-view AnswerDialog(question: ListedQuestion, on.close) {
+pub view AnswerDialog(question: ListedQuestion, on.close) {
   live decision = calls.deciding_on(pending(question))
   var draft = Draft<Wording>.blank()
 

@@ -39,7 +39,7 @@ fn asking_note(plane: RoomPlane) -> Text {
     :open(some(until)) => "You can ask until {dates.in_full(until)}."
     :too_late(since) => "Your time to ask ended on {dates.in_full(since)}."
     :used_up => "You've asked all {max_questions} of your questions about this plane."
-    :over if plane.standing is :withdrawn => "These are frozen, since you've withdrawn."
+    :over if plane.standing is :withdrawn => "You've withdrawn, so any that are waiting are frozen."
     :over => "Bidding has closed, so you can't ask any more."
   }
 }
