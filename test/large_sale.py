@@ -1,9 +1,10 @@
 #!/usr/bin/env python3
-"""Runs a large sale through the built server, and checks its list of missing releases against sets."""
+"""Runs a large sale through the built server, and checks its missing releases and its questions."""
 import http.cookiejar
 import json
 import os
 import random
+import re
 import subprocess
 import time
 import urllib.request
@@ -11,13 +12,22 @@ import uuid
 
 PLANES, BIDDERS, SHEETS = 20, 12, 30
 
+# Every bidder asks all 100 of its questions about this many of the planes.
+ASKED_ABOUT = int(os.environ.get("ASKED_ABOUT", 1))
+
 SITE = os.environ["URL"]
-browser = urllib.request.build_opener(
-    urllib.request.ProxyHandler({}), urllib.request.HTTPCookieProcessor(http.cookiejar.CookieJar())
-)
 
 
-def call(export, **arguments):
+def new_browser():
+    return urllib.request.build_opener(
+        urllib.request.ProxyHandler({}), urllib.request.HTTPCookieProcessor(http.cookiejar.CookieJar())
+    )
+
+
+browser = new_browser()
+
+
+def call(export, browser=browser, **arguments):
     headers = {"content-type": "application/json", "origin": SITE, "idempotency-key": str(uuid.uuid4())}
     request = urllib.request.Request(f"{SITE}/_calls/{export}", json.dumps(arguments).encode(), headers)
     return json.loads(browser.open(request, timeout=30).read() or "null")
@@ -47,11 +57,53 @@ def add_plane(number, bidders):
     return missing
 
 
-def timed(export):
+def timed(export, **arguments):
     start = time.monotonic()
-    result = call(export)
+    result = call(export, **arguments)
     print(f"{export}: {time.monotonic() - start:.3f} s")
     return result
+
+
+def mailed_codes():
+    with open("server.log") as log:
+        return re.findall(r"http://\S+#([\w.-]+)", log.read())
+
+
+def person_at(bidder):
+    """Returns the browser of someone who has accepted an invitation. The server logs its mail."""
+    earlier, email, person = len(mailed_codes()), f"{bidder}@example.com", new_browser()
+    call("people/invite_to_room", bidder_id=bidder, name="Pat", email=email)
+    for _ in range(300):
+        if len(mailed_codes()) > earlier:
+            break
+        time.sleep(0.05)
+    call("reset/set_password", person, code=mailed_codes()[earlier], password="a-long-password")
+    call("account/sign_in", person, email=email, password="a-long-password")
+    return person
+
+
+def ask_and_answer(bidders):
+    """One release answers all of the first plane's questions."""
+    people = [person_at(bidder) for bidder in bidders]
+    asked = [(f"EI-{plane}", n, who) for plane in range(ASKED_ABOUT) for n in range(1, 101) for who in range(BIDDERS)]
+    for registration, _, who in asked:
+        call("room/ask", people[who], registration=registration, text="?" * 1000)
+    waiting = timed("questions/waiting")
+    assert [(it["registration"], it["number"], bidders.index(it["bidder_id"])) for it in waiting] == asked
+
+    plane, wording = waiting[0]["plane_id"], {"title": "Answers", "topic": "technical", "body": "Yes."}
+    sheet = call("sheets/add", plane_id=plane, corrects=None, wording=wording)
+    for it in timed("questions/of_plane", plane_id=plane):
+        seen = {"plane_id": plane, "bidder_id": it["bidder_id"], "number": it["number"], "sheet_id": None}
+        call("questions/choose", seen=seen, sheet_id=sheet)
+    timed("releases/release", seen={"plane_id": plane, "id": sheet, "wording": wording}, bidder_ids=bidders)
+
+    held_up = [bool(plane["outlook"]["unanswered"]) for plane in timed("planes/list")]
+    assert held_up == [0 < number < ASKED_ABOUT for number in range(PLANES)]
+    own = timed("room/mine", browser=people[0])["planes"][0]["questions"]
+    assert [it["status"] for it in own] == [{"answered": PLANES * SHEETS + 1}] * 100
+    kinds = [line["what"] for line in timed("record/lines")]
+    assert (kinds.count("asked"), kinds.count("answered")) == (len(asked), 100 * BIDDERS)
 
 
 def run_sale():
@@ -74,10 +126,12 @@ def run_sale():
     kinds = [line["what"] for line in timed("record/lines")]
     assert kinds.count("released") == PLANES * BIDDERS * SHEETS
     assert kinds.count("confirmed") == sum(map(len, expected))
+    ask_and_answer(bidders)
 
 
 # A script starts in an empty folder, so the server starts with no data.
 settings = {"ADMIN_EMAIL": "lead@example.com", "ADMIN_PASSWORD": "a-long-password"}
+settings |= {"SMTP": "log", "MAIL_FROM": "app@example.com", "SITE_URL": SITE}
 with open("server.log", "w") as log:
     server = subprocess.Popen([os.environ["PROGRAM"]], env=os.environ | settings, stdout=log, stderr=log)
 try:
