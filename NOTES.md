@@ -78,4 +78,5 @@ There are three kinds of people, and everyone joins by invitation.
 - From the cut-off on, asking is refused, except that a firm gets 24 hours from its first sheet about the plane or its arrival, whichever is later. With no cut-off, it can ask until the close. A room shows its own firm's last time to ask, and shows none while the firm has no sheet or is withdrawn.
 - Asking, taking back and declining restart no wait. A plane isn't shown as ready before its cut-off or while a question holds it up, and the team is told why. The earliest close is never before the cut-off, and says that it supposes waiting questions need no further release.
 - People who can sign in are mailed a link, with no question, answer or reason in it: the team at each question, the asking firm at an answer or a decline, and each remaining bidder that has a sheet about the plane when its cut-off is set or moved. An answer that comes with a release gets only the release's mail.
+- A plane that's removed before its first release takes its cut-off with it, since no room has shown that.
 - Each question, outcome and cut-off gets a line on the record, with the firm's name of that day. An answer's line is signed by whoever took the step that answered it, whether that was the choice or the release. A choice alone gets no line.

@@ -1,6 +1,6 @@
 # Even Footing
 
-A deal room for selling aircraft. The deal team writes fact sheets about each plane and releases them to chosen bidders, who read them in their own private rooms. The team is shown where rivals have been told different things, which releases would even that out, and the earliest date when bidding on each plane can close. One server holds one sale. NOTES.md has its rules, and any open question.
+A deal room for selling aircraft. The deal team writes fact sheets about each plane and releases them to chosen bidders, who read them in their own private rooms. Bidders ask questions there, and the only answer is a sheet, which their rivals are then owed too. The team is shown where rivals have been told different things, which releases would even that out, and the earliest date when bidding on each plane can close. One server holds one sale. NOTES.md has its rules, and any open question.
 
     ADMIN_NAME=Ann ADMIN_EMAIL=ann@example.com ADMIN_PASSWORD=… stet run --watch
 
@@ -11,12 +11,15 @@ The proofs trust Stet's store and its sign-in. They're about calls that return, 
 
 **Of every change that the server can make**
 - Bidding on a plane only closes if every remaining bidder has every sheet that any of them has, and every released correction of those. Each has had them for the plane's minimum, and arrived at least that long ago, by the server's clock. A saved arrival never moves.
-- Only a lead closes bidding. After that the plane, its sheets, its releases and who was bidding never change.
+- Bidding never closes before the plane's cut-off, or while a remaining bidder's question is waiting.
+- Only a lead closes bidding. After that the plane, its cut-off, its sheets, its releases, its questions and who was bidding never change.
+- A question is never reworded or deleted, and its outcome never changes. It only gets one while its firm remains. An answer is a sheet about that plane which its firm has, and only a lead declines.
+- Only a lead sets a cut-off, from 24 hours to 30 days ahead. It only moves later, and only goes if its plane is removed before any release.
 - Each rename is saved for good, with the old names, its time and who made it. No change alters the name that an earlier line of the record refers to. Making the lines from those is only tested.
 - A released sheet is never rewritten or deleted. A release is never taken back, has its true time and sender, and only goes to a remaining bidder.
 - A bidder that has a correction has the sheet that it corrects.
 - After a plane's first release, its details are fixed and its minimum never goes down.
-- Only the team changes planes, bidders, sheets and releases. A withdrawal or other event stays on the record for as long as its plane does.
+- Only the team changes planes, bidders, sheets, releases and the sheet that's chosen for a question. A withdrawal or other event stays on the record for as long as its plane does.
 - A bidder leaves a plane only by withdrawal, unless the plane is removed.
 - Someone who acts for a bidder acts for that one for as long as they have an account. Only a lead changes a role, and never that of someone who acts for a bidder.
 - No release lacks its sheet, plane or bidder. A new build checks that, and the rule about corrections, on all the saved rows, and doesn't start if either fails. The proofs below rely on both.
@@ -25,22 +28,27 @@ The proofs trust Stet's store and its sign-in. They're about calls that return, 
 - The releases that are listed, by their sheets' titles and their bidders' names, would even the bidders out, and each of them is needed. Who already has those sheets is only tested.
 - Every plane is listed, and is shown as uneven, ready or closed just when it is.
 - Evening out an open plane is accepted if the list is up to date, and a lead has confirmed just the mentions that the search finds, if any. It makes just those releases, and leaves the saved plane even.
-- For bidders who have all arrived and are even, the earliest close is exact. If they've arrived but are uneven, it's met if they're evened out by the end of the minute in which it was worked out, and the plane doesn't otherwise change. The date while a bidder hasn't arrived is only tested.
+- The earliest close is never before the cut-off. For bidders who have all arrived, are even and have no question waiting, it's exact. If they've arrived but are uneven, it's met if they're evened out by the end of the minute in which it was worked out, no question is waiting, and the plane doesn't otherwise change. The date while a bidder hasn't arrived is only tested.
 - Once a plane may close, a lead's close is accepted if their lists of its bidders, withdrawals and drafts are up to date.
 - A close strands no draft that the lead's page didn't have, and removing a plane deletes none. At a close, that page also had each withdrawn bidder and when it was withdrawn.
+- Choosing a sheet for a question releases nothing, and the question stops waiting just if its firm already has that sheet. The bidders that are named as having a question waiting are just the remaining ones that do.
 - A release sends the wording that the person read to all the bidders that they chose, and to no others. That a draft's first release is accepted is only tested.
 
 **Of what a bidder is sent**
 - Its room has every sheet that was released to it and no others, each under its plane, with the saved wording, date and number. Asking by number gives its own sheet of that number, and is refused just if it has none. The order of the sheets is only tested.
-- While it remains a bidder, the plane can't close before the "open until at least" time that its room has shown.
-- Its room, a sheet and marking one as opened give the same replies and refusals in any two sales that agree on its own name, count of renames, arrival, entries, planes, releases, sheets and openings (src/privacy.stet). So those tell it nothing more of its rivals, of drafts, or of whether a plane may close. The proof doesn't cover other routes, timing, or a rival's trace in those rows themselves, such as in a sheet's words, an id or a number.
+- Under each plane, its room has each of its own questions and no others, with the saved text, date and outcome. An answer has the number of the right sheet.
+- While it remains a bidder, the plane can't close before the "open until at least" time, or the last time to ask, that its room has shown. That the last time to ask is the right one is only tested.
+- Its room, a sheet, marking one as opened, asking and taking back give the same replies and refusals in any two sales that agree on its own name, count of renames, arrival, entries, planes, releases, sheets, openings, questions and outcomes (src/privacy.stet). So those tell it nothing more of its rivals or their questions, of drafts, of a sheet that's only been chosen, or of whether a plane may close. The proof doesn't cover other routes, mail, timing, or a rival's trace in those rows themselves, such as in a sheet's words, an id or a number.
 
-The compiler checks that only `State.rules` and four functions in src/access.stet can unlock a saved sheet or a bidder's name, and that no change skips its proof.
+The compiler checks that only `State.rules` and five functions in src/access.stet can unlock a saved sheet, a question or a bidder's name, and that no change skips its proof.
 
 ## What's checked as each change is saved
-These aren't proved, but a change that breaks one saves nothing. Evening out and closing have to pass them too, and that they do is only tested.
+These aren't proved, but a change that breaks one saves nothing. Evening out, closing and the other steps have to pass them too, and that they do is only tested.
 - No bidder is newly shown a sheet or a plane's details in which the search finds another bidder's current or former name, unless a lead's confirmation of that mention goes on the record in the same change. A draft in which it finds a current name isn't released at all.
 - A firm's arrival is saved only as one of its people sets a password, with that time, or undated at a start if one of them had accepted before.
+- A question is asked by someone at its own firm, which remains, has a sheet about the plane, is within its time to ask and hasn't had its 100. It has its true time and asker, and only that firm takes it back.
+- A question is answered by just the sheet that was chosen for it, in the same change that leaves its firm with that sheet.
+- Each cut-off, and each new arrival, has its line on the record.
 - A new line of the record refers to its bidder's current name.
 - Every entry, withdrawal and reinstatement has its line on the record, with its true time and who made it.
 - Nobody on the team is given a bidder to act for.
@@ -48,28 +56,31 @@ These aren't proved, but a change that breaks one saves nothing. Evening out and
 - Only a sheet's recipient marks it as opened, and only once. Only the team sets someone else's name.
 
 ## What's only tested
-- **That no route tells a bidder anything of its rivals.** Tests play a sale twice and compare every reply that a bidder gets. The sales differ in a rival, its name, its releases, a correction, its arrival, its opening a sheet or its withdrawal, or in whether the plane may close as the days pass. They don't compare how long replies take.
+- **That no route tells a bidder anything of its rivals.** Tests play a sale twice and compare every reply that a bidder gets. The sales differ in a rival, its name, its releases, a correction, its arrival, its opening a sheet, its questions or its withdrawal, in the draft that's chosen for the bidder's own question, or in whether the plane may close as the days pass. They don't compare how long replies take.
 - **That the search finds a name,** and that the team is shown the text and the name. Its limits are below.
+- That a question, a decline or a cut-off is accepted when it should be, that deleting a draft clears it from its questions, and the team's lists of questions.
 - That a firm's first acceptance is saved as its arrival, and that a plane which an earlier build closed reads as it did.
 - That no plane or bidder is added twice under another spelling. A Cyrillic letter that looks like a Latin one still makes another name.
 - That the steps of a sale add up. src/whole_sale.tests runs generated steps on the server and on a plain model, and compares what's accepted, the team's outlook and each room.
 - Email, the lines of the record, and everything on the page.
-- People acting at once, screens that are out of date, lost replies, crashes and restarts. test/large_sale.py runs 7,200 releases through the built server. The time that a plane takes grows with the square of its releases, and is about half a second at 8,000. Evening out several thousand releases that each need a confirmation makes too large a request, so release those a sheet at a time.
+- People acting at once, screens that are out of date, lost replies, crashes and restarts. test/large_sale.py runs 7,200 releases and 1,200 questions through the built server. With ASKED_ABOUT=20 it asks 24,000 of the longest kind, and the team's list of them and the record then each take 0.2 s, and are over 24 MB. The time that a plane takes grows with the square of its releases, and is about half a second at 8,000. Evening out several thousand releases that each need a confirmation makes too large a request, so release those a sheet at a time.
 
 ## What it can't do
 - **The search for names only finds a bidder's name or short name, current or former.** It can't find a hint, a misspelling, a name that's split inside a word or joined to another, or a firm that hasn't been added yet. Nor does it know a name that was replaced before renames were kept.
 - **What a bidder can already read stays in its room.** If a firm is added or renamed afterwards, the plane's page points out the sheets and details that name it, but nothing is taken back. Whether a mention is harmless is the lead's judgment.
+- **It can't judge a reply.** A sheet's wording may show rivals that someone asked, and the choice of a reason may itself hint at an answer, as to "Is Corvus bidding?". Nor can it see a reply that's sent outside the app.
 - **"Not opened" doesn't prove that a sheet is unread.** A room's reply has the text of all its sheets, so a script can read one without opening it.
-- **The team isn't told of mail that isn't delivered,** whether it's an invitation or a notice of a release, a withdrawal or a reinstatement.
+- **The team isn't told of mail that isn't delivered,** whether it's an invitation or any other notice.
 
 ## Finding your way
 - src/footing.stet decides what's even and when bidding can close. Start there.
 - src/state.stet has the saved data, src/rules.stet what every change has to pass, src/consistency.stet how the rows agree, and src/access.stet who may see what. Most other files in src/ export what a screen calls.
 - src/mentions.stet searches for names, and src/disclosures.stet has a lead confirm them.
+- src/asking.stet has the bidders' side of questions, src/questions.stet the team's, and src/cut_offs.stet the cut-off.
 - site/ is the page, and share/ has the types that both sides use.
 - src/busy_sale.tests builds a realistic sale, for tests and screenshots.
 
-The page uses Stet's look, data table, dialogs, menus, toasts, icons, avatars and MultiSelect. A sheet's recipients are plain checkboxes and not a MultiSelect, so that those who are left out stay in view. It leaves out tabs, so that a plane's gaps, sheets and bidders are seen together, and tooltips, since the grid has a key that also works on a phone.
+The page uses Stet's look, data table, dialogs, menus, toasts, icons, avatars, relative times and MultiSelect. A sheet's recipients are plain checkboxes and not a MultiSelect, so that those who are left out stay in view. The sheet that answers a question is picked from a plain select and not a combobox, since a plane has few enough to scroll through. It leaves out tabs, so that a plane's gaps, sheets, questions and bidders are seen together, and tooltips, since the grid has a key that also works on a phone.
 
 ## Putting it online
 Stet's pages are experimental.
