@@ -1,7 +1,7 @@
 # Notes
 
 ## Open questions
-- **Should a reinstated bidder get time to ask?** We say no, since the 24 hours run only from a firm's first sheet or its arrival. So one that was withdrawn while the cut-off passed can't ask again unless a lead moves it.
+- **Should the close wait for a reinstated bidder's day to ask?** The ticket doesn't say. We say yes, since its room and its mail have given it that time (rule 12). So on a plane with a cut-off, a reinstatement can put the close back by up to a day, unless the firm is withdrawn again.
 
 ## Rules that must always hold
 There are three kinds of people, and everyone joins by invitation.
@@ -23,7 +23,7 @@ There are three kinds of people, and everyone joins by invitation.
 9. Only the deal team changes the sale, apart from a firm's own questions, and only a lead closes bidding.
 10. Someone who acts for a bidder never moves to another bidder or to the deal team.
 11. A bidder that has a correction has the sheet that it corrects.
-12. While a bidder remains, bidding stays open until at least the time that its room has shown.
+12. While a bidder remains, bidding stays open until at least the time that its room has shown, including its last time to ask.
 13. A bidder leaves a plane only by withdrawal, unless the plane is removed.
 14. Every entry, withdrawal and reinstatement has its line on the record.
 15. A rename never changes an earlier line of the record.
@@ -32,6 +32,7 @@ There are three kinds of people, and everyone joins by invitation.
 18. Bidding never closes before the cut-off, or while a remaining bidder's question is waiting.
 19. A question is never reworded or deleted, and its outcome never changes.
 20. A cut-off is never brought forward or removed.
+21. Reinstating a firm never shortens its time to ask, and never moves the cut-off. Its rivals get no more time to ask, and no mail about it.
 
 ## Other rules
 - Only releases to remaining bidders, and their arrivals, start the wait.
@@ -75,7 +76,9 @@ There are three kinds of people, and everyone joins by invitation.
 - A withdrawn bidder's waiting questions are frozen until it's reinstated. It still sees them, nobody can answer, decline or take them back, and they hold nothing up.
 - The team's list has the waiting questions in the order that they were asked. Frozen ones are listed apart, until their plane closes. A plane's page has all of its own.
 - A lead may set a plane's cut-off from 24 hours to 30 days ahead, and is warned that it can't be undone. Within those bounds it can be moved later, even once it has passed.
-- From the cut-off on, asking is refused, except that a firm gets 24 hours from its first sheet about the plane or its arrival, whichever is later. With no cut-off, it can ask until the close. A room shows its own firm's last time to ask, and shows none while the firm has no sheet or is withdrawn.
+- From the cut-off on, asking is refused, except that a firm gets 24 hours from its first sheet about the plane, its arrival or its latest reinstatement on that plane, whichever is latest. With no cut-off, it can ask until the close. A room shows its own firm's last time to ask, and shows none while the firm has no sheet, has asked its 100 or is withdrawn.
+- Every reinstatement counts, however short the absence, and even if an earlier build saved it. A new withdrawal ends the time at once. If the firm's room shows a last time to ask just after a reinstatement, the mail about that gives it too.
+- On a plane with a cut-off, bidding doesn't close until 24 hours after a remaining bidder's latest reinstatement, even if that firm has asked its 100. It restarts no minimum. The earliest close allows for it, and the team is told when that's what sets the date.
 - Asking, taking back and declining restart no wait. A plane isn't shown as ready before its cut-off or while a question holds it up, and the team is told why. The earliest close is never before the cut-off, and says that it supposes waiting questions need no further release.
 - People who can sign in are mailed a link, with no question, answer or reason in it: the team at each question, the asking firm at an answer or a decline, and each remaining bidder that has a sheet about the plane when its cut-off is set or moved. An answer that comes with a release gets only the release's mail.
 - A plane that's removed before its first release takes its cut-off with it, since no room has shown that.
