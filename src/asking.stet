@@ -94,9 +94,10 @@ fn asking_of(own: OwnPlane, sheets: [RoomSheet], now: Moment) -> Asking {
   if own.questions.size >= max_questions { return :used_up }
   cut_off = own.plane.cut_off else return :open(none)
 
-  // A firm that comes late still gets a day.
+  // A firm that comes late, or comes back, still gets a day. If it has never been reinstated,
+  // `since` is when it was entered, which adds nothing because that came before its first sheet.
   start = if own.arrived_at is some(arrived) { max(first, arrived) } else { first }
-  until = max(cut_off, start + 24h)
+  until = max(cut_off, max(start, own.since) + 24h)
   if now < until { :open(until) } else { :too_late(until) }
 }
 

@@ -19,13 +19,13 @@ pub fn cutting_off(deal: Sale, at: Moment) -> ExportCall<()> {
   Server.cut_offs.set(Seen.of(CutOff { plane_id: deal.plane, at: deal.outlook().cut_off }), at)
 }
 
-fn wait_until(at: Moment) { wait(at - Clock.now()) }
+pub fn wait_until(at: Moment) { wait(at - Clock.now()) }
 
-fn decline_first(deal: Sale, bidder_id: Str) {
+pub fn decline_first(deal: Sale, bidder_id: Str) {
   deal.lead.send(Server.questions.decline(Seen.of(pending_of(deal, bidder_id)), :not_known))
 }
 
-const too_late = "The cut-off for questions about this plane has passed."
+pub const too_late = "The cut-off for questions about this plane has passed."
 
 test "a lead sets a cut-off, which ends asking and holds up the close" with scenarios, test_tabs {
   play(() => {

@@ -97,6 +97,7 @@ data OwnPlane {
   id: Text,
   plane: Plane,
   is_withdrawn: Bool,
+  since: Moment,
   arrived_at: Moment?,
   questions: List<RoomQuestion>,
 }
@@ -119,6 +120,7 @@ fn own_planes(db: State, key: RoomKey) -> List<OwnPlane> {
     id,
     plane: plane_of(db, id),
     is_withdrawn: entry.is_withdrawn,
+    since: entry.since,
     arrived_at: db.arrivals.get(key.bidder_id),
     questions: own_questions(db, key, id),
   })

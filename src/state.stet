@@ -41,7 +41,7 @@ pub data Seat { bidder_id: Text }
 // What the record needs of an arrival besides its time. An earlier build's arrivals have none.
 pub data Acceptance { by_id: Text, naming: Int }
 
-// A bidder's interest in a plane. `since` is when it last joined or withdrew.
+// A bidder's interest in a plane. `since` is when it was last entered, withdrawn or reinstated.
 pub data Entry { is_withdrawn: Bool, since: Moment }
 
 pub type EntryKey = (Text, Text)  // plane and bidder

@@ -637,9 +637,15 @@ test "bidding doesn't close before the cut-off, nor in the change that moves tha
   expect moved_too == rule
 }
 
-test "nothing is asked from the cut-off on, except in a firm's first day" {
+test "nothing is asked from the cut-off on, except in a firm's first day or first day back" {
   var before = with_cut_off(seated_state(), released_at)
-  (since_sheet, since_arrival) = (each(24h - 1ms, 24h), each(24h - 1ms, 24h))
+  (since_sheet, since_arrival, since_return) =
+    (each(24h - 1ms, 24h), each(24h - 1ms, 24h), each(24h - 1ms, 24h))
+  before.entries.put(("a320", "tern"), Entry {
+    is_withdrawn: false,
+    since: released_at - since_return,
+  })
+
   before.releases.put(("a320", "engines", "tern"), Release {
     ..by_tom,
     at: released_at - since_sheet,
@@ -647,6 +653,7 @@ test "nothing is asked from the cut-off on, except in a firm's first day" {
 
   before.releases.put(("a320", "lease", "tern"), Release { ..by_tom, number: 2 })
   before.arrivals.put("tern", released_at - since_arrival)
-  expect (broken_by_asking(before) is none) == (since_sheet < 24h or since_arrival < 24h)
+  expect (broken_by_asking(before) is none)
+    == (since_sheet < 24h or since_arrival < 24h or since_return < 24h)
   expect broken_by_asking(with_cut_off(before, released_at + 1ms)) is none
 }

@@ -59,6 +59,7 @@ data Model {
   told: List<Told> = [],
   remaining: List<Firm> = [:tern, :corvus, :halcyon],
   people: List<Admitted> = [],
+  reinstated_on: Map<Firm, Int> = Map(),
   asked: List<Asked> = [],
   cut_off: Int? = none,
   day_zero: Moment,
@@ -113,7 +114,8 @@ fn Model.is_live(self, question: Asked) -> Bool {
 // The first day on which the firm can't ask, if there's a cut-off and it has a sheet.
 fn Model.asking_ends(self, firm: Firm) -> Int? {
   first = try @told.first_where(it => it.firm == firm)
-  max(try @cut_off, max(first.day, @arrival(firm) else 0) + 1)
+  starts = [first.day, @arrival(firm) else 0, @reinstated_on.get(firm) else 0]
+  max(try @cut_off, (try starts.max()) + 1)
 }
 
 fn Model.may_ask(self, firm: Firm) -> Bool {
@@ -188,7 +190,12 @@ fn take_step(edit deal: Sale, edit model: Model, step: Step) {
       }
 
       set_withdrawn_now(deal.lead, deal.plane, id_of(deal, firm), was_in)
-      if was_in { model.remaining.retain(it => it != firm) } else { model.remaining.push(firm) }
+      if was_in {
+        model.remaining.retain(it => it != firm)
+      } else {
+        model.remaining.push(firm)
+        model.reinstated_on[firm] = model.today
+      }
     }
     :admit(firm) => {
       _ = person_at(id_of(deal, firm), "person{model.people.size}")

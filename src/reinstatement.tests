@@ -1,0 +1,209 @@
+// A reinstated bidder gets a day to ask. Day 0 is Monday, March 1, and each day's steps come just
+// after 9:00.
+import calls { Seen }
+import test_tabs { css }
+import server/scenarios { kill, start, TestClient, wait }
+import ./bidders { add_bidder }
+import ./closing { closing_of }
+import ./cut_offs { CutOff, cutting_off, decline_first, too_late, wait_until }
+import ./entries { set_withdrawn_now }
+import ./main { play }
+import ./people { person_at }
+import ./planes { add_plane }
+import ./record
+import ./releases
+import ./room { ask_as, Asking }
+import ./sale { Sale, told_rivals }
+import ./sheets { add_sheet }
+
+// Tern and Corvus have just had a sheet, and the cut-off is on day 2. It returns Tia and Cy too.
+fn cut_off_sale() -> (Sale, TestClient, TestClient) {
+  (deal, tia, cy) = told_rivals()
+  deal.lead.send(cutting_off(deal, Clock.now() + 48h))
+  (deal, tia, cy)
+}
+
+fn withdraw(deal: Sale, bidder_id: Str) {
+  set_withdrawn_now(deal.lead, deal.plane, bidder_id, true)
+}
+
+// Returns the time that the record gives for it.
+fn reinstate(deal: Sale, bidder_id: Str) -> Moment {
+  set_withdrawn_now(deal.lead, deal.plane, bidder_id, false)
+  lines = deal.lead.send(Server.record.lines()).filter(it => it.what is :reinstated)
+  lines.map(it => it.at).max() else panic("it's on the record")
+}
+
+fn asking_for(person: TestClient) -> Asking { person.send(Server.room.mine()).planes[0].asking }
+
+fn asking_notes(person: TestClient, address: Str = "/room") -> List<Text> {
+  tab = person.open_tab(address, browser: address)
+  notes = tab.texts(css(".asking"))
+  tab.close()
+  notes
+}
+
+fn even_out(deal: Sale) {
+  deal.lead.send(Server.releases.even_out(Seen.of(deal.outlook().remedy)))
+}
+
+// It closes the plane then, and checks that it couldn't a second earlier.
+fn expect_first_close(deal: Sale, at: Moment) {
+  expect deal.outlook().wait?.until == at
+  wait_until(at - 1s)
+  expect deal.lead.send(closing_of(deal)) fails e and e.kind is :invalid
+  wait_until(at)
+  deal.lead.send(closing_of(deal))
+}
+
+fn released_at(person: TestClient, number: Int) -> Moment {
+  person.send(Server.room.sheet(number)).sheet.released_at
+}
+
+test "a bidder that's reinstated after the cut-off gets a day to ask" with scenarios, test_tabs {
+  play(() => {
+    (deal, _, cy) = cut_off_sale()
+    wait(24h)
+    withdraw(deal, deal.corvus)
+    wait(48h)
+    back_at = reinstate(deal, deal.corvus)
+    expect asking_notes(cy) == ["You can ask until Fri, Mar 5, 9:00 AM."]
+    expect asking_notes(deal.lead, "/bidders/{deal.corvus}")
+      == ["You can ask until Fri, Mar 5, 9:00 AM."]
+
+    kill()
+    start([])
+    wait_until(back_at + 24h - 1m)
+    ask_as(cy, "Door?")
+    wait_until(back_at + 24h)
+    expect ask_as(cy, "Gear?") fails e and e.message == too_late
+    expect asking_notes(cy) == ["Your time to ask ended on Fri, Mar 5, 9:00 AM."]
+    decline_first(deal, deal.corvus)
+    expect_first_close(deal, released_at(cy, 1) + 120h)
+  })
+}
+
+test "a reinstatement gives a rival no more time, and doesn't move the cut-off" with scenarios {
+  play(() => {
+    (deal, tia, _) = cut_off_sale()
+    cut_off = deal.outlook().cut_off
+    wait(24h)
+    withdraw(deal, deal.corvus)
+    wait(24h)
+    terns_room = tia.send(Server.room.mine())
+    wait(24h)
+    _ = reinstate(deal, deal.corvus)
+    expect tia.send(Server.room.mine()) == terns_room
+    expect ask_as(tia, "Door?") fails e and e.message == too_late
+    expect deal.outlook().cut_off == cut_off
+    expect deal.lead.send(Server.record.lines()).count(it => it.what is :cut_off_set) == 1
+  })
+}
+
+test "a reinstated bidder keeps a cut-off that's more than a day away" with scenarios {
+  play(() => {
+    (deal, tia, cy) = cut_off_sale()
+    wait(24h)
+    day_4 = Clock.now() + 72h
+    deal.lead.send(cutting_off(deal, day_4))
+    withdraw(deal, deal.corvus)
+    wait(24h)
+    _ = reinstate(deal, deal.corvus)
+    expect asking_for(cy) == :open(day_4) and asking_for(tia) == :open(day_4)
+    for hours_left in reverse 1..=24 {
+      wait_until(day_4 - 1h * hours_left)
+      ask_as(cy, "Door?")
+    }
+  })
+}
+
+test "each reinstatement gives a new day, and a withdrawal ends it" with scenarios, test_tabs {
+  play(() => {
+    (deal, _, cy) = cut_off_sale()
+    wait(49h)
+    withdraw(deal, deal.corvus)
+    wait(1h)
+    _ = reinstate(deal, deal.corvus)
+    expect asking_notes(cy) == ["You can ask until Thu, Mar 4, 11:00 AM."]
+    wait(1h)
+    withdraw(deal, deal.corvus)
+    expect ask_as(cy, "Door?") fails e and e.message == "Your firm has withdrawn from EI-GXA."
+    expect asking_notes(cy).is_empty()
+    wait(21h)
+    _ = reinstate(deal, deal.corvus)
+    expect asking_notes(cy) == ["You can ask until Fri, Mar 5, 9:00 AM."]
+    wait(23h)
+    ask_as(cy, "Door?")
+  })
+}
+
+test "a sheet that a reinstated bidder missed gives it no more time to ask" with scenarios {
+  play(() => {
+    (deal, _, cy) = cut_off_sale()
+    wait(24h)
+    withdraw(deal, deal.corvus)
+    wait(24h)
+    deal.release(add_sheet(deal.lead, deal.plane, "Cargo door"), [deal.tern])
+    wait(24h)
+    back_at = reinstate(deal, deal.corvus)
+    expect asking_for(cy) == :open(back_at + 24h)
+    wait(48h)
+    even_out(deal)
+    expect ask_as(cy, "Door?") fails e and e.message == too_late
+    expect_first_close(deal, released_at(cy, 2) + 120h)
+  })
+}
+
+test "a bidder that's reinstated with no sheet gets its day from its first" with scenarios {
+  play(() => {
+    (deal, _, _) = cut_off_sale()
+    osprey = add_bidder(deal.lead, "Osprey")
+    oz = person_at(osprey, "oz")
+    wait(24h)
+    deal.lead.send(Server.entries.add(deal.plane, [osprey]))
+    withdraw(deal, osprey)
+    wait(24h)
+    _ = reinstate(deal, osprey)
+    expect ask_as(oz, "Door?") fails e
+      and e.message == "You can ask once your firm has a sheet about this plane."
+    wait(48h)
+    even_out(deal)
+    expect asking_for(oz) == :open(released_at(oz, 1) + 24h)
+    expect_first_close(deal, released_at(oz, 1) + 120h)
+  })
+}
+
+test "a reinstatement gives no more questions, and no time on another plane" with scenarios {
+  set_time_limit(2m)
+  play(() => {
+    (deal, _, cy) = cut_off_sale()
+    other = add_plane(deal.lead, "EI-GXB")
+    deal.lead.send(Server.entries.add(other, [deal.corvus]))
+    deal.release(add_sheet(deal.lead, other, "Cabin"), [deal.corvus])
+    deal.lead.send(
+      Server.cut_offs.set(Seen.of(CutOff { plane_id: other, at: none }), Clock.now() + 48h)
+    )
+    wait(24h)
+    for _ in 0..99 { ask_as(cy, "Why?") }
+    withdraw(deal, deal.corvus)
+    wait(48h)
+    _ = reinstate(deal, deal.corvus)
+    ask_as(cy, "Why not?")
+    expect ask_as(cy, "Why not?") fails e
+      and e.message == "Your firm has asked all 100 of its questions about this plane."
+    expect cy.send(Server.room.ask("EI-GXB", "Why?")) fails e and e.message == too_late
+  })
+}
+
+test "with no cut-off, a reinstated bidder can ask until the close" with scenarios, test_tabs {
+  play(() => {
+    (deal, _, cy) = told_rivals()
+    wait(24h)
+    withdraw(deal, deal.corvus)
+    wait(24h)
+    _ = reinstate(deal, deal.corvus)
+    expect asking_notes(cy) == ["You can ask until bidding closes."]
+    wait(48h)
+    ask_as(cy, "Door?")
+  })
+}
