@@ -105,6 +105,10 @@ fn why_not(db: State, team: Team, contest: Contest, now: Moment) -> Text {
     return "Bidding can't close before the cut-off for questions."
   }
 
+  if contest.awaits_extra_day(now) {
+    return "Bidding can't close until a reinstated bidder has had its day to ask."
+  }
+
   days = contest.minimum_days.with_noun("day", "days")
   if contest.wait_start() != contest.latest_release() {
     return "Bidding can't close until {days} after the last bidder arrived."

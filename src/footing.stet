@@ -19,6 +19,7 @@ pub data Gap { sheet_id: Text, bidder_id: Text }
 
 // `bidders` are those who remain, and `askers` are those with a question that's waiting.
 // `holdings`, `arrivals` and `askers` may include other bidders, who count for nothing.
+// `last_joined` is the latest time that a remaining bidder was entered or reinstated.
 pub data Contest {
   bidders: List<Text>,
   holdings: List<Holding>,
@@ -27,6 +28,7 @@ pub data Contest {
   minimum_days: MinimumDays,
   askers: List<Text> = [],
   cut_off: Moment? = none,
+  last_joined: Moment? = none,
 }
 
 pub fn Contest.holds(self, bidder_id: Str, sheet_id: Str) -> Bool {
@@ -197,14 +199,22 @@ pub fn Contest.may_close(self, now: Moment) -> Bool {
       and @is_fair_at(now)
       and @has_everyone_had_time_by(now)
       and @has_no_question_waiting()
-      and @is_past_cut_off(now))
+      and @is_past_cut_off(now)
+      and @has_everyone_had_a_day_to_ask_by(now))
 
   start = @wait_start() else return false
   if not @is_settled() or @unanswered().first() is not none { return false }
+  if @extra_day_start() is some(joined) and now - joined < 24h { return false }
   now - start >= @minimum_wait() and not @awaits_cut_off(now)
 }
 
 pub fn Contest.awaits_cut_off(self, now: Moment) -> Bool { @cut_off is some(at) and now < at }
+
+// A reinstated bidder is told that it has a day to ask despite the cut-off, so the close waits for
+// that. A new bidder's day ends within its minimum anyway.
+fn Contest.extra_day_start(self) -> Moment? {
+  if @cut_off is none { none } else { @last_joined }
+}
 
 // This supposes that any gaps are filled, and any absent bidders arrive, at `now`, and that waiting
 // questions need no further release. It's none until a remaining bidder has a sheet.
@@ -212,8 +222,19 @@ pub fn Contest.earliest_close(self, now: Moment) -> Moment? {
   claim (result is not none) == @has_begun()
   claim if result is some(date) { @is_past_cut_off(date) }
 
+  date = try @earliest_without_extra_day(now)
+  if @extra_day_start() is some(joined) { max(date, joined + 24h) } else { date }
+}
+
+fn Contest.earliest_without_extra_day(self, now: Moment) -> Moment? {
   days_end = (try @days_begin(now)) + @minimum_wait()
   if @cut_off is some(at) { max(days_end, at) } else { days_end }
+}
+
+// Whether a reinstated bidder's day to ask is still running, and is what sets the earliest close.
+pub fn Contest.awaits_extra_day(self, now: Moment) -> Bool {
+  date = @earliest_close(now) else return false
+  now < date and @earliest_without_extra_day(now) != date
 }
 
 // When the minimum began, or would begin if the bidders were all here and evened out at `now`.
@@ -276,10 +297,17 @@ pub spec fn Contest.is_past_cut_off(self, now: Moment) -> Bool {
   if @cut_off is some(at) { now >= at }
 }
 
+pub spec fn Contest.has_everyone_had_a_day_to_ask_by(self, now: Moment) -> Bool {
+  if @cut_off is not none and @last_joined is some(at) {
+    now.micros() - at.micros() >= 86_400_000_000
+  }
+}
+
 // Whether this is what `before` becomes if these releases are made at `now`, and nothing else is.
 pub spec fn Contest.follows(self, before: Contest, releases: [Gap], now: Moment) -> Bool {
   @minimum_days == before.minimum_days
     and @cut_off == before.cut_off
+    and @last_joined == before.last_joined
     and identical(@arrivals, before.arrivals)
     and (every fix in @corrections { before.corrections.has(fix) })
     and (every id: Text { @bidders.has(id) == before.bidders.has(id) })

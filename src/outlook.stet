@@ -7,7 +7,8 @@ import ./footing { Arrival, before_any_release, Contest, Gap }
 import ./state { Plane, State }
 
 // The days that have to pass before the close. If a bidder is behind or absent, they'd begin now.
-// `until` is the earliest close, so it's the cut-off if that comes after those days.
+// `until` is the earliest close, so it's later if the cut-off or a reinstated bidder's day to ask
+// is.
 pub data Wait { from: Moment, until: Moment, is_from_release: Bool }
 
 // A sheet that some remaining bidders are owed. `held_by` is empty if it's a correction that only
@@ -23,6 +24,7 @@ pub data Outlook {
   wait: Wait?,
   cut_off: Moment?,
   awaits_cut_off: Bool,
+  awaits_extra_day: Bool,
   bidders: List<Text>,     // the short names of those who remain
   absent: List<Text>,      // and of those among them that haven't arrived
   unanswered: List<Text>,  // and of those that have a question waiting
@@ -44,6 +46,7 @@ pub fn of_plane(db: State, team: Team, plane_id: Str, now: Moment) -> Outlook {
     wait: wait_at(contest, now.round_up(1m)),
     cut_off: plane.cut_off,
     awaits_cut_off: plane.closing is none and contest.awaits_cut_off(now),
+    awaits_extra_day: plane.closing is none and contest.awaits_extra_day(now),
     bidders: team.short_names(db, contest.bidders),
     absent: team.short_names(db, contest.absent()),
     unanswered: team.short_names(db, contest.unanswered()),
@@ -53,8 +56,8 @@ pub fn of_plane(db: State, team: Team, plane_id: Str, now: Moment) -> Outlook {
   }
 }
 
-// An earlier build may have closed a plane without a correction or an arrival. It reads as it did
-// then, since it can't wait for those now.
+// An earlier build may have closed a plane without a correction, an arrival or a reinstated
+// bidder's day to ask. It reads as it did then, since it can't wait for those now.
 pub fn shown_contest(db: State, plane_id: Str, plane: Plane) -> Contest {
   claim if plane.closing is none { identical(result, db.contest(plane_id, plane)) }
 
@@ -65,7 +68,9 @@ pub fn shown_contest(db: State, plane_id: Str, plane: Plane) -> Contest {
     else => Arrival { bidder_id, at: before_any_release }
   })
 
-  Contest { ..contest, corrections: [], arrivals }
+  was_cut_short = contest.last_joined is some(at) and closing.at < at + 24h
+  last_joined = if was_cut_short { none } else { contest.last_joined }
+  Contest { ..contest, corrections: [], arrivals, last_joined }
 }
 
 // What the team relies on. `even_out` accepts this remedy, and `close` accepts these bidders.

@@ -12,7 +12,7 @@ import ./planes { add_plane }
 import ./releases
 import ./sale { Sale }
 import ./sheets { add_sheet }
-import ./state { by_tom, Closing, evened_state, released_at, seller, Sheet }
+import ./state { Entry, by_tom, Closing, evened_state, released_at, seller, Sheet }
 
 // Scenes start on Monday, March 1, a moment after 9:00.
 pub fn verdict(tab: BrowserTab) -> List<Text> { tab.texts(css(".verdict :is(h2, dt, dd)")) }
@@ -181,4 +181,17 @@ test "a plane that an earlier build closed waits for no correction and no arriva
   (contest, now) = (shown_contest(db, "a320", closed), released_at + 210h)
   expect contest.gaps().is_empty() and contest.absent().is_empty() and days_even(contest, now) == 5
   expect wait_at(contest, now)?.from == released_at
+}
+
+test "a plane that an earlier build closed in a reinstated bidder's first day keeps its date" {
+  var db = evened_state()
+  db.entries.put(("a320", "corvus"), Entry { is_withdrawn: false, since: released_at + 129h })
+  plane = db.planes.get("a320") else panic("it's in the sample")
+  closed = Plane {
+    ..plane,
+    cut_off: released_at + 48h,
+    closing: Closing { at: released_at + 130h, by_id: "tom" },
+  }
+
+  expect wait_at(shown_contest(db, "a320", closed), released_at + 131h)?.until == released_at + 120h
 }

@@ -1,6 +1,7 @@
 // A reinstated bidder gets a day to ask. Day 0 is Monday, March 1, and each day's steps come just
 // after 9:00.
 import calls { Seen }
+import tasks
 import test_tabs { css }
 import server/scenarios { kill, start, TestClient, wait }
 import ./bidders { add_bidder }
@@ -8,6 +9,7 @@ import ./closing { closing_of }
 import ./cut_offs { CutOff, cutting_off, decline_first, too_late, wait_until }
 import ./entries { set_withdrawn_now }
 import ./main { play }
+import ./outlook { verdict }
 import ./people { person_at }
 import ./planes { add_plane }
 import ./record
@@ -205,5 +207,87 @@ test "with no cut-off, a reinstated bidder can ask until the close" with scenari
     expect asking_notes(cy) == ["You can ask until bidding closes."]
     wait(48h)
     ask_as(cy, "Door?")
+  })
+}
+
+// ## The close
+
+const still_asking = "Bidding can't close until a reinstated bidder has had its day to ask."
+
+// Corvus is out from day 1, and it's now day 6, so the plane is ready to close.
+fn ready_without_corvus(has_cut_off: Bool = true) -> (Sale, TestClient, TestClient) {
+  (deal, tia, cy) = if has_cut_off { cut_off_sale() } else { told_rivals() }
+  wait(24h)
+  withdraw(deal, deal.corvus)
+  wait(120h)
+  expect deal.outlook().stage is :ready
+  (deal, tia, cy)
+}
+
+test "the close waits for a reinstated bidder's day, and the team is told why"
+    with scenarios, test_tabs {
+  play(() => {
+    (deal, tia, cy) = ready_without_corvus()
+    terns_room = tia.send(Server.room.mine())
+    back_at = reinstate(deal, deal.corvus)
+    expect asking_for(cy) == :open(back_at + 24h)
+    expect deal.lead.send(closing_of(deal)) fails e and e.message == still_asking
+    expect tia.send(Server.room.mine()) == terns_room
+
+    tab = deal.lead.open_tab("/planes/{deal.plane}")
+    expect verdict(tab)
+      == ["The bidders are on an even footing", "Earliest close", "Mon, Mar 8, 9:01 AM"]
+    expect tab.texts(css(".hold-up")) == [still_asking] and not tab.is_visible("Close bidding")
+    tab.visit("/planes")
+    expect tab.texts(css(".close-date"))
+      == ["Mon, Mar 8, 9:01 AM after a reinstated bidder's day to ask"]
+    expect tab.texts(css(".days-even")) == ["5 of 5"]
+    tab.close()
+
+    wait_until(back_at + 24h - 1m)
+    ask_as(cy, "Door?")
+    decline_first(deal, deal.corvus)
+    expect_first_close(deal, back_at + 24h)
+    expect not deal.outlook().awaits_extra_day
+  })
+}
+
+test "the close doesn't wait if there's no cut-off, or the bidder is withdrawn again"
+    with scenarios {
+  has_cut_off = each(false, true)
+  play(() => {
+    (deal, _, _) = ready_without_corvus(has_cut_off: has_cut_off)
+    _ = reinstate(deal, deal.corvus)
+    if has_cut_off { withdraw(deal, deal.corvus) }
+    deal.lead.send(closing_of(deal))
+  })
+}
+
+test "a reinstatement isn't given as the reason while something else sets the date" with scenarios {
+  play(() => {
+    (deal, _, _) = cut_off_sale()
+    wait(72h)
+    withdraw(deal, deal.corvus)
+    _ = reinstate(deal, deal.corvus)
+    expect not deal.outlook().awaits_extra_day
+    expect deal.lead.send(closing_of(deal)) fails e
+      and e.message == "Bidding can't close until 5 days after the latest release."
+
+    wait(72h)
+    deal.lead.send(Server.entries.add(deal.plane, [deal.halcyon]))
+    expect not deal.outlook().awaits_extra_day
+  })
+}
+
+test "of a close and a reinstatement at the same time, just one is accepted" with scenarios {
+  first = each(0, 1)
+  play(() => {
+    (deal, _, cy) = ready_without_corvus()
+    out = deal.lead.send(Server.entries.of_plane(deal.plane))[1]
+    steps = [closing_of(deal), Server.entries.set_withdrawn(Seen.of(out), false)]
+    replies = tasks.map_index(2, i => deal.lead.post_call(steps[(first + i) % 2]))
+    expect replies.map(it => it.status() < 300).count(it => it) == 1
+      and replies.any(it => it.status() == 400)
+    expect (asking_for(cy) is :open(_)) == (deal.outlook().stage is :waiting)
   })
 }

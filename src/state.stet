@@ -413,6 +413,7 @@ pub fn State.contest(self, plane_id: Str, plane: Plane) -> Contest {
     minimum_days: plane.minimum_days,
     askers: @askers(plane_id),
     cut_off: plane.cut_off,
+    last_joined: @last_joined(plane_id),
   }
 }
 
@@ -424,6 +425,10 @@ pub fn State.remaining_bidders(self, plane_id: Str) -> List<Text> {
 
   entered = @entries.all().under(plane_id).keys().map(key => key.1)
   entered.filter(bidder_id => @is_bidding(plane_id, bidder_id))
+}
+
+fn State.last_joined(self, plane_id: Str) -> Moment? {
+  @remaining_bidders(plane_id).filter_map(id => @entries.get((plane_id, id))?.since).max()
 }
 
 fn State.holdings(self, plane_id: Str) -> List<Holding> {

@@ -637,6 +637,15 @@ test "bidding doesn't close before the cut-off, nor in the change that moves tha
   expect moved_too == rule
 }
 
+test "where there's a cut-off, bidding doesn't close in a remaining bidder's first day back" {
+  (cut_off, is_withdrawn, ago) =
+    (each(none, some(released_at)), each(false, true), each(24h - 1ms, 24h))
+  var before = with_cut_off(evened_state(), cut_off)
+  before.entries.put(("a320", "corvus"), Entry { is_withdrawn, since: five_days_on - ago })
+  broken = broken_by(db => close_at(edit db, five_days_on), before: before, now: five_days_on)
+  expect (broken is none) == (cut_off is none or is_withdrawn or ago == 24h)
+}
+
 test "nothing is asked from the cut-off on, except in a firm's first day or first day back" {
   var before = with_cut_off(seated_state(), released_at)
   (since_sheet, since_arrival, since_return) =

@@ -96,7 +96,12 @@ fn Model.closing_day(self) -> Int? {
   latest = try @told.filter(it => @remaining.has(it.firm)).map(it => it.day).max()
   last_arrival = try @remaining.map(firm => @arrival(firm) else @today).max()
   start = if @owed().is_empty() { max(latest, last_arrival) } else { @today }
-  max(start + @minimum, @cut_off else 0)
+
+  // Nobody who remains is cut short in the time that they were given to ask.
+  max(
+    max(start + @minimum, @cut_off else 0),
+    @remaining.filter_map(firm => @asking_ends(firm)).max() else 0,
+  )
 }
 
 fn Model.stage(self) -> Stage {
@@ -386,6 +391,20 @@ test "the server agrees with the model when every other step is about questions"
   ]
   steps = pairs.flat_map(((step, query)) => [step, Step.query(query)])
   play_steps(admit_all + opening + steps + to_a_close + [:query(last)])
+}
+
+type Visits = List<(Firm, Step)> where it.size <= 6
+
+test "the server agrees with the model when bidders come and go after the cut-off" (visits: Visits)
+    with scenarios {
+  set_time_limit(5m)
+  opening: List<Step> = [:release_to_all(0), :query(:set_cut_off(2)), :pass(5)]
+  steps = visits.flat_map(((firm, step)) => [Step.withdraw_or_reinstate(firm), step])
+  ending: List<Step> = [
+    :withdraw_or_reinstate(:corvus), :withdraw_or_reinstate(:corvus), :close, :query(:ask(:corvus)),
+    :query(:ask(:tern)), :query(:decline_all), :pass(1), :query(:ask(:corvus)), :close,
+  ]
+  play_steps(admit_all + opening + steps + ending)
 }
 
 test "a frozen question is answered by evening out, once its bidder is back" with scenarios {

@@ -93,6 +93,9 @@ pub view Verdict(plane: ListedPlane, children: view()) {
           "Bidding can't close before the cut-off for questions, on {dates.day_and_time(at)}."
         </p>
       }
+      if @outlook.awaits_extra_day {
+        <p class="hold-up">"Bidding can't close until a reinstated bidder has had its day to ask."</p>
+      }
     </hgroup>
     if @outlook.closed_at is some(at) {
       <dl><dt>"Closed"</dt><dd>{dates.in_full(at)}</dd></dl>
