@@ -57,6 +57,13 @@ export mutation take_back(
   db.add_outcome(tx, (plane_id, key.bidder_id, number), :taken_back)
 }
 
+// The time until which the room says that the firm can ask, if it gives one.
+pub fn last_time_to_ask(db: State, key: RoomKey, plane_id: Str, now: Moment) -> Moment? {
+  planes = own_planes(db, key)
+  own = try planes.first_where(it => it.id == plane_id)
+  if room_plane(own, own_sheets(db, key), now).asking is :open(until) { until } else { none }
+}
+
 // Returns its id, and how the room shows it. This isn't given the sale, so a refusal tells the firm
 // no more than its room does.
 fn open_plane(

@@ -6,6 +6,7 @@ import ./access { Team }
 import ./disclosures
 import ./mentions { Mention }
 import ./notices
+import ./room
 import ./state { Entry, EntryKey, State }
 
 // A bidder that is, or was, in the running for one plane.
@@ -83,5 +84,13 @@ export mutation set_withdrawn(
     plane_id,
     if is_withdrawn { :withdrew(bidder_id) } else { :reinstated(bidder_id) },
   )
-  notices.queue_standing(db, edit tx, bidder_id, plane.aircraft.registration, is_withdrawn)
+  asks_until = room.last_time_to_ask(db, team.room_key(db, bidder_id), plane_id, tx.now)
+  notices.queue_standing(
+    db,
+    edit tx,
+    bidder_id,
+    plane.aircraft.registration,
+    is_withdrawn,
+    asks_until,
+  )
 }

@@ -17,7 +17,14 @@ data Notices {}
 
 Notices is jobs.Queue { name = "release_notices" }
 
-data StandingNotice { user_id: Text, registration: Text, is_withdrawn: Bool, at: Moment }
+// `asks_until` is the last time to ask that the firm's room showed just after the change.
+data StandingNotice {
+  user_id: Text,
+  registration: Text,
+  is_withdrawn: Bool,
+  at: Moment,
+  asks_until: Moment? = none,
+}
 
 StandingNotice is Json { is_saved = true }
 
@@ -55,10 +62,11 @@ pub fn queue_standing(
   bidder_id: Str,
   registration: Str,
   is_withdrawn: Bool,
+  asks_until: Moment?,
 ) {
   for user_id, seat in db.seats.all().to_map() {
     if seat.bidder_id != bidder_id { continue }
-    notice = StandingNotice { user_id, registration, is_withdrawn, at: tx.now }
+    notice = StandingNotice { user_id, registration, is_withdrawn, at: tx.now, asks_until }
     StandingNotices {}.add(edit tx, user_id, notice)
   }
 }
@@ -113,8 +121,10 @@ pub fn send_question_news() {
 // It gives the time, since two mails can arrive out of order.
 fn StandingNotice.body(self) -> Text {
   change = if @is_withdrawn { "recorded as withdrawn from" } else { "reinstated as a bidder for" }
+  asking =
+    @asks_until.map(until => "You can ask about this plane until {time.format_http(until)}. ")
   "Your firm is {change} {@registration}, as of {time.format_http(@at)}. "
-    + "If that's a mistake, tell the seller's deal team at once. Your room is here:"
+    + "If that's a mistake, tell the seller's deal team at once. {asking else ""}Your room is here:"
 }
 
 fn send(mailer: Mailer, link: Href, user_id: Str, subject: Str, text: Str) {

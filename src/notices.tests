@@ -2,7 +2,7 @@ import calls { Seen }
 import test_tabs { css }
 import server/scenarios { checkpoint, Checkpoint, last_as_reply, wait }
 import ./bidders { add_bidder }
-import ./cut_offs { cutting_off }
+import ./cut_offs { cutting_off, wait_until }
 import ./entries { set_withdrawn_now }
 import ./main { play }
 import ./outlook { verdict }
@@ -14,7 +14,7 @@ import ./room { ask_as }
 import ./sale { Sale, told_rivals, two_rivals }
 import ./sheets { add_sheet }
 
-fn mail_counts(since: Checkpoint, names: [Str]) -> List<Int> {
+pub fn mail_counts(since: Checkpoint, names: [Str]) -> List<Int> {
   wait(1m)
   names.map(name => Int(since.outgoing_calls("MAIL {name}@example.com").size))
 }
@@ -41,7 +41,7 @@ test "only the people who have something new to read are mailed, once" with scen
   })
 }
 
-fn last_mail(since: Checkpoint, name: Str) -> Text {
+pub fn last_mail(since: Checkpoint, name: Str) -> Text {
   last_as_reply(since.outgoing_calls("MAIL {name}@example.com")).body
 }
 
@@ -185,4 +185,40 @@ test "a cut-off is mailed to just the remaining bidders that have a sheet about 
     deal.lead.send(cutting_off(deal, Clock.now() + 72h))
     expect mail_counts(later, ["tia", "cy", "oz"]) == [1, 0, 0]
   })
+}
+
+test "only the mail about a reinstatement gives a last time to ask, which is for that plane"
+    with scenarios {
+  play(() => {
+    (deal, _, _) = told_rivals()
+    other = add_plane(deal.lead, "EI-GXB")
+    deal.lead.send(Server.entries.add(other, [deal.corvus]))
+    deal.release(add_sheet(deal.lead, other, "Cabin"), [deal.corvus])
+    deal.lead.send(cutting_off(deal, Clock.now() + 48h))
+    wait_until(Clock.now().round_up(1h) + 72h)
+
+    var mails = List<Text>()
+    for plane_id in [copy deal.plane, copy other] {
+      for is_withdrawn in [true, false] {
+        since = checkpoint()
+        set_withdrawn_now(deal.lead, plane_id, deal.corvus, is_withdrawn)
+        wait(1m)
+        mails.push(last_mail(since, "cy").lines()[0])
+      }
+    }
+
+    mistake = "If that's a mistake, tell the seller's deal team at once."
+    expect mails == [
+      "Your firm is recorded as withdrawn from EI-GXA, as of Thu, 04 Mar 2027 10:00:00 GMT. {mistake} Your room is here:",
+      "Your firm is reinstated as a bidder for EI-GXA, as of Thu, 04 Mar 2027 10:01:00 GMT. {mistake} You can ask about this plane until Fri, 05 Mar 2027 10:01:00 GMT. Your room is here:",
+      "Your firm is recorded as withdrawn from EI-GXB, as of Thu, 04 Mar 2027 10:02:00 GMT. {mistake} Your room is here:",
+      "Your firm is reinstated as a bidder for EI-GXB, as of Thu, 04 Mar 2027 10:03:00 GMT. {mistake} Your room is here:",
+    ]
+  })
+}
+
+test "a notice that an earlier build queued is still read, and gives no last time to ask" {
+  saved =
+    `{"user_id":"cy","registration":"EI-GXA","is_withdrawn":false,"at":"2027-03-04T09:00:00Z"}`
+  expect json.decode<StandingNotice>(saved).asks_until is none
 }

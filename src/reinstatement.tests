@@ -3,12 +3,14 @@
 import calls { Seen }
 import tasks
 import test_tabs { css }
-import server/scenarios { kill, start, TestClient, wait }
+import time
+import server/scenarios { checkpoint, kill, start, TestClient, wait }
 import ./bidders { add_bidder }
 import ./closing { closing_of }
 import ./cut_offs { CutOff, cutting_off, decline_first, too_late, wait_until }
 import ./entries { set_withdrawn_now }
 import ./main { play }
+import ./notices { last_mail, mail_counts }
 import ./outlook { verdict }
 import ./people { person_at }
 import ./planes { add_plane }
@@ -34,6 +36,19 @@ fn reinstate(deal: Sale, bidder_id: Str) -> Moment {
   set_withdrawn_now(deal.lead, deal.plane, bidder_id, false)
   lines = deal.lead.send(Server.record.lines()).filter(it => it.what is :reinstated)
   lines.map(it => it.at).max() else panic("it's on the record")
+}
+
+// Returns its time, and the last time to ask in the mail that this person gets about it.
+fn reinstate_with_mail(deal: Sale, bidder_id: Str, name: Str) -> (Moment, Text?) {
+  since = checkpoint()
+  back_at = reinstate(deal, bidder_id)
+  wait(1s)
+  mail = last_mail(since, name)
+  expect mail.starts_with("Your firm is reinstated as a bidder for EI-GXA")
+  (
+    back_at,
+    mail.cut_text("You can ask about this plane until ").1.map(rest => Text(rest.cut('.').0)),
+  )
 }
 
 fn asking_for(person: TestClient) -> Asking { person.send(Server.room.mine()).planes[0].asking }
@@ -68,7 +83,8 @@ test "a bidder that's reinstated after the cut-off gets a day to ask" with scena
     wait(24h)
     withdraw(deal, deal.corvus)
     wait(48h)
-    back_at = reinstate(deal, deal.corvus)
+    (back_at, mailed) = reinstate_with_mail(deal, deal.corvus, "cy")
+    expect mailed == time.format_http(back_at + 24h)
     expect asking_notes(cy) == ["You can ask until Fri, Mar 5, 9:00 AM."]
     expect asking_notes(deal.lead, "/bidders/{deal.corvus}")
       == ["You can ask until Fri, Mar 5, 9:00 AM."]
@@ -85,7 +101,8 @@ test "a bidder that's reinstated after the cut-off gets a day to ask" with scena
   })
 }
 
-test "a reinstatement gives a rival no more time, and doesn't move the cut-off" with scenarios {
+test "a reinstatement gives a rival no time and no mail, and doesn't move the cut-off"
+    with scenarios {
   play(() => {
     (deal, tia, _) = cut_off_sale()
     cut_off = deal.outlook().cut_off
@@ -94,7 +111,9 @@ test "a reinstatement gives a rival no more time, and doesn't move the cut-off" 
     wait(24h)
     terns_room = tia.send(Server.room.mine())
     wait(24h)
+    since = checkpoint()
     _ = reinstate(deal, deal.corvus)
+    expect mail_counts(since, ["tia", "cy"]) == [0, 1]
     expect tia.send(Server.room.mine()) == terns_room
     expect ask_as(tia, "Door?") fails e and e.message == too_late
     expect deal.outlook().cut_off == cut_off
@@ -110,7 +129,7 @@ test "a reinstated bidder keeps a cut-off that's more than a day away" with scen
     deal.lead.send(cutting_off(deal, day_4))
     withdraw(deal, deal.corvus)
     wait(24h)
-    _ = reinstate(deal, deal.corvus)
+    expect reinstate_with_mail(deal, deal.corvus, "cy").1 == time.format_http(day_4)
     expect asking_for(cy) == :open(day_4) and asking_for(tia) == :open(day_4)
     for hours_left in reverse 1..=24 {
       wait_until(day_4 - 1h * hours_left)
@@ -165,7 +184,7 @@ test "a bidder that's reinstated with no sheet gets its day from its first" with
     deal.lead.send(Server.entries.add(deal.plane, [osprey]))
     withdraw(deal, osprey)
     wait(24h)
-    _ = reinstate(deal, osprey)
+    expect reinstate_with_mail(deal, osprey, "oz").1 is none
     expect ask_as(oz, "Door?") fails e
       and e.message == "You can ask once your firm has a sheet about this plane."
     wait(48h)
@@ -194,6 +213,11 @@ test "a reinstatement gives no more questions, and no time on another plane" wit
     expect ask_as(cy, "Why not?") fails e
       and e.message == "Your firm has asked all 100 of its questions about this plane."
     expect cy.send(Server.room.ask("EI-GXB", "Why?")) fails e and e.message == too_late
+
+    // Its room now shows no time, so neither does the next mail.
+    withdraw(deal, deal.corvus)
+    wait(1m)
+    expect reinstate_with_mail(deal, deal.corvus, "cy").1 is none and asking_for(cy) is :used_up
   })
 }
 
@@ -203,7 +227,7 @@ test "with no cut-off, a reinstated bidder can ask until the close" with scenari
     wait(24h)
     withdraw(deal, deal.corvus)
     wait(24h)
-    _ = reinstate(deal, deal.corvus)
+    expect reinstate_with_mail(deal, deal.corvus, "cy").1 is none
     expect asking_notes(cy) == ["You can ask until bidding closes."]
     wait(48h)
     ask_as(cy, "Door?")
