@@ -95,6 +95,7 @@ fn check_may_ask(asking: Asking) {
 
 fn asking_of(own: OwnPlane, sheets: [RoomSheet], now: Moment) -> Asking {
   claim result.ends_before_any_close(own, sheets)
+  claim result.has_the_right_time(own.plane.cut_off, sheets, own.arrived_at, own.since)
 
   if own.is_withdrawn or own.plane.closing is not none { return :over }
   first = sheets.map(it => it.released_at).min() else return :needs_a_sheet

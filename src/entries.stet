@@ -49,6 +49,7 @@ export mutation add(
     invariant every key: EntryKey {
       db.entries.row(key) == (old db).entries.row(key)
         or (key.0 == plane_id
+          and (old db).entries.row(key) is none
           and db.entries.row(key) is not none
           and db.bidders.row(key.1) is not none)
     }
@@ -68,6 +69,21 @@ export mutation set_withdrawn(
   is_withdrawn: Bool,
   confirmed: List<Mention> = [],
 ) {
+  spec key = (seen.value.plane_id, seen.value.bidder_id)
+
+  // A reinstatement starts the firm's day to ask.
+  claim if succeeds and (old db).entries.row(key)?.is_withdrawn != is_withdrawn {
+    db.entries.row(key) == Entry { is_withdrawn, since: tx.now }
+  }
+
+  // No cut-off moves, and nothing changes on the firm's other planes or in a rival's room.
+  claim identical(db.planes, (old db).planes)
+  claim every other: EntryKey {
+    other == key or db.entries.row(other) == (old db).entries.row(other)
+  }
+
+  claim every rival: Text { rival == key.1 or room.look_alike(old db, db, rival) }
+
   team = access.team(db, staff)
   (plane_id, bidder_id) = (seen.value.plane_id, seen.value.bidder_id)
   plane = team.open_plane(db, plane_id)

@@ -201,6 +201,27 @@ proof fn gaps_can_be_given(db: State, plane_id: Text, plane: Plane) {
   claim if is_consistent(db) {
     every gap in gaps { can_be_given(db, plane_id, gap, gaps) }
   }
+
+  prove every gap in gaps { db.is_bidding(plane_id, gap.bidder_id) }
+  prove every gap in gaps {
+    any key: ReleaseKey {
+      key.0 == plane_id and key.1 == gap.sheet_id and db.releases.row(key) is not none
+    }
+  }
+
+  contest = db.contest(plane_id, plane)
+  prove every held in contest.holdings {
+    if is_consistent(db)
+        and saved_sheet(db, (plane_id, held.sheet_id))?.corrects is some(original) {
+      contest.holds(held.bidder_id, original)
+    }
+  }
+
+  prove every gap in gaps {
+    if is_consistent(db) and saved_sheet(db, (plane_id, gap.sheet_id))?.corrects is some(original) {
+      contest.has_or_is_owed(gap.bidder_id, original, gaps)
+    }
+  }
 }
 
 proof fn saved_plane_is_evened(

@@ -111,6 +111,7 @@ fn own_planes(db: State, key: RoomKey) -> List<OwnPlane> {
   claim every i, (entry_key, entry) in entries {
     result[i].id == entry_key.0
       and result[i].is_withdrawn == entry.is_withdrawn
+      and result[i].since == entry.since
       and db.planes.row(entry_key.0) == result[i].plane
       and db.arrivals.row(key.bidder_id) == result[i].arrived_at
       and result[i].questions == own_questions(db, key, entry_key.0)

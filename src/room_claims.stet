@@ -2,7 +2,7 @@
 part of room
 
 import ./consistency { saved_question, saved_sheet }
-import ./rules { holds_open }
+import ./rules { holds_open, holds_open_to_ask }
 import ./state { EntryKey, QuestionKey }
 
 // It has each plane that the bidder is bidding on or has a sheet about, and none that the bidder
@@ -27,9 +27,12 @@ pub spec fn RoomPlane.shows(self, db: State, plane_id: Str, bidder_id: Str) -> B
   entry = db.entries.row((plane_id, bidder_id)) else return false
   @aircraft == plane.aircraft
     and are_questions_of(@questions, db, plane_id, bidder_id)
+    and @asking.has_the_right_time(plane.cut_off, @sheets, db.arrivals.row(bidder_id), entry.since)
     and (if @asking is :open(some(until)) {
       plane.cut_off == until or any key: ReleaseKey {
-        key.0 == plane_id and key.2 == bidder_id and holds_open(db, key, until)
+        key.0 == plane_id
+          and key.2 == bidder_id
+          and (holds_open(db, key, until) or holds_open_to_ask(db, key, until))
       }
     })
     and (every sheet in @sheets {
@@ -52,6 +55,26 @@ pub spec fn RoomPlane.shows(self, db: State, plane_id: Str, bidder_id: Str) -> B
           key.0 == plane_id and key.2 == bidder_id and holds_open(db, key, until)
         }
     }
+}
+
+// It's the latest of the cut-off and 24 hours after each of the firm's first sheet, its arrival and
+// when it was last entered or reinstated. So a reinstatement can't make it earlier than the others.
+pub spec fn Asking.has_the_right_time(
+  self,
+  cut_off: Moment?,
+  sheets: [RoomSheet],
+  arrived: Moment?,
+  joined: Moment,
+) -> Bool {
+  match self {
+    :open(none) => cut_off is none
+    :open(some(until)) | :too_late(until) => cut_off is some(at) and any first in sheets {
+      (every sheet in sheets { first.released_at <= sheet.released_at })
+        and until
+          == max(max(at, first.released_at + 24h), max((arrived else joined) + 24h, joined + 24h))
+    }
+    :needs_a_sheet | :used_up | :over => true
+  }
 }
 
 pub spec fn RoomSheet.shows(self, db: State, key: ReleaseKey) -> Bool {
@@ -102,6 +125,7 @@ pub spec fn RoomQuestion.shows(self, db: State, key: QuestionKey) -> Bool {
 spec fn are_own_planes(db: State, bidder_id: Str, planes: [OwnPlane]) -> Bool {
   (every own in planes {
     db.entries.row((own.id, bidder_id))?.is_withdrawn == own.is_withdrawn
+      and db.entries.row((own.id, bidder_id))?.since == own.since
       and db.planes.row(own.id) == own.plane
       and db.arrivals.row(bidder_id) == own.arrived_at
       and are_questions_of(own.questions, db, own.id, bidder_id)
@@ -141,6 +165,7 @@ spec fn RoomPlane.is_made_of(self, own: OwnPlane, sheets: [OwnSheet]) -> Bool {
   @aircraft == own.plane.aircraft
     and @questions == own.questions
     and @asking.ends_before_any_close(own, @sheets)
+    and @asking.has_the_right_time(own.plane.cut_off, @sheets, own.arrived_at, own.since)
     and (every sheet in @sheets {
       any it in sheets { it.plane_id == own.id and it.sheet == sheet }
     })
@@ -163,6 +188,9 @@ spec fn Asking.ends_before_any_close(self, own: OwnPlane, sheets: [RoomSheet]) -
   if self is :open(some(until)) {
     own.plane.cut_off == until or any sheet in sheets {
       is_within_minimum(until, own.plane, sheet.released_at, own.arrived_at)
+        or (own.plane.cut_off is not none
+          and not own.is_withdrawn
+          and until.micros() <= own.since.micros() + 86_400_000_000)
     }
   }
 }

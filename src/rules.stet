@@ -171,6 +171,13 @@ pub fn entries_stay(before: State, after: State) -> Bool {
   })
 }
 
+// Its day to ask runs from the entry's time.
+pub fn remaining_entries_keep_their_times(before: State, after: State) -> Bool {
+  after.entries.all_changes(before.entries, (_, old_entry, new_entry) => {
+    old_entry?.is_withdrawn != false or new_entry?.is_withdrawn != false
+  })
+}
+
 pub fn entries_are_recorded(before: State, after: State, tx: Tx) -> Bool {
   after.entries.all_changes(before.entries, ((plane_id, bidder_id), old_entry, new_entry) => {
     entry = new_entry else return true
@@ -494,8 +501,9 @@ pub proof fn nobody_is_shut_out_while_asking(
 }
 
 // ## "Open until at least"
-// A room only shows a time that one of the bidder's own releases `holds_open`. `State.rules` proves
-// that no change undoes that, and the lemma below that the plane can't then close any sooner.
+// Apart from the cut-off, a room only shows a time that one of the bidder's own releases, or its
+// reinstatement, holds open. `State.rules` proves that no change undoes that while the bidder
+// remains, and the lemma below that the plane can't then close any sooner.
 
 pub spec fn holds_open(db: State, key: ReleaseKey, until: Moment) -> Bool {
   db.releases.row(key) is some(release)
@@ -514,10 +522,22 @@ pub spec fn is_within_minimum(
     or (arrived is some(at) and until.micros() <= at.micros() + minimum)
 }
 
+// The key is of any sheet that the bidder has, since without one the plane could be removed.
+pub spec fn holds_open_to_ask(db: State, key: ReleaseKey, until: Moment) -> Bool {
+  db.releases.row(key) is not none
+    and db.planes.row(key.0)?.cut_off is not none
+    and db.entries.row((key.0, key.2)) is some(entry)
+    and not entry.is_withdrawn
+    and until.micros() <= entry.since.micros() + 86_400_000_000
+}
+
 pub spec fn promises_stay(before: State, after: State) -> Bool {
   every key: ReleaseKey {
     every until: Moment {
-      if holds_open(before, key, until) { holds_open(after, key, until) }
+      (if holds_open(before, key, until) { holds_open(after, key, until) })
+        and if holds_open_to_ask(before, key, until) and after.is_bidding(key.0, key.2) {
+          holds_open_to_ask(after, key, until)
+        }
     }
   }
 }
@@ -529,7 +549,8 @@ pub proof fn bidding_stays_open_as_promised(
   until: Moment,
   now: Moment,
 ) {
-  require holds_open(db, key, until) and db.is_bidding(key.0, key.2)
+  require holds_open(db, key, until) or holds_open_to_ask(db, key, until)
+  require db.is_bidding(key.0, key.2)
   claim if db.planes.row(key.0) is some(plane) and db.contest(key.0, plane).may_close(now) {
     now >= until
   }

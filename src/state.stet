@@ -246,6 +246,12 @@ pub State is saved_state.Stored {
     )
     proved require entries_stay
 
+    entry_times_stay = tx.keeps_rule(
+      "a remaining bidder's entry keeps its time",
+      rules.remaining_entries_keep_their_times(before, after),
+    )
+    proved require entry_times_stay
+
     tx.guard_rule(
       "each entry, withdrawal and reinstatement is on the record",
       rules.entries_are_recorded(before, after, tx),
@@ -428,6 +434,18 @@ pub fn State.remaining_bidders(self, plane_id: Str) -> List<Text> {
 }
 
 fn State.last_joined(self, plane_id: Str) -> Moment? {
+  claim every key: EntryKey {
+    if key.0 == plane_id and @entries.row(key) is some(entry) and not entry.is_withdrawn {
+      result is some(last) and entry.since <= last
+    }
+  }
+
+  claim if result is some(last) {
+    any bidder_id: Text {
+      @entries.row((plane_id, bidder_id)) == Entry { is_withdrawn: false, since: last }
+    }
+  }
+
   @remaining_bidders(plane_id).filter_map(id => @entries.get((plane_id, id))?.since).max()
 }
 

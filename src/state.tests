@@ -293,6 +293,12 @@ test "a bidder that has no sheets can't be deleted from a plane, or withdrawn wi
     == "each entry, withdrawal and reinstatement is on the record"
 }
 
+test "a remaining bidder's entry keeps its time" {
+  moved = Entry { is_withdrawn: false, since: released_at + each(-1s, 1s) }
+  expect broken_by(db => db.entries.put(("a320", "corvus"), moved))
+    == "a remaining bidder's entry keeps its time"
+}
+
 test "a change to an entry needs a new line that says just what happened" {
   rule = "each entry, withdrawal and reinstatement is on the record"
   (id, is_withdrawn, change) = each(

@@ -94,7 +94,9 @@ pub view Verdict(plane: ListedPlane, children: view()) {
         </p>
       }
       if @outlook.awaits_extra_day {
-        <p class="hold-up">"Bidding can't close until a reinstated bidder has had its day to ask."</p>
+        <p class="hold-up">
+          "Bidding can't close until a reinstated bidder has had its day to ask."
+        </p>
       }
     </hgroup>
     if @outlook.closed_at is some(at) {
