@@ -222,6 +222,26 @@ test "a bidder can't tell which draft is chosen for it, or that a rival's questi
   })
 }
 
+// In one world Corvus comes back on day 5, and its day to ask holds up the close.
+test "a bidder can't tell that a rival has been reinstated after the cut-off" with scenarios {
+  set_time_limit(20m)
+  two_worlds.run(play, worlds => {
+    (deal, tia, _) = told_rivals()
+    deal.lead.send(cutting_off(deal, Clock.now().round_up(1h) + 48h))
+    set_withdrawn_now(deal.lead, deal.plane, deal.corvus, true)
+    wait(120h)
+    _ = worlds.secretly(owner: deal.lead, outsiders: [tia, anonymous()], () => {
+      set_withdrawn_now(deal.lead, deal.plane, deal.corvus, false)
+      deal.lead.post_call(Server.planes.one(deal.plane))
+    })
+
+    for asker in [copy tia, anonymous()] { expect ask_as(asker, "Who's back?") fails _ }
+    deal.lead.send(cutting_off(deal, Clock.now().round_up(1h) + 48h))
+    ask_as(tia, "Gear?")
+    try_the_teams_calls(deal, tia)
+  })
+}
+
 // Tern gets one sheet before the secret and one after it, whose number mustn't give it away.
 fn keep_secret(make_secret: concurrent fn(Sale) -> Reply) {
   two_worlds.run(play, worlds => {

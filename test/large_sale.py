@@ -1,5 +1,6 @@
 #!/usr/bin/env python3
 """Runs a large sale through the built server, and checks its missing releases and its questions."""
+import datetime
 import http.cookiejar
 import json
 import os
@@ -104,6 +105,23 @@ def ask_and_answer(bidders):
     assert [it["status"] for it in own] == [{"answered": PLANES * SHEETS + 1}] * 100
     kinds = [line["what"] for line in timed("record/lines")]
     assert (kinds.count("asked"), kinds.count("answered")) == (len(asked), 100 * BIDDERS)
+    withdraw_and_reinstate(bidders[0], people[0])
+
+
+def withdraw_and_reinstate(bidder, person):
+    """The bidder keeps its time to ask about the last plane."""
+    plane = call("planes/list")[-1]["id"]
+    cut_off = datetime.datetime.now(datetime.timezone.utc).replace(microsecond=0) + datetime.timedelta(days=2)
+    call("cut_offs/set", seen={"plane_id": plane, "at": None}, at=cut_off.isoformat())
+    for is_withdrawn in (True, False):
+        entrant = next(it for it in call("entries/of_plane", plane_id=plane) if it["bidder_id"] == bidder)
+        timed("entries/set_withdrawn", seen=entrant, is_withdrawn=is_withdrawn)
+
+    asking = call("room/mine", person)["planes"][-1]["asking"]
+    if ASKED_ABOUT == PLANES:
+        assert asking == "used_up"
+    else:
+        assert datetime.datetime.fromisoformat(asking["open"]) == cut_off
 
 
 def run_sale():
