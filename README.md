@@ -11,7 +11,7 @@ The proofs trust Stet's store and its sign-in. They're about calls that return, 
 
 **Of every change that the server can make**
 - Bidding on a plane only closes if every remaining bidder has every sheet that any of them has, and every released correction of those. Each has had them for the plane's minimum, and arrived at least that long ago, by the server's clock. A saved arrival never moves.
-- Bidding never closes before the plane's cut-off, or while a remaining bidder's question is waiting.
+- Bidding never closes before the plane's cut-off, or while a remaining bidder's question is waiting. If there's a cut-off, nor does it close within 24 hours of a remaining bidder's latest reinstatement.
 - Only a lead closes bidding. After that the plane, its cut-off, its sheets, its releases, its questions and who was bidding never change.
 - A question is never reworded or deleted, and its outcome never changes. It only gets one while its firm remains. An answer is a sheet about that plane which its firm has, and only a lead declines.
 - Only a lead sets a cut-off, from 24 hours to 30 days ahead. It only moves later, and only goes if its plane is removed before any release.
@@ -32,12 +32,14 @@ The proofs trust Stet's store and its sign-in. They're about calls that return, 
 - Once a plane may close, a lead's close is accepted if their lists of its bidders, withdrawals and drafts are up to date.
 - A close strands no draft that the lead's page didn't have, and removing a plane deletes none. At a close, that page also had each withdrawn bidder and when it was withdrawn.
 - Choosing a sheet for a question releases nothing, and the question stops waiting just if its firm already has that sheet. The bidders that are named as having a question waiting are just the remaining ones that do.
+- A withdrawal or a reinstatement is saved with its true time. It moves no cut-off, leaves the firm's entries on other planes alone, and changes none of the rows that a rival's room and time to ask are made from. Who is mailed is only tested.
 - A release sends the wording that the person read to all the bidders that they chose, and to no others. That a draft's first release is accepted is only tested.
 
 **Of what a bidder is sent**
 - Its room has every sheet that was released to it and no others, each under its plane, with the saved wording, date and number. Asking by number gives its own sheet of that number, and is refused just if it has none. The order of the sheets is only tested.
 - Under each plane, its room has each of its own questions and no others, with the saved text, date and outcome. An answer has the number of the right sheet.
-- While it remains a bidder, the plane can't close before the "open until at least" time, or the last time to ask, that its room has shown. That the last time to ask is the right one is only tested.
+- While it remains a bidder, the plane can't close before the "open until at least" time, or the last time to ask, that its room has shown.
+- A last time to ask that its room shows is the latest of the cut-off and 24 hours after each of its first sheet, its arrival and when it was last entered or reinstated. So a reinstatement never brings it before the other three. That the room shows one when it should, and that the mail about a reinstatement gives the same time, are only tested.
 - Its room, a sheet, marking one as opened, asking and taking back give the same replies and refusals in any two sales that agree on its own name, count of renames, arrival, entries, planes, releases, sheets, openings, questions and outcomes (src/privacy.stet). So those tell it nothing more of its rivals or their questions, of drafts, of a sheet that's only been chosen, or of whether a plane may close. The proof doesn't cover other routes, mail, timing, or a rival's trace in those rows themselves, such as in a sheet's words, an id or a number.
 
 The compiler checks that only `State.rules` and five functions in src/access.stet can unlock a saved sheet, a question or a bidder's name, and that no change skips its proof.
@@ -56,10 +58,11 @@ These aren't proved, but a change that breaks one saves nothing. Evening out, cl
 - Only a sheet's recipient marks it as opened, and only once. Only the team sets someone else's name.
 
 ## What's only tested
-- **That no route tells a bidder anything of its rivals.** Tests play a sale twice and compare every reply that a bidder gets. The sales differ in a rival, its name, its releases, a correction, its arrival, its opening a sheet, its questions or its withdrawal, in the draft that's chosen for the bidder's own question, or in whether the plane may close as the days pass. They don't compare how long replies take.
+- **That no route tells a bidder anything of its rivals.** Tests play a sale twice and compare every reply that a bidder gets. The sales differ in a rival, its name, its releases, a correction, its arrival, its opening a sheet, its questions, its withdrawal or its reinstatement, in the draft that's chosen for the bidder's own question, or in whether the plane may close as the days pass. They don't compare how long replies take.
 - **That the search finds a name,** and that the team is shown the text and the name. Its limits are below.
 - That a question, a decline or a cut-off is accepted when it should be, that deleting a draft clears it from its questions, and the team's lists of questions.
 - That a firm's first acceptance is saved as its arrival, and that a plane which an earlier build closed reads as it did.
+- That the team is told when a reinstated bidder's day to ask is what holds up a close.
 - That no plane or bidder is added twice under another spelling. A Cyrillic letter that looks like a Latin one still makes another name.
 - That the steps of a sale add up. src/whole_sale.tests runs generated steps on the server and on a plain model, and compares what's accepted, the team's outlook and each room.
 - Email, the lines of the record, and everything on the page.
@@ -76,7 +79,7 @@ These aren't proved, but a change that breaks one saves nothing. Evening out, cl
 - src/footing.stet decides what's even and when bidding can close. Start there.
 - src/state.stet has the saved data, src/rules.stet what every change has to pass, src/consistency.stet how the rows agree, and src/access.stet who may see what. Most other files in src/ export what a screen calls.
 - src/mentions.stet searches for names, and src/disclosures.stet has a lead confirm them.
-- src/asking.stet has the bidders' side of questions, src/questions.stet the team's, and src/cut_offs.stet the cut-off.
+- src/asking.stet has the bidders' side of questions, src/questions.stet the team's, and src/cut_offs.stet the cut-off. src/reinstatement.tests follows a reinstated bidder's day to ask.
 - site/ is the page, and share/ has the types that both sides use.
 - src/busy_sale.tests builds a realistic sale, for tests and screenshots.
 
