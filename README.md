@@ -7,15 +7,20 @@ A deal room for selling aircraft. The deal team writes fact sheets about each pl
 Open http://127.0.0.1:8081 and sign in as that deal lead. Everyone else joins by invitation, and `stet run` prints the mail. It needs Node 22.15 or later. `stet test` runs the tests, and `stet prove` the proofs.
 
 ## What's proved
-The proofs trust Stet's store and its sign-in. They're about calls that return, so they don't rule out a panic, a timeout or a full disk. They end at the server's reply: putting it on the screen is only tested.
+These gaps apply to all of the proofs:
+- They trust Stet's store, its sign-in and the server's clock.
+- They don't rule out a panic, a timeout or a full disk. Nor do they rule out a refusal, unless a rule says that something is accepted.
+- They end at the server's reply. The screen, the mail and making the record's lines from what's saved are only tested.
+
+A bidder *remains* on a plane unless it's withdrawn. It *has* a sheet from the moment of its release, opened or not. It *arrives* when its first person accepts an invitation. That an arrival is saved with that time is checked, and not proved.
 
 **Of every change that the server can make**
-- Bidding on a plane only closes if every remaining bidder has every sheet that any of them has, and every released correction of those. Each has had them for the plane's minimum, and arrived at least that long ago, by the server's clock. A saved arrival never moves.
-- Bidding never closes before the plane's cut-off, or while a remaining bidder's question is waiting. If there's a cut-off, nor does it close within 24 hours of a remaining bidder's latest reinstatement.
+- Bidding on a plane only closes if every remaining bidder has every sheet that any of them has, and every released correction of those. Each has had them for the plane's minimum, and arrived at least that long ago. A saved arrival never moves.
+- Bidding never closes before the plane's cut-off, or while a remaining bidder's question is waiting. On a plane with a cut-off, it also stays open for 24 hours after a remaining bidder's latest reinstatement.
 - Only a lead closes bidding. After that the plane, its cut-off, its sheets, its releases, its questions and who was bidding never change.
-- A question is never reworded or deleted, and its outcome never changes. It only gets one while its firm remains. An answer is a sheet about that plane which its firm has, and only a lead declines.
+- A question is never reworded or deleted. It's only answered, declined or taken back while its firm remains, and that outcome never changes. An answer is a sheet about that plane which the firm has, and only a lead declines.
 - Only a lead sets a cut-off, from 24 hours to 30 days ahead. It only moves later, and only goes if its plane is removed before any release.
-- Each rename is saved for good, with the old names, its time and who made it. No change alters the name that an earlier line of the record refers to. Making the lines from those is only tested.
+- Each rename of a bidder is saved for good, with the old names, its time and who made it. Earlier lines of the record keep the name that the bidder had then. That doesn't go for a plane: if its registration is edited before its first release, its earlier lines show the new one.
 - A released sheet is never rewritten or deleted. A release is never taken back, has its true time and sender, and only goes to a remaining bidder.
 - A bidder that has a correction has the sheet that it corrects.
 - After a plane's first release, its details are fixed and its minimum never goes down.
@@ -25,24 +30,25 @@ The proofs trust Stet's store and its sign-in. They're about calls that return, 
 - No release lacks its sheet, plane or bidder. A new build checks that, and the rule about corrections, on all the saved rows, and doesn't start if either fails. The proofs below rely on both.
 
 **Of what the team is sent and does**
-- The releases that are listed, by their sheets' titles and their bidders' names, would even the bidders out, and each of them is needed. Who already has those sheets is only tested.
-- Every plane is listed, and is shown as uneven, ready or closed just when it is.
-- Evening out an open plane is accepted if the list is up to date, and a lead has confirmed just the mentions that the search finds, if any. It makes just those releases, and leaves the saved plane even.
-- The earliest close is never before the cut-off. For bidders who have all arrived, are even and have no question waiting, it's exact. If they've arrived but are uneven, it's met if they're evened out by the end of the minute in which it was worked out, no question is waiting, and the plane doesn't otherwise change. The date while a bidder hasn't arrived is only tested.
-- Once a plane may close, a lead's close is accepted if their lists of its bidders, withdrawals and drafts are up to date.
-- A close strands no draft that the lead's page didn't have, and removing a plane deletes none. At a close, that page also had each withdrawn bidder and when it was withdrawn.
-- Choosing a sheet for a question releases nothing, and the question stops waiting just if its firm already has that sheet. The bidders that are named as having a question waiting are just the remaining ones that do.
-- A withdrawal or a reinstatement is saved with its true time. It moves no cut-off, leaves the firm's entries on other planes alone, and changes none of the rows that a rival's room and time to ask are made from. Who is mailed is only tested.
+- The listed releases would even the bidders out, and each of them is needed. They have the right titles and bidders' names. Who is said to have those sheets already is only tested.
+- Every plane is listed, and is shown as uneven, ready or closed just when it is. The bidders that it names as having a question waiting are just the remaining ones that do.
+- Evening out an open plane is accepted if the list is up to date, and a lead has confirmed any rivals' names that the search finds. It makes just the listed releases, and leaves the plane even.
+- The earliest close is never before the cut-off. It's exact if the bidders have all arrived, are even and have no question waiting. If all that's missing is evening out, the date holds if that's done within the same minute and nothing else changes. The date while a bidder hasn't arrived, and the count of days so far, are only tested.
+- Once a plane may close, a lead's close is accepted if their page's lists of its bidders, withdrawals and drafts are up to date.
+- A plane isn't closed if it has a draft or a withdrawn bidder that the lead's page didn't have. Nor is it removed, which deletes its drafts, if it has one that the page didn't have.
+- Choosing an existing sheet for a question releases nothing, and ends the question's wait just if its firm already has that sheet. Writing a new draft for one is only tested.
+- A withdrawal or a reinstatement is saved with its true time. It moves no cut-off, leaves the firm's entries on other planes alone, and changes nothing in a rival's room, including its time to ask.
 - A release sends the wording that the person read to all the bidders that they chose, and to no others. That a draft's first release is accepted is only tested.
 
 **Of what a bidder is sent**
-- Its room has every sheet that was released to it and no others, each under its plane, with the saved wording, date and number. Asking by number gives its own sheet of that number, and is refused just if it has none. The order of the sheets is only tested.
+- Its room has every sheet that was released to it and no others, each under its plane, with the saved wording, date and number. Opening a sheet by its number gives the bidder's own sheet of that number, and is refused just if it has none. The order of the sheets is only tested.
 - Under each plane, its room has each of its own questions and no others, with the saved text, date and outcome. An answer has the number of the right sheet.
-- While it remains a bidder, the plane can't close before the "open until at least" time, or the last time to ask, that its room has shown.
-- A last time to ask that its room shows is the latest of the cut-off and 24 hours after each of its first sheet, its arrival and when it was last entered or reinstated. So a reinstatement never brings it before the other three. That the room shows one when it should, and that the mail about a reinstatement gives the same time, are only tested.
-- Its room, a sheet, marking one as opened, asking and taking back give the same replies and refusals in any two sales that agree on its own name, count of renames, arrival, entries, planes, releases, sheets, openings, questions and outcomes (src/privacy.stet). So those tell it nothing more of its rivals or their questions, of drafts, of a sheet that's only been chosen, or of whether a plane may close. The proof doesn't cover other routes, mail, timing, or a rival's trace in those rows themselves, such as in a sheet's words, an id or a number.
+- Unless the bidder is withdrawn, the plane can't close before an "open until at least" time, or a last time to ask, that its room has shown.
+- A last time to ask that its room shows is the latest of four: the cut-off, 24 hours after the firm's first sheet about the plane, 24 hours after its arrival, and 24 hours after it was last entered or reinstated. That the room shows each time when it should, and that "open until at least" gives the whole minimum, are only tested.
+- Reading its room, opening a sheet, asking and taking back tell it nothing beyond its own part of the sale. That part is its name and count of renames, its arrival, its entries and those planes, its sheets and their releases and openings, and its questions and their outcomes. Any two sales that agree on those give it the same replies and refusals (src/privacy.stet), whatever its rivals, the drafts and the sheets chosen for questions are, and whether or not a plane may close.
+- That last proof doesn't cover a rival's trace in the bidder's own part, such as a name in a sheet or in its own firm's name, or the date of a release or a close. Nor does it cover mail, timing or any other route, so that a bidder can't read the team's screens is only tested.
 
-The compiler checks that only `State.rules` and five functions in src/access.stet can unlock a saved sheet, a question or a bidder's name, and that no change skips its proof.
+The compiler checks that a saved sheet, question or bidder's name can only be unlocked through `State.rules` and five functions in src/access.stet, and that no change skips its proof. People's names and addresses, and who is bidding on what, have no such lock.
 
 ## What's checked as each change is saved
 These aren't proved, but a change that breaks one saves nothing. Evening out, closing and the other steps have to pass them too, and that they do is only tested.
