@@ -14,7 +14,7 @@ import ./room { RoomPlane }
 import ./sale { address_of, Sale, two_rivals }
 import ./sheets { add_sheet }
 
-fn room_of(deal: Sale, bidder_id: Str) -> List<RoomPlane> {
+pub fn room_of(deal: Sale, bidder_id: Str) -> List<RoomPlane> {
   deal.lead.send(Server.room.preview(bidder_id)).planes
 }
 
@@ -104,7 +104,7 @@ test "whatever the team does without a lead, no rival's name newly appears in a 
   })
 }
 
-fn new_model(deal: Sale, plane_id: Str, model: Str) -> Edit<planes.Terms> {
+pub fn new_model(deal: Sale, plane_id: Str, model: Str) -> Edit<planes.Terms> {
   was = deal.lead.send(Server.planes.one(plane_id)).terms
   var edited = copy was
   edited.aircraft.model = model
@@ -177,9 +177,9 @@ test "of an entry and an edit that would together show a name, just one happens"
 
 // ## On the page
 
-fn question_in(tab: BrowserTab) -> List<Text> { tab.texts(css(".mention :is(p, h3)")) }
+pub fn question_in(tab: BrowserTab) -> List<Text> { tab.texts(css(".mention :is(p, h3)")) }
 
-fn confirmations(deal: Sale) -> List<Text> {
+pub fn confirmations(deal: Sale) -> List<Text> {
   lines = deal.lead.send(Server.record.lines()).filter(line => line.what is :confirmed)
   lines.map(line => "{line.plane}|{line.bidder}|{line.detail}|{line.by}")
 }

@@ -1,0 +1,78 @@
+// On a slow connection, a lead can start several steps before any of their warnings shows.
+import test_tabs { BrowserTab, css, in_row }
+import server/scenarios { wait }
+import ./bidders { add_bidder }
+import ./disclosures { confirmations, new_model, question_in, room_of }
+import ./entries { set_withdrawn_now }
+import ./main { play }
+import ./planes { add_plane }
+import ./sale { two_rivals }
+import ./sheets { add_sheet }
+
+fn delay_next_warning(tab: BrowserTab, delay: Duration) {
+  tab.set_network(:late_reply(delay), only: "disclosures/ahead_of")
+}
+
+fn even_out(tab: BrowserTab, registration: Str) {
+  tab.click(in_row(registration, "Make 1 release"))
+  tab.click("Even it out")
+}
+
+test "two planes' warnings take turns, and only the one that's confirmed is evened out"
+    with scenarios, test_tabs {
+  turns =
+    each([("EI-GXA", "Osprey"), ("EI-GXB", "Boeing")], [("EI-GXB", "Boeing"), ("EI-GXA", "Osprey")])
+  play(() => {
+    deal = two_rivals()
+    other = add_plane(deal.lead, "EI-GXB")
+    deal.lead.send(Server.entries.add(other, [deal.tern, deal.corvus]))
+    visit = "Osprey, which is also bidding, inspected it in May."
+    manuals = "The Boeing manuals are complete."
+    deal.release(add_sheet(deal.lead, deal.plane, "Visits", body: visit), [deal.corvus])
+    deal.release(add_sheet(deal.lead, other, "Manuals", body: manuals), [deal.corvus])
+    for name in ["Osprey", "Boeing"] { _ = add_bidder(deal.lead, name) }
+
+    tab = deal.lead.open_tab("/planes")
+    for (registration, _) in turns {
+      delay_next_warning(tab, 4s)
+      even_out(tab, registration)
+    }
+
+    expect question_in(tab).is_empty()
+    for (_, name) in turns {
+      wait(1m)
+      expect question_in(tab).first() == "Tern would read {name} in this:"
+      tab.click(if name == "Boeing" { "Confirm and show it" } else { "Go back" })
+    }
+
+    expect question_in(tab).is_empty()
+    expect deal.lead.send(Server.planes.list()).map(it => it.outlook.stage) == [:uneven, :waiting]
+    expect room_of(deal, deal.tern).map(it => it.sheets.size) == [0, 1]
+    expect confirmations(deal) == ["EI-GXB|Tern Air Cargo|Boeing in the sheet “Manuals”|Deal lead"]
+  })
+}
+
+test "of two reinstatements, only the one that's confirmed is made" with scenarios, test_tabs {
+  play(() => {
+    deal = two_rivals()
+    (other, osprey) = (add_plane(deal.lead, "EI-GXB"), add_bidder(deal.lead, "Osprey"))
+    deal.lead.send(Server.entries.add(other, [deal.tern, osprey]))
+    for id in [copy deal.tern, copy osprey] { set_withdrawn_now(deal.lead, other, id, true) }
+    _ = deal.lead.send(Server.planes.update(other, new_model(deal, other, "A320 (ex Corvus)")))
+
+    tab = deal.lead.open_tab("/planes/{other}")
+    for name in ["Tern", "Osprey"] {
+      delay_next_warning(tab, 1s)
+      tab.click("Reinstate {name}")
+    }
+
+    for (name, answer) in [("Tern", "Confirm and show it"), ("Osprey", "Go back")] {
+      wait(1m)
+      expect question_in(tab).first() == "{name} would read Corvus in this:"
+      tab.click(answer)
+    }
+
+    expect tab.is_visible("Withdraw Tern") and tab.is_visible("Reinstate Osprey")
+    expect room_of(deal, osprey).is_empty() and confirmations(deal).size == 1
+  })
+}
