@@ -1,6 +1,6 @@
 // On a slow connection, a lead can start several steps before any of their warnings shows.
 import test_tabs { BrowserTab, css, in_row }
-import server/scenarios { wait }
+import server/scenarios { becomes_true, wait }
 import ./bidders { add_bidder }
 import ./disclosures { confirmations, new_model, question_in, room_of }
 import ./entries { set_withdrawn_now }
@@ -74,5 +74,66 @@ test "of two reinstatements, only the one that's confirmed is made" with scenari
 
     expect tab.is_visible("Withdraw Tern") and tab.is_visible("Reinstate Osprey")
     expect room_of(deal, osprey).is_empty() and confirmations(deal).size == 1
+  })
+}
+
+type Answer = confirm | double_click | go_back | escape | leave_screen
+
+// Each step's warning takes 5 seconds to come, and this many more.
+data Overlap { delays: [u8; 4], answers: [Answer; 4] }
+
+test "however steps overlap, each warning stays, and a step is taken just if its own is confirmed" (
+  overlap: Overlap,
+) with scenarios, test_tabs {
+  set_time_limit(5m)
+  play(() => {
+    deal = two_rivals()
+    other = add_plane(deal.lead, "EI-GXB")
+    firms = Map.of(["Auk", "Gull", "Skua", "Wren"], it => (Text(it), add_bidder(deal.lead, it)))
+    withdrawn = firms.values()[..3]
+    deal.lead.send(Server.entries.add(other, withdrawn))
+    for id in withdrawn { set_withdrawn_now(deal.lead, other, id, true) }
+    _ = deal.lead.send(Server.planes.update(other, new_model(deal, other, "A320 (ex Corvus)")))
+
+    tab = deal.lead.open_tab("/planes")
+    tab.click(css(".row-link", text: "EI-GXB"))
+    tab.type("Bidders to add", "wren")
+    tab.click(css("[role=option]"))
+    for i, button in ["Reinstate Auk", "Reinstate Gull", "Reinstate Skua", "Add"] {
+      delay_next_warning(tab, 5s + 1s * Int(overlap.delays[i] % 16))
+      tab.click(button)
+    }
+
+    var unanswered = firms.keys(), confirmed = List<Text>()
+    for answer in overlap.answers {
+      expect becomes_true(30s, () => not question_in(tab).is_empty())
+      shown = question_in(tab)
+      wait(3s)
+      expect question_in(tab) == shown and tab.count(css("dialog")) == 1
+
+      reader = Text(shown[0].cut(' ').0)
+      expect unanswered.has(reader)
+      unanswered.retain(name => name != reader)
+      match answer {
+        :confirm => tab.click("Confirm and show it")
+        :double_click => tab.double_click("Confirm and show it")
+        :go_back => tab.click("Go back")
+        :escape => tab.press("escape")
+        :leave_screen => {
+          tab.back()
+          wait(30s)
+          tab.forward()
+          break
+        }
+      }
+
+      if answer is :confirm | :double_click { confirmed.push(reader) }
+    }
+
+    wait(30s)
+    expect question_in(tab).is_empty()
+    for name, id in firms { expect room_of(deal, id).is_empty() != confirmed.has(name) }
+    on_record = confirmations(deal).reversed().map(line => Text(line.split('|').list()[1]))
+    expect on_record == confirmed.map(name => "{name} Aviation")
   })
 }
