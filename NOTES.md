@@ -33,6 +33,7 @@ There are three kinds of people, and everyone joins by invitation.
 19. A question is never reworded or deleted, and its outcome never changes.
 20. A cut-off is never brought forward or removed.
 21. Reinstating a firm never shortens its time to ask, and never moves the cut-off. Its rivals get no more time to ask, and no mail about it.
+22. A lead's confirmation covers only the mentions in the warning that they answered.
 
 ## Other rules
 - Only releases to remaining bidders, and their arrivals, start the wait.
@@ -52,6 +53,7 @@ There are three kinds of people, and everyone joins by invitation.
 - A draft can't be released while it has the current name or short name of any bidder in the sale. A name in Latin letters has to be whole words, so "GE" isn't found in "GE90", and one in another script counts even inside a word.
 - Before a release, evening out, an entry, a reinstatement or an edit would newly show a bidder a sheet or details with the current or former name of any other bidder in the sale, the team is shown the text and the name. Nothing changes unless a lead confirms just those mentions, and the record gets a line for each text and reader.
 - A confirmation covers one step. Any edit of a plane's details asks again, but a new minimum doesn't. Reinstating a bidder only asks if it has no sheets, and so had lost sight of the plane.
+- A warning about a name stays until it's answered or its screen is left. Others wait their turn, in the order that they came, and leaving the screen drops them all. Escape or a click outside counts as going back from just the one that's shown.
 - Adding or renaming a bidder asks nothing. A plane's page points out its released sheets and details that name any bidder, even once they're confirmed.
 - A mistake in a released sheet is put right by a correction, which is a new sheet. A bidder is only told of one once it has it.
 - A bidder isn't shown the earliest close, which depends on its rivals. It's shown that bidding stays open for at least the minimum after its own latest sheet or its own arrival, whichever is later. It's shown no time until it has a sheet, since the minimum may still be lowered.

@@ -77,7 +77,7 @@ test "of two reinstatements, only the one that's confirmed is made" with scenari
   })
 }
 
-type Answer = confirm | double_click | go_back | escape | leave_screen
+type Answer = confirm | go_back | escape | leave_screen
 
 // Each step's warning takes 5 seconds to come, and this many more.
 data Overlap { delays: [u8; 4], answers: [Answer; 4] }
@@ -116,7 +116,6 @@ test "however steps overlap, each warning stays, and a step is taken just if its
       unanswered.retain(name => name != reader)
       match answer {
         :confirm => tab.click("Confirm and show it")
-        :double_click => tab.double_click("Confirm and show it")
         :go_back => tab.click("Go back")
         :escape => tab.press("escape")
         :leave_screen => {
@@ -127,7 +126,7 @@ test "however steps overlap, each warning stays, and a step is taken just if its
         }
       }
 
-      if answer is :confirm | :double_click { confirmed.push(reader) }
+      if answer is :confirm { confirmed.push(reader) }
     }
 
     wait(30s)

@@ -5,8 +5,11 @@ import ../../src/disclosures { Finding, Proposal, Question }
 import ../../src/mentions { Mention }
 import ./form_dialog { FormDialog }
 
-var question: Question? = none
-var answer: Bool? = none
+// On a slow connection several steps may be waiting at once. The oldest is shown.
+data Warning { key id: Int, question: Question, is_confirmed: Bool? = none }
+
+var warnings: List<Warning> = []
+var last_id = 0
 
 // Returns the mentions to pass to the step's mutation, or none if it mustn't go ahead.
 pub fn confirm_mentions(plane_id: Text, step: Proposal) -> List<Mention>? {
@@ -14,18 +17,32 @@ pub fn confirm_mentions(plane_id: Text, step: Proposal) -> List<Mention>? {
   asked = await Server.disclosures.ahead_of(plane_id, step)
   if asked.mentions.is_empty() { return asked.mentions }
 
-  @answer = none
-  @question = asked
-  await until @answer is not none or router.segments() != screen
-  @question = none
-  if @answer == true { asked.mentions } else { none }
+  @last_id += 1
+  id = copy @last_id
+  @warnings.push(Warning { id, question: asked })
+  on_exit(() => @warnings.retain(it => it.id != id))
+  await until answer_to(id) is not none or router.segments() != screen
+  if answer_to(id) == true { asked.mentions } else { none }
+}
+
+fn answer_to(id: Int) -> Bool? { @warnings.first_where(it => it.id == id)?.is_confirmed }
+
+fn answer(id: Int, is_confirmed: Bool) {
+  for edit warning in @warnings {
+    if warning.id == id { warning.is_confirmed = is_confirmed }
+  }
 }
 
 // The layout draws this once.
 pub view MentionsDialog() {
-  asked = @question else return
+  Warning { id, question, .. } = @warnings.first() else return
 
-  <FormDialog class="roomy" aria-label="A rival's name" on.close={@answer = false}>
+  // Each gets a dialog of its own, so that a press that was meant for one can't answer the next.
+  <WarningDialog key={id} asked={question} on.answer={answer(id, value)}/>
+}
+
+view WarningDialog(asked: Question, on.answer: Bool) {
+  <FormDialog class="roomy" aria-label="A rival's name" on.close={on.answer(false)}>
     <div class="stack">
       <h2>"This would show a bidder another bidder's name"</h2>
       for i, finding in asked.findings key i {
@@ -42,9 +59,9 @@ pub view MentionsDialog() {
         <p>"Only a deal lead can confirm that it's harmless, so nothing has been changed."</p>
       }
       <footer class="row">
-        <button type="button" class="end" on.click={@answer = false}>"Go back"</button>
+        <button type="button" class="end" on.click={on.answer(false)}>"Go back"</button>
         if asked.may_confirm {
-          <button type="button" class="primary" on.click={@answer = true}>
+          <button type="button" class="primary" on.click={on.answer(true)}>
             "Confirm and show it"
           </button>
         }
