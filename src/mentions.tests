@@ -84,3 +84,78 @@ test "a name that a reader would see is found, whatever is beside it or hidden i
   body = "x{one_of(word_ends, before)}{written}{one_of(word_ends, after)}x"
   expect is_named(body, name: with_inserted(name, invisible_chars(), in_name))
 }
+
+// The other letters and digits that Unicode says are just a width or a style of each character.
+fn variants() -> Map<Text, List<Char>> {
+  var found = Map<Text, List<Char>>()
+  for code in 0x80..0x20000 {
+    c = Char.of(u32(code)) else continue
+    if not (unicode.is_letter(c) or unicode.is_digit(c)) { continue }
+    plain = unicode.nfkc("{c}")
+    if plain != "{c}" { found.get_or_insert(plain, []).push(c) }
+  }
+
+  found
+}
+
+const styles: Map<Text, List<Char>> = variants()
+
+data Styling { picks: [u16; 7], is_decomposed: Bool }
+
+fn Styling.apply(self, text: Str) -> Text {
+  var styled = ""
+  for c in unicode.nfd(text).chars {
+    styled.push_char(one_of([c] + (styles.get("{c}") else []), @picks[styled.char_count() % 7]))
+  }
+
+  if @is_decomposed { styled } else { unicode.nfc(styled) }
+}
+
+test "width, letter style and Unicode form change nothing, in the text or in the name" (
+  in_sheet: Styling,
+  in_name: Styling,
+) {
+  (name, body, is_there) = each(
+    ("Corvus", "As Corvus asked", true),
+    ("Jet2", "(Jet2's visit)", true),
+    ("Société", "SOCIETE asked", true),
+    ("ソラシド", "ソラシドからの質問", true),
+    ("대한항공", "대한항공의 질문", true),
+    ("Tern", "An external pattern", false),
+    ("GE", "GE90 engines", false),
+    ("ソラシト", "ソラシドからの質問", false),
+    ("대하", "대한항공의 질문", false),
+  )
+
+  expect is_named(in_sheet.apply(body), name: in_name.apply(name), short_name: "-") == is_there
+}
+
+test "a name is found in letters that are small capitals, enclosed or decorated" {
+  (corvus, external) = each(
+    ("ᴄᴏʀᴠᴜꜱ", "ᴇxᴛᴇʀɴᴀʟ"),
+    ("Ⓒⓞⓡⓥⓤⓢ", "ⓔⓧⓣⓔⓡⓝⓐⓛ"),
+    ("🄒⒪⒭⒱⒰⒮", "⒠⒳⒯⒠⒭⒩⒜⒧"),
+    ("🄲🄾🅁🅅🅄🅂", "🄴🅇🅃🄴🅁🄽🄰🄻"),
+    ("🅒🅞🅡🅥🅤🅢", "🅔🅧🅣🅔🅡🅝🅐🅛"),
+    ("🅲🅾🆁🆅🆄🆂", "🅴🆇🆃🅴🆁🅽🅰🅻"),
+    ("C̶o̶r̶v̶u̶s̶", "e̶x̶t̶e̶r̶n̶a̶l̶"),
+    ("C⃝o⃝r⃝v⃝u⃝s⃝", "e⃝x⃝t⃝e⃝r⃝n⃝a⃝l⃝"),
+  )
+
+  expect is_named("As {corvus}™ asked", name: "Corvus") and is_named("CORVUS", name: corvus)
+  expect not is_named(external)
+}
+
+test "a name is found as a PDF or a change of width may leave it" {
+  expect is_named("\u{2f47}本航空から", name: "日本航空") and is_named("Paciﬁc", name: "Pacific")
+  expect is_named("ソラシト゛から", name: "ソラシド")
+}
+
+// Many of these, such as ™, ² and ⓒ, turn into letters or digits when their style is dropped.
+test "no sign or footnote beside a name hides it" {
+  for sign in chars_with(["Symbol", "Other_Number", "Letter_Number"]) {
+    expect is_named("{sign}Tern{sign}")
+  }
+
+  expect is_named("As Corvus asked", name: each("Corvus™", "Corvus℠", "Corvus®"))
+}
