@@ -34,6 +34,7 @@ There are three kinds of people, and everyone joins by invitation.
 20. A cut-off is never brought forward or removed.
 21. Reinstating a firm never shortens its time to ask, and never moves the cut-off. Its rivals get no more time to ask, and no mail about it.
 22. A lead's confirmation covers only the mentions in the warning that they answered.
+23. A name's width, letter style or Unicode form never changes what the search finds, in the text or in the bidder's name.
 
 ## Other rules
 - Only releases to remaining bidders, and their arrivals, start the wait.
@@ -51,6 +52,7 @@ There are three kinds of people, and everyone joins by invitation.
 - A release to several bidders goes to all of them or to none. It's refused if the draft, or the list of needed releases, has changed since the person saw it.
 - Closing is refused if the plane's bidders, its withdrawals, or which drafts it has, have changed since the lead saw them. Removing a plane is refused if its details or any of its drafts have.
 - A draft can't be released while it has the current name or short name of any bidder in the sale. A name in Latin letters has to be whole words, so "GE" isn't found in "GE90", and one in another script counts even inside a word.
+- The search ignores case, accents on Latin letters and what's invisible. Bold, italic, raised, enclosed and struck-through letters and small capitals count as plain ones. A sign that may be a letter, a digit or a footnote, such as ⓒ or ², is read both ways, and ™ is never part of a name.
 - Before a release, evening out, an entry, a reinstatement or an edit would newly show a bidder a sheet or details with the current or former name of any other bidder in the sale, the team is shown the text and the name. Nothing changes unless a lead confirms just those mentions, and the record gets a line for each text and reader.
 - A confirmation covers one step. Any edit of a plane's details asks again, but a new minimum doesn't. Reinstating a bidder only asks if it has no sheets, and so had lost sight of the plane.
 - A warning about a name stays until it's answered or its screen is left. Others wait their turn, in the order that they came, and leaving the screen drops them all. Escape or a click outside counts as going back from just the one that's shown.

@@ -32,7 +32,7 @@ pub fn among(db: State, reader: Reader, plane_id: Str, showings: [Showing]) -> L
 }
 
 pub fn names_in(db: State, reader: Reader, plane_id: Str, passage: Passage) -> List<Name> {
-  text = spaced_words(match passage {
+  readings = readings_of(match passage {
     :sheet(id) => {
       stored = db.sheets.get((plane_id, id)) else return []
       sheet = stored.read(reader) else panic("every private row is the seller's")
@@ -43,7 +43,7 @@ pub fn names_in(db: State, reader: Reader, plane_id: Str, passage: Passage) -> L
 
   db.bidders.all()
     .keys()
-    .flat_map(id => names_of(db, reader, id).filter(it => has_name(text, it.text)))
+    .flat_map(id => names_of(db, reader, id).filter(it => has_name(readings, it.text)))
 }
 
 // The current ones come first, and none comes twice.
@@ -65,26 +65,80 @@ fn names_of(db: State, reader: Reader, bidder_id: Str) -> List<Name> {
 
 // A name in Latin letters has to be whole words, so that "Tern" isn't found in "external". Other
 // scripts may not put spaces between words.
-fn has_name(spaced_text: Str, name: Str) -> Bool {
+fn has_name(readings: [Text], name: Str) -> Bool {
   words = spaced_words(name)
   if words.is_blank() { return false }
   is_latin = words.bytes.all(byte => byte < 128)
-  spaced_text.contains(if is_latin { words[..] } else { words.trim() })
+  readings.any(text => text.contains(if is_latin { words[..] } else { words.trim() }))
+}
+
+// A sign such as ² or ⓒ may be part of a name or just stand beside one, so it's read both ways.
+fn readings_of(text: Str) -> List<Text> {
+  var without_signs = ""
+  for c in text.chars {
+    without_signs.push_char(if is_letter_like_sign(c) { ' ' } else { c })
+  }
+
+  if without_signs == text { return [spaced_words(text)] }
+  [spaced_words(text), spaced_words(without_signs)]
+}
+
+fn is_letter_like_sign(c: Char) -> Bool {
+  Int(c) >= 128 and writing_of(c) is :no_word and not spaced_words("{c}").is_blank()
 }
 
 // Drops case, accents, punctuation and what's invisible, and leaves a space on both sides of each
 // word. A word also ends where Latin letters meet another script's.
 fn spaced_words(text: Str) -> Text {
   var words = " ", previous = Writing.no_word
-  for c in text_search.fold("{text} ").chars {
-    if unicode.is_default_ignorable(c) { continue }
+  for c in text_search.fold(unstyled("{text} ")).chars {
+    if is_decoration(c) { continue }
     writing = writing_of(c)
     if writing != previous and previous is not :no_word { words.push(' ') }
-    if writing is not :no_word { words.push_char(c) }
+    if writing is not :no_word { words.push_char(without_small_capital(c)) }
     previous = writing
   }
 
   words
+}
+
+// Gives one spelling for every width, letter style and Unicode form.
+fn unstyled(text: Str) -> Text {
+  var plain = ""
+  for c in text.chars {
+    if not unicode.is_default_ignorable(c) { plain.push_char(plain_char(c)) }
+  }
+
+  unicode.nfkc(plain)
+}
+
+// NFKC leaves these as they are, or gets them wrong for a search.
+fn plain_char(c: Char) -> Char {
+  match c {
+    '™' | '℠' => ' '
+    // It's what the half-width ﾞ often becomes, and belongs to the kana before it.
+    '゛' => '\u{3099}'
+    '゜' => '\u{309a}'
+    '⒜'..='⒵' => nth_letter(Int(c) - Int('⒜'))
+    '🄐'..='🄩' => nth_letter(Int(c) - Int('🄐'))
+    '🅐'..='🅩' => nth_letter(Int(c) - Int('🅐'))
+    '🅰'..='🆉' => nth_letter(Int(c) - Int('🅰'))
+    else => c
+  }
+}
+
+const small_capitals: List<Char> = "ᴀʙᴄᴅᴇꜰɢʜɪᴊᴋʟᴍɴᴏᴘꞯʀꜱᴛᴜᴠᴡxʏᴢ".chars.list()
+
+fn without_small_capital(c: Char) -> Char {
+  if Int(c) >= 128 and small_capitals.find(c) is some(index) { nth_letter(index) } else { c }
+}
+
+fn nth_letter(index: Int) -> Char { Char(u8(Int('a') + index)) }
+
+// A mark that's drawn on or around a letter of any script, such as a stroke or a ring.
+fn is_decoration(c: Char) -> Bool {
+  unicode.mark_category(c) is some(kind)
+    and (kind is :enclosing_mark or unicode.script(c) is :inherited)
 }
 
 type Writing = latin | other_script | no_word

@@ -143,7 +143,7 @@ test "a name is found in letters that are small capitals, enclosed or decorated"
   )
 
   expect is_named("As {corvus}™ asked", name: "Corvus") and is_named("CORVUS", name: corvus)
-  expect not is_named(external)
+  expect not is_named(external) and is_named("ᴬᶦʳ ᴸᵉᵃˢᵉ", name: "Air Lease")
 }
 
 test "a name is found as a PDF or a change of width may leave it" {
