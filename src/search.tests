@@ -1,14 +1,17 @@
 // What the team meets when a name is written in an unusual way, or a word only resembles one.
 import calls { Seen }
+import test_tabs { css }
 import unicode
 import server/scenarios
 import ../share/firm { Firm }
-import ./disclosures { mentions_ahead, room_of }
-import ./main { play }
-import ./sale { Sale, two_rivals }
-import ./sheets { add_sheet }
 import ./bidders
+import ./disclosures { confirmations, mentions_ahead, new_model, question_in, room_of }
+import ./main { play }
+import ./people { teammate }
+import ./planes
 import ./releases
+import ./sale { address_of, Sale, two_rivals }
+import ./sheets { add_sheet }
 
 // Each firm has its short name first.
 fn sale_with(firms: [(Str, Str)]) -> Sale {
@@ -40,5 +43,74 @@ test "a bidder that was added in the decomposed form is found as it's typed" wit
   play(() => {
     decomposed = unicode.nfd("대한항공")
     expect_refused(sale_with([(decomposed, decomposed)]), "대한항공의 질문")
+  })
+}
+
+fn sale_with_lessors() -> Sale {
+  sale_with([
+    ("JP Morgan", "JP Morgan Chase"),
+    ("SMBC", "SMBC Aviation Capital"),
+    ("Air Lease", "Air Lease Corporation"),
+    ("ANA", "All Nippon Airways"),
+  ])
+}
+
+test "words in a row that spell a name go to a lead to confirm" with scenarios, test_tabs {
+  (body, name) = each(
+    ("As J.P. Morgan asked", "JP Morgan"),
+    ("S.M.B.C. asked", "SMBC"),
+    ("AirLease asked", "Air Lease"),
+    ("CorvusLeasing asked", "Corvus Leasing"),
+    ("It had an A check in May", "ANA"),
+  )
+
+  play(() => {
+    (deal, tom) = (sale_with_lessors(), teammate("tom"))
+    sheet = add_sheet(tom, deal.plane, "Cabin", body: body)
+    toms = tom.open_tab(address_of(sheet), browser: "tom's")
+    leads = deal.lead.open_tab(address_of(sheet))
+    for tab in [copy toms, copy leads] {
+      tab.click(css(".ticks label", text: "Corvus Leasing"))
+      tab.click("Release to 1 bidder")
+      tab.click("Release it")
+      expect question_in(tab)
+        == ["Tern would read {name} (or words that spell it) in this:", "Cabin", body]
+    }
+
+    expect not toms.is_visible("Confirm and show it")
+    for sent in [[], mentions_ahead(deal, sheet, [deal.tern])] {
+      expect tom.send(Server.releases.release(Seen.of(sheet), [deal.tern], sent)) fails _
+    }
+
+    expect room_of(deal, deal.tern)[0].sheets.is_empty()
+    leads.click("Confirm and show it")
+    expect room_of(deal, deal.tern)[0].sheets.size == 1
+    expect confirmations(deal) == ["EI-GXA|Tern Air Cargo|{name} in the sheet “Cabin”|Deal lead"]
+  })
+}
+
+test "a plane's details that spell a name go to a lead too" with scenarios, test_tabs {
+  play(() => {
+    (deal, tom, model) = (sale_with_lessors(), teammate("tom"), "A320 ex J.P. Morgan")
+    expect tom.send(Server.planes.update(deal.plane, new_model(deal, deal.plane, model))) fails e
+      and e.message.ends_with("so a deal lead has to confirm it.")
+
+    tab = deal.lead.open_tab("/planes/{deal.plane}")
+    tab.click("Edit")
+    tab.type("Model", model)
+    tab.click("Save")
+    guess = "JP Morgan (or words that spell it)"
+    expect question_in(tab)[0] == "Tern and Corvus would read {guess} in this:"
+    tab.click("Confirm and show it")
+    expect room_of(deal, deal.tern)[0].aircraft.model == model and confirmations(deal).size == 2
+    expect tab.texts(css(".named-bidder")) == ["This plane's details name {guess}."]
+  })
+}
+
+test "a name that's written as it stands is refused, even if other words spell it too"
+    with scenarios {
+  play(() => {
+    deal = sale_with_lessors()
+    for body in ["As JP Morgan asked", "J.P. Morgan, or JP Morgan"] { expect_refused(deal, body) }
   })
 }
