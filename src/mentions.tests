@@ -159,3 +159,50 @@ test "no sign or footnote beside a name hides it" {
 
   expect is_named("As Corvus asked", name: each("Corvus™", "Corvus℠", "Corvus®"))
 }
+
+// With only two letters, a text often spells a name, or nearly does.
+table Word | letters: Str {
+  a        | "a"
+  n        | "n"
+  an       | "an"
+  na       | "na"
+  ana      | "ana"
+}
+
+table Break | text: Str {
+  space     | " "
+  dot       | ". "
+  dash      | "–"
+  ampersand | "&"
+  line      | "\n"
+}
+
+type NameWords = List<(Word, Break)> where 1 <= it.size <= 3
+type TextWords = List<(Word, Break)> where it.size <= 8
+
+fn typed(words: [(Word, Break)], in_hangul: Bool) -> Text {
+  text = words.map(((word, after)) => "{word.letters}{after.text}").join("")
+  if in_hangul { text.replace("a", "아").replace("n", "나") } else { text }
+}
+
+fn letters_of(words: [(Word, Break)], between: Str = "") -> Text {
+  words.map(it => Text(it.0.letters)).join(between)
+}
+
+test "a name is found just where whole words in a row spell it, or it's in another script's word" (
+  name: NameWords,
+  text: TextWords,
+) {
+  in_hangul = each(false, true)
+  var is_spelled = false
+  var is_as_written = in_hangul and letters_of(text, " ").contains(letters_of(name, " "))
+  for from in 0..text.size {
+    for to in from..=text.size {
+      if letters_of(text[from..to]) == letters_of(name) { is_spelled = true }
+      if letters_of(text[from..to], " ") == letters_of(name, " ") { is_as_written = true }
+    }
+  }
+
+  body = "See {typed(text, in_hangul)}"
+  expect is_named(body, name: typed(name, in_hangul)) == (is_spelled or is_as_written)
+}
