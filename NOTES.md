@@ -51,7 +51,8 @@ There are three kinds of people, and everyone joins by invitation.
 - Releasing a sheet to a bidder that already has it does nothing, and doesn't restart the wait.
 - A release to several bidders goes to all of them or to none. It's refused if the draft, or the list of needed releases, has changed since the person saw it.
 - Closing is refused if the plane's bidders, its withdrawals, or which drafts it has, have changed since the lead saw them. Removing a plane is refused if its details or any of its drafts have.
-- A draft can't be released while it has the current name or short name of any bidder in the sale. A name in Latin letters has to be whole words, so "GE" isn't found in "GE90", and one in another script counts even inside a word.
+- A draft can't be released while it has the current name or short name of any bidder in the sale, unless that's only a guess. A name in Latin letters has to be whole words, so "GE" isn't found in "GE90", and one in another script counts even inside a word.
+- A name is also found wherever one or more whole words in a row spell it, ignoring spaces and punctuation in both, as "J.P. Morgan" spells JP Morgan and "an A check" spells ANA. A name that's found only that way is a guess. It's shown with "(or words that spell it)", and goes to a lead as a former name does.
 - The search ignores case, accents on Latin letters and what's invisible. Bold, italic, raised, enclosed and struck-through letters and small capitals count as plain ones. A sign that may be a letter, a digit or a footnote, such as ⓒ or ², is read both ways, and ™ is never part of a name.
 - Before a release, evening out, an entry, a reinstatement or an edit would newly show a bidder a sheet or details with the current or former name of any other bidder in the sale, the team is shown the text and the name. Nothing changes unless a lead confirms just those mentions, and the record gets a line for each text and reader.
 - A confirmation covers one step. Any edit of a plane's details asks again, but a new minimum doesn't. Reinstating a bidder only asks if it has no sheets, and so had lost sight of the plane.

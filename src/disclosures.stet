@@ -117,10 +117,11 @@ export query of_plane(staff: Staff, db: State, plane_id: Text) -> List<Finding> 
 }
 
 fn finding(db: State, team: Team, plane_id: Str, passage: Passage, found: [Name]) -> Finding {
-  names = found.map(name => if name.is_former {
-    "{name.text} (now {team.bidder(db, name.bidder_id).name})"
-  } else {
-    copy name.text
+  names = found.map(name => {
+    var text = copy name.text
+    if name.is_former { text.add(" (now {team.bidder(db, name.bidder_id).name})") }
+    if name.is_guess { text.add(" (or words that spell it)") }
+    text
   })
 
   match passage {

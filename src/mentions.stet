@@ -11,8 +11,9 @@ pub type Passage = sheet(id: Text) | details(Aircraft)
 
 pub data Showing { passage: Passage, bidder_id: Text }
 
-// A name or a short name that a bidder has, or once had.
-pub data Name { text: Text, bidder_id: Text, is_former: Bool }
+// A name or a short name that a bidder has, or once had. It's a guess if the passage only spells
+// it, as "an A check" spells ANA.
+pub data Name { text: Text, bidder_id: Text, is_former: Bool, is_guess: Bool = false }
 
 // `names` are those in the passage that belong to other bidders than the one it's shown to.
 pub data Mention { shown: Showing, names: List<Name> }
@@ -41,9 +42,15 @@ pub fn names_in(db: State, reader: Reader, plane_id: Str, passage: Passage) -> L
     :details(it) => "{it.registration}\n{it.model}\n{it.serial_number}\n{it.year_built}"
   })
 
-  db.bidders.all()
-    .keys()
-    .flat_map(id => names_of(db, reader, id).filter(it => has_name(readings, it.text)))
+  db.bidders.all().keys().flat_map(id => names_of(db, reader, id)).filter_map(name => {
+    sought = Reading(name.text)
+    if sought.letters.is_empty() or not readings.any(it => it.letters.contains(sought.letters)) {
+      return none
+    }
+
+    if readings.any(it => it.has_name(sought)) { return name }
+    if readings.any(it => it.spells(sought)) { Name { ..name, is_guess: true } } else { none }
+  })
 }
 
 // The current ones come first, and none comes twice.
@@ -63,24 +70,46 @@ fn names_of(db: State, reader: Reader, bidder_id: Str) -> List<Name> {
   names
 }
 
+// ## Comparing the words
+
+// `letters` is `words` without its spaces.
+data Reading { words: Text, letters: Text }
+
+fn Reading.new(text: Str) -> Reading {
+  words = spaced_words(text)
+  Reading { letters: words.replace(" ", ""), words }
+}
+
 // A name in Latin letters has to be whole words, so that "Tern" isn't found in "external". Other
 // scripts may not put spaces between words.
-fn has_name(readings: [Text], name: Str) -> Bool {
-  words = spaced_words(name)
-  if words.is_blank() { return false }
-  is_latin = words.bytes.all(byte => byte < 128)
-  readings.any(text => text.contains(if is_latin { words[..] } else { words.trim() }))
+fn Reading.has_name(self, name: Reading) -> Bool {
+  is_latin = name.words.bytes.all(byte => byte < 128)
+  @words.contains(if is_latin { name.words[..] } else { name.words.trim() })
+}
+
+// Whether whole words in a row have just the name's letters.
+fn Reading.spells(self, name: Reading) -> Bool {
+  var starts = Set<Int>(), end = 0
+  for word in @words.words() {
+    _ = starts.add(end)
+    end += word.size
+    if starts.has(end - name.letters.size) and @letters[..end].ends_with(name.letters) {
+      return true
+    }
+  }
+
+  false
 }
 
 // A sign such as ² or ⓒ may be part of a name or just stand beside one, so it's read both ways.
-fn readings_of(text: Str) -> List<Text> {
+fn readings_of(text: Str) -> List<Reading> {
   var without_signs = ""
   for c in text.chars {
     without_signs.push_char(if is_letter_like_sign(c) { ' ' } else { c })
   }
 
-  if without_signs == text { return [spaced_words(text)] }
-  [spaced_words(text), spaced_words(without_signs)]
+  if without_signs == text { return [Reading(text)] }
+  [Reading(text), Reading(without_signs)]
 }
 
 fn is_letter_like_sign(c: Char) -> Bool {

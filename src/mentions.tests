@@ -3,15 +3,28 @@ import ../share/firm { Firm }
 import ../share/wording { Wording }
 import ./state { Bidder, seller, Sheet }
 
-fn named_in(wording: Wording, firm: Firm) -> List<Text> {
+fn named_in(wording: Wording, firm: Firm) -> List<Name> {
   var db = State {}
   db.bidders.insert("firm", Private(seller, Bidder { firm }))
   db.sheets.insert(("a320", "sheet"), Private(seller, Sheet { wording, author_id: "tom" }))
-  names_in(db, private_rows.read_as(seller), "a320", :sheet("sheet")).map(it => it.text)
+  names_in(db, private_rows.read_as(seller), "a320", :sheet("sheet"))
+}
+
+type Verdict = absent | guess | as_written
+
+fn verdict(body: Str, name: Str = "Northern Sky Leasing", short_name: Str = "Tern") -> Verdict {
+  found = named_in(Wording { title: "Engines", body }, Firm { name, short_name })
+  if found.is_empty() {
+    :absent
+  } else if found.all(it => it.is_guess) {
+    :guess
+  } else {
+    :as_written
+  }
 }
 
 fn is_named(body: Str, name: Str = "Northern Sky Leasing", short_name: Str = "Tern") -> Bool {
-  not named_in(Wording { title: "Engines", body }, Firm { name, short_name }).is_empty()
+  verdict(body, name: name, short_name: short_name) is :as_written
 }
 
 test "either name is found, whatever its case, accents and punctuation" {
@@ -20,13 +33,13 @@ test "either name is found, whatever its case, accents and punctuation" {
   expect named_in(
     Wording { title: "For Tern", body: "None." },
     Firm { name: "T", short_name: "Tern" },
-  ) == ["Tern"]
+  ).map(it => it.text) == ["Tern"]
 }
 
 test "part of a word, or of a name, isn't a name" {
-  expect not is_named(each("An external repair", "Ternary", "Stored in the northern hangar"))
-  expect not is_named("Any text - at all", short_name: "-")
-  expect not is_named(each("Two GE90 engines", "GE๙๐"), short_name: "GE")
+  expect verdict(each("An external repair", "Ternary", "Stored in the northern hangar")) is :absent
+  expect verdict("Any text - at all", short_name: "-") is :absent
+  expect verdict(each("Two GE90 engines", "GE๙๐"), short_name: "GE") is :absent
 }
 
 // The characters that have any of these Unicode properties.
@@ -115,19 +128,21 @@ test "width, letter style and Unicode form change nothing, in the text or in the
   in_sheet: Styling,
   in_name: Styling,
 ) {
-  (name, body, is_there) = each(
-    ("Corvus", "As Corvus asked", true),
-    ("Jet2", "(Jet2's visit)", true),
-    ("Société", "SOCIETE asked", true),
-    ("ソラシド", "ソラシドからの質問", true),
-    ("대한항공", "대한항공의 질문", true),
-    ("Tern", "An external pattern", false),
-    ("GE", "GE90 engines", false),
-    ("ソラシト", "ソラシドからの質問", false),
-    ("대하", "대한항공의 질문", false),
+  (name, body, expected) = each(
+    ("Corvus", "As Corvus asked", Verdict.as_written),
+    ("Jet2", "(Jet2's visit)", :as_written),
+    ("Société", "SOCIETE asked", :as_written),
+    ("ソラシド", "ソラシドからの質問", :as_written),
+    ("대한항공", "대한항공의 질문", :as_written),
+    ("JP Morgan", "As J.P. Morgan asked", :guess),
+    ("대한항공", "대한 항공", :guess),
+    ("Tern", "An external pattern", :absent),
+    ("GE", "GE90 engines", :absent),
+    ("ソラシト", "ソラシドからの質問", :absent),
+    ("대하", "대한항공의 질문", :absent),
   )
 
-  expect is_named(in_sheet.apply(body), name: in_name.apply(name), short_name: "-") == is_there
+  expect verdict(in_sheet.apply(body), name: in_name.apply(name), short_name: "-") == expected
 }
 
 test "a name is found in letters that are small capitals, enclosed or decorated" {
@@ -143,7 +158,7 @@ test "a name is found in letters that are small capitals, enclosed or decorated"
   )
 
   expect is_named("As {corvus}™ asked", name: "Corvus") and is_named("CORVUS", name: corvus)
-  expect not is_named(external) and is_named("ᴬᶦʳ ᴸᵉᵃˢᵉ", name: "Air Lease")
+  expect verdict(external) is :absent and is_named("ᴬᶦʳ ᴸᵉᵃˢᵉ", name: "Air Lease")
 }
 
 test "a name is found as a PDF or a change of width may leave it" {
@@ -204,5 +219,6 @@ test "a name is found just where whole words in a row spell it, or it's in anoth
   }
 
   body = "See {typed(text, in_hangul)}"
-  expect is_named(body, name: typed(name, in_hangul)) == (is_spelled or is_as_written)
+  expect verdict(body, name: typed(name, in_hangul))
+    == if is_as_written { :as_written } else if is_spelled { :guess } else { :absent }
 }

@@ -201,7 +201,7 @@ pub fn drafts_name_nobody(before: State, after: State, reader: Reader) -> Bool {
 
   for (plane_id, sheet_id) in drafts {
     names = mentions.names_in(after, reader, plane_id, :sheet(sheet_id))
-    if not names.all(name => name.is_former) { return false }
+    if not names.all(name => name.is_former or name.is_guess) { return false }
   }
 
   true
