@@ -114,3 +114,16 @@ test "a name that's written as it stands is refused, even if other words spell i
     for body in ["As JP Morgan asked", "J.P. Morgan, or JP Morgan"] { expect_refused(deal, body) }
   })
 }
+
+test "a word that only resembles a name is released with no warning" with scenarios {
+  play(() => {
+    deal = sale_with([("टाटा", "टाटा समूह"), ("GE", "GE Capital"), ("Ørn", "Ørn Aero")])
+    for body in ["टाटा ने पूछा", "As Orn asked"] { expect_refused(deal, body) }
+    for body in ["सीट टूटी है", "छोटा टायर", "GE90 engines", "An external pattern"] {
+      deal.release(add_sheet(deal.lead, deal.plane, "Cabin", body: body), [deal.tern])
+    }
+
+    expect room_of(deal, deal.tern)[0].sheets.size == 4
+    expect deal.lead.send(Server.disclosures.of_plane(deal.plane)).is_empty()
+  })
+}
