@@ -222,3 +222,21 @@ test "a name is found just where whole words in a row spell it, or it's in anoth
   expect verdict(body, name: typed(name, in_hangul))
     == if is_as_written { :as_written } else if is_spelled { :guess } else { :absent }
 }
+
+test "a word with other vowels or tones is another word" (picks: [u16; 4]) {
+  (script, consonant) =
+    each(("Devanagari", 'ट'), ("Bengali", 'ট'), ("Tamil", 'ட'), ("Thai", 'ท'), ("Khmer", 'ត'))
+
+  marks = chars_with([script])
+    .filter(c => unicode.mark_category(c) is not none and not unicode.is_default_ignorable(c))
+    .filter(c => unicode.nfd("{c}") == "{c}")
+
+  syllables = picks.map(pick => "{consonant}{one_of(marks, pick)}")
+  (name, word) = (syllables[..2].join(""), syllables[2..].join(""))
+  expect verdict("{word} {word}", name: name) == if word == name { :as_written } else { :absent }
+  expect is_named("{word}{name}{word}", name: name)
+}
+
+test "an accent on a Latin letter is ignored, whichever it is" {
+  for mark in chars_with(["Mark"]) { expect is_named("As Te{mark}rn{mark} asked") }
+}
