@@ -1,7 +1,7 @@
 # Notes
 
 ## Open questions
-- **Should the close wait for a reinstated bidder's day to ask?** The ticket doesn't say. We say yes, since its room and its mail have given it that time (rule 12). So on a plane with a cut-off, a reinstatement can put the close back by up to a day, unless the firm is withdrawn again.
+- **Is a name with a vowel sign added to its last letter another word?** It can be: जेटी (jetty) isn't जेट (Jet). But বিমানের is just "Biman's". We treat both as a guess, so a lead can release the first, and the second doesn't get out unseen.
 
 ## Rules that must always hold
 There are three kinds of people, and everyone joins by invitation.
@@ -53,6 +53,7 @@ There are three kinds of people, and everyone joins by invitation.
 - Closing is refused if the plane's bidders, its withdrawals, or which drafts it has, have changed since the lead saw them. Removing a plane is refused if its details or any of its drafts have.
 - A draft can't be released while it has the current name or short name of any bidder in the sale, unless that's only a guess. A name in Latin letters has to be whole words, so "GE" isn't found in "GE90", and one in another script counts even inside a word.
 - A name is also found wherever one or more whole words in a row spell it, ignoring spaces and punctuation in both, as "J.P. Morgan" spells JP Morgan and "an A check" spells ANA. A name that's found only that way is a guess. It's shown with "(or words that spell it)", and goes to a lead as a former name does.
+- In a script that writes vowels or tones as marks, such as Hindi or Thai, those are part of the spelling, so टूटी isn't टाटा. The dot under a consonant, as in ज़, is ignored. A name with one more such mark on its last letter is a guess.
 - The search ignores case, accents on Latin letters and what's invisible. Bold, italic, raised, enclosed and struck-through letters and small capitals count as plain ones. A sign that may be a letter, a digit or a footnote, such as ⓒ or ², is read both ways, and ™ is never part of a name.
 - Before a release, evening out, an entry, a reinstatement or an edit would newly show a bidder a sheet or details with the current or former name of any other bidder in the sale, the team is shown the text and the name. Nothing changes unless a lead confirms just those mentions, and the record gets a line for each text and reader.
 - A confirmation covers one step. Any edit of a plane's details asks again, but a new minimum doesn't. Reinstating a bidder only asks if it has no sheets, and so had lost sight of the plane.

@@ -44,12 +44,9 @@ pub fn names_in(db: State, reader: Reader, plane_id: Str, passage: Passage) -> L
 
   db.bidders.all().keys().flat_map(id => names_of(db, reader, id)).filter_map(name => {
     sought = Reading(name.text)
-    if sought.letters.is_empty() or not readings.any(it => it.letters.contains(sought.letters)) {
-      return none
-    }
-
-    if readings.any(it => it.has_name(sought)) { return name }
-    if readings.any(it => it.spells(sought)) { Name { ..name, is_guess: true } } else { none }
+    likenesses = readings.map(it => it.likeness_to(sought))
+    if likenesses.has(:as_written) { return name }
+    if likenesses.has(:guess) { Name { ..name, is_guess: true } } else { none }
   })
 }
 
@@ -80,11 +77,22 @@ fn Reading.new(text: Str) -> Reading {
   Reading { letters: words.replace(" ", ""), words }
 }
 
+type Likeness = absent | guess | as_written
+
 // A name in Latin letters has to be whole words, so that "Tern" isn't found in "external". Other
 // scripts may not put spaces between words.
-fn Reading.has_name(self, name: Reading) -> Bool {
+fn Reading.likeness_to(self, name: Reading) -> Likeness {
+  if name.letters.is_empty() or not @letters.contains(name.letters) { return :absent }
   is_latin = name.words.bytes.all(byte => byte < 128)
-  @words.contains(if is_latin { name.words[..] } else { name.words.trim() })
+  endings = @words.split_text(if is_latin { name.words[..] } else { name.words.trim() }).list()[1..]
+  if endings.any(rest => not starts_with_mark(rest)) { return :as_written }
+
+  // A vowel sign on the name's last letter may make another word, or just be its grammar.
+  if not endings.is_empty() or @spells(name) { :guess } else { :absent }
+}
+
+fn starts_with_mark(text: Str) -> Bool {
+  text.chars.first() is some(c) and unicode.mark_category(c) is not none
 }
 
 // Whether whole words in a row have just the name's letters.
@@ -121,7 +129,7 @@ fn is_letter_like_sign(c: Char) -> Bool {
 fn spaced_words(text: Str) -> Text {
   var words = " ", previous = Writing.no_word
   for c in text_search.fold(unstyled("{text} ")).chars {
-    if is_decoration(c) { continue }
+    if is_ignored_mark(c, previous) { continue }
     writing = writing_of(c)
     if writing != previous and previous is not :no_word { words.push(' ') }
     if writing is not :no_word { words.push_char(without_small_capital(c)) }
@@ -164,15 +172,22 @@ fn without_small_capital(c: Char) -> Char {
 
 fn nth_letter(index: Int) -> Char { Char(u8(Int('a') + index)) }
 
-// A mark that's drawn on or around a letter of any script, such as a stroke or a ring.
-fn is_decoration(c: Char) -> Bool {
-  unicode.mark_category(c) is some(kind)
-    and (kind is :enclosing_mark or unicode.script(c) is :inherited)
+// Many scripts write their vowels and tones as marks. Any other mark is an accent or a decoration,
+// such as a stroke or a ring.
+fn is_ignored_mark(c: Char, on: Writing) -> Bool {
+  kind = unicode.mark_category(c) else return false
+  on is not :other_script or kind is :enclosing_mark or unicode.script(c) is :inherited or is_nukta(c)
+}
+
+// Indian scripts put this dot under a consonant, and writers often leave it out.
+fn is_nukta(c: Char) -> Bool {
+  c is '\u{93c}' | '\u{9bc}' | '\u{a3c}' | '\u{abc}' | '\u{b3c}' | '\u{c3c}' | '\u{cbc}'
 }
 
 type Writing = latin | other_script | no_word
 
 fn writing_of(c: Char) -> Writing {
+  if unicode.mark_category(c) is not none { return :other_script }
   if not (unicode.is_letter(c) or unicode.is_digit(c)) { return :no_word }
   if c.is_digit() or unicode.script(c) is :latin { :latin } else { :other_script }
 }

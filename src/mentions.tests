@@ -10,9 +10,7 @@ fn named_in(wording: Wording, firm: Firm) -> List<Name> {
   names_in(db, private_rows.read_as(seller), "a320", :sheet("sheet"))
 }
 
-type Verdict = absent | guess | as_written
-
-fn verdict(body: Str, name: Str = "Northern Sky Leasing", short_name: Str = "Tern") -> Verdict {
+fn verdict(body: Str, name: Str = "Northern Sky Leasing", short_name: Str = "Tern") -> Likeness {
   found = named_in(Wording { title: "Engines", body }, Firm { name, short_name })
   if found.is_empty() {
     :absent
@@ -129,7 +127,7 @@ test "width, letter style and Unicode form change nothing, in the text or in the
   in_name: Styling,
 ) {
   (name, body, expected) = each(
-    ("Corvus", "As Corvus asked", Verdict.as_written),
+    ("Corvus", "As Corvus asked", Likeness.as_written),
     ("Jet2", "(Jet2's visit)", :as_written),
     ("Société", "SOCIETE asked", :as_written),
     ("ソラシド", "ソラシドからの質問", :as_written),
@@ -229,12 +227,22 @@ test "a word with other vowels or tones is another word" (picks: [u16; 4]) {
 
   marks = chars_with([script])
     .filter(c => unicode.mark_category(c) is not none and not unicode.is_default_ignorable(c))
-    .filter(c => unicode.nfd("{c}") == "{c}")
+    .filter(c => unicode.nfd("{c}") == "{c}" and c is not '\u{93c}' | '\u{9bc}')
 
   syllables = picks.map(pick => "{consonant}{one_of(marks, pick)}")
   (name, word) = (syllables[..2].join(""), syllables[2..].join(""))
   expect verdict("{word} {word}", name: name) == if word == name { :as_written } else { :absent }
   expect is_named("{word}{name}{word}", name: name)
+}
+
+test "a vowel sign that's added to a name's last letter leaves it to a lead" {
+  expect verdict("जेटी पर", name: "जेट") is :guess
+    and verdict("বিমানের প্রশ্ন", name: "বিমান") is :guess
+  expect is_named("जेटी पर जेट", name: "जेट")
+}
+
+test "the dot under an Indian consonant is no vowel, and may be left out" {
+  expect is_named("एयरवेज ने", name: "एयरवेज़") and is_named("फ़्लाई ने", name: "फ्लाई")
 }
 
 test "an accent on a Latin letter is ignored, whichever it is" {
