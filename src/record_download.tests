@@ -1,0 +1,44 @@
+// The file is always the whole record, whatever the screen has been narrowed to.
+import test_tabs { BrowserTab, css }
+import server/scenarios
+import ./main { play }
+import ./room { ask_as }
+import ./sale { told_rivals }
+
+const button = "Download the whole record"
+
+// A tab doesn't follow a link to a file, so these tests look at what it could follow.
+fn links_to_file(tab: BrowserTab) -> List<Text> {
+  tab.texts(css("a[download][href='/record.csv']"))
+}
+
+test "a record that's filtered or searched asks before it gives the whole file"
+    with scenarios, test_tabs {
+  play(() => {
+    (deal, _, cy) = told_rivals()
+    ask_as(cy, "Cycles?")
+    tab = deal.lead.open_tab("/record")
+    if each(true, false) {
+      tab.type(css("input[type=search]"), "Tern")
+    } else {
+      tab.visit("/record?filter=bidder:Tern Air Cargo")
+    }
+
+    expect tab.has_text(css("tbody"), "Tern") and not tab.has_text(css("tbody"), "Corvus")
+    expect links_to_file(tab).is_empty()
+    tab.click(button)
+    expect tab.has_text(css("dialog"), "every bidder's name and questions")
+    expect tab.has_text(css("dialog"), "isn't for sending to a bidder")
+    tab.click("Go back")
+    expect tab.count(css("dialog")) == 0 and links_to_file(tab).is_empty()
+
+    tab.click(button)
+    expect links_to_file(tab) == ["Download it"]
+    tab.click("Download it")
+    expect tab.count(css("dialog")) == 0
+    expect deal.lead.get("/record.csv").contains("Corvus Leasing,Question 1: Cycles?")
+
+    tab.visit("/record")
+    expect links_to_file(tab) == [button]
+  })
+}
