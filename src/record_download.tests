@@ -42,3 +42,18 @@ test "a record that's filtered or searched asks before it gives the whole file"
     expect links_to_file(tab) == [button]
   })
 }
+
+test "the file is one click away just when no filter or search is on" with scenarios, test_tabs {
+  play(() => {
+    tab = told_rivals().0.lead.open_tab("/record")
+    for filter in ["", "plane:EI-GXA", "what:Sheet released", "bidder:Corvus Leasing"] {
+      for search in ["", "Engines", "nothing like it"] {
+        for order in ["", "&sort=bidder&page=2&page_size=10"] {
+          tab.visit("/record?filter={filter}&search={search}{order}")
+          is_whole = filter.is_empty() and search.is_empty()
+          expect links_to_file(tab).size == if is_whole { 1 } else { 0 }
+        }
+      }
+    }
+  })
+}
