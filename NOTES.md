@@ -68,6 +68,7 @@ There are three kinds of people, and everyone joins by invitation.
 - A plane can be removed until its first release, and its lines leave the record with it. A bidder can be renamed but not removed.
 - Each rename gets a line with the old and new names, who made it and when. That line belongs to no plane. Every other line keeps the name that the firm had then, or, if it was saved before renames were kept, the name that the firm had when that began.
 - Each arrival gets one line, with who accepted. It belongs to no plane, but shows in the record of each plane that the firm is or was entered on, even if it was entered later. A firm that arrived before these lines were kept has none.
+- "Download the whole record" always gives every line. While a filter or a search is on, it first says that the file has every bidder's name and questions, and isn't for sending to a bidder.
 - An email address belongs to one account, so an adviser to two bidders needs two addresses.
 - Escape or a click outside a dialog asks first if anything has been typed in it. Cancel doesn't ask.
 

@@ -5,6 +5,7 @@ import locale
 import extra/data_table { DataTable, Query }
 import ../../src/record
 import ./dates
+import ./form_dialog { FormDialog }
 import ./layout { Shell }
 
 data RecordRow {
@@ -80,13 +81,42 @@ view RecordScreen(
       <h1>"Record"</h1>
       <p>"Who was told what, and when. Nobody can edit it. {dates.zone_note()}"</p>
     </hgroup>
-    <a class="button" href="/record.csv" rel="external" download>
-      <Icon name={icons.download}/>"Download"
-    </a>
+    <DownloadButton is_filtered={@query.is_filtered()}/>
   </header>
   <DataTable table={@table} label="Record" empty="Nothing has happened yet.">
     view cell(row, field) {
       if field == "at" { "{locale.date_time(row.at)}" } else { "{@table.cell_text(row, field)}" }
     }
   </DataTable>
+}
+
+// Someone who has narrowed the screen to one bidder may take the file to be that bidder's own.
+view DownloadButton(is_filtered: Bool) {
+  var is_asking = false
+
+  if is_filtered {
+    <button on.click={@is_asking = true}>
+      <Icon name={icons.download}/>"Download the whole record"
+    </button>
+  } else {
+    <FileLink class="button"><Icon name={icons.download}/>"Download the whole record"</FileLink>
+  }
+  if @is_asking {
+    <FormDialog aria-label="Download the whole record?" on.close={@is_asking = false}>
+      <div class="stack">
+        <h2>"Download the whole record?"</h2>
+        <p>
+          "The file ignores your filter and search. It has every bidder's name and questions, and isn't for sending to a bidder."
+        </p>
+        <footer class="row">
+          <button type="button" class="end" on.click={@is_asking = false}>"Go back"</button>
+          <FileLink class="button primary" on.click={@is_asking = false}>"Download it"</FileLink>
+        </footer>
+      </div>
+    </FormDialog>
+  }
+}
+
+view FileLink(children: view(), ...a) {
+  <a href="/record.csv" rel="external" download ...>children()</a>
 }
