@@ -1,0 +1,114 @@
+// Editing a plane adds to the record, and never changes what's on it.
+import calls { Edit, Seen }
+import test_tabs
+import server/scenarios { kill, start, TestClient, wait }
+import ../share/firm { Firm }
+import ./account { signed_in }
+import ./bidders
+import ./entries { set_withdrawn_now }
+import ./main { play }
+import ./people { let_in, teammate }
+import ./planes { add_plane, Removal, Terms }
+import ./record { arrival_rows, record_rows }
+import ./sale { two_rivals }
+
+fn edit_plane(team: TestClient, id: Str, make_edit: fn(edit Terms)) {
+  was = team.send(Server.planes.one(id)).terms
+  var edited = copy was
+  make_edit(edit edited)
+  _ = team.send(Server.planes.update(id, Edit.of(was, edited)))
+}
+
+// The newest comes first, without its time.
+fn untimed(rows: [Text], separator: u8) -> List<Text> {
+  rows.filter_map(row => Text(try row.cut(separator).1))
+}
+
+test "earlier lines keep their registration, and the edit gets a line of its own"
+    with scenarios, test_tabs {
+  play(() => {
+    (lead, tom) = (signed_in("admin"), teammate("tom"))
+    plane = add_plane(lead, "EI-GXA")
+    tern = lead.send(Server.bidders.add(Firm { name: "Tern Air Cargo", short_name: "Tern" }))
+    corvus = lead.send(Server.bidders.add(Firm { name: "Corvus Leasing", short_name: "Corvus" }))
+    lead.send(Server.entries.add(plane, [tern, corvus]))
+    set_withdrawn_now(lead, plane, corvus, true)
+
+    tab = tom.open_tab("/planes/{plane}")
+    tab.click("Edit")
+    tab.type("Registration", "EI-ZZZ")
+    tab.type("Model", "ATR 72")
+    tab.click("Save")
+    set_withdrawn_now(lead, plane, corvus, false)
+    _ = add_plane(lead, "EI-GXA")
+
+    rest = "MSN 6021 · built 2014"
+    lines: List<Text> = [
+      "EI-ZZZ|Bidder reinstated|Corvus Leasing||Deal lead",
+      "EI-ZZZ|Plane edited||From EI-GXA · Airbus A320-214 · {rest} to EI-ZZZ · ATR 72 · {rest}|tom",
+      "EI-GXA|Bidder withdrew|Corvus Leasing||Deal lead",
+      "EI-GXA|Bidder added|Corvus Leasing||Deal lead",
+      "EI-GXA|Bidder added|Tern Air Cargo||Deal lead",
+      "EI-GXA|Minimum set||5 days|Deal lead",
+    ]
+
+    // Another plane has taken the old registration, and its line isn't this one's.
+    others: List<Text> = ["EI-GXA|Minimum set||5 days|Deal lead"]
+    withdrawal: List<Text> = [lines[2]]
+    for _ in 0..2 {
+      file = tom.get("/record.csv").bytes().utf8_lossy().lines()[1..].map(it => Text(it))
+      expect untimed(file, ',').map(row => row.replace(",", "|")) == others + lines
+      for (address, expected) in [
+        ("/record", others + lines),
+        ("/record?filter=plane:EI-ZZZ", lines),
+        ("/record?filter=plane:EI-GXA", others),
+        ("/record?search=EI-GXA withdrew", withdrawal),
+      ] {
+        tab.visit(address)
+        expect untimed(record_rows(tab), '|') == expected
+      }
+
+      kill()
+      start([])
+    }
+  })
+}
+
+test "only a change of details is an edit, and a removed plane takes its edits with it"
+    with scenarios {
+  play(() => {
+    lead = signed_in("admin")
+    plane = add_plane(lead, "EI-GXA")
+    edit_plane(lead, plane, _ => {})
+    expect lead.send(Server.record.lines()).size == 1
+    edit_plane(lead, plane, it => it.minimum_days = 7)
+    edit_plane(lead, plane, it => it.aircraft.serial_number = "6022")
+
+    a320 = "EI-GXA · Airbus A320-214"
+    expect lead.send(Server.record.lines()).map(line => "{line.what.label}|{line.detail}") == [
+      "Plane edited|From {a320} · MSN 6021 · built 2014 to {a320} · MSN 6022 · built 2014",
+      "Minimum set|7 days",
+      "Minimum set|5 days",
+    ]
+
+    terms = lead.send(Server.planes.one(plane)).terms
+    lead.send(Server.planes.remove(Seen.of(Removal { plane_id: plane, terms, drafts: [] })))
+    expect lead.send(Server.record.lines()).is_empty()
+  })
+}
+
+test "in a plane's record, an arrival keeps the registration of its day" with scenarios, test_tabs {
+  play(() => {
+    deal = two_rivals(has_tia_accepted: false)
+    wait(24h)
+    edit_plane(deal.lead, deal.plane, it => it.aircraft.registration = "EI-ZZZ")
+    let_in(deal.lead, deal.tern, "tia")
+
+    tab = deal.lead.open_tab("/planes/{deal.plane}")
+    tab.click("Its record")
+    expect arrival_rows(tab) == [
+      "Mar 2, 2027, 9:00 AM|EI-ZZZ|Bidder arrived|Tern Air Cargo||tia",
+      "Mar 1, 2027, 9:00 AM|EI-GXA|Bidder arrived|Corvus Leasing||cy",
+    ]
+  })
+}
