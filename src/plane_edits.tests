@@ -1,10 +1,12 @@
 // Editing a plane adds to the record, and never changes what's on it.
 import calls { Edit, Seen }
 import test_tabs
-import server/scenarios { kill, start, TestClient, wait }
+import server/scenarios { kill, move_clock, start, TestClient, wait }
 import ../share/firm { Firm }
 import ./account { signed_in }
-import ./bidders
+import ./bidders { add_bidder }
+import ./cut_offs { cutting_off }
+import ./disclosures
 import ./entries { set_withdrawn_now }
 import ./main { play }
 import ./people { let_in, teammate }
@@ -110,5 +112,62 @@ test "in a plane's record, an arrival keeps the registration of its day" with sc
       "Mar 2, 2027, 9:00 AM|EI-ZZZ|Bidder arrived|Tern Air Cargo||tia",
       "Mar 1, 2027, 9:00 AM|EI-GXA|Bidder arrived|Corvus Leasing||cy",
     ]
+  })
+}
+
+type Deed =
+  | new_registration
+  | first_registration
+  | new_model
+  | new_year_and_minimum
+  | name_a_bidder
+  | enter
+  | toggle
+  | cut_off
+  | clock_goes_back
+
+type Deeds = List<Deed> where it.size <= 10
+
+test "each line has the registration that its plane had then, whatever happens later" (deeds: Deeds)
+    with scenarios {
+  set_time_limit(5m)
+  play(() => {
+    deal = two_rivals()
+    var terms = deal.lead.send(Server.planes.one(deal.plane)).terms, is_withdrawn = false
+    for i, deed in deeds + Deed.all {
+      (earlier, was) = (deal.lead.send(Server.record.lines()), copy terms)
+      match deed {
+        :new_registration => terms.aircraft.registration = "EI-{i}"
+        :first_registration => terms.aircraft.registration = "EI-GXA"
+        :new_model => terms.aircraft.model = "A{i}"
+        :new_year_and_minimum => (terms.aircraft.year_built, terms.minimum_days) = (1990 + i, 6 + i)
+        :name_a_bidder => terms.aircraft.registration = "Halcyon {i}"
+        :enter => {
+          newcomer = add_bidder(deal.lead, "Firm {i}")
+          asked = deal.lead.send(Server.disclosures.ahead_of(deal.plane, :entries([newcomer])))
+          deal.lead.send(Server.entries.add(deal.plane, [newcomer], asked.mentions))
+        }
+        :toggle => {
+          if is_withdrawn and terms.aircraft.registration.starts_with("Halcyon") { continue }
+          is_withdrawn = not is_withdrawn
+          set_withdrawn_now(deal.lead, deal.plane, deal.corvus, is_withdrawn)
+        }
+        :cut_off => deal.lead.send(cutting_off(deal, Clock.now().round_up(1h) + 48h + 3h * i))
+        :clock_goes_back => move_clock(-10s)
+      }
+
+      asked = deal.lead.send(Server.disclosures.ahead_of(deal.plane, :new_details(terms.aircraft)))
+      _ = deal.lead.send(Server.planes.update(deal.plane, Edit.of(was, terms), asked.mentions))
+
+      var added = deal.lead.send(Server.record.lines())
+      for line in earlier {
+        expect added.has(line)
+        _ = added.remove(added.find(line) else panic("it's there"))
+      }
+
+      expect added.all(line => line.plane == terms.aircraft.registration)
+      edits = added.count(line => line.what.label == "Plane edited")
+      expect edits == if terms.aircraft == was.aircraft { 0 } else { 1 }
+    }
   })
 }
