@@ -35,6 +35,7 @@ There are three kinds of people, and everyone joins by invitation.
 21. Reinstating a firm never shortens its time to ask, and never moves the cut-off. Its rivals get no more time to ask, and no mail about it.
 22. A lead's confirmation covers only the mentions in the warning that they answered.
 23. A name's width, letter style or Unicode form never changes what the search finds, in the text or in the bidder's name.
+24. Editing a plane never changes an earlier line of the record.
 
 ## Other rules
 - Only releases to remaining bidders, and their arrivals, start the wait.
@@ -67,7 +68,9 @@ There are three kinds of people, and everyone joins by invitation.
 - No two planes share a registration, and no two bidders a name or a short name. Only their letters and digits are compared, in any case or width.
 - A plane can be removed until its first release, and its lines leave the record with it. A bidder can be renamed but not removed.
 - Each rename gets a line with the old and new names, who made it and when. That line belongs to no plane. Every other line keeps the name that the firm had then, or, if it was saved before renames were kept, the name that the firm had when that began.
-- Each arrival gets one line, with who accepted. It belongs to no plane, but shows in the record of each plane that the firm is or was entered on, even if it was entered later. A firm that arrived before these lines were kept has none.
+- Each edit of a plane's details gets a line under the new registration, with the old and new details, who made it and when. That step's other lines, for a confirmation or a new minimum, are under the new one too. A line that was saved before edits were kept has the registration that the plane had when that began.
+- The record is filtered and sorted by each plane's current registration, and a search finds a line by that or by the one that it shows.
+- Each arrival gets one line, with who accepted. It belongs to no plane, but shows in the record of each plane that the firm is or was entered on, even if it was entered later, with the registration that the plane had at the arrival. A firm that arrived before these lines were kept has none.
 - "Download the whole record" always gives every line. While a filter or a search is on, it first says that the file has every bidder's name and questions, and isn't for sending to a bidder.
 - An email address belongs to one account, so an adviser to two bidders needs two addresses.
 - Escape or a click outside a dialog asks first if anything has been typed in it. Cancel doesn't ask.

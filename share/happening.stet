@@ -2,6 +2,7 @@
 
 pub table Happening | label: Str {
   minimum_set       | "Minimum set"
+  edited            | "Plane edited"
   entered           | "Bidder added"
   arrived           | "Bidder arrived"
   withdrew          | "Bidder withdrew"

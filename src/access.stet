@@ -3,6 +3,7 @@
 import calls
 import server/backend { Staff, User }
 import server/private_rows { Private, Reader }
+import ../share/aircraft { Aircraft }
 import ../share/firm { Firm }
 import ../share/question { QuestionText }
 import ./consistency { are_short_names, saved_firm, saved_question, saved_sheet }
@@ -44,6 +45,10 @@ pub fn check_is_lead(rank: Int) {
 
 pub fn Team.plane(self, db: State, id: Str) -> Plane {
   db.planes.get(id) else fail calls.not_found("That plane isn't in the sale.")
+}
+
+pub fn Team.aircraft_at(self, db: State, id: Str, revision: Int) -> Aircraft {
+  db.aircraft_at(id, revision) else fail calls.not_found("That plane isn't in the sale.")
 }
 
 // Anything that changes a plane, its bidders or its sheets asks for it here.

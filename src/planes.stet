@@ -9,7 +9,7 @@ import ./mentions { Mention }
 import ./outlook { Outlook }
 import ./sheets { SheetText }
 import ./spelling { is_same_name }
-import ./state { Plane, SheetKey, State }
+import ./state { Plane, Revision, SheetKey, State }
 
 // What the team enters about a plane.
 pub data Terms { aircraft: Aircraft, minimum_days: MinimumDays = 5 }
@@ -71,6 +71,14 @@ export mutation update(
   terms = change.over(Terms(saved))
   if db.has_releases(id) { check_bidders_can_rely_on(saved, terms) }
   check_registration_is_free(db, id, terms.aircraft)
+
+  // This comes first, so that the step's other lines are under the new registration too.
+  if terms.aircraft != saved.aircraft {
+    var revisions = db.revisions.get(id) else List<Revision>()
+    revisions.push(Revision { at: tx.now, by_id: tx.user_id, was: saved.aircraft })
+    db.revisions.put(id, revisions)
+  }
+
   disclosures.confirm(edit db, edit tx, team, id, :new_details(terms.aircraft), confirmed)
   db.planes.put(id, Plane { ..saved, aircraft: terms.aircraft, minimum_days: terms.minimum_days })
   if terms.minimum_days != saved.minimum_days {
@@ -108,6 +116,7 @@ export mutation remove(staff: Staff, edit db: State, seen: Seen<Removal>) {
 
   seen.check_unchanged(Removal { plane_id: id, terms: Terms(plane), drafts })
   db.planes.remove(id)
+  db.revisions.remove(id)
   _ = db.entries.remove_range(:under(id))
   _ = db.sheets.remove_range(:under(id))
   _ = db.events.remove_range(:under(id))

@@ -1,15 +1,18 @@
 // The record of the sale: who was told what and when, and all else that bears on a plane's close.
 // The seller can show it if a losing bidder disputes that the process was fair.
 import server/backend { Staff }
+import ../share/aircraft { Aircraft }
 import ../share/happening { Happening }
 import ./access { Team }
 import ./account
 import ./mentions { Mention }
 import ./state { State }
 
-// `bidder` is the name that the firm had at the time. A text is empty where it doesn't apply.
+// `plane` and `bidder` are the registration and the name that they had at the time. A text is empty
+// where it doesn't apply.
 pub data Line {
   at: Moment,
+  plane_id: Text = "",
   plane: Text = "",
   what: Happening,
   bidder: Text = "",
@@ -22,31 +25,42 @@ pub data Line {
 // The newest line comes first.
 export query lines(staff: Staff, db: State) -> List<Line> { all_lines(db, access.team(db, staff)) }
 
-// The registrations of the planes that each bidder is or was bidding on, by its id. An arrival
-// shows in the record of each. They aren't part of its line, since more may be added later.
-export query planes_by_bidder(staff: Staff, db: State) -> Map<Text, List<Text>> {
-  team = access.team(db, staff)
-  var found = Map<Text, List<Text>>()
-  for (plane_id, bidder_id) in db.entries.all().keys() {
-    found.get_or_insert(bidder_id, []).push(team.plane(db, plane_id).aircraft.registration)
-  }
+// What the record's filter needs to know of a plane. It isn't part of any line, since it may
+// change. `arrivals` has each of the plane's bidders that has arrived, by id, with the registration
+// of then.
+pub data Heading { registration: Text, arrivals: Map<Text, Text> }
 
-  found
+// By plane id.
+export query headings(staff: Staff, db: State) -> Map<Text, Heading> {
+  team = access.team(db, staff)
+  Map.of(db.planes.all().to_list(), ((id, plane)) => {
+    revisions = db.revisions.get(id) else []
+    var arrivals = Map<Text, Text>()
+    for (_, bidder_id) in db.entries.all().under(id).keys() {
+      arrived = db.arrivals.get(bidder_id) else continue
+      revision = revisions.count(it => it.at < arrived)
+      arrivals[bidder_id] = team.aircraft_at(db, id, revision).registration
+    }
+
+    (id, Heading { registration: plane.aircraft.registration, arrivals })
+  })
 }
 
 pub fn all_lines(db: State, team: Team) -> List<Line> {
   found = db.planes.all().keys().flat_map(id => {
-    event_lines(db, team, id)
+    var own = event_lines(db, team, id)
+      + revision_lines(db, team, id)
       + release_lines(db, team, id)
       + question_lines(db, team, id)
       + closing_lines(db, team, id)
+    for edit line in own { line.plane_id = id }
+    own
   })
 
   (found + arrival_lines(db, team) + rename_lines(db, team)).sorted_by(line => line.at).reversed()
 }
 
 fn event_lines(db: State, team: Team, plane_id: Str) -> List<Line> {
-  plane = team.plane(db, plane_id).aircraft.registration
   db.events.all().under(plane_id).values().map(event => {
     bidder = if event.change.bidder_id() is some(id) {
       Text(team.bidder_at(db, id, event.naming).name)
@@ -56,7 +70,7 @@ fn event_lines(db: State, team: Team, plane_id: Str) -> List<Line> {
 
     line = Line {
       at: event.at,
-      plane,
+      plane: team.aircraft_at(db, plane_id, event.revision).registration,
       what: :minimum_set,
       bidder,
       by: account.name_of(db, event.by_id),
@@ -80,10 +94,28 @@ fn event_lines(db: State, team: Team, plane_id: Str) -> List<Line> {
 fn describe(db: State, team: Team, plane_id: Str, mention: Mention) -> Text {
   place = match mention.shown.passage {
     :sheet(id) => "the sheet “{team.sheet(db, plane_id, id).wording.title}”"
-    :details(aircraft) => "the details “{aircraft.registration} · {aircraft.summary()}”"
+    :details(aircraft) => "the details “{in_full(aircraft)}”"
   }
 
   "{mention.names.map(it => it.text).join(", ")} in {place}"
+}
+
+fn in_full(aircraft: Aircraft) -> Text { "{aircraft.registration} · {aircraft.summary()}" }
+
+fn revision_lines(db: State, team: Team, plane_id: Str) -> List<Line> {
+  var found = List<Line>()
+  for earlier, revision in db.revisions.get(plane_id) else [] {
+    now = team.aircraft_at(db, plane_id, earlier + 1)
+    found.push(Line {
+      at: revision.at,
+      plane: now.registration,
+      what: :edited,
+      detail: "From {in_full(revision.was)} to {in_full(now)}",
+      by: account.name_of(db, revision.by_id),
+    })
+  }
+
+  found
 }
 
 fn release_lines(db: State, team: Team, plane_id: Str) -> List<Line> {

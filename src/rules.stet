@@ -17,6 +17,7 @@ pub fn sale_is_unchanged(before: State, after: State) -> Bool {
   State {
     names: _,
     planes,
+    revisions,
     bidders,
     renames,
     seats,
@@ -33,6 +34,7 @@ pub fn sale_is_unchanged(before: State, after: State) -> Bool {
   } = after
 
   planes.all_changes(before.planes, (_, _, _) => false)
+    and revisions.all_changes(before.revisions, (_, _, _) => false)
     and bidders.all_changes(before.bidders, (_, _, _) => false)
     and renames.all_changes(before.renames, (_, _, _) => false)
     and seats.all_changes(before.seats, (_, _, _) => false)

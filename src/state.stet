@@ -29,6 +29,9 @@ pub data Plane {
 
 pub data Closing { at: Moment, by_id: Text }
 
+// An edit of a plane's details.
+pub data Revision { at: Moment, by_id: Text, was: Aircraft }
+
 pub data Bidder { firm: Firm }
 
 // A bidder's *naming* counts its renames so far. Each row that makes a line of the record has the
@@ -85,7 +88,9 @@ pub data Outcome { fate: Fate, at: Moment, by_id: Text, naming: Int }
 pub type Fate = answered(sheet_id: Text) | declined(Reason) | taken_back
 
 // Releases and closings keep their own dates. These are the other things that bear on a close.
-pub data Event { at: Moment, by_id: Text, change: Change, naming: Int = 0 }
+// `revision` counts the plane's revisions so far. The record's other rows about a plane need none,
+// since they come after a release, which fixes its details.
+pub data Event { at: Moment, by_id: Text, change: Change, naming: Int = 0, revision: Int = 0 }
 
 pub type Change =
   | minimum_set(Int)
@@ -106,6 +111,8 @@ pub fn Change.bidder_id(self) -> Text? {
 pub type State {
   pub names: store.Table<Text, UserName> = store.Table(),           // by user id
   pub planes: store.Table<Text, Plane> = store.Table(),             // by id
+  // by plane id, oldest first
+  pub revisions: store.Table<Text, List<Revision>> = store.Table(),
   pub bidders: store.Table<Text, Private<Bidder>> = store.Table(),  // by id
   pub renames: store.Table<Text, List<Rename>> = store.Table(),     // by bidder id, oldest first
   pub seats: store.Table<Text, Seat> = store.Table(),               // by user id
@@ -324,7 +331,8 @@ pub State is saved_state.Stored {
 
 pub fn State.add_event(edit self, edit tx: saved_state.Tx, plane_id: Str, change: Change) {
   naming = if change.bidder_id() is some(id) { @naming(id) } else { 0 }
-  @events.insert((plane_id, tx.new_id()), Event { at: tx.now, by_id: tx.user_id, change, naming })
+  event = Event { at: tx.now, by_id: tx.user_id, change, naming, revision: @revision(plane_id) }
+  @events.insert((plane_id, tx.new_id()), event)
 }
 
 pub fn State.add_outcome(edit self, tx: saved_state.Tx, key: QuestionKey, fate: Fate) {
@@ -343,6 +351,17 @@ pub fn State.bidder_at(self, bidder_id: Str, naming: Int) -> Private<Bidder>? {
   }
 
   @bidders.get(bidder_id)
+}
+
+pub fn State.revision(self, plane_id: Str) -> Int { @revisions.get(plane_id)?.size else 0 }
+
+// A plane's details after that many revisions.
+pub fn State.aircraft_at(self, plane_id: Str, revision: Int) -> Aircraft? {
+  if @revisions.get(plane_id) is some(revisions) and 0 <= revision < revisions.size {
+    return revisions[revision].was
+  }
+
+  @planes.get(plane_id)?.aircraft
 }
 
 pub fn State.is_closed(self, plane_id: Str) -> Bool { @planes.get(plane_id)?.closing is not none }

@@ -8,10 +8,12 @@ import ./dates
 import ./form_dialog { FormDialog }
 import ./layout { Shell }
 
+// The filter goes by `plane`, which is the current registration, and the cell shows `plane_then`.
 data RecordRow {
   id: Text,
   at: Moment,
   plane: Text,
+  plane_then: Text,
   what: Text,
   bidder: Text,
   detail: Text,
@@ -23,17 +25,28 @@ RecordRow is fields.Fields
 // Lines are numbered from the oldest, so that a new one doesn't change the others' ids.
 fn rows_of(
   lines: [record.Line],
-  planes_by_bidder: Map<Text, List<Text>>,
+  headings: Map<Text, record.Heading>,
   filtered_planes: [Text],
 ) -> List<RecordRow> {
+  filtered = filtered_planes.flat_map(wanted => headings.values().filter(it => it.registration == wanted))
   List.filled_by(lines.size, i => {
-    record.Line { at, plane, what, bidder, detail, by, cut_off, arrival_of } = lines[i]
-    var row = RecordRow { id: "{lines.size - i}", at, plane, what: what.label, bidder, detail, by }
+    record.Line { at, plane_id, plane, what, bidder, detail, by, cut_off, arrival_of } = lines[i]
+    var row = RecordRow {
+      id: "{lines.size - i}",
+      at,
+      plane: headings.get(plane_id)?.registration else plane,
+      plane_then: plane,
+      what: what.label,
+      bidder,
+      detail,
+      by,
+    }
+
     if cut_off is some(time) { row.detail = locale.date_time(time) }
 
     // An arrival has no plane, so it's put under whichever of its firm's planes is asked for.
-    if arrival_of is some(id) and planes_by_bidder.get(id) is some(planes) {
-      row.plane = filtered_planes.first_where(it => planes.has(it)) else ""
+    if arrival_of is some(id) and filtered.first_where(it => it.arrivals.has(id)) is some(heading) {
+      (row.plane, row.plane_then) = (heading.registration, heading.arrivals[id])
     }
 
     row
@@ -48,10 +61,10 @@ view RecordScreen(
   edit page_size: Int = 25,
 ) at "/record" in Shell {
   live lines = await Server.record.lines()
-  live planes_by_bidder = await Server.record.planes_by_bidder()
+  live headings = await Server.record.headings()
   live columns = [
     data_table.column("at", "When"),
-    data_table.column("plane", "Plane", filter: true),
+    data_table.column("plane", "Plane", filter: true, also_shows: ["plane_then"]),
     data_table.column("what", "What", filter: true),
     data_table.column("bidder", "Bidder", filter: true),
     data_table.column("detail", "Detail", cell_class: "wrap"),
@@ -65,7 +78,7 @@ view RecordScreen(
     page_size: @page_size,
   }
 
-  live rows = rows_of(@lines, @planes_by_bidder, @query.filter_values("plane"))
+  live rows = rows_of(@lines, @headings, @query.filter_values("plane"))
   live table = data_table.table(
     @rows,
     row => row.id,
@@ -85,7 +98,11 @@ view RecordScreen(
   </header>
   <DataTable table={@table} label="Record" empty="Nothing has happened yet.">
     view cell(row, field) {
-      if field == "at" { "{locale.date_time(row.at)}" } else { "{@table.cell_text(row, field)}" }
+      match field {
+        "at" => "{locale.date_time(row.at)}"
+        "plane" => "{row.plane_then}"
+        else => "{@table.cell_text(row, field)}"
+      }
     }
   </DataTable>
 }
