@@ -2,6 +2,7 @@
 // was before the change and as it would be after it.
 import server/private_rows { Private, Reader }
 import server/saved_state { Tx }
+import ../share/aircraft { Aircraft }
 import ../share/question { max_questions }
 import ./consistency { saved_sheet }
 import ./footing { before_any_release, Correction }
@@ -165,6 +166,53 @@ pub spec fn saved_bidder_at(db: State, id: Str, naming: Int) -> Private<Bidder>?
   }
 
   db.bidders.row(id)
+}
+
+// They only go with their plane.
+pub fn revisions_are_recorded(before: State, after: State, tx: Tx) -> Bool {
+  after.planes.all_changes(before.planes, (id, old_plane, new_plane) => {
+    old_plane is none
+      or new_plane is none
+      or new_plane?.aircraft == old_plane?.aircraft
+      or after.revision(id) > before.revision(id)
+  })
+    and after.revisions.all_changes(before.revisions, (id, old_revisions, new_revisions) => {
+      revisions = new_revisions else return not after.planes.has(id)
+      count = before.revision(id)
+      revisions.size == count + 1
+        and (old_revisions is not some(earlier) or revisions[..count] == earlier)
+        and revisions[count].at == tx.now
+        and revisions[count].by_id == tx.user_id
+        and before.planes.get(id)?.aircraft == revisions[count].was
+        and after.planes.get(id)?.aircraft != revisions[count].was
+    })
+}
+
+pub fn revisions_are_current(before: State, after: State) -> Bool {
+  after.events.all_changes(before.events, ((plane_id, _), _, event) => {
+    event is none or event?.revision == after.revision(plane_id)
+  })
+}
+
+// While a plane is in the sale, any revision that a line can have goes on giving the same details.
+pub spec fn recorded_details_stay(before: State, after: State) -> Bool {
+  every id: Text {
+    every revision: Int {
+      if before.planes.row(id) is not none
+          and after.planes.row(id) is not none
+          and 0 <= revision <= (before.revisions.row(id)?.size else 0) {
+        saved_aircraft_at(after, id, revision) == saved_aircraft_at(before, id, revision)
+      }
+    }
+  }
+}
+
+pub spec fn saved_aircraft_at(db: State, id: Str, revision: Int) -> Aircraft? {
+  if db.revisions.row(id) is some(revisions) and 0 <= revision < revisions.size {
+    return revisions[revision].was
+  }
+
+  db.planes.row(id)?.aircraft
 }
 
 pub fn entries_stay(before: State, after: State) -> Bool {

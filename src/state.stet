@@ -109,8 +109,8 @@ pub fn Change.bidder_id(self) -> Text? {
 
 // A `Private` row can only be read through access.stet.
 pub type State {
-  pub names: store.Table<Text, UserName> = store.Table(),           // by user id
-  pub planes: store.Table<Text, Plane> = store.Table(),             // by id
+  pub names: store.Table<Text, UserName> = store.Table(),  // by user id
+  pub planes: store.Table<Text, Plane> = store.Table(),    // by id
   // by plane id, oldest first
   pub revisions: store.Table<Text, List<Revision>> = store.Table(),
   pub bidders: store.Table<Text, Private<Bidder>> = store.Table(),  // by id
@@ -247,6 +247,17 @@ pub State is saved_state.Stored {
       rules.namings_are_current(before, after),
     )
 
+    revisions_are_recorded = tx.keeps_rule(
+      "each edit of a plane stays on the record, with the details that it replaced",
+      rules.revisions_are_recorded(before, after, tx),
+    )
+    proved require revisions_are_recorded
+
+    tx.guard_rule(
+      "a new line of the record has its plane's current registration",
+      rules.revisions_are_current(before, after),
+    )
+
     entries_stay = tx.keeps_rule(
       "a bidder only leaves a plane by withdrawing",
       rules.entries_stay(before, after),
@@ -313,6 +324,7 @@ pub State is saved_state.Stored {
     if not tx.skips_proof {
       proved require rules.promises_stay(before, after)
       proved require rules.recorded_names_stay(before, after)
+      proved require rules.recorded_details_stay(before, after)
     }
   }
 
@@ -357,6 +369,8 @@ pub fn State.revision(self, plane_id: Str) -> Int { @revisions.get(plane_id)?.si
 
 // A plane's details after that many revisions.
 pub fn State.aircraft_at(self, plane_id: Str, revision: Int) -> Aircraft? {
+  claim result == rules.saved_aircraft_at(self, plane_id, revision)
+
   if @revisions.get(plane_id) is some(revisions) and 0 <= revision < revisions.size {
     return revisions[revision].was
   }

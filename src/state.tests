@@ -411,6 +411,54 @@ test "a new line of the record has its bidder's current name" {
   expect broken_by(db => db.events.put(("a320", "1"), event), before: before) == rule
 }
 
+const first_revision = Revision {
+  at: released_at,
+  by_id: "tom",
+  was: Aircraft { ..a320, registration: "EI-OLD" },
+}
+
+// The plane "new" has been edited once, and has no releases.
+fn revised_state() -> State {
+  var db = sample_state()
+  db.planes.insert("new", Plane { aircraft: a320, minimum_days: 5 })
+  db.revisions.insert("new", [first_revision])
+  db
+}
+
+test "each edit of a plane stays on the record, with the details that it replaced" {
+  rule = "each edit of a plane stays on the record, with the details that it replaced"
+  before = revised_state()
+  edited = Plane { aircraft: Aircraft { ..a320, year_built: 2015 }, minimum_days: 5 }
+  line = Revision { ..first_revision, was: a320 }
+  expect broken_by(db => db.planes.put("new", edited), before: before) == rule
+  expect broken_by(db => db.revisions.remove("new"), before: before) == rule
+  expect broken_by(db => db.revisions.put("new", [first_revision, line]), before: before) == rule
+
+  revisions: List<Revision> = [
+    each(copy first_revision, copy line),
+    each(
+      copy line,
+      copy first_revision,
+      Revision { ..line, at: five_days_on },
+      Revision { ..line, by_id: "ann" },
+    ),
+  ]
+
+  broken = broken_by(db => {
+    db.planes.put("new", edited)
+    db.revisions.put("new", revisions)
+  }, before: before)
+
+  expect if revisions == [first_revision, line] { broken is none } else { broken == rule }
+}
+
+test "a new line of the record has its plane's current registration" {
+  rule = "a new line of the record has its plane's current registration"
+  event = Event { at: released_at, by_id: "tom", change: :minimum_set(5), revision: each(0, 1, 2) }
+  broken = broken_by(db => db.events.put(("new", "1"), event), before: revised_state())
+  expect if event.revision == 1 { broken is none } else { broken == rule }
+}
+
 type Exposure = release | entry | reinstatement | new_details
 
 test "no bidder is newly shown a rival's name unless a lead confirms it" {
@@ -449,7 +497,10 @@ test "no bidder is newly shown a rival's name unless a lead confirms it" {
   var after = copy before, tx = saved_state.fake_tx("tom", released_at, role.rank())
   match exposure {
     :release => after.releases.put(("new", "gear", "halcyon"), by_tom)
-    :new_details => after.planes.put("new", Plane { aircraft: named, minimum_days: 5 })
+    :new_details => {
+      after.planes.put("new", Plane { aircraft: named, minimum_days: 5 })
+      after.revisions.put("new", [Revision { ..first_revision, was: a320 }])
+    }
     :entry | :reinstatement => {
       after.entries.put(("new", "halcyon"), entry)
       after.add_event(
