@@ -46,8 +46,11 @@ def wait_for_server():
 def add_plane(number, bidders):
     """Releases each sheet to some of the bidders, and returns the releases that are then missing."""
     aircraft = {"registration": f"EI-{number}", "model": "A320", "serial_number": "1", "year_built": 2014}
-    plane = call("planes/add", terms={"aircraft": aircraft, "minimum_days": 5})
+    terms = {"aircraft": aircraft, "minimum_days": 5}
+    mistaken = terms | {"aircraft": aircraft | {"registration": "EI-NEW"}}
+    plane = call("planes/add", terms=mistaken)
     call("entries/add", plane_id=plane, bidder_ids=bidders)
+    call("planes/update", id=plane, change={"was": mistaken, "now": terms})
     missing = set()
     for index in range(SHEETS):
         wording = {"title": f"Sheet {index}", "topic": "technical", "body": "As inspected. " * 200}
@@ -131,8 +134,9 @@ def run_sale():
     bidders = [call("bidders/add", firm=firm) for firm in firms]
     expected = [add_plane(number, bidders) for number in range(PLANES)]
 
-    # Every sheet has this firm's name, so each missing release now takes a confirmation.
-    call("bidders/add", firm={"name": "Inspected Aero", "short_name": "Inspected"})
+    # Every sheet has this firm's short name and spells its full one, so each missing release now
+    # takes a confirmation.
+    call("bidders/add", firm={"name": "AsInspected", "short_name": "Inspected"})
     for plane, missing in zip(timed("planes/list"), expected, strict=True):
         remedy = plane["outlook"]["remedy"]
         assert sorted((gap["sheet_id"], gap["bidder_id"]) for gap in remedy["gaps"]) == sorted(missing)
@@ -141,7 +145,10 @@ def run_sale():
         call("releases/even_out", seen=remedy, confirmed=asked["mentions"])
 
     assert [plane["outlook"]["stage"] for plane in timed("planes/list")] == ["waiting"] * PLANES
-    kinds = [line["what"] for line in timed("record/lines")]
+    lines = timed("record/lines")
+    kinds = [line["what"] for line in lines]
+    assert [line["plane"] for line in lines].count("EI-NEW") == PLANES * (1 + BIDDERS)
+    assert kinds.count("edited") == len(timed("record/headings")) == PLANES
     assert kinds.count("released") == PLANES * BIDDERS * SHEETS
     assert kinds.count("confirmed") == sum(map(len, expected))
     ask_and_answer(bidders)
