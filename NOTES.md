@@ -2,6 +2,7 @@
 
 ## Open questions
 - **Is a name with a vowel sign added to its last letter another word?** It can be: जेटी (jetty) isn't जेट (Jet). But বিমানের is just "Biman's". We treat both as a guess, so a lead can release the first, and the second doesn't get out unseen.
+- **Is a raised or circled sign a letter style or a footnote?** Rule 23 would make "Corvus²" the one word "Corvus2", and let the name out. We read such a sign both ways, so it can only make the search find more: "GE⁹⁰" names GE, though "GE90" doesn't.
 
 ## Rules that must always hold
 There are three kinds of people, and everyone joins by invitation.
@@ -34,7 +35,7 @@ There are three kinds of people, and everyone joins by invitation.
 20. A cut-off is never brought forward or removed.
 21. Reinstating a firm never shortens its time to ask, and never moves the cut-off. Its rivals get no more time to ask, and no mail about it.
 22. A lead's confirmation covers only the mentions in the warning that they answered.
-23. A name's width, letter style or Unicode form never changes what the search finds, in the text or in the bidder's name.
+23. A name's width, letter style or Unicode form never changes what the search finds, in the text or in the bidder's name. The one exception is a sign that may be a footnote, as above.
 24. Editing a plane never changes an earlier line of the record.
 
 ## Other rules
@@ -55,7 +56,7 @@ There are three kinds of people, and everyone joins by invitation.
 - A draft can't be released while it has the current name or short name of any bidder in the sale, unless that's only a guess. A name in Latin letters has to be whole words, so "GE" isn't found in "GE90", and one in another script counts even inside a word.
 - A name is also found wherever one or more whole words in a row spell it, ignoring spaces and punctuation in both, as "J.P. Morgan" spells JP Morgan and "an A check" spells ANA. A name that's found only that way is a guess. It's shown with "(or words that spell it)", and goes to a lead as a former name does.
 - In a script that writes vowels or tones as marks, such as Hindi or Thai, those are part of the spelling, so टूटी isn't टाटा. The dot under a consonant, as in ज़, is ignored. A name with one more such mark on its last letter is a guess.
-- The search ignores case, accents on Latin letters and what's invisible. Bold, italic, raised, enclosed and struck-through letters and small capitals count as plain ones. A sign that may be a letter, a digit or a footnote, such as ⓒ or ², is read both ways, and ™ is never part of a name.
+- The search ignores case, accents on Latin letters and what's invisible. Bold, italic, raised, enclosed and struck-through letters and small capitals count as plain ones. ™ is never part of a name.
 - Before a release, evening out, an entry, a reinstatement or an edit would newly show a bidder a sheet or details with the current or former name of any other bidder in the sale, the team is shown the text and the name. Nothing changes unless a lead confirms just those mentions, and the record gets a line for each text and reader.
 - A confirmation covers one step. Any edit of a plane's details asks again, but a new minimum doesn't. Reinstating a bidder only asks if it has no sheets, and so had lost sight of the plane.
 - A warning about a name stays until it's answered or its screen is left. Others wait their turn, in the order that they came, and leaving the screen drops them all. Escape or a click outside counts as going back from just the one that's shown.

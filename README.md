@@ -20,7 +20,8 @@ A bidder *remains* on a plane unless it's withdrawn. It *has* a sheet from the m
 - Only a lead closes bidding. After that the plane, its cut-off, its sheets, its releases, its questions and who was bidding never change.
 - A question is never reworded or deleted. It's only answered, declined or taken back while its firm remains, and that outcome never changes. An answer is a sheet about that plane which the firm has, and only a lead declines.
 - Only a lead sets a cut-off, from 24 hours to 30 days ahead. It only moves later, and only goes if its plane is removed before any release.
-- Each rename of a bidder is saved for good, with the old names, its time and who made it. Earlier lines of the record keep the name that the bidder had then. That doesn't go for a plane: if its registration is edited before its first release, its earlier lines show the new one.
+- Each rename of a bidder is saved for good, with the old names, its time and who made it. Earlier lines of the record keep the name that the bidder had then.
+- Each edit of a plane's details is saved for as long as the plane is, with the old details, its time and who made it. No edit changes the details that an earlier line refers to.
 - A released sheet is never rewritten or deleted. A release is never taken back, has its true time and sender, and only goes to a remaining bidder.
 - A bidder that has a correction has the sheet that it corrects.
 - After a plane's first release, its details are fixed and its minimum never goes down.
@@ -52,12 +53,12 @@ The compiler checks that a saved sheet, question or bidder's name can only be un
 
 ## What's checked as each change is saved
 These aren't proved, but a change that breaks one saves nothing. Evening out, closing and the other steps have to pass them too, and that they do is only tested.
-- No bidder is newly shown a sheet or a plane's details in which the search finds another bidder's current or former name, unless a lead's confirmation of that mention goes on the record in the same change. A draft in which it finds a current name isn't released at all.
+- No bidder is newly shown a sheet or a plane's details in which the search finds another bidder's current or former name, unless a lead's confirmation of that mention goes on the record in the same change. A draft in which it finds a current name isn't released at all, unless that's only a guess.
 - A firm's arrival is saved only as one of its people sets a password, with that time, or undated at a start if one of them had accepted before.
 - A question is asked by someone at its own firm, which remains, has a sheet about the plane, is within its time to ask and hasn't had its 100. It has its true time and asker, and only that firm takes it back.
 - A question is answered by just the sheet that was chosen for it, in the same change that leaves its firm with that sheet.
 - Each cut-off, and each new arrival, has its line on the record.
-- A new line of the record refers to its bidder's current name.
+- A new line of the record refers to its bidder's current name and its plane's current details.
 - Every entry, withdrawal and reinstatement has its line on the record, with its true time and who made it.
 - Nobody on the team is given a bidder to act for.
 - A release's number counts only its own bidder's releases, and no two of those have the same one.
@@ -65,26 +66,37 @@ These aren't proved, but a change that breaks one saves nothing. Evening out, cl
 
 ## What's only tested
 - **That no route tells a bidder anything of its rivals.** Tests play a sale twice and compare every reply that a bidder gets. The sales differ in a rival, its name, its releases, a correction, its arrival, its opening a sheet, its questions, its withdrawal or its reinstatement, in the draft that's chosen for the bidder's own question, or in whether the plane may close as the days pass. They don't compare how long replies take.
-- **That the search finds a name,** and that the team is shown the text and the name. Its limits are below.
+- **That the search finds a name** in any width, letter style or Unicode form, or in whole words that spell it, and that it tells vowels apart. Its limits are below.
+- **That a lead confirms only what they were shown.** Each warning has the text and the name, stays until it's answered, and decides its own step alone. src/warnings.tests overlaps four steps in drawn orders.
+- That a filtered record asks before it's downloaded. The tests follow the page as far as the link to the file, and fetch the file apart.
 - That a question, a decline or a cut-off is accepted when it should be, that deleting a draft clears it from its questions, and the team's lists of questions.
 - That a firm's first acceptance is saved as its arrival, and that a plane which an earlier build closed reads as it did.
 - That the team is told when a reinstated bidder's day to ask is what holds up a close.
-- That no plane or bidder is added twice under another spelling. A Cyrillic letter that looks like a Latin one still makes another name.
+- That no plane or bidder is added twice under another spelling. The exceptions are below.
 - That the steps of a sale add up. src/whole_sale.tests runs generated steps on the server and on a plain model, and compares what's accepted, the team's outlook and each room.
 - Email, the lines of the record, and everything on the page.
 - People acting at once, screens that are out of date, lost replies, crashes and restarts. test/large_sale.py runs 7,200 releases and 1,200 questions through the built server. With ASKED_ABOUT=20 it asks 24,000 of the longest kind, and the team's list of them and the record then each take 0.2 s, and are over 24 MB. The time that a plane takes grows with the square of its releases, and is about half a second at 8,000. Evening out several thousand releases that each need a confirmation makes too large a request, so release those a sheet at a time.
 
 ## What it can't do
-- **The search for names only finds a bidder's name or short name, current or former.** It can't find a hint, a misspelling, a name that's split inside a word or joined to another, or a firm that hasn't been added yet. Nor does it know a name that was replaced before renames were kept.
+- **The search for names only finds a bidder's name or short name, current or former.** It can't find a hint, a misspelling, a translation, a look-alike from another alphabet, or a firm that hasn't been added yet. Nor does it know a name that was replaced before renames were kept.
+- **It misses a name that's only part of a word,** as in "exCorvus", unless the name is in another script and has its usual spaces. So for 대한항공 it finds "대한항공의" and "대한 항공", but not "대한 항공의".
+- **It can take other words for a name.** A lead can confirm a guess, such as "an A check" for ANA. But a draft has to be reworded if it has the name's own words, as "by air. Lease ends" has Air Lease. A raised or circled sign may be a footnote, so "GE⁹⁰" counts as naming GE, though "GE90" doesn't.
+- **A bidder's own name isn't searched.** Renaming Tern to "Tern (with Corvus)" shows that in its room at once.
 - **What a bidder can already read stays in its room.** If a firm is added or renamed afterwards, the plane's page points out the sheets and details that name it, but nothing is taken back. Whether a mention is harmless is the lead's judgment.
 - **It can't judge a reply.** A sheet's wording may show rivals that someone asked, and the choice of a reason may itself hint at an answer, as to "Is Corvus bidding?". Nor can it see a reply that's sent outside the app.
 - **"Not opened" doesn't prove that a sheet is unread.** A room's reply has the text of all its sheets, so a script can read one without opening it.
 - **The team isn't told of mail that isn't delivered,** whether it's an invitation or any other notice.
+- **A firm's days can run without it.** They start even if the wrong person accepted its invitation. A plane can close straight after a mistaken withdrawal, or after a reinstatement if it has no cut-off.
+- **Corrections are the team's to watch.** One that's still a draft doesn't hold up a close, and a question can be answered for good with a sheet that has been corrected, with no warning.
+- **A late sheet gives little time to ask.** After the cut-off it gives none, unless it's the firm's first, and then the mail doesn't say that there are only 24 hours.
+- **Some twins get in,** which could split a plane's rivals: one aircraft under two registrations, a look-alike Cyrillic letter, a Turkish name in capitals, or a firm with its name and short name swapped.
+- **The record can mislead.** Two sheets with one title read the same, and filtering by a renamed bidder leaves out its lines under the old name. The file is always the whole sale's, so there's none to send to a bidder.
+- **The page has two small faults.** Dates can be garbled for the first seconds of a first visit. And Escape on a warning over an edited plane offers to discard the typing, but keeps it.
 
 ## Finding your way
 - src/footing.stet decides what's even and when bidding can close. Start there.
 - src/state.stet has the saved data, src/rules.stet what every change has to pass, src/consistency.stet how the rows agree, and src/access.stet who may see what. Most other files in src/ export what a screen calls.
-- src/mentions.stet searches for names, and src/disclosures.stet has a lead confirm them.
+- src/mentions.stet searches for names, src/disclosures.stet has a lead confirm them, and site/src/mention_check.stet shows each warning in turn.
 - src/asking.stet has the bidders' side of questions, src/questions.stet the team's, and src/cut_offs.stet the cut-off. src/reinstatement.tests follows a reinstated bidder's day to ask.
 - site/ is the page, and share/ has the types that both sides use.
 - src/busy_sale.tests builds a realistic sale, for tests and screenshots.
