@@ -176,7 +176,10 @@ fn nth_letter(index: Int) -> Char { Char(u8(Int('a') + index)) }
 // such as a stroke or a ring.
 fn is_ignored_mark(c: Char, on: Writing) -> Bool {
   kind = unicode.mark_category(c) else return false
-  on is not :other_script or kind is :enclosing_mark or unicode.script(c) is :inherited or is_nukta(c)
+  on is not :other_script
+    or kind is :enclosing_mark
+    or unicode.script(c) is :inherited
+    or is_nukta(c)
 }
 
 // Indian scripts put this dot under a consonant, and writers often leave it out.

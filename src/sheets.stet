@@ -47,7 +47,8 @@ fn listed(db: State, team: Team, plane_id: Str, id: Str) -> ListedSheet {
 // reworded, so a lead judges its names, as they do former ones and guesses (disclosures.stet).
 pub fn named_bidders(db: State, team: Team, plane_id: Str, id: Str) -> List<Text> {
   if db.is_released(plane_id, id) { return [] }
-  current = team.names_in(db, plane_id, :sheet(id)).filter(it => not it.is_former and not it.is_guess)
+  current =
+    team.names_in(db, plane_id, :sheet(id)).filter(it => not it.is_former and not it.is_guess)
   named_ids = db.bidders.all().keys().filter(it => current.any(name => name.bidder_id == it))
   team.short_names(db, named_ids)
 }

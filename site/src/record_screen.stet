@@ -28,7 +28,8 @@ fn rows_of(
   headings: Map<Text, record.Heading>,
   filtered_planes: [Text],
 ) -> List<RecordRow> {
-  filtered = filtered_planes.flat_map(wanted => headings.values().filter(it => it.registration == wanted))
+  filtered =
+    filtered_planes.flat_map(wanted => headings.values().filter(it => it.registration == wanted))
   List.filled_by(lines.size, i => {
     record.Line { at, plane_id, plane, what, bidder, detail, by, cut_off, arrival_of } = lines[i]
     var row = RecordRow {
