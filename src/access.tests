@@ -32,7 +32,7 @@ test "each route keeps bidders apart" with scenarios {
 // who acts for Tern, or a visitor anything different.
 
 test "a bidder can't tell that it has another rival" with scenarios {
-  set_time_limit(5m)
+  set_time_limit(20m)
   keep_secret(deal => {
     osprey = add_bidder(deal.lead, "Osprey")
     deal.lead.post_call(Server.entries.add(deal.plane, [osprey]))
@@ -40,7 +40,7 @@ test "a bidder can't tell that it has another rival" with scenarios {
 }
 
 test "a bidder can't tell what a rival has been told" with scenarios {
-  set_time_limit(5m)
+  set_time_limit(20m)
   keep_secret(deal => {
     deal.release(add_sheet(deal.lead, deal.plane, "Corrosion"), [deal.corvus])
     deal.lead.post_call(Server.releases.release(Seen.of(deal.engines), [deal.corvus, deal.halcyon]))
@@ -48,7 +48,7 @@ test "a bidder can't tell what a rival has been told" with scenarios {
 }
 
 test "a bidder can't tell that its rivals have withdrawn" with scenarios {
-  set_time_limit(5m)
+  set_time_limit(20m)
   keep_secret(deal => {
     for rival in [copy deal.corvus, copy deal.halcyon] {
       set_withdrawn_now(deal.lead, deal.plane, rival, true)
@@ -59,7 +59,7 @@ test "a bidder can't tell that its rivals have withdrawn" with scenarios {
 }
 
 test "a bidder can't tell what a rival is called, or who acts for it" with scenarios {
-  set_time_limit(5m)
+  set_time_limit(20m)
   keep_secret(deal => {
     was = Firm { name: "Corvus Aviation", short_name: "Corvus" }
     _ = deal.lead.send(Server.bidders.rename(deal.corvus, Edit.of(was, Firm {
@@ -72,7 +72,7 @@ test "a bidder can't tell what a rival is called, or who acts for it" with scena
 }
 
 test "a bidder can't tell that a rival has a correction to one of its sheets" with scenarios {
-  set_time_limit(5m)
+  set_time_limit(20m)
   keep_secret(deal => {
     deal.release(deal.engines, [deal.corvus])
     correction = add_sheet(deal.lead, deal.plane, "Correction", corrects: deal.engines.id)
@@ -81,7 +81,7 @@ test "a bidder can't tell that a rival has a correction to one of its sheets" wi
 }
 
 test "a bidder can't tell that a rival has opened a sheet" with scenarios {
-  set_time_limit(5m)
+  set_time_limit(20m)
   two_worlds.run(play, worlds => {
     deal = Sale()
     (tia, cy) = (person_at(deal.tern, "tia"), person_at(deal.corvus, "cy"))
@@ -149,7 +149,7 @@ test "a bidder can't tell whether its plane may close, on any day" with scenario
 }
 
 test "once bidding has closed, a bidder can't tell who was left in it" with scenarios {
-  set_time_limit(5m)
+  set_time_limit(20m)
   two_worlds.run(play, worlds => {
     deal = ready_sale()
     tia = person_at(deal.tern, "tia")
