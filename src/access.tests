@@ -4,21 +4,23 @@ import server/scenarios { anonymous, checkpoint, last_as_reply, Reply, TestClien
 import server/two_worlds
 import ../share/firm { Firm }
 import ../share/stage { Stage }
-import ./account { mailed_code, signed_in }
-import ./bidders { add_bidder }
-import ./closing { closing_of, FinalField, ready_sale }
-import ./cut_offs { cutting_off, CutOff }
+import ./bidders
+import ./closing { FinalField }
+import ./cut_offs { CutOff }
 import ./disclosures
-import ./entries { set_withdrawn_now }
+import ./entries
+import ./helpers/accounts { id_of, person_at, signed_in, teammate }
+import ./helpers/inbox { mailed_code }
+import ./helpers/sale { closing_of, cutting_off, pending_of, ready_sale, Sale, told_rivals }
+import ./helpers/steps { add_bidder, add_plane, add_sheet, ask_as, set_withdrawn_now }
 import ./main { play }
-import ./people { id_of, person_at, teammate }
-import ./planes { add_plane, Removal }
-import ./questions { Pending, pending_of }
-import ./sale { Sale, told_rivals }
-import ./sheets { add_sheet, SheetText }
+import ./people
+import ./planes { Removal }
+import ./questions { Pending }
 import ./releases
 import ./reset
-import ./room { ask_as }
+import ./room
+import ./sheets { SheetText }
 
 // This fails if one bidder can see or change what's another's, or use what's only for the team. It
 // finds each export by itself.

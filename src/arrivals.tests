@@ -4,14 +4,14 @@ import test_tabs { css }
 import server/members
 import server/saved_state
 import server/scenarios { anonymous, checkpoint, kill, start, wait }
-import ./account { mailed_code, signed_in }
-import ./closing { closing_of }
+import ./helpers/accounts { id_of, person_at, signed_in }
+import ./helpers/inbox { mailed_code }
+import ./helpers/sale { closing_of, two_rivals }
+import ./helpers/screens { verdict }
 import ./main { play }
-import ./outlook { verdict }
-import ./people { id_of, person_at }
+import ./people
 import ./reset
 import ./room
-import ./sale { two_rivals }
 import ./state { released_at, sample_state, Seat }
 
 test "a plane waits for a bidder to get into its room, and then gives it the whole minimum"

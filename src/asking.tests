@@ -1,13 +1,12 @@
 import tasks
 import test_tabs { css }
 import server/scenarios { wait }
-import ./closing { closing_of }
-import ./entries { set_withdrawn_now }
+import ./entries
+import ./helpers/accounts { person_at }
+import ./helpers/sale { closing_of, told_rivals }
+import ./helpers/screens { question_rows }
+import ./helpers/steps { add_plane, add_sheet, ask_as, questions_of, set_withdrawn_now }
 import ./main { play }
-import ./people { person_at }
-import ./planes { add_plane }
-import ./sale { told_rivals }
-import ./sheets { add_sheet }
 
 test "a firm asks, sees only its own questions, and takes one back" with scenarios, test_tabs {
   play(() => {

@@ -1,16 +1,8 @@
 import test_tabs { BrowserTab, css }
-import server/scenarios { TestClient }
-import ./account { signed_in }
+import server/scenarios
+import ./helpers/accounts { signed_in }
+import ./helpers/steps { add_bidder }
 import ./main { play }
-
-pub fn add_bidder(team: TestClient, short_name: Str) -> Text {
-  team.send(Server.bidders.add(Firm { name: "{short_name} Aviation", short_name }))
-}
-
-pub fn rename_bidder(team: TestClient, id: Str, name: Str, short_name: Str) {
-  was = team.send(Server.bidders.one(id)).firm
-  _ = team.send(Server.bidders.rename(id, Edit.of(was, Firm { name, short_name })))
-}
 
 fn add_by_form(tab: BrowserTab, name: Str, short_name: Str) {
   tab.visit("/bidders")

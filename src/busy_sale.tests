@@ -5,12 +5,13 @@ import server/scenarios { TestClient, wait }
 import ../share/aircraft { Aircraft }
 import ../share/firm { Firm }
 import ../share/wording { Topic, Wording }
-import ./account { signed_in }
 import ./bidders
 import ./closing { FinalField }
-import ./entries { set_withdrawn_now }
+import ./entries
+import ./helpers/accounts { id_of, let_in, signed_in }
+import ./helpers/steps { set_withdrawn_now }
 import ./main { play }
-import ./people { id_of, let_in }
+import ./people
 import ./planes { Terms }
 import ./releases
 import ./sheets { SheetText }

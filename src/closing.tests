@@ -1,39 +1,17 @@
-import calls { Edit, ExportCall }
+import calls { Edit }
 import tasks
 import test_tabs { css }
 import server/scenarios { becomes_true, kill, start, wait }
-import ./bidders { add_bidder }
-import ./entries { set_withdrawn_now }
+import ./entries
+import ./helpers/accounts { teammate }
+import ./helpers/sale { closing_of, ready_sale, Sale, told_rivals, two_rivals }
+import ./helpers/screens { address_of, verdict }
+import ./helpers/steps { add_bidder, add_sheet, ask_as, retitle, set_withdrawn_now }
 import ./main { play }
-import ./outlook { verdict }
-import ./people { teammate }
 import ./planes { Terms }
 import ./releases
-import ./room { ask_as }
-import ./sale { address_of, Sale, told_rivals, two_rivals }
-import ./sheets { add_sheet, retitle }
-
-pub fn closing_of(deal: Sale) -> ExportCall<()> {
-  Server.closing.close(Seen.of(FinalField {
-    plane_id: deal.plane,
-    bidders: deal.outlook().bidders,
-    withdrawals: deal.lead.send(Server.entries.of_plane(deal.plane))
-      .filter(it => it.is_withdrawn)
-      .map(it => Withdrawal { bidder_id: it.bidder_id, at: it.since }),
-    draft_ids: deal.lead.send(Server.sheets.of_plane(deal.plane))
-      .filter(it => it.holders.is_empty())
-      .map(it => it.id),
-  }))
-}
-
-// Everyone has had the sheet about the engines for five days.
-pub fn ready_sale() -> Sale {
-  deal = Sale()
-  deal.let_everyone_in()
-  deal.release(deal.engines, deal.everyone())
-  wait(120h)
-  deal
-}
+import ./room
+import ./sheets
 
 test "a lead is offered the close when the days have passed, and it's final"
     with scenarios, test_tabs {

@@ -1,31 +1,15 @@
-import calls { Edit, ExportCall }
+import calls { Edit }
 import test_tabs { css }
 import server/scenarios { wait }
-import ./account { signed_in }
-import ./bidders { add_bidder }
-import ./closing { closing_of }
-import ./entries { set_withdrawn_now }
+import ./entries
+import ./helpers/accounts { person_at, signed_in, teammate }
+import ./helpers/sale { closing_of, cutting_off, decline_first, told_rivals, two_rivals }
+import ./helpers/screens { arrival_rows, record_rows, verdict }
+import ./helpers/steps { add_bidder, ask_as, set_withdrawn_now, too_late, wait_until }
 import ./main { play }
-import ./outlook { verdict }
-import ./people { person_at, teammate }
 import ./planes { Terms }
-import ./questions { pending_of }
-import ./record { arrival_rows, record_rows }
 import ./releases
-import ./room { ask_as }
-import ./sale { Sale, told_rivals, two_rivals }
-
-pub fn cutting_off(deal: Sale, at: Moment) -> ExportCall<()> {
-  Server.cut_offs.set(Seen.of(CutOff { plane_id: deal.plane, at: deal.outlook().cut_off }), at)
-}
-
-pub fn wait_until(at: Moment) { wait(at - Clock.now()) }
-
-pub fn decline_first(deal: Sale, bidder_id: Str) {
-  deal.lead.send(Server.questions.decline(Seen.of(pending_of(deal, bidder_id)), :not_known))
-}
-
-pub const too_late = "The cut-off for questions about this plane has passed."
+import ./room
 
 test "a lead sets a cut-off, which ends asking and holds up the close" with scenarios, test_tabs {
   play(() => {

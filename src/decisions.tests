@@ -2,12 +2,13 @@
 import calls { Seen }
 import test_tabs { BrowserTab, css }
 import server/scenarios { TestClient, wait }
-import ./closing { ready_sale }
+import ./helpers/accounts { teammate }
+import ./helpers/sale { ready_sale, Sale }
+import ./helpers/screens { address_of }
+import ./helpers/steps { add_sheet, retitle }
 import ./main { play }
-import ./people { teammate }
 import ./record
-import ./sale { address_of, Sale }
-import ./sheets { add_sheet, retitle }
+import ./sheets
 
 table Decision | button: Str            | answer: Str {
   close        | "Close bidding"        | "Close it"

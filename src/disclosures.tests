@@ -1,22 +1,17 @@
 // A bidder is only shown a rival's name if a lead has confirmed it.
 import calls { Edit, Seen }
 import tasks
-import test_tabs { BrowserTab, css }
+import test_tabs { css }
 import server/scenarios { checkpoint, wait }
-import ./bidders { add_bidder, rename_bidder }
-import ./entries { set_withdrawn_now }
+import ./entries
+import ./helpers/accounts { teammate }
+import ./helpers/sale { confirmations, mentions_ahead, new_model, room_of, Sale, two_rivals }
+import ./helpers/screens { address_of, question_in }
+import ./helpers/steps { add_bidder, add_plane, add_sheet, rename_bidder, set_withdrawn_now }
 import ./main { play }
-import ./people { teammate }
-import ./planes { add_plane }
+import ./planes
 import ./record
 import ./releases
-import ./room { RoomPlane }
-import ./sale { address_of, Sale, two_rivals }
-import ./sheets { add_sheet }
-
-pub fn room_of(deal: Sale, bidder_id: Str) -> List<RoomPlane> {
-  deal.lead.send(Server.room.preview(bidder_id)).planes
-}
 
 type Leak = earlier_sheet | former_name | details
 
@@ -104,18 +99,6 @@ test "whatever the team does without a lead, no rival's name newly appears in a 
   })
 }
 
-pub fn new_model(deal: Sale, plane_id: Str, model: Str) -> Edit<planes.Terms> {
-  was = deal.lead.send(Server.planes.one(plane_id)).terms
-  var edited = copy was
-  edited.aircraft.model = model
-  Edit.of(was, edited)
-}
-
-pub fn mentions_ahead(deal: Sale, sheet: sheets.SheetText, bidder_ids: [Text]) -> List<Mention> {
-  wanted = bidder_ids.map(bidder_id => Gap { sheet_id: sheet.id, bidder_id })
-  deal.lead.send(Server.disclosures.ahead_of(sheet.plane_id, :releases(wanted))).mentions
-}
-
 test "a former name needs a lead, and a current one is refused even for a lead" with scenarios {
   play(() => {
     (deal, tom) = (two_rivals(), teammate("tom"))
@@ -176,13 +159,6 @@ test "of an entry and an edit that would together show a name, just one happens"
 }
 
 // ## On the page
-
-pub fn question_in(tab: BrowserTab) -> List<Text> { tab.texts(css(".mention :is(p, h3)")) }
-
-pub fn confirmations(deal: Sale) -> List<Text> {
-  lines = deal.lead.send(Server.record.lines()).filter(line => line.what is :confirmed)
-  lines.map(line => "{line.plane}|{line.bidder}|{line.detail}|{line.by}")
-}
 
 test "a sheet that names a later bidder is pointed out, and only a lead can send it on"
     with scenarios, test_tabs {

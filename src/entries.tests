@@ -1,18 +1,8 @@
 import test_tabs { css }
-import server/scenarios { TestClient, wait }
-import ./account { signed_in }
-import ./bidders { add_bidder }
+import server/scenarios { wait }
+import ./helpers/accounts { signed_in }
+import ./helpers/steps { add_bidder, add_plane, entrant_of, set_withdrawn_now }
 import ./main { play }
-import ./planes { add_plane }
-
-fn shown(team: TestClient, plane_id: Str, bidder_id: Str) -> Entrant {
-  entrants = team.send(Server.entries.of_plane(plane_id))
-  copy (entrants.first_where(it => it.bidder_id == bidder_id) else panic("not listed"))
-}
-
-pub fn set_withdrawn_now(team: TestClient, plane_id: Str, bidder_id: Str, is_withdrawn: Bool) {
-  team.send(Server.entries.set_withdrawn(Seen.of(shown(team, plane_id, bidder_id)), is_withdrawn))
-}
 
 test "the team adds bidders to a plane, and withdraws and reinstates one"
     with scenarios, test_tabs {
@@ -42,12 +32,12 @@ test "a screen that's behind can't undo a withdrawal or a reinstatement" with sc
     lead = signed_in("admin")
     (plane, tern) = (add_plane(lead, "EI-GXA"), add_bidder(lead, "Tern"))
     lead.send(Server.entries.add(plane, [tern]))
-    as_it_was = shown(lead, plane, tern)
+    as_it_was = entrant_of(lead, plane, tern)
     wait(1m)
 
     set_withdrawn_now(lead, plane, tern, true)
     lead.send(Server.entries.add(plane, [tern]))
-    expect shown(lead, plane, tern).is_withdrawn
+    expect entrant_of(lead, plane, tern).is_withdrawn
 
     set_withdrawn_now(lead, plane, tern, false)
     expect lead.send(Server.entries.set_withdrawn(Seen.of(as_it_was), true)) fails e

@@ -1,7 +1,8 @@
-// Scenes run the real main on a simulated network, disk and clock.
+// Scenes run the real main on a simulated network, disk and clock. Each starts on Monday, March 1,
+// a moment after 9:00.
 import server/scenarios
-import ./account { signed_in }    // so that stet eval has it
-import ./busy_sale { busy_sale }  // so that stet eval has it
+import ./busy_sale { busy_sale }         // so that stet eval has it
+import ./helpers/accounts { signed_in }  // so that stet eval has it
 
 // Starts the server and runs a scene. Put any settings that the server needs here, as in "LIMIT=5".
 pub fn play(scene: fn()) {

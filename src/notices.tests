@@ -1,23 +1,17 @@
 import calls { Seen }
 import test_tabs { css }
-import server/scenarios { checkpoint, Checkpoint, last_as_reply, wait }
-import ./bidders { add_bidder }
-import ./cut_offs { cutting_off, wait_until }
-import ./entries { set_withdrawn_now }
+import server/scenarios { checkpoint, last_as_reply, wait }
+import ./entries
+import ./helpers/accounts { id_of, person_at, teammate }
+import ./helpers/inbox { last_mail, mail_counts }
+import ./helpers/sale { cutting_off, pending_of, Sale, told_rivals, two_rivals }
+import ./helpers/screens { verdict }
+import ./helpers/steps { add_bidder, add_plane, add_sheet, ask_as, set_withdrawn_now, wait_until }
 import ./main { play }
-import ./outlook { verdict }
-import ./people { id_of, person_at, teammate }
-import ./planes { add_plane }
-import ./questions { pending_of }
+import ./people
+import ./questions
 import ./releases
-import ./room { ask_as }
-import ./sale { Sale, told_rivals, two_rivals }
-import ./sheets { add_sheet }
-
-pub fn mail_counts(since: Checkpoint, names: [Str]) -> List<Int> {
-  wait(1m)
-  names.map(name => Int(since.outgoing_calls("MAIL {name}@example.com").size))
-}
+import ./room
 
 test "only the people who have something new to read are mailed, once" with scenarios {
   play(() => {
@@ -39,10 +33,6 @@ test "only the people who have something new to read are mailed, once" with scen
     deal.lead.send(Server.releases.even_out(Seen.of(deal.outlook().remedy)))
     expect mail_counts(later, ["tia", "cy"]) == [0, 1]
   })
-}
-
-pub fn last_mail(since: Checkpoint, name: Str) -> Text {
-  last_as_reply(since.outgoing_calls("MAIL {name}@example.com")).body
 }
 
 test "a bidder that's withdrawn hears of it, and so does the lead who closes"

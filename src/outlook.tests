@@ -1,21 +1,18 @@
 import calls { Seen }
 import tasks
-import test_tabs { BrowserTab, css }
+import test_tabs { css }
 import server/private_rows { Private }
 import server/scenarios { becomes_true, wait }
 import ../share/wording { Wording }
-import ./bidders { add_bidder }
-import ./entries { set_withdrawn_now }
+import ./entries
+import ./helpers/accounts { teammate }
+import ./helpers/sale { Sale }
+import ./helpers/screens { verdict }
+import ./helpers/steps { add_bidder, add_plane, add_sheet, set_withdrawn_now }
 import ./main { play }
-import ./people { teammate }
-import ./planes { add_plane }
+import ./planes
 import ./releases
-import ./sale { Sale }
-import ./sheets { add_sheet }
 import ./state { Entry, by_tom, Closing, evened_state, released_at, seller, Sheet }
-
-// Scenes start on Monday, March 1, a moment after 9:00.
-pub fn verdict(tab: BrowserTab) -> List<Text> { tab.texts(css(".verdict :is(h2, dt, dd)")) }
 
 test "the team is shown who lacks what, and evens it out" with scenarios, test_tabs {
   play(() => {

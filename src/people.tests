@@ -1,41 +1,14 @@
 import tasks
 import test_tabs { css }
-import server/scenarios { Checkpoint, TestClient, anonymous, checkpoint, wait }
-import ./account { mailed_code, signed_in }
-import ./bidders { add_bidder }
+import server/scenarios { anonymous, checkpoint, wait }
+import ./account
+import ./helpers/accounts { accept, id_of, person_at, signed_in, teammate }
+import ./helpers/inbox { mailed_code }
+import ./helpers/steps { add_bidder }
 import ./main { play }
 import ./people
 import ./reset
 import ./room
-
-// Returns someone whom the first lead has invited to the team.
-pub fn teammate(name: Str) -> TestClient {
-  since = checkpoint()
-  signed_in("admin").send(Server.people.invite_to_team(name, "{name}@example.com"))
-  accept(name, since)
-}
-
-// Returns someone who has been invited to act for a bidder.
-pub fn person_at(bidder_id: Str, name: Str) -> TestClient {
-  let_in(signed_in("admin"), bidder_id, name)
-  signed_in(name)
-}
-
-pub fn let_in(team: TestClient, bidder_id: Str, name: Str) {
-  since = checkpoint()
-  team.send(Server.people.invite_to_room(bidder_id, name, "{name}@example.com"))
-  anonymous().send(Server.reset.set_password(mailed_code(name, since), "a-password"))
-}
-
-fn accept(name: Str, since: Checkpoint) -> TestClient {
-  anonymous().send(Server.reset.set_password(mailed_code(name, since), "a-password"))
-  signed_in(name)
-}
-
-pub fn id_of(team: TestClient, name: Str) -> Text {
-  everyone = team.send(Server.people.list())
-  copy (everyone.first_where(it => it.email == "{name}@example.com") else panic("not listed")).id
-}
 
 test "a lead invites someone to the team, promotes and demotes them, and disables them"
     with scenarios, test_tabs {

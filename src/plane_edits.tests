@@ -3,16 +3,16 @@ import calls { Edit, Seen }
 import test_tabs
 import server/scenarios { kill, move_clock, start, TestClient, wait }
 import ../share/firm { Firm }
-import ./account { signed_in }
-import ./bidders { add_bidder }
-import ./cut_offs { cutting_off }
+import ./bidders
 import ./disclosures
-import ./entries { set_withdrawn_now }
+import ./entries
+import ./helpers/accounts { let_in, signed_in, teammate }
+import ./helpers/sale { cutting_off, new_model, two_rivals }
+import ./helpers/screens { arrival_rows, record_rows }
+import ./helpers/steps { add_bidder, add_plane, set_withdrawn_now }
 import ./main { play }
-import ./people { let_in, teammate }
-import ./planes { add_plane, Removal, Terms }
-import ./record { arrival_rows, record_rows }
-import ./sale { two_rivals }
+import ./planes { Removal, Terms }
+import ./record
 
 fn edit_plane(team: TestClient, id: Str, make_edit: fn(edit Terms)) {
   was = team.send(Server.planes.one(id)).terms

@@ -1,23 +1,12 @@
 import test_tabs { BrowserTab, css }
-import server/scenarios { TestClient }
-import ./account { signed_in }
+import server/scenarios
+import ./helpers/accounts { signed_in, teammate }
+import ./helpers/sale { Sale }
+import ./helpers/steps { add_plane, add_sheet }
 import ./main { play }
-import ./people { teammate }
 import ./record
 import ./room
-import ./sale { Sale }
-import ./sheets { add_sheet }
-
-pub fn add_plane(
-  team: TestClient,
-  registration: Str,
-  minimum_days: Int = 5,
-  model: Str = "Airbus A320-214",
-) -> Text {
-  a320 = Aircraft { registration, model, serial_number: "6021", year_built: 2014 }
-
-  team.send(Server.planes.add(Terms { aircraft: a320, minimum_days }))
-}
+import ./sheets
 
 fn add_by_form(tab: BrowserTab, registration: Str, minimum_days: Str) {
   tab.click("Add a plane")

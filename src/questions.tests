@@ -1,24 +1,18 @@
 import tasks
 import test_tabs { BrowserTab, css }
-import server/scenarios { TestClient, wait }
-import ./closing { closing_of }
-import ./entries { set_withdrawn_now }
+import server/scenarios { wait }
+import ./entries
+import ./helpers/accounts { teammate }
+import ./helpers/sale { closing_of, pending_of, Sale, told_rivals }
+import ./helpers/screens { question_rows }
+import ./helpers/steps { add_plane, add_sheet, ask_as, questions_of, set_withdrawn_now }
 import ./main { play }
-import ./people { teammate }
-import ./planes { add_plane }
 import ./releases
-import ./room { ask_as, question_rows, questions_of }
-import ./sale { Sale, told_rivals }
-import ./sheets { add_sheet }
+import ./room
+import ./sheets
 
 fn Sale.pending(self, bidder_id: Str, number: Int = 1) -> Seen<Pending> {
   Seen.of(pending_of(self, bidder_id, number))
-}
-
-pub fn pending_of(deal: Sale, bidder_id: Str, number: Int = 1) -> Pending {
-  asked = deal.lead.send(Server.questions.of_plane(deal.plane))
-  sheet_id = asked.first_where(it => it.bidder_id == bidder_id and it.number == number)?.sheet_id
-  Pending { plane_id: deal.plane, bidder_id, number, sheet_id }
 }
 
 fn Sale.choose(self, sheet_id: Str, bidder_id: Str, number: Int = 1) {

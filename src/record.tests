@@ -1,17 +1,15 @@
 import calls { Edit, Seen }
-import test_tabs { BrowserTab, css }
+import test_tabs { css }
 import server/scenarios { anonymous, wait }
-import ./account { signed_in }
-import ./bidders { rename_bidder }
-import ./closing { closing_of }
-import ./entries { set_withdrawn_now }
+import ./entries
+import ./helpers/accounts { person_at, signed_in, teammate }
+import ./helpers/sale { closing_of, pending_of, Sale, told_rivals, two_rivals }
+import ./helpers/screens { arrival_rows, record_rows }
+import ./helpers/steps { add_plane, add_sheet, ask_as, rename_bidder, set_withdrawn_now }
 import ./main { play }
-import ./people { person_at, teammate }
-import ./planes { add_plane, Terms }
-import ./questions { pending_of }
-import ./room { ask_as }
-import ./sale { Sale, told_rivals, two_rivals }
-import ./sheets { add_sheet }
+import ./planes { Terms }
+import ./questions
+import ./room
 
 test "the record has all that bears on a close, with who did it" with scenarios, test_tabs {
   play(() => {
@@ -155,14 +153,6 @@ test "each question and outcome has a line, under the firm's name of that day"
     expect file.contains("Question asked,Corvus Leasing,Question 1: Cycles?,cy")
     expect file.contains("Question answered,Raven Leasing,Question 1: the sheet “Engines”,tom")
   })
-}
-
-pub fn record_rows(tab: BrowserTab) -> List<Text> {
-  tab.texts(css("tbody tr > *")).chunks(6).map(cells => cells.join("|"))
-}
-
-pub fn arrival_rows(tab: BrowserTab) -> List<Text> {
-  record_rows(tab).filter(row => row.contains("|Bidder arrived|"))
 }
 
 type Deed = rename | shorten | save_unchanged | release | open_sheet | toggle | enter

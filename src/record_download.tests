@@ -1,9 +1,9 @@
 // The file is always the whole record, whatever the screen has been narrowed to.
 import test_tabs { BrowserTab, css }
 import server/scenarios
+import ./helpers/sale { told_rivals }
+import ./helpers/steps { ask_as }
 import ./main { play }
-import ./room { ask_as }
-import ./sale { told_rivals }
 
 const button = "Download the whole record"
 

@@ -5,20 +5,19 @@ import tasks
 import test_tabs { css }
 import time
 import server/scenarios { checkpoint, kill, start, TestClient, wait }
-import ./bidders { add_bidder }
-import ./closing { closing_of }
-import ./cut_offs { CutOff, cutting_off, decline_first, too_late, wait_until }
-import ./entries { set_withdrawn_now }
+import ./cut_offs { CutOff }
+import ./entries
+import ./helpers/accounts { person_at }
+import ./helpers/inbox { last_mail, mail_counts }
+import ./helpers/sale { closing_of, cutting_off, decline_first, Sale, told_rivals }
+import ./helpers/screens { verdict }
+import ./helpers/steps {
+  add_bidder, add_plane, add_sheet, ask_as, set_withdrawn_now, too_late, wait_until,
+}
 import ./main { play }
-import ./notices { last_mail, mail_counts }
-import ./outlook { verdict }
-import ./people { person_at }
-import ./planes { add_plane }
 import ./record
 import ./releases
-import ./room { ask_as, Asking }
-import ./sale { Sale, told_rivals }
-import ./sheets { add_sheet }
+import ./room { Asking }
 
 // Tern and Corvus have just had a sheet, and the cut-off is on day 2. It returns Tia and Cy too.
 fn cut_off_sale() -> (Sale, TestClient, TestClient) {

@@ -3,18 +3,17 @@ import tasks
 import test_tabs { css }
 import server/saved_state
 import server/scenarios { kill, start, wait }
+import ../share/wording { Wording }
 import ./access { team_of }
-import ./bidders { add_bidder }
-import ./disclosures { mentions_ahead }
-import ./entries { set_withdrawn_now }
+import ./helpers/accounts { teammate }
+import ./helpers/sale { mentions_ahead, Sale }
+import ./helpers/screens { address_of }
+import ./helpers/steps { add_bidder, add_sheet, retitle, set_withdrawn_now }
 import ./main { play }
-import ./people { teammate }
 import ./planes { Terms }
 import ./roles { Role }
-import ./sale { address_of, Sale }
-import ./sheets { add_sheet, Holder, retitle }
+import ./sheets { Holder }
 import ./state { bidder_named, first_broken, released_at, sample_state, sheet_titled }
-import ../share/wording { Wording }
 
 fn holders(deal: Sale, sheet: SheetText) -> List<Holder> {
   deal.lead.send(Server.sheets.one(sheet.plane_id, sheet.id)).holders

@@ -1,24 +1,13 @@
 import calls { Seen }
-import test_tabs { BrowserTab, css }
-import server/scenarios { becomes_true, TestClient, wait }
-import ./closing { closing_of, ready_sale }
-import ./entries { set_withdrawn_now }
+import test_tabs { css }
+import server/scenarios { becomes_true, wait }
+import ./entries
+import ./helpers/accounts { person_at }
+import ./helpers/sale { closing_of, ready_sale, Sale }
+import ./helpers/screens { address_of }
+import ./helpers/steps { add_plane, add_sheet, set_withdrawn_now }
 import ./main { play }
-import ./people { person_at }
-import ./planes { add_plane }
 import ./releases
-import ./sale { address_of, Sale }
-import ./sheets { add_sheet }
-
-pub fn ask_as(person: TestClient, text: Str) { person.send(Server.room.ask("EI-GXA", text)) }
-
-pub fn questions_of(person: TestClient) -> List<RoomQuestion> {
-  person.send(Server.room.mine()).planes[0].questions
-}
-
-pub fn question_rows(tab: BrowserTab) -> List<Text> {
-  tab.texts(css(".room-questions li :is(p, small, .badge)"))
-}
 
 test "a room has just the bidder's own planes and sheets, newest first" with scenarios, test_tabs {
   play(() => {

@@ -5,13 +5,14 @@ import unicode
 import server/scenarios
 import ../share/firm { Firm }
 import ./bidders
-import ./disclosures { confirmations, mentions_ahead, new_model, question_in, room_of }
+import ./disclosures
+import ./helpers/accounts { teammate }
+import ./helpers/sale { confirmations, mentions_ahead, new_model, room_of, Sale, two_rivals }
+import ./helpers/screens { address_of, question_in }
+import ./helpers/steps { add_sheet }
 import ./main { play }
-import ./people { teammate }
 import ./planes
 import ./releases
-import ./sale { address_of, Sale, two_rivals }
-import ./sheets { add_sheet }
 
 // Each firm has its short name first.
 fn sale_with(firms: [(Str, Str)]) -> Sale {

@@ -1,28 +1,8 @@
 import test_tabs { css }
-import server/scenarios { TestClient }
-import ./account { signed_in }
+import server/scenarios
+import ./helpers/accounts { signed_in }
+import ./helpers/steps { add_plane, add_sheet, retitle }
 import ./main { play }
-import ./planes { add_plane }
-
-pub fn add_sheet(
-  team: TestClient,
-  plane_id: Str,
-  title: Str,
-  body: Str = "As inspected.",
-  corrects: Text? = none,
-) -> SheetText {
-  written = Wording { title, body }
-  SheetText {
-    plane_id,
-    id: team.send(Server.sheets.add(plane_id, corrects, written)),
-    wording: written,
-  }
-}
-
-pub fn retitle(team: TestClient, sheet: SheetText, title: Str) {
-  change = Edit.of(sheet.wording, Wording { ..sheet.wording, title })
-  _ = team.send(Server.sheets.rewrite(sheet.plane_id, sheet.id, change))
-}
 
 test "the team writes a draft, rewrites it and deletes it" with scenarios, test_tabs {
   play(() => {

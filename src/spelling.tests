@@ -2,11 +2,12 @@
 import calls { Edit }
 import server/scenarios
 import ../share/firm { Firm }
-import ./account { signed_in }
-import ./bidders { add_bidder }
+import ./bidders
+import ./helpers/accounts { signed_in }
+import ./helpers/characters { chars_with, invisible_chars, with_inserted }
+import ./helpers/steps { add_bidder, add_plane }
 import ./main { play }
-import ./mentions { chars_with, invisible_chars, with_inserted }
-import ./planes { add_plane }
+import ./planes
 
 type Letters = as_they_are | lower_case | full_width
 

@@ -1,10 +1,11 @@
 // What's typed in a dialog is only thrown away if the person says so.
 import test_tabs { BrowserTab, css }
 import server/scenarios
+import ./helpers/accounts { person_at }
+import ./helpers/sale { Sale }
+import ./helpers/screens { address_of }
+import ./helpers/steps { ask_as, rename_bidder }
 import ./main { play }
-import ./people { person_at }
-import ./room { ask_as }
-import ./sale { address_of, Sale }
 
 table Form      | button: Str                   | field: Str {
   new_plane     | "Add a plane"                 | "Model"

@@ -1,13 +1,12 @@
 // On a slow connection, a lead can start several steps before any of their warnings shows.
 import test_tabs { BrowserTab, css, in_row }
 import server/scenarios { becomes_true, wait }
-import ./bidders { add_bidder }
-import ./disclosures { confirmations, new_model, question_in, room_of }
-import ./entries { set_withdrawn_now }
+import ./entries
+import ./helpers/sale { confirmations, new_model, room_of, two_rivals }
+import ./helpers/screens { question_in }
+import ./helpers/steps { add_bidder, add_plane, add_sheet, set_withdrawn_now }
 import ./main { play }
-import ./planes { add_plane }
-import ./sale { two_rivals }
-import ./sheets { add_sheet }
+import ./planes
 
 fn delay_next_warning(tab: BrowserTab, delay: Duration) {
   tab.set_network(:late_reply(delay), only: "disclosures/ahead_of")

@@ -4,18 +4,15 @@
 import calls { Edit, Seen }
 import server/scenarios { kill, start, wait }
 import ../share/stage { Stage }
-import ./account { signed_in }
-import ./closing { closing_of }
-import ./cut_offs { cutting_off }
-import ./entries { set_withdrawn_now }
+import ./helpers/accounts { person_at, signed_in }
+import ./helpers/sale { closing_of, cutting_off, pending_of, Sale }
+import ./helpers/steps { add_sheet, set_withdrawn_now }
 import ./main { play }
-import ./people { person_at }
 import ./planes { Terms }
-import ./questions { pending_of }
+import ./questions
 import ./releases
 import ./room { RoomPlane, Status }
-import ./sale { Sale }
-import ./sheets { add_sheet, SheetText }
+import ./sheets { SheetText }
 
 type Firm = tern | corvus | halcyon
 type Pick = Int where 0 <= it <= 3
