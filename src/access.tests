@@ -11,7 +11,7 @@ import ./disclosures
 import ./entries
 import ./helpers/accounts { id_of, person_at, signed_in, teammate }
 import ./helpers/inbox { mailed_code }
-import ./helpers/sale { closing_of, cutting_off, pending_of, ready_sale, Sale, told_rivals }
+import ./helpers/sale { closing_of, cutting_off, ready_sale, Sale, told_rivals }
 import ./helpers/steps { add_bidder, add_plane, add_sheet, ask_as, set_withdrawn_now }
 import ./main { play }
 import ./people
@@ -87,7 +87,7 @@ test "a bidder can't tell that a rival has opened a sheet" with scenarios {
   two_worlds.run(play, worlds => {
     deal = Sale()
     (tia, cy) = (person_at(deal.tern, "tia"), person_at(deal.corvus, "cy"))
-    deal.release(deal.engines, deal.everyone())
+    deal.release(deal.engines, deal.everyone)
     _ = worlds.secretly(
       owner: deal.lead,
       outsiders: [tia, anonymous()],
@@ -102,7 +102,7 @@ test "a bidder can't tell that a rival has arrived" with scenarios {
   two_worlds.run(play, worlds => {
     deal = Sale()
     tia = person_at(deal.tern, "tia")
-    deal.release(deal.engines, deal.everyone())
+    deal.release(deal.engines, deal.everyone)
     since = checkpoint()
     deal.lead.send(Server.people.invite_to_room(deal.corvus, "cy", "cy@example.com"))
     code = mailed_code("cy", since)
@@ -131,7 +131,7 @@ test "a bidder can't tell whether its plane may close, on any day" with scenario
     deal = Sale()
     deal.let_everyone_in()
     tia = person_at(deal.tern, "tia")
-    deal.release(deal.engines, deal.everyone())
+    deal.release(deal.engines, deal.everyone)
     osprey = add_bidder(deal.lead, "Osprey")
     wait(48h)
     _ = worlds.secretly(owner: deal.lead, outsiders: [tia, anonymous()], () => {
@@ -178,9 +178,9 @@ test "a bidder can't tell that a rival has asked, or that a sheet answers it" wi
     _ = worlds.secretly(owner: deal.lead, outsiders: [tia, anonymous()], () => {
       for text in ["Paint?", "Price?", "Door?"] { ask_as(cy, text) }
       cy.send(Server.room.take_back("EI-GXA", 1))
-      (second, third) = (pending_of(deal, deal.corvus, 2), pending_of(deal, deal.corvus, 3))
-      deal.lead.send(Server.questions.decline(Seen.of(second), :not_disclosed))
-      deal.lead.post_call(Server.questions.choose(Seen.of(third), door.id))
+      (second, third) = (deal.pending(deal.corvus, 2), deal.pending(deal.corvus, 3))
+      deal.lead.send(Server.questions.decline(second, :not_disclosed))
+      deal.lead.post_call(Server.questions.choose(third, door.id))
     })
 
     wait(24h)
@@ -209,7 +209,7 @@ test "a bidder can't tell which draft is chosen for it, or that a rival's questi
   two_worlds.run(play, worlds => {
     (deal, tia, cy) = told_rivals()
     ask_as(tia, "Rent?")
-    seen = Seen.of(pending_of(deal, deal.tern))
+    seen = deal.pending(deal.tern)
     _ = worlds.secretly(owner: deal.lead, outsiders: [tia, anonymous()], () => {
       ask_as(cy, "Rent?")
       deal.lead.post_call(Server.questions.choose(seen, deal.lease.id))

@@ -9,6 +9,7 @@ import ./bidders
 import ./closing { FinalField }
 import ./entries
 import ./helpers/accounts { id_of, let_in, signed_in }
+import ./helpers/screens { table_rows }
 import ./helpers/steps { set_withdrawn_now }
 import ./main { play }
 import ./people
@@ -144,7 +145,7 @@ test "the team sees what each bidder is bidding on, is owed, and whether it can 
     with scenarios, test_tabs {
   play(() => {
     tab = busy_sale().open_tab("/bidders")
-    expect tab.texts(css("tbody tr > *")).chunks(4).map(cells => cells.join("|")) == [
+    expect table_rows(tab, 4) == [
       "Corvus Leasing|EI-GXA, OY-RUK, 9H-MFS|1 sheet|Nobody",
       "Halcyon Aviation Capital|EI-GXA, EI-HNB, 9H-MFS|1 sheet|Nobody",
       "Meridian Asset Partners|OY-RUK, 9H-MFS|1 sheet|Nobody",

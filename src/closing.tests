@@ -1,4 +1,3 @@
-import calls { Edit }
 import tasks
 import test_tabs { css }
 import server/scenarios { becomes_true, kill, start, wait }
@@ -6,9 +5,8 @@ import ./entries
 import ./helpers/accounts { teammate }
 import ./helpers/sale { closing_of, ready_sale, Sale, told_rivals, two_rivals }
 import ./helpers/screens { address_of, verdict }
-import ./helpers/steps { add_bidder, add_sheet, ask_as, retitle, set_withdrawn_now }
+import ./helpers/steps { add_bidder, add_sheet, ask_as, plane_edit, retitle, set_withdrawn_now }
 import ./main { play }
-import ./planes { Terms }
 import ./releases
 import ./room
 import ./sheets
@@ -18,7 +16,7 @@ test "a lead is offered the close when the days have passed, and it's final"
   play(() => {
     deal = Sale()
     deal.let_everyone_in()
-    deal.release(deal.engines, deal.everyone())
+    deal.release(deal.engines, deal.everyone)
     wait(120h - 20s)
     tab = deal.lead.open_tab("/planes/{deal.plane}")
     expect not tab.is_visible("Close bidding")
@@ -144,8 +142,8 @@ test "nothing about a closed plane can change, even after a restart" with scenar
     deal.lead.send(closing_of(deal))
     kill()
     start([])
-    (lead, terms) = (deal.lead, deal.lead.send(Server.planes.one(deal.plane)).terms)
-    longer = Edit.of(terms, Terms { ..terms, minimum_days: 9 })
+    lead = deal.lead
+    longer = plane_edit(lead, deal.plane, it => it.minimum_days = 9)
     reason = "Bidding on EI-GXA has closed, so it can't be changed."
 
     expect lead.send(closing_of(deal)) fails e and e.message == reason
@@ -153,7 +151,7 @@ test "nothing about a closed plane can change, even after a restart" with scenar
     expect lead.send(Server.entries.add(deal.plane, [add_bidder(lead, "Osprey")])) fails e
       and e.message == reason
     expect set_withdrawn_now(lead, deal.plane, deal.tern, true) fails e and e.message == reason
-    expect lead.send(Server.planes.update(deal.plane, longer)) fails e and e.message == reason
+    expect lead.send(longer) fails e and e.message == reason
     expect add_sheet(lead, deal.plane, "Cabin") fails e and e.message == reason
     expect retitle(lead, deal.lease, "Rent") fails e and e.message == reason
     expect lead.send(Server.sheets.delete(Seen.of(deal.lease))) fails e and e.message == reason

@@ -1,14 +1,11 @@
-import calls { Edit }
 import test_tabs { css }
 import server/scenarios { wait }
 import ./entries
 import ./helpers/accounts { person_at, signed_in, teammate }
-import ./helpers/sale { closing_of, cutting_off, decline_first, told_rivals, two_rivals }
+import ./helpers/sale { closing_of, cutting_off, told_rivals, two_rivals }
 import ./helpers/screens { arrival_rows, record_rows, verdict }
-import ./helpers/steps { add_bidder, ask_as, set_withdrawn_now, too_late, wait_until }
+import ./helpers/steps { add_bidder, ask_as, edit_plane, set_withdrawn_now, too_late, wait_until }
 import ./main { play }
-import ./planes { Terms }
-import ./releases
 import ./room
 
 test "a lead sets a cut-off, which ends asking and holds up the close" with scenarios, test_tabs {
@@ -58,7 +55,7 @@ test "a lead sets a cut-off, which ends asking and holds up the close" with scen
     ask_as(tia, "Door?")
     wait_until(cut_off)
     expect ask_as(cy, "Door?") fails e and e.message == too_late
-    decline_first(deal, deal.tern)
+    deal.decline(deal.tern)
     deal.lead.send(closing_of(deal))
     expect deal.lead.send(cutting_off(deal, Clock.now() + 48h)) fails e
       and e.message == "Bidding on EI-GXA has closed, so it can't be changed."
@@ -81,7 +78,7 @@ test "a bidder that joins after the cut-off gets a day from its first sheet"
       and e.message == "You can ask once your firm has a sheet about this plane."
 
     wait(24h)
-    deal.lead.send(Server.releases.even_out(Seen.of(deal.outlook().remedy)))
+    deal.even_out()
     evened_at = oz.send(Server.room.sheet(1)).sheet.released_at
     tab = oz.open_tab("/room", browser: "oz's")
     expect tab.texts(css(".asking")) == ["You can ask until Sat, Mar 6, 9:00 AM."]
@@ -96,7 +93,7 @@ test "a bidder that joins after the cut-off gets a day from its first sheet"
     expect not tab.is_visible("Ask a question about EI-GXA")
     tab.close()
 
-    decline_first(deal, osprey)
+    deal.decline(osprey)
     wait_until(evened_at + 120h - 1s)
     expect deal.lead.send(closing_of(deal)) fails e
       and e.message == "Bidding can't close until 5 days after the latest release."
@@ -145,9 +142,7 @@ test "a cut-off that has passed can be moved later, and outlasts an edit of the 
     (later, withdrawn_room) = (Clock.now().round_up(1m) + 48h, cy.send(Server.room.mine()))
     deal.lead.send(cutting_off(deal, later))
     expect deal.lead.send(cutting_off(deal, later)) fails e and e.kind is :invalid
-    terms = deal.lead.send(Server.planes.one(deal.plane)).terms
-    longer = Edit.of(terms, Terms { ..terms, minimum_days: 6 })
-    _ = deal.lead.send(Server.planes.update(deal.plane, longer))
+    edit_plane(deal.lead, deal.plane, it => it.minimum_days = 6)
     expect deal.outlook().stage is :waiting and deal.outlook().wait?.until == later
     expect cy.send(Server.room.mine()) == withdrawn_room
     ask_as(tia, "Door?")

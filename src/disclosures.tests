@@ -5,11 +5,12 @@ import test_tabs { css }
 import server/scenarios { checkpoint, wait }
 import ./entries
 import ./helpers/accounts { teammate }
-import ./helpers/sale { confirmations, mentions_ahead, new_model, room_of, Sale, two_rivals }
-import ./helpers/screens { address_of, question_in }
-import ./helpers/steps { add_bidder, add_plane, add_sheet, rename_bidder, set_withdrawn_now }
+import ./helpers/sale { confirmations, evening_out, mentions_ahead, room_of, Sale, two_rivals }
+import ./helpers/screens { address_of, warning_in }
+import ./helpers/steps {
+  add_bidder, add_plane, add_sheet, edit_plane, plane_edit, rename_bidder, set_withdrawn_now,
+}
 import ./main { play }
-import ./planes
 import ./record
 import ./releases
 
@@ -25,7 +26,7 @@ test "a rival's name doesn't get out in an earlier sheet, as a former name or in
       :earlier_sheet => {
         deal.release(add_sheet(deal.lead, deal.plane, "Osprey inspected it"), [deal.corvus])
         _ = add_bidder(deal.lead, "Osprey")
-        deal.lead.post_call(Server.releases.even_out(Seen.of(deal.outlook().remedy)))
+        deal.lead.post_call(evening_out(deal))
       }
       :former_name => {
         rename_bidder(deal.lead, deal.corvus, "Raven Leasing", "Raven")
@@ -71,7 +72,7 @@ test "whatever the team does without a lead, no rival's name newly appears in a 
           recipient = if is_for_tern { copy deal.tern } else { copy deal.corvus }
           tom.send(Server.releases.release(Seen.of(sheet), [recipient]))
         }
-        :even_out => tom.send(Server.releases.even_out(Seen.of(deal.outlook().remedy)))
+        :even_out => tom.send(evening_out(deal))
         :toggle_tern => for plane_id in [copy deal.plane, copy other] {
           for it in tom.send(Server.entries.of_plane(plane_id)) {
             if it.bidder_id == deal.tern {
@@ -80,9 +81,7 @@ test "whatever the team does without a lead, no rival's name newly appears in a 
           }
         }
         :enter_tern => tom.send(Server.entries.add(other, [deal.tern]))
-        :edit_details => {
-          _ = tom.send(Server.planes.update(other, new_model(deal, other, "A{i} (ex {name})")))
-        }
+        :edit_details => edit_plane(tom, other, it => it.aircraft.model = "A{i} (ex {name})")
         :add_osprey => {
           _ = add_bidder(tom, "Osprey")
           rivals.push("Osprey")
@@ -145,12 +144,12 @@ test "of an entry and an edit that would together show a name, just one happens"
   play(() => {
     (deal, tom) = (two_rivals(), teammate("tom"))
     other = add_plane(tom, "EI-GXB")
-    change = new_model(deal, other, "A320 (ex Corvus)")
+    change = plane_edit(tom, other, it => it.aircraft.model = "A320 (ex Corvus)")
     simulate(only: [], () => {
       replies = tasks.map_index(2, i => if i == 0 {
         tom.post_call(Server.entries.add(other, [deal.tern]))
       } else {
-        deal.lead.post_call(Server.planes.update(other, change))
+        deal.lead.post_call(change)
       })
 
       expect replies.map(reply => reply.status()).sorted() == [200, 400]
@@ -175,7 +174,7 @@ test "a sheet that names a later bidder is pointed out, and only a lead can send
     for tab in [copy toms, copy leads] {
       tab.click("Make 1 release")
       tab.click("Even it out")
-      expect question_in(tab)
+      expect warning_in(tab)
         == ["Tern would read Osprey in this:", "Visits", "Osprey inspected it in May"]
     }
 
@@ -207,7 +206,7 @@ test "a release under a former name says whose that is" with scenarios, test_tab
     for is_confirmed in [false, true] {
       tab.click("Release to 2 bidders")
       tab.click("Release it")
-      expect question_in(tab)[0] == "Tern would read Corvus (now Raven Leasing) in this:"
+      expect warning_in(tab)[0] == "Tern would read Corvus (now Raven Leasing) in this:"
       if is_confirmed { tab.click("Confirm and show it") } else { tab.press("escape") }
       expect tab.count(css(".holders li")) == if is_confirmed { 2 } else { 0 }
     }
@@ -228,7 +227,7 @@ test "entering or reinstating a bidder asks if the plane's details name another"
     }
 
     details = "A320 (ex Corvus) · MSN 6021 · built 2014"
-    expect question_in(tab) == ["Tern would read Corvus in this:", "EI-GXB", details]
+    expect warning_in(tab) == ["Tern would read Corvus in this:", "EI-GXB", details]
     expect room_of(deal, deal.corvus).size == 2 and room_of(deal, deal.tern).size == 1
     tab.click("Confirm and show it")
     expect room_of(deal, deal.tern).size == 2
@@ -261,7 +260,7 @@ test "an edit asks if the new details name a bidder, and not if only the minimum
     tab.click("Edit")
     tab.type(field, "ex Corvus")
     tab.click("Save")
-    expect question_in(tab)[0] == "Tern would read Corvus in this:"
+    expect warning_in(tab)[0] == "Tern would read Corvus in this:"
     tab.click("Go back")
     expect tab.value(field) == "ex Corvus" and tab.count(css(".named-bidder")) == 0
     tab.click("Save")
@@ -293,6 +292,6 @@ test "the question goes with its screen, and a late answer confirms nothing new"
       tab.click("Confirm and show it")
     }
 
-    expect question_in(tab).is_empty() and confirmations(deal).is_empty()
+    expect warning_in(tab).is_empty() and confirmations(deal).is_empty()
   })
 }

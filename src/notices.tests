@@ -1,16 +1,13 @@
-import calls { Seen }
 import test_tabs { css }
 import server/scenarios { checkpoint, last_as_reply, wait }
 import ./entries
 import ./helpers/accounts { id_of, person_at, teammate }
 import ./helpers/inbox { last_mail, mail_counts }
-import ./helpers/sale { cutting_off, pending_of, Sale, told_rivals, two_rivals }
+import ./helpers/sale { cutting_off, Sale, told_rivals, two_rivals }
 import ./helpers/screens { verdict }
 import ./helpers/steps { add_bidder, add_plane, add_sheet, ask_as, set_withdrawn_now, wait_until }
 import ./main { play }
 import ./people
-import ./questions
-import ./releases
 import ./room
 
 test "only the people who have something new to read are mailed, once" with scenarios {
@@ -30,7 +27,7 @@ test "only the people who have something new to read are mailed, once" with scen
     wait(1m)
     later = checkpoint()
     deal.release(deal.engines, [deal.tern])
-    deal.lead.send(Server.releases.even_out(Seen.of(deal.outlook().remedy)))
+    deal.even_out()
     expect mail_counts(later, ["tia", "cy"]) == [0, 1]
   })
 }
@@ -133,16 +130,14 @@ test "the team is mailed at each question, and the asking firm once at each repl
     ]
     (later, people) = (checkpoint(), ["tia", "ted", "gone", "cy", "tom"])
     tia.send(Server.room.take_back("EI-GXA", 1))
-    deal.lead.send(Server.questions.choose(Seen.of(pending_of(deal, deal.tern, 2)), deal.lease.id))
+    deal.choose(deal.lease.id, deal.tern, 2)
     expect mail_counts(later, people) == [0, 0, 0, 0, 0]
     deal.release(deal.lease, [deal.tern])
     expect mail_counts(later, people) == [1, 1, 0, 0, 0]
-    deal.lead.send(
-      Server.questions.choose(Seen.of(pending_of(deal, deal.tern, 3)), deal.engines.id)
-    )
+    deal.choose(deal.engines.id, deal.tern, 3)
     expect mail_counts(later, people) == [2, 2, 0, 0, 0]
       and last_mail(later, "ted").lines() == replied
-    deal.lead.send(Server.questions.decline(Seen.of(pending_of(deal, deal.tern, 4)), :not_known))
+    deal.decline(deal.tern, 4)
     expect mail_counts(later, people) == [3, 3, 0, 0, 0]
       and last_mail(later, "ted").lines() == replied
   })

@@ -1,4 +1,3 @@
-import calls { Seen }
 import tasks
 import test_tabs { css }
 import server/private_rows { Private }
@@ -6,12 +5,11 @@ import server/scenarios { becomes_true, wait }
 import ../share/wording { Wording }
 import ./entries
 import ./helpers/accounts { teammate }
-import ./helpers/sale { Sale }
+import ./helpers/sale { evening_out, Sale }
 import ./helpers/screens { verdict }
 import ./helpers/steps { add_bidder, add_plane, add_sheet, set_withdrawn_now }
 import ./main { play }
 import ./planes
-import ./releases
 import ./state { Entry, by_tom, Closing, evened_state, released_at, seller, Sheet }
 
 test "the team is shown who lacks what, and evens it out" with scenarios, test_tabs {
@@ -67,7 +65,7 @@ test "bidders are only rivals on the planes that they share" with scenarios {
   play(() => {
     deal = Sale()
     deal.let_everyone_in()
-    deal.release(deal.engines, deal.everyone())
+    deal.release(deal.engines, deal.everyone)
     date = deal.outlook().wait
     wait(24h)
     other = add_plane(deal.lead, "EI-GXB")
@@ -83,9 +81,9 @@ test "a list that's out of date releases nothing" with scenarios {
   play(() => {
     deal = Sale()
     deal.release(deal.engines, [deal.tern])
-    listed = deal.outlook().remedy
+    as_listed = evening_out(deal)
     deal.release(deal.lease, [deal.tern])
-    expect deal.lead.send(Server.releases.even_out(Seen.of(listed))) fails e
+    expect deal.lead.send(as_listed) fails e
       and e.message.starts_with("The releases that are needed have changed")
     expect deal.outlook().remedy.gaps.size == 4
   })
@@ -96,9 +94,8 @@ test "if two people even out a plane at once, one of them does it" with scenario
     simulate(only: [], () => {
       deal = Sale()
       deal.release(deal.engines, [deal.tern])
-      (people, listed) = ([teammate("tom"), copy deal.lead], deal.outlook().remedy)
-      replies =
-        tasks.map_index(2, i => people[i].post_call(Server.releases.even_out(Seen.of(listed))))
+      (people, call) = ([teammate("tom"), copy deal.lead], evening_out(deal))
+      replies = tasks.map_index(2, i => people[i].post_call(call))
       expect replies.count(reply => reply.status() < 300) == 1 and deal.outlook().stage is :waiting
     })
   })
@@ -108,11 +105,11 @@ test "evening out is all or nothing, even if the server crashes or its disk fail
   play(() => {
     deal = Sale()
     deal.release(deal.engines, [deal.tern])
-    evening_out = Server.releases.even_out(Seen.of(deal.outlook().remedy))
+    call = evening_out(deal)
     same_call = deal.lead.with_header("idempotency-key", "even-out")
-    _ = simulate(() => same_call.post_call(evening_out))
+    _ = simulate(() => same_call.post_call(call))
     expect deal.outlook().remedy.gaps.size is 0 | 2
-    same_call.send(evening_out)
+    same_call.send(call)
     expect deal.outlook().stage is :waiting
   })
 }

@@ -1,25 +1,18 @@
 // Editing a plane adds to the record, and never changes what's on it.
 import calls { Edit, Seen }
 import test_tabs
-import server/scenarios { kill, move_clock, start, TestClient, wait }
+import server/scenarios { kill, move_clock, start, wait }
 import ../share/firm { Firm }
 import ./bidders
 import ./disclosures
 import ./entries
 import ./helpers/accounts { let_in, signed_in, teammate }
-import ./helpers/sale { cutting_off, new_model, two_rivals }
+import ./helpers/sale { cutting_off, two_rivals }
 import ./helpers/screens { arrival_rows, record_rows }
-import ./helpers/steps { add_bidder, add_plane, set_withdrawn_now }
+import ./helpers/steps { add_bidder, add_plane, edit_plane, set_withdrawn_now }
 import ./main { play }
-import ./planes { Removal, Terms }
+import ./planes { Removal }
 import ./record
-
-fn edit_plane(team: TestClient, id: Str, make_edit: fn(edit Terms)) {
-  was = team.send(Server.planes.one(id)).terms
-  var edited = copy was
-  make_edit(edit edited)
-  _ = team.send(Server.planes.update(id, Edit.of(was, edited)))
-}
 
 // The newest comes first, without its time.
 fn untimed(rows: [Text], separator: u8) -> List<Text> {

@@ -1,31 +1,14 @@
 import tasks
-import test_tabs { BrowserTab, css }
+import test_tabs { css }
 import server/scenarios { wait }
 import ./entries
 import ./helpers/accounts { teammate }
-import ./helpers/sale { closing_of, pending_of, Sale, told_rivals }
-import ./helpers/screens { question_rows }
+import ./helpers/sale { closing_of, evening_out, told_rivals }
+import ./helpers/screens { question_rows, table_rows }
 import ./helpers/steps { add_plane, add_sheet, ask_as, questions_of, set_withdrawn_now }
 import ./main { play }
-import ./releases
 import ./room
 import ./sheets
-
-fn Sale.pending(self, bidder_id: Str, number: Int = 1) -> Seen<Pending> {
-  Seen.of(pending_of(self, bidder_id, number))
-}
-
-fn Sale.choose(self, sheet_id: Str, bidder_id: Str, number: Int = 1) {
-  @lead.send(Server.questions.choose(@pending(bidder_id, number), sheet_id))
-}
-
-fn Sale.decline(self, bidder_id: Str, number: Int = 1) {
-  @lead.send(Server.questions.decline(@pending(bidder_id, number), :not_disclosed))
-}
-
-fn table_rows(tab: BrowserTab, columns: Int) -> List<Text> {
-  tab.texts(css(".questions tbody tr > *")).chunks(columns).map(cells => cells.join("|"))
-}
 
 test "the team sees what's waiting across the sale, oldest first, and all of a plane's own"
     with scenarios, test_tabs {
@@ -43,16 +26,16 @@ test "the team sees what's waiting across the sale, oldest first, and all of a p
 
     tab = teammate("tom").open_tab("/")
     tab.click("Questions")
-    expect table_rows(tab, 5) == [
+    expect table_rows(tab, 5, within: ".questions") == [
       "Seats?|Tern|EI-GXB|3 days ago|Waiting",
       "Door?|Corvus|EI-GXA|2 days ago|Waiting",
       "Gear?|Tern|EI-GXA|2 days ago|Waiting",
     ]
     set_withdrawn_now(deal.lead, deal.plane, deal.corvus, true)
     tab.reload()
-    expect table_rows(tab, 5)[2] == "Door?|Corvus|EI-GXA|2 days ago|Frozen"
+    expect table_rows(tab, 5, within: ".questions")[2] == "Door?|Corvus|EI-GXA|2 days ago|Frozen"
     tab.visit("/planes/{deal.plane}")
-    expect table_rows(tab, 4) == [
+    expect table_rows(tab, 4, within: ".questions") == [
       "Door?|Corvus|2 days ago|Frozen",
       "Gear?|Tern|2 days ago|Waiting",
       "Paint?|Tern|2 days ago|Taken back",
@@ -189,7 +172,7 @@ test "one draft answers two firms, each when it's released to them" with scenari
     cys.close()
 
     wait(24h)
-    tom.send(Server.releases.even_out(Seen.of(deal.outlook().remedy)))
+    tom.send(evening_out(deal))
     expect questions_of(tia)[0].status == :answered(2)
     wait(120h - 1s)
     expect deal.lead.send(closing_of(deal)) fails e

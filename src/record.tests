@@ -1,13 +1,13 @@
-import calls { Edit, Seen }
 import test_tabs { css }
 import server/scenarios { anonymous, wait }
 import ./entries
 import ./helpers/accounts { person_at, signed_in, teammate }
-import ./helpers/sale { closing_of, pending_of, Sale, told_rivals, two_rivals }
+import ./helpers/sale { closing_of, Sale, told_rivals, two_rivals }
 import ./helpers/screens { arrival_rows, record_rows }
-import ./helpers/steps { add_plane, add_sheet, ask_as, rename_bidder, set_withdrawn_now }
+import ./helpers/steps {
+  add_plane, add_sheet, ask_as, edit_plane, rename_bidder, set_withdrawn_now,
+}
 import ./main { play }
-import ./planes { Terms }
 import ./questions
 import ./room
 
@@ -20,13 +20,8 @@ test "the record has all that bears on a close, with who did it" with scenarios,
       set_withdrawn_now(tom, deal.plane, deal.corvus, is_withdrawn)
     }
 
-    terms = tom.send(Server.planes.one(deal.plane)).terms
-    _ = tom.send(Server.planes.update(deal.plane, Edit.of(terms, Terms {
-      ..terms,
-      minimum_days: 1,
-    })))
-
-    deal.release(deal.engines, deal.everyone())
+    edit_plane(tom, deal.plane, it => it.minimum_days = 1)
+    deal.release(deal.engines, deal.everyone)
     person_at(deal.tern, "tia").send(Server.room.mark_opened(1))
     wait(24h)
     deal.lead.send(closing_of(deal))
@@ -127,11 +122,11 @@ test "each question and outcome has a line, under the firm's name of that day"
     rename_bidder(tom, deal.corvus, "Raven Leasing", "Raven")
     wait(24h)
     for (number, sheet) in [(1, copy deal.engines), (2, copy deal.lease)] {
-      tom.send(Server.questions.choose(Seen.of(pending_of(deal, deal.corvus, number)), sheet.id))
+      tom.send(Server.questions.choose(deal.pending(deal.corvus, number), sheet.id))
     }
 
     deal.release(deal.lease, [deal.corvus])
-    deal.lead.send(Server.questions.decline(Seen.of(pending_of(deal, deal.corvus, 3)), :not_known))
+    deal.decline(deal.corvus, 3)
     cy.send(Server.room.take_back("EI-GXA", 4))
 
     tab = tom.open_tab("/planes/{deal.plane}")

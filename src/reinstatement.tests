@@ -9,14 +9,13 @@ import ./cut_offs { CutOff }
 import ./entries
 import ./helpers/accounts { person_at }
 import ./helpers/inbox { last_mail, mail_counts }
-import ./helpers/sale { closing_of, cutting_off, decline_first, Sale, told_rivals }
+import ./helpers/sale { closing_of, cutting_off, Sale, told_rivals }
 import ./helpers/screens { verdict }
 import ./helpers/steps {
   add_bidder, add_plane, add_sheet, ask_as, set_withdrawn_now, too_late, wait_until,
 }
 import ./main { play }
 import ./record
-import ./releases
 import ./room { Asking }
 
 // Tern and Corvus have just had a sheet, and the cut-off is on day 2. It returns Tia and Cy too.
@@ -59,10 +58,6 @@ fn asking_notes(person: TestClient, address: Str = "/room") -> List<Text> {
   notes
 }
 
-fn even_out(deal: Sale) {
-  deal.lead.send(Server.releases.even_out(Seen.of(deal.outlook().remedy)))
-}
-
 // It closes the plane then, and checks that it couldn't a second earlier.
 fn expect_first_close(deal: Sale, at: Moment) {
   expect deal.outlook().wait?.until == at
@@ -95,7 +90,7 @@ test "a bidder that's reinstated after the cut-off gets a day to ask" with scena
     wait_until(back_at + 24h)
     expect ask_as(cy, "Gear?") fails e and e.message == too_late
     expect asking_notes(cy) == ["Your time to ask ended on Fri, Mar 5, 9:00 AM."]
-    decline_first(deal, deal.corvus)
+    deal.decline(deal.corvus)
     expect_first_close(deal, released_at(cy, 1) + 120h)
   })
 }
@@ -168,7 +163,7 @@ test "a sheet that a reinstated bidder missed gives it no more time to ask" with
     back_at = reinstate(deal, deal.corvus)
     expect asking_for(cy) == :open(back_at + 24h)
     wait(48h)
-    even_out(deal)
+    deal.even_out()
     expect ask_as(cy, "Door?") fails e and e.message == too_late
     expect_first_close(deal, released_at(cy, 2) + 120h)
   })
@@ -187,7 +182,7 @@ test "a bidder that's reinstated with no sheet gets its day from its first" with
     expect ask_as(oz, "Door?") fails e
       and e.message == "You can ask once your firm has a sheet about this plane."
     wait(48h)
-    even_out(deal)
+    deal.even_out()
     expect asking_for(oz) == :open(released_at(oz, 1) + 24h)
     expect_first_close(deal, released_at(oz, 1) + 120h)
   })
@@ -269,7 +264,7 @@ test "the close waits for a reinstated bidder's day, and the team is told why"
 
     wait_until(back_at + 24h - 1m)
     ask_as(cy, "Door?")
-    decline_first(deal, deal.corvus)
+    deal.decline(deal.corvus)
     expect_first_close(deal, back_at + 24h)
     expect not deal.outlook().awaits_extra_day
   })

@@ -146,9 +146,9 @@ test "a released sheet still reaches everyone if a firm that it names becomes a 
     sheet = add_sheet(deal.lead, deal.plane, "Operator", body: "It was last flown by Osprey.")
     deal.release(sheet, [deal.tern])
     _ = add_bidder(deal.lead, "Osprey")
-    expect deal.release(sheet, deal.everyone()) fails e and e.kind is :invalid
-    asked = mentions_ahead(deal, sheet, deal.everyone())
-    deal.lead.send(Server.releases.release(Seen.of(sheet), deal.everyone(), asked))
+    expect deal.release(sheet, deal.everyone) fails e and e.kind is :invalid
+    asked = mentions_ahead(deal, sheet, deal.everyone)
+    deal.lead.send(Server.releases.release(Seen.of(sheet), deal.everyone, asked))
     expect deal.outlook().stage is :waiting
   })
 }

@@ -1,4 +1,3 @@
-import calls { Seen }
 import test_tabs { css }
 import server/scenarios { becomes_true, wait }
 import ./entries
@@ -7,7 +6,6 @@ import ./helpers/sale { closing_of, ready_sale, Sale }
 import ./helpers/screens { address_of }
 import ./helpers/steps { add_plane, add_sheet, set_withdrawn_now }
 import ./main { play }
-import ./releases
 
 test "a room has just the bidder's own planes and sheets, newest first" with scenarios, test_tabs {
   play(() => {
@@ -17,7 +15,7 @@ test "a room has just the bidder's own planes and sheets, newest first" with sce
     deal.lead.send(Server.entries.add(shared, [deal.tern, deal.corvus]))
     deal.lead.send(Server.entries.add(theirs, [deal.corvus]))
     _ = add_sheet(deal.lead, deal.plane, "A draft")
-    deal.release(deal.lease, deal.everyone())
+    deal.release(deal.lease, deal.everyone)
     deal.release(add_sheet(deal.lead, shared, "Cabin"), [deal.corvus])
     wait(24h)
     deal.release(deal.engines, [deal.tern])
@@ -130,7 +128,7 @@ test "a correction is a new sheet, which only those who have it are told of"
     with scenarios, test_tabs {
   play(() => {
     deal = Sale()
-    deal.release(deal.engines, deal.everyone())
+    deal.release(deal.engines, deal.everyone)
     office = deal.lead.open_tab(address_of(deal.engines))
     office.click("Write a correction")
     expect office.value("Title") == "Correction: Engines"
@@ -169,7 +167,7 @@ test "nobody gets a correction before the sheet that it corrects" with scenarios
       and e.message.ends_with("Release that one first.")
 
     deal.release(correction, [deal.tern])
-    deal.lead.send(Server.releases.even_out(Seen.of(deal.outlook().remedy)))
+    deal.even_out()
     sheets = deal.lead.send(Server.room.preview(deal.corvus)).planes[0].sheets
     expect sheets.map(it => (it.number, it.corrects)) == [(2, some(1)), (1, none)]
   })

@@ -7,11 +7,10 @@ import ../share/firm { Firm }
 import ./bidders
 import ./disclosures
 import ./helpers/accounts { teammate }
-import ./helpers/sale { confirmations, mentions_ahead, new_model, room_of, Sale, two_rivals }
-import ./helpers/screens { address_of, question_in }
-import ./helpers/steps { add_sheet }
+import ./helpers/sale { confirmations, mentions_ahead, room_of, Sale, two_rivals }
+import ./helpers/screens { address_of, warning_in }
+import ./helpers/steps { add_sheet, edit_plane }
 import ./main { play }
-import ./planes
 import ./releases
 
 // Each firm has its short name first.
@@ -74,7 +73,7 @@ test "words in a row that spell a name go to a lead to confirm" with scenarios, 
       tab.click(css(".ticks label", text: "Corvus Leasing"))
       tab.click("Release to 1 bidder")
       tab.click("Release it")
-      expect question_in(tab)
+      expect warning_in(tab)
         == ["Tern would read {name} (or words that spell it) in this:", "Cabin", body]
     }
 
@@ -93,7 +92,7 @@ test "words in a row that spell a name go to a lead to confirm" with scenarios, 
 test "a plane's details that spell a name go to a lead too" with scenarios, test_tabs {
   play(() => {
     (deal, tom, model) = (sale_with_lessors(), teammate("tom"), "A320 ex J.P. Morgan")
-    expect tom.send(Server.planes.update(deal.plane, new_model(deal, deal.plane, model))) fails e
+    expect edit_plane(tom, deal.plane, it => it.aircraft.model = model) fails e
       and e.message.ends_with("so a deal lead has to confirm it.")
 
     tab = deal.lead.open_tab("/planes/{deal.plane}")
@@ -101,7 +100,7 @@ test "a plane's details that spell a name go to a lead too" with scenarios, test
     tab.type("Model", model)
     tab.click("Save")
     guess = "JP Morgan (or words that spell it)"
-    expect question_in(tab)[0] == "Tern and Corvus would read {guess} in this:"
+    expect warning_in(tab)[0] == "Tern and Corvus would read {guess} in this:"
     tab.click("Confirm and show it")
     expect room_of(deal, deal.tern)[0].aircraft.model == model and confirmations(deal).size == 2
     expect tab.texts(css(".named-bidder")) == ["This plane's details name {guess}."]

@@ -5,9 +5,8 @@ import ../share/firm { Firm }
 import ./bidders
 import ./helpers/accounts { signed_in }
 import ./helpers/characters { chars_with, invisible_chars, with_inserted }
-import ./helpers/steps { add_bidder, add_plane }
+import ./helpers/steps { add_bidder, add_plane, edit_plane }
 import ./main { play }
-import ./planes
 
 type Letters = as_they_are | lower_case | full_width
 
@@ -37,11 +36,11 @@ test "no respelling of a registration lists its plane again" (respelling: Respel
       and e.message == "EI-GXA is already in the sale."
 
     other = add_plane(lead, respelling.apply("EIGXB"))
-    was = lead.send(Server.planes.one(other)).terms
-    var edited = copy was
-    edited.aircraft.registration = respelling.apply("EI-GXA")
-    expect lead.send(Server.planes.update(other, Edit.of(was, edited))) fails e
-      and e.message == "EI-GXA is already in the sale."
+    expect edit_plane(
+      lead,
+      other,
+      it => it.aircraft.registration = respelling.apply("EI-GXA"),
+    ) fails e and e.message == "EI-GXA is already in the sale."
   })
 }
 

@@ -4,7 +4,7 @@ import server/scenarios
 import ./helpers/accounts { person_at }
 import ./helpers/sale { Sale }
 import ./helpers/screens { address_of }
-import ./helpers/steps { ask_as, rename_bidder }
+import ./helpers/steps { ask_as, edit_plane, rename_bidder }
 import ./main { play }
 
 table Form      | button: Str                   | field: Str {

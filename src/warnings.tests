@@ -2,9 +2,9 @@
 import test_tabs { BrowserTab, css, in_row }
 import server/scenarios { becomes_true, wait }
 import ./entries
-import ./helpers/sale { confirmations, new_model, room_of, two_rivals }
-import ./helpers/screens { question_in }
-import ./helpers/steps { add_bidder, add_plane, add_sheet, set_withdrawn_now }
+import ./helpers/sale { confirmations, room_of, two_rivals }
+import ./helpers/screens { warning_in }
+import ./helpers/steps { add_bidder, add_plane, add_sheet, edit_plane, set_withdrawn_now }
 import ./main { play }
 import ./planes
 
@@ -37,14 +37,14 @@ test "two planes' warnings take turns, and only the one that's confirmed is even
       even_out(tab, registration)
     }
 
-    expect question_in(tab).is_empty()
+    expect warning_in(tab).is_empty()
     for (_, name) in turns {
       wait(1m)
-      expect question_in(tab).first() == "Tern would read {name} in this:"
+      expect warning_in(tab).first() == "Tern would read {name} in this:"
       tab.click(if name == "Boeing" { "Confirm and show it" } else { "Go back" })
     }
 
-    expect question_in(tab).is_empty()
+    expect warning_in(tab).is_empty()
     expect deal.lead.send(Server.planes.list()).map(it => it.outlook.stage) == [:uneven, :waiting]
     expect room_of(deal, deal.tern).map(it => it.sheets.size) == [0, 1]
     expect confirmations(deal) == ["EI-GXB|Tern Air Cargo|Boeing in the sheet “Manuals”|Deal lead"]
@@ -57,7 +57,7 @@ test "of two reinstatements, only the one that's confirmed is made" with scenari
     (other, osprey) = (add_plane(deal.lead, "EI-GXB"), add_bidder(deal.lead, "Osprey"))
     deal.lead.send(Server.entries.add(other, [deal.tern, osprey]))
     for id in [copy deal.tern, copy osprey] { set_withdrawn_now(deal.lead, other, id, true) }
-    _ = deal.lead.send(Server.planes.update(other, new_model(deal, other, "A320 (ex Corvus)")))
+    edit_plane(deal.lead, other, it => it.aircraft.model = "A320 (ex Corvus)")
 
     tab = deal.lead.open_tab("/planes/{other}")
     for name in ["Tern", "Osprey"] {
@@ -67,7 +67,7 @@ test "of two reinstatements, only the one that's confirmed is made" with scenari
 
     for (name, answer) in [("Tern", "Confirm and show it"), ("Osprey", "Go back")] {
       wait(1m)
-      expect question_in(tab).first() == "{name} would read Corvus in this:"
+      expect warning_in(tab).first() == "{name} would read Corvus in this:"
       tab.click(answer)
     }
 
@@ -92,7 +92,7 @@ test "however steps overlap, each warning stays, and a step is taken just if its
     withdrawn = firms.values()[..3]
     deal.lead.send(Server.entries.add(other, withdrawn))
     for id in withdrawn { set_withdrawn_now(deal.lead, other, id, true) }
-    _ = deal.lead.send(Server.planes.update(other, new_model(deal, other, "A320 (ex Corvus)")))
+    edit_plane(deal.lead, other, it => it.aircraft.model = "A320 (ex Corvus)")
 
     tab = deal.lead.open_tab("/planes")
     tab.click(css(".row-link", text: "EI-GXB"))
@@ -105,10 +105,10 @@ test "however steps overlap, each warning stays, and a step is taken just if its
 
     var unanswered = firms.keys(), confirmed = List<Text>()
     for answer in overlap.answers {
-      expect becomes_true(30s, () => not question_in(tab).is_empty())
-      shown = question_in(tab)
+      expect becomes_true(30s, () => not warning_in(tab).is_empty())
+      shown = warning_in(tab)
       wait(3s)
-      expect question_in(tab) == shown and tab.count(css("dialog")) == 1
+      expect warning_in(tab) == shown and tab.count(css("dialog")) == 1
 
       reader = Text(shown[0].cut(' ').0)
       expect unanswered.has(reader)
@@ -129,7 +129,7 @@ test "however steps overlap, each warning stays, and a step is taken just if its
     }
 
     wait(30s)
-    expect question_in(tab).is_empty()
+    expect warning_in(tab).is_empty()
     for name, id in firms { expect room_of(deal, id).is_empty() != confirmed.has(name) }
     on_record = confirmations(deal).reversed().map(line => Text(line.split('|').list()[1]))
     expect on_record == confirmed.map(name => "{name} Aviation")

@@ -1,14 +1,13 @@
 // Runs generated steps on the server and on a plain model of one plane, which is written from the
 // spec and shares no code with the server. After each step, the team and every bidder have to be
 // shown what the model says.
-import calls { Edit, Seen }
+import calls { Seen }
 import server/scenarios { kill, start, wait }
 import ../share/stage { Stage }
 import ./helpers/accounts { person_at, signed_in }
-import ./helpers/sale { closing_of, cutting_off, pending_of, Sale }
-import ./helpers/steps { add_sheet, set_withdrawn_now }
+import ./helpers/sale { closing_of, cutting_off, evening_out, Sale }
+import ./helpers/steps { add_sheet, plane_edit, set_withdrawn_now }
 import ./main { play }
-import ./planes { Terms }
 import ./questions
 import ./releases
 import ./room { RoomPlane, Status }
@@ -149,7 +148,7 @@ fn Model.release(edit self, sheet: Int, firms: [Firm]) -> Bool {
   true
 }
 
-fn id_of(deal: Sale, firm: Firm) -> Text { copy deal.everyone()[Int(firm)] }
+fn id_of(deal: Sale, firm: Firm) -> Text { copy deal.everyone[Int(firm)] }
 
 fn release_in_both(deal: Sale, edit model: Model, sheet: Int, firms: [Firm]) {
   call =
@@ -179,7 +178,7 @@ fn take_step(edit deal: Sale, edit model: Model, step: Step) {
       release_in_both(deal, edit model, model.sheets.size - 1, [firm])
     }
     :even_out => {
-      reply = deal.lead.post_call(Server.releases.even_out(Seen.of(deal.outlook().remedy)))
+      reply = deal.lead.post_call(evening_out(deal))
       expect_reply(reply, is_accepted: not model.is_closed)
       for (sheet, firm) in model.owed() { model.told.push(Told { sheet, firm, day: model.today }) }
     }
@@ -204,10 +203,9 @@ fn take_step(edit deal: Sale, edit model: Model, step: Step) {
       model.people.push(Admitted { firm, day: model.today })
     }
     :set_minimum(days) => {
-      terms = deal.lead.send(Server.planes.one(deal.plane)).terms
-      change = Edit.of(terms, Terms { ..terms, minimum_days: days })
+      change = plane_edit(deal.lead, deal.plane, it => it.minimum_days = days)
       is_accepted = not model.is_closed and (model.told.is_empty() or days >= model.minimum)
-      expect_reply(deal.lead.post_call(Server.planes.update(deal.plane, change)), is_accepted)
+      expect_reply(deal.lead.post_call(change), is_accepted)
       if is_accepted { model.minimum = days }
     }
     :pass(days) => {
@@ -268,7 +266,7 @@ fn take_query(deal: Sale, edit model: Model, query: Query) {
 fn reply_in_both(deal: Sale, edit model: Model, index: Int, query: Query) {
   var question = copy model.asked[index]
   is_accepted = model.is_live(question)
-  seen = Seen.of(pending_of(deal, id_of(deal, question.firm), question.number))
+  seen = deal.pending(id_of(deal, question.firm), question.number)
   reply = match query {
     :choose(_, pick) => {
       sheet = pick % model.sheets.size

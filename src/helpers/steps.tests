@@ -1,6 +1,6 @@
 // Single steps that someone takes by calling the server. Those that need a whole sale are in
 // sale.tests.
-import calls { Edit, Seen }
+import calls { Edit, ExportCall, Seen }
 import server/scenarios { TestClient, wait }
 import ../../share/aircraft { Aircraft }
 import ../../share/firm { Firm }
@@ -24,6 +24,18 @@ pub fn add_plane(
   a320 = Aircraft { registration, model, serial_number: "6021", year_built: 2014 }
 
   team.send(Server.planes.add(Terms { aircraft: a320, minimum_days }))
+}
+
+// The call that saves this edit of the plane as it is now.
+pub fn plane_edit(team: TestClient, id: Str, make_edit: fn(edit Terms)) -> ExportCall<Terms> {
+  was = team.send(Server.planes.one(id)).terms
+  var edited = copy was
+  make_edit(edit edited)
+  Server.planes.update(id, Edit.of(was, edited))
+}
+
+pub fn edit_plane(team: TestClient, id: Str, make_edit: fn(edit Terms)) {
+  _ = team.send(plane_edit(team, id, make_edit))
 }
 
 pub fn add_bidder(team: TestClient, short_name: Str) -> Text {
