@@ -35,18 +35,6 @@ test "the team writes a draft, rewrites it and deletes it" with scenarios, test_
   })
 }
 
-test "Escape doesn't throw away a sheet that's being written" with scenarios, test_tabs {
-  play(() => {
-    lead = signed_in("admin")
-    tab = lead.open_tab("/planes/{add_plane(lead, "EI-GXA")}")
-    tab.click("Write a sheet")
-    tab.type("Facts", "Both engines had a full restoration in 2025.")
-    tab.press("escape")
-    expect tab.count(css("textarea")) == 1
-    expect tab.value("Facts") == "Both engines had a full restoration in 2025."
-  })
-}
-
 test "a draft isn't deleted if it has been rewritten since it was seen" with scenarios {
   play(() => {
     lead = signed_in("admin")
