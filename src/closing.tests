@@ -2,10 +2,12 @@ import tasks
 import test_tabs { css }
 import server/scenarios { becomes_true, kill, start, wait }
 import ./entries
-import ./helpers/accounts { teammate }
-import ./helpers/sale { closing_of, ready_sale, Sale, told_rivals, two_rivals }
+import ./helpers/accounts { let_in, signed_in, teammate }
+import ./helpers/sale { closing_of, cutting_off, ready_sale, Sale, told_rivals, two_rivals }
 import ./helpers/screens { address_of, verdict }
-import ./helpers/steps { add_bidder, add_sheet, ask_as, plane_edit, retitle, set_withdrawn_now }
+import ./helpers/steps {
+  add_bidder, add_sheet, ask_as, plane_edit, retitle, set_withdrawn_now, wait_until,
+}
 import ./main { play }
 import ./releases
 import ./room
@@ -232,4 +234,46 @@ test "of a close and a question at the same moment, just one happens" with scena
       expect deal.outlook().stage == if replies[0].status() < 300 { :closed } else { :waiting }
     })
   })
+}
+
+test "a plane's page gives all that holds up its close, and a refusal gives one reason at a time"
+    with scenarios, test_tabs {
+  play(() => {
+    deal = two_rivals(has_tia_accepted: false)
+    deal.release(deal.engines, [deal.corvus])
+    ask_as(signed_in("cy"), "Door?")
+    cut_off = Clock.now() + 72h
+    deal.lead.send(cutting_off(deal, cut_off))
+
+    tab = deal.lead.open_tab("/planes/{deal.plane}")
+    expect tab.texts(css(".verdict :is(p, dt)")) == [
+      "Bidding can't close until they've all had the same sheets for 5 days.",
+      "Tern hasn't arrived.",
+      "Bidding can't close while Corvus has a question waiting.",
+      "Bidding can't close before the cut-off for questions, on Mar 4, 9:00 AM.",
+      "Earliest close, if they arrive and are evened out now, and waiting questions need no further release",
+    ]
+    tab.close()
+
+    expect_no_close(deal, "Bidding can't close, since the bidders don't all have the same sheets.")
+    deal.even_out()
+    expect_no_close(deal, "Bidding can't close, since Tern hasn't arrived.")
+    wait(24h)
+    let_in(deal.lead, deal.tern, "tia")
+    five_days_on = Clock.now() + 120h
+    expect_no_close(deal, "Bidding can't close while a question from Corvus is waiting.")
+    deal.decline(deal.corvus)
+    expect_no_close(deal, "Bidding can't close before the cut-off for questions.")
+    for at in [cut_off + 1s, five_days_on - 1m] {
+      wait_until(at)
+      expect_no_close(deal, "Bidding can't close until 5 days after the last bidder arrived.")
+    }
+
+    wait_until(five_days_on)
+    deal.lead.send(closing_of(deal))
+  })
+}
+
+fn expect_no_close(deal: Sale, reason: Str) {
+  expect deal.lead.send(closing_of(deal)) fails e and e.message == reason
 }

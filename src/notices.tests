@@ -1,7 +1,9 @@
 import test_tabs { css }
-import server/scenarios { checkpoint, last_as_reply, wait }
+import server/scenarios {
+  checkpoint, Checkpoint, last_as_reply, send_sigterm, set_peer, start_build, wait,
+}
 import ./entries
-import ./helpers/accounts { id_of, person_at, teammate }
+import ./helpers/accounts { id_of, person_at, signed_in, teammate }
 import ./helpers/inbox { last_mail, mail_counts }
 import ./helpers/sale { cutting_off, Sale, told_rivals, two_rivals }
 import ./helpers/screens { verdict }
@@ -200,6 +202,39 @@ test "only the mail about a reinstatement gives a last time to ask, which is for
       "Your firm is reinstated as a bidder for EI-GXB, as of Thu, 04 Mar 2027 10:03:00 GMT. {mistake} Your room is here:",
     ]
   })
+}
+
+test "mail of each kind waits out a relay that's down, and a restart" with scenarios {
+  play(() => {
+    (deal, tia, since) = (two_rivals(), signed_in("tia"), checkpoint())
+    set_peer("smtp", :down)
+    deal.release(deal.engines, [deal.tern])
+    ask_as(tia, "Door?")
+    deal.decline(deal.tern)
+    deal.lead.send(cutting_off(deal, Clock.now() + 72h))
+    set_withdrawn_now(deal.lead, deal.plane, deal.corvus, true)
+    expect mail_counts(since, ["tia", "admin", "cy"]) == [0, 0, 0]
+
+    send_sigterm()
+    set_peer("smtp", :ok)
+    start_build(1, [])
+    wait(15m)
+    expect subjects_and_links(since, "tia") == [
+      "The seller has replied to your firm's question about EI-GXA|https://app.example/room",
+      "There's a new cut-off for questions about EI-GXA|https://app.example/room",
+      "There's something new in your deal room|https://app.example/room",
+    ]
+    expect subjects_and_links(since, "admin")
+      == ["A bidder has asked a question|https://app.example/questions"]
+    expect subjects_and_links(since, "cy")
+      == ["Your firm's standing in the sale has changed|https://app.example/room"]
+  })
+}
+
+// They're sorted, since mail goes out in any order.
+fn subjects_and_links(since: Checkpoint, name: Str) -> List<Text> {
+  mails = since.outgoing_calls("MAIL {name}@example.com").map(call => last_as_reply([call]))
+  mails.map(it => "{it.header("subject")}|{it.body.lines()[2]}").sorted()
 }
 
 test "a notice that an earlier build queued is still read, and gives no last time to ask" {

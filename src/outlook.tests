@@ -5,11 +5,12 @@ import server/scenarios { becomes_true, wait }
 import ../share/wording { Wording }
 import ./entries
 import ./helpers/accounts { teammate }
-import ./helpers/sale { evening_out, Sale }
+import ./helpers/sale { evening_out, Sale, told_rivals }
 import ./helpers/screens { verdict }
-import ./helpers/steps { add_bidder, add_plane, add_sheet, set_withdrawn_now }
+import ./helpers/steps { add_bidder, add_plane, add_sheet, ask_as, set_withdrawn_now }
 import ./main { play }
 import ./planes
+import ./room
 import ./state { Entry, by_tom, Closing, evened_state, released_at, seller, Sheet }
 
 test "the team is shown who lacks what, and evens it out" with scenarios, test_tabs {
@@ -188,4 +189,22 @@ test "a plane that an earlier build closed in a reinstated bidder's first day ke
   }
 
   expect wait_at(shown_contest(db, "a320", closed), released_at + 131h)?.until == released_at + 120h
+}
+
+test "a plane that a question holds up isn't the next to be ready" with scenarios, test_tabs {
+  play(() => {
+    (deal, tia, _) = told_rivals()
+    other = add_plane(deal.lead, "EI-GXB")
+    deal.lead.send(Server.entries.add(other, deal.everyone))
+    wait(24h)
+    deal.release(add_sheet(deal.lead, other, "Cabin"), deal.everyone)
+    ask_as(tia, "Door?")
+
+    tab = deal.lead.open_tab("/planes")
+    expect tab.texts(css(".stats > :last-child > *")) == ["Next to be ready", "Mar 7"]
+    expect tab.texts(css(".planes :is(.row-link, .close-date > span)"))
+      == ["EI-GXA", "Sat, Mar 6, 9:01 AM", "EI-GXB", "Sun, Mar 7, 9:01 AM"]
+    tia.send(Server.room.take_back("EI-GXA", 1))
+    expect becomes_true(5s, () => tab.texts(css(".stats > :last-child dd")) == ["Mar 6"])
+  })
 }

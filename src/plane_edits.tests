@@ -92,6 +92,32 @@ test "only a change of details is an edit, and a removed plane takes its edits w
   })
 }
 
+test "an edit, its new minimum and its confirmation are all under the new registration"
+    with scenarios, test_tabs {
+  play(() => {
+    deal = two_rivals()
+    tab = deal.lead.open_tab("/record")
+    earlier = record_rows(tab)
+    tab.visit("/planes/{deal.plane}")
+    tab.click("Edit")
+    tab.type("Registration", "EI-ZZZ")
+    tab.type("Model", "A320 ex Corvus")
+    tab.type("Minimum days", "7")
+    tab.click("Save")
+    tab.click("Confirm and show it")
+
+    tab.visit("/record")
+    was = "EI-GXA · Airbus A320-214 · MSN 6021 · built 2014"
+    now = "EI-ZZZ · A320 ex Corvus · MSN 6021 · built 2014"
+    expect record_rows(tab)[3..] == earlier
+      and untimed(record_rows(tab)[..3], '|') == [
+        "EI-ZZZ|Plane edited||From {was} to {now}|Deal lead",
+        "EI-ZZZ|Minimum set||7 days|Deal lead",
+        "EI-ZZZ|Mention confirmed|Tern Air Cargo|Corvus in the details “{now}”|Deal lead",
+      ]
+  })
+}
+
 test "in a plane's record, an arrival keeps the registration of its day" with scenarios, test_tabs {
   play(() => {
     deal = two_rivals(has_tia_accepted: false)

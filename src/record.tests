@@ -1,4 +1,5 @@
 import test_tabs { css }
+import extra/data_table { Query }
 import server/scenarios { anonymous, wait }
 import ./entries
 import ./helpers/accounts { person_at, signed_in, teammate }
@@ -109,6 +110,24 @@ test "an arrival has one line, which shows in the record of just its firm's plan
       "Mar 1, 2027, 9:00 AM|EI-GXB|Bidder arrived|Tern Air Cargo||tia",
     ]
     expect deal.lead.get("/record.csv").contains(",Bidder arrived,Halcyon Aviation,,hal")
+  })
+}
+
+test "in the record of two planes, an arrival shows once, under the first that its firm is on"
+    with scenarios, test_tabs {
+  (first, second) = each(("EI-GXA", "EI-GXB"), ("EI-GXB", "EI-GXA"))
+  play(() => {
+    deal = two_rivals()
+    deal.lead.send(Server.entries.add(add_plane(deal.lead, "EI-GXB"), [deal.tern]))
+    filter = Query {}.with_filter("plane", first, true).with_filter("plane", second, true).filter
+    expect arrival_rows(deal.lead.open_tab("/record?filter={filter}")) == [
+      "Mar 1, 2027, 9:00 AM|{first}|Bidder arrived|Tern Air Cargo||tia",
+      "Mar 1, 2027, 9:00 AM|EI-GXA|Bidder arrived|Corvus Leasing||cy",
+    ]
+
+    file = deal.lead.get("/record.csv").bytes().utf8_lossy().lines()
+    expect file.filter(row => row.contains("Bidder arrived")).map(row => row.cut(',').1)
+      == [",Bidder arrived,Tern Air Cargo,,tia", ",Bidder arrived,Corvus Leasing,,cy"]
   })
 }
 

@@ -9,7 +9,7 @@ import ./disclosures
 import ./helpers/accounts { teammate }
 import ./helpers/sale { confirmations, mentions_ahead, room_of, Sale, two_rivals }
 import ./helpers/screens { address_of, warning_in }
-import ./helpers/steps { add_sheet, edit_plane }
+import ./helpers/steps { add_bidder, add_sheet, edit_plane, rename_bidder }
 import ./main { play }
 import ./releases
 
@@ -112,6 +112,41 @@ test "a name that's written as it stands is refused, even if other words spell i
   play(() => {
     deal = sale_with_lessors()
     for body in ["As JP Morgan asked", "J.P. Morgan, or JP Morgan"] { expect_refused(deal, body) }
+  })
+}
+
+test "a guess at a former name says both, and is only confirmed for the rival"
+    with scenarios, test_tabs {
+  play(() => {
+    deal = two_rivals()
+    rename_bidder(deal.lead, deal.corvus, "Raven Leasing", "Raven")
+    sheet = add_sheet(deal.lead, deal.plane, "Cabin", body: "CorvusLeasing asked")
+    tab = deal.lead.open_tab(address_of(sheet))
+    tab.click("Release to 2 bidders")
+    tab.click("Release it")
+    expect warning_in(tab) == [
+      "Tern would read Corvus Leasing (now Raven Leasing) (or words that spell it) in this:",
+      "Cabin",
+      "CorvusLeasing asked",
+    ]
+    tab.click("Confirm and show it")
+    expect deal.everyone.all(id => room_of(deal, id)[0].sheets.size == 1)
+    expect confirmations(deal)
+      == ["EI-GXA|Tern Air Cargo|Corvus Leasing in the sheet “Cabin”|Deal lead"]
+  })
+}
+
+test "a draft is refused for each name that isn't a guess, even beside a footnote"
+    with scenarios, test_tabs {
+  play(() => {
+    deal = two_rivals()
+    _ = add_bidder(deal.lead, "Osprey")
+    sheet = add_sheet(deal.lead, deal.plane, "Cabin", body: "Corvus², T.E.R.N. and Osprey asked")
+    tab = deal.lead.open_tab(address_of(sheet))
+    expect tab.has_text(css(".alert"), "This draft names Corvus and Osprey.")
+    expect tab.count(css("aside button")) == 0
+    reason = "This sheet names Corvus, which is a bidder. Take the name out, and then release it."
+    expect deal.release(sheet, deal.everyone) fails e and e.message == reason
   })
 }
 
