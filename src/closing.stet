@@ -1,4 +1,6 @@
 // Closing the bidding on a plane.
+part fairness
+
 import calls { Seen }
 import server/backend { Staff, Tx }
 import ./access { Team }

@@ -10,7 +10,7 @@ import ../share/aircraft { Aircraft }
 import ../share/wording { Wording }
 import ./access { RoomKey }
 import ./consistency { is_consistent }
-import ./rules { is_within_minimum }
+import ./promises { is_within_minimum }
 import ./state { Plane, Reading, Release, ReleaseKey, State }
 
 pub data Room { firm_name: Text, planes: List<RoomPlane> }

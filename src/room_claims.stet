@@ -2,7 +2,7 @@
 part of room
 
 import ./consistency { saved_question, saved_sheet }
-import ./rules { holds_open, holds_open_to_ask }
+import ./promises { holds_open, holds_open_to_ask }
 import ./state { EntryKey, QuestionKey }
 
 // It has each plane that the bidder is bidding on or has a sheet about, and none that the bidder

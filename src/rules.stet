@@ -4,14 +4,10 @@ import server/private_rows { Private, Reader }
 import server/saved_state { Tx }
 import ../share/aircraft { Aircraft }
 import ../share/question { max_questions }
-import ./consistency { saved_sheet }
-import ./footing { before_any_release, Correction }
+import ./footing { before_any_release }
 import ./mentions { Showing }
 import ./roles { Role }
-import ./state {
-  Acceptance, Bidder, Change, Closing, Event, Plane, QuestionKey, ReleaseKey, seller, SheetKey,
-  State,
-}
+import ./state { Acceptance, Bidder, Change, Closing, seller, SheetKey, State }
 
 pub fn sale_is_unchanged(before: State, after: State) -> Bool {
   // A new table won't compile until it's listed here.
@@ -476,132 +472,4 @@ pub fn closed_planes_stay(before: State, after: State) -> Bool {
     and after.questions.all_changes(before.questions, (key, _, _) => not after.is_closed(key.0))
     and after.choices.all_changes(before.choices, (key, _, _) => not after.is_closed(key.0))
     and after.outcomes.all_changes(before.outcomes, (key, _, _) => not after.is_closed(key.0))
-}
-
-// This is the harm that `closings_are_fair` has to prevent, in terms of the saved rows alone. If a
-// plane may close, whatever my rival was sent was sent to me too, at least the minimum ago.
-pub proof fn nobody_bids_at_a_disadvantage(
-  db: State,
-  plane_id: Text,
-  plane: Plane,
-  now: Moment,
-  me: Text,
-  rival: Text,
-  sheet_id: Text,
-) {
-  require db.contest(plane_id, plane).may_close(now)
-  require db.entries.row((plane_id, me))?.is_withdrawn == false
-  require db.entries.row((plane_id, rival))?.is_withdrawn == false
-  require db.releases.row((plane_id, sheet_id, rival)) is not none
-  claim db.releases.row((plane_id, sheet_id, me)) is some(mine)
-    and now.micros() - mine.at.micros() >= plane.minimum_days * 86_400_000_000
-}
-
-// Nor have I been left with a sheet that anyone, even a bidder that has gone, was told is wrong.
-pub proof fn nobody_bids_on_a_sheet_known_to_be_wrong(
-  db: State,
-  plane: Plane,
-  now: Moment,
-  me: Text,
-  correction: ReleaseKey,
-  original: Text,
-) {
-  require db.contest(correction.0, plane).may_close(now)
-  require db.entries.row((correction.0, me))?.is_withdrawn == false
-  require db.releases.row((correction.0, original, me)) is not none
-  require db.releases.row(correction) is not none
-  require saved_sheet(db, (correction.0, correction.1))?.corrects == original
-  claim db.releases.row((correction.0, correction.1, me)) is some(mine)
-    and now.micros() - mine.at.micros() >= plane.minimum_days * 86_400_000_000
-
-  contest = db.contest(correction.0, plane)
-  prove contest.corrections.has(Correction { sheet_id: correction.1, original_id: original })
-  prove contest.bidders.has(me) and contest.is_held(original)
-  prove contest.is_held(correction.1)
-  prove contest.holds(me, correction.1)
-}
-
-// And I've been able to get into my room for the whole minimum.
-pub proof fn nobody_is_shut_out_on_arriving(
-  db: State,
-  plane_id: Text,
-  plane: Plane,
-  now: Moment,
-  me: Text,
-) {
-  require db.contest(plane_id, plane).may_close(now)
-  require db.entries.row((plane_id, me))?.is_withdrawn == false
-  claim db.arrivals.row(me) is some(arrived)
-    and now.micros() - arrived.micros() >= plane.minimum_days * 86_400_000_000
-}
-
-// Nor am I still waiting for a reply, or before the cut-off that I was given.
-pub proof fn nobody_is_shut_out_while_asking(
-  db: State,
-  plane: Plane,
-  now: Moment,
-  question: QuestionKey,
-) {
-  require db.contest(question.0, plane).may_close(now)
-  claim if plane.cut_off is some(at) { now >= at }
-  claim if db.entries.row((question.0, question.1))?.is_withdrawn == false
-      and db.questions.row(question) is not none {
-    db.outcomes.row(question) is not none
-  }
-}
-
-// ## "Open until at least"
-// Apart from the cut-off, a room only shows a time that one of the bidder's own releases, or its
-// reinstatement, holds open. `State.rules` proves that no change undoes that while the bidder
-// remains, and the lemma below that the plane can't then close any sooner.
-
-pub spec fn holds_open(db: State, key: ReleaseKey, until: Moment) -> Bool {
-  db.releases.row(key) is some(release)
-    and db.planes.row(key.0) is some(plane)
-    and is_within_minimum(until, plane, release.at, db.arrivals.row(key.2))
-}
-
-pub spec fn is_within_minimum(
-  until: Moment,
-  plane: Plane,
-  released: Moment,
-  arrived: Moment?,
-) -> Bool {
-  minimum = plane.minimum_days * 86_400_000_000
-  until.micros() <= released.micros() + minimum
-    or (arrived is some(at) and until.micros() <= at.micros() + minimum)
-}
-
-// The key is of any sheet that the bidder has, since without one the plane could be removed.
-pub spec fn holds_open_to_ask(db: State, key: ReleaseKey, until: Moment) -> Bool {
-  db.releases.row(key) is not none
-    and db.planes.row(key.0)?.cut_off is not none
-    and db.entries.row((key.0, key.2)) is some(entry)
-    and not entry.is_withdrawn
-    and until.micros() <= entry.since.micros() + 86_400_000_000
-}
-
-pub spec fn promises_stay(before: State, after: State) -> Bool {
-  every key: ReleaseKey {
-    every until: Moment {
-      (if holds_open(before, key, until) { holds_open(after, key, until) })
-        and if holds_open_to_ask(before, key, until) and after.is_bidding(key.0, key.2) {
-          holds_open_to_ask(after, key, until)
-        }
-    }
-  }
-}
-
-// A bidder that has withdrawn no longer holds up the close, and its room then shows no time.
-pub proof fn bidding_stays_open_as_promised(
-  db: State,
-  key: ReleaseKey,
-  until: Moment,
-  now: Moment,
-) {
-  require holds_open(db, key, until) or holds_open_to_ask(db, key, until)
-  require db.is_bidding(key.0, key.2)
-  claim if db.planes.row(key.0) is some(plane) and db.contest(key.0, plane).may_close(now) {
-    now >= until
-  }
 }

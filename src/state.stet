@@ -1,5 +1,8 @@
 // What the server saves, and the rules that it follows. Rows are held in memory, and each change is
 // synced to a log on disk before the reply is sent.
+part state_contest
+part state_facts
+
 import server/members
 import server/private_rows { Private }
 import server/saved_state
@@ -8,10 +11,9 @@ import ../share/aircraft { Aircraft, MinimumDays }
 import ../share/firm { Firm }
 import ../share/question { QuestionText, Reason }
 import ../share/wording { Wording }
-import ./access
-import ./consistency { is_consistent, saved_sheet }
-import ./footing { Arrival, Contest, Correction, Holding }
+import ./consistency { is_consistent }
 import ./mentions { Mention }
+import ./promises
 import ./roles { Role }
 import ./rules
 
@@ -322,7 +324,7 @@ pub State is saved_state.Stored {
 
     // These follow from the rules above, so they need no check of their own.
     if not tx.skips_proof {
-      proved require rules.promises_stay(before, after)
+      proved require promises.promises_stay(before, after)
       proved require rules.recorded_names_stay(before, after)
       proved require rules.recorded_details_stay(before, after)
     }
@@ -349,197 +351,4 @@ pub fn State.add_event(edit self, edit tx: saved_state.Tx, plane_id: Str, change
 
 pub fn State.add_outcome(edit self, tx: saved_state.Tx, key: QuestionKey, fate: Fate) {
   @outcomes.insert(key, Outcome { fate, at: tx.now, by_id: tx.user_id, naming: @naming(key.1) })
-}
-
-// ## Facts about the sale
-
-pub fn State.naming(self, bidder_id: Str) -> Int { @renames.get(bidder_id)?.size else 0 }
-
-pub fn State.bidder_at(self, bidder_id: Str, naming: Int) -> Private<Bidder>? {
-  claim result == rules.saved_bidder_at(self, bidder_id, naming)
-
-  if @renames.get(bidder_id) is some(renames) and 0 <= naming < renames.size {
-    return renames[naming].was
-  }
-
-  @bidders.get(bidder_id)
-}
-
-pub fn State.revision(self, plane_id: Str) -> Int { @revisions.get(plane_id)?.size else 0 }
-
-// A plane's details after that many revisions.
-pub fn State.aircraft_at(self, plane_id: Str, revision: Int) -> Aircraft? {
-  claim result == rules.saved_aircraft_at(self, plane_id, revision)
-
-  if @revisions.get(plane_id) is some(revisions) and 0 <= revision < revisions.size {
-    return revisions[revision].was
-  }
-
-  @planes.get(plane_id)?.aircraft
-}
-
-pub fn State.is_closed(self, plane_id: Str) -> Bool { @planes.get(plane_id)?.closing is not none }
-
-pub fn State.is_bidding(self, plane_id: Str, bidder_id: Str) -> Bool {
-  claim result == (@entries.row((plane_id, bidder_id))?.is_withdrawn == false)
-
-  @entries.get((plane_id, bidder_id)) is some(entry) and not entry.is_withdrawn
-}
-
-// A bidder that has withdrawn only goes on seeing a plane if it has a sheet about it.
-pub fn State.is_in_room(self, plane_id: Str, bidder_id: Str) -> Bool {
-  @is_bidding(plane_id, bidder_id) or @has_sheet_about(plane_id, bidder_id)
-}
-
-pub fn State.has_sheet_about(self, plane_id: Str, bidder_id: Str) -> Bool {
-  @releases.all_with_key(it => it.bidder, bidder_id).keys().any(key => key.0 == plane_id)
-}
-
-// The bidders whose rooms show the plane.
-pub fn State.onlookers(self, plane_id: Str) -> List<Text> {
-  @entries.all().under(plane_id).keys().map(key => key.1).filter(id => @is_in_room(plane_id, id))
-}
-
-pub fn State.is_released(self, plane_id: Str, sheet_id: Str) -> Bool {
-  // The rules and the mutations both ask this, so only a claim would notice a mistake in it.
-  claim every bidder_id: Text {
-    if @releases.row((plane_id, sheet_id, bidder_id)) is not none { result }
-  }
-
-  // A sheet that wrongly counted as released would skip the search for names.
-  claim if result {
-    any key: ReleaseKey {
-      key.0 == plane_id and key.1 == sheet_id and @releases.row(key) is not none
-    }
-  }
-
-  @releases.count_under((plane_id, sheet_id)) > 0
-}
-
-pub fn State.has_releases(self, plane_id: Str) -> Bool {
-  claim every key: ReleaseKey {
-    if key.0 == plane_id and @releases.row(key) is not none { result }
-  }
-
-  @releases.count_under(plane_id) > 0
-}
-
-// They're in the order that they were written.
-pub fn State.draft_ids(self, plane_id: Str) -> List<Text> {
-  claim every key: SheetKey {
-    if key.0 == plane_id and @sheets.row(key) is not none and not @is_released(key.0, key.1) {
-      result.has(key.1)
-    }
-  }
-
-  written = @sheets.all().under(plane_id).keys().map(key => key.1)
-  written.filter(id => not @is_released(plane_id, id))
-}
-
-pub fn State.is_waiting(self, key: QuestionKey) -> Bool {
-  claim result == (@questions.row(key) is not none and @outcomes.row(key) is none)
-
-  @questions.has(key) and not @outcomes.has(key)
-}
-
-// Gathers what footing.stet needs to know about a plane.
-pub fn State.contest(self, plane_id: Str, plane: Plane) -> Contest {
-  Contest {
-    bidders: @remaining_bidders(plane_id),
-    holdings: @holdings(plane_id),
-    corrections: @released_corrections(plane_id),
-    arrivals: @all_arrivals(),
-    minimum_days: plane.minimum_days,
-    askers: @askers(plane_id),
-    cut_off: plane.cut_off,
-    last_joined: @last_joined(plane_id),
-  }
-}
-
-pub fn State.remaining_bidders(self, plane_id: Str) -> List<Text> {
-  claim every bidder_id in result { @is_bidding(plane_id, bidder_id) }
-  claim every key: EntryKey {
-    if key.0 == plane_id and @is_bidding(key.0, key.1) { result.has(key.1) }
-  }
-
-  entered = @entries.all().under(plane_id).keys().map(key => key.1)
-  entered.filter(bidder_id => @is_bidding(plane_id, bidder_id))
-}
-
-fn State.last_joined(self, plane_id: Str) -> Moment? {
-  claim every key: EntryKey {
-    if key.0 == plane_id and @entries.row(key) is some(entry) and not entry.is_withdrawn {
-      result is some(last) and entry.since <= last
-    }
-  }
-
-  claim if result is some(last) {
-    any bidder_id: Text {
-      @entries.row((plane_id, bidder_id)) == Entry { is_withdrawn: false, since: last }
-    }
-  }
-
-  @remaining_bidders(plane_id).filter_map(id => @entries.get((plane_id, id))?.since).max()
-}
-
-fn State.holdings(self, plane_id: Str) -> List<Holding> {
-  claim every held in result {
-    @releases.row((plane_id, held.sheet_id, held.bidder_id))?.at == held.since
-  }
-
-  claim every key: ReleaseKey {
-    if key.0 == plane_id and @releases.row(key) is some(release) {
-      result.has(Holding { sheet_id: key.1, bidder_id: key.2, since: release.at })
-    }
-  }
-
-  @releases.all().under(plane_id).keys().map(key => {
-    release = @releases.get(key) else panic("its key was just listed")
-    Holding { sheet_id: key.1, bidder_id: key.2, since: release.at }
-  })
-}
-
-fn State.released_corrections(self, plane_id: Str) -> List<Correction> {
-  claim every fix in result {
-    saved_sheet(self, (plane_id, fix.sheet_id))?.corrects == fix.original_id
-      and any key: ReleaseKey {
-        key.0 == plane_id and key.1 == fix.sheet_id and @releases.row(key) is not none
-      }
-  }
-
-  claim every key: ReleaseKey {
-    if key.0 == plane_id
-        and @releases.row(key) is not none
-        and saved_sheet(self, (key.0, key.1))?.corrects is some(original_id) {
-      result.has(Correction { sheet_id: key.1, original_id })
-    }
-  }
-
-  @sheets.all().under(plane_id).keys().filter_map(((_, sheet_id)) => {
-    original_id = try access.original_of(self, plane_id, sheet_id)
-    if @is_released(plane_id, sheet_id) { Correction { sheet_id, original_id } } else { none }
-  })
-}
-
-fn State.all_arrivals(self) -> List<Arrival> {
-  claim every it in result { @arrivals.row(it.bidder_id) == it.at }
-  claim every bidder_id: Text {
-    if @arrivals.row(bidder_id) is some(at) { result.has(Arrival { bidder_id, at }) }
-  }
-
-  @arrivals.all().to_list().map(((bidder_id, at)) => Arrival { bidder_id, at })
-}
-
-fn State.askers(self, plane_id: Str) -> List<Text> {
-  claim every bidder_id in result {
-    any key: QuestionKey {
-      key.0 == plane_id and key.1 == bidder_id and @is_waiting(key)
-    }
-  }
-
-  claim every key: QuestionKey {
-    if key.0 == plane_id and @is_waiting(key) { result.has(key.1) }
-  }
-
-  @questions.all().under(plane_id).keys().filter(key => @is_waiting(key)).map(key => key.1)
 }
