@@ -7,12 +7,13 @@ import server/scenarios { anonymous, checkpoint, kill, start, wait }
 import ./helpers/accounts { id_of, person_at, signed_in }
 import ./helpers/inbox { mailed_code }
 import ./helpers/sale { closing_of, two_rivals }
+import ./helpers/saved_rows { released_at, sample_state }
 import ./helpers/screens { verdict }
 import ./main { play }
 import ./people
 import ./reset
 import ./room
-import ./state { released_at, sample_state, Seat }
+import ./state { Seat }
 
 test "a plane waits for a bidder to get into its room, and then gives it the whole minimum"
     with scenarios, test_tabs {

@@ -6,12 +6,13 @@ import ../share/wording { Wording }
 import ./entries
 import ./helpers/accounts { teammate }
 import ./helpers/sale { evening_out, Sale, told_rivals }
+import ./helpers/saved_rows { by_tom, evened_state, released_at }
 import ./helpers/screens { verdict }
 import ./helpers/steps { add_bidder, add_plane, add_sheet, ask_as, set_withdrawn_now }
 import ./main { play }
 import ./planes
 import ./room
-import ./state { Entry, by_tom, Closing, evened_state, released_at, seller, Sheet }
+import ./state { Entry, Closing, seller, Sheet }
 
 test "the team is shown who lacks what, and evens it out" with scenarios, test_tabs {
   play(() => {

@@ -7,13 +7,13 @@ import ../share/wording { Wording }
 import ./access { team_of }
 import ./helpers/accounts { teammate }
 import ./helpers/sale { mentions_ahead, Sale }
+import ./helpers/saved_rows { bidder_named, first_broken, released_at, sample_state, sheet_titled }
 import ./helpers/screens { address_of }
 import ./helpers/steps { add_bidder, add_sheet, retitle, set_withdrawn_now }
 import ./main { play }
 import ./planes { Terms }
 import ./roles { Role }
 import ./sheets { Holder }
-import ./state { bidder_named, first_broken, released_at, sample_state, sheet_titled }
 
 fn holders(deal: Sale, sheet: SheetText) -> List<Holder> {
   deal.lead.send(Server.sheets.one(sheet.plane_id, sheet.id)).holders

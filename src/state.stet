@@ -153,180 +153,23 @@ pub State is saved_state.Stored {
   keeps_jobs = true
   staff_role = Role.team.rank()  // The lowest rank for an export that takes `Staff`.
 
-  // This runs after every change. If a rule is broken, nothing is saved. `stet prove` shows that no
-  // mutation breaks a rule that has a `proved require`.
+  // This runs after every change. If a rule is broken, nothing is saved. Each subject has a file in
+  // rules/.
   fn rules(before: State, after: State, edit tx: saved_state.Tx) {
-    is_team = tx.role >= Role.team.rank()
-    tx.guard_rule(
-      "only the team can set someone else's name",
-      is_team or rules.only_own_name_changes(before, after, tx),
-    )
-    tx.guard_rule(
-      "nobody both acts for a bidder and is on the team",
-      rules.sides_stay_apart(before, after, tx),
-    )
-    tx.guard_rule(
-      "only a sheet's recipient marks it as opened, once",
-      rules.readings_are_true(before, after, tx),
-    )
-    tx.guard_rule(
-      "a firm arrives when one of its people accepts",
-      rules.arrivals_are_true(before, after, tx),
-    )
+    rules.check_people(before, after, edit tx)
+    rules.check_closing(before, after, edit tx)
+    rules.check_entries(before, after, edit tx)
+    rules.check_arrivals(before, after, edit tx)
+    rules.check_releases(before, after, edit tx)
+    rules.check_cut_offs(before, after, edit tx)
+    rules.check_questions(before, after, edit tx)
+    rules.check_record(before, after, edit tx)
+    rules.check_mentions(before, after, edit tx, private_rows.read_as(seller))
 
-    team_only = tx.keeps_rule(
-      "only the team changes the sale",
-      is_team or rules.sale_is_unchanged(before, after),
-    )
-    proved require team_only
-
-    seats_stay =
-      tx.keeps_rule("nobody moves from one bidder to another", rules.seats_stay(before, after, tx))
-    proved require seats_stay
-
-    arrivals_stay = tx.keeps_rule("an arrival never moves", rules.arrivals_stay(before, after))
-    proved require arrivals_stay
-
-    tx.guard_rule("each arrival is on the record", rules.arrivals_are_recorded(before, after, tx))
-
-    sheets_stay = tx.keeps_rule(
-      "a released sheet is never rewritten",
-      rules.released_sheets_stay(before, after),
-    )
-    proved require sheets_stay
-
-    releases_stay =
-      tx.keeps_rule("a release is never taken back", rules.releases_stay(before, after))
-    proved require releases_stay
-
-    releases_are_true = tx.keeps_rule(
-      "a release is dated and signed truly, and goes to a remaining bidder",
-      rules.new_releases_are_true(before, after, tx),
-    )
-    proved require releases_are_true
-
-    terms_stay = tx.keeps_rule(
-      "after a release, a plane stays the same and its minimum isn't shortened",
-      rules.terms_stay(before, after),
-    )
-    proved require terms_stay
-
-    cut_offs_move_later = tx.keeps_rule(
-      "only a lead sets a cut-off, from 24 hours to 30 days ahead, and it only moves later",
-      rules.cut_offs_move_later(before, after, tx),
-    )
-    proved require cut_offs_move_later
-
-    tx.guard_rule("each cut-off is on the record", rules.cut_offs_are_recorded(before, after, tx))
-
-    closes_fairly = tx.keeps_rule(
-      "bidding only closes on an even footing, after the minimum",
-      rules.closings_are_fair(before, after, tx),
-    )
-    proved require closes_fairly
-
-    lead_closes = tx.keeps_rule(
-      "only a lead closes bidding",
-      tx.role >= Role.lead.rank() or rules.nothing_closes(before, after),
-    )
-    proved require lead_closes
-
-    closing_is_final =
-      tx.keeps_rule("a closed plane never changes", rules.closed_planes_stay(before, after))
-    proved require closing_is_final
-
-    record_stays = tx.keeps_rule("the record is only added to", rules.events_stay(before, after))
-    proved require record_stays
-
-    renames_are_recorded = tx.keeps_rule(
-      "each rename stays on the record, with the name that it replaced",
-      rules.renames_are_recorded(before, after, tx),
-    )
-    proved require renames_are_recorded
-
-    tx.guard_rule(
-      "a new line of the record has its bidder's current name",
-      rules.namings_are_current(before, after),
-    )
-
-    revisions_are_recorded = tx.keeps_rule(
-      "each edit of a plane stays on the record, with the details that it replaced",
-      rules.revisions_are_recorded(before, after, tx),
-    )
-    proved require revisions_are_recorded
-
-    tx.guard_rule(
-      "a new line of the record has its plane's current registration",
-      rules.revisions_are_current(before, after),
-    )
-
-    entries_stay = tx.keeps_rule(
-      "a bidder only leaves a plane by withdrawing",
-      rules.entries_stay(before, after),
-    )
-    proved require entries_stay
-
-    entry_times_stay = tx.keeps_rule(
-      "a remaining bidder's entry keeps its time",
-      rules.remaining_entries_keep_their_times(before, after),
-    )
-    proved require entry_times_stay
-
-    tx.guard_rule(
-      "each entry, withdrawal and reinstatement is on the record",
-      rules.entries_are_recorded(before, after, tx),
-    )
-
-    tx.guard_rule(
-      "a bidder's releases are numbered by themselves",
-      rules.numbers_are_own(before, after),
-    )
-
-    questions_stay =
-      tx.keeps_rule("a question and its outcome never change", rules.questions_stay(before, after))
-    proved require questions_stay
-
-    tx.guard_rule(
-      "a question is asked by its own firm, while that may ask",
-      rules.new_questions_are_true(before, after, tx),
-    )
-    tx.guard_rule(
-      "only its own firm takes a question back",
-      rules.only_askers_take_back(before, after, tx),
-    )
-
-    outcomes_are_true = tx.keeps_rule(
-      "an outcome is dated and signed truly, and ends a remaining bidder's question",
-      rules.new_outcomes_are_true(before, after, tx),
-    )
-    proved require outcomes_are_true
-
-    replies_are_allowed = tx.keeps_rule(
-      "a question's only reply is a sheet that its firm has, or a lead's fixed reason",
-      rules.replies_are_allowed(before, after, tx),
-    )
-    proved require replies_are_allowed
-
-    tx.guard_rule(
-      "a question is answered just when its firm has the chosen sheet",
-      rules.answers_follow_choices(before, after),
-    )
-
-    reader = private_rows.read_as(seller)
-    tx.guard_rule(
-      "a draft with a bidder's current name isn't released",
-      rules.drafts_name_nobody(before, after, reader),
-    )
-    tx.guard_rule(
-      "no bidder is newly shown a rival's name unless a lead confirms it",
-      rules.mentions_are_confirmed(before, after, tx, reader),
-    )
-
-    // These follow from the rules above, so they need no check of their own.
+    // This follows from the rules above, so it needs no check of its own. Without a
+    // `proved require` here, those in rules/ wouldn't be passed on to the mutations.
     if not tx.skips_proof {
       proved require promises.promises_stay(before, after)
-      proved require rules.recorded_names_stay(before, after)
-      proved require rules.recorded_details_stay(before, after)
     }
   }
 
