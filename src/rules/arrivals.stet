@@ -10,8 +10,9 @@ pub fn check_arrivals(before: State, after: State, edit tx: Tx) {
     arrivals_are_true(before, after, tx),
   )
 
-  kept_arrivals_stay = tx.keeps_rule("an arrival never moves", arrivals_stay(before, after))
-  proved require kept_arrivals_stay
+  kept_arrivals_and_acceptances_stay =
+    tx.keeps_rule("an arrival never moves", arrivals_and_acceptances_stay(before, after))
+  proved require kept_arrivals_and_acceptances_stay
 
   tx.guard_rule("each arrival is on the record", arrivals_are_recorded(before, after, tx))
 }
@@ -32,7 +33,7 @@ fn arrivals_are_true(before: State, after: State, tx: Tx) -> Bool {
   })
 }
 
-fn arrivals_stay(before: State, after: State) -> Bool {
+fn arrivals_and_acceptances_stay(before: State, after: State) -> Bool {
   after.arrivals.all_old_rows(before.arrivals, _ => false)
     and after.acceptances.all_old_rows(before.acceptances, _ => false)
 }

@@ -8,7 +8,7 @@ import ../state { seller, SheetKey }
 pub fn check_mentions(before: State, after: State, edit tx: Tx, reader: Reader) {
   tx.guard_rule(
     "a draft with a bidder's current name isn't released",
-    drafts_name_nobody(before, after, reader),
+    drafts_have_no_current_name_as_written(before, after, reader),
   )
 
   tx.guard_rule(
@@ -17,7 +17,9 @@ pub fn check_mentions(before: State, after: State, edit tx: Tx, reader: Reader) 
   )
 }
 
-fn drafts_name_nobody(before: State, after: State, reader: Reader) -> Bool {
+// This is about the drafts that the change releases. A former name or a guess is left to the next
+// rule.
+fn drafts_have_no_current_name_as_written(before: State, after: State, reader: Reader) -> Bool {
   var drafts = Set<SheetKey>()
   _ = after.releases.all_changes(before.releases, ((plane_id, sheet_id, _), _, _) => {
     if not before.is_released(plane_id, sheet_id) { _ = drafts.add((plane_id, sheet_id)) }
