@@ -8,7 +8,8 @@ import ./helpers/accounts { teammate }
 import ./helpers/sale { confirmations, evening_out, mentions_ahead, room_of, Sale, two_rivals }
 import ./helpers/screens { address_of, warning_in }
 import ./helpers/steps {
-  add_bidder, add_plane, add_sheet, edit_plane, plane_edit, rename_bidder, set_withdrawn_now,
+  add_bidder, add_plane, add_sheet, edit_plane, plane_edit, record_lines, rename_bidder,
+  set_withdrawn_now,
 }
 import ./main { play }
 import ./record
@@ -187,7 +188,7 @@ test "a sheet that names a later bidder is pointed out, and only a lead can send
     leads.click("Confirm and show it")
     expect room_of(deal, deal.tern)[0].sheets.size == 1
     expect confirmations(deal) == ["EI-GXA|Tern Air Cargo|Osprey in the sheet “Visits”|Deal lead"]
-    lines = deal.lead.send(Server.record.lines())
+    lines = record_lines(deal.lead)
     expect lines[0].what is :released and lines[1].what is :confirmed and lines[0].at == lines[1].at
 
     tom.send(Server.entries.add(deal.plane, [osprey]))

@@ -9,7 +9,7 @@ import ./entries
 import ./helpers/accounts { let_in, signed_in, teammate }
 import ./helpers/sale { cutting_off, two_rivals }
 import ./helpers/screens { arrival_rows, record_rows }
-import ./helpers/steps { add_bidder, add_plane, edit_plane, set_withdrawn_now }
+import ./helpers/steps { add_bidder, add_plane, edit_plane, record_lines, set_withdrawn_now }
 import ./main { play }
 import ./planes { Removal }
 import ./record
@@ -75,12 +75,12 @@ test "only a change of details is an edit, and a removed plane takes its edits w
     lead = signed_in("admin")
     plane = add_plane(lead, "EI-GXA")
     edit_plane(lead, plane, _ => {})
-    expect lead.send(Server.record.lines()).size == 1
+    expect record_lines(lead).size == 1
     edit_plane(lead, plane, it => it.minimum_days = 7)
     edit_plane(lead, plane, it => it.aircraft.serial_number = "6022")
 
     a320 = "EI-GXA · Airbus A320-214"
-    expect lead.send(Server.record.lines()).map(line => "{line.what.label}|{line.detail}") == [
+    expect record_lines(lead).map(line => "{line.what.label}|{line.detail.in_utc()}") == [
       "Plane edited|From {a320} · MSN 6021 · built 2014 to {a320} · MSN 6022 · built 2014",
       "Minimum set|7 days",
       "Minimum set|5 days",
@@ -88,7 +88,7 @@ test "only a change of details is an edit, and a removed plane takes its edits w
 
     terms = lead.send(Server.planes.one(plane)).terms
     lead.send(Server.planes.remove(Seen.of(Removal { plane_id: plane, terms, drafts: [] })))
-    expect lead.send(Server.record.lines()).is_empty()
+    expect record_lines(lead).is_empty()
   })
 }
 
@@ -154,7 +154,7 @@ test "each line has the registration that its plane had then, whatever happens l
     deal = two_rivals()
     var terms = deal.lead.send(Server.planes.one(deal.plane)).terms, is_withdrawn = false
     for i, deed in deeds + Deed.all {
-      (earlier, was) = (deal.lead.send(Server.record.lines()), copy terms)
+      (earlier, was) = (record_lines(deal.lead), copy terms)
       match deed {
         :new_registration => terms.aircraft.registration = "EI-{i}"
         :first_registration => terms.aircraft.registration = "EI-GXA"
@@ -178,15 +178,25 @@ test "each line has the registration that its plane had then, whatever happens l
       asked = deal.lead.send(Server.disclosures.ahead_of(deal.plane, :new_details(terms.aircraft)))
       _ = deal.lead.send(Server.planes.update(deal.plane, Edit.of(was, terms), asked.mentions))
 
-      var added = deal.lead.send(Server.record.lines())
+      var added = record_lines(deal.lead)
       for line in earlier {
         expect added.has(line)
         _ = added.remove(added.find(line) else panic("it's there"))
       }
 
-      expect added.all(line => line.plane == terms.aircraft.registration)
+      expect added.all(line => line.plane_then == terms.aircraft.registration)
       edits = added.count(line => line.what.label == "Plane edited")
       expect edits == if terms.aircraft == was.aircraft { 0 } else { 1 }
+
+      // They all stay in this plane's record.
+      today = terms.aircraft.registration
+      for filed in deal.lead.send(Server.record.lines()) {
+        expect if filed.line.what is :arrived {
+          filed.filing is :firms_planes([plane]) and plane.now == today
+        } else {
+          filed.filing == :own_plane(today)
+        }
+      }
     }
   })
 }

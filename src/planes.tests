@@ -2,9 +2,8 @@ import test_tabs { BrowserTab, css }
 import server/scenarios
 import ./helpers/accounts { signed_in, teammate }
 import ./helpers/sale { Sale }
-import ./helpers/steps { add_plane, add_sheet }
+import ./helpers/steps { add_plane, add_sheet, record_lines }
 import ./main { play }
-import ./record
 import ./room
 import ./sheets
 
@@ -83,7 +82,7 @@ test "a plane that was listed by mistake can be removed, and leaves nothing behi
     tab.click("Remove it")
     expect tab.address() == "/planes" and tab.texts(css(".row-link")) == ["EI-GXB"]
     expect deal.lead.send(Server.room.preview(deal.tern)).planes.is_empty()
-    expect deal.lead.send(Server.record.lines()).map(line => line.plane) == ["EI-GXB"]
+    expect record_lines(deal.lead).map(line => line.plane_then) == ["EI-GXB"]
     expect deal.release(deal.engines, [deal.tern]) fails e
       and e.message == "That plane isn't in the sale."
   })

@@ -205,8 +205,13 @@ test "each line has the name that the firm had then, whatever happens later" (de
 
       latest = deal.lead.send(Server.record.lines())
       added = latest.size - earlier.size
-      expect latest[added..] == earlier
-      names = latest[..added].filter(line => line.what is not :minimum_set).map(line => line.bidder)
+      expect latest[added..].map(it => it.line) == earlier.map(it => it.line)
+
+      // Only an arrival joins the record of a plane that its firm enters.
+      expect latest[added..].filter(it => it.line.what is not :arrived)
+        == earlier.filter(it => it.line.what is not :arrived)
+      new_lines = latest[..added].map(it => it.line)
+      names = new_lines.filter(line => line.what is not :minimum_set).map(line => line.bidder)
       expect if deed is :save_unchanged { names.is_empty() } else { names == [name] }
     }
   })

@@ -6,7 +6,7 @@ import server/http { Request }
 import server/sheets
 import server/verbs { Verbs }
 import ./access
-import ./record { Line }
+import ./record { FiledLine }
 import ./state { database }
 
 pub fn add_route(edit router: backend.Router) {
@@ -17,16 +17,16 @@ pub fn add_route(edit router: backend.Router) {
   }))
 }
 
-fn as_csv(lines: [Line]) -> csv.Writer {
+fn as_csv(lines: [FiledLine]) -> csv.Writer {
   var file = csv.Writer.for_people(',', [:words])
   file.write_row(["When (UTC)", "Plane", "What", "Bidder", "Detail", "By"])
-  for line in lines {
+  for FiledLine { line, .. } in lines {
     file.write_row([
       "{line.at}",
-      line.plane,
+      line.plane_then,
       Text(line.what.label),
       line.bidder,
-      line.detail,
+      line.detail.in_utc(),
       line.by,
     ])
   }

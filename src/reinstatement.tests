@@ -12,10 +12,9 @@ import ./helpers/inbox { last_mail, mail_counts }
 import ./helpers/sale { closing_of, cutting_off, Sale, told_rivals }
 import ./helpers/screens { verdict }
 import ./helpers/steps {
-  add_bidder, add_plane, add_sheet, ask_as, set_withdrawn_now, too_late, wait_until,
+  add_bidder, add_plane, add_sheet, ask_as, record_lines, set_withdrawn_now, too_late, wait_until,
 }
 import ./main { play }
-import ./record
 import ./room { Asking }
 
 // Tern and Corvus have just had a sheet, and the cut-off is on day 2. It returns Tia and Cy too.
@@ -32,7 +31,7 @@ fn withdraw(deal: Sale, bidder_id: Str) {
 // Returns the time that the record gives for it.
 fn reinstate(deal: Sale, bidder_id: Str) -> Moment {
   set_withdrawn_now(deal.lead, deal.plane, bidder_id, false)
-  lines = deal.lead.send(Server.record.lines()).filter(it => it.what is :reinstated)
+  lines = record_lines(deal.lead).filter(it => it.what is :reinstated)
   lines.map(it => it.at).max() else panic("it's on the record")
 }
 
@@ -111,7 +110,7 @@ test "a reinstatement gives a rival no time and no mail, and doesn't move the cu
     expect tia.send(Server.room.mine()) == terns_room
     expect ask_as(tia, "Door?") fails e and e.message == too_late
     expect deal.outlook().cut_off == cut_off
-    expect deal.lead.send(Server.record.lines()).count(it => it.what is :cut_off_set) == 1
+    expect record_lines(deal.lead).count(it => it.what is :cut_off_set) == 1
   })
 }
 

@@ -106,7 +106,7 @@ def ask_and_answer(bidders):
     assert held_up == [0 < number < ASKED_ABOUT for number in range(PLANES)]
     own = timed("room/mine", browser=people[0])["planes"][0]["questions"]
     assert [it["status"] for it in own] == [{"answered": PLANES * SHEETS + 1}] * 100
-    kinds = [line["what"] for line in timed("record/lines")]
+    kinds = [filed["line"]["what"] for filed in timed("record/lines")]
     assert (kinds.count("asked"), kinds.count("answered")) == (len(asked), 100 * BIDDERS)
     withdraw_and_reinstate(bidders[0], people[0])
 
@@ -145,10 +145,12 @@ def run_sale():
         call("releases/even_out", seen=remedy, confirmed=asked["mentions"])
 
     assert [plane["outlook"]["stage"] for plane in timed("planes/list")] == ["waiting"] * PLANES
-    lines = timed("record/lines")
+    record = timed("record/lines")
+    lines = [filed["line"] for filed in record]
     kinds = [line["what"] for line in lines]
-    assert [line["plane"] for line in lines].count("EI-NEW") == PLANES * (1 + BIDDERS)
-    assert kinds.count("edited") == len(timed("record/headings")) == PLANES
+    assert [line["plane_then"] for line in lines].count("EI-NEW") == PLANES * (1 + BIDDERS)
+    assert kinds.count("edited") == PLANES
+    assert {filed["filing"]["own_plane"] for filed in record} == {f"EI-{number}" for number in range(PLANES)}
     assert kinds.count("released") == PLANES * BIDDERS * SHEETS
     assert kinds.count("confirmed") == sum(map(len, expected))
     ask_and_answer(bidders)

@@ -3,12 +3,13 @@ import fields
 import icons { Icon }
 import locale
 import extra/data_table { DataTable, Query }
-import ../../src/record
+import ../../src/record { FiledLine }
 import ./dates
 import ./form_dialog { FormDialog }
 import ./layout { Shell }
 
-// The filter goes by `plane`, which is the current registration, and the cell shows `plane_then`.
+// The cell shows `plane_then`. The filter and the sort go by today's registration, which is just
+// `plane` because addresses have that name in them.
 data RecordRow {
   id: Text,
   at: Moment,
@@ -23,35 +24,37 @@ data RecordRow {
 RecordRow is fields.Fields
 
 // Lines are numbered from the oldest, so that a new one doesn't change the others' ids.
-fn rows_of(
-  lines: [record.Line],
-  headings: Map<Text, record.Heading>,
-  filtered_planes: [Text],
-) -> List<RecordRow> {
-  filtered =
-    filtered_planes.flat_map(wanted => headings.values().filter(it => it.registration == wanted))
+fn rows_of(lines: [FiledLine], filtered_planes: [Text]) -> List<RecordRow> {
   List.filled_by(lines.size, i => {
-    record.Line { at, plane_id, plane, what, bidder, detail, by, cut_off, arrival_of } = lines[i]
-    var row = RecordRow {
+    line = lines[i].line
+    (plane, plane_then) = plane_of(lines[i], filtered_planes)
+    RecordRow {
       id: "{lines.size - i}",
-      at,
-      plane: headings.get(plane_id)?.registration else plane,
-      plane_then: plane,
-      what: what.label,
-      bidder,
-      detail,
-      by,
+      at: line.at,
+      plane,
+      plane_then,
+      what: line.what.label,
+      bidder: line.bidder,
+      detail: match line.detail {
+        :words(text) => text
+        :time(at) => locale.date_time(at)
+      },
+      by: line.by,
     }
-
-    if cut_off is some(time) { row.detail = locale.date_time(time) }
-
-    // An arrival has no plane, so it's put under whichever of its firm's planes is asked for.
-    if arrival_of is some(id) and filtered.first_where(it => it.arrivals.has(id)) is some(heading) {
-      (row.plane, row.plane_then) = (heading.registration, heading.arrivals[id])
-    }
-
-    row
   })
+}
+
+// Returns the registration of today and of then. A row has room for one plane, so an arrival goes
+// under the first of its firm's that the filter asks for.
+fn plane_of(filed: FiledLine, filtered_planes: [Text]) -> (Text, Text) {
+  match filed.filing {
+    :own_plane(now) => (now, filed.line.plane_then)
+    :firms_planes(planes) => {
+      asked_for = filtered_planes.filter_map(wanted => planes.first_where(it => it.now == wanted))
+      if asked_for.first() is some(plane) { (plane.now, plane.then) } else { ("", "") }
+    }
+    :no_plane => ("", "")
+  }
 }
 
 view RecordScreen(
@@ -62,7 +65,6 @@ view RecordScreen(
   edit page_size: Int = 25,
 ) at "/record" in Shell {
   live lines = await Server.record.lines()
-  live headings = await Server.record.headings()
   live columns = [
     data_table.column("at", "When"),
     data_table.column("plane", "Plane", filter: true, also_shows: ["plane_then"]),
@@ -79,7 +81,7 @@ view RecordScreen(
     page_size: @page_size,
   }
 
-  live rows = rows_of(@lines, @headings, @query.filter_values("plane"))
+  live rows = rows_of(@lines, @query.filter_values("plane"))
   live table = data_table.table(
     @rows,
     row => row.id,

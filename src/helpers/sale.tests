@@ -12,12 +12,11 @@ import ../mentions { Mention }
 import ../outlook { Outlook }
 import ../planes
 import ../questions { Pending }
-import ../record
 import ../releases
 import ../room { RoomPlane }
 import ../sheets { SheetText }
 import ./accounts { let_in, signed_in }
-import ./steps { add_bidder, add_plane, add_sheet }
+import ./steps { add_bidder, add_plane, add_sheet, record_lines }
 
 // It has three firms and one plane, EI-GXA, whose minimum is five days. `everyone` is the firms
 // that start out bidding on that, and both of its sheets start as drafts.
@@ -139,6 +138,6 @@ pub fn mentions_ahead(deal: Sale, sheet: SheetText, bidder_ids: [Text]) -> List<
 }
 
 pub fn confirmations(deal: Sale) -> List<Text> {
-  lines = deal.lead.send(Server.record.lines()).filter(line => line.what is :confirmed)
-  lines.map(line => "{line.plane}|{line.bidder}|{line.detail}|{line.by}")
+  lines = record_lines(deal.lead).filter(line => line.what is :confirmed)
+  lines.map(line => "{line.plane_then}|{line.bidder}|{line.detail.in_utc()}|{line.by}")
 }

@@ -8,6 +8,7 @@ import ../../share/wording { Wording }
 import ../bidders
 import ../entries { Entrant }
 import ../planes { Terms }
+import ../record { Line }
 import ../room { RoomQuestion }
 import ../sheets { SheetText }
 
@@ -76,6 +77,11 @@ pub fn add_sheet(
 pub fn retitle(team: TestClient, sheet: SheetText, title: Str) {
   change = Edit.of(sheet.wording, Wording { ..sheet.wording, title })
   _ = team.send(Server.sheets.rewrite(sheet.plane_id, sheet.id, change))
+}
+
+// The newest comes first.
+pub fn record_lines(team: TestClient) -> List<Line> {
+  team.send(Server.record.lines()).map(it => it.line)
 }
 
 // ## A bidder's people
