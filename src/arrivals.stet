@@ -1,7 +1,7 @@
 // A firm arrives when its first person accepts their invitation. Nothing later moves that.
 import server/backend { Tx }
 import server/rules { no_caller }
-import ./footing { before_any_release }
+import ./footing { undated_arrival }
 import ./state { Acceptance, database, State }
 
 // Call this whenever someone chooses a password, since that's how an invitation is accepted.
@@ -21,7 +21,7 @@ pub fn catch_up_at_start() {
 fn add_undated(edit db: State, tx: Tx) {
   for user_id, seat in db.seats.all().to_map() {
     if tx.members.get(user_id)?.invited == false and not db.arrivals.has(seat.bidder_id) {
-      db.arrivals.insert(seat.bidder_id, before_any_release)
+      db.arrivals.insert(seat.bidder_id, undated_arrival)
     }
   }
 }

@@ -82,7 +82,7 @@ test "in saved data, just the firms where someone has accepted count from their 
   var after = copy before
   add_undated(edit after, tx)
   expect after.arrivals.all().keys() == ["accepted", "dated", "disabled"]
-  expect after.arrivals.all().values() == [before_any_release, released_at, before_any_release]
+  expect after.arrivals.all().values() == [undated_arrival, released_at, undated_arrival]
   saved_state.run_rules(before, after, edit tx)
   expect tx.broken_rule is none
 }

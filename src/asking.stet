@@ -4,6 +4,7 @@ part of room
 
 import server/private_rows { Private }
 import ../share/question { max_questions, QuestionText, Reason }
+import ./footing { day_to_ask }
 import ./notices
 import ./state { Question, seller }
 
@@ -105,7 +106,7 @@ fn asking_of(own: OwnPlane, sheets: [RoomSheet], now: Moment) -> Asking {
   // A firm that comes late, or comes back, still gets a day. If it has never been reinstated,
   // `since` is when it was entered, which adds nothing because that came before its first sheet.
   start = if own.arrived_at is some(arrived) { max(first, arrived) } else { first }
-  until = max(cut_off, max(start, own.since) + 24h)
+  until = max(cut_off, max(start, own.since) + day_to_ask)
   if now < until { :open(until) } else { :too_late(until) }
 }
 

@@ -107,7 +107,7 @@ fn why_not(db: State, team: Team, contest: Contest, now: Moment) -> Text {
     return "Bidding can't close before the cut-off for questions."
   }
 
-  if contest.awaits_extra_day(now) {
+  if contest.awaits_day_to_ask(now) {
     return "Bidding can't close until a reinstated bidder has had its day to ask."
   }
 

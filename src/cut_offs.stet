@@ -5,6 +5,10 @@ import ./access
 import ./notices
 import ./state { Plane, State }
 
+// How far ahead a cut-off may be set.
+const shortest_notice = 24h
+const longest_notice = 24h * 30
+
 // What a lead saw when they chose to set it.
 pub data CutOff { plane_id: Text, at: Moment? }
 
@@ -14,7 +18,7 @@ export mutation set(staff: Staff, edit db: State, edit tx: Tx, seen: Seen<CutOff
   plane_id = seen.value.plane_id
   plane = team.open_plane(db, plane_id)
   seen.check_unchanged(CutOff { plane_id, at: plane.cut_off })
-  if at < tx.now + 24h or at > tx.now + 24h * 30 {
+  if at < tx.now + shortest_notice or at > tx.now + longest_notice {
     fail calls.invalid("Choose a time from 24 hours to 30 days ahead.", field: "at")
   }
 

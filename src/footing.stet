@@ -2,6 +2,12 @@
 // when bidding can close. These are plain functions of plain values, and know nothing of the store.
 import ../share/aircraft { MinimumDays }
 
+// A minimum is counted in these, whatever the calendar says.
+pub const day_of_minimum = 24h
+
+// A firm that comes late, or is reinstated, can ask for this long despite the cut-off.
+pub const day_to_ask = 24h
+
 // One sheet that one bidder has been given.
 pub data Holding { sheet_id: Text, bidder_id: Text, since: Moment }
 
@@ -11,15 +17,17 @@ pub data Correction { sheet_id: Text, original_id: Text }
 // When a bidder's first person got into its room.
 pub data Arrival { bidder_id: Text, at: Moment }
 
-// A bidder that arrived then counts its days from its releases alone.
-pub const before_any_release = Moment.epoch()
+// This stands for an arrival whose date an earlier build didn't keep. It's before any release, so
+// the bidder's days count from its releases alone.
+pub const undated_arrival = Moment.epoch()
 
 // A sheet that a bidder is owed.
 pub data Gap { sheet_id: Text, bidder_id: Text }
 
 // `bidders` are those who remain, and `askers` are those with a question that's waiting.
 // `holdings`, `arrivals` and `askers` may include other bidders, who count for nothing.
-// `last_joined` is the latest time that a remaining bidder was entered or reinstated.
+// `day_to_ask_start` is the latest time that a remaining bidder was entered or reinstated, each of
+// which starts a day to ask.
 pub data Contest {
   bidders: List<Text>,
   holdings: List<Holding>,
@@ -28,7 +36,7 @@ pub data Contest {
   minimum_days: MinimumDays,
   askers: List<Text> = [],
   cut_off: Moment? = none,
-  last_joined: Moment? = none,
+  day_to_ask_start: Moment? = none,
 }
 
 pub fn Contest.holds(self, bidder_id: Str, sheet_id: Str) -> Bool {
@@ -190,7 +198,7 @@ pub fn Contest.last_arrival(self) -> Moment? {
   @arrivals.filter(it => @bidders.has(it.bidder_id)).map(it => it.at).max()
 }
 
-pub fn Contest.minimum_wait(self) -> Duration { 24h * @minimum_days }
+pub fn Contest.minimum_wait(self) -> Duration { day_of_minimum * @minimum_days }
 
 pub fn Contest.may_close(self, now: Moment) -> Bool {
   // Bidding can close just when it's fair to: neither sooner, nor only later.
@@ -200,11 +208,11 @@ pub fn Contest.may_close(self, now: Moment) -> Bool {
       and @has_everyone_had_time_by(now)
       and @has_no_question_waiting()
       and @is_past_cut_off(now)
-      and @has_everyone_had_a_day_to_ask_by(now))
+      and @is_past_day_to_ask(now))
 
   start = @wait_start() else return false
   if not @is_settled() or @unanswered().first() is not none { return false }
-  if @extra_day_start() is some(joined) and now - joined < 24h { return false }
+  if @awaited_day_to_ask_start() is some(began) and now - began < day_to_ask { return false }
   now - start >= @minimum_wait() and not @awaits_cut_off(now)
 }
 
@@ -212,8 +220,8 @@ pub fn Contest.awaits_cut_off(self, now: Moment) -> Bool { @cut_off is some(at) 
 
 // A reinstated bidder is told that it has a day to ask despite the cut-off, so the close waits for
 // that. A new bidder's day ends within its minimum anyway.
-fn Contest.extra_day_start(self) -> Moment? {
-  if @cut_off is none { none } else { @last_joined }
+fn Contest.awaited_day_to_ask_start(self) -> Moment? {
+  if @cut_off is none { none } else { @day_to_ask_start }
 }
 
 // This supposes that any gaps are filled, and any absent bidders arrive, at `now`, and that waiting
@@ -222,19 +230,19 @@ pub fn Contest.earliest_close(self, now: Moment) -> Moment? {
   claim (result is not none) == @has_begun()
   claim if result is some(date) { @is_past_cut_off(date) }
 
-  date = try @earliest_without_extra_day(now)
-  if @extra_day_start() is some(joined) { max(date, joined + 24h) } else { date }
+  date = try @earliest_without_day_to_ask(now)
+  if @awaited_day_to_ask_start() is some(began) { max(date, began + day_to_ask) } else { date }
 }
 
-fn Contest.earliest_without_extra_day(self, now: Moment) -> Moment? {
+fn Contest.earliest_without_day_to_ask(self, now: Moment) -> Moment? {
   days_end = (try @days_begin(now)) + @minimum_wait()
   if @cut_off is some(at) { max(days_end, at) } else { days_end }
 }
 
 // Whether a reinstated bidder's day to ask is still running, and is what sets the earliest close.
-pub fn Contest.awaits_extra_day(self, now: Moment) -> Bool {
+pub fn Contest.awaits_day_to_ask(self, now: Moment) -> Bool {
   date = @earliest_close(now) else return false
-  now < date and @earliest_without_extra_day(now) != date
+  now < date and @earliest_without_day_to_ask(now) != date
 }
 
 // When the minimum began, or would begin if the bidders were all here and evened out at `now`.
@@ -244,6 +252,7 @@ pub fn Contest.days_begin(self, now: Moment) -> Moment? {
 }
 
 // ## What's proved
+// These spell out their own lengths of time, so that a slip in a constant above would show.
 
 pub spec fn Contest.has_begun(self) -> Bool {
   any held in @holdings { @bidders.has(held.bidder_id) }
@@ -297,8 +306,8 @@ pub spec fn Contest.is_past_cut_off(self, now: Moment) -> Bool {
   if @cut_off is some(at) { now >= at }
 }
 
-pub spec fn Contest.has_everyone_had_a_day_to_ask_by(self, now: Moment) -> Bool {
-  if @cut_off is not none and @last_joined is some(at) {
+pub spec fn Contest.is_past_day_to_ask(self, now: Moment) -> Bool {
+  if @cut_off is not none and @day_to_ask_start is some(at) {
     now.micros() - at.micros() >= 86_400_000_000
   }
 }
@@ -307,7 +316,7 @@ pub spec fn Contest.has_everyone_had_a_day_to_ask_by(self, now: Moment) -> Bool 
 pub spec fn Contest.follows(self, before: Contest, releases: [Gap], now: Moment) -> Bool {
   @minimum_days == before.minimum_days
     and @cut_off == before.cut_off
-    and @last_joined == before.last_joined
+    and @day_to_ask_start == before.day_to_ask_start
     and identical(@arrivals, before.arrivals)
     and (every fix in @corrections { before.corrections.has(fix) })
     and (every id: Text { @bidders.has(id) == before.bidders.has(id) })

@@ -67,7 +67,7 @@ test "no gap is listed twice, and the date is met if all arrive and are evened o
   arrived_on: (Few?, Few?, Few?),
   today: Few,
   cut_off: Few?,
-  last_joined: Few?,
+  day_to_ask_start: Few?,
 ) {
   holdings = releases.map(((sheet, bidder, on)) => {
     Holding { sheet_id: "{sheet}", bidder_id: "{bidder}", since: day(on) }
@@ -92,7 +92,7 @@ test "no gap is listed twice, and the date is met if all arrive and are evened o
     arrivals,
     minimum_days: 2,
     cut_off: cut_off.map(it => day(2 * it)),
-    last_joined: last_joined.map(it => day(2 * it)),
+    day_to_ask_start: day_to_ask_start.map(it => day(2 * it)),
   }
 
   expect Set.of(drawn.gaps()).size == drawn.gaps().size

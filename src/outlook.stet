@@ -1,10 +1,12 @@
 // What the team is told about a plane: whether its bidders are even, which releases would make them
 // so, and when bidding can close. footing.stet decides all that, and this adds the names.
+import json { Json }
 import ../share/stage { Stage }
 import ./access { Team }
 import ./consistency { are_short_names, saved_sheet }
-import ./footing { Arrival, before_any_release, Contest, Gap }
-import ./state { Plane, State }
+import ./earlier_builds { contest_with_allowances }
+import ./footing { Contest, day_of_minimum, Gap }
+import ./state { State }
 
 // The days that have to pass before the close. If a bidder is behind or absent, they'd begin now.
 // `until` is the earliest close, so it's later if the cut-off or a reinstated bidder's day to ask
@@ -24,7 +26,7 @@ pub data Outlook {
   wait: Wait?,
   cut_off: Moment?,
   awaits_cut_off: Bool,
-  awaits_extra_day: Bool,
+  awaits_day_to_ask: Bool,
   bidders: List<Text>,     // the short names of those who remain
   absent: List<Text>,      // and of those among them that haven't arrived
   unanswered: List<Text>,  // and of those that have a question waiting
@@ -33,11 +35,14 @@ pub data Outlook {
   remedy: Remedy,
 }
 
+// A tab that's open through a deploy still reads this field by its former name.
+Outlook is Json { awaits_day_to_ask as "awaits_extra_day" }
+
 pub fn of_plane(db: State, team: Team, plane_id: Str, now: Moment) -> Outlook {
   claim if succeeds { result.is_true_of(db, plane_id, now) }
 
   plane = team.plane(db, plane_id)
-  contest = shown_contest(db, plane_id, plane)
+  contest = contest_with_allowances(db, plane_id, plane)
   gaps = contest.gaps()
   Outlook {
     stage: if plane.closing is none { stage_at(contest, now) } else { :closed },
@@ -46,7 +51,7 @@ pub fn of_plane(db: State, team: Team, plane_id: Str, now: Moment) -> Outlook {
     wait: wait_at(contest, now.round_up(1m)),
     cut_off: plane.cut_off,
     awaits_cut_off: plane.closing is none and contest.awaits_cut_off(now),
-    awaits_extra_day: plane.closing is none and contest.awaits_extra_day(now),
+    awaits_day_to_ask: plane.closing is none and contest.awaits_day_to_ask(now),
     bidders: team.short_names(db, contest.bidders),
     absent: team.short_names(db, contest.absent()),
     unanswered: team.short_names(db, contest.unanswered()),
@@ -56,27 +61,10 @@ pub fn of_plane(db: State, team: Team, plane_id: Str, now: Moment) -> Outlook {
   }
 }
 
-// An earlier build may have closed a plane without a correction, an arrival or a reinstated
-// bidder's day to ask. It reads as it did then, since it can't wait for those now.
-pub fn shown_contest(db: State, plane_id: Str, plane: Plane) -> Contest {
-  claim if plane.closing is none { identical(result, db.contest(plane_id, plane)) }
-
-  contest = db.contest(plane_id, plane)
-  closing = plane.closing else return contest
-  arrivals = contest.bidders.map(bidder_id => match db.arrivals.get(bidder_id) {
-    some(at) if at <= closing.at => Arrival { bidder_id, at }
-    else => Arrival { bidder_id, at: before_any_release }
-  })
-
-  was_cut_short = contest.last_joined is some(at) and closing.at < at + 24h
-  last_joined = if was_cut_short { none } else { contest.last_joined }
-  Contest { ..contest, corrections: [], arrivals, last_joined }
-}
-
 // What the team relies on. `even_out` accepts this remedy, and `close` accepts these bidders.
 pub spec fn Outlook.is_true_of(self, db: State, plane_id: Str, now: Moment) -> Bool {
   plane = db.planes.row(plane_id) else return false
-  contest = shown_contest(db, plane_id, plane)
+  contest = contest_with_allowances(db, plane_id, plane)
   (@stage is :closed) == (plane.closing is not none)
     and (@stage is :ready) == (plane.closing is none and contest.may_close(now))
     and (@stage is :uneven) == (plane.closing is none and not contest.is_even())
@@ -121,7 +109,11 @@ fn wait_at(contest: Contest, now: Moment) -> Wait? {
 
 fn days_even(contest: Contest, now: Moment) -> Int {
   start = contest.wait_start() else return 0
-  if contest.is_settled() { ((now - start) / 24h).clamp(0, contest.minimum_days) } else { 0 }
+  if contest.is_settled() {
+    ((now - start) / day_of_minimum).clamp(0, contest.minimum_days)
+  } else {
+    0
+  }
 }
 
 fn shortfalls(

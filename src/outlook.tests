@@ -12,7 +12,7 @@ import ./helpers/steps { add_bidder, add_plane, add_sheet, ask_as, set_withdrawn
 import ./main { play }
 import ./planes
 import ./room
-import ./state { Entry, Closing, seller, Sheet }
+import ./state { Entry, Closing, Plane, seller, Sheet }
 
 test "the team is shown who lacks what, and evens it out" with scenarios, test_tabs {
   play(() => {
@@ -171,10 +171,10 @@ test "a plane that an earlier build closed waits for no correction and no arriva
   db.arrivals.remove("corvus")
   db.arrivals.put("tern", released_at + 200h)
   open = db.planes.get("a320") else panic("it's in the sample")
-  expect not shown_contest(db, "a320", open).is_even()
+  expect not contest_with_allowances(db, "a320", open).is_even()
 
   closed = Plane { ..open, closing: Closing { at: released_at + 130h, by_id: "tom" } }
-  (contest, now) = (shown_contest(db, "a320", closed), released_at + 210h)
+  (contest, now) = (contest_with_allowances(db, "a320", closed), released_at + 210h)
   expect contest.gaps().is_empty() and contest.absent().is_empty() and days_even(contest, now) == 5
   expect wait_at(contest, now)?.from == released_at
 }
@@ -189,7 +189,8 @@ test "a plane that an earlier build closed in a reinstated bidder's first day ke
     closing: Closing { at: released_at + 130h, by_id: "tom" },
   }
 
-  expect wait_at(shown_contest(db, "a320", closed), released_at + 131h)?.until == released_at + 120h
+  expect wait_at(contest_with_allowances(db, "a320", closed), released_at + 131h)?.until
+    == released_at + 120h
 }
 
 test "a plane that a question holds up isn't the next to be ready" with scenarios, test_tabs {

@@ -265,7 +265,7 @@ test "the close waits for a reinstated bidder's day, and the team is told why"
     ask_as(cy, "Door?")
     deal.decline(deal.corvus)
     expect_first_close(deal, back_at + 24h)
-    expect not deal.outlook().awaits_extra_day
+    expect not deal.outlook().awaits_day_to_ask
   })
 }
 
@@ -286,13 +286,13 @@ test "a reinstatement isn't given as the reason while something else sets the da
     wait(72h)
     withdraw(deal, deal.corvus)
     _ = reinstate(deal, deal.corvus)
-    expect not deal.outlook().awaits_extra_day
+    expect not deal.outlook().awaits_day_to_ask
     expect deal.lead.send(closing_of(deal)) fails e
       and e.message == "Bidding can't close until 5 days after the latest release."
 
     wait(72h)
     deal.lead.send(Server.entries.add(deal.plane, [deal.halcyon]))
-    expect not deal.outlook().awaits_extra_day
+    expect not deal.outlook().awaits_day_to_ask
   })
 }
 

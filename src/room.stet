@@ -10,6 +10,7 @@ import ../share/aircraft { Aircraft }
 import ../share/wording { Wording }
 import ./access { RoomKey }
 import ./consistency { is_consistent }
+import ./footing { day_of_minimum }
 import ./promises { is_within_minimum }
 import ./state { Plane, Reading, Release, ReleaseKey, State }
 
@@ -179,7 +180,7 @@ fn standing_of(plane: Plane, arrived_at: Moment?, sheets: [RoomSheet], now: Mome
   if plane.closing is some(closing) { return :closed(closing.at) }
   latest = sheets.map(it => it.released_at).max() else return :open(none)
   start = if arrived_at is some(arrived) { max(latest, arrived) } else { latest }
-  until = start + 24h * plane.minimum_days
+  until = start + day_of_minimum * plane.minimum_days
   :open(if now < until { until } else { none })
 }
 

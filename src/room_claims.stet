@@ -66,12 +66,15 @@ pub spec fn Asking.has_the_right_time(
   arrived: Moment?,
   joined: Moment,
 ) -> Bool {
+  a_day_to_ask = 24h  // It isn't `footing.day_to_ask`, which this judges.
   match self {
     :open(none) => cut_off is none
     :open(some(until)) | :too_late(until) => cut_off is some(at) and any first in sheets {
       (every sheet in sheets { first.released_at <= sheet.released_at })
-        and until
-          == max(max(at, first.released_at + 24h), max((arrived else joined) + 24h, joined + 24h))
+        and until == max(
+          max(at, first.released_at + a_day_to_ask),
+          max((arrived else joined) + a_day_to_ask, joined + a_day_to_ask),
+        )
     }
     :needs_a_sheet | :used_up | :over => true
   }

@@ -14,7 +14,7 @@ pub fn State.contest(self, plane_id: Str, plane: Plane) -> Contest {
     minimum_days: plane.minimum_days,
     askers: @askers(plane_id),
     cut_off: plane.cut_off,
-    last_joined: @last_joined(plane_id),
+    day_to_ask_start: @day_to_ask_start(plane_id),
   }
 }
 
@@ -28,7 +28,8 @@ pub fn State.remaining_bidders(self, plane_id: Str) -> List<Text> {
   entered.filter(bidder_id => @is_bidding(plane_id, bidder_id))
 }
 
-fn State.last_joined(self, plane_id: Str) -> Moment? {
+// The latest time that a remaining bidder was entered or reinstated.
+fn State.day_to_ask_start(self, plane_id: Str) -> Moment? {
   claim every key: EntryKey {
     if key.0 == plane_id and @entries.row(key) is some(entry) and not entry.is_withdrawn {
       result is some(last) and entry.since <= last

@@ -79,7 +79,7 @@ view EarliestClose(plane: ListedPlane) {
       if @outlook.awaits_cut_off and @outlook.cut_off == wait.until {
         <small>"at the cut-off for questions"</small>
       }
-      if @outlook.awaits_extra_day { <small>"after a reinstated bidder's day to ask"</small> }
+      if @outlook.awaits_day_to_ask { <small>"after a reinstated bidder's day to ask"</small> }
       if supposition(@outlook) is some(condition) { <small>{condition}</small> }
     } else {
       <span class="muted">"No date yet"</span>

@@ -93,7 +93,7 @@ pub view Verdict(plane: ListedPlane, children: view()) {
           "Bidding can't close before the cut-off for questions, on {dates.day_and_time(at)}."
         </p>
       }
-      if @outlook.awaits_extra_day {
+      if @outlook.awaits_day_to_ask {
         <p class="hold-up">
           "Bidding can't close until a reinstated bidder has had its day to ask."
         </p>

@@ -1,7 +1,7 @@
 // When a firm arrives, and who accepted for it.
 part of rules
 
-import ../footing { before_any_release }
+import ../footing { undated_arrival }
 import ../state { Acceptance }
 
 pub fn check_arrivals(before: State, after: State, edit tx: Tx) {
@@ -26,7 +26,7 @@ fn arrivals_are_true(before: State, after: State, tx: Tx) -> Bool {
     })
 
     if tx.user_id.is_empty() {
-      at == before_any_release and not accepted.is_empty()
+      at == undated_arrival and not accepted.is_empty()
     } else {
       at == tx.now and accepted.has(tx.user_id)
     }
@@ -40,7 +40,7 @@ fn arrivals_and_acceptances_stay(before: State, after: State) -> Bool {
 
 fn arrivals_are_recorded(before: State, after: State, tx: Tx) -> Bool {
   after.arrivals.all_changes(before.arrivals, (id, _, at) => {
-    at == before_any_release or after.acceptances.has(id)
+    at == undated_arrival or after.acceptances.has(id)
   })
     and after.acceptances.all_changes(before.acceptances, (id, _, acceptance) => {
       not before.arrivals.has(id)

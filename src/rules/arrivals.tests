@@ -4,7 +4,7 @@ import ../helpers/saved_rows { broken_by, released_at, sample_state }
 import ../state { Acceptance }
 
 test "a firm only arrives when one of its people accepts, and that never moves" {
-  at = each(released_at, footing.before_any_release)
+  at = each(released_at, footing.undated_arrival)
   expect broken_by(db => db.arrivals.put("tern", at))
     == "a firm arrives when one of its people accepts"
 

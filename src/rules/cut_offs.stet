@@ -11,6 +11,10 @@ pub fn check_cut_offs(before: State, after: State, edit tx: Tx) {
   tx.guard_rule("each cut-off is on the record", cut_offs_are_recorded(before, after, tx))
 }
 
+// ../cut_offs.stet has its own, which these judge.
+const shortest_notice = 24h
+const longest_notice = 720h
+
 // A cut-off only goes with its plane, which `terms_stay` only allows if no room has shown it.
 fn cut_offs_move_later(before: State, after: State, tx: Tx) -> Bool {
   after.planes.all_changes(before.planes, (_, old_plane, new_plane) => {
@@ -18,7 +22,7 @@ fn cut_offs_move_later(before: State, after: State, tx: Tx) -> Bool {
     plane.cut_off == old_plane?.cut_off
       or (plane.cut_off is some(at)
         and tx.role >= Role.lead.rank()
-        and tx.now + 24h <= at <= tx.now + 720h
+        and tx.now + shortest_notice <= at <= tx.now + longest_notice
         and (old_plane?.cut_off is not some(was) or was < at))
   })
 }

@@ -54,14 +54,18 @@ fn new_questions_are_true(before: State, after: State, tx: Tx) -> Bool {
   )
 }
 
+// ../footing.stet has its own, which this judges.
+const day_to_ask = 24h
+
+// This is kept apart from `asking_of`, which decides the same for a room.
 fn may_still_ask(db: State, plane_id: Str, bidder_id: Str, now: Moment) -> Bool {
   own = db.releases.all_with_key(it => it.bidder, bidder_id).to_list()
   first = own.filter(it => it.0.0 == plane_id).map(it => it.1.at).min() else return false
   cut_off = db.planes.get(plane_id)?.cut_off else return true
   now < cut_off
-    or now < first + 24h
-    or (db.arrivals.get(bidder_id) is some(at) and now < at + 24h)
-    or (db.entries.get((plane_id, bidder_id)) is some(entry) and now < entry.since + 24h)
+    or now < first + day_to_ask
+    or (db.arrivals.get(bidder_id) is some(at) and now < at + day_to_ask)
+    or (db.entries.get((plane_id, bidder_id)) is some(entry) and now < entry.since + day_to_ask)
 }
 
 fn only_askers_take_back(before: State, after: State, tx: Tx) -> Bool {
