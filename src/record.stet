@@ -123,8 +123,7 @@ fn revision_lines(db: State, team: Team, plane_id: Str) -> List<Line> {
   found
 }
 
-// This and the lines below use today's registration, since a plane's first release fixes its
-// details.
+// Releases, questions and a close have today's registration, since the first release fixes it.
 fn release_lines(db: State, team: Team, plane_id: Str) -> List<Line> {
   plane_then = team.plane(db, plane_id).aircraft.registration
   var found = List<Line>()
