@@ -1,4 +1,9 @@
-// Compares the names of planes and bidders, which are often pasted from other documents.
+// Decides whether two planes or two bidders have the same name. Names are often pasted from other
+// documents.
+//
+// name_matching.stet looks for a name in a text by looser rules, and the two mustn't be merged. A
+// match here keeps a real plane or firm out of the sale, and nobody can overrule it. So accents
+// count, and there are no guesses. It compares whole names, so it doesn't matter where words end.
 import unicode
 
 // Only letters and digits count, in any case or width. Spaces and dashes come in many kinds that

@@ -1,8 +1,10 @@
+// Which texts count as naming a firm. These search a saved sheet, with no server.
 import server/private_rows { Private }
 import ../share/firm { Firm }
 import ../share/wording { Wording }
 import ./helpers/characters { chars_with, Insertions, invisible_chars, one_of, with_inserted }
-import ./state { Bidder, seller, Sheet }
+import ./mentions { Name, names_in }
+import ./state { Bidder, seller, Sheet, State }
 
 fn named_in(wording: Wording, firm: Firm) -> List<Name> {
   var db = State {}
