@@ -84,9 +84,10 @@ pub data Finding {
   shown_to: List<Text> = [],
 }
 
-pub data Question { findings: List<Finding>, mentions: List<Mention>, may_confirm: Bool }
+// What the team is shown before a step. There's nothing to confirm if it has no mentions.
+pub data Warning { findings: List<Finding>, mentions: List<Mention>, may_confirm: Bool }
 
-export query ahead_of(staff: Staff, db: State, plane_id: Text, step: Proposal) -> Question {
+export query ahead_of(staff: Staff, db: State, plane_id: Text, step: Proposal) -> Warning {
   team = access.team(db, staff)
   found = team.mentions(db, plane_id, step.showings(db, plane_id))
   var readers = Map<(Passage, List<Name>), List<Text>>()
@@ -99,7 +100,7 @@ export query ahead_of(staff: Staff, db: State, plane_id: Text, step: Proposal) -
     shown_to: team.short_names(db, bidder_ids),
   })
 
-  Question { findings, mentions: found, may_confirm: access.is_lead(staff.role) }
+  Warning { findings, mentions: found, may_confirm: access.is_lead(staff.role) }
 }
 
 // The plane's details and released sheets that name any bidder, whoever has been shown them.

@@ -42,9 +42,9 @@ pub spec fn look_alike_to(one: State, other: State, user_id: Str) -> Bool {
     and look_alike(one, other, seat.bidder_id)
 }
 
-type Outcome<T, E> = replied(T) | refused(E)
+type Response<T, E> = replied(T) | refused(E)
 
-fn outcome<T, E>(call: fn() -> T fails E) -> Outcome<T, E> {
+fn response_to<T, E>(call: fn() -> T fails E) -> Response<T, E> {
   :replied(call() catch refusal { return :refused(refusal) })
 }
 
@@ -61,8 +61,8 @@ pub fn a_room_tells_nothing_of_rivals(
   }
 
   proof if look_alike_to(one, other, user.id) { rooms_agree(one, other, key, now) }
-  in_one = outcome(() => mine(user, one, now))
-  in_other = outcome(() => mine(user, other, now))
+  in_one = response_to(() => mine(user, one, now))
+  in_other = response_to(() => mine(user, other, now))
   proof_only(not look_alike_to(one, other, user.id) or identical(in_one, in_other))
 }
 
@@ -74,8 +74,8 @@ pub fn a_sheet_tells_nothing_of_rivals(
 ) -> ProofOnly<Bool> fails nothing {
   claim result
 
-  in_one = outcome(() => sheet(user, one, number))
-  in_other = outcome(() => sheet(user, other, number))
+  in_one = response_to(() => sheet(user, one, number))
+  in_other = response_to(() => sheet(user, other, number))
   proof_only(not look_alike_to(one, other, user.id) or identical(in_one, in_other))
 }
 
@@ -89,8 +89,8 @@ pub fn opening_a_sheet_tells_nothing_of_rivals(
 ) -> ProofOnly<Bool> fails nothing {
   claim result
 
-  in_one = outcome(() => mark_opened(user, edit one, edit tx, number))
-  in_other = outcome(() => mark_opened(user, edit other, edit tx, number))
+  in_one = response_to(() => mark_opened(user, edit one, edit tx, number))
+  in_other = response_to(() => mark_opened(user, edit other, edit tx, number))
   proof_only(
     not look_alike_to(old one, old other, user.id)
       or (identical(in_one, in_other) and look_alike_to(one, other, user.id))
@@ -112,8 +112,8 @@ pub fn asking_tells_nothing_of_rivals(
   }
 
   proof if look_alike_to(one, other, user.id) { own_parts_agree(one, other, key) }
-  in_one = outcome(() => ask(user, edit one, edit tx, registration, text))
-  in_other = outcome(() => ask(user, edit other, edit tx, registration, text))
+  in_one = response_to(() => ask(user, edit one, edit tx, registration, text))
+  in_other = response_to(() => ask(user, edit other, edit tx, registration, text))
   proof_only(
     not look_alike_to(old one, old other, user.id)
       or (identical(in_one, in_other) and look_alike_to(one, other, user.id))
@@ -135,8 +135,8 @@ pub fn taking_back_tells_nothing_of_rivals(
   }
 
   proof if look_alike_to(one, other, user.id) { own_parts_agree(one, other, key) }
-  in_one = outcome(() => take_back(user, edit one, edit tx, registration, number))
-  in_other = outcome(() => take_back(user, edit other, edit tx, registration, number))
+  in_one = response_to(() => take_back(user, edit one, edit tx, registration, number))
+  in_other = response_to(() => take_back(user, edit other, edit tx, registration, number))
   proof_only(
     not look_alike_to(old one, old other, user.id)
       or (identical(in_one, in_other) and look_alike_to(one, other, user.id))

@@ -1,4 +1,4 @@
-// A bidder is only shown a rival's name if a lead has confirmed it.
+// A bidder is only shown a rival's name if a lead has confirmed it, whichever step would show it.
 import calls { Edit, Seen }
 import tasks
 import test_tabs { css }
@@ -275,7 +275,7 @@ test "an edit asks if the new details name a bidder, and not if only the minimum
   })
 }
 
-test "the question goes with its screen, and a late answer confirms nothing new"
+test "the warning goes with its screen, and a late answer confirms nothing new"
     with scenarios, test_tabs {
   play(() => {
     deal = two_rivals()

@@ -1,4 +1,5 @@
-// What the team meets when a name is written in an unusual way, or a word only resembles one.
+// Whether a step is refused, goes to a lead or goes through, when a name is written in an unusual
+// way or a word only resembles one.
 import calls { Seen }
 import test_tabs { css }
 import unicode
