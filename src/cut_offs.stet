@@ -29,5 +29,5 @@ export mutation set(staff: Staff, edit db: State, edit tx: Tx, seen: Seen<CutOff
   db.planes.put(plane_id, Plane { ..plane, cut_off: at })
   db.add_event(edit tx, plane_id, :cut_off_set(at))
   told = db.remaining_bidders(plane_id).filter(id => db.has_sheet_about(plane_id, id))
-  notices.queue_news(db, edit tx, told, :cut_off_set(plane.aircraft.registration))
+  notices.queue_question_news(db, edit tx, told, :cut_off_set(plane.aircraft.registration))
 }

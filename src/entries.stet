@@ -5,7 +5,7 @@ import ../share/firm { Firm }
 import ./access { Team }
 import ./disclosures
 import ./mentions { Mention }
-import ./notices
+import ./notices { StandingNews }
 import ./room
 import ./state { Entry, EntryKey, State }
 
@@ -100,13 +100,9 @@ export mutation set_withdrawn(
     plane_id,
     if is_withdrawn { :withdrew(bidder_id) } else { :reinstated(bidder_id) },
   )
-  asks_until = room.last_time_to_ask(db, team.room_key(db, bidder_id), plane_id, tx.now)
-  notices.queue_standing(
-    db,
-    edit tx,
-    bidder_id,
-    plane.aircraft.registration,
+  notices.queue_standing(db, edit tx, bidder_id, StandingNews {
+    registration: plane.aircraft.registration,
     is_withdrawn,
-    asks_until,
-  )
+    asks_until: room.last_time_to_ask(db, team.room_key(db, bidder_id), plane_id, tx.now),
+  })
 }

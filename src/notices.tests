@@ -242,3 +242,16 @@ test "a notice that an earlier build queued is still read, and gives no last tim
     `{"user_id":"cy","registration":"EI-GXA","is_withdrawn":false,"at":"2027-03-04T09:00:00Z"}`
   expect json.decode<StandingNotice>(saved).asks_until is none
 }
+
+test "the queues keep the names and the jobs that an earlier build saved" {
+  expect [ReleaseNotices.name, StandingNotices.name, QuestionNotices.name].map(it => "{it}")
+    == ["release_notices", "standing_notices", "question_notices"]
+
+  (saved, news) = each(
+    (`"asked"`, QuestionNews.asked),
+    (`{"replied":"EI-GXA"}`, :replied("EI-GXA")),
+    (`{"cut_off_set":"EI-GXA"}`, :cut_off_set("EI-GXA")),
+  )
+
+  expect json.decode<QuestionNotice>("\{\"user_id\":\"tia\",\"news\":{saved}}").news == news
+}

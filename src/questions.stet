@@ -151,7 +151,7 @@ export mutation decline(
 fn reply(edit db: State, edit tx: Tx, team: Team, key: QuestionKey, fate: Fate) {
   registration = team.plane(db, key.0).aircraft.registration
   db.add_outcome(tx, key, fate)
-  notices.queue_news(db, edit tx, [key.1], :replied(registration))
+  notices.queue_question_news(db, edit tx, [key.1], :replied(registration))
 }
 
 // Returns the question's key, if the team can reply to it.

@@ -137,7 +137,7 @@ fn give(edit db: State, edit tx: Tx, team: Team, plane_id: Str, wanted: [Gap]) {
 
   check_have_originals(db, team, plane_id, wanted)
   questions.answer_by_releases(edit db, tx, plane_id)
-  notices.queue_for(db, edit tx, recipients)
+  notices.queue_release(db, edit tx, recipients)
 }
 
 // A correction alone would make little sense, and would show that a rival had been told more. This

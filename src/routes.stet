@@ -46,9 +46,7 @@ pub fn add(edit router: backend.Router) {
   record_download.add_route(edit router)
   backend.add_sign_out(edit router, database)
   router.background(() => account_mail.send_links(database))
-  router.background(() => notices.send_queued())
-  router.background(() => notices.send_standings())
-  router.background(() => notices.send_question_news())
+  notices.add_senders(edit router)
 }
 
 // Says who sent each request.
