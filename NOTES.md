@@ -4,7 +4,7 @@ There are no open questions about the spec.
 
 ## Rules that must always hold
 1. Bidding on a plane doesn't close until all its remaining bidders have had the same sheets, and their released corrections, for the minimum number of days, counted from the latest release or the last of their arrivals, whichever is later. Nor does it close before the cut-off, or while a remaining bidder's question is waiting.
-2. While a bidder remains, bidding stays open until at least the time that its room has shown, including its last time to ask. So a cut-off is never brought forward or removed, and a reinstatement never shortens the time to ask.
+2. While a bidder remains, bidding stays open until at least the time that its room has shown, including its last time to ask. So a cut-off is never brought forward or removed, and reinstating a firm never shortens its time to ask, moves the cut-off or gives a rival more time.
 3. Closing is final. After it, the plane's bidders, releases, questions and cut-off don't change.
 4. The releases that the app lists are enough to even things out, and each of them is needed.
 5. A released sheet is never rewritten or deleted, and a release is never taken back or backdated. After a plane's first release, nobody can shorten its minimum or change which aircraft it is.
@@ -13,7 +13,7 @@ There are no open questions about the spec.
 8. No bidder is newly shown a rival's name that the search finds, unless a lead confirmed that mention in the warning that they answered. No release skips the search.
 9. A name's width, letter style or Unicode form never changes what the search finds, in the text or in the bidder's name. The one exception is a raised or circled sign, which is read both as part of a word and as a footnote.
 10. A question is never reworded or deleted, and its outcome never changes. Its only reply is a sheet released to its firm, or a fixed reason.
-11. Only the deal team changes the sale, apart from a firm's own questions. Only a lead closes bidding, confirms a mention, declines a question, sets a cut-off or changes who is on the team.
+11. Only the deal team sees the whole sale or changes it, apart from a firm's own questions. Only a lead closes bidding, confirms a mention, declines a question, sets a cut-off or changes who is on the team.
 12. Someone who acts for a bidder never moves to another bidder or to the deal team.
 13. A bidder leaves a plane only by withdrawal, unless the plane is removed, and every entry, withdrawal and reinstatement has its line on the record.
 14. Neither renaming a bidder nor editing a plane ever changes an earlier line of the record.
@@ -23,9 +23,9 @@ There are no open questions about the spec.
 ### The wait and the close
 - Each plane has its own minimum, from 1 to 90 days. A day is a full 24 hours, and weekends and holidays count.
 - Only releases to remaining bidders, and their arrivals, start the wait. Releasing a sheet to a bidder that already has it does nothing.
-- Adding or disabling a firm's people doesn't move its arrival. Until it arrives the team is told so, and the earliest close supposes that it arrives now.
+- A firm arrives when the first of its people accepts, whoever is added or disabled later. Until it arrives the team is told so, and the earliest close supposes that it arrives now.
 - Bidding can't close on a plane that has no remaining bidders, or whose bidders have no sheets.
-- A plane isn't shown as ready while its cut-off, a question or a reinstated bidder's day to ask holds it up, and the team is told why. The earliest close says that it supposes waiting questions need no further release.
+- A plane isn't shown as ready while its cut-off, a question or a reinstated bidder's day to ask holds it up, and the team is told why. The earliest close allows for the cut-off and that day, and says that it supposes waiting questions need no further release.
 - A bidder isn't shown the earliest close, which depends on its rivals. It's shown that bidding stays open for at least the minimum after its own latest sheet or its own arrival, whichever is later. It's shown no time until it has a sheet, since the minimum may still be lowered, or while it's withdrawn.
 - The question before a close lists the withdrawn bidders, and when each was withdrawn.
 
@@ -55,7 +55,7 @@ There are no open questions about the spec.
 - Anyone at a remaining bidder can ask about an open plane once their firm has a sheet about it. A question has up to 1,000 characters and isn't blank. It isn't searched for names, since it's the firm's own words. A plane that isn't in the firm's room is refused just as one that doesn't exist.
 - A firm's questions are numbered from 1 for each plane, up to 100, counting those that it took back.
 - A question waits until it's answered, declined or taken back. Anyone at the firm can take back a waiting one, even after the cut-off.
-- Anyone on the team chooses a released sheet or a draft about that plane as the answer, or writes a new draft, and one sheet may answer several questions. Another sheet can be chosen while the question waits, and deleting a draft clears the choice, even for a frozen question.
+- Anyone on the team chooses a released sheet or a draft about that plane as the answer, or writes a new draft, and one sheet may answer several questions. Choosing releases nothing. Another sheet can be chosen while the question waits, and deleting a draft clears the choice, even for a frozen question.
 - A question is answered as soon as its firm has the chosen sheet, and its room then links to that. Until then the room shows nothing of the choice, and rivals never see that a sheet answers anything.
 - A lead declines with one of two reasons: "The seller doesn't have this information" or "The seller won't answer this".
 - A withdrawn bidder's waiting questions are frozen until it's reinstated. It still sees them, nobody can answer, decline or take them back, and they hold nothing up.
